@@ -1,0 +1,3 @@
+// A partly reliable transport for live sound and pictures.
+
+pub module
