@@ -1,0 +1,256 @@
+// The packets, and their bytes.
+//
+// A packet is a tag byte, its fields, and a CRC-32C of those that starts from the session's number.
+// Numbers are LEB128 varints, and times are zigzag varints of microseconds. The `put_` functions
+// show the fields' order. Each end counts time from when it was created, on its own clock.
+import crc
+import cursor { Cursor }
+import leb128
+import ./media { ByteCount, Content, Serial, Stretch }
+
+const sound_tag: u8 = 0x10
+const picture_tag: u8 = 0x20
+const status_tag: u8 = 0x30
+const report_tag: u8 = 0x40
+
+// In a piece's tag, this bit says that its deadline is `:at`. In the others, it's `has_ended`.
+const flag: u8 = 1
+
+const checksum_size = 4
+const max_run_size = 14
+
+pub type Packet = piece(Header, Label, [u8]) | status(Status) | report(Report)
+
+// Describes a frame. Every piece repeats it, so that any of them can be the first to arrive.
+pub data Label {
+  number: Serial,
+  content: Content,
+  size: ByteCount,
+  piece_count: ByteCount,
+  needs: List<Serial>,
+}
+
+// What differs between the packets of one frame.
+pub data Header {
+  packet_number: Serial,
+  // The sender has no use for news of any packet before this one.
+  oldest_awaited: Serial,
+  sent_at: Duration,
+  // The sender has finished with all of this track's frames before this one.
+  floor: Serial,
+  due: Due,
+  index: ByteCount,
+}
+
+// A deadline is given on the receiver's clock, or until the sender knows that clock, from arrival.
+pub type Due = at(Duration) | within(Duration)
+
+// Sent at intervals, so that the receiver learns of losses even if no more frames follow them.
+pub data Status {
+  sent_at: Duration,
+  sound_floor: Serial,
+  picture_floor: Serial,
+  // Where the sound before the floor ends, and where all the sound so far ends.
+  sound_settled_until: Duration,
+  sound_sent_until: Duration,
+  has_ended: Bool,
+}
+
+// The receiver's answer. Its runs are the packets that arrived, with the newest first.
+pub data Report { echo: Echo, runs: List<Run>, has_ended: Bool }
+
+// When the latest packet left and arrived, each by that end's clock, and how long ago it arrived.
+pub data Echo { sent_at: Duration, arrived_at: Duration, held_for: Duration }
+
+pub data Run { first: Serial, last: Serial }
+
+// The bytes were damaged, or belong to another session or protocol.
+pub data Damaged {}
+
+// The most bytes that a piece's packet has besides its share of the frame.
+pub fn max_overhead(need_count: Size) -> Int { 88 + 3 * need_count }
+
+// A frame is cut into nearly equal pieces. Returns where one starts, and the one before it ends.
+pub fn piece_start(size: ByteCount, piece_count: ByteCount, index: ByteCount) -> Int {
+  require piece_count > 0
+
+  size * index / piece_count
+}
+
+pub fn put_piece(edit out: List<u8>, session: u32, header: Header, label: Label, bytes: [u8]) {
+  (due_flag, due) = match header.due {
+    :at(time) => (flag, time)
+    :within(time) => (u8(0), time)
+  }
+
+  start(edit out, due_flag | if label.content is :picture { picture_tag } else { sound_tag })
+  put_number(edit out, header.packet_number)
+  put_earlier(edit out, header.oldest_awaited, header.packet_number)
+  put_time(edit out, header.sent_at)
+  put_time(edit out, due)
+  put_number(edit out, label.number)
+  put_earlier(edit out, header.floor, label.number)
+  put_number(edit out, label.size)
+  put_number(edit out, label.piece_count)
+  put_number(edit out, header.index)
+  if label.content is :sound(stretch) {
+    put_time(edit out, stretch.start)
+    put_time(edit out, stretch.end - stretch.start)
+  }
+
+  put_number(edit out, label.needs.size)
+  for need in label.needs { put_earlier(edit out, need, label.number) }
+  out.extend(bytes)
+  seal(edit out, session)
+}
+
+pub fn put_status(edit out: List<u8>, session: u32, status: Status) {
+  start(edit out, status_tag | u8(Int(status.has_ended)))
+  put_time(edit out, status.sent_at)
+  put_number(edit out, status.sound_floor)
+  put_number(edit out, status.picture_floor)
+  put_time(edit out, status.sound_settled_until)
+  put_time(edit out, status.sound_sent_until)
+  seal(edit out, session)
+}
+
+// Leaves out the oldest runs if they don't all fit in `max_size`.
+pub fn put_report(edit out: List<u8>, session: u32, report: Report, max_size: Size) {
+  start(edit out, report_tag | u8(Int(report.has_ended)))
+  put_time(edit out, report.echo.sent_at)
+  put_time(edit out, report.echo.arrived_at)
+  put_time(edit out, report.echo.held_for)
+  for i, run in report.runs {
+    if out.size + max_run_size + checksum_size > max_size { break }
+    if i == 0 {
+      put_number(edit out, run.last)
+    } else {
+      put_earlier(edit out, run.last, report.runs[i - 1].first)
+    }
+
+    put_earlier(edit out, run.first, run.last)
+  }
+
+  seal(edit out, session)
+}
+
+fn start(edit out: List<u8>, tag: u8) {
+  out.clear()
+  out.push(tag)
+}
+
+fn seal(edit out: List<u8>, session: u32) { out.put_le32(crc.crc32c(session, out)) }
+
+fn put_number(edit out: List<u8>, number: Size) { leb128.put(edit out, u64(number)) }
+
+fn put_earlier(edit out: List<u8>, earlier: Serial, later: Serial) {
+  require earlier <= later
+
+  put_number(edit out, later - earlier)
+}
+
+fn put_time(edit out: List<u8>, time: Duration) { leb128.put_zigzag(edit out, time.micros()) }
+
+pub fn decode(bytes: [u8], session: u32) -> Packet fails Damaged {
+  claim never panics
+
+  if bytes.size < checksum_size { fail Damaged {} }
+  body = bytes[..bytes.size - checksum_size]
+  if bytes.le32(body.size) != crc.crc32c(session, body) { fail Damaged {} }
+  read_packet(body) catch cursor.Error(_) { fail Damaged {} }
+}
+
+fn read_packet(body: [u8]) -> Packet {
+  var input = cursor.new(body)
+  tag = input.u8()
+  has_flag = tag & flag != 0
+  match tag & ~flag {
+    wire.sound_tag | wire.picture_tag => {
+      (header, label) = read_piece(edit input, tag & ~flag == sound_tag, has_flag)
+      end = piece_start(label.size, label.piece_count, header.index + 1)
+      size = end - piece_start(label.size, label.piece_count, header.index)
+      if input.rest.size != size { fail Damaged {} }
+      :piece(header, label, input.rest)
+    }
+    wire.status_tag => :status(read_status(edit input, has_flag))
+    wire.report_tag => :report(read_report(edit input, has_flag))
+    else => fail Damaged {}
+  }
+}
+
+fn read_piece(edit input: Cursor, is_sound: Bool, is_due_at: Bool) -> (Header, Label) {
+  claim if succeeds { result.0.index < result.1.piece_count }
+
+  packet_number = read_serial(edit input)
+  oldest_awaited = read_earlier(edit input, packet_number)
+  sent_at = read_time(edit input)
+  time = read_time(edit input)
+  due: Due = if is_due_at { :at(time) } else { :within(time) }
+  number = read_serial(edit input)
+  floor = read_earlier(edit input, number)
+  size = read_count(edit input)
+  piece_count = read_count(edit input)
+  index = read_count(edit input)
+  if index >= piece_count or piece_count > max(size, 1) { fail Damaged {} }
+  content: Content = if is_sound { :sound(read_stretch(edit input)) } else { :picture }
+  var needs = List<Serial>()
+  for _ in 0..read_count(edit input) {
+    need = read_earlier(edit input, number)
+    if need == number { fail Damaged {} }
+    needs.push(need)
+  }
+
+  header = Header { packet_number, oldest_awaited, sent_at, floor, due, index }
+  (header, Label { number, content, size, piece_count, needs })
+}
+
+fn read_status(edit input: Cursor, has_ended: Bool) -> Status {
+  sent_at = read_time(edit input)
+  sound_floor = read_serial(edit input)
+  picture_floor = read_serial(edit input)
+  sound_settled_until = read_time(edit input)
+  sound_sent_until = read_time(edit input)
+  if not input.is_at_end() { fail Damaged {} }
+  Status { sent_at, sound_floor, picture_floor, sound_settled_until, sound_sent_until, has_ended }
+}
+
+fn read_report(edit input: Cursor, has_ended: Bool) -> Report {
+  sent_at = read_time(edit input)
+  arrived_at = read_time(edit input)
+  held_for = read_time(edit input)
+  var runs = List<Run>()
+  while not input.is_at_end() {
+    decreases input.rest.size
+
+    last = if runs.last() is some(newer) {
+      read_earlier(edit input, newer.first)
+    } else {
+      read_serial(edit input)
+    }
+
+    runs.push(Run { first: read_earlier(edit input, last), last })
+  }
+
+  Report { echo: Echo { sent_at, arrived_at, held_for }, runs, has_ended }
+}
+
+fn read_stretch(edit input: Cursor) -> Stretch {
+  from = read_time(edit input)
+  end = from + read_time(edit input)
+  if from < 0s or end <= from { fail Damaged {} }
+  Stretch { start: from, end }
+}
+
+fn read_serial(edit input: Cursor) -> Serial { Serial.of(input.varint_size()) else fail Damaged {} }
+
+fn read_earlier(edit input: Cursor, later: Serial) -> Serial {
+  Serial.of(later - input.varint_size()) else fail Damaged {}
+}
+
+fn read_count(edit input: Cursor) -> ByteCount {
+  ByteCount.of(input.varint_size()) else fail Damaged {}
+}
+
+fn read_time(edit input: Cursor) -> Duration {
+  Duration.checked_from_micros(input.zigzag_varint()) else fail Damaged {}
+}
