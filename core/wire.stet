@@ -30,6 +30,10 @@ pub data Label {
   needs: List<Serial>,
 }
 
+// What the frame counts for in a store: its bytes, a byte for each piece, and its needs. The two
+// ends count alike, so whatever fits in the sender's store fits in the receiver's.
+pub fn Label.charge(self) -> Int { @size + @piece_count + 8 * @needs.size }
+
 // What differs between the packets of one frame.
 pub data Header {
   packet_number: Serial,

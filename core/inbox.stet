@@ -1,0 +1,142 @@
+// One track at the receiver. It puts frames together, and delivers each as soon as it's whole and
+// its needs have been delivered.
+import ./gate { Gate }
+import ./ledger { Ledger }
+import ./media { ByteCount, Content, Delivery, Frame, FrameCount, FrameId, Limits, Serial, Track }
+import ./wire { Label }
+
+pub type BadPacket = damaged | over_limit | inconsistent
+
+BadPacket is Shown {
+  fn text(self) -> Text {
+    match self {
+      :damaged => "the packet is damaged, or is from another session"
+      :over_limit => "the frame doesn't fit in this end's Limits, which should match the sender's"
+      :inconsistent => "the packet doesn't fit with what has been sent and received so far"
+    }
+  }
+}
+
+type Assembly {
+  label: Label,
+  deadline: MonotonicTime,
+  bytes: List<u8>,
+  has_piece: List<Bool>,
+  pieces_left: Int,
+}
+
+type Slot = unseen | assembling(Assembly) | played(Content) | late(Content)
+
+pub type Inbox {
+  track: Track,
+  max_frames: FrameCount,
+  max_bytes: ByteCount,
+  gate: Gate,
+  // The slots are for the frames from this one on. No frame before it will be delivered any more.
+  pub readonly floor: Int = 0,
+  slots: Deque<Slot> = Deque(),
+  pub readonly held_bytes: Int = 0,
+}
+
+pub fn Inbox.new(track: Track, limits: Limits) -> Inbox {
+  Inbox {
+    track,
+    max_frames: limits.max_frames,
+    max_bytes: limits.max_bytes(track),
+    gate: Gate.new(limits.max_frames),
+  }
+}
+
+// Stores a piece, unless it's a repeat or its frame is finished with.
+pub fn Inbox.add_piece(
+  edit self,
+  take label: Label,
+  index: ByteCount,
+  bytes: [u8],
+  deadline: MonotonicTime,
+) fails BadPacket {
+  require index < label.piece_count
+
+  if label.number < @floor { return }
+  at = label.number - @floor
+  start = wire.piece_start(label.size, label.piece_count, index)
+  if at >= @slots.size or @slots[at] is :unseen {
+    @begin_frame(at, label, deadline)
+  } else if @slots[at] is :assembling(known) and known.label != label {
+    fail :inconsistent
+  }
+
+  if edit @slots[at] is :assembling(frame) and not frame.has_piece[index] {
+    frame.bytes[start..start + bytes.size].copy_from(bytes)
+    frame.has_piece[index] = true
+    frame.pieces_left -= 1
+
+    // The sender's idea of this end's clock improves as it goes.
+    frame.deadline = deadline
+  }
+}
+
+fn Inbox.begin_frame(edit self, at: Int, take label: Label, deadline: MonotonicTime) {
+  if at >= @max_frames or label.charge() > @max_bytes - @held_bytes { fail BadPacket.over_limit }
+  while @slots.size <= at { @slots.push_back(:unseen) }
+  @held_bytes += label.charge()
+  bytes = List.filled(label.size, u8(0))
+  pieces_left = label.piece_count
+  has_piece = List.filled(pieces_left, false)
+  @slots[at] = :assembling(Assembly { label, deadline, bytes, has_piece, pieces_left })
+}
+
+// Delivers this frame if it's ready, and then those that were waiting for it.
+pub fn Inbox.deliver_from(edit self, number: Serial, now: MonotonicTime) -> List<Delivery> {
+  var deliveries = List<Delivery>()
+  if number < @floor { return deliveries }
+
+  // Needs only point back, so one pass finds them all.
+  for at in number - @floor..@slots.size {
+    if @deliver(at, now) is some(delivery) { deliveries.push(delivery) }
+    if deliveries.is_empty() { break }
+  }
+
+  deliveries
+}
+
+fn Inbox.deliver(edit self, at: Int, now: MonotonicTime) -> Delivery? {
+  :assembling(waiting) = @slots[at] else return none
+  if waiting.pieces_left > 0 { return none }
+  if not @gate.admit(waiting.label.number, waiting.label.needs) { return none }
+
+  is_in_time = now <= waiting.deadline
+  content = waiting.label.content
+  outcome: Slot = if is_in_time { :played(content) } else { :late(content) }
+  :assembling(whole) = replace(edit @slots[at], outcome) else panic("the slot was just read")
+  @held_bytes -= whole.label.charge()
+  id = FrameId { track: @track, number: whole.label.number }
+  needs = whole.label.needs.map(number => FrameId { track: @track, number })
+  frame = Frame { content, bytes: take whole.bytes, deadline: whole.deadline, needs }
+  if is_in_time { :play(id, frame) } else { :decode_only(id, frame) }
+}
+
+// Gives up on the frames before `floor`, and moves past those that have been delivered. The ledger
+// is told of each in order, whatever order they came in.
+pub fn Inbox.settle(edit self, floor: Int, edit ledger: Ledger) {
+  while @slots.first() is some(slot) and (@floor < floor or slot is :played(_) | :late(_)) {
+    decreases @slots.size
+
+    match slot {
+      :played(:sound(stretch)) => ledger.hear(stretch)
+      :late(:sound(stretch)) => ledger.miss_until(stretch.end)
+      :assembling(frame) => @held_bytes -= frame.label.charge()
+      :played(:picture) | :late(:picture) | :unseen => {}
+    }
+
+    @slots.pop_front()
+    @floor += 1
+  }
+
+  @floor = max(@floor, floor)
+}
+
+// Gives up on every frame that it has heard of.
+pub fn Inbox.settle_all(edit self, edit ledger: Ledger) {
+  @settle(@floor + @slots.size, edit ledger)
+}
