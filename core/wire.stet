@@ -19,6 +19,9 @@ const flag: u8 = 1
 const checksum_size = 4
 const max_run_size = 14
 
+// How long the receiver waits after a packet, so that one report can answer several.
+pub const report_delay = 5ms
+
 pub type Packet = piece(Header, Label, [u8]) | status(Status) | report(Report)
 
 // Describes a frame. Every piece repeats it, so that any of them can be the first to arrive.

@@ -1,0 +1,132 @@
+// The receiving end. It delivers frames, reports which packets arrived, and keeps the clerk's list.
+import ./arrivals { Arrivals }
+import ./inbox { BadPacket, Inbox }
+import ./ledger { Ledger }
+import ./media { Delivery, Limits, PacketSize, Stretch }
+import ./wire { Echo, Header, Label, Report, Status }
+
+// The clerk's final list. If the sender's last word never came, the list is exact up to the time
+// that's given, no sound after that was delivered, and this end can't know how much there was.
+pub type MissingSound = complete(List<Stretch>) | cut_off(List<Stretch>, Duration)
+
+pub unique type Receiver {
+  session: u32,
+  origin: MonotonicTime,
+  max_packet_size: PacketSize,
+  sound: Inbox,
+  pictures: Inbox,
+  ledger: Ledger = Ledger.new(),
+  sound_sent_until: Duration = 0s,
+  arrivals: Arrivals = Arrivals.new(),
+  owed: OwedReport? = none,
+  packet: List<u8> = [],
+  // Whether the sender has closed, and all its frames are settled.
+  pub readonly has_ended: Bool = false,
+}
+
+// When a report is due, and when the latest packet left and arrived.
+type OwedReport { due: MonotonicTime, sent_at: Duration, arrived_at: MonotonicTime }
+
+// Both ends need the same session number and limits. Choose a new number for each sender.
+pub fn Receiver.new(session: u32, now: MonotonicTime, limits: Limits = Limits {}) -> Receiver {
+  Receiver {
+    session,
+    origin: now,
+    max_packet_size: limits.max_packet_size,
+    sound: Inbox.new(:sound, limits),
+    pictures: Inbox.new(:picture, limits),
+  }
+}
+
+// Takes a packet from the sender, and returns the frames that it makes ready, each after its needs.
+// A packet that's refused is as good as lost, so it's safe to carry on.
+pub fn Receiver.receive(edit self, packet: [u8], now: MonotonicTime) -> List<Delivery>
+    fails BadPacket {
+  decoded = wire.decode(packet, @session) catch _ { fail BadPacket.damaged }
+  match take decoded {
+    :piece(header, label, bytes) => @receive_piece(header, label, bytes, now)
+    :status(status) => {
+      @receive_status(status, now)
+      []
+    }
+    :report(_) => fail BadPacket.inconsistent
+  }
+}
+
+fn Receiver.receive_piece(
+  edit self,
+  header: Header,
+  take label: Label,
+  bytes: [u8],
+  now: MonotonicTime,
+) -> List<Delivery> {
+  number = label.number
+  content = label.content
+  deadline = match header.due {
+    :at(time) => @origin + time
+    :within(time) => now + time
+  }
+
+  edit track = if content is :picture { @pictures } else { @sound }
+  track.settle(header.floor, edit @ledger)
+  track.add_piece(label, header.index, bytes, deadline)
+  deliveries = track.deliver_from(number, now)
+  track.settle(header.floor, edit @ledger)
+  if content is :sound(stretch) { @sound_sent_until = max(@sound_sent_until, stretch.end) }
+  @arrivals.add(header.packet_number)
+  @arrivals.forget_before(header.oldest_awaited)
+  @owe_report(header.sent_at, now)
+  deliveries
+}
+
+fn Receiver.receive_status(edit self, status: Status, now: MonotonicTime) {
+  @sound.settle(status.sound_floor, edit @ledger)
+  @pictures.settle(status.picture_floor, edit @ledger)
+  @ledger.miss_until(status.sound_settled_until)
+  @sound_sent_until = max(@sound_sent_until, status.sound_sent_until)
+  @has_ended = @has_ended or status.has_ended
+  @owe_report(status.sent_at, now)
+}
+
+fn Receiver.owe_report(edit self, sent_at: Duration, now: MonotonicTime) {
+  @owed = OwedReport { due: @wake_at() else (now + wire.report_delay), sent_at, arrived_at: now }
+}
+
+// Returns a packet to pass to the sender, if one is due. It's valid until the next call.
+pub fn Receiver.next_packet(edit self, now: MonotonicTime) -> edit [u8]? {
+  owed = try @owed
+  if now < owed.due { return none }
+  echo = Echo {
+    sent_at: owed.sent_at,
+    arrived_at: owed.arrived_at - @origin,
+    held_for: now - owed.arrived_at,
+  }
+
+  report = Report { echo, runs: @arrivals.newest_first(), has_ended: @has_ended }
+  wire.put_report(edit @packet, @session, report, @max_packet_size)
+  @owed = none
+  @packet[..]
+}
+
+// When `next_packet` will have a packet, or none if that takes another `receive`.
+pub fn Receiver.wake_at(self) -> MonotonicTime? { @owed?.due }
+
+// The sound that wasn't delivered in time, up to `sound_settled_until`. Nothing is ever taken off
+// the list, though its last stretch may grow.
+pub fn Receiver.missing_sound(self) -> [Stretch] { @ledger.missing }
+
+pub fn Receiver.sound_settled_until(self) -> Duration { @ledger.settled_until }
+
+// What the frames that are waiting for pieces or needs count for against the limits.
+pub fn Receiver.stored_bytes(self) -> Int { @sound.held_bytes + @pictures.held_bytes }
+
+// Gives up on whatever is still to come, and returns the clerk's list.
+pub fn Receiver.close(take self) -> MissingSound {
+  @sound.settle_all(edit @ledger)
+  @ledger.miss_until(@sound_sent_until)
+  if @has_ended {
+    :complete(@ledger.missing)
+  } else {
+    :cut_off(@ledger.missing, @ledger.settled_until)
+  }
+}
