@@ -1,0 +1,95 @@
+// What the sender knows of the link: when it's free, how long a packet takes, and what the
+// receiver's clock says. Times count from the sender's creation.
+import ./wire { Due, Echo }
+
+// In bytes a second, counting this package's headers but not those of UDP and IP.
+pub type Rate = Int where it >= 1
+
+// A frame, and the headers of all its packets.
+pub type ByteTotal = Int where 0 <= it <= 1 << 40
+
+// Timers fire late, so a sender that was idle may catch up by this much.
+const burst = 2ms
+
+// The two clocks are taken to drift apart by at most one part in this many.
+const drift_divisor = 5000
+
+// Allows for a lost report, which the next sound frame's report makes up for.
+const timeout_margin = 40ms
+
+// The receiver's clock is `offset` ahead, give or take `error`, as of `at`.
+type ClockFix { offset: Duration, error: Duration, at: Duration }
+
+type Measured {
+  clock: ClockFix,
+  // The smoothed arrival time less the sending time, which includes the clocks' offset.
+  forward: Duration,
+  last_sent_at: Duration,
+}
+
+pub type Link {
+  pub rate: Rate,
+  pub readonly free_at: Duration = 0s,
+  pub readonly round_trip: Duration,
+  jitter: Duration,
+  measured: Measured? = none,
+}
+
+pub fn Link.new(rate: Rate, assumed_round_trip: Duration) -> Link {
+  Link { rate, round_trip: assumed_round_trip, jitter: assumed_round_trip / 2 }
+}
+
+fn Link.time_to_send(self, bytes: ByteTotal) -> Duration {
+  (bytes * 1_000_000).ceil_div(@rate) * 1us
+}
+
+pub fn Link.occupy(edit self, bytes: ByteTotal, now: Duration) {
+  @free_at = max(@free_at, now - burst) + @time_to_send(bytes)
+}
+
+// How long a packet is expected to take, with the queues along the way as they are now.
+pub fn Link.transit(self) -> Duration {
+  measured = @measured else return @round_trip / 2
+  max(measured.forward - measured.clock.offset, 0s)
+}
+
+// When the last of these bytes would arrive, if they were the next to be sent.
+pub fn Link.predicted_arrival(self, bytes: ByteTotal, now: Duration) -> Duration {
+  max(now, @free_at) + @time_to_send(bytes) + @transit()
+}
+
+pub fn Link.due(self, deadline: Duration, now: Duration) -> Due {
+  measured = @measured else return :within(deadline - now - @transit())
+  :at(deadline + measured.clock.offset)
+}
+
+// How long after it was sent a packet counts as lost, once a later one is known to have arrived.
+pub fn Link.reordering_wait(self) -> Duration { @round_trip + @jitter * 2 + wire.report_delay }
+
+// The same, if no later one is.
+pub fn Link.timeout(self) -> Duration { @round_trip + @jitter * 4 + timeout_margin }
+
+// Learns from a report. The round trip is smoothed as in RFC 6298.
+pub fn Link.measure(edit self, echo: Echo, now: Duration) {
+  // On a very short link, drift can make the report seem to have been held for longer than it took.
+  round_trip = max(now - echo.sent_at - echo.held_for, 0s)
+  forward = echo.arrived_at - echo.sent_at
+  clock = ClockFix { offset: forward - round_trip / 2, error: round_trip / 2, at: now }
+  if @measured is none {
+    @round_trip = round_trip
+    @jitter = round_trip / 4
+    @measured = Measured { clock, forward, last_sent_at: echo.sent_at }
+  }
+
+  // A report that's repeated or overtaken would make the link look slower than it is.
+  if edit @measured is some(known) and echo.sent_at > known.last_sent_at {
+    known.last_sent_at = echo.sent_at
+    known.forward += (forward - known.forward) / 8
+    @jitter += ((round_trip - @round_trip).abs() - @jitter) / 4
+    @round_trip += (round_trip - @round_trip) / 8
+
+    // As in NTP, the quickest trip gives the best fix, since it met the fewest queues.
+    drift = (now - known.clock.at) / drift_divisor
+    if clock.error <= known.clock.error + drift { known.clock = clock }
+  }
+}
