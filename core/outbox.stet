@@ -1,0 +1,217 @@
+// One track at the sender: a bounded store of the frames that may still have to be sent.
+import ./gate { Gate }
+import ./media { ByteCount, Content, FrameCount, Limits, PacketSize, Serial, Track }
+import ./pieces { Pieces }
+import ./wire { Label }
+
+pub type Refused = too_large | too_many_needs | unknown_need | need_too_old
+
+Refused is Shown {
+  fn text(self) -> Text {
+    match self {
+      :too_large => "the frame is larger than max_sound_bytes or max_picture_bytes allows"
+      :too_many_needs => "the frame's needs would fill more than half of max_packet_size"
+      :unknown_need => "a frame can only need earlier frames of its own track"
+      :need_too_old => "the frame needs one that's more than max_frames back"
+    }
+  }
+}
+
+pub data Stored {
+  label: Label,
+  deadline: Duration,
+  bytes: List<u8>,
+  pieces: Pieces,
+  // A frame counts for this much until the floor passes it, even if it's abandoned before then,
+  // because the receiver may be holding it.
+  charge: ByteCount,
+  // The last frame that names this one as a need, or else this one. Searches stop there.
+  last_dependent: Serial,
+  is_abandoned: Bool = false,
+} where bytes.size <= charge
+
+pub type Outbox {
+  pub readonly track: Track,
+  max_packet_size: PacketSize,
+  pub readonly max_frames: FrameCount,
+  pub readonly max_bytes: ByteCount,
+  // The frames from `floor` on. Whatever needs an abandoned frame is abandoned too.
+  pub readonly floor: Int = 0,
+  pub readonly frames: Deque<Stored> = Deque(),
+  pub readonly used_bytes: Int = 0,
+  // The frames before the floor that the receiver is known to have delivered.
+  delivered: Gate,
+  // Where the last sound frame before the floor ends.
+  pub readonly settled_until: Duration = 0s,
+  // The lost pieces of the frames that aren't abandoned.
+  pub readonly lost: Int = 0,
+  // The frames before this one have nothing unsent.
+  sent_until: Int = 0,
+}
+  claim @frames.size <= @max_frames
+  claim @used_bytes == @frames.map(frame => frame.charge).sum() and @used_bytes <= @max_bytes
+
+pub fn Outbox.new(track: Track, limits: Limits) -> Outbox {
+  claim result.max_frames == limits.max_frames
+  claim result.max_bytes
+    == if track is :sound { limits.max_sound_bytes } else { limits.max_picture_bytes }
+
+  Outbox {
+    track,
+    max_packet_size: limits.max_packet_size,
+    max_frames: limits.max_frames,
+    max_bytes: limits.max_bytes(track),
+    delivered: Gate.new(limits.max_frames),
+  }
+}
+
+pub fn Outbox.next_number(self) -> Int { @floor + @frames.size }
+
+// Whether the frame has been delivered or still may be, and the next frame can reach it.
+pub fn Outbox.can_build_on(self, number: Serial) -> Bool {
+  if number >= @next_number() or number < @next_number() - @max_frames { return false }
+  if number < @floor {
+    @delivered.remembers(number)
+  } else {
+    not @frames[number - @floor].is_abandoned
+  }
+}
+
+// Stores a frame, and gives up the oldest ones if it needs their room. If it needs a frame that has
+// been abandoned, it gets a number, and is abandoned at once.
+pub fn Outbox.add(
+  edit self,
+  content: Content,
+  take bytes: List<u8>,
+  deadline: Duration,
+  take needs: List<Serial>,
+) -> Serial fails Refused {
+  claim if fails { identical(self, old self) }
+
+  var label = @label_for(content, bytes.size, needs)
+  number = label.number
+  if label.needs.all(need => @can_build_on(need)) { @make_room(label.charge()) }
+
+  // Making room may have cost it one of its needs.
+  if not label.needs.all(need => @can_build_on(need)) {
+    @make_room(0)
+    label.needs = []
+    pieces = Pieces.new(0)
+    @frames.push_back(Stored {
+      label,
+      deadline,
+      bytes: [],
+      pieces,
+      charge: 0,
+      last_dependent: number,
+      is_abandoned: true,
+    })
+
+    @release()
+    return number
+  }
+
+  for need in label.needs {
+    if need >= @floor { @frames[need - @floor].last_dependent = number }
+  }
+
+  bytes.shrink_to_fit()
+  charge = label.charge()
+  pieces = Pieces.new(label.piece_count)
+  @frames.push_back(Stored { label, deadline, bytes, pieces, charge, last_dependent: number })
+  @used_bytes += charge
+  number
+}
+
+fn Outbox.label_for(self, content: Content, size: Size, take needs: List<Serial>) -> Label {
+  number = @next_number()
+  if needs.any(need => need >= number) { fail Refused.unknown_need }
+  if needs.any(need => need < number - @max_frames) { fail Refused.need_too_old }
+  room = @max_packet_size - wire.max_overhead(needs.size)
+  if room < @max_packet_size / 2 { fail Refused.too_many_needs }
+  if size > @max_bytes { fail Refused.too_large }
+  label = Label { number, content, size, piece_count: max(size.ceil_div(room), 1), needs }
+  if label.charge() > @max_bytes { fail Refused.too_large }
+  label
+}
+
+fn Outbox.make_room(edit self, charge: Size) {
+  require charge <= @max_bytes
+  claim @frames.size < @max_frames and @used_bytes + charge <= @max_bytes
+  claim @max_frames == old @max_frames and @max_bytes == old @max_bytes
+
+  while @frames.size >= @max_frames or @used_bytes + charge > @max_bytes {
+    decreases @frames.size
+
+    if not @frames[0].pieces.have_all_arrived() { @abandon(0) }
+    @drop_oldest()
+  }
+}
+
+// Gives up on the frame at this position, and on all that depend on it. They keep their positions
+// until the next `release`.
+pub fn Outbox.abandon(edit self, root: Size) {
+  claim @frames.size == old @frames.size
+
+  var end = root + 1
+  for at in root..@frames.size {
+    if at >= end { break }
+    frame = @frames[at]
+    is_doomed = at == root
+      or frame.label.needs.any(need => need >= @floor and @frames[need - @floor].is_abandoned)
+    if frame.is_abandoned or not is_doomed { continue }
+    end = max(end, frame.last_dependent - @floor + 1)
+    @lost -= frame.pieces.lost
+    @frames[at].is_abandoned = true
+    @frames[at].bytes = []
+    @frames[at].pieces = Pieces.new(0)
+  }
+}
+
+// Moves the floor past the frames that need nothing more. An abandoned frame has no pieces.
+pub fn Outbox.release(edit self) {
+  while @frames.first() is some(oldest) and oldest.pieces.have_all_arrived() {
+    decreases @frames.size
+
+    @drop_oldest()
+  }
+}
+
+fn Outbox.drop_oldest(edit self) {
+  oldest = @frames.pop_front() else panic("there's a frame to drop")
+  @used_bytes -= oldest.charge
+  @floor += 1
+  if oldest.label.content is :sound(stretch) { @settled_until = stretch.end }
+  if not oldest.is_abandoned and not @delivered.admit(oldest.label.number, oldest.label.needs) {
+    panic("a frame is abandoned along with its needs")
+  }
+}
+
+// The position of the oldest frame that has an unsent piece.
+pub fn Outbox.first_unsent(self) -> Size? {
+  for at in max(@sent_until - @floor, 0)..@frames.size {
+    if @frames[at].pieces.unsent > 0 { return at }
+  }
+
+  none
+}
+
+// Takes a piece of the frame that `first_unsent` found, and returns its index.
+pub fn Outbox.take_unsent(edit self, at: Size) -> Int {
+  @sent_until = @floor + at
+  @frames[at].pieces.take_unsent()
+}
+
+pub fn Outbox.take_lost(edit self, at: Size) -> Int {
+  @lost -= 1
+  @frames[at].pieces.take_lost()
+}
+
+// Records what became of a piece, unless its frame is already finished with.
+pub fn Outbox.record(edit self, number: Serial, index: Int, has_arrived: Bool) {
+  if number < @floor or @frames[number - @floor].is_abandoned { return }
+  edit pieces = @frames[number - @floor].pieces
+  lost_before = pieces.lost
+  if has_arrived { pieces.mark_arrived(index) } else { pieces.mark_lost(index) }
+  @lost += pieces.lost - lost_before
+}

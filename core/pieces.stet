@@ -1,0 +1,60 @@
+// What has become of each piece of one frame.
+import ./media { ByteCount }
+
+type Piece = unsent | in_flight | lost | arrived
+
+pub type Pieces {
+  states: List<Piece>,
+  // How many are in these states. The unsent ones are the last.
+  pub readonly unsent: Int,
+  pub readonly lost: Int = 0,
+  arrived: Int = 0,
+  // No piece before this one is lost, so repairing a large frame doesn't search it over and over.
+  search_from: Int = 0,
+}
+
+pub fn Pieces.new(count: ByteCount) -> Pieces {
+  Pieces { states: List.filled(count, Piece.unsent), unsent: count }
+}
+
+pub fn Pieces.have_all_arrived(self) -> Bool { @arrived == @states.size }
+
+// Returns the index of a piece, which is now in flight.
+pub fn Pieces.take_unsent(edit self) -> Int {
+  require @unsent > 0
+
+  index = @states.size - @unsent
+  @states[index] = :in_flight
+  @unsent -= 1
+  index
+}
+
+pub fn Pieces.take_lost(edit self) -> Int {
+  require @lost > 0
+
+  while @states[@search_from] is not :lost { @search_from += 1 }
+  @states[@search_from] = :in_flight
+  @lost -= 1
+  @search_from
+}
+
+// This changes nothing if another copy has arrived.
+pub fn Pieces.mark_lost(edit self, index: Int) {
+  if @states[index] is not :in_flight { return }
+  @states[index] = :lost
+  @lost += 1
+  @search_from = min(@search_from, index)
+}
+
+// A piece that was thought lost may arrive after all.
+pub fn Pieces.mark_arrived(edit self, index: Int) {
+  match @states[index] {
+    :unsent => panic("only a piece that was sent is reported on")
+    :arrived => return
+    :lost => @lost -= 1
+    :in_flight => {}
+  }
+
+  @states[index] = :arrived
+  @arrived += 1
+}
