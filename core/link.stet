@@ -1,5 +1,6 @@
 // What the sender knows of the link: when it's free, how long a packet takes, and what the
 // receiver's clock says. Times count from the sender's creation.
+import ./flights { Patience }
 import ./wire { Due, Echo }
 
 // In bytes a second, counting this package's headers but not those of UDP and IP.
@@ -63,11 +64,12 @@ pub fn Link.due(self, deadline: Duration, now: Duration) -> Due {
   :at(deadline + measured.clock.offset)
 }
 
-// How long after it was sent a packet counts as lost, once a later one is known to have arrived.
-pub fn Link.reordering_wait(self) -> Duration { @round_trip + @jitter * 2 + wire.report_delay }
-
-// The same, if no later one is.
-pub fn Link.timeout(self) -> Duration { @round_trip + @jitter * 4 + timeout_margin }
+pub fn Link.patience(self) -> Patience {
+  Patience {
+    overtaken: @round_trip + @jitter * 2 + wire.report_delay,
+    unanswered: @round_trip + @jitter * 4 + timeout_margin,
+  }
+}
 
 // Learns from a report. The round trip is smoothed as in RFC 6298.
 pub fn Link.measure(edit self, echo: Echo, now: Duration) {

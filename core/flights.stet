@@ -1,0 +1,91 @@
+// The packets that were sent lately, and the decision that one is lost. A resent piece goes in a
+// packet with a new number, so a report says which copy arrived.
+import ./media { Serial, Track }
+import ./wire { Run }
+
+pub data Flight { track: Track, frame: Serial, index: Int, sent_at: Duration }
+
+// How long after it was sent a packet is lost, if a later one has arrived and if none has.
+pub data Patience { overtaken: Duration, unanswered: Duration }
+
+type Entry { flight: Flight, has_arrived: Bool = false }
+
+pub type Flights {
+  pub readonly capacity: Size,
+  // The log starts with the packet of this number.
+  pub readonly oldest: Int = 0,
+  log: Deque<Entry> = Deque(),
+  // Every packet before this one has arrived or been called lost.
+  judged_until: Int = 0,
+  newest_arrived: Int = -1,
+} where capacity > 0
+  claim @log.size <= @capacity
+
+pub fn Flights.new(capacity: Size) -> Flights {
+  require capacity > 0
+
+  Flights { capacity }
+}
+
+pub fn Flights.next_number(self) -> Int { @oldest + @log.size }
+
+// If the log is full, its oldest packet is forgotten. That's returned if it has to be called lost.
+pub fn Flights.add(edit self, flight: Flight) -> Flight? {
+  var lost: Flight? = none
+  if @log.size >= @capacity {
+    if @judged_until == @oldest {
+      if not @log[0].has_arrived { lost = @log[0].flight }
+      @judged_until += 1
+    }
+
+    @log.pop_front()
+    @oldest += 1
+  }
+
+  @log.push_back(Entry { flight })
+  lost
+}
+
+// Calls `on_arrival` for each packet in the run that wasn't yet known to have arrived.
+pub fn Flights.confirm(edit self, run: Run, on_arrival: fn(Flight)) {
+  require run.last < @next_number()
+
+  @newest_arrived = max(@newest_arrived, run.last)
+  for number in max(run.first, @oldest)..run.last + 1 {
+    edit entry = @log[number - @oldest]
+    if not entry.has_arrived {
+      entry.has_arrived = true
+      on_arrival(entry.flight)
+    }
+  }
+}
+
+// Calls `on_loss` for each packet that has just run out of time.
+pub fn Flights.judge(edit self, now: Duration, patience: Patience, on_loss: fn(Flight)) {
+  for number in @judged_until..@next_number() {
+    entry = @log[number - @oldest]
+    if not entry.has_arrived {
+      if now < @lost_at(number, patience) { break }
+      on_loss(entry.flight)
+    }
+
+    @judged_until += 1
+  }
+
+  // A lost packet is kept for a while, in case it was only slow.
+  for _ in @oldest..@judged_until {
+    if not @log[0].has_arrived and now < @log[0].flight.sent_at + patience.unanswered * 2 { break }
+    @log.pop_front()
+    @oldest += 1
+  }
+}
+
+// When `judge` will next have something to do, if no report comes.
+pub fn Flights.next_judgment(self, patience: Patience) -> Duration? {
+  if @judged_until < @next_number() { @lost_at(@judged_until, patience) } else { none }
+}
+
+fn Flights.lost_at(self, number: Int, patience: Patience) -> Duration {
+  wait = if number < @newest_arrived { patience.overtaken } else { patience.unanswered }
+  @log[number - @oldest].flight.sent_at + wait
+}

@@ -1,0 +1,48 @@
+const patience = Patience { overtaken: 100ms, unanswered: 200ms }
+
+// Packet n has frame n, and is sent at n ms.
+fn flight(n: Serial) -> Flight {
+  Flight { track: :sound, frame: n, index: 0, sent_at: n * 1ms }
+}
+
+fn sent(count: Size, capacity: Size = 100) -> Flights {
+  var flights = Flights.new(capacity)
+  for n in 0..count { _ = flights.add(flight(n)) }
+  flights
+}
+
+fn Flights.arrivals(edit self, first: Serial, last: Serial) -> List<Int> {
+  var frames = List<Int>()
+  @confirm(Run { first, last }, arrived => frames.push(arrived.frame))
+  frames
+}
+
+fn Flights.losses(edit self, now: Duration) -> List<Int> {
+  var frames = List<Int>()
+  @judge(now, patience, lost => frames.push(lost.frame))
+  frames
+}
+
+test "an overtaken packet is lost sooner than the last one, and each is lost once" {
+  var flights = sent(4)
+  expect flights.arrivals(1, 2) == [1, 2]
+  expect flights.next_judgment(patience) == 100ms
+  expect flights.losses(99ms).is_empty() and flights.losses(100ms) == [0]
+  expect flights.next_judgment(patience) == 203ms
+  expect flights.losses(202ms).is_empty() and flights.losses(203ms) == [3]
+  expect flights.next_judgment(patience) is none and flights.losses(1s).is_empty()
+  expect flights.log.is_empty()
+}
+
+test "a packet that was called lost can still be confirmed, once" {
+  var flights = sent(2)
+  expect flights.losses(250ms) == [0, 1]
+  expect flights.arrivals(0, 0) == [0] and flights.arrivals(0, 1) == [1]
+}
+
+test "a packet that's pushed out of a full log is lost, unless it has arrived" {
+  var flights = sent(2, capacity: 2)
+  _ = flights.arrivals(1, 1)
+  expect flights.add(flight(2)) == flight(0) and flights.add(flight(3)) is none
+  expect flights.losses(1s) == [2, 3]
+}
