@@ -37,6 +37,11 @@ pub data Label {
 // ends count alike, so whatever fits in the sender's store fits in the receiver's.
 pub fn Label.charge(self) -> Int { @size + @piece_count + 8 * @needs.size }
 
+// No packet of this frame is larger.
+pub fn Label.max_packet_size(self) -> Int {
+  @size.ceil_div(@piece_count) + max_overhead(@needs.size)
+}
+
 // What differs between the packets of one frame.
 pub data Header {
   packet_number: Serial,

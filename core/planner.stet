@@ -1,0 +1,92 @@
+// Chooses which of a track's frames to send a piece of, and abandons those that are past saving.
+import ./link { Link }
+import ./outbox { Outbox, Stored }
+import ./policy { Price, Repair, Rescue }
+
+// The lists are scratch space, with a flag for each position in the store.
+pub type Planner { price: Price, is_broken: List<Bool> = [], is_dependent: List<Bool> = [] }
+
+pub fn Planner.new(price: Price) -> Planner { Planner { price } }
+
+// Returns the position of the frame whose repair goes next.
+pub fn Planner.next_repair(edit self, edit outbox: Outbox, link: Link, now: Duration) -> Size? {
+  while outbox.lost > 0 {
+    lost_before = outbox.lost
+    best = @survey(edit outbox, link, now)
+
+    // If a chain was abandoned, the other repairs may now rescue less than was counted.
+    if outbox.lost == lost_before { return best }
+  }
+
+  none
+}
+
+// Only weighs a damaged frame if nothing that it needs is damaged too. Its repair would be no use
+// until theirs are made, and they're credited with whatever it would rescue.
+fn Planner.survey(edit self, edit outbox: Outbox, link: Link, now: Duration) -> Size? {
+  @is_broken.grow_to(outbox.frames.size, false)
+  var best: (Size, Repair)? = none
+  for at in 0..outbox.frames.size {
+    frame = outbox.frames[at]
+    must_wait = needs_any(frame, outbox.floor, 0, @is_broken)
+    @is_broken[at] = must_wait or frame.pieces.lost > 0
+    if must_wait or frame.pieces.lost == 0 { continue }
+
+    cost = u32(frame.pieces.lost)
+    arrival = link.predicted_arrival(cost * frame.label.max_packet_size(), now)
+    repair = Repair { cost, rescue: @rescue(outbox, at, arrival) }
+    if policy.judge(outbox.track, repair, @price) is not :resend {
+      outbox.abandon(at)
+    } else if best is not some((_, rival)) or repair.outranks(rival) {
+      best = (at, repair)
+    }
+  }
+
+  best.map(((at, _)) => at)
+}
+
+// Returns the position of the oldest frame that has a piece to send for the first time. That goes
+// unless every deadline has really passed, so that a bad prediction can't silence the hearing.
+pub fn Planner.next_unsent(edit self, edit outbox: Outbox, now: Duration) -> Size? {
+  while outbox.first_unsent() is some(at) {
+    if now <= outbox.frames[at].deadline or @rescue(outbox, at, now).worth > 0 { return at }
+    outbox.abandon(at)
+  }
+
+  none
+}
+
+// What it would rescue if the frame at `root` were whole at `arrival`.
+fn Planner.rescue(edit self, outbox: Outbox, root: Size, arrival: Duration) -> Rescue {
+  @is_dependent.grow_to(outbox.frames.size, false)
+  var rescue = Rescue {}, end = root + 1
+  for at in root..outbox.frames.size {
+    if at >= end { break }
+    frame = outbox.frames[at]
+    depends =
+      at == root or (not frame.is_abandoned and needs_any(frame, outbox.floor, root, @is_dependent))
+    @is_dependent[at] = depends
+    if not depends { continue }
+
+    end = max(end, frame.last_dependent - outbox.floor + 1)
+    if at == outbox.frames.size - 1 { rescue.holds_newest = true }
+    if arrival <= frame.deadline {
+      rescue.worth += worth(frame)
+      rescue.first_deadline = min(rescue.first_deadline else frame.deadline, frame.deadline)
+    }
+  }
+
+  rescue
+}
+
+// Whether a frame needs one that's flagged. The flags before position `from` are stale.
+fn needs_any(frame: Stored, floor: Int, from: Size, flags: [Bool]) -> Bool {
+  frame.label.needs.any(need => need >= floor + from and flags[need - floor])
+}
+
+fn worth(frame: Stored) -> Int {
+  match frame.label.content {
+    :sound(stretch) => (stretch.end - stretch.start).micros()
+    :picture => 1
+  }
+}
