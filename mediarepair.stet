@@ -3,8 +3,12 @@
 pub module
 
 import ./core/inbox
+import ./core/link
 import ./core/media
+import ./core/outbox
+import ./core/policy
 import ./core/receiver
+import ./core/sender
 
 pub type Track = media.Track
 pub type Stretch = media.Stretch
@@ -17,6 +21,13 @@ pub type Limits = media.Limits
 pub type PacketSize = media.PacketSize
 pub type FrameCount = media.FrameCount
 pub type ByteCount = media.ByteCount
+
+pub type Sender = sender.Sender
+pub type Options = sender.Options
+pub type Rate = link.Rate
+pub type Price = policy.Price
+pub type Counts = outbox.Counts
+pub type Refused = outbox.Refused
 
 pub type Receiver = receiver.Receiver
 pub type Delivery = media.Delivery

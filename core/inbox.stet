@@ -59,7 +59,7 @@ pub fn Inbox.add_piece(
 
   if label.number < @floor { return }
   at = label.number - @floor
-  start = wire.piece_start(label.size, label.piece_count, index)
+  start = label.piece_start(index)
   if at >= @slots.size or @slots[at] is :unseen {
     @begin_frame(at, label, deadline)
   } else if @slots[at] is :assembling(known) and known.label != label {

@@ -4,7 +4,13 @@ import ./media { ByteCount, Content, FrameCount, Limits, PacketSize, Serial, Tra
 import ./pieces { Pieces }
 import ./wire { Label }
 
-pub type Refused = too_large | too_many_needs | unknown_need | need_too_old
+pub type Refused =
+  | too_large
+  | too_many_needs
+  | unknown_need
+  | need_too_old
+  | sound_overlaps
+  | closed
 
 Refused is Shown {
   fn text(self) -> Text {
@@ -13,9 +19,15 @@ Refused is Shown {
       :too_many_needs => "the frame's needs would fill more than half of max_packet_size"
       :unknown_need => "a frame can only need earlier frames of its own track"
       :need_too_old => "the frame needs one that's more than max_frames back"
+      :sound_overlaps => "a sound frame can't start before the last one ends"
+      :closed => "the sender has been closed"
     }
   }
 }
+
+// Totals for one track. A frame that the sender abandons may still have arrived, if only the
+// reports were lost, so it's the receiver's list that says what's missing.
+pub data Counts { packets: Int = 0, resent_packets: Int = 0, abandoned_frames: Int = 0 }
 
 pub data Stored {
   label: Label,
@@ -47,6 +59,7 @@ pub type Outbox {
   pub readonly lost: Int = 0,
   // The frames before this one have nothing unsent.
   sent_until: Int = 0,
+  pub readonly counts: Counts = Counts {},
 }
   claim @frames.size <= @max_frames
   claim @used_bytes == @frames.map(frame => frame.charge).sum() and @used_bytes <= @max_bytes
@@ -107,6 +120,7 @@ pub fn Outbox.add(
       is_abandoned: true,
     })
 
+    @counts.abandoned_frames += 1
     @release()
     return number
   }
@@ -162,6 +176,7 @@ pub fn Outbox.abandon(edit self, root: Size) {
     if frame.is_abandoned or not is_doomed { continue }
     end = max(end, frame.last_dependent - @floor + 1)
     @lost -= frame.pieces.lost
+    @counts.abandoned_frames += 1
     @frames[at].is_abandoned = true
     @frames[at].bytes = []
     @frames[at].pieces = Pieces.new(0)
@@ -196,14 +211,19 @@ pub fn Outbox.first_unsent(self) -> Size? {
   none
 }
 
+pub fn Outbox.has_work(self) -> Bool { @lost > 0 or @first_unsent() is not none }
+
 // Takes a piece of the frame that `first_unsent` found, and returns its index.
 pub fn Outbox.take_unsent(edit self, at: Size) -> Int {
   @sent_until = @floor + at
+  @counts.packets += 1
   @frames[at].pieces.take_unsent()
 }
 
 pub fn Outbox.take_lost(edit self, at: Size) -> Int {
   @lost -= 1
+  @counts.packets += 1
+  @counts.resent_packets += 1
   @frames[at].pieces.take_lost()
 }
 

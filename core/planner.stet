@@ -8,8 +8,23 @@ pub type Planner { price: Price, is_broken: List<Bool> = [], is_dependent: List<
 
 pub fn Planner.new(price: Price) -> Planner { Planner { price } }
 
+// Takes the piece to send next, and returns its frame's number and its index. Repairs go first.
+pub fn Planner.take_piece(
+  edit self,
+  edit outbox: Outbox,
+  link: Link,
+  now: Duration,
+) -> (Int, Int)? {
+  if @next_repair(edit outbox, link, now) is some(at) {
+    return (outbox.floor + at, outbox.take_lost(at))
+  }
+
+  at = try @next_unsent(edit outbox, now)
+  (outbox.floor + at, outbox.take_unsent(at))
+}
+
 // Returns the position of the frame whose repair goes next.
-pub fn Planner.next_repair(edit self, edit outbox: Outbox, link: Link, now: Duration) -> Size? {
+fn Planner.next_repair(edit self, edit outbox: Outbox, link: Link, now: Duration) -> Size? {
   while outbox.lost > 0 {
     lost_before = outbox.lost
     best = @survey(edit outbox, link, now)
@@ -47,7 +62,7 @@ fn Planner.survey(edit self, edit outbox: Outbox, link: Link, now: Duration) -> 
 
 // Returns the position of the oldest frame that has a piece to send for the first time. That goes
 // unless every deadline has really passed, so that a bad prediction can't silence the hearing.
-pub fn Planner.next_unsent(edit self, edit outbox: Outbox, now: Duration) -> Size? {
+fn Planner.next_unsent(edit self, edit outbox: Outbox, now: Duration) -> Size? {
   while outbox.first_unsent() is some(at) {
     if now <= outbox.frames[at].deadline or @rescue(outbox, at, now).worth > 0 { return at }
     outbox.abandon(at)

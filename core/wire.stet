@@ -37,6 +37,9 @@ pub data Label {
 // ends count alike, so whatever fits in the sender's store fits in the receiver's.
 pub fn Label.charge(self) -> Int { @size + @piece_count + 8 * @needs.size }
 
+// A frame is cut into nearly equal pieces. Returns where one starts, and the one before it ends.
+pub fn Label.piece_start(self, index: ByteCount) -> Int { @size * index / @piece_count }
+
 // No packet of this frame is larger.
 pub fn Label.max_packet_size(self) -> Int {
   @size.ceil_div(@piece_count) + max_overhead(@needs.size)
@@ -81,13 +84,6 @@ pub data Damaged {}
 
 // The most bytes that a piece's packet has besides its share of the frame.
 pub fn max_overhead(need_count: Size) -> Int { 88 + 3 * need_count }
-
-// A frame is cut into nearly equal pieces. Returns where one starts, and the one before it ends.
-pub fn piece_start(size: ByteCount, piece_count: ByteCount, index: ByteCount) -> Int {
-  require piece_count > 0
-
-  size * index / piece_count
-}
 
 pub fn put_piece(edit out: List<u8>, session: u32, header: Header, label: Label, bytes: [u8]) {
   (due_flag, due) = match header.due {
@@ -179,8 +175,8 @@ fn read_packet(body: [u8]) -> Packet {
   match tag & ~flag {
     wire.sound_tag | wire.picture_tag => {
       (header, label) = read_piece(edit input, tag & ~flag == sound_tag, has_flag)
-      end = piece_start(label.size, label.piece_count, header.index + 1)
-      size = end - piece_start(label.size, label.piece_count, header.index)
+      end = label.piece_start(header.index + 1)
+      size = end - label.piece_start(header.index)
       if input.rest.size != size { fail Damaged {} }
       :piece(header, label, input.rest)
     }

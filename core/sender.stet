@@ -1,0 +1,215 @@
+// The sending end. It stores frames, paces their packets, and repairs what's worth repairing.
+import ./flights { Flight, Flights }
+import ./inbox { BadPacket }
+import ./link { Link, Rate }
+import ./media { Frame, FrameId, Limits, Track }
+import ./outbox { Counts, Outbox, Refused }
+import ./planner { Planner }
+import ./policy { Price }
+import ./wire { Header, Status }
+
+const status_interval = 100ms
+
+pub data Options {
+  limits: Limits = Limits {},
+  // Used until the first report comes back.
+  assumed_round_trip: Duration = 100ms,
+  // How many packets may be resent for each picture that they rescue.
+  resends_per_picture: Price = 4,
+} where assumed_round_trip >= 0s
+
+// When it's `ending`, every frame is settled, and the receiver has been told but hasn't answered.
+type Phase = open | closed | ending | finished
+
+pub unique type Sender {
+  session: u32,
+  origin: MonotonicTime,
+  sound: Outbox,
+  pictures: Outbox,
+  link: Link,
+  flights: Flights,
+  planner: Planner,
+  sound_sent_until: Duration = 0s,
+  status_due: Duration = 0s,
+  phase: Phase = :open,
+  packet: List<u8> = [],
+}
+
+// Both ends need the same session number and limits. Choose a new number for each sender.
+pub fn Sender.new(
+  session: u32,
+  rate: Rate,
+  now: MonotonicTime,
+  options: Options = Options {},
+) -> Sender {
+  limits = options.limits
+
+  // A piece has at most one copy in flight, so this leaves as much room again for lost ones.
+  max_bytes = limits.max_sound_bytes + limits.max_picture_bytes
+  max_pieces = max_bytes / (limits.max_packet_size / 2) + 2 * limits.max_frames
+  Sender {
+    session,
+    origin: now,
+    sound: Outbox.new(:sound, limits),
+    pictures: Outbox.new(:picture, limits),
+    link: Link.new(rate, options.assumed_round_trip),
+    flights: Flights.new(2 * max_pieces),
+    planner: Planner.new(options.resends_per_picture),
+  }
+}
+
+fn Sender.outbox(self, track: Track) -> edit Outbox {
+  if track is :sound { @sound } else { @pictures }
+}
+
+// Queues a frame. If the store is full, its oldest frames are given up to make room. A frame that
+// needs one which was given up is given up at once, and `can_build_on` then says so.
+//
+// Sound has to be sent in order. Any time that no frame covers is listed as missing, so cover a
+// pause with a frame that has no bytes.
+pub fn Sender.send(edit self, take frame: Frame) -> FrameId fails Refused {
+  Frame { content, bytes, deadline, needs } = take frame
+  track = content.track()
+  if @phase is not :open { fail Refused.closed }
+  if content is :sound(stretch) and stretch.start < @sound_sent_until {
+    fail Refused.sound_overlaps
+  }
+
+  if needs.any(need => need.track != track) { fail Refused.unknown_need }
+
+  deadline_here = deadline - @origin
+  number = @outbox(track).add(content, bytes, deadline_here, needs.map(need => need.number))
+  if content is :sound(stretch) { @sound_sent_until = stretch.end }
+  FrameId { track, number }
+}
+
+// Whether a new frame that needs this one has a chance of being delivered.
+pub fn Sender.can_build_on(self, id: FrameId) -> Bool { @outbox(id.track).can_build_on(id.number) }
+
+// Returns a packet to pass to the receiver, if one is due. It's valid until the next call. Call it
+// until it returns none, after each `send` or `receive` and at `wake_at`.
+pub fn Sender.next_packet(edit self, now: MonotonicTime) -> edit [u8]? {
+  time = now - @origin
+  @notice_losses(time)
+  if @phase is :finished or time < @link.free_at { return none }
+
+  if time >= @status_due or @is_drained() {
+    @write_status(time)
+  } else if not @write_next_piece(time) {
+    return none
+  }
+
+  @packet[..]
+}
+
+fn Sender.notice_losses(edit self, now: Duration) {
+  @flights.judge(now, @link.patience(), lost => record(edit @sound, edit @pictures, lost, false))
+}
+
+fn record(edit sound: Outbox, edit pictures: Outbox, flight: Flight, has_arrived: Bool) {
+  edit track = if flight.track is :sound { sound } else { pictures }
+  track.record(flight.frame, flight.index, has_arrived)
+}
+
+fn Sender.is_drained(self) -> Bool {
+  @phase is :closed and @sound.frames.is_empty() and @pictures.frames.is_empty()
+}
+
+fn Sender.write_status(edit self, now: Duration) {
+  if @is_drained() { @phase = :ending }
+  wire.put_status(edit @packet, @session, Status {
+    sent_at: now,
+    sound_floor: @sound.floor,
+    picture_floor: @pictures.floor,
+    sound_settled_until: @sound.settled_until,
+    sound_sent_until: @sound_sent_until,
+    has_ended: @phase is :ending,
+  })
+
+  @link.occupy(@packet.size, now)
+
+  // Counting from when the link is free leaves room for frames at any rate.
+  @status_due = max(now, @link.free_at) + status_interval
+}
+
+// The order is sound repairs, new sound, picture repairs and new pictures.
+fn Sender.write_next_piece(edit self, now: Duration) -> Bool {
+  @write_piece_of(:sound, now) or @write_piece_of(:picture, now)
+}
+
+fn Sender.write_piece_of(edit self, track: Track, now: Duration) -> Bool {
+  edit store = if track is :sound { @sound } else { @pictures }
+  piece = @planner.take_piece(edit store, @link, now)
+  store.release()
+  (number, index) = piece else return false
+
+  frame = store.frames[number - store.floor]
+  header = Header {
+    packet_number: @flights.next_number(),
+    oldest_awaited: @flights.oldest,
+    sent_at: now,
+    floor: store.floor,
+    due: @link.due(frame.deadline, now),
+    index,
+  }
+
+  bytes = frame.bytes[frame.label.piece_start(index)..frame.label.piece_start(index + 1)]
+  wire.put_piece(edit @packet, @session, header, frame.label, bytes)
+  @link.occupy(@packet.size, now)
+  if @flights.add(Flight { track, frame: number, index, sent_at: now }) is some(forgotten) {
+    record(edit @sound, edit @pictures, forgotten, false)
+  }
+
+  true
+}
+
+// Takes a packet from the receiver. One that's refused changes nothing, so it's safe to carry on.
+pub fn Sender.receive(edit self, packet: [u8], now: MonotonicTime) fails BadPacket {
+  time = now - @origin
+  decoded = wire.decode(packet, @session) catch _ { fail BadPacket.damaged }
+  :report(report) = decoded else fail BadPacket.inconsistent
+  is_possible = 0s <= report.echo.sent_at <= time
+    and report.echo.held_for >= 0s
+    and report.runs.all(run => run.last < @flights.next_number())
+  if not is_possible { fail BadPacket.inconsistent }
+
+  @link.measure(report.echo, time)
+  for run in report.runs {
+    @flights.confirm(run, arrived => record(edit @sound, edit @pictures, arrived, true))
+  }
+
+  @sound.release()
+  @pictures.release()
+  if report.has_ended and @phase is :ending { @phase = :finished }
+}
+
+// When to call `next_packet` again if nothing else happens, or none once the sender has finished.
+// The time may already have passed.
+pub fn Sender.wake_at(self) -> MonotonicTime? {
+  if @phase is :finished { return none }
+  has_work = @sound.has_work() or @pictures.has_work() or @is_drained()
+  sending = if has_work { @link.free_at } else { max(@link.free_at, @status_due) }
+  @origin + min(sending, @flights.next_judgment(@link.patience()) else sending)
+}
+
+// For a congestion controller. The sender never changes its rate by itself.
+pub fn Sender.set_rate(edit self, rate: Rate) { @link.rate = rate }
+
+pub fn Sender.round_trip(self) -> Duration { @link.round_trip }
+
+// How long a packet is predicted to take to reach the receiver.
+pub fn Sender.transit(self) -> Duration { @link.transit() }
+
+pub fn Sender.counts(self, track: Track) -> Counts { @outbox(track).counts }
+
+// What the track's frames count for against its limit.
+pub fn Sender.stored_bytes(self, track: Track) -> Int { @outbox(track).used_bytes }
+
+// Says that there are no more frames. Keep passing packets until `is_finished`, or until you give
+// up.
+pub fn Sender.close(edit self) {
+  if @phase is :open { @phase = :closed }
+}
+
+// Whether the receiver has confirmed the end, so that its list of missing sound is complete.
+pub fn Sender.is_finished(self) -> Bool { @phase is :finished }
