@@ -59,6 +59,9 @@ pub type Outbox {
   pub readonly lost: Int = 0,
   // The frames before this one have nothing unsent.
   sent_until: Int = 0,
+  // The packets that a self-contained frame is expected to take: as many as the last one did, or as
+  // the largest frame since.
+  pub readonly fresh_cost: Int = 0,
   pub readonly counts: Counts = Counts {},
 }
   claim @frames.size <= @max_frames
@@ -90,6 +93,10 @@ pub fn Outbox.can_build_on(self, number: Serial) -> Bool {
   }
 }
 
+pub fn Outbox.wants_fresh(self) -> Bool {
+  @next_number() == 0 or not @can_build_on(@next_number() - 1)
+}
+
 // Stores a frame, and gives up the oldest ones if it needs their room. If it needs a frame that has
 // been abandoned, it gets a number, and is abandoned at once.
 pub fn Outbox.add(
@@ -103,6 +110,7 @@ pub fn Outbox.add(
 
   var label = @label_for(content, bytes.size, needs)
   number = label.number
+  @fresh_cost = max(label.piece_count, if label.needs.is_empty() { 0 } else { @fresh_cost })
   if label.needs.all(need => @can_build_on(need)) { @make_room(label.charge()) }
 
   // Making room may have cost it one of its needs.

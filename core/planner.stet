@@ -4,7 +4,12 @@ import ./outbox { Outbox, Stored }
 import ./policy { Price, Repair, Rescue }
 
 // The lists are scratch space, with a flag for each position in the store.
-pub type Planner { price: Price, is_broken: List<Bool> = [], is_dependent: List<Bool> = [] }
+pub type Planner {
+  price: Price,
+  is_broken: List<Bool> = [],
+  is_dependent: List<Bool> = [],
+  is_needed: List<Bool> = [],
+}
 
 pub fn Planner.new(price: Price) -> Planner { Planner { price } }
 
@@ -15,12 +20,43 @@ pub fn Planner.take_piece(
   link: Link,
   now: Duration,
 ) -> (Int, Int)? {
+  if outbox.track is :picture { @abandon_if_fresh_is_cheaper(edit outbox, now) }
   if @next_repair(edit outbox, link, now) is some(at) {
     return (outbox.floor + at, outbox.take_lost(at))
   }
 
   at = try @next_unsent(edit outbox, now)
   (outbox.floor + at, outbox.take_unsent(at))
+}
+
+// Abandons the newest picture's chain if it would take more packets to mend than to start again.
+fn Planner.abandon_if_fresh_is_cheaper(edit self, edit outbox: Outbox, now: Duration) {
+  is_behind = outbox.first_unsent() is some(at) and now > outbox.frames[at].deadline
+  if (outbox.lost == 0 and not is_behind) or outbox.wants_fresh() { return }
+
+  size = outbox.frames.size
+  @is_needed.clear()
+  @is_needed.grow_to(size, false)
+  @is_needed[size - 1] = true
+  var cost = 0
+  for at in reverse 0..size {
+    if not @is_needed[at] { continue }
+    cost += arrears(outbox.frames[at], now)
+    for need in outbox.frames[at].label.needs {
+      if need >= outbox.floor { @is_needed[need - outbox.floor] = true }
+    }
+  }
+
+  if cost <= outbox.fresh_cost { return }
+  for at in 0..size {
+    if @is_needed[at] and arrears(outbox.frames[at], now) > 0 { outbox.abandon(at) }
+  }
+}
+
+// The packets by which a frame holds its chain back: those lost, and those overdue and still
+// unsent.
+fn arrears(frame: Stored, now: Duration) -> Int {
+  frame.pieces.lost + if now > frame.deadline { frame.pieces.unsent } else { 0 }
 }
 
 // Returns the position of the frame whose repair goes next.

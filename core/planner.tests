@@ -123,3 +123,47 @@ test "an unsent frame is dropped once its deadline and its dependents' have pass
   expect planner.next_unsent(edit outbox, 20ms) == 1
   expect planner.next_unsent(edit outbox, 21ms) is none
 }
+
+// A fresh picture of 4 packets, and a chain of two more that have lost 2 and `lost`.
+fn damaged_chain(lost: Size) -> Outbox {
+  var outbox = pictures()
+  outbox.sent(1s, pieces: 4)
+  outbox.sent(1s, [0], pieces: 3, lost: 2)
+  outbox.sent(1s, [0], pieces: 3, lost: 3)
+  outbox.sent(1s, [1], pieces: 3, lost: lost)
+  outbox
+}
+
+test "a chain is repaired when a fresh picture would cost as much" {
+  var outbox = damaged_chain(2), planner = Planner.new(4)
+  expect planner.take_piece(edit outbox, fast_link(), 0s) == (1, 0) and not outbox.wants_fresh()
+}
+
+test "a fresh picture is requested when it's cheaper, until one is sent" {
+  var outbox = damaged_chain(3), planner = Planner.new(4)
+
+  // Frame 2 isn't part of the newest one's chain, so it's judged on its own.
+  expect planner.take_piece(edit outbox, fast_link(), 0s) == (2, 0) and outbox.wants_fresh()
+  expect [0, 1, 2, 3].map(number => outbox.can_build_on(number)) == [true, false, true, false]
+  outbox.sent(1s, [3])
+  expect outbox.wants_fresh()
+  outbox.sent(1s)
+  expect not outbox.wants_fresh()
+}
+
+test "a fresh picture isn't taken to be smaller than the pictures since the last" {
+  var outbox = pictures(), planner = Planner.new(4)
+  outbox.sent(1s)
+  outbox.sent(1s, [0], pieces: 9, lost: 5)
+  expect planner.take_piece(edit outbox, fast_link(), 0s) == (1, 0)
+}
+
+test "a chain that has fallen behind by more than a fresh picture is dropped" {
+  var outbox = pictures(), planner = Planner.new(4)
+  for n in 0..4 {
+    _ = outbox.add(:picture, [], n * 30ms, if n == 0 { [] } else { [n - 1] })
+  }
+
+  expect planner.take_piece(edit outbox, fast_link(), 30ms) == (0, 0)
+  expect planner.take_piece(edit outbox, fast_link(), 61ms) is none and outbox.wants_fresh()
+}

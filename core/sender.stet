@@ -86,6 +86,10 @@ pub fn Sender.send(edit self, take frame: Frame) -> FrameId fails Refused {
 // Whether a new frame that needs this one has a chance of being delivered.
 pub fn Sender.can_build_on(self, id: FrameId) -> Bool { @outbox(id.track).can_build_on(id.number) }
 
+// Whether the track's next frame should be self-contained, because it's the first or because the
+// newest one was abandoned. Ask just before encoding each frame.
+pub fn Sender.wants_fresh(self, track: Track) -> Bool { @outbox(track).wants_fresh() }
+
 // Returns a packet to pass to the receiver, if one is due. It's valid until the next call. Call it
 // until it returns none, after each `send` or `receive` and at `wake_at`.
 pub fn Sender.next_packet(edit self, now: MonotonicTime) -> edit [u8]? {
