@@ -1,0 +1,46 @@
+// One direction of a simulated network, for the demo, the tests and the benchmark.
+import random
+
+pub data Weather {
+  delay: Duration = 30ms,
+  // Each packet takes up to this much longer, so packets can overtake each other.
+  jitter: Duration = 0s,
+  loss_percent: Int = 0,
+  repeat_percent: Int = 0,
+  // Everything that's sent from the first time until the second is lost.
+  outages: List<(Duration, Duration)> = [],
+}
+
+type Carried { arrives_at: Duration, order: Int, packet: List<u8> }
+
+pub type Channel {
+  weather: Weather,
+  rng: random.Rng,
+  carried: Heap<Carried> = Heap(),
+  count: Int = 0,
+}
+
+pub fn Channel.new(take weather: Weather, seed: Int) -> Channel {
+  Channel { weather, rng: random.new(seed) }
+}
+
+pub fn Channel.put(edit self, packet: [u8], now: Duration) {
+  is_out = @weather.outages.any(((from, until)) => from <= now < until)
+  if is_out or @rng.below(100) < @weather.loss_percent { return }
+  copies = if @rng.below(100) < @weather.repeat_percent { 2 } else { 1 }
+  for _ in 0..copies {
+    arrives_at = now + @weather.delay + @rng.below(@weather.jitter.micros() + 1) * 1us
+    @carried.push(Carried { arrives_at, order: @count, packet: copy packet }, is_sooner)
+    @count += 1
+  }
+}
+
+pub fn Channel.next_arrival(self) -> Duration? { @carried.peek()?.arrives_at }
+
+pub fn Channel.arrived(edit self, now: Duration) -> List<u8>? {
+  if (try @next_arrival()) > now { return none }
+  first = try @carried.pop(is_sooner)
+  take first.packet
+}
+
+fn is_sooner(a: Carried, b: Carried) -> Bool { (a.arrives_at, a.order) < (b.arrives_at, b.order) }

@@ -1,0 +1,145 @@
+import mediarepair { Content, Frame, FrameId, Limits, Stretch, Track }
+import random
+import ../demo/network { Weather }
+import ./rig { Rig, sender_clock }
+
+// Sends 50 frames of sound and 25 pictures a second, in which each picture needs the one before.
+// Returns how many fresh pictures were asked for.
+fn hold_hearing(edit rig: Rig, length: Duration, budget: Duration) -> Int {
+  var previous = List<FrameId>(), fresh_pictures = 0
+  for tick in 0..length / 20ms {
+    start = tick * 20ms
+    rig.run_until(start)
+    deadline = sender_clock(start + budget)
+    content: Content = :sound(Stretch { start, end: start + 20ms })
+    _ = rig.send(Frame { content, bytes: List.filled(80, u8.wrap(tick)), deadline })
+    if tick % 2 == 1 { continue }
+    if rig.sender.wants_fresh(:picture) {
+      previous = []
+      fresh_pictures += 1
+    }
+
+    bytes = List.filled(if previous.is_empty() { 20_000 } else { 3000 }, u8.wrap(tick))
+    previous = [rig.send(Frame { content: :picture, bytes, deadline, needs: previous })]
+  }
+
+  rig.run_until(length + 1s)
+  fresh_pictures
+}
+
+test "on a clear link everything is played, and nothing is resent" {
+  var rig = Rig.new(Weather {}, Weather {}, 250_000)
+  expect hold_hearing(edit rig, 4s, 200ms) == 1
+  for track in Track.all {
+    expect rig.share_played(track) == 1.0 and rig.sender.counts(track).resent_packets == 0
+  }
+
+  expect rig.finish().is_empty()
+}
+
+test "with time to repair, losing a tenth of the packets loses no word and no picture" {
+  lossy = Weather { loss_percent: 10, jitter: 5ms, repeat_percent: 2 }
+  var rig = Rig.new(lossy, lossy, 250_000)
+  expect hold_hearing(edit rig, 6s, 600ms) == 1 and rig.share_played(:picture) == 1.0
+  counts = rig.sender.counts(:picture)
+  expect counts.resent_packets < counts.packets / 6
+  expect rig.finish().is_empty()
+}
+
+test "with no time to repair, no word is resent, and those that are lost are listed" {
+  var rig = Rig.new(Weather { delay: 80ms, loss_percent: 10 }, Weather { delay: 80ms }, 250_000)
+  _ = hold_hearing(edit rig, 4s, 150ms)
+  expect rig.sender.counts(:sound).resent_packets == 0
+  expect rig.finish().size > 10
+}
+
+test "after an outage the picture starts afresh, and the clerk is told what was lost" {
+  outage = Weather { outages: [(1s, 3s)] }
+  var rig = Rig.new(outage, outage, 250_000)
+  expect hold_hearing(edit rig, 5s, 200ms) > 1
+  for number in 85..125 { expect rig.played.has(FrameId { track: :picture, number }) }
+  expect rig.finish() is [gap] and gap.start == 1s and 2800ms <= gap.end <= 3s
+}
+
+test "if only the reports are lost, no word is" {
+  var rig = Rig.new(Weather {}, Weather { outages: [(1s, 3s)] }, 250_000)
+  _ = hold_hearing(edit rig, 4s, 200ms)
+  expect rig.finish().is_empty()
+}
+
+test "on a link too thin for the pictures, every word still gets through" {
+  var rig = Rig.new(Weather { loss_percent: 3 }, Weather {}, 30_000)
+  _ = hold_hearing(edit rig, 6s, 500ms)
+  expect rig.share_played(:picture) < 0.5
+  expect rig.finish().is_empty()
+}
+
+test "a link that's far slower than was assumed is learned" {
+  slow = Weather { delay: 400ms }
+  var rig = Rig.new(slow, slow, 250_000)
+  _ = hold_hearing(edit rig, 5s, 700ms)
+  for number in 50..125 { expect rig.played.has(FrameId { track: :picture, number }) }
+  expect rig.finish().is_empty()
+}
+
+test "a link that never comes back leaves the store bounded, and the list says it was cut off" {
+  limits = Limits { max_frames: 16, max_picture_bytes: 50_000 }
+  dead = Weather { outages: [(1s, 1000h)] }
+  var rig = Rig.new(dead, dead, 250_000, limits: limits)
+  _ = hold_hearing(edit rig, 4s, 1h)
+  receiver = take rig.receiver
+  expect receiver.close() is :cut_off([], until) and until == 1s
+}
+
+type Percent = Int where 0 <= it <= 60
+type Millis = Int where 0 <= it <= 300
+
+data Storm { delay: Millis, jitter: Millis, loss: Percent, repeats: Percent, outage: Millis }
+
+fn Storm.weather(self) -> Weather {
+  Weather {
+    delay: @delay * 1ms,
+    jitter: @jitter * 500us,
+    loss_percent: @loss,
+    repeat_percent: @repeats,
+    outages: [(400ms, 400ms + @outage * 3ms)],
+  }
+}
+
+// Frames have any size, deadline and needs, and come in bursts, into stores that are often full.
+test "the rules hold in any weather" (there: Storm, back: Storm, seed: u16) {
+  var rng = random.new(seed)
+  limits = Limits {
+    max_packet_size: 256,
+    max_frames: [1, 3, 8, 1024][rng.below(4)],
+    max_sound_bytes: [1000, 100_000][rng.below(2)],
+    max_picture_bytes: [1000, 5000, 100_000][rng.below(3)],
+  }
+
+  rate = [5000, 50_000, 1 << 40][rng.below(3)]
+  var rig = Rig.new(there.weather(), back.weather(), rate, seed, limits)
+  var counts = [0, 0], spoken = 0s
+  for _ in 0..80 {
+    rig.run_until(rig.now + rng.below(3) * 15ms)
+    track = Track.all[rng.below(2)]
+    var content = Content.picture
+    if track is :sound {
+      end = spoken + (1 + rng.below(40)) * 1ms
+      content = :sound(Stretch { start: spoken, end })
+      spoken = end
+    }
+
+    var needs = List<FrameId>()
+    reach = min(counts[Int(track)], min(limits.max_frames, 5))
+    for _ in 0..rng.below(min(reach, 2) + 1) {
+      needs.push(FrameId { track, number: counts[Int(track)] - 1 - rng.below(reach) })
+    }
+
+    bytes = rng.bytes(rng.below(4) * rng.below(300))
+    deadline = sender_clock(rig.now + (rng.below(1200) - 50) * 1ms)
+    _ = rig.send(Frame { content, bytes, deadline, needs })
+    counts[Int(track)] += 1
+  }
+
+  _ = rig.finish()
+}

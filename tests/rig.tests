@@ -1,0 +1,152 @@
+// Runs a sender and a receiver over a simulated network, and checks NOTES.md's rules from outside,
+// against its own record of what was sent.
+import mediarepair { Delivery, Frame, FrameId, Limits, Options, Receiver, Sender, Stretch, Track }
+import ../core/wire
+import ../demo/network { Channel, Weather }
+
+const session: u32 = 77
+
+// The two ends' clocks are nowhere near each other.
+pub fn sender_clock(time: Duration) -> MonotonicTime { MonotonicTime.distant_past() + 1h + time }
+fn receiver_clock(time: Duration) -> MonotonicTime { MonotonicTime.distant_past() + 900h + time }
+
+pub unique data Rig {
+  sender: Sender,
+  receiver: Receiver,
+  limits: Limits,
+  there: Channel,
+  back: Channel,
+  // How far the receiver's idea of a deadline may be from the truth.
+  clock_error: Duration,
+  now: Duration = 0s,
+  sent: Map<FrameId, Frame> = Map(),
+  // The latest deadline of each frame and of all that depend on it.
+  serves_until: Map<FrameId, MonotonicTime> = Map(),
+  pieces_seen: Set<(FrameId, Int)> = Set(),
+  delivered: Set<FrameId> = Set(),
+  played: Set<FrameId> = Set(),
+}
+
+pub fn Rig.new(
+  there: Weather,
+  back: Weather,
+  rate: Int,
+  seed: Int = 1,
+  limits: Limits = Limits {},
+) -> Rig {
+  // Half the difference between the two directions can't be measured. Before the first report, the
+  // error is the difference from the 50 ms that the sender assumes.
+  unknowable = ((there.delay - back.delay).abs() + there.jitter + back.jitter) / 2
+  Rig {
+    sender: Sender.new(session, rate, sender_clock(0s), Options { limits }),
+    receiver: Receiver.new(session, receiver_clock(-3s), limits),
+    limits,
+    there: Channel.new(there, seed),
+    back: Channel.new(back, seed + 1),
+    clock_error: max(unknowable, (there.delay - 50ms).abs() + there.jitter) + 1us,
+  }
+}
+
+pub fn Rig.send(edit self, frame: Frame) -> FrameId {
+  id = @sender.send(frame)
+  @sent[id] = frame
+  var ancestors: List<FrameId> = [id]
+  while ancestors.pop() is some(ancestor) {
+    if @serves_until.get(ancestor) is some(time) and time >= frame.deadline { continue }
+    @serves_until[ancestor] = frame.deadline
+    ancestors.extend(@sent[ancestor].needs)
+  }
+
+  expect @sender.stored_bytes(id.track) <= @limits.max_bytes(id.track)
+  id
+}
+
+// Goes from event to event, so an end that asked to be woken too late would miss its deadlines.
+pub fn Rig.run_until(edit self, end: Duration) {
+  loop {
+    @exchange()
+    wakes = [
+      @sender.wake_at().map(time => time - sender_clock(0s)),
+      @receiver.wake_at().map(time => time - receiver_clock(0s)),
+      @there.next_arrival(),
+      @back.next_arrival(),
+    ]
+
+    next = wakes.filter_map(time => time).min() else end
+    if next >= end { break }
+    @now = max(@now, next)
+  }
+
+  @now = end
+}
+
+fn Rig.exchange(edit self) {
+  while @there.arrived(@now) is some(packet) {
+    for delivery in @receiver.receive(packet, receiver_clock(@now)) { @check_delivery(delivery) }
+  }
+
+  while @back.arrived(@now) is some(packet) { @sender.receive(packet, sender_clock(@now)) }
+  if @receiver.next_packet(receiver_clock(@now)) is some(packet) { @back.put(packet, @now) }
+  var has_sent_picture = false
+  while @sender.next_packet(sender_clock(@now)) is some(borrowed) {
+    packet = copy borrowed
+    expect packet.size <= @limits.max_packet_size
+    @there.put(packet, @now)
+    :piece(header, label, _) = wire.decode(packet, session) else continue
+    id = FrameId { track: label.content.track(), number: label.number }
+    if @pieces_seen.has((id, header.index)) {
+      expect sender_clock(@now + @sender.transit()) <= @serves_until[id]
+    }
+
+    @pieces_seen.add((id, header.index))
+    if id.track is :picture { has_sent_picture = true } else { expect not has_sent_picture }
+  }
+}
+
+fn Rig.check_delivery(edit self, delivery: Delivery) {
+  (id, frame, is_played) = match delivery {
+    :play(id, frame) => (id, frame, true)
+    :decode_only(id, frame) => (id, frame, false)
+  }
+
+  original = @sent[id]
+  expect not @delivered.has(id) and original.needs.all(need => @delivered.has(need))
+  expect frame == Frame { ..original, deadline: frame.deadline }
+  error = (frame.deadline - receiver_clock(0s)) - (original.deadline - sender_clock(0s))
+  expect error.abs() <= @clock_error
+  expect is_played == (receiver_clock(@now) <= frame.deadline)
+  @delivered.add(id)
+  if is_played { @played.add(id) }
+}
+
+pub fn Rig.share_played(self, track: Track) -> F64 {
+  F64(@played.count(id => id.track == track)) / F64(@sent.count((id, _) => id.track == track))
+}
+
+// The sound that was sent and not played, up to a time.
+pub fn Rig.unheard(self, until: Duration) -> List<Stretch> {
+  var stretches = List<Stretch>()
+  for id, frame in @sent {
+    :sound(stretch) = frame.content else continue
+    if @played.has(id) or stretch.end > until { continue }
+    if edit stretches.last() is some(last) and last.end == stretch.start {
+      last.end = stretch.end
+    } else {
+      stretches.push(stretch)
+    }
+  }
+
+  stretches
+}
+
+// Closes the hearing, and checks the clerk's list both as it stands and in the end.
+pub fn Rig.finish(take self) -> List<Stretch> {
+  expect @receiver.missing_sound() == @unheard(@receiver.sound_settled_until())
+  @sender.close()
+  @run_until(@now + 60s)
+  expect @sender.is_finished() and @receiver.stored_bytes() == 0
+  missing = @unheard(1000h)
+  receiver = take @receiver
+  expect receiver.close() == :complete(missing)
+  missing
+}
