@@ -1,13 +1,14 @@
 // What has become of each piece of one frame.
 import ./media { ByteCount }
 
-type Piece = unsent | in_flight | lost | arrived
+type Piece = unsent | in_flight | lost | resent | arrived
 
 pub type Pieces {
   states: List<Piece>,
   // How many are in these states. The unsent ones are the last.
   pub readonly unsent: Int,
   pub readonly lost: Int = 0,
+  pub readonly resent: Int = 0,
   arrived: Int = 0,
   // No piece before this one is lost, so repairing a large frame doesn't search it over and over.
   search_from: Int = 0,
@@ -33,14 +34,20 @@ pub fn Pieces.take_lost(edit self) -> Int {
   require @lost > 0
 
   while @states[@search_from] is not :lost { @search_from += 1 }
-  @states[@search_from] = :in_flight
+  @states[@search_from] = :resent
   @lost -= 1
+  @resent += 1
   @search_from
 }
 
 // This changes nothing if another copy has arrived.
 pub fn Pieces.mark_lost(edit self, index: Int) {
-  if @states[index] is not :in_flight { return }
+  match @states[index] {
+    :unsent | :lost | :arrived => return
+    :resent => @resent -= 1
+    :in_flight => {}
+  }
+
   @states[index] = :lost
   @lost += 1
   @search_from = min(@search_from, index)
@@ -52,6 +59,7 @@ pub fn Pieces.mark_arrived(edit self, index: Int) {
     :unsent => panic("only a piece that was sent is reported on")
     :arrived => return
     :lost => @lost -= 1
+    :resent => @resent -= 1
     :in_flight => {}
   }
 

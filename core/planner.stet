@@ -54,9 +54,12 @@ fn Planner.abandon_if_fresh_is_cheaper(edit self, edit outbox: Outbox, now: Dura
 }
 
 // The packets by which a frame holds its chain back: those lost, and those overdue and still
-// unsent.
+// unsent. A lost one counts until its repair is confirmed. Otherwise, in an outage, each loss would
+// look cheap as it was noticed, and an ever longer chain would be resent again and again.
 fn arrears(frame: Stored, now: Duration) -> Int {
-  frame.pieces.lost + if now > frame.deadline { frame.pieces.unsent } else { 0 }
+  frame.pieces.lost
+    + frame.pieces.resent
+    + if now > frame.deadline { frame.pieces.unsent } else { 0 }
 }
 
 // Returns the position of the frame whose repair goes next.

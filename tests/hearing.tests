@@ -61,6 +61,15 @@ test "after an outage the picture starts afresh, and the clerk is told what was 
   expect rig.finish() is [gap] and gap.start == 1s and 2800ms <= gap.end <= 3s
 }
 
+// Losses are noticed one at a time here, and there's room to resend each at once.
+test "on a fast link, an outage doesn't have the whole chain resent over and over" {
+  outage = Weather { outages: [(1s, 4s)] }
+  var rig = Rig.new(outage, outage, 1 << 30)
+  expect hold_hearing(edit rig, 5s, 200ms) > 1
+  counts = rig.sender.counts(:picture)
+  expect counts.resent_packets < counts.packets / 2
+}
+
 test "if only the reports are lost, no word is" {
   var rig = Rig.new(Weather {}, Weather { outages: [(1s, 3s)] }, 250_000)
   _ = hold_hearing(edit rig, 4s, 200ms)

@@ -13,6 +13,7 @@ type Drawing = List<Drawn> where it.size <= 12
 data Plain {
   pieces: Int,
   lost: Int,
+  resent: Int = 0,
   deadline: Int,
   worth: Int,
   needs: List<Int>,
@@ -41,6 +42,8 @@ fn abandon(edit frames: List<Plain>, root: Int) {
 
 fn damaged(frames: [Plain]) -> List<Int> { numbers(frames).filter(i => frames[i].lost > 0) }
 
+fn missing(frame: Plain) -> Int { frame.lost + frame.resent }
+
 fn candidates(frames: [Plain]) -> List<Int> {
   damaged(frames).filter(i => damaged(frames).all(j => j == i or not depends(frames, i, j)))
 }
@@ -61,8 +64,8 @@ fn is_justified(frames: [Plain], track: Track, root: Int) -> Bool {
 
 fn plain_repair(edit frames: List<Plain>, track: Track) -> Int? {
   if track is :picture and frames.find_last_where(frame => frame.needs.is_empty()) is some(key) {
-    chain = damaged(frames).filter(i => newest_needs(frames, i))
-    if frames[key..].all(frame => frame.pieces < chain.sum(i => frames[i].lost)) {
+    chain = numbers(frames).filter(i => newest_needs(frames, i) and missing(frames[i]) > 0)
+    if frames[key..].all(frame => frame.pieces < chain.sum(i => missing(frames[i]))) {
       for i in chain { abandon(edit frames, i) }
     }
   }
@@ -81,6 +84,7 @@ fn plain_repair(edit frames: List<Plain>, track: Track) -> Int? {
 
   best = try ranked.first()
   frames[best].lost -= 1
+  frames[best].resent += 1
   best
 }
 
