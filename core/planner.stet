@@ -3,12 +3,13 @@ import ./link { Link }
 import ./outbox { Outbox, Stored }
 import ./policy { Price, Repair, Rescue }
 
-// The lists are scratch space, with a flag for each position in the store.
+// The lists are scratch space. Those of flags have one for each position in the store.
 pub type Planner {
   price: Price,
   is_broken: List<Bool> = [],
   is_dependent: List<Bool> = [],
   is_needed: List<Bool> = [],
+  chain: List<Size> = [],
 }
 
 pub fn Planner.new(price: Price) -> Planner { Planner { price } }
@@ -20,7 +21,7 @@ pub fn Planner.take_piece(
   link: Link,
   now: Duration,
 ) -> (Int, Int)? {
-  if outbox.track is :picture { @abandon_if_fresh_is_cheaper(edit outbox, now) }
+  @review_newest_chain(edit outbox, link, now)
   if @next_repair(edit outbox, link, now) is some(at) {
     return (outbox.floor + at, outbox.take_lost(at))
   }
@@ -29,27 +30,53 @@ pub fn Planner.take_piece(
   (outbox.floor + at, outbox.take_unsent(at))
 }
 
-// Abandons the newest picture's chain if it would take more packets to mend than to start again.
-fn Planner.abandon_if_fresh_is_cheaper(edit self, edit outbox: Outbox, now: Duration) {
+// Each new frame brings its chain a later deadline, so a chain that's still growing never runs out
+// of time by itself. This stops it growing when it's better to start again.
+fn Planner.review_newest_chain(edit self, edit outbox: Outbox, link: Link, now: Duration) {
   is_behind = outbox.first_unsent() is some(at) and now > outbox.frames[at].deadline
   if (outbox.lost == 0 and not is_behind) or outbox.wants_fresh() { return }
 
+  @find_newest_chain(outbox)
+  match outbox.track {
+    :picture => abandon_if_fresh_is_cheaper(edit outbox, @chain, now)
+    :sound => abandon_newest_if_stuck(edit outbox, @chain, link, now)
+  }
+}
+
+// Finds the positions of the newest frame and of all that it depends on, with the newest first.
+fn Planner.find_newest_chain(edit self, outbox: Outbox) {
   size = outbox.frames.size
+  @chain.clear()
   @is_needed.clear()
   @is_needed.grow_to(size, false)
   @is_needed[size - 1] = true
-  var cost = 0
   for at in reverse 0..size {
     if not @is_needed[at] { continue }
-    cost += arrears(outbox.frames[at], now)
+    @chain.push(at)
     for need in outbox.frames[at].label.needs {
       if need >= outbox.floor { @is_needed[need - outbox.floor] = true }
     }
   }
+}
 
-  if cost <= outbox.fresh_cost { return }
-  for at in 0..size {
-    if @is_needed[at] and arrears(outbox.frames[at], now) > 0 { outbox.abandon(at) }
+fn abandon_if_fresh_is_cheaper(edit outbox: Outbox, chain: [Size], now: Duration) {
+  if chain.sum(at => arrears(outbox.frames[at], now)) <= outbox.fresh_cost { return }
+  for at in reverse chain {
+    if arrears(outbox.frames[at], now) > 0 { outbox.abandon(at) }
+  }
+}
+
+// Sound isn't given up for its cost, but only if what has to go before it can't arrive in time.
+fn abandon_newest_if_stuck(edit outbox: Outbox, chain: [Size], link: Link, now: Duration) {
+  var backlog = 0
+  for at in chain[1..] {
+    frame = outbox.frames[at]
+    owed = frame.pieces.lost + frame.pieces.unsent
+    backlog += owed * frame.label.max_packet_size()
+  }
+
+  if backlog > 0 and link.predicted_arrival(backlog, now) > outbox.frames[chain[0]].deadline {
+    outbox.abandon(chain[0])
   }
 }
 

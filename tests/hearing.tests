@@ -70,6 +70,22 @@ test "on a fast link, an outage doesn't have the whole chain resent over and ove
   expect counts.resent_packets < counts.packets / 2
 }
 
+test "sound in which each frame needs the last is heard again soon after an outage" {
+  outage = Weather { outages: [(1s, 11s)] }
+  var rig = Rig.new(outage, outage, 12_000), needs = List<FrameId>()
+  for tick in 0..750 {
+    start = tick * 20ms
+    rig.run_until(start)
+    if rig.sender.wants_fresh(:sound) { needs = [] }
+    content: Content = :sound(Stretch { start, end: start + 20ms })
+    deadline = sender_clock(start + 300ms)
+    needs = [rig.send(Frame { content, bytes: List.filled(80, u8(0)), deadline, needs })]
+  }
+
+  missing = rig.finish()
+  expect missing[0].start == 1s and missing[missing.size - 1].end <= 11.5s
+}
+
 test "if only the reports are lost, no word is" {
   var rig = Rig.new(Weather {}, Weather { outages: [(1s, 3s)] }, 250_000)
   _ = hold_hearing(edit rig, 4s, 200ms)

@@ -70,6 +70,14 @@ fn plain_repair(edit frames: List<Plain>, track: Track) -> Int? {
     }
   }
 
+  if track is :sound and frames.size > 0 {
+    newest = frames.size - 1
+    chain = damaged(frames).filter(i => i != newest and newest_needs(frames, i))
+    if not chain.is_empty() and frames[newest].deadline <= chain.sum(i => frames[i].lost) {
+      abandon(edit frames, newest)
+    }
+  }
+
   while candidates(frames).filter(i => not is_justified(frames, track, i)).last() is some(i) {
     abandon(edit frames, copy i)
   }
