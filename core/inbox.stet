@@ -101,6 +101,14 @@ pub fn Inbox.deliver_from(edit self, number: Serial, now: MonotonicTime) -> List
 }
 
 fn Inbox.deliver(edit self, at: Int, now: MonotonicTime) -> Delivery? {
+  // The gate's record is exactly what's been delivered, and a frame's needs are already on it.
+  claim if result is some(:play(id, frame) | :decode_only(id, frame)) {
+    @gate.admitted == old @gate.admitted + [id.number]
+      and every need in frame.needs { (old @gate.admitted).has(need.number) }
+  } else {
+    @gate.admitted == old @gate.admitted
+  }
+
   :assembling(waiting) = @slots[at] else return none
   if waiting.pieces_left > 0 { return none }
   if not @gate.admit(waiting.label.number, waiting.label.needs) { return none }

@@ -65,7 +65,11 @@ pub type Outbox {
   pub readonly counts: Counts = Counts {},
 }
   claim @frames.size <= @max_frames
-  claim @used_bytes == @frames.map(frame => frame.charge).sum() and @used_bytes <= @max_bytes
+  claim @used_bytes == @frames.items().sum(frame => frame.charge) and @used_bytes <= @max_bytes
+  claim @lost == @frames.items().sum(frame => frame.pieces.lost)
+  claim every frame in @frames {
+    if frame.is_abandoned { frame.pieces.lost == 0 }
+  }
 
 pub fn Outbox.new(track: Track, limits: Limits) -> Outbox {
   claim result.max_frames == limits.max_frames
@@ -133,16 +137,19 @@ pub fn Outbox.add(
     return number
   }
 
-  for need in label.needs {
-    if need >= @floor { @frames[need - @floor].last_dependent = number }
-  }
-
+  for need in label.needs { @note_dependent(need, number) }
   bytes.shrink_to_fit()
   charge = label.charge()
   pieces = Pieces.new(label.piece_count)
   @frames.push_back(Stored { label, deadline, bytes, pieces, charge, last_dependent: number })
   @used_bytes += charge
   number
+}
+
+fn Outbox.note_dependent(edit self, need: Serial, dependent: Serial) {
+  claim @frames.size == old @frames.size
+
+  if need >= @floor { @frames[need - @floor].last_dependent = dependent }
 }
 
 fn Outbox.label_for(self, content: Content, size: Size, take needs: List<Serial>) -> Label {
@@ -173,7 +180,11 @@ fn Outbox.make_room(edit self, charge: Size) {
 // Gives up on the frame at this position, and on all that depend on it. They keep their positions
 // until the next `release`.
 pub fn Outbox.abandon(edit self, root: Size) {
-  claim @frames.size == old @frames.size
+  claim @frames.size == old @frames.size and @floor == old @floor and @lost <= old @lost
+  claim @counts.abandoned_frames >= old @counts.abandoned_frames
+  claim if @counts.abandoned_frames == old @counts.abandoned_frames {
+    identical(self, old self) and (root >= @frames.size or @frames[root].is_abandoned)
+  }
 
   var end = root + 1
   for at in root..@frames.size {
@@ -183,12 +194,20 @@ pub fn Outbox.abandon(edit self, root: Size) {
       or frame.label.needs.any(need => need >= @floor and @frames[need - @floor].is_abandoned)
     if frame.is_abandoned or not is_doomed { continue }
     end = max(end, frame.last_dependent - @floor + 1)
-    @lost -= frame.pieces.lost
-    @counts.abandoned_frames += 1
-    @frames[at].is_abandoned = true
-    @frames[at].bytes = []
-    @frames[at].pieces = Pieces.new(0)
+    @abandon_one(at)
   }
+}
+
+fn Outbox.abandon_one(edit self, at: Size) {
+  claim @frames.size == old @frames.size
+  claim @counts.abandoned_frames == old @counts.abandoned_frames + 1
+
+  edit frame = @frames[at]
+  @lost -= frame.pieces.lost
+  @counts.abandoned_frames += 1
+  frame.is_abandoned = true
+  frame.bytes = []
+  frame.pieces = Pieces.new(0)
 }
 
 // Moves the floor past the frames that need nothing more. An abandoned frame has no pieces.
@@ -201,6 +220,8 @@ pub fn Outbox.release(edit self) {
 }
 
 fn Outbox.drop_oldest(edit self) {
+  require @frames.size > 0, @frames[0].pieces.lost == 0
+
   oldest = @frames.pop_front() else panic("there's a frame to drop")
   @used_bytes -= oldest.charge
   @floor += 1
@@ -242,4 +263,20 @@ pub fn Outbox.record(edit self, number: Serial, index: Int, has_arrived: Bool) {
   lost_before = pieces.lost
   if has_arrived { pieces.mark_arrived(index) } else { pieces.mark_lost(index) }
   @lost += pieces.lost - lost_before
+}
+
+// Whether the frame at one position is the frame at `root`, or needs it through any number of
+// others.
+pub spec fn Outbox.depends(self, at: Int, root: Int) -> Bool {
+  decreases at
+
+  if at < root or at < 0 or at >= @frames.size { return false }
+  at == root or any need in @frames[at].label.needs {
+    0 <= need - @floor < at and @depends(need - @floor, root)
+  }
+}
+
+// The limit holds for the bytes that are really stored, and not just for the running total.
+pub proof fn stored_bytes_are_bounded(outbox: Outbox) {
+  claim outbox.frames.items().sum(frame => frame.bytes.size) <= outbox.max_bytes
 }

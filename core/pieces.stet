@@ -13,6 +13,9 @@ pub type Pieces {
   // No piece before this one is lost, so repairing a large frame doesn't search it over and over.
   search_from: Int = 0,
 }
+  claim @lost == @states.count(state => state is :lost)
+  claim @unsent <= @states.size
+  claim every i in @states.size - @unsent..@states.size { @states[i] is :unsent }
 
 pub fn Pieces.new(count: ByteCount) -> Pieces {
   Pieces { states: List.filled(count, Piece.unsent), unsent: count }
@@ -32,6 +35,7 @@ pub fn Pieces.take_unsent(edit self) -> Int {
 
 pub fn Pieces.take_lost(edit self) -> Int {
   require @lost > 0
+  claim @lost == old @lost - 1
 
   while @states[@search_from] is not :lost { @search_from += 1 }
   @states[@search_from] = :resent

@@ -21,6 +21,14 @@ pub fn Planner.take_piece(
   link: Link,
   now: Duration,
 ) -> (Int, Int)? {
+  claim if result is none { outbox.lost == 0 }
+
+  // Whatever is resent is predicted to meet its own deadline, or that of a frame that depends on
+  // it.
+  claim if outbox.counts.resent_packets != old outbox.counts.resent_packets {
+    result is some((number, _)) and is_timely(outbox, number - outbox.floor, link, now)
+  }
+
   @review_newest_chain(edit outbox, link, now)
   if @next_repair(edit outbox, link, now) is some(at) {
     return (outbox.floor + at, outbox.take_lost(at))
@@ -91,12 +99,14 @@ fn arrears(frame: Stored, now: Duration) -> Int {
 
 // Returns the position of the frame whose repair goes next.
 fn Planner.next_repair(edit self, edit outbox: Outbox, link: Link, now: Duration) -> Size? {
+  claim if result is some(at) { is_timely(outbox, at, link, now) } else { outbox.lost == 0 }
+
   while outbox.lost > 0 {
-    lost_before = outbox.lost
+    abandoned_before = outbox.counts.abandoned_frames
     best = @survey(edit outbox, link, now)
 
     // If a chain was abandoned, the other repairs may now rescue less than was counted.
-    if outbox.lost == lost_before { return best }
+    if outbox.counts.abandoned_frames == abandoned_before { return best }
   }
 
   none
@@ -105,11 +115,26 @@ fn Planner.next_repair(edit self, edit outbox: Outbox, link: Link, now: Duration
 // Only weighs a damaged frame if nothing that it needs is damaged too. Its repair would be no use
 // until theirs are made, and they're credited with whatever it would rescue.
 fn Planner.survey(edit self, edit outbox: Outbox, link: Link, now: Duration) -> Size? {
+  claim outbox.counts.abandoned_frames >= old outbox.counts.abandoned_frames
+  claim if outbox.counts.abandoned_frames == old outbox.counts.abandoned_frames {
+    if result is some(at) { is_timely(outbox, at, link, now) } else { outbox.lost == 0 }
+  }
+
   @is_broken.grow_to(outbox.frames.size, false)
   var best: (Size, Repair)? = none
   for at in 0..outbox.frames.size {
+    invariant outbox.counts.abandoned_frames >= old outbox.counts.abandoned_frames
+    invariant if outbox.counts.abandoned_frames == old outbox.counts.abandoned_frames {
+      identical(outbox, old outbox)
+        and if best is some((chosen, _)) {
+          is_timely(outbox, chosen, link, now)
+        } else {
+          every i in 0..at { not @is_broken[i] and outbox.frames[i].pieces.lost == 0 }
+        }
+    }
+
     frame = outbox.frames[at]
-    must_wait = needs_any(frame, outbox.floor, 0, @is_broken)
+    must_wait = needs_any(frame, outbox.floor, 0, @is_broken[..at])
     @is_broken[at] = must_wait or frame.pieces.lost > 0
     if must_wait or frame.pieces.lost == 0 { continue }
 
@@ -129,7 +154,11 @@ fn Planner.survey(edit self, edit outbox: Outbox, link: Link, now: Duration) -> 
 // Returns the position of the oldest frame that has a piece to send for the first time. That goes
 // unless every deadline has really passed, so that a bad prediction can't silence the hearing.
 fn Planner.next_unsent(edit self, edit outbox: Outbox, now: Duration) -> Size? {
+  claim if old outbox.lost == 0 { outbox.lost == 0 }
+
   while outbox.first_unsent() is some(at) {
+    invariant if old outbox.lost == 0 { outbox.lost == 0 }
+
     if now <= outbox.frames[at].deadline or @rescue(outbox, at, now).worth > 0 { return at }
     outbox.abandon(at)
   }
@@ -139,13 +168,22 @@ fn Planner.next_unsent(edit self, edit outbox: Outbox, now: Duration) -> Size? {
 
 // What it would rescue if the frame at `root` were whole at `arrival`.
 fn Planner.rescue(edit self, outbox: Outbox, root: Size, arrival: Duration) -> Rescue {
+  claim if result.worth > 0 { serves(outbox, root, arrival) }
+  claim @is_broken == old @is_broken
+
   @is_dependent.grow_to(outbox.frames.size, false)
   var rescue = Rescue {}, end = root + 1
   for at in root..outbox.frames.size {
+    invariant every i in root..at {
+      if @is_dependent[i] { outbox.depends(i, root) }
+    }
+
+    invariant if rescue.worth > 0 { serves(outbox, root, arrival) }
+
     if at >= end { break }
     frame = outbox.frames[at]
-    depends =
-      at == root or (not frame.is_abandoned and needs_any(frame, outbox.floor, root, @is_dependent))
+    depends = at == root
+      or (not frame.is_abandoned and needs_any(frame, outbox.floor, root, @is_dependent[..at]))
     @is_dependent[at] = depends
     if not depends { continue }
 
@@ -170,4 +208,16 @@ fn worth(frame: Stored) -> Int {
     :sound(stretch) => (stretch.end - stretch.start).micros()
     :picture => 1
   }
+}
+
+// Whether the frame at `root`, or one that depends on it, has a deadline that this arrival meets.
+spec fn serves(outbox: Outbox, root: Int, arrival: Duration) -> Bool {
+  any at in 0..outbox.frames.size {
+    outbox.depends(at, root) and arrival <= outbox.frames[at].deadline
+  }
+}
+
+// Whether a packet that's sent now, and takes the predicted time, could serve this frame's chain.
+spec fn is_timely(outbox: Outbox, root: Int, link: Link, now: Duration) -> Bool {
+  serves(outbox, root, now + link.transit())
 }

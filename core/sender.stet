@@ -142,6 +142,10 @@ fn Sender.write_next_piece(edit self, now: Duration) -> Bool {
 }
 
 fn Sender.write_piece_of(edit self, track: Track, now: Duration) -> Bool {
+  // No picture is sent or repaired while any sound is waiting for repair.
+  proved require track is :sound or @sound.lost == 0
+  claim result or @outbox(track).lost == 0
+
   edit store = if track is :sound { @sound } else { @pictures }
   piece = @planner.take_piece(edit store, @link, now)
   store.release()
