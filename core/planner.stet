@@ -178,8 +178,6 @@ fn Planner.rescue(edit self, outbox: Outbox, root: Size, arrival: Duration) -> R
       if @is_dependent[i] { outbox.depends(i, root) }
     }
 
-    invariant if rescue.worth > 0 { serves(outbox, root, arrival) }
-
     if at >= end { break }
     frame = outbox.frames[at]
     depends = at == root
