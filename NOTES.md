@@ -13,3 +13,15 @@
 4. The clerk's list has every stretch of sound that wasn't delivered in time, and nothing else.
 5. The sender never stores more than its limits, however long the other end is silent.
 6. A frame is delivered at most once, with the bytes that were sent.
+
+## Other rules
+- A frame that's ready exactly on its deadline is in time.
+- The receiver judges deadlines by the sender's estimate of its clock, which is off by half of any difference between the two directions' delays. Until the first report gets back, the trip is taken to be half of `assumed_round_trip`.
+- A packet's first sending doesn't depend on the prediction, apart from sound that's stuck behind its needs. It goes unless its frame has been abandoned, or every deadline that it could serve has really passed.
+- A fresh picture is expected to take as many packets as the last one did, or as the largest picture since. If mending would take the same number, the chain is mended.
+- A repair's price counts the packets that are waiting to be resent, and not those already spent.
+- A frame that needs an abandoned one is accepted and abandoned at once. If it's sound, it's listed.
+- A frame is refused, and nothing changes, if it's larger than its store, needs a frame more than `max_frames` back, has needs that would fill half a packet (over 170 by default), is sound that overlaps the last, or comes after `close`.
+- A frame counts against the store's limit until all older frames of its track are settled.
+- The sender sends a status every 100 ms, even when it's idle. Neither end gives up on a silent peer by itself.
+- The clerk's list grows by one entry for each gap, without a limit.

@@ -1,2 +1,107 @@
 # mediarepair
-A partly reliable transport for live sound and pictures. It resends a lost packet only when it can still arrive in time, and the frames that depend on it justify the cost.
+A partly reliable transport for live sound and pictures, as in a court's remote hearing. It carries opaque frames, each with a deadline and the earlier frames that it needs. A lost packet is resent only if it can still arrive in time and what it rescues is worth the cost. The receiver lists exactly which speech wasn't heard.
+
+The package does no input or output. You give it packets and the time, and it gives you packets to send, over UDP for example. The two ends' clocks needn't agree.
+
+## Use it
+Add it with `stet add DIR court/mediarepair`.
+
+```stet
+import court/mediarepair { Frame, Receiver, Sender, Stretch }
+
+fn main() {
+  start = Clock.monotonic()
+  session: u32 = 42  // Agree on a new number for each sender.
+  var sender = Sender.new(session, 100_000, start)  // It sends up to 100,000 bytes a second.
+  var receiver = Receiver.new(session, start)
+
+  for i, word in ["not", "guilty"] {
+    stretch = Stretch { start: i * 20ms, end: (i + 1) * 20ms }
+    deadline = start + stretch.start + 300ms
+    _ = sender.send(Frame { content: :sound(stretch), bytes: copy word.bytes, deadline })
+  }
+
+  sender.close()
+  for tick in 0..1000 {
+    now = start + tick * 1ms
+    while sender.next_packet(now) is some(packet) {
+      if packet.contains("not") { continue }  // This network loses every copy of one word.
+      for delivery in receiver.receive(packet, now) catch _ { [] } {  // Bad packets are ignored.
+        match delivery {
+          :play(_, frame) => Console.print("heard: {frame.bytes.utf8_lossy()}")
+          :decode_only(_, _) => {}  // It's too late to play, but later frames may need it decoded.
+        }
+      }
+    }
+
+    if receiver.next_packet(now) is some(packet) { sender.receive(packet, now) catch _ {} }
+  }
+
+  match receiver.close() {
+    :complete(missing) => Console.print("missing: {missing}")
+    :cut_off(missing, time) => Console.print("missing: {missing}, and everything after {time}")
+  }
+}
+```
+```text
+heard: guilty
+missing: [0s to 20ms]
+```
+demo/main.stet is a minute's hearing, with pictures, over a bad network. Build it with `stet build demo/main.stet -o tmp/demo`.
+
+| Call | What it does |
+|-|-|
+| `sender.send(frame)` | Queues a frame, and returns the id by which later frames can need it. |
+| `sender.wants_fresh(track)` | Says that the next frame should need no others. Ask before you encode each one. |
+| `sender.can_build_on(id)` | Says whether a frame is still worth needing, for encoders that choose their references. |
+| `next_packet(now)` | Returns a packet for the other end. Call it until it returns none. |
+| `receive(packet, now)` | Takes a packet from the other end. The receiver's returns the frames that are ready. |
+| `wake_at()` | Says when to call `next_packet` again if nothing else happens. |
+| `receiver.missing_sound()` | The clerk's list so far, which is final up to `sound_settled_until()`. |
+| `sender.close()` | Ends the hearing. Keep passing packets until `is_finished()`, or you give up. |
+| `receiver.close()` | Returns the final list, which is `:complete` once `has_ended` is true. |
+
+- **Cover each pause with an empty sound frame.** Time that no frame covers is listed as missing.
+- **Frames come out as soon as they're ready,** so a repaired one may follow a later one that didn't need it. Play sound by its stretch.
+- **Give both ends the same `Limits`.** By default a packet has up to 1,200 bytes, and the sender stores 1 MiB of sound, 8 MiB of pictures and 1,024 frames of each. A full store gives up its oldest frames.
+- **There's no encryption, authentication or congestion control.** A checksum only rejects damage and other sessions' packets, so use DTLS or a VPN. Set the rate with `set_rate`.
+- A sender and a receiver carry one direction. For two, use two pairs.
+
+## How it chooses
+Packets go in this order: sound repairs, new sound, picture repairs, new pictures.
+
+A repair *rescues* the damaged frame and all that depend on it, as far as their deadlines are no earlier than the predicted arrival of its last packet. So a frame that's late itself may be repaired for the sake of later ones. A frame's needs are repaired before it is. Otherwise the repair that rescues the most for each packet goes first, counting pictures or length of sound, and then the more urgent.
+
+A frame is abandoned, with all that depend on it, if:
+- its repair would rescue nothing, or all those deadlines pass before it's first sent
+- it's a picture that the newest doesn't depend on, and would take more than `resends_per_picture` (4) packets for each picture rescued
+- it's a damaged or overdue part of the newest picture's chain, and that chain is short of more packets than a fresh picture would take
+- it's the newest sound, and what it needs can't all be sent in time
+
+When a track's newest frame is abandoned, `wants_fresh` becomes true.
+
+## What's proved, and what's tested
+**Proved**
+- The step that delivers a frame does so only if all the needs that it lists have been delivered. That the list is the one that was sent is only tested.
+- A piece is chosen for resending only if, by the predicted transit time, it would meet its frame's deadline or that of a frame that depends on it. The prediction, and putting the chosen piece in a packet, are only tested.
+- No picture is sent or repaired while a piece of sound that's known to be lost is waiting. Noticing losses is only tested.
+- Each entry in the clerk's ledger adds exactly the time that was passed over unheard, and the list stays in order with no overlaps. That the receiver tells the ledger of just the sound that it played is only tested.
+- A track's store never has more frames, or more bytes of frames, than its limits, and the log of sent packets never exceeds its capacity.
+- No bytes can make the packet decoder panic.
+
+**Only tested**
+- The ranking and the abandoning, against a slow, plain version.
+- Whole hearings with loss, reordering, repeats, outages, full stores and unrelated clocks. These check from outside that frames arrive once, intact and after their needs, that nothing is resent too late, and that the clerk's list is exactly the sound that wasn't played.
+- That a faulty peer can't crash either end, or make the receiver store more frames than its limits allow. Indexes and sums outside the decoder are checked at run time.
+
+## Speed
+These are from bench/main.stet, on one core, for both ends and the simulated network together.
+
+| Load | Time |
+|-|-|
+| An 8-hour hearing at 2 Mbit/s with 3% loss: 8.9 million packets | 8 to 11 s, or about 1 µs a packet |
+| One picture of 8 MiB, or of 1 GiB, with 20% loss | 24 ms, or 3 s |
+| A default store of 1,024 sound frames, all lost | 20 ms, or 1.3 s if 512 of them share one long chain |
+| 16,384 stored frames, all lost | 5 s |
+
+Each repair is ranked against all that are waiting, so repairing a whole store takes at least quadratic time. A store only fills when deadlines are many seconds away.

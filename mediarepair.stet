@@ -1,4 +1,8 @@
-// A partly reliable transport for live sound and pictures.
+// A partly reliable transport for live sound and pictures. It resends a lost packet only when it
+// can still arrive in time, and the frames that depend on it justify the cost.
+//
+// Give frames to a Sender, pass each end's packets to the other, and take frames and the list of
+// missing sound from the Receiver. Neither end reads a clock or a socket. README.md has an example.
 
 pub module
 
