@@ -55,7 +55,7 @@ pub fn Inbox.add_piece(
   bytes: [u8],
   deadline: MonotonicTime,
 ) fails BadPacket {
-  require index < label.piece_count
+  require label.has_piece(index, bytes.size)
 
   if label.number < @floor { return }
   at = label.number - @floor

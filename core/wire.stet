@@ -40,6 +40,11 @@ pub fn Label.charge(self) -> Int { @size + @piece_count + 8 * @needs.size }
 // A frame is cut into nearly equal pieces. Returns where one starts, and the one before it ends.
 pub fn Label.piece_start(self, index: ByteCount) -> Int { @size * index / @piece_count }
 
+// Whether the frame has a piece with this index and size.
+pub fn Label.has_piece(self, index: ByteCount, size: Size) -> Bool {
+  index < @piece_count and size == @piece_start(index + 1) - @piece_start(index)
+}
+
 // No packet of this frame is larger.
 pub fn Label.max_packet_size(self) -> Int {
   @size.ceil_div(@piece_count) + max_overhead(@needs.size)
@@ -161,6 +166,9 @@ fn put_time(edit out: List<u8>, time: Duration) { leb128.put_zigzag(edit out, ti
 
 pub fn decode(bytes: [u8], session: u32) -> Packet fails Damaged {
   claim never panics
+  claim if succeeds and result is :piece(header, label, piece) {
+    label.has_piece(header.index, piece.size)
+  }
 
   if bytes.size < checksum_size { fail Damaged {} }
   body = bytes[..bytes.size - checksum_size]
@@ -175,9 +183,7 @@ fn read_packet(body: [u8]) -> Packet {
   match tag & ~flag {
     wire.sound_tag | wire.picture_tag => {
       (header, label) = read_piece(edit input, tag & ~flag == sound_tag, has_flag)
-      end = label.piece_start(header.index + 1)
-      size = end - label.piece_start(header.index)
-      if input.rest.size != size { fail Damaged {} }
+      if not label.has_piece(header.index, input.rest.size) { fail Damaged {} }
       :piece(header, label, input.rest)
     }
     wire.status_tag => :status(read_status(edit input, has_flag))
@@ -187,8 +193,6 @@ fn read_packet(body: [u8]) -> Packet {
 }
 
 fn read_piece(edit input: Cursor, is_sound: Bool, is_due_at: Bool) -> (Header, Label) {
-  claim if succeeds { result.0.index < result.1.piece_count }
-
   packet_number = read_serial(edit input)
   oldest_awaited = read_earlier(edit input, packet_number)
   sent_at = read_time(edit input)
@@ -199,7 +203,7 @@ fn read_piece(edit input: Cursor, is_sound: Bool, is_due_at: Bool) -> (Header, L
   size = read_count(edit input)
   piece_count = read_count(edit input)
   index = read_count(edit input)
-  if index >= piece_count or piece_count > max(size, 1) { fail Damaged {} }
+  if piece_count > max(size, 1) { fail Damaged {} }
   content: Content = if is_sound { :sound(read_stretch(edit input)) } else { :picture }
   var needs = List<Serial>()
   for _ in 0..read_count(edit input) {
