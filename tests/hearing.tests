@@ -53,6 +53,21 @@ test "with no time to repair, no word is resent, and those that are lost are lis
   expect rig.finish().size > 10
 }
 
+// The word can go again at about 347 ms. It's allowed 155 ms to send, and 30 ms more to arrive.
+test "on a slow link, a word is resent only if there's time to send it too" {
+  for budget in 30..70 {
+    var rig = Rig.new(Weather { outages: [(200ms, 201ms)] }, Weather {}, 7000)
+    rig.run_until(200ms)
+    content: Content = :sound(Stretch { start: 0s, end: 1s })
+    deadline = sender_clock(budget * 10ms)
+    _ = rig.send(Frame { content, bytes: List.filled(1000, u8(0)), deadline })
+    rig.run_until(1s)
+    is_resent = rig.sender.counts(:sound).resent_packets > 0
+    expect is_resent == (budget >= 54)
+    expect rig.finish().is_empty() == is_resent
+  }
+}
+
 test "after an outage the picture starts afresh, and the clerk is told what was lost" {
   outage = Weather { outages: [(1s, 3s)] }
   var rig = Rig.new(outage, outage, 250_000)

@@ -14,14 +14,15 @@ pub unique data Rig {
   sender: Sender,
   receiver: Receiver,
   limits: Limits,
+  rate: Int,
   there: Channel,
   back: Channel,
   // How far the receiver's idea of a deadline may be from the truth.
   clock_error: Duration,
   now: Duration = 0s,
   sent: Map<FrameId, Frame> = Map(),
-  // The latest deadline of each frame and of all that depend on it.
-  serves_until: Map<FrameId, MonotonicTime> = Map(),
+  // When the packets so far will all have left, at the rate.
+  link_free_at: Duration = 0s,
   pieces_seen: Set<(FrameId, Int)> = Set(),
   delivered: Set<FrameId> = Set(),
   played: Set<FrameId> = Set(),
@@ -41,6 +42,7 @@ pub fn Rig.new(
     sender: Sender.new(session, rate, sender_clock(0s), Options { limits }),
     receiver: Receiver.new(session, receiver_clock(-3s), limits),
     limits,
+    rate,
     there: Channel.new(there, seed),
     back: Channel.new(back, seed + 1),
     clock_error: max(unknowable, (there.delay - 50ms).abs() + there.jitter) + 1us,
@@ -50,13 +52,6 @@ pub fn Rig.new(
 pub fn Rig.send(edit self, frame: Frame) -> FrameId {
   id = @sender.send(frame)
   @sent[id] = frame
-  var ancestors: List<FrameId> = [id]
-  while ancestors.pop() is some(ancestor) {
-    if @serves_until.get(ancestor) is some(time) and time >= frame.deadline { continue }
-    @serves_until[ancestor] = frame.deadline
-    ancestors.extend(@sent[ancestor].needs)
-  }
-
   expect @sender.stored_bytes(id.track) <= @limits.max_bytes(id.track)
   id
 }
@@ -92,15 +87,35 @@ fn Rig.exchange(edit self) {
     packet = copy borrowed
     expect packet.size <= @limits.max_packet_size
     @there.put(packet, @now)
+    arrival = @occupy_link(packet.size) + @sender.transit()
     :piece(header, label, _) = wire.decode(packet, session) else continue
     id = FrameId { track: label.content.track(), number: label.number }
-    if @pieces_seen.has((id, header.index)) {
-      expect sender_clock(@now + @sender.transit()) <= @serves_until[id]
-    }
-
+    if @pieces_seen.has((id, header.index)) { expect @could_serve(id, sender_clock(arrival)) }
     @pieces_seen.add((id, header.index))
     if id.track is :picture { has_sent_picture = true } else { expect not has_sent_picture }
   }
+}
+
+// Returns when a packet's last byte leaves. A sender that was idle may catch up by 2 ms.
+fn Rig.occupy_link(edit self, size: Size) -> Duration {
+  expect @now >= @link_free_at
+  time_to_send = (size * 1_000_000).ceil_div(@rate) * 1us
+  @link_free_at = max(@link_free_at, @now - 2ms) + time_to_send
+  @now + time_to_send
+}
+
+// Whether an arrival meets the deadline of this frame or of one that depends on it. A frame that
+// the sender has abandoned doesn't count.
+fn Rig.could_serve(self, root: FrameId, arrival: MonotonicTime) -> Bool {
+  var chain = Set<FrameId>()
+  for id, frame in @sent {
+    depends = id == root or frame.needs.any(need => chain.has(need))
+    if not depends or not @sender.can_build_on(id) { continue }
+    if arrival <= frame.deadline { return true }
+    chain.add(id)
+  }
+
+  false
 }
 
 fn Rig.check_delivery(edit self, delivery: Delivery) {
