@@ -114,6 +114,14 @@ test "on a link too thin for the pictures, every word still gets through" {
   expect rig.finish().is_empty()
 }
 
+// The rig checks each packet's turn. This makes sure that the two kinds of repair really compete.
+test "on a busy link, no picture is repaired while a lost word waits" {
+  var rig = Rig.new(Weather { loss_percent: 25 }, Weather {}, 130_000)
+  _ = hold_hearing(edit rig, 6s, 2s)
+  expect rig.words_put_first > 10 and rig.sender.counts(:picture).resent_packets > 50
+  expect rig.finish().is_empty()
+}
+
 test "a link that's far slower than was assumed is learned" {
   slow = Weather { delay: 400ms }
   var rig = Rig.new(slow, slow, 250_000)

@@ -3,6 +3,7 @@
 import mediarepair { Delivery, Frame, FrameId, Limits, Options, Receiver, Sender, Stretch, Track }
 import ../core/wire
 import ../demo/network { Channel, Weather }
+import ./backlog { Backlog, Work }
 
 const session: u32 = 77
 
@@ -23,7 +24,9 @@ pub unique data Rig {
   sent: Map<FrameId, Frame> = Map(),
   // When the packets so far will all have left, at the rate.
   link_free_at: Duration = 0s,
-  pieces_seen: Set<(FrameId, Int)> = Set(),
+  backlog: Backlog = Backlog.new(),
+  // How many words were repaired while a picture waited for repair.
+  words_put_first: Int = 0,
   delivered: Set<FrameId> = Set(),
   played: Set<FrameId> = Set(),
 }
@@ -52,6 +55,7 @@ pub fn Rig.new(
 pub fn Rig.send(edit self, frame: Frame) -> FrameId {
   id = @sender.send(frame)
   @sent[id] = frame
+  @backlog.note_frame(id)
   expect @sender.stored_bytes(id.track) <= @limits.max_bytes(id.track)
   id
 }
@@ -80,7 +84,11 @@ fn Rig.exchange(edit self) {
     for delivery in @receiver.receive(packet, receiver_clock(@now)) { @check_delivery(delivery) }
   }
 
-  while @back.arrived(@now) is some(packet) { @sender.receive(packet, sender_clock(@now)) }
+  while @back.arrived(@now) is some(packet) {
+    @sender.receive(packet, sender_clock(@now))
+    if wire.decode(packet, session) is :report(report) { @backlog.note_report(report, @now) }
+  }
+
   if @receiver.next_packet(receiver_clock(@now)) is some(packet) { @back.put(packet, @now) }
   var has_sent_picture = false
   while @sender.next_packet(sender_clock(@now)) is some(borrowed) {
@@ -90,10 +98,18 @@ fn Rig.exchange(edit self) {
     arrival = @occupy_link(packet.size) + @sender.transit()
     :piece(header, label, _) = wire.decode(packet, session) else continue
     id = FrameId { track: label.content.track(), number: label.number }
-    if @pieces_seen.has((id, header.index)) { expect @could_serve(id, sender_clock(arrival)) }
-    @pieces_seen.add((id, header.index))
+    work = @backlog.note_piece(header, label)
+    if work is :sound_repair | :picture_repair { expect @could_serve(id, sender_clock(arrival)) }
+    @check_turn(work)
     if id.track is :picture { has_sent_picture = true } else { expect not has_sent_picture }
   }
+}
+
+// Nothing that should have gone before this work is still waiting.
+fn Rig.check_turn(edit self, work: Work) {
+  waiting = @backlog.waiting(@sender, @now)
+  expect waiting.all(other => Int(other) >= Int(work))
+  if work is :sound_repair and waiting.has(:picture_repair) { @words_put_first += 1 }
 }
 
 // Returns when a packet's last byte leaves. A sender that was idle may catch up by 2 ms.
