@@ -35,8 +35,11 @@ pub type Link {
   jitter: Duration,
   measured: Measured? = none,
 }
+  claim @round_trip >= 0s and @free_at >= 0s
 
 pub fn Link.new(rate: Rate, assumed_round_trip: Duration) -> Link {
+  require assumed_round_trip >= 0s
+
   Link { rate, round_trip: assumed_round_trip, jitter: assumed_round_trip / 2 }
 }
 
@@ -56,7 +59,16 @@ pub fn Link.transit(self) -> Duration {
 
 // When the last of these bytes would arrive, if they were the next to be sent.
 pub fn Link.predicted_arrival(self, bytes: ByteTotal, now: Duration) -> Duration {
+  claim every deadline: Duration { (result <= deadline) == @meets(deadline, bytes, now) }
+
   max(now, @free_at) + @time_to_send(bytes) + @transit()
+}
+
+// Whether these bytes would arrive by a deadline, after the wait for the link, the time to send
+// them and the trip. The longest Duration stands for no deadline.
+pub spec fn Link.meets(self, deadline: Duration, bytes: Int, now: Duration) -> Bool {
+  spare = deadline.micros() - max(now, @free_at).micros() - @transit().micros()
+  deadline.micros() == 1 << 60 or bytes * 1_000_000 <= spare * @rate
 }
 
 pub fn Link.due(self, deadline: Duration, now: Duration) -> Due {

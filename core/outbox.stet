@@ -40,7 +40,7 @@ pub data Stored {
   // The last frame that names this one as a need, or else this one. Searches stop there.
   last_dependent: Serial,
   is_abandoned: Bool = false,
-} where bytes.size <= charge
+} where bytes.size <= charge and label.piece_count > 0
 
 pub type Outbox {
   pub readonly track: Track,
@@ -68,7 +68,7 @@ pub type Outbox {
   claim @used_bytes == @frames.items().sum(frame => frame.charge) and @used_bytes <= @max_bytes
   claim @lost == @frames.items().sum(frame => frame.pieces.lost)
   claim every frame in @frames {
-    if frame.is_abandoned { frame.pieces.lost == 0 }
+    if frame.is_abandoned { frame.pieces.lost == 0 and frame.pieces.unsent == 0 }
   }
 
 pub fn Outbox.new(track: Track, limits: Limits) -> Outbox {
@@ -181,6 +181,7 @@ fn Outbox.make_room(edit self, charge: Size) {
 // until the next `release`.
 pub fn Outbox.abandon(edit self, root: Size) {
   claim @frames.size == old @frames.size and @floor == old @floor and @lost <= old @lost
+  claim @is_left_of(old self)
   claim @counts.abandoned_frames >= old @counts.abandoned_frames
   claim if @counts.abandoned_frames == old @counts.abandoned_frames {
     identical(self, old self) and (root >= @frames.size or @frames[root].is_abandoned)
@@ -244,12 +245,17 @@ pub fn Outbox.has_work(self) -> Bool { @lost > 0 or @first_unsent() is not none 
 
 // Takes a piece of the frame that `first_unsent` found, and returns its index.
 pub fn Outbox.take_unsent(edit self, at: Size) -> Int {
+  claim (old @frames)[at].pieces.is_unsent(result) and @differs_only_in_pieces(old self)
+
   @sent_until = @floor + at
   @counts.packets += 1
   @frames[at].pieces.take_unsent()
 }
 
 pub fn Outbox.take_lost(edit self, at: Size) -> Int {
+  claim @frames[at].pieces.lost == (old @frames)[at].pieces.lost - 1 >= 0
+  claim @differs_only_in_pieces(old self)
+
   @lost -= 1
   @counts.packets += 1
   @counts.resent_packets += 1
@@ -266,14 +272,40 @@ pub fn Outbox.record(edit self, number: Serial, index: Int, has_arrived: Bool) {
 }
 
 // Whether the frame at one position is the frame at `root`, or needs it through any number of
-// others.
+// others, and none of them is abandoned.
 pub spec fn Outbox.depends(self, at: Int, root: Int) -> Bool {
   decreases at
 
-  if at < root or at < 0 or at >= @frames.size { return false }
+  if at < root or at < 0 or at >= @frames.size or @frames[at].is_abandoned { return false }
   at == root or any need in @frames[at].label.needs {
     0 <= need - @floor < at and @depends(need - @floor, root)
   }
+}
+
+// Whether the frame with this number is stored, and no copy of this piece of it has been sent.
+pub spec fn Outbox.is_unsent(self, number: Int, index: Int) -> Bool {
+  @frames.get(number - @floor) is some(frame) and frame.pieces.is_unsent(index)
+}
+
+// Whether the two hold the same frames, apart from any that this one has abandoned.
+pub spec fn Outbox.is_left_of(self, earlier: Outbox) -> Bool {
+  @floor == earlier.floor
+    and @frames.size == earlier.frames.size
+    and every at, frame in @frames { frame.is_abandoned or identical(frame, earlier.frames[at]) }
+}
+
+pub spec fn Outbox.differs_only_in_pieces(self, other: Outbox) -> Bool {
+  @floor == other.floor and @frames.size == other.frames.size and every at, frame in @frames {
+    frame.label == other.frames[at].label
+      and frame.deadline == other.frames[at].deadline
+      and frame.is_abandoned == other.frames[at].is_abandoned
+  }
+}
+
+// What's sent, lost or confirmed has no bearing on which frames depend on which.
+pub proof fn pieces_leave_dependents(a: Outbox, b: Outbox, at: Int, root: Int) {
+  require a.differs_only_in_pieces(b)
+  claim a.depends(at, root) == b.depends(at, root)
 }
 
 // The limit holds for the bytes that are really stored, and not just for the running total.

@@ -16,6 +16,8 @@ pub type Pieces {
   claim @lost == @states.count(state => state is :lost)
   claim @unsent <= @states.size
   claim every i in @states.size - @unsent..@states.size { @states[i] is :unsent }
+  // A piece that has been sent never counts as unsent again.
+  claim every method { @states.size == old @states.size and @unsent <= old @unsent }
 
 pub fn Pieces.new(count: ByteCount) -> Pieces {
   Pieces { states: List.filled(count, Piece.unsent), unsent: count }
@@ -23,9 +25,15 @@ pub fn Pieces.new(count: ByteCount) -> Pieces {
 
 pub fn Pieces.have_all_arrived(self) -> Bool { @arrived == @states.size }
 
+// Whether no copy of this piece has been sent.
+pub spec fn Pieces.is_unsent(self, index: Int) -> Bool {
+  @states.size - @unsent <= index < @states.size
+}
+
 // Returns the index of a piece, which is now in flight.
 pub fn Pieces.take_unsent(edit self) -> Int {
   require @unsent > 0
+  claim (old self).is_unsent(result) and not @is_unsent(result)
 
   index = @states.size - @unsent
   @states[index] = :in_flight

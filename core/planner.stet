@@ -1,6 +1,6 @@
 // Chooses which of a track's frames to send a piece of, and abandons those that are past saving.
 import ./link { Link }
-import ./outbox { Outbox, Stored }
+import ./outbox { Outbox, Stored, pieces_leave_dependents }
 import ./policy { Price, Repair, Rescue }
 
 // The lists are scratch space. Those of flags have one for each position in the store.
@@ -23,15 +23,25 @@ pub fn Planner.take_piece(
 ) -> (Int, Int)? {
   claim if result is none { outbox.lost == 0 }
 
-  // Whatever is resent is predicted to meet its own deadline, or that of a frame that depends on
-  // it.
-  claim if outbox.counts.resent_packets != old outbox.counts.resent_packets {
-    result is some((number, _)) and is_timely(outbox, number - outbox.floor, link, now)
+  claim if result is some((number, _)) {
+    outbox.frames.get(number - outbox.floor) is some(frame) and not frame.is_abandoned
+  }
+
+  // A piece is only resent if it and the rest of its frame's lost pieces are predicted to meet that
+  // frame's deadline, or the deadline of one that depends on it.
+  claim if result is some((number, index)) and not (old outbox).is_unsent(number, index) {
+    is_timely(outbox, number - outbox.floor, 1, link, now)
   }
 
   @review_newest_chain(edit outbox, link, now)
   if @next_repair(edit outbox, link, now) is some(at) {
-    return (outbox.floor + at, outbox.take_lost(at))
+    spec before = outbox
+    index = outbox.take_lost(at)
+    prove every i in 0..outbox.frames.size { outbox.depends(i, at) == before.depends(i, at) } by {
+      pieces_leave_dependents(outbox, before, i, at)
+    }
+
+    return (outbox.floor + at, index)
   }
 
   at = try @next_unsent(edit outbox, now)
@@ -41,6 +51,8 @@ pub fn Planner.take_piece(
 // Each new frame brings its chain a later deadline, so a chain that's still growing never runs out
 // of time by itself. This stops it growing when it's better to start again.
 fn Planner.review_newest_chain(edit self, edit outbox: Outbox, link: Link, now: Duration) {
+  claim outbox.is_left_of(old outbox)
+
   is_behind = outbox.first_unsent() is some(at) and now > outbox.frames[at].deadline
   if (outbox.lost == 0 and not is_behind) or outbox.wants_fresh() { return }
 
@@ -99,7 +111,8 @@ fn arrears(frame: Stored, now: Duration) -> Int {
 
 // Returns the position of the frame whose repair goes next.
 fn Planner.next_repair(edit self, edit outbox: Outbox, link: Link, now: Duration) -> Size? {
-  claim if result is some(at) { is_timely(outbox, at, link, now) } else { outbox.lost == 0 }
+  claim if result is some(at) { is_timely(outbox, at, 0, link, now) } else { outbox.lost == 0 }
+  claim outbox.is_left_of(old outbox)
 
   while outbox.lost > 0 {
     abandoned_before = outbox.counts.abandoned_frames
@@ -115,9 +128,10 @@ fn Planner.next_repair(edit self, edit outbox: Outbox, link: Link, now: Duration
 // Only weighs a damaged frame if nothing that it needs is damaged too. Its repair would be no use
 // until theirs are made, and they're credited with whatever it would rescue.
 fn Planner.survey(edit self, edit outbox: Outbox, link: Link, now: Duration) -> Size? {
+  claim outbox.is_left_of(old outbox)
   claim outbox.counts.abandoned_frames >= old outbox.counts.abandoned_frames
   claim if outbox.counts.abandoned_frames == old outbox.counts.abandoned_frames {
-    if result is some(at) { is_timely(outbox, at, link, now) } else { outbox.lost == 0 }
+    if result is some(at) { is_timely(outbox, at, 0, link, now) } else { outbox.lost == 0 }
   }
 
   @is_broken.grow_to(outbox.frames.size, false)
@@ -127,7 +141,7 @@ fn Planner.survey(edit self, edit outbox: Outbox, link: Link, now: Duration) -> 
     invariant if outbox.counts.abandoned_frames == old outbox.counts.abandoned_frames {
       identical(outbox, old outbox)
         and if best is some((chosen, _)) {
-          is_timely(outbox, chosen, link, now)
+          is_timely(outbox, chosen, 0, link, now)
         } else {
           every i in 0..at { not @is_broken[i] and outbox.frames[i].pieces.lost == 0 }
         }
@@ -155,6 +169,7 @@ fn Planner.survey(edit self, edit outbox: Outbox, link: Link, now: Duration) -> 
 // unless every deadline has really passed, so that a bad prediction can't silence the hearing.
 fn Planner.next_unsent(edit self, edit outbox: Outbox, now: Duration) -> Size? {
   claim if old outbox.lost == 0 { outbox.lost == 0 }
+  claim outbox.is_left_of(old outbox)
 
   while outbox.first_unsent() is some(at) {
     invariant if old outbox.lost == 0 { outbox.lost == 0 }
@@ -168,6 +183,7 @@ fn Planner.next_unsent(edit self, edit outbox: Outbox, now: Duration) -> Size? {
 
 // What it would rescue if the frame at `root` were whole at `arrival`.
 fn Planner.rescue(edit self, outbox: Outbox, root: Size, arrival: Duration) -> Rescue {
+  require not outbox.frames[root].is_abandoned
   claim if result.worth > 0 { serves(outbox, root, arrival) }
   claim @is_broken == old @is_broken
 
@@ -215,7 +231,12 @@ spec fn serves(outbox: Outbox, root: Int, arrival: Duration) -> Bool {
   }
 }
 
-// Whether a packet that's sent now, and takes the predicted time, could serve this frame's chain.
-spec fn is_timely(outbox: Outbox, root: Int, link: Link, now: Duration) -> Bool {
-  serves(outbox, root, now + link.transit())
+// Whether the lost pieces of the frame at `root`, and those just taken, would all arrive in time
+// for it or for a frame that depends on it. An abandoned frame's deadline doesn't count.
+spec fn is_timely(outbox: Outbox, root: Int, taken: Int, link: Link, now: Duration) -> Bool {
+  frame = outbox.frames.get(root) else return false
+  bytes = (frame.pieces.lost + taken) * frame.label.max_packet_size()
+  any at in 0..outbox.frames.size {
+    outbox.depends(at, root) and link.meets(outbox.frames[at].deadline, bytes, now)
+  }
 }
