@@ -1,6 +1,7 @@
 // One track at the receiver. It puts frames together, and delivers each as soon as it's whole and
 // its needs have been delivered.
 import ./gate { Gate }
+import ./history { has_needs_first, has_no_repeats, id_of }
 import ./ledger { Ledger }
 import ./media { ByteCount, Content, Delivery, Frame, FrameCount, FrameId, Limits, Serial, Track }
 import ./wire { Label }
@@ -28,7 +29,7 @@ type Assembly {
 type Slot = unseen | assembling(Assembly) | played(Content) | late(Content)
 
 pub type Inbox {
-  track: Track,
+  pub readonly track: Track,
   max_frames: FrameCount,
   max_bytes: ByteCount,
   gate: Gate,
@@ -36,9 +37,26 @@ pub type Inbox {
   pub readonly floor: Int = 0,
   slots: Deque<Slot> = Deque(),
   pub readonly held_bytes: Int = 0,
+  pub readonly handed_out: ProofOnly<List<Delivery>> = proof_only([]),
 }
+  claim @floor >= 0
+  claim has_no_repeats(@handed_out) and has_needs_first(@handed_out)
+  // The gate's record is exactly what's been handed out.
+  claim @gate.admitted.size == @handed_out.size and every i, delivery in @handed_out {
+    id_of(delivery).track == @track and id_of(delivery).number == @gate.admitted[i]
+  }
+  // A frame that's been handed out can't be begun again, since its slot says so or has gone.
+  claim every delivery in @handed_out {
+    id_of(delivery).number < @floor
+      or @slots.get(id_of(delivery).number - @floor) is some(:played(_) | :late(_))
+  }
+  claim every at, slot in @slots {
+    if slot is :assembling(frame) { frame.label.number == @floor + at }
+  }
 
 pub fn Inbox.new(track: Track, limits: Limits) -> Inbox {
+  claim result.track == track and result.handed_out == []
+
   Inbox {
     track,
     max_frames: limits.max_frames,
@@ -77,6 +95,8 @@ pub fn Inbox.add_piece(
 }
 
 fn Inbox.begin_frame(edit self, at: Int, take label: Label, deadline: MonotonicTime) {
+  proved require label.number == @floor + at and @slots.get(at) is none | some(:unseen)
+
   if at >= @max_frames or label.charge() > @max_bytes - @held_bytes { fail BadPacket.over_limit }
   while @slots.size <= at { @slots.push_back(:unseen) }
   @held_bytes += label.charge()
@@ -88,6 +108,8 @@ fn Inbox.begin_frame(edit self, at: Int, take label: Label, deadline: MonotonicT
 
 // Delivers this frame if it's ready, and then those that were waiting for it.
 pub fn Inbox.deliver_from(edit self, number: Serial, now: MonotonicTime) -> List<Delivery> {
+  claim @handed_out == old @handed_out + result
+
   var deliveries = List<Delivery>()
   if number < @floor { return deliveries }
 
@@ -101,13 +123,7 @@ pub fn Inbox.deliver_from(edit self, number: Serial, now: MonotonicTime) -> List
 }
 
 fn Inbox.deliver(edit self, at: Int, now: MonotonicTime) -> Delivery? {
-  // The gate's record is exactly what's been delivered, and a frame's needs are already on it.
-  claim if result is some(:play(id, frame) | :decode_only(id, frame)) {
-    @gate.admitted == old @gate.admitted + [id.number]
-      and every need in frame.needs { (old @gate.admitted).has(need.number) }
-  } else {
-    @gate.admitted == old @gate.admitted
-  }
+  claim @handed_out == old @handed_out + if result is some(delivery) { [delivery] } else { [] }
 
   :assembling(waiting) = @slots[at] else return none
   if waiting.pieces_left > 0 { return none }
@@ -121,7 +137,9 @@ fn Inbox.deliver(edit self, at: Int, now: MonotonicTime) -> Delivery? {
   id = FrameId { track: @track, number: whole.label.number }
   needs = whole.label.needs.map(number => FrameId { track: @track, number })
   frame = Frame { content, bytes: take whole.bytes, deadline: whole.deadline, needs }
-  if is_in_time { :play(id, frame) } else { :decode_only(id, frame) }
+  delivery: Delivery = if is_in_time { :play(id, frame) } else { :decode_only(id, frame) }
+  @handed_out = proof_only(@handed_out + [delivery])
+  delivery
 }
 
 // Gives up on the frames before `floor`, and moves past those that have been delivered. The ledger

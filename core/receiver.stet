@@ -1,8 +1,9 @@
 // The receiving end. It delivers frames, reports which packets arrived, and keeps the clerk's list.
 import ./arrivals { Arrivals }
+import ./history { has_needs_first, has_no_repeats, id_of }
 import ./inbox { BadPacket, Inbox }
 import ./ledger { Ledger }
-import ./media { Delivery, Limits, PacketSize, Stretch }
+import ./media { Delivery, Limits, PacketSize, Stretch, Track }
 import ./wire { Echo, Header, Label, Report, Status }
 
 // The clerk's final list. If the sender's last word never came, the list is exact up to the time
@@ -23,12 +24,24 @@ pub unique type Receiver {
   // Whether the sender has closed, and all its frames are settled.
   pub readonly has_ended: Bool = false,
 }
+  claim @sound.track is :sound and @pictures.track is :picture
+  // No frame is handed out twice, or before any frame that it needs.
+  claim every track: Track {
+    has_no_repeats(@handed_out(track)) and has_needs_first(@handed_out(track))
+  }
+
+// All of a track's frames that `receive` has returned, in order.
+pub spec fn Receiver.handed_out(self, track: Track) -> [Delivery] {
+  if track is :sound { @sound.handed_out } else { @pictures.handed_out }
+}
 
 // When a report is due, and when the latest packet left and arrived.
 type OwedReport { due: MonotonicTime, sent_at: Duration, arrived_at: MonotonicTime }
 
 // Both ends need the same session number and limits. Choose a new number for each sender.
 pub fn Receiver.new(session: u32, now: MonotonicTime, limits: Limits = Limits {}) -> Receiver {
+  claim every track: Track { result.handed_out(track) == [] }
+
   Receiver {
     session,
     origin: now,
@@ -42,6 +55,13 @@ pub fn Receiver.new(session: u32, now: MonotonicTime, limits: Limits = Limits {}
 // A packet that's refused is as good as lost, so it's safe to carry on.
 pub fn Receiver.receive(edit self, packet: [u8], now: MonotonicTime) -> List<Delivery>
     fails BadPacket {
+  spec returned = if succeeds { result } else { [] }
+
+  claim every track: Track {
+    @handed_out(track)
+      == (old self).handed_out(track) + returned.filter(delivery => id_of(delivery).track == track)
+  }
+
   decoded = wire.decode(packet, @session) catch _ { fail BadPacket.damaged }
   match take decoded {
     :piece(header, label, bytes) => @receive_piece(header, label, bytes, now)
