@@ -1,5 +1,5 @@
 // The terms in which claims describe all that a receiver has handed out. None of this is built.
-import ./media { Delivery, Frame, FrameId }
+import ./media { Delivery, Frame, FrameId, Stretch }
 
 pub spec fn id_of(delivery: Delivery) -> FrameId {
   match delivery {
@@ -24,5 +24,25 @@ pub spec fn has_needs_first(deliveries: [Delivery]) -> Bool {
     every need in frame_of(delivery).needs {
       any earlier in 0..later { id_of(deliveries[earlier]) == need }
     }
+  }
+}
+
+// Whether this time in the hearing was in a frame of sound that was handed out to be played.
+pub spec fn plays(deliveries: [Delivery], time: Duration) -> Bool {
+  any delivery in deliveries {
+    delivery is :play(_, frame)
+      and frame.content is :sound(stretch)
+      and stretch.start <= time < stretch.end
+  }
+}
+
+pub spec fn lists(missing: [Stretch], time: Duration) -> Bool {
+  any gap in missing { gap.start <= time < gap.end }
+}
+
+// Whether all the time before `until` was either played or listed.
+pub spec fn hides_nothing(missing: [Stretch], until: Duration, deliveries: [Delivery]) -> Bool {
+  every time: Duration {
+    if 0s <= time < until { plays(deliveries, time) or lists(missing, time) }
   }
 }

@@ -1,7 +1,7 @@
 // One track at the receiver. It puts frames together, and delivers each as soon as it's whole and
 // its needs have been delivered.
 import ./gate { Gate }
-import ./history { has_needs_first, has_no_repeats, id_of }
+import ./history { frame_of, has_needs_first, has_no_repeats, hides_nothing, id_of }
 import ./ledger { Ledger }
 import ./media { ByteCount, Content, Delivery, Frame, FrameCount, FrameId, Limits, Serial, Track }
 import ./wire { Label }
@@ -28,6 +28,14 @@ type Assembly {
 
 type Slot = unseen | assembling(Assembly) | played(Content) | late(Content)
 
+// Whether the slot records this delivery's content, and whether it was in time.
+spec fn Slot.records(self, delivery: Delivery) -> Bool {
+  match delivery {
+    :play(_, frame) => self is :played(content) and content == frame.content
+    :decode_only(_, frame) => self is :late(content) and content == frame.content
+  }
+}
+
 pub type Inbox {
   pub readonly track: Track,
   max_frames: FrameCount,
@@ -48,10 +56,16 @@ pub type Inbox {
   // A frame that's been handed out can't be begun again, since its slot says so or has gone.
   claim every delivery in @handed_out {
     id_of(delivery).number < @floor
-      or @slots.get(id_of(delivery).number - @floor) is some(:played(_) | :late(_))
+      or @slots.get(id_of(delivery).number - @floor) is some(slot) and slot.records(delivery)
   }
   claim every at, slot in @slots {
-    if slot is :assembling(frame) { frame.label.number == @floor + at }
+    match slot {
+      :unseen => true
+      :assembling(frame) =>
+        frame.label.number == @floor + at and frame.label.content.track() == @track
+      :played(content) | :late(content) => content.track() == @track
+        and any delivery in @handed_out { id_of(delivery).number == @floor + at }
+    }
   }
 
 pub fn Inbox.new(track: Track, limits: Limits) -> Inbox {
@@ -74,6 +88,7 @@ pub fn Inbox.add_piece(
   deadline: MonotonicTime,
 ) fails BadPacket {
   require label.has_piece(index, bytes.size)
+  proved require label.content.track() == @track
 
   if label.number < @floor { return }
   at = label.number - @floor
@@ -96,6 +111,7 @@ pub fn Inbox.add_piece(
 
 fn Inbox.begin_frame(edit self, at: Int, take label: Label, deadline: MonotonicTime) {
   proved require label.number == @floor + at and @slots.get(at) is none | some(:unseen)
+  proved require label.content.track() == @track
 
   if at >= @max_frames or label.charge() > @max_bytes - @held_bytes { fail BadPacket.over_limit }
   while @slots.size <= at { @slots.push_back(:unseen) }
@@ -145,6 +161,10 @@ fn Inbox.deliver(edit self, at: Int, now: MonotonicTime) -> Delivery? {
 // Gives up on the frames before `floor`, and moves past those that have been delivered. The ledger
 // is told of each in order, whatever order they came in.
 pub fn Inbox.settle(edit self, floor: Int, edit ledger: Ledger) {
+  claim @floor >= max(floor, old @floor) and ledger.settled_until >= old ledger.settled_until
+  claim if @track is :picture { identical(ledger, old ledger) }
+  claim if @is_accounted_for(old ledger) { @is_accounted_for(ledger) }
+
   while @slots.first() is some(slot) and (@floor < floor or slot is :played(_) | :late(_)) {
     decreases @slots.size
 
@@ -165,4 +185,8 @@ pub fn Inbox.settle(edit self, floor: Int, edit ledger: Ledger) {
 // Gives up on every frame that it has heard of.
 pub fn Inbox.settle_all(edit self, edit ledger: Ledger) {
   @settle(@floor + @slots.size, edit ledger)
+}
+
+pub spec fn Inbox.is_accounted_for(self, ledger: Ledger) -> Bool {
+  hides_nothing(ledger.missing, ledger.settled_until, @handed_out)
 }

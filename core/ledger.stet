@@ -2,6 +2,7 @@
 //
 // The ledger is told what was heard, in the hearing's order, and lists the rest. So it needs to
 // know nothing about a lost frame, not even that there was one.
+import ./history
 import ./media { Stretch }
 
 must not panic
@@ -55,6 +56,4 @@ pub fn Ledger.hear(edit self, heard: Stretch) {
   @settled_until = max(@settled_until, heard.end)
 }
 
-pub spec fn Ledger.lists(self, time: Duration) -> Bool {
-  any gap in @missing { gap.start <= time < gap.end }
-}
+pub spec fn Ledger.lists(self, time: Duration) -> Bool { history.lists(@missing, time) }

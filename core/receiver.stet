@@ -1,6 +1,6 @@
 // The receiving end. It delivers frames, reports which packets arrived, and keeps the clerk's list.
 import ./arrivals { Arrivals }
-import ./history { has_needs_first, has_no_repeats, id_of }
+import ./history { has_needs_first, has_no_repeats, hides_nothing, id_of }
 import ./inbox { BadPacket, Inbox }
 import ./ledger { Ledger }
 import ./media { Delivery, Limits, PacketSize, Stretch, Track }
@@ -29,6 +29,8 @@ pub unique type Receiver {
   claim every track: Track {
     has_no_repeats(@handed_out(track)) and has_needs_first(@handed_out(track))
   }
+  // Whatever packets it's given, no sound that went unplayed is left off the list.
+  claim hides_nothing(@ledger.missing, @ledger.settled_until, @sound.handed_out)
 
 // All of a track's frames that `receive` has returned, in order.
 pub spec fn Receiver.handed_out(self, track: Track) -> [Delivery] {
@@ -133,7 +135,11 @@ pub fn Receiver.wake_at(self) -> MonotonicTime? { @owed?.due }
 
 // The sound that wasn't delivered in time, up to `sound_settled_until`. Nothing is ever taken off
 // the list, though its last stretch may grow.
-pub fn Receiver.missing_sound(self) -> [Stretch] { @ledger.missing }
+pub fn Receiver.missing_sound(self) -> [Stretch] {
+  claim hides_nothing(result, @sound_settled_until(), @handed_out(:sound))
+
+  @ledger.missing
+}
 
 pub fn Receiver.sound_settled_until(self) -> Duration { @ledger.settled_until }
 
@@ -142,6 +148,14 @@ pub fn Receiver.stored_bytes(self) -> Int { @sound.held_bytes + @pictures.held_b
 
 // Gives up on whatever is still to come, and returns the clerk's list.
 pub fn Receiver.close(take self) -> MissingSound {
+  spec heard = (old self).handed_out(:sound)
+
+  claim match result {
+    :complete(missing) => old @has_ended and hides_nothing(missing, old @sound_sent_until, heard)
+    :cut_off(missing, until) =>
+      not old @has_ended and until >= old @sound_sent_until and hides_nothing(missing, until, heard)
+  }
+
   @sound.settle_all(edit @ledger)
   @ledger.miss_until(@sound_sent_until)
   if @has_ended {
