@@ -46,3 +46,14 @@ pub spec fn hides_nothing(missing: [Stretch], until: Duration, deliveries: [Deli
     if 0s <= time < until { plays(deliveries, time) or lists(missing, time) }
   }
 }
+
+pub spec fn lists_nothing_played(missing: [Stretch], deliveries: [Delivery]) -> Bool {
+  every time: Duration { not (plays(deliveries, time) and lists(missing, time)) }
+}
+
+// Whether the list has exactly the time before `until` that wasn't played.
+pub spec fn is_exact(missing: [Stretch], until: Duration, deliveries: [Delivery]) -> Bool {
+  every time: Duration {
+    lists(missing, time) == (0s <= time < until and not plays(deliveries, time))
+  }
+}

@@ -1,9 +1,12 @@
 // One track at the receiver. It puts frames together, and delivers each as soon as it's whole and
 // its needs have been delivered.
 import ./gate { Gate }
-import ./history { frame_of, has_needs_first, has_no_repeats, hides_nothing, id_of }
+import ./history {
+  frame_of, has_needs_first, has_no_repeats, hides_nothing, id_of, lists_nothing_played,
+}
 import ./ledger { Ledger }
 import ./media { ByteCount, Content, Delivery, Frame, FrameCount, FrameId, Limits, Serial, Track }
+import ./script { Script, end_of, is_sound_in_order }
 import ./wire { Label }
 
 pub type BadPacket = damaged | over_limit | inconsistent
@@ -69,7 +72,8 @@ pub type Inbox {
   }
 
 pub fn Inbox.new(track: Track, limits: Limits) -> Inbox {
-  claim result.track == track and result.handed_out == []
+  claim result.track == track and result.handed_out == [] and result.floor == 0
+  claim every script: Script { result.follows(script) }
 
   Inbox {
     track,
@@ -89,6 +93,9 @@ pub fn Inbox.add_piece(
 ) fails BadPacket {
   require label.has_piece(index, bytes.size)
   proved require label.content.track() == @track
+  claim every script: Script {
+    if (old self).follows(script) and script.allows_label(label) { @follows(script) }
+  }
 
   if label.number < @floor { return }
   at = label.number - @floor
@@ -112,6 +119,9 @@ pub fn Inbox.add_piece(
 fn Inbox.begin_frame(edit self, at: Int, take label: Label, deadline: MonotonicTime) {
   proved require label.number == @floor + at and @slots.get(at) is none | some(:unseen)
   proved require label.content.track() == @track
+  claim every script: Script {
+    if (old self).follows(script) and script.allows_label(label) { @follows(script) }
+  }
 
   if at >= @max_frames or label.charge() > @max_bytes - @held_bytes { fail BadPacket.over_limit }
   while @slots.size <= at { @slots.push_back(:unseen) }
@@ -125,6 +135,10 @@ fn Inbox.begin_frame(edit self, at: Int, take label: Label, deadline: MonotonicT
 // Delivers this frame if it's ready, and then those that were waiting for it.
 pub fn Inbox.deliver_from(edit self, number: Serial, now: MonotonicTime) -> List<Delivery> {
   claim @handed_out == old @handed_out + result
+  claim every delivery in result { id_of(delivery).number >= @floor }
+  claim every script: Script {
+    if (old self).follows(script) { @follows(script) }
+  }
 
   var deliveries = List<Delivery>()
   if number < @floor { return deliveries }
@@ -140,6 +154,10 @@ pub fn Inbox.deliver_from(edit self, number: Serial, now: MonotonicTime) -> List
 
 fn Inbox.deliver(edit self, at: Int, now: MonotonicTime) -> Delivery? {
   claim @handed_out == old @handed_out + if result is some(delivery) { [delivery] } else { [] }
+  claim if result is some(delivery) { id_of(delivery).number >= @floor }
+  claim every script: Script {
+    if (old self).follows(script) { @follows(script) }
+  }
 
   :assembling(waiting) = @slots[at] else return none
   if waiting.pieces_left > 0 { return none }
@@ -164,9 +182,25 @@ pub fn Inbox.settle(edit self, floor: Int, edit ledger: Ledger) {
   claim @floor >= max(floor, old @floor) and ledger.settled_until >= old ledger.settled_until
   claim if @track is :picture { identical(ledger, old ledger) }
   claim if @is_accounted_for(old ledger) { @is_accounted_for(ledger) }
+  claim every script: Script {
+    if (old self).follows(script) { @follows(script) }
+  }
+
+  claim every script: Script {
+    if (old self).agrees_with(old ledger, script) and floor <= script.sound.size {
+      @agrees_with(ledger, script)
+    }
+  }
 
   while @slots.first() is some(slot) and (@floor < floor or slot is :played(_) | :late(_)) {
     decreases @slots.size
+    invariant every script: Script {
+      if (old self).follows(script) { @follows(script) }
+    }
+
+    invariant every script: Script {
+      if (old self).agrees_with(old ledger, script) { @agrees_with(ledger, script) }
+    }
 
     match slot {
       :played(:sound(stretch)) => ledger.hear(stretch)
@@ -189,4 +223,34 @@ pub fn Inbox.settle_all(edit self, edit ledger: Ledger) {
 
 pub spec fn Inbox.is_accounted_for(self, ledger: Ledger) -> Bool {
   hides_nothing(ledger.missing, ledger.settled_until, @handed_out)
+}
+
+// Whether every frame that it holds, or has handed out, is the script's frame of that number.
+pub spec fn Inbox.follows(self, script: Script) -> Bool {
+  is_handed_out_right = every delivery in @handed_out {
+    script.frame(@track, id_of(delivery).number) is some(original)
+      and original.matches(frame_of(delivery))
+  }
+
+  is_handed_out_right
+    and (@slots.size == 0 or @floor + @slots.size <= script.count(@track))
+    and every slot in @slots {
+      if slot is :assembling(frame) { script.allows_label(frame.label) }
+    }
+}
+
+// Whether the ledger has been told of all the sound that was played before the floor, and of no
+// time after the floor.
+pub spec fn Inbox.agrees_with(self, ledger: Ledger, script: Script) -> Bool {
+  @track is :sound
+    and is_sound_in_order(script.sound)
+    and @follows(script)
+    and @floor <= script.sound.size
+    and ledger.settled_until <= end_of(script.sound, @floor)
+    and lists_nothing_played(ledger.missing, @handed_out)
+    and every delivery in @handed_out {
+      if id_of(delivery).number < @floor {
+        end_of(script.sound, id_of(delivery).number + 1) <= ledger.settled_until
+      }
+    }
 }

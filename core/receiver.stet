@@ -1,9 +1,10 @@
 // The receiving end. It delivers frames, reports which packets arrived, and keeps the clerk's list.
 import ./arrivals { Arrivals }
-import ./history { has_needs_first, has_no_repeats, hides_nothing, id_of }
+import ./history { has_needs_first, has_no_repeats, hides_nothing, id_of, is_exact, plays }
 import ./inbox { BadPacket, Inbox }
 import ./ledger { Ledger }
 import ./media { Delivery, Limits, PacketSize, Stretch, Track }
+import ./script { Script, is_sound_in_order }
 import ./wire { Echo, Header, Label, Report, Status }
 
 // The clerk's final list. If the sender's last word never came, the list is exact up to the time
@@ -33,8 +34,17 @@ pub unique type Receiver {
   claim hides_nothing(@ledger.missing, @ledger.settled_until, @sound.handed_out)
 
 // All of a track's frames that `receive` has returned, in order.
-pub spec fn Receiver.handed_out(self, track: Track) -> [Delivery] {
+internal spec fn Receiver.handed_out(self, track: Track) -> [Delivery] {
   if track is :sound { @sound.handed_out } else { @pictures.handed_out }
+}
+
+// Whether all that it knows is true of this script. That's so at first, and stays so as long as
+// each packet that it can decode is one that the script allows.
+internal spec fn Receiver.follows(self, script: Script) -> Bool {
+  @sound.agrees_with(@ledger, script)
+    and @pictures.follows(script)
+    and @sound_sent_until <= script.sound_end()
+    and if @has_ended { script.is_closed and @sound_sent_until == script.sound_end() }
 }
 
 // When a report is due, and when the latest packet left and arrived.
@@ -43,6 +53,9 @@ type OwedReport { due: MonotonicTime, sent_at: Duration, arrived_at: MonotonicTi
 // Both ends need the same session number and limits. Choose a new number for each sender.
 pub fn Receiver.new(session: u32, now: MonotonicTime, limits: Limits = Limits {}) -> Receiver {
   claim every track: Track { result.handed_out(track) == [] }
+  claim every script: Script {
+    if is_sound_in_order(script.sound) { result.follows(script) }
+  }
 
   Receiver {
     session,
@@ -64,6 +77,16 @@ pub fn Receiver.receive(edit self, packet: [u8], now: MonotonicTime) -> List<Del
       == (old self).handed_out(track) + returned.filter(delivery => id_of(delivery).track == track)
   }
 
+  claim every script: Script {
+    is_truthful = if wire.decode(packet, @session) returns said {
+      script.allows(said)
+    } else {
+      true
+    }
+
+    if (old self).follows(script) and is_truthful { @follows(script) }
+  }
+
   decoded = wire.decode(packet, @session) catch _ { fail BadPacket.damaged }
   match take decoded {
     :piece(header, label, bytes) => @receive_piece(header, label, bytes, now)
@@ -82,6 +105,12 @@ fn Receiver.receive_piece(
   bytes: [u8],
   now: MonotonicTime,
 ) -> List<Delivery> {
+  claim every script: Script {
+    if (old self).follows(script) and script.allows(:piece(header, label, bytes)) {
+      @follows(script)
+    }
+  }
+
   number = label.number
   content = label.content
   deadline = match header.due {
@@ -102,6 +131,10 @@ fn Receiver.receive_piece(
 }
 
 fn Receiver.receive_status(edit self, status: Status, now: MonotonicTime) {
+  claim every script: Script {
+    if (old self).follows(script) and script.allows_status(status) { @follows(script) }
+  }
+
   @sound.settle(status.sound_floor, edit @ledger)
   @pictures.settle(status.picture_floor, edit @ledger)
   @ledger.miss_until(status.sound_settled_until)
@@ -137,6 +170,11 @@ pub fn Receiver.wake_at(self) -> MonotonicTime? { @owed?.due }
 // the list, though its last stretch may grow.
 pub fn Receiver.missing_sound(self) -> [Stretch] {
   claim hides_nothing(result, @sound_settled_until(), @handed_out(:sound))
+  claim every script: Script {
+    if @follows(script) {
+      is_exact(result, @sound_settled_until(), @handed_out(:sound))
+    }
+  }
 
   @ledger.missing
 }
@@ -154,6 +192,19 @@ pub fn Receiver.close(take self) -> MissingSound {
     :complete(missing) => old @has_ended and hides_nothing(missing, old @sound_sent_until, heard)
     :cut_off(missing, until) =>
       not old @has_ended and until >= old @sound_sent_until and hides_nothing(missing, until, heard)
+  }
+
+  claim every script: Script {
+    if (old self).follows(script) {
+      match result {
+        :complete(missing) => script.is_closed and is_exact(missing, script.sound_end(), heard)
+        :cut_off(missing, until) => until <= script.sound_end()
+          and is_exact(missing, until, heard)
+          and every time: Duration {
+            if plays(heard, time) { time < until }
+          }
+      }
+    }
   }
 
   @sound.settle_all(edit @ledger)

@@ -166,6 +166,7 @@ fn put_time(edit out: List<u8>, time: Duration) { leb128.put_zigzag(edit out, ti
 
 pub fn decode(bytes: [u8], session: u32) -> Packet fails Damaged {
   claim never panics
+  claim terminates
   claim if succeeds and result is :piece(header, label, piece) {
     label.has_piece(header.index, piece.size)
   }

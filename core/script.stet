@@ -1,0 +1,67 @@
+// What a sender has been given, and which packets tell the truth about it. The sender is proved to
+// write only those, and the receiver's claims say what follows if it gets no others. None of this
+// is built.
+import ./media { Content, Frame, Serial, Track }
+import ./wire { Label, Packet, Status }
+
+// A frame as it was given to `send`, apart from its deadline, which each end has on its own clock.
+pub data Original { content: Content, bytes: List<u8>, needs: List<Serial> }
+
+pub spec fn Original.matches(self, frame: Frame) -> Bool {
+  frame.content == @content
+    and frame.needs.size == @needs.size
+    and every i, need in frame.needs { need.track == @content.track() and need.number == @needs[i] }
+}
+
+pub spec fn Original.has_label(self, label: Label) -> Bool {
+  label.content == @content and label.needs == @needs and label.size == @bytes.size
+}
+
+// Each track's frames, by their numbers.
+pub spec data Script { sound: List<Original>, pictures: List<Original>, is_closed: Bool }
+
+pub spec fn Script.frame(self, track: Track, number: Int) -> Original? {
+  if track is :sound { @sound.get(number) } else { @pictures.get(number) }
+}
+
+pub spec fn Script.count(self, track: Track) -> Int {
+  if track is :sound { @sound.size } else { @pictures.size }
+}
+
+// Where the first `count` frames of sound end.
+pub spec fn end_of(frames: [Original], count: Int) -> Duration {
+  if 0 < count <= frames.size and frames[count - 1].content is :sound(stretch) {
+    stretch.end
+  } else {
+    0s
+  }
+}
+
+// Whether these are all sound, and each starts after all those before it have ended.
+pub spec fn is_sound_in_order(frames: [Original]) -> Bool {
+  every number, frame in frames {
+    frame.content is :sound(stretch)
+      and every count in 0..=number { end_of(frames, count) <= stretch.start }
+  }
+}
+
+pub spec fn Script.sound_end(self) -> Duration { end_of(@sound, @sound.size) }
+
+pub spec fn Script.allows(self, packet: Packet) -> Bool {
+  match packet {
+    :piece(header, label, _) => header.floor <= label.number and @allows_label(label)
+    :status(status) => @allows_status(status)
+    :report(_) => true
+  }
+}
+
+pub spec fn Script.allows_label(self, label: Label) -> Bool {
+  @frame(label.content.track(), label.number) is some(original) and original.has_label(label)
+}
+
+pub spec fn Script.allows_status(self, status: Status) -> Bool {
+  status.sound_floor <= @sound.size
+    and status.sound_settled_until == end_of(@sound, status.sound_floor)
+    and status.sound_sent_until <= @sound_end()
+    and if status.has_ended { @is_closed and status.sound_sent_until == @sound_end() }
+}
