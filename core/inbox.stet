@@ -1,5 +1,6 @@
 // One track at the receiver. It puts frames together, and delivers each as soon as it's whole and
 // its needs have been delivered.
+import ./assembly { Assembly }
 import ./gate { Gate }
 import ./history {
   frame_of, has_needs_first, has_no_repeats, hides_nothing, id_of, lists_nothing_played,
@@ -19,14 +20,6 @@ BadPacket is Shown {
       :inconsistent => "the packet doesn't fit with what has been sent and received so far"
     }
   }
-}
-
-type Assembly {
-  label: Label,
-  deadline: MonotonicTime,
-  bytes: List<u8>,
-  has_piece: List<Bool>,
-  pieces_left: Int,
 }
 
 type Slot = unseen | assembling(Assembly) | played(Content) | late(Content)
@@ -94,31 +87,27 @@ pub fn Inbox.add_piece(
   require label.has_piece(index, bytes.size)
   proved require label.content.track() == @track
   claim every script: Script {
-    if (old self).follows(script) and script.allows_label(label) { @follows(script) }
+    if (old self).follows(script) and script.allows_piece(label, index, bytes) { @follows(script) }
   }
 
   if label.number < @floor { return }
   at = label.number - @floor
-  start = label.piece_start(index)
   if at >= @slots.size or @slots[at] is :unseen {
     @begin_frame(at, label, deadline)
   } else if @slots[at] is :assembling(known) and known.label != label {
     fail :inconsistent
   }
 
-  if edit @slots[at] is :assembling(frame) and not frame.has_piece[index] {
-    frame.bytes[start..start + bytes.size].copy_from(bytes)
-    frame.has_piece[index] = true
-    frame.pieces_left -= 1
-
-    // The sender's idea of this end's clock improves as it goes.
-    frame.deadline = deadline
-  }
+  if edit @slots[at] is :assembling(frame) { frame.add(index, bytes, deadline) }
 }
 
 fn Inbox.begin_frame(edit self, at: Int, take label: Label, deadline: MonotonicTime) {
   proved require label.number == @floor + at and @slots.get(at) is none | some(:unseen)
-  proved require label.content.track() == @track
+  proved require label.content.track() == @track and label.piece_count > 0
+  claim if succeeds {
+    @slots.get(at) is some(:assembling(frame)) and frame.label == label
+  }
+
   claim every script: Script {
     if (old self).follows(script) and script.allows_label(label) { @follows(script) }
   }
@@ -126,10 +115,7 @@ fn Inbox.begin_frame(edit self, at: Int, take label: Label, deadline: MonotonicT
   if at >= @max_frames or label.charge() > @max_bytes - @held_bytes { fail BadPacket.over_limit }
   while @slots.size <= at { @slots.push_back(:unseen) }
   @held_bytes += label.charge()
-  bytes = List.filled(label.size, u8(0))
-  pieces_left = label.piece_count
-  has_piece = List.filled(pieces_left, false)
-  @slots[at] = :assembling(Assembly { label, deadline, bytes, has_piece, pieces_left })
+  @slots[at] = :assembling(Assembly.new(label, deadline))
 }
 
 // Delivers this frame if it's ready, and then those that were waiting for it.
@@ -170,7 +156,8 @@ fn Inbox.deliver(edit self, at: Int, now: MonotonicTime) -> Delivery? {
   @held_bytes -= whole.label.charge()
   id = FrameId { track: @track, number: whole.label.number }
   needs = whole.label.needs.map(number => FrameId { track: @track, number })
-  frame = Frame { content, bytes: take whole.bytes, deadline: whole.deadline, needs }
+  deadline = whole.deadline
+  frame = Frame { content, bytes: whole.into_bytes(), deadline, needs }
   delivery: Delivery = if is_in_time { :play(id, frame) } else { :decode_only(id, frame) }
   @handed_out = proof_only(@handed_out + [delivery])
   delivery
@@ -235,7 +222,11 @@ pub spec fn Inbox.follows(self, script: Script) -> Bool {
   is_handed_out_right
     and (@slots.size == 0 or @floor + @slots.size <= script.count(@track))
     and every slot in @slots {
-      if slot is :assembling(frame) { script.allows_label(frame.label) }
+      if slot is :assembling(frame) {
+        script.frame(@track, frame.label.number) is some(original)
+          and original.has_label(frame.label)
+          and frame.is_part_of(original.bytes)
+      }
     }
 }
 

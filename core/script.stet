@@ -9,6 +9,7 @@ pub data Original { content: Content, bytes: List<u8>, needs: List<Serial> }
 
 pub spec fn Original.matches(self, frame: Frame) -> Bool {
   frame.content == @content
+    and frame.bytes == @bytes
     and frame.needs.size == @needs.size
     and every i, need in frame.needs { need.track == @content.track() and need.number == @needs[i] }
 }
@@ -49,7 +50,8 @@ pub spec fn Script.sound_end(self) -> Duration { end_of(@sound, @sound.size) }
 
 pub spec fn Script.allows(self, packet: Packet) -> Bool {
   match packet {
-    :piece(header, label, _) => header.floor <= label.number and @allows_label(label)
+    :piece(header, label, bytes) =>
+      header.floor <= label.number and @allows_piece(label, header.index, bytes)
     :status(status) => @allows_status(status)
     :report(_) => true
   }
@@ -57,6 +59,12 @@ pub spec fn Script.allows(self, packet: Packet) -> Bool {
 
 pub spec fn Script.allows_label(self, label: Label) -> Bool {
   @frame(label.content.track(), label.number) is some(original) and original.has_label(label)
+}
+
+pub spec fn Script.allows_piece(self, label: Label, index: Int, bytes: [u8]) -> Bool {
+  @frame(label.content.track(), label.number) is some(original)
+    and original.has_label(label)
+    and every i, byte in bytes { original.bytes.get(label.start_of(index) + i) == byte }
 }
 
 pub spec fn Script.allows_status(self, status: Status) -> Bool {

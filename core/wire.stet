@@ -38,7 +38,23 @@ pub data Label {
 pub fn Label.charge(self) -> Int { @size + @piece_count + 8 * @needs.size }
 
 // A frame is cut into nearly equal pieces. Returns where one starts, and the one before it ends.
-pub fn Label.piece_start(self, index: ByteCount) -> Int { @size * index / @piece_count }
+pub fn Label.piece_start(self, index: ByteCount) -> Int {
+  claim result == @start_of(index)
+
+  @size * index / @piece_count
+}
+
+pub spec fn Label.start_of(self, index: Int) -> Int {
+  if @piece_count > 0 { @size * index / @piece_count } else { 0 }
+}
+
+// Each byte of a frame is in one of its pieces.
+pub proof fn pieces_cover(label: Label, count: Int, at: Int) {
+  require count >= 0 and 0 <= at < label.start_of(count)
+  claim any index in 0..count { label.start_of(index) <= at < label.start_of(index + 1) }
+
+  if count > 0 and at < label.start_of(count - 1) { pieces_cover(label, count - 1, at) }
+}
 
 // Whether the frame has a piece with this index and size.
 pub fn Label.has_piece(self, index: ByteCount, size: Size) -> Bool {
