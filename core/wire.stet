@@ -3,6 +3,8 @@
 // A packet is a tag byte, its fields, and a CRC-32C of those that starts from the session's number.
 // Numbers are LEB128 varints, and times are zigzag varints of microseconds. The `put_` functions
 // show the fields' order. Each end counts time from when it was created, on its own clock.
+part layout
+
 import crc
 import cursor { Cursor }
 import leb128
@@ -134,12 +136,15 @@ pub fn put_piece(edit out: List<u8>, session: u32, header: Header, label: Label,
 }
 
 pub fn put_status(edit out: List<u8>, session: u32, status: Status) {
+  claim decode(out, session) == :status(status)
+
   start(edit out, status_tag | u8(Int(status.has_ended)))
   put_time(edit out, status.sent_at)
   put_number(edit out, status.sound_floor)
   put_number(edit out, status.picture_floor)
   put_time(edit out, status.sound_settled_until)
   put_time(edit out, status.sound_sent_until)
+  prove out == status_body(status)
   seal(edit out, session)
 }
 
@@ -168,23 +173,40 @@ fn start(edit out: List<u8>, tag: u8) {
   out.push(tag)
 }
 
-fn seal(edit out: List<u8>, session: u32) { out.put_le32(crc.crc32c(session, out)) }
+fn seal(edit out: List<u8>, session: u32) {
+  claim out == sealed(old out, session)
 
-fn put_number(edit out: List<u8>, number: Size) { leb128.put(edit out, u64(number)) }
+  out.put_le32(crc.crc32c(session, out))
+}
+
+fn put_number(edit out: List<u8>, number: Size) {
+  claim out == old out + number_bytes(number)
+
+  leb128.put(edit out, u64(number))
+}
 
 fn put_earlier(edit out: List<u8>, earlier: Serial, later: Serial) {
   require earlier <= later
+  claim out == old out + number_bytes(later - earlier)
 
   put_number(edit out, later - earlier)
 }
 
-fn put_time(edit out: List<u8>, time: Duration) { leb128.put_zigzag(edit out, time.micros()) }
+fn put_time(edit out: List<u8>, time: Duration) {
+  claim out == old out + time_bytes(time)
+
+  leb128.put_zigzag(edit out, time.micros())
+}
 
 pub fn decode(bytes: [u8], session: u32) -> Packet fails Damaged {
   claim never panics
   claim terminates
   claim if succeeds and result is :piece(header, label, piece) {
     label.has_piece(header.index, piece.size)
+  }
+
+  claim every status: Status {
+    if bytes == sealed(status_body(status), session) { succeeds and result == :status(status) }
   }
 
   if bytes.size < checksum_size { fail Damaged {} }
@@ -194,6 +216,10 @@ pub fn decode(bytes: [u8], session: u32) -> Packet fails Damaged {
 }
 
 fn read_packet(body: [u8]) -> Packet {
+  claim every status: Status {
+    if body == status_body(status) { succeeds and result == :status(status) }
+  }
+
   var input = cursor.new(body)
   tag = input.u8()
   has_flag = tag & flag != 0
@@ -234,6 +260,12 @@ fn read_piece(edit input: Cursor, is_sound: Bool, is_due_at: Bool) -> (Header, L
 }
 
 fn read_status(edit input: Cursor, has_ended: Bool) -> Status {
+  claim every status: Status {
+    if old input.rest == status_fields(status) and has_ended == status.has_ended {
+      succeeds and result == status
+    }
+  }
+
   sent_at = read_time(edit input)
   sound_floor = read_serial(edit input)
   picture_floor = read_serial(edit input)
@@ -270,16 +302,44 @@ fn read_stretch(edit input: Cursor) -> Stretch {
   Stretch { start: from, end }
 }
 
-fn read_serial(edit input: Cursor) -> Serial { Serial.of(input.varint_size()) else fail Damaged {} }
+fn read_serial(edit input: Cursor) -> Serial {
+  claim every number: Serial {
+    if (old input.rest).starts_with(number_bytes(number)) {
+      succeeds and result == number and old input.rest == number_bytes(number) + input.rest
+    }
+  }
+
+  Serial.of(input.varint_size()) else fail Damaged {}
+}
 
 fn read_earlier(edit input: Cursor, later: Serial) -> Serial {
+  claim every earlier: Serial {
+    if earlier <= later and (old input.rest).starts_with(number_bytes(later - earlier)) {
+      succeeds
+        and result == earlier
+        and old input.rest == number_bytes(later - earlier) + input.rest
+    }
+  }
+
   Serial.of(later - input.varint_size()) else fail Damaged {}
 }
 
 fn read_count(edit input: Cursor) -> ByteCount {
+  claim every count: ByteCount {
+    if (old input.rest).starts_with(number_bytes(count)) {
+      succeeds and result == count and old input.rest == number_bytes(count) + input.rest
+    }
+  }
+
   ByteCount.of(input.varint_size()) else fail Damaged {}
 }
 
 fn read_time(edit input: Cursor) -> Duration {
+  claim every time: Duration {
+    if (old input.rest).starts_with(time_bytes(time)) {
+      succeeds and result == time and old input.rest == time_bytes(time) + input.rest
+    }
+  }
+
   Duration.checked_from_micros(input.zigzag_varint()) else fail Damaged {}
 }
