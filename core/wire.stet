@@ -63,6 +63,15 @@ pub fn Label.has_piece(self, index: ByteCount, size: Size) -> Bool {
   index < @piece_count and size == @piece_start(index + 1) - @piece_start(index)
 }
 
+// Whether a sender could have made this label.
+pub spec fn Label.is_possible(self) -> Bool {
+  0 < @piece_count <= max(@size, 1) and are_earlier(@needs, @number)
+}
+
+spec fn are_earlier(needs: [Serial], number: Serial) -> Bool {
+  needs.size <= 1 << 30 and every need in needs { need < number }
+}
+
 // No packet of this frame is larger.
 pub fn Label.max_packet_size(self) -> Int {
   @size.ceil_div(@piece_count) + max_overhead(@needs.size)
@@ -109,6 +118,10 @@ pub data Damaged {}
 pub fn max_overhead(need_count: Size) -> Int { 88 + 3 * need_count }
 
 pub fn put_piece(edit out: List<u8>, session: u32, header: Header, label: Label, bytes: [u8]) {
+  claim if label.is_possible() and label.has_piece(header.index, bytes.size) {
+    decode(out, session) == :piece(header, label, bytes)
+  }
+
   (due_flag, due) = match header.due {
     :at(time) => (flag, time)
     :within(time) => (u8(0), time)
@@ -129,10 +142,21 @@ pub fn put_piece(edit out: List<u8>, session: u32, header: Header, label: Label,
     put_time(edit out, stretch.end - stretch.start)
   }
 
-  put_number(edit out, label.needs.size)
-  for need in label.needs { put_earlier(edit out, need, label.number) }
+  put_needs(edit out, label.needs, label.number)
   out.extend(bytes)
+  prove out == piece_body(Piece { header, label, bytes })
   seal(edit out, session)
+}
+
+fn put_needs(edit out: List<u8>, needs: [Serial], number: Serial) {
+  claim out == old out + needs_bytes(needs, number)
+
+  put_number(edit out, needs.size)
+  for i, need in needs {
+    invariant out == old out + number_bytes(needs.size) + distances(needs[..i], number)
+
+    put_earlier(edit out, need, number)
+  }
 }
 
 pub fn put_status(edit out: List<u8>, session: u32, status: Status) {
@@ -209,6 +233,12 @@ pub fn decode(bytes: [u8], session: u32) -> Packet fails Damaged {
     if bytes == sealed(status_body(status), session) { succeeds and result == :status(status) }
   }
 
+  claim every sent: Piece {
+    if sent.is_possible() and bytes == sealed(piece_body(sent), session) {
+      succeeds and result == :piece(sent.header, sent.label, sent.bytes)
+    }
+  }
+
   if bytes.size < checksum_size { fail Damaged {} }
   body = bytes[..bytes.size - checksum_size]
   if bytes.le32(body.size) != crc.crc32c(session, body) { fail Damaged {} }
@@ -218,6 +248,12 @@ pub fn decode(bytes: [u8], session: u32) -> Packet fails Damaged {
 fn read_packet(body: [u8]) -> Packet {
   claim every status: Status {
     if body == status_body(status) { succeeds and result == :status(status) }
+  }
+
+  claim every sent: Piece {
+    if sent.is_possible() and body == piece_body(sent) {
+      succeeds and result == :piece(sent.header, sent.label, sent.bytes)
+    }
   }
 
   var input = cursor.new(body)
@@ -236,6 +272,16 @@ fn read_packet(body: [u8]) -> Packet {
 }
 
 fn read_piece(edit input: Cursor, is_sound: Bool, is_due_at: Bool) -> (Header, Label) {
+  claim every sent: Piece {
+    has_tag =
+      is_sound == (sent.label.content is :sound(_)) and is_due_at == (sent.header.due is :at(_))
+    if sent.is_possible()
+        and has_tag
+        and old input.rest == piece_fields(sent.header, sent.label) + sent.bytes {
+      succeeds and result == (sent.header, sent.label) and input.rest == sent.bytes
+    }
+  }
+
   packet_number = read_serial(edit input)
   oldest_awaited = read_earlier(edit input, packet_number)
   sent_at = read_time(edit input)
@@ -248,15 +294,35 @@ fn read_piece(edit input: Cursor, is_sound: Bool, is_due_at: Bool) -> (Header, L
   index = read_count(edit input)
   if piece_count > max(size, 1) { fail Damaged {} }
   content: Content = if is_sound { :sound(read_stretch(edit input)) } else { :picture }
+  needs = read_needs(edit input, number)
+  header = Header { packet_number, oldest_awaited, sent_at, floor, due, index }
+  (header, Label { number, content, size, piece_count, needs })
+}
+
+fn read_needs(edit input: Cursor, number: Serial) -> List<Serial> {
+  claim every sent: List<Serial> {
+    if are_earlier(sent, number) and (old input.rest).starts_with(needs_bytes(sent, number)) {
+      succeeds and result == sent and old input.rest == needs_bytes(sent, number) + input.rest
+    }
+  }
+
+  count = read_count(edit input)
   var needs = List<Serial>()
-  for _ in 0..read_count(edit input) {
+  for i in 0..count {
+    invariant every sent: List<Serial> {
+      if are_earlier(sent, number) and (old input.rest).starts_with(needs_bytes(sent, number)) {
+        count == sent.size
+          and needs == sent[..i]
+          and old input.rest == number_bytes(count) + distances(sent[..i], number) + input.rest
+      }
+    }
+
     need = read_earlier(edit input, number)
     if need == number { fail Damaged {} }
     needs.push(need)
   }
 
-  header = Header { packet_number, oldest_awaited, sent_at, floor, due, index }
-  (header, Label { number, content, size, piece_count, needs })
+  needs
 }
 
 fn read_status(edit input: Cursor, has_ended: Bool) -> Status {
@@ -296,6 +362,12 @@ fn read_report(edit input: Cursor, has_ended: Bool) -> Report {
 }
 
 fn read_stretch(edit input: Cursor) -> Stretch {
+  claim every stretch: Stretch {
+    if (old input.rest).starts_with(stretch_bytes(stretch)) {
+      succeeds and result == stretch and old input.rest == stretch_bytes(stretch) + input.rest
+    }
+  }
+
   from = read_time(edit input)
   end = from + read_time(edit input)
   if from < 0s or end <= from { fail Damaged {} }
