@@ -2,6 +2,7 @@
 import ./gate { Gate }
 import ./media { ByteCount, Content, FrameCount, Limits, PacketSize, Serial, Track }
 import ./pieces { Pieces }
+import ./script { Original, end_of }
 import ./wire { Label }
 
 pub type Refused =
@@ -42,6 +43,18 @@ pub data Stored {
   is_abandoned: Bool = false,
 } where bytes.size <= charge and label.piece_count > 0
 
+// An abandoned frame keeps only its number and its content.
+pub spec fn Stored.is_copy_of(self, original: Original, number: Int) -> Bool {
+  @label.number == number
+    and @label.content == original.content
+    and (@is_abandoned
+      or (original.has_label(@label)
+        and @label.is_possible()
+        and @pieces.count() == @label.piece_count
+        and @bytes == original.bytes
+        and @deadline == original.deadline))
+}
+
 pub type Outbox {
   pub readonly track: Track,
   max_packet_size: PacketSize,
@@ -63,7 +76,15 @@ pub type Outbox {
   // the largest frame since.
   pub readonly fresh_cost: Int = 0,
   pub readonly counts: Counts = Counts {},
+  // Every frame that it has accepted.
+  pub readonly given: ProofOnly<List<Original>> = proof_only([]),
 }
+  claim @floor >= 0 and @given.size == @floor + @frames.size
+  claim every original in @given { original.content.track() == @track }
+  claim every at, frame in @frames {
+    @given.get(@floor + at) is some(original) and frame.is_copy_of(original, @floor + at)
+  }
+  claim @settled_until == end_of(@given, @floor)
   claim @frames.size <= @max_frames
   claim @used_bytes == @frames.items().sum(frame => frame.charge) and @used_bytes <= @max_bytes
   claim @lost == @frames.items().sum(frame => frame.pieces.lost)
@@ -72,6 +93,7 @@ pub type Outbox {
   }
 
 pub fn Outbox.new(track: Track, limits: Limits) -> Outbox {
+  claim result.track == track and result.given == []
   claim result.max_frames == limits.max_frames
   claim result.max_bytes
     == if track is :sound { limits.max_sound_bytes } else { limits.max_picture_bytes }
@@ -110,8 +132,15 @@ pub fn Outbox.add(
   deadline: Duration,
   take needs: List<Serial>,
 ) -> Serial fails Refused {
+  proved require content.track() == @track
   claim if fails { identical(self, old self) }
+  claim if succeeds {
+    result == old @given.size
+      and @given
+        == old @given + [Original { content, bytes: old bytes, deadline, needs: old needs }]
+  }
 
+  spec original = Original { content, bytes, deadline, needs }
   var label = @label_for(content, bytes.size, needs)
   number = label.number
   @fresh_cost = max(label.piece_count, if label.needs.is_empty() { 0 } else { @fresh_cost })
@@ -132,6 +161,7 @@ pub fn Outbox.add(
       is_abandoned: true,
     })
 
+    @given = proof_only(@given + [original])
     @counts.abandoned_frames += 1
     @release()
     return number
@@ -142,6 +172,7 @@ pub fn Outbox.add(
   charge = label.charge()
   pieces = Pieces.new(label.piece_count)
   @frames.push_back(Stored { label, deadline, bytes, pieces, charge, last_dependent: number })
+  @given = proof_only(@given + [original])
   @used_bytes += charge
   number
 }
@@ -213,6 +244,9 @@ fn Outbox.abandon_one(edit self, at: Size) {
 
 // Moves the floor past the frames that need nothing more. An abandoned frame has no pieces.
 pub fn Outbox.release(edit self) {
+  claim @floor >= old @floor
+    and identical(@frames.items(), (old @frames.items())[@floor - old @floor..])
+
   while @frames.first() is some(oldest) and oldest.pieces.have_all_arrived() {
     decreases @frames.size
 
@@ -254,6 +288,7 @@ pub fn Outbox.take_unsent(edit self, at: Size) -> Int {
 
 pub fn Outbox.take_lost(edit self, at: Size) -> Int {
   claim @frames[at].pieces.lost == (old @frames)[at].pieces.lost - 1 >= 0
+  claim 0 <= result < @frames[at].label.piece_count
   claim @differs_only_in_pieces(old self)
 
   @lost -= 1

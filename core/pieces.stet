@@ -14,7 +14,7 @@ pub type Pieces {
   search_from: Int = 0,
 }
   claim @lost == @states.count(state => state is :lost)
-  claim @unsent <= @states.size
+  claim 0 <= @unsent <= @states.size
   claim every i in @states.size - @unsent..@states.size { @states[i] is :unsent }
   // A piece that has been sent never counts as unsent again.
   claim every method { @states.size == old @states.size and @unsent <= old @unsent }
@@ -24,6 +24,8 @@ pub fn Pieces.new(count: ByteCount) -> Pieces {
 }
 
 pub fn Pieces.have_all_arrived(self) -> Bool { @arrived == @states.size }
+
+pub spec fn Pieces.count(self) -> Int { @states.size }
 
 // Whether no copy of this piece has been sent.
 pub spec fn Pieces.is_unsent(self, index: Int) -> Bool {
@@ -43,7 +45,7 @@ pub fn Pieces.take_unsent(edit self) -> Int {
 
 pub fn Pieces.take_lost(edit self) -> Int {
   require @lost > 0
-  claim @lost == old @lost - 1
+  claim @lost == old @lost - 1 and 0 <= result < @count()
 
   while @states[@search_from] is not :lost { @search_from += 1 }
   @states[@search_from] = :resent

@@ -23,8 +23,10 @@ pub fn Planner.take_piece(
 ) -> (Int, Int)? {
   claim if result is none { outbox.lost == 0 }
 
-  claim if result is some((number, _)) {
-    outbox.frames.get(number - outbox.floor) is some(frame) and not frame.is_abandoned
+  claim if result is some((number, index)) {
+    outbox.frames.get(number - outbox.floor) is some(frame)
+      and not frame.is_abandoned
+      and 0 <= index < frame.label.piece_count
   }
 
   // A piece is only resent if it and the rest of its frame's lost pieces are predicted to meet that

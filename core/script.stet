@@ -4,9 +4,10 @@
 import ./media { Content, Frame, Serial, Track }
 import ./wire { Label, Packet, Status }
 
-// A frame as it was given to `send`, apart from its deadline, which each end has on its own clock.
-pub data Original { content: Content, bytes: List<u8>, needs: List<Serial> }
+// A frame as it was given to `send`. Its deadline counts from the sender's creation.
+pub data Original { content: Content, bytes: List<u8>, deadline: Duration, needs: List<Serial> }
 
+// This leaves out the deadline, which each end has on its own clock.
 pub spec fn Original.matches(self, frame: Frame) -> Bool {
   frame.content == @content
     and frame.bytes == @bytes
@@ -27,6 +28,14 @@ pub spec fn Script.frame(self, track: Track, number: Int) -> Original? {
 
 pub spec fn Script.count(self, track: Track) -> Int {
   if track is :sound { @sound.size } else { @pictures.size }
+}
+
+pub spec fn Script.with_frame(self, original: Original) -> Script {
+  if original.content is :picture {
+    Script { ..self, pictures: @pictures + [original] }
+  } else {
+    Script { ..self, sound: @sound + [original] }
+  }
 }
 
 // Where the first `count` frames of sound end.

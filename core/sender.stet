@@ -6,6 +6,7 @@ import ./media { Frame, FrameId, Limits, Track }
 import ./outbox { Counts, Outbox, Refused }
 import ./planner { Planner }
 import ./policy { Price }
+import ./script { Script, end_of, is_sound_in_order }
 import ./wire { Header, Status }
 
 const status_interval = 100ms
@@ -34,6 +35,13 @@ pub unique type Sender {
   phase: Phase = :open,
   packet: List<u8> = [],
 }
+  claim @sound.track is :sound and @pictures.track is :picture
+  claim is_sound_in_order(@sound.given) and @sound_sent_until == @script().sound_end()
+
+// Every frame that `send` has accepted.
+internal spec fn Sender.script(self) -> Script {
+  Script { sound: @sound.given, pictures: @pictures.given, is_closed: @phase is not :open }
+}
 
 // Both ends need the same session number and limits. Choose a new number for each sender.
 pub fn Sender.new(
@@ -42,6 +50,9 @@ pub fn Sender.new(
   now: MonotonicTime,
   options: Options = Options {},
 ) -> Sender {
+  claim result.session == session
+    and result.script() == Script { sound: [], pictures: [], is_closed: false }
+
   limits = options.limits
 
   // A piece has at most one copy in flight, so this leaves as much room again for lost ones.
@@ -68,6 +79,17 @@ fn Sender.outbox(self, track: Track) -> edit Outbox {
 // Sound has to be sent in order. Any time that no frame covers is listed as missing, so cover a
 // pause with a frame that has no bytes.
 pub fn Sender.send(edit self, take frame: Frame) -> FrameId fails Refused {
+  claim if fails { identical(self, old self) }
+  claim if succeeds {
+    not (old self).script().is_closed
+      and result.track == (old frame).content.track()
+      and result.number == (old self).script().count(result.track)
+      and @script().frame(result.track, result.number) is some(original)
+      and original.matches(old frame)
+      and original.deadline == (old frame).deadline - @origin
+      and @script() == (old self).script().with_frame(original)
+  }
+
   Frame { content, bytes, deadline, needs } = take frame
   track = content.track()
   if @phase is not :open { fail Refused.closed }
@@ -93,17 +115,19 @@ pub fn Sender.wants_fresh(self, track: Track) -> Bool { @outbox(track).wants_fre
 // Returns a packet to pass to the receiver, if one is due. It's valid until the next call. Call it
 // until it returns none, after each `send` or `receive` and at `wake_at`.
 pub fn Sender.next_packet(edit self, now: MonotonicTime) -> edit [u8]? {
-  time = now - @origin
-  @notice_losses(time)
-  if @phase is :finished or time < @link.free_at { return none }
-
-  if time >= @status_due or @is_drained() {
-    @write_status(time)
-  } else if not @write_next_piece(time) {
-    return none
-  }
-
+  if not @write_packet(now - @origin) { return none }
   @packet[..]
+}
+
+fn Sender.write_packet(edit self, now: Duration) -> Bool {
+  claim @script() == (old self).script()
+  claim if result { @script().allows(wire.decode(@packet, @session)) }
+
+  @notice_losses(now)
+  if @phase is :finished or now < @link.free_at { return false }
+  if now < @status_due and not @is_drained() { return @write_next_piece(now) }
+  @write_status(now)
+  true
 }
 
 fn Sender.notice_losses(edit self, now: Duration) {
@@ -120,6 +144,9 @@ fn Sender.is_drained(self) -> Bool {
 }
 
 fn Sender.write_status(edit self, now: Duration) {
+  claim @script() == (old self).script()
+  claim wire.decode(@packet, @session) is :status(status) and @script().allows_status(status)
+
   if @is_drained() { @phase = :ending }
   wire.put_status(edit @packet, @session, Status {
     sent_at: now,
@@ -145,6 +172,12 @@ fn Sender.write_piece_of(edit self, track: Track, now: Duration) -> Bool {
   // No picture is sent or repaired while any sound is waiting for repair.
   proved require track is :sound or @sound.lost == 0
   claim result or @outbox(track).lost == 0
+  claim @script() == (old self).script()
+  claim if result {
+    wire.decode(@packet, @session) is :piece(header, label, bytes)
+      and label.content.track() == track
+      and @script().allows(:piece(header, label, bytes))
+  }
 
   edit store = if track is :sound { @sound } else { @pictures }
   piece = @planner.take_piece(edit store, @link, now)
@@ -162,7 +195,12 @@ fn Sender.write_piece_of(edit self, track: Track, now: Duration) -> Bool {
   }
 
   bytes = frame.bytes[frame.label.piece_start(index)..frame.label.piece_start(index + 1)]
+  prove frame.label.number == number and not frame.is_abandoned
+  prove frame.label.content.track() == track
+  prove frame.label.is_possible() and frame.label.has_piece(index, bytes.size)
+  prove @script().allows_piece(frame.label, index, bytes)
   wire.put_piece(edit @packet, @session, header, frame.label, bytes)
+  prove wire.decode(@packet, @session) == :piece(header, frame.label, bytes)
   @link.occupy(@packet.size, now)
   if @flights.add(Flight { track, frame: number, index, sent_at: now }) is some(forgotten) {
     record(edit @sound, edit @pictures, forgotten, false)
@@ -173,6 +211,8 @@ fn Sender.write_piece_of(edit self, track: Track, now: Duration) -> Bool {
 
 // Takes a packet from the receiver. One that's refused changes nothing, so it's safe to carry on.
 pub fn Sender.receive(edit self, packet: [u8], now: MonotonicTime) fails BadPacket {
+  claim @script() == (old self).script()
+
   time = now - @origin
   decoded = wire.decode(packet, @session) catch _ { fail BadPacket.damaged }
   :report(report) = decoded else fail BadPacket.inconsistent
