@@ -12,7 +12,7 @@ import ./wire { Echo, Header, Label, Report, Status }
 pub type MissingSound = complete(List<Stretch>) | cut_off(List<Stretch>, Duration)
 
 pub unique type Receiver {
-  session: u32,
+  internal readonly session: u32,
   origin: MonotonicTime,
   max_packet_size: PacketSize,
   sound: Inbox,
@@ -52,6 +52,7 @@ type OwedReport { due: MonotonicTime, sent_at: Duration, arrived_at: MonotonicTi
 
 // Both ends need the same session number and limits. Choose a new number for each sender.
 pub fn Receiver.new(session: u32, now: MonotonicTime, limits: Limits = Limits {}) -> Receiver {
+  claim result.session == session
   claim every track: Track { result.handed_out(track) == [] }
   claim every script: Script {
     if is_sound_in_order(script.sound) { result.follows(script) }

@@ -23,7 +23,7 @@ pub data Options {
 type Phase = open | closed | ending | finished
 
 pub unique type Sender {
-  session: u32,
+  internal readonly session: u32,
   origin: MonotonicTime,
   sound: Outbox,
   pictures: Outbox,

@@ -1,0 +1,133 @@
+// Joins the two ends' claims into claims about a whole hearing, by making the real calls.
+//
+// The sender may be given any bytes as reports, so it can run first. The receiver then gets its
+// packets in any order, any number of times or never, at any times.
+import ./history { frame_of, has_needs_first, has_no_repeats, id_of, is_exact, plays }
+import ./link { Rate }
+import ./media { Delivery, Frame, Track }
+import ./receiver { MissingSound, Receiver }
+import ./script { Original, Script, is_sound_in_order }
+import ./sender { Options, Sender }
+import ./wire
+
+pub type SenderCall =
+  | send(Frame)
+  | next_packet(MonotonicTime)
+  | receive(List<u8>, MonotonicTime)
+  | set_rate(Rate)
+  | close
+
+// A packet is chosen by its place among those that the sender wrote.
+pub type ReceiverCall = receive(Size, MonotonicTime) | next_packet(MonotonicTime)
+
+pub data Setup {
+  session: u32,
+  rate: Rate,
+  options: Options,
+  sender_start: MonotonicTime,
+  receiver_start: MonotonicTime,
+}
+
+// The frames that `send` accepted, by their numbers, and the packets that came out.
+pub data Sent { sound: List<Frame> = [], pictures: List<Frame> = [], packets: List<List<u8>> = [] }
+
+pub data Hearing { sent: Sent, delivered: List<Delivery>, missing: MissingSound }
+
+pub fn hold_hearing(setup: Setup, sending: [SenderCall], receiving: [ReceiverCall]) -> Hearing {
+  // A frame is delivered at most once, and only after every frame that it needs.
+  claim every track: Track {
+    has_no_repeats(of_track(result.delivered, track))
+      and has_needs_first(of_track(result.delivered, track))
+  }
+
+  // It has the content, the bytes and the needs that were given to `send`.
+  claim every delivery in result.delivered { result.sent.includes(delivery) }
+
+  // The clerk's list has all the sound that wasn't played, and nothing else.
+  claim match result.missing {
+    :complete(missing) =>
+      is_exact(missing, result.sent.sound_end(), of_track(result.delivered, :sound))
+    :cut_off(missing, until) => until <= result.sent.sound_end()
+      and is_exact(missing, until, of_track(result.delivered, :sound))
+      and every time: Duration {
+        if plays(of_track(result.delivered, :sound), time) { time < until }
+      }
+  }
+
+  (sent, script) = run_sender(setup, sending)
+  var receiver = Receiver.new(setup.session, setup.receiver_start, setup.options.limits)
+  var delivered = List<Delivery>()
+  for call in receiving {
+    invariant receiver.session == setup.session and receiver.follows(script)
+    invariant every track: Track { receiver.handed_out(track) == of_track(delivered, track) }
+
+    match call {
+      :receive(place, now) => if sent.packets.get(place) is some(packet) {
+        delivered.append(receiver.receive(packet, now) catch _ { [] })
+      }
+      :next_packet(now) => _ = receiver.next_packet(now)
+    }
+  }
+
+  Hearing { sent, delivered, missing: receiver.close() }
+}
+
+fn run_sender(setup: Setup, calls: [SenderCall]) -> (Sent, ProofOnly<Script>) {
+  claim result.0.follows(result.1, setup.session) and is_sound_in_order(result.1.sound)
+
+  var sender = Sender.new(setup.session, setup.rate, setup.sender_start, setup.options)
+  var sent = Sent {}
+  for call in calls {
+    invariant sender.session == setup.session and sent.follows(sender.script(), setup.session)
+
+    match call {
+      :send(frame) => {
+        id = sender.send(frame) catch _ { continue }
+        edit frames = if id.track is :sound { sent.sound } else { sent.pictures }
+
+        // The id that the caller is given is the frame's place in this list.
+        prove id.number == frames.size
+        frames.push(frame)
+      }
+      :next_packet(now) => if sender.next_packet(now) is some(packet) {
+        sent.packets.push(copy packet)
+      }
+      :receive(packet, now) => sender.receive(packet, now) catch _ {}
+      :set_rate(rate) => sender.set_rate(rate)
+      :close => sender.close()
+    }
+  }
+
+  (sent, proof_only(sender.script()))
+}
+
+spec fn of_track(deliveries: [Delivery], track: Track) -> [Delivery] {
+  deliveries.filter(delivery => id_of(delivery).track == track)
+}
+
+spec fn Sent.includes(self, delivery: Delivery) -> Bool {
+  id = id_of(delivery)
+  frame = frame_of(delivery)
+  frames = if id.track is :sound { @sound } else { @pictures }
+  frames.get(id.number) is some(given)
+    and frame.content == given.content
+    and frame.bytes == given.bytes
+    and frame.needs == given.needs
+}
+
+spec fn Sent.sound_end(self) -> Duration {
+  if @sound.last() is some(frame) and frame.content is :sound(stretch) { stretch.end } else { 0s }
+}
+
+spec fn Sent.follows(self, script: Script, session: u32) -> Bool {
+  all_match(script.sound, @sound)
+    and all_match(script.pictures, @pictures)
+    and every packet in @packets {
+      wire.decode(packet, session) returns said and script.allows(said)
+    }
+}
+
+spec fn all_match(originals: [Original], frames: [Frame]) -> Bool {
+  originals.size == frames.size
+    and every number, frame in frames { originals[number].matches(frame) }
+}
