@@ -82,3 +82,11 @@ spec fn Piece.is_possible(self) -> Bool {
     and @header.index < @label.piece_count
     and @bytes.size == @label.start_of(@header.index + 1) - @label.start_of(@header.index)
 }
+
+proof fn number_size(number: Int) {
+  about number_bytes
+  claim if number < 1 << 21 { number_bytes(number).size <= 3 }
+  claim if number < 1 << 35 { number_bytes(number).size <= 5 }
+  claim if number < 1 << 49 { number_bytes(number).size <= 7 }
+  claim if number < 1 << 63 { number_bytes(number).size <= 9 }
+}

@@ -50,6 +50,7 @@ pub spec fn Stored.is_copy_of(self, original: Original, number: Int) -> Bool {
     and (@is_abandoned
       or (original.has_label(@label)
         and @label.is_possible()
+        and @label.has_near_needs()
         and @pieces.count() == @label.piece_count
         and @bytes == original.bytes
         and @deadline == original.deadline))

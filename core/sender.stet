@@ -176,6 +176,7 @@ fn Sender.write_piece_of(edit self, track: Track, now: Duration) -> Bool {
   claim if result {
     wire.decode(@packet, @session) is :piece(header, label, bytes)
       and label.content.track() == track
+      and @packet.size <= label.max_packet_size()
       and @script().allows(:piece(header, label, bytes))
   }
 

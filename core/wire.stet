@@ -68,12 +68,25 @@ pub spec fn Label.is_possible(self) -> Bool {
   0 < @piece_count <= max(@size, 1) and are_earlier(@needs, @number)
 }
 
+// Whether its needs are few and near enough for `max_overhead`.
+pub spec fn Label.has_near_needs(self) -> Bool { are_near(@needs, @number) }
+
+spec fn are_near(needs: [Serial], number: Serial) -> Bool {
+  needs.size < 1 << 21 and every need in needs { number - need < 1 << 21 }
+}
+
 spec fn are_earlier(needs: [Serial], number: Serial) -> Bool {
   needs.size <= 1 << 30 and every need in needs { need < number }
 }
 
 // No packet of this frame is larger.
 pub fn Label.max_packet_size(self) -> Int {
+  require @piece_count > 0
+  claim never panics
+  claim every index in 0..@piece_count {
+    @start_of(index + 1) - @start_of(index) + max_overhead(@needs.size) <= result
+  }
+
   @size.ceil_div(@piece_count) + max_overhead(@needs.size)
 }
 
@@ -122,6 +135,8 @@ pub fn put_piece(edit out: List<u8>, session: u32, header: Header, label: Label,
     decode(out, session) == :piece(header, label, bytes)
   }
 
+  claim if label.has_near_needs() { out.size <= bytes.size + max_overhead(label.needs.size) }
+
   (due_flag, due) = match header.due {
     :at(time) => (flag, time)
     :within(time) => (u8(0), time)
@@ -142,6 +157,7 @@ pub fn put_piece(edit out: List<u8>, session: u32, header: Header, label: Label,
     put_time(edit out, stretch.end - stretch.start)
   }
 
+  prove out.size <= 80
   put_needs(edit out, label.needs, label.number)
   out.extend(bytes)
   prove out == piece_body(Piece { header, label, bytes })
@@ -150,10 +166,12 @@ pub fn put_piece(edit out: List<u8>, session: u32, header: Header, label: Label,
 
 fn put_needs(edit out: List<u8>, needs: [Serial], number: Serial) {
   claim out == old out + needs_bytes(needs, number)
+  claim if are_near(needs, number) { out.size <= old out.size + 3 + 3 * needs.size }
 
   put_number(edit out, needs.size)
   for i, need in needs {
     invariant out == old out + number_bytes(needs.size) + distances(needs[..i], number)
+    invariant if are_near(needs, number) { out.size <= old out.size + 3 + 3 * i }
 
     put_earlier(edit out, need, number)
   }
@@ -217,7 +235,7 @@ fn put_earlier(edit out: List<u8>, earlier: Serial, later: Serial) {
 }
 
 fn put_time(edit out: List<u8>, time: Duration) {
-  claim out == old out + time_bytes(time)
+  claim out == old out + time_bytes(time) and out.size <= old out.size + 9
 
   leb128.put_zigzag(edit out, time.micros())
 }
