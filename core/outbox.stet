@@ -2,7 +2,7 @@
 import ./gate { Gate }
 import ./media { ByteCount, Content, FrameCount, Limits, PacketSize, Serial, Track }
 import ./pieces { Pieces }
-import ./script { Original, end_of }
+import ./script { Original, builds_on, end_of }
 import ./wire { Label }
 
 pub type Refused =
@@ -86,6 +86,8 @@ pub type Outbox {
     @given.get(@floor + at) is some(original) and frame.is_copy_of(original, @floor + at)
   }
   claim @settled_until == end_of(@given, @floor)
+  // A piece that has been sent never counts as unsent again.
+  claim every method { @has_nothing_more_unsent(old self) }
   claim @frames.size <= @max_frames
   claim @used_bytes == @frames.items().sum(frame => frame.charge) and @used_bytes <= @max_bytes
   claim @lost == @frames.items().sum(frame => frame.pieces.lost)
@@ -247,6 +249,7 @@ fn Outbox.abandon_one(edit self, at: Size) {
 pub fn Outbox.release(edit self) {
   claim @floor >= old @floor
     and identical(@frames.items(), (old @frames.items())[@floor - old @floor..])
+  claim every at in 0..@floor - old @floor { (old @frames)[at].pieces.have_all_arrived() }
 
   while @frames.first() is some(oldest) and oldest.pieces.have_all_arrived() {
     decreases @frames.size
@@ -280,7 +283,9 @@ pub fn Outbox.has_work(self) -> Bool { @lost > 0 or @first_unsent() is not none 
 
 // Takes a piece of the frame that `first_unsent` found, and returns its index.
 pub fn Outbox.take_unsent(edit self, at: Size) -> Int {
-  claim (old @frames)[at].pieces.is_unsent(result) and @differs_only_in_pieces(old self)
+  claim (old @frames)[at].pieces.is_unsent(result)
+    and @frames[at].pieces.is_awaited(result)
+    and @differs_only_in_pieces(old self)
 
   @sent_until = @floor + at
   @counts.packets += 1
@@ -289,7 +294,7 @@ pub fn Outbox.take_unsent(edit self, at: Size) -> Int {
 
 pub fn Outbox.take_lost(edit self, at: Size) -> Int {
   claim @frames[at].pieces.lost == (old @frames)[at].pieces.lost - 1 >= 0
-  claim 0 <= result < @frames[at].label.piece_count
+  claim @frames[at].pieces.is_awaited(result)
   claim @differs_only_in_pieces(old self)
 
   @lost -= 1
@@ -300,6 +305,8 @@ pub fn Outbox.take_lost(edit self, at: Size) -> Int {
 
 // Records what became of a piece, unless its frame is already finished with.
 pub fn Outbox.record(edit self, number: Serial, index: Int, has_arrived: Bool) {
+  claim every other: Int { @is_wanted(other) == (old self).is_wanted(other) }
+
   if number < @floor or @frames[number - @floor].is_abandoned { return }
   edit pieces = @frames[number - @floor].pieces
   lost_before = pieces.lost
@@ -318,9 +325,40 @@ pub spec fn Outbox.depends(self, at: Int, root: Int) -> Bool {
   }
 }
 
+pub proof fn dependent_builds_on(outbox: Outbox, at: Int, root: Int) {
+  require outbox.depends(at, root)
+  claim builds_on(outbox.given, outbox.floor + at, outbox.floor + root)
+  decreases at
+
+  floor = outbox.floor
+  needs = outbox.frames[at].label.needs
+  if at != root
+      and needs.first_where(need => 0 <= need - floor < at and outbox.depends(need - floor, root))
+        is some(need) {
+    dependent_builds_on(outbox, need - floor, root)
+  }
+}
+
+// Whether the frame with this number is stored, and isn't abandoned.
+pub spec fn Outbox.is_wanted(self, number: Int) -> Bool {
+  @floor <= number < @given.size and not @frames[number - @floor].is_abandoned
+}
+
+pub spec fn Outbox.has_piece(self, number: Int, index: Int) -> Bool {
+  @is_wanted(number) and 0 <= index < @frames[number - @floor].label.piece_count
+}
+
 // Whether the frame with this number is stored, and no copy of this piece of it has been sent.
 pub spec fn Outbox.is_unsent(self, number: Int, index: Int) -> Bool {
-  @frames.get(number - @floor) is some(frame) and frame.pieces.is_unsent(index)
+  @floor <= number < @given.size and @frames[number - @floor].pieces.is_unsent(index)
+}
+
+pub spec fn Outbox.has_nothing_more_unsent(self, earlier: Outbox) -> Bool {
+  every number in 0..earlier.given.size {
+    every index: Int {
+      if @is_unsent(number, index) { earlier.is_unsent(number, index) }
+    }
+  }
 }
 
 // Whether the two hold the same frames, apart from any that this one has abandoned.

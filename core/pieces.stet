@@ -14,9 +14,9 @@ pub type Pieces {
   search_from: Int = 0,
 }
   claim @lost == @states.count(state => state is :lost)
+  claim @arrived == @states.count(state => state is :arrived)
   claim 0 <= @unsent <= @states.size
   claim every i in @states.size - @unsent..@states.size { @states[i] is :unsent }
-  // A piece that has been sent never counts as unsent again.
   claim every method { @states.size == old @states.size and @unsent <= old @unsent }
 
 pub fn Pieces.new(count: ByteCount) -> Pieces {
@@ -32,10 +32,15 @@ pub spec fn Pieces.is_unsent(self, index: Int) -> Bool {
   @states.size - @unsent <= index < @states.size
 }
 
+// Whether this piece has been sent, and the frame isn't known to be whole.
+pub spec fn Pieces.is_awaited(self, index: Int) -> Bool {
+  0 <= index < @states.size - @unsent and not @have_all_arrived()
+}
+
 // Returns the index of a piece, which is now in flight.
 pub fn Pieces.take_unsent(edit self) -> Int {
   require @unsent > 0
-  claim (old self).is_unsent(result) and not @is_unsent(result)
+  claim (old self).is_unsent(result) and @is_awaited(result)
 
   index = @states.size - @unsent
   @states[index] = :in_flight
@@ -45,7 +50,7 @@ pub fn Pieces.take_unsent(edit self) -> Int {
 
 pub fn Pieces.take_lost(edit self) -> Int {
   require @lost > 0
-  claim @lost == old @lost - 1 and 0 <= result < @count()
+  claim @lost == old @lost - 1 and @is_awaited(result)
 
   while @states[@search_from] is not :lost { @search_from += 1 }
   @states[@search_from] = :resent

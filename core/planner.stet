@@ -1,7 +1,8 @@
 // Chooses which of a track's frames to send a piece of, and abandons those that are past saving.
 import ./link { Link }
-import ./outbox { Outbox, Stored, pieces_leave_dependents }
+import ./outbox { Outbox, Stored, dependent_builds_on, pieces_leave_dependents }
 import ./policy { Price, Repair, Rescue }
+import ./script { builds_on }
 
 // The lists are scratch space. Those of flags have one for each position in the store.
 pub type Planner {
@@ -24,9 +25,8 @@ pub fn Planner.take_piece(
   claim if result is none { outbox.lost == 0 }
 
   claim if result is some((number, index)) {
-    outbox.frames.get(number - outbox.floor) is some(frame)
-      and not frame.is_abandoned
-      and 0 <= index < frame.label.piece_count
+    outbox.has_piece(number, index)
+      and outbox.frames[number - outbox.floor].pieces.is_awaited(index)
   }
 
   // A piece is only resent if it and the rest of its frame's lost pieces are predicted to meet that
@@ -235,10 +235,40 @@ spec fn serves(outbox: Outbox, root: Int, arrival: Duration) -> Bool {
 
 // Whether the lost pieces of the frame at `root`, and those just taken, would all arrive in time
 // for it or for a frame that depends on it. An abandoned frame's deadline doesn't count.
-spec fn is_timely(outbox: Outbox, root: Int, taken: Int, link: Link, now: Duration) -> Bool {
+pub spec fn is_timely(outbox: Outbox, root: Int, taken: Int, link: Link, now: Duration) -> Bool {
   frame = outbox.frames.get(root) else return false
   bytes = (frame.pieces.lost + taken) * frame.label.max_packet_size()
   any at in 0..outbox.frames.size {
     outbox.depends(at, root) and link.meets(outbox.frames[at].deadline, bytes, now)
+  }
+}
+
+// Whether a packet of this size, for the frame numbered `root`, would meet the deadline of a frame
+// that builds on it and isn't abandoned. The needs and deadlines are those that the caller gave.
+pub spec fn could_serve(outbox: Outbox, root: Int, size: Int, link: Link, now: Duration) -> Bool {
+  any number in root..outbox.given.size {
+    builds_on(outbox.given, number, root)
+      and outbox.is_wanted(number)
+      and link.meets(outbox.given[number].deadline, size, now)
+  }
+}
+
+pub proof fn timely_piece_could_serve(
+  outbox: Outbox,
+  root: Int,
+  size: Int,
+  link: Link,
+  now: Duration,
+) {
+  require is_timely(outbox, root, 1, link, now)
+  require size <= outbox.frames[root].label.max_packet_size()
+  claim could_serve(outbox, outbox.floor + root, size, link, now)
+
+  prove every at in 0..outbox.frames.size {
+    if outbox.depends(at, root) {
+      builds_on(outbox.given, outbox.floor + at, outbox.floor + root)
+    }
+  } by {
+    dependent_builds_on(outbox, at, root)
   }
 }

@@ -82,3 +82,13 @@ pub spec fn Script.allows_status(self, status: Status) -> Bool {
     and status.sound_sent_until <= @sound_end()
     and if status.has_ended { @is_closed and status.sound_sent_until == @sound_end() }
 }
+
+// Whether the frame with one number is the frame numbered `root`, or needs it through any number of
+// others.
+pub spec fn builds_on(frames: [Original], number: Int, root: Int) -> Bool {
+  decreases number
+
+  if number < 0 or number >= frames.size { return false }
+  number == root
+    or any need in frames[number].needs { need < number and builds_on(frames, need, root) }
+}

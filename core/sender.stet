@@ -4,7 +4,7 @@ import ./inbox { BadPacket }
 import ./link { Link, Rate }
 import ./media { Frame, FrameId, Limits, Track }
 import ./outbox { Counts, Outbox, Refused }
-import ./planner { Planner }
+import ./planner { Planner, could_serve, timely_piece_could_serve }
 import ./policy { Price }
 import ./script { Script, end_of, is_sound_in_order }
 import ./wire { Header, Status }
@@ -123,6 +123,9 @@ fn Sender.write_packet(edit self, now: Duration) -> Bool {
   claim @script() == (old self).script()
   claim if result { @script().allows(wire.decode(@packet, @session)) }
 
+  // Nothing is resent when its predicted arrival is past every deadline that it could serve.
+  claim if result { @is_packet_timely(old self, now) }
+
   @notice_losses(now)
   if @phase is :finished or now < @link.free_at { return false }
   if now < @status_due and not @is_drained() { return @write_next_piece(now) }
@@ -130,7 +133,21 @@ fn Sender.write_packet(edit self, now: Duration) -> Bool {
   true
 }
 
+// Whether the packet that was just written is a first sending, or is predicted to serve a deadline.
+// Either way, the next copy of its piece won't be a first sending.
+spec fn Sender.is_packet_timely(self, before: Sender, now: Duration) -> Bool {
+  if wire.decode(@packet, @session) returns :piece(header, label, _) {
+    track = label.content.track()
+    is_first = before.outbox(track).is_unsent(label.number, header.index)
+    not @outbox(track).is_unsent(label.number, header.index)
+      and (is_first or could_serve(@outbox(track), label.number, @packet.size, before.link, now))
+  }
+}
+
 fn Sender.notice_losses(edit self, now: Duration) {
+  claim @sound.has_nothing_more_unsent(old @sound)
+    and @pictures.has_nothing_more_unsent(old @pictures)
+
   @flights.judge(now, @link.patience(), lost => record(edit @sound, edit @pictures, lost, false))
 }
 
@@ -165,6 +182,8 @@ fn Sender.write_status(edit self, now: Duration) {
 
 // The order is sound repairs, new sound, picture repairs and new pictures.
 fn Sender.write_next_piece(edit self, now: Duration) -> Bool {
+  claim if result { @is_packet_timely(old self, now) }
+
   @write_piece_of(:sound, now) or @write_piece_of(:picture, now)
 }
 
@@ -176,15 +195,48 @@ fn Sender.write_piece_of(edit self, track: Track, now: Duration) -> Bool {
   claim if result {
     wire.decode(@packet, @session) is :piece(header, label, bytes)
       and label.content.track() == track
-      and @packet.size <= label.max_packet_size()
       and @script().allows(:piece(header, label, bytes))
   }
 
+  claim if result { @is_packet_timely(old self, now) }
+
   edit store = if track is :sound { @sound } else { @pictures }
   piece = @planner.take_piece(edit store, @link, now)
+  spec planned = store
   store.release()
   (number, index) = piece else return false
 
+  spec released = store
+  prove released.is_wanted(number) and not released.is_unsent(number, index)
+  prove identical(released.frames[number - released.floor], planned.frames[number - planned.floor])
+  @write_piece(track, number, index, now)
+  spec is_resent = not (old self).outbox(track).is_unsent(number, index)
+  prove if is_resent { could_serve(planned, number, @packet.size, old @link, now) } by {
+    timely_piece_could_serve(planned, number - planned.floor, @packet.size, old @link, now)
+  }
+
+  prove if is_resent { could_serve(released, number, @packet.size, old @link, now) }
+  prove if is_resent {
+    could_serve(@outbox(track), number, @packet.size, old @link, now)
+  }
+
+  true
+}
+
+fn Sender.write_piece(edit self, track: Track, number: Int, index: Int, now: Duration) {
+  spec before = (old self).outbox(track)
+
+  proved require @outbox(track).has_piece(number, index)
+  claim @script() == (old self).script() and @outbox(track).has_nothing_more_unsent(before)
+  claim every other: Int { @outbox(track).is_wanted(other) == before.is_wanted(other) }
+  claim @packet.size <= before.frames[number - before.floor].label.max_packet_size()
+  claim wire.decode(@packet, @session) is :piece(header, label, bytes)
+    and label.content.track() == track
+    and label.number == number
+    and header.index == index
+    and @script().allows(:piece(header, label, bytes))
+
+  edit store = if track is :sound { @sound } else { @pictures }
   frame = store.frames[number - store.floor]
   header = Header {
     packet_number: @flights.next_number(),
@@ -196,8 +248,7 @@ fn Sender.write_piece_of(edit self, track: Track, now: Duration) -> Bool {
   }
 
   bytes = frame.bytes[frame.label.piece_start(index)..frame.label.piece_start(index + 1)]
-  prove frame.label.number == number and not frame.is_abandoned
-  prove frame.label.content.track() == track
+  prove frame.label.number == number and frame.label.content.track() == track
   prove frame.label.is_possible() and frame.label.has_piece(index, bytes.size)
   prove @script().allows_piece(frame.label, index, bytes)
   wire.put_piece(edit @packet, @session, header, frame.label, bytes)
@@ -206,8 +257,6 @@ fn Sender.write_piece_of(edit self, track: Track, now: Duration) -> Bool {
   if @flights.add(Flight { track, frame: number, index, sent_at: now }) is some(forgotten) {
     record(edit @sound, edit @pictures, forgotten, false)
   }
-
-  true
 }
 
 // Takes a packet from the receiver. One that's refused changes nothing, so it's safe to carry on.
