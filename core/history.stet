@@ -13,6 +13,11 @@ pub spec fn frame_of(delivery: Delivery) -> Frame {
   }
 }
 
+// Whether a frame that's handed out now is played just if it meets its deadline.
+pub spec fn is_judged_at(delivery: Delivery, now: MonotonicTime) -> Bool {
+  (delivery is :play(_, _)) == (now <= frame_of(delivery).deadline)
+}
+
 pub spec fn has_no_repeats(deliveries: [Delivery]) -> Bool {
   every later in 0..deliveries.size {
     every earlier in 0..later { id_of(deliveries[earlier]) != id_of(deliveries[later]) }

@@ -3,7 +3,8 @@
 import ./assembly { Assembly }
 import ./gate { Gate }
 import ./history {
-  frame_of, has_needs_first, has_no_repeats, hides_nothing, id_of, lists_nothing_played,
+  frame_of, has_needs_first, has_no_repeats, hides_nothing, id_of, is_judged_at,
+  lists_nothing_played,
 }
 import ./ledger { Ledger }
 import ./media { ByteCount, Content, Delivery, Frame, FrameCount, FrameId, Limits, Serial, Track }
@@ -121,7 +122,14 @@ fn Inbox.begin_frame(edit self, at: Int, take label: Label, deadline: MonotonicT
 // Delivers this frame if it's ready, and then those that were waiting for it.
 pub fn Inbox.deliver_from(edit self, number: Serial, now: MonotonicTime) -> List<Delivery> {
   claim @handed_out == old @handed_out + result
-  claim every delivery in result { id_of(delivery).number >= @floor }
+  claim every delivery in result {
+    id_of(delivery).number >= @floor and is_judged_at(delivery, now)
+  }
+
+  claim if (old self).is_ready(number - @floor) {
+    result.first() is some(first) and id_of(first).number == number
+  }
+
   claim every script: Script {
     if (old self).follows(script) { @follows(script) }
   }
@@ -131,6 +139,12 @@ pub fn Inbox.deliver_from(edit self, number: Serial, now: MonotonicTime) -> List
 
   // Needs only point back, so one pass finds them all.
   for at in number - @floor..@slots.size {
+    invariant if at == number - @floor {
+      deliveries == [] and identical(self, old self)
+    } else {
+      deliveries.first() is some(first) and id_of(first).number == number
+    }
+
     if @deliver(at, now) is some(delivery) { deliveries.push(delivery) }
     if deliveries.is_empty() { break }
   }
@@ -140,7 +154,11 @@ pub fn Inbox.deliver_from(edit self, number: Serial, now: MonotonicTime) -> List
 
 fn Inbox.deliver(edit self, at: Int, now: MonotonicTime) -> Delivery? {
   claim @handed_out == old @handed_out + if result is some(delivery) { [delivery] } else { [] }
-  claim if result is some(delivery) { id_of(delivery).number >= @floor }
+  claim (result is not none) == (old self).is_ready(at)
+  claim if result is some(delivery) {
+    id_of(delivery).number == @floor + at and is_judged_at(delivery, now)
+  }
+
   claim every script: Script {
     if (old self).follows(script) { @follows(script) }
   }
@@ -206,6 +224,14 @@ pub fn Inbox.settle(edit self, floor: Int, edit ledger: Ledger) {
 // Gives up on every frame that it has heard of.
 pub fn Inbox.settle_all(edit self, edit ledger: Ledger) {
   @settle(@floor + @slots.size, edit ledger)
+}
+
+// Whether the frame in this slot is whole, and the gate knows that its needs have been delivered.
+spec fn Inbox.is_ready(self, at: Int) -> Bool {
+  0 <= at < @slots.size
+    and @slots[at] is :assembling(frame)
+    and frame.pieces_left == 0
+    and every need in frame.label.needs { @gate.remembers(need) }
 }
 
 pub spec fn Inbox.is_accounted_for(self, ledger: Ledger) -> Bool {

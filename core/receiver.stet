@@ -1,6 +1,8 @@
 // The receiving end. It delivers frames, reports which packets arrived, and keeps the clerk's list.
 import ./arrivals { Arrivals }
-import ./history { has_needs_first, has_no_repeats, hides_nothing, id_of, is_exact, plays }
+import ./history {
+  has_needs_first, has_no_repeats, hides_nothing, id_of, is_exact, is_judged_at, plays,
+}
 import ./inbox { BadPacket, Inbox }
 import ./ledger { Ledger }
 import ./media { Delivery, Limits, PacketSize, Stretch, Track }
@@ -73,6 +75,7 @@ pub fn Receiver.receive(edit self, packet: [u8], now: MonotonicTime) -> List<Del
     fails BadPacket {
   spec returned = if succeeds { result } else { [] }
 
+  claim every delivery in returned { is_judged_at(delivery, now) }
   claim every track: Track {
     @handed_out(track)
       == (old self).handed_out(track) + returned.filter(delivery => id_of(delivery).track == track)
