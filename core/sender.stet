@@ -34,7 +34,12 @@ pub unique type Sender {
   status_due: Duration = 0s,
   phase: Phase = :open,
   packet: List<u8> = [],
+  limits: ProofOnly<Limits>,
 }
+  // Each track's store keeps within the limits that the caller gave.
+  claim @sound.max_frames == @limits.max_frames and @sound.max_bytes == @limits.max_sound_bytes
+  claim @pictures.max_frames == @limits.max_frames
+    and @pictures.max_bytes == @limits.max_picture_bytes
   claim @sound.track is :sound and @pictures.track is :picture
   claim is_sound_in_order(@sound.given) and @sound_sent_until == @script().sound_end()
 
@@ -50,6 +55,7 @@ pub fn Sender.new(
   now: MonotonicTime,
   options: Options = Options {},
 ) -> Sender {
+  claim result.limits == options.limits
   claim result.session == session
     and result.script() == Script { sound: [], pictures: [], is_closed: false }
 
@@ -66,6 +72,7 @@ pub fn Sender.new(
     link: Link.new(rate, options.assumed_round_trip),
     flights: Flights.new(2 * max_pieces),
     planner: Planner.new(options.resends_per_picture),
+    limits: proof_only(limits),
   }
 }
 
@@ -301,7 +308,13 @@ pub fn Sender.transit(self) -> Duration { @link.transit() }
 pub fn Sender.counts(self, track: Track) -> Counts { @outbox(track).counts }
 
 // What the track's frames count for against its limit.
-pub fn Sender.stored_bytes(self, track: Track) -> Int { @outbox(track).used_bytes }
+pub fn Sender.stored_bytes(self, track: Track) -> Int {
+  claim @outbox(track).frames.items().sum(frame => frame.bytes.size)
+    <= result
+    <= @limits.max_bytes(track)
+
+  @outbox(track).used_bytes
+}
 
 // Says that there are no more frames. Keep passing packets until `is_finished`, or until you give
 // up.
