@@ -130,6 +130,9 @@ fn Sender.write_packet(edit self, now: Duration) -> Bool {
   claim @script() == (old self).script()
   claim if result { @script().allows(wire.decode(@packet, @session)) }
 
+  // Every piece has to wait its turn there.
+  claim never uses wire.put_piece except [Sender.write_piece_of]
+
   // Nothing is resent when its predicted arrival is past every deadline that it could serve.
   claim if result { @is_packet_timely(old self, now) }
 
