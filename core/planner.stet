@@ -185,7 +185,7 @@ fn Planner.next_unsent(edit self, edit outbox: Outbox, now: Duration) -> Size? {
 
 // What it would rescue if the frame at `root` were whole at `arrival`.
 fn Planner.rescue(edit self, outbox: Outbox, root: Size, arrival: Duration) -> Rescue {
-  require not outbox.frames[root].is_abandoned
+  proved require outbox.is_wanted(outbox.floor + root)
   claim if result.worth > 0 { serves(outbox, root, arrival) }
   claim @is_broken == old @is_broken
 
