@@ -6,7 +6,7 @@ import ./history { frame_of, has_needs_first, has_no_repeats, id_of, is_exact, p
 import ./link { Rate }
 import ./media { Delivery, Frame, Track }
 import ./receiver { MissingSound, Receiver }
-import ./script { Original, Script, is_sound_in_order }
+import ./script { Original, Script, is_sound_in_order, stays_allowed }
 import ./sender { Options, Sender }
 import ./wire
 
@@ -78,27 +78,55 @@ fn run_sender(setup: Setup, calls: [SenderCall]) -> (Sent, ProofOnly<Script>) {
   var sender = Sender.new(setup.session, setup.rate, setup.sender_start, setup.options)
   var sent = Sent {}
   for call in calls {
-    invariant sender.session == setup.session and sent.follows(sender.script(), setup.session)
+    invariant sender.session == setup.session and sent.is_record_of(sender)
 
     match call {
-      :send(frame) => {
-        id = sender.send(frame) catch _ { continue }
-        edit frames = if id.track is :sound { sent.sound } else { sent.pictures }
-
-        // The id that the caller is given is the frame's place in this list.
-        prove id.number == frames.size
-        frames.push(frame)
-      }
-      :next_packet(now) => if sender.next_packet(now) is some(packet) {
-        sent.packets.push(copy packet)
-      }
+      :send(frame) => sent.send(edit sender, frame)
+      :next_packet(now) => sent.take_packet(edit sender, now)
       :receive(packet, now) => sender.receive(packet, now) catch _ {}
       :set_rate(rate) => sender.set_rate(rate)
-      :close => sender.close()
+      :close => sent.close(edit sender)
     }
   }
 
   (sent, proof_only(sender.script()))
+}
+
+fn Sent.send(edit self, edit sender: Sender, frame: Frame) {
+  proved require @is_record_of(sender)
+  claim @is_record_of(sender)
+
+  id = sender.send(frame) catch _ { return }
+  prove every packet in @packets { is_allowed(packet, sender.script(), sender.session) } by {
+    if sender.script().frame(id.track, id.number) is some(original)
+        and wire.decode(packet, sender.session) returns said {
+      stays_allowed((old sender).script(), original, said)
+    }
+  }
+
+  edit frames = if id.track is :sound { @sound } else { @pictures }
+
+  // The id that the caller is given is the frame's place in this list.
+  prove id.number == frames.size
+  frames.push(frame)
+}
+
+fn Sent.take_packet(edit self, edit sender: Sender, now: MonotonicTime) {
+  proved require @is_record_of(sender)
+  claim @is_record_of(sender)
+
+  if sender.next_packet(now) is some(packet) { @packets.push(copy packet) }
+}
+
+fn Sent.close(self, edit sender: Sender) {
+  proved require @is_record_of(sender)
+  claim @is_record_of(sender)
+
+  sender.close()
+}
+
+spec fn Sent.is_record_of(self, sender: Sender) -> Bool {
+  @follows(sender.script(), sender.session)
 }
 
 spec fn of_track(deliveries: [Delivery], track: Track) -> [Delivery] {
@@ -122,9 +150,11 @@ spec fn Sent.sound_end(self) -> Duration {
 spec fn Sent.follows(self, script: Script, session: u32) -> Bool {
   all_match(script.sound, @sound)
     and all_match(script.pictures, @pictures)
-    and every packet in @packets {
-      wire.decode(packet, session) returns said and script.allows(said)
-    }
+    and every packet in @packets { is_allowed(packet, script, session) }
+}
+
+spec fn is_allowed(packet: [u8], script: Script, session: u32) -> Bool {
+  if wire.decode(packet, session) returns said { script.allows(said) }
 }
 
 spec fn all_match(originals: [Original], frames: [Frame]) -> Bool {

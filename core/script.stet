@@ -92,3 +92,10 @@ pub spec fn builds_on(frames: [Original], number: Int, root: Int) -> Bool {
   number == root
     or any need in frames[number].needs { need < number and builds_on(frames, need, root) }
 }
+
+// A packet that has been written stays true as more frames are sent.
+pub proof fn stays_allowed(script: Script, original: Original, packet: Packet) {
+  require script.allows(packet) and not script.is_closed
+  require is_sound_in_order(script.with_frame(original).sound)
+  claim script.with_frame(original).allows(packet)
+}
