@@ -78,6 +78,7 @@ fn run_sender(setup: Setup, calls: [SenderCall]) -> (Sent, ProofOnly<Script>) {
   var sender = Sender.new(setup.session, setup.rate, setup.sender_start, setup.options)
   var sent = Sent {}
   for call in calls {
+    // Every packet so far is true of all the frames so far.
     invariant sender.session == setup.session and sent.is_record_of(sender)
 
     match call {

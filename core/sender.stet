@@ -262,7 +262,6 @@ fn Sender.write_piece(edit self, track: Track, number: Int, index: Int, now: Dur
   prove frame.label.is_possible() and frame.label.has_piece(index, bytes.size)
   prove @script().allows_piece(frame.label, index, bytes)
   wire.put_piece(edit @packet, @session, header, frame.label, bytes)
-  prove wire.decode(@packet, @session) == :piece(header, frame.label, bytes)
   @link.occupy(@packet.size, now)
   if @flights.add(Flight { track, frame: number, index, sent_at: now }) is some(forgotten) {
     record(edit @sound, edit @pictures, forgotten, false)

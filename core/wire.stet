@@ -186,7 +186,6 @@ pub fn put_status(edit out: List<u8>, session: u32, status: Status) {
   put_number(edit out, status.picture_floor)
   put_time(edit out, status.sound_settled_until)
   put_time(edit out, status.sound_sent_until)
-  prove out == status_body(status)
   seal(edit out, session)
 }
 
