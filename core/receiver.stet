@@ -81,6 +81,18 @@ pub fn Receiver.receive(edit self, packet: [u8], now: MonotonicTime) -> List<Del
       == (old self).handed_out(track) + returned.filter(delivery => id_of(delivery).track == track)
   }
 
+  // A list that's cut off reaches as far as any sound that it was told of.
+  claim @sound_sent_until >= old @sound_sent_until
+  claim if succeeds {
+    match wire.decode(packet, @session) {
+      :piece(_, label, _) => if label.content is :sound(stretch) {
+        @sound_sent_until >= stretch.end
+      }
+      :status(status) => @sound_sent_until >= status.sound_sent_until
+      :report(_) => false
+    }
+  }
+
   claim every script: Script {
     is_truthful = if wire.decode(packet, @session) returns said {
       script.allows(said)
