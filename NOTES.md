@@ -8,11 +8,11 @@
 
 ## Rules that must always hold
 1. Nobody is handed a frame before they've been handed every frame that it needs.
-2. Nothing is resent when its predicted arrival is past every deadline that it could serve.
+2. Nothing is resent when its predicted arrival is past every deadline that it could serve. An abandoned frame's deadline doesn't count.
 3. No picture is repaired while sound is waiting for repair.
 4. The clerk's list has every stretch of sound that wasn't delivered in time, and nothing else.
 5. The sender never stores more than its limits, however long the other end is silent.
-6. A frame is delivered at most once, with the bytes that were sent.
+6. A frame is delivered at most once, with the bytes and the needs that were sent.
 
 ## Other rules
 - A frame that's ready exactly on its deadline is in time.

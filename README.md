@@ -81,18 +81,30 @@ A frame is abandoned, with all that depend on it, if:
 When a track's newest frame is abandoned, `wants_fresh` becomes true.
 
 ## What's proved, and what's tested
-**Proved**
-- The step that delivers a frame does so only if all the needs that it lists have been delivered. That the list is the one that was sent is only tested.
-- A piece is chosen for resending only if, by the predicted transit time, it would meet its frame's deadline or that of a frame that depends on it. The prediction, and putting the chosen piece in a packet, are only tested.
-- No picture is sent or repaired while a piece of sound that's known to be lost is waiting. Noticing losses is only tested.
-- Each entry in the clerk's ledger adds exactly the time that was passed over unheard, and the list stays in order with no overlaps. That the receiver tells the ledger of just the sound that it played is only tested.
-- A track's store never has more frames, or more bytes of frames, than its limits, and the log of sent packets never exceeds its capacity.
+Apart from the decoder's, the proofs are about calls that return. Indexes and sums outside it are checked at run time.
+
+**Proved of a whole hearing** (core/proved.stet). These hold for any calls on the sender and any reports that it gets, however its packets are lost, repeated, reordered or delayed. They suppose that every packet which passes the receiver's checksum was written by that sender.
+- A frame is delivered at most once, with the content, bytes and needs that were given to `send`, and only after all those needs.
+- The clerk's final list has exactly the time that wasn't played, up to the end of the last sound that was sent. If it's cut off, that holds up to the time that it gives, and nothing later was played. The list so far is exact in the same way.
+
+They don't say that anything gets through, or that a hearing ends as `:complete`. That's only tested.
+
+**Proved of the receiver,** whatever packets it's given
+- No frame is handed out twice, or before the needs that it lists.
+- No time that went unplayed is left off the list, as far as the list reaches, and the final list reaches the end of any sound in a packet that was accepted. The list stays in order, with no overlaps. A faulty sender can get sound listed that was played.
+- A frame is played just if it's handed out by the deadline that comes with it. Putting the sender's deadline on the receiver's clock is only tested.
 - No bytes can make the packet decoder panic.
+
+**Proved of the sender**
+- A packet that repeats a piece is predicted to meet the deadline of its frame, or of one that depends on it and isn't abandoned. The prediction counts the wait for the link, the time to send that packet, and the transit time. Estimating the transit time, and keeping to the rate, are only tested.
+- No picture is sent or repaired while a piece of sound that's known to be lost is waiting. Noticing losses, and not abandoning sound too soon, are only tested.
+- A track's store never has more frames, or more bytes of frames, than the limits that you gave, and the log of sent packets never exceeds its capacity.
 
 **Only tested**
 - The ranking and the abandoning, against a slow, plain version.
-- Whole hearings with loss, reordering, repeats, outages, full stores and unrelated clocks. These check from outside that frames arrive once, intact and after their needs, that nothing is resent too late, and that the clerk's list is exactly the sound that wasn't played.
-- That a faulty peer can't crash either end, or make the receiver store more frames than its limits allow. Indexes and sums outside the decoder are checked at run time.
+- Whole hearings with loss, reordering, repeats, outages, full stores and unrelated clocks. These check from outside that frames get through, and that packets keep to the rate and to `max_packet_size`. They work out from the packets and reports what's waiting, and check that nothing goes out of turn. They also check the proved rules on delivery, resending and the list.
+- That a report reads back as it was written.
+- That a faulty peer can't crash either end, or make the receiver store more frames than its limits allow.
 
 ## Speed
 These are from bench/main.stet, on one core, for both ends and the simulated network together.
