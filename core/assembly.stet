@@ -13,7 +13,7 @@ pub type Assembly {
   claim @pieces_left == @has_piece.count(has => not has)
 
 pub fn Assembly.new(take label: Label, deadline: MonotonicTime) -> Assembly {
-  proved require label.piece_count > 0
+  require label.piece_count > 0
   claim result.label == label
   claim every original: List<u8> {
     if original.size == label.size { result.is_part_of(original) }
@@ -33,7 +33,7 @@ pub fn Assembly.new(take label: Label, deadline: MonotonicTime) -> Assembly {
 
 // Stores a piece, unless it's a repeat.
 pub fn Assembly.add(edit self, index: ByteCount, piece: [u8], deadline: MonotonicTime) {
-  proved require @label.has_piece(index, piece.size)
+  require @label.has_piece(index, piece.size)
   claim every original: List<u8> {
     is_right = every i, byte in piece { original.get(@label.start_of(index) + i) == byte }
     if (old self).is_part_of(original) and is_right { @is_part_of(original) }
@@ -50,7 +50,7 @@ pub fn Assembly.add(edit self, index: ByteCount, piece: [u8], deadline: Monotoni
 }
 
 pub fn Assembly.into_bytes(take self) -> List<u8> {
-  proved require @pieces_left == 0
+  require @pieces_left == 0
   claim every original: List<u8> {
     if (old self).is_part_of(original) { result == original }
   }

@@ -86,7 +86,7 @@ pub fn Inbox.add_piece(
   deadline: MonotonicTime,
 ) fails BadPacket {
   require label.has_piece(index, bytes.size)
-  proved require label.content.track() == @track
+  require label.content.track() == @track
   claim every script: Script {
     if (old self).follows(script) and script.allows_piece(label, index, bytes) { @follows(script) }
   }

@@ -135,7 +135,7 @@ pub fn Outbox.add(
   deadline: Duration,
   take needs: List<Serial>,
 ) -> Serial fails Refused {
-  proved require content.track() == @track
+  require content.track() == @track
   claim if fails { identical(self, old self) }
   claim if succeeds {
     result == old @given.size
