@@ -1,0 +1,30 @@
+// A link that's too thin for what it's given should lose only the excess.
+import mediarepair { Content, Frame, FrameId, Stretch }
+import ../demo/network { Weather }
+import ./rig { Rig, sender_clock }
+
+type Load = separate_words | chained_words | separate_pictures
+
+// Sends a frame of this size every 20 ms.
+fn offer(edit rig: Rig, load: Load, count: Size, size: Size, budget: Duration) {
+  var needs = List<FrameId>()
+  for tick in 0..count {
+    start = tick * 20ms
+    rig.run_until(start)
+    if load is not :chained_words or rig.sender.wants_fresh(:sound) { needs = [] }
+    stretch = Stretch { start, end: start + 20ms }
+    content: Content = if load is :separate_pictures { :picture } else { :sound(stretch) }
+    deadline = sender_clock(start + budget)
+    needs = [rig.send(Frame { content, bytes: List.filled(size, u8(0)), deadline, needs })]
+  }
+
+  rig.run_until(count * 20ms + budget + 1s)
+}
+
+// With their headers, these frames take about 5,600 bytes a second.
+test "a link that's a tenth too thin loses about a tenth of the frames" {
+  var rig = Rig.new(Weather {}, Weather {}, 5000)
+  offer(edit rig, each(Load.all), 500, 80, 300ms)
+  expect rig.played.size >= 425
+  _ = rig.finish()
+}
