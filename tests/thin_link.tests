@@ -28,3 +28,24 @@ test "a link that's a tenth too thin loses about a tenth of the frames" {
   expect rig.played.size >= 425
   _ = rig.finish()
 }
+
+type Percent = Int where 30 <= it <= 110
+type FrameSize = Int where 40 <= it <= 3000
+type Millis = Int where 0 <= it <= 200
+
+test "however thin the link, nearly all that it can carry is played" (
+  load: Load,
+  share: Percent,
+  size: FrameSize,
+  delay: Millis,
+  spare: Millis,
+) {
+  // A header takes about 30 bytes, and the statuses 200 a second.
+  bytes_per_second = 50 * (size + 30 * size.ceil_div(1100))
+  weather = Weather { delay: delay * 1ms, jitter: 4ms }
+  var rig = Rig.new(weather, weather, bytes_per_second * share / 100 + 200)
+  offer(edit rig, load, 300, size, (delay + 200 + spare) * 1ms)
+  carried = 300 * min(share, 100) / 100
+  expect rig.played.size >= carried * 85 / 100
+  _ = rig.finish()
+}
