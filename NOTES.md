@@ -17,7 +17,7 @@
 ## Other rules
 - A frame that's ready exactly on its deadline is in time.
 - The receiver judges deadlines by the sender's estimate of its clock, which is off by half of any difference between the two directions' delays. Until the first report gets back, the trip is taken to be half of `assumed_round_trip`.
-- A packet's first sending doesn't depend on the prediction, apart from sound that's stuck behind its needs. It goes unless its frame has been abandoned, or every deadline that it could serve has really passed.
+- A track's new frames go in the order that they were given. One that's predicted to be late still goes, unless it would make another miss its deadline, it's sound that's stuck behind its needs, or every deadline that it could serve has really passed.
 - A fresh picture is expected to take as many packets as the last one did, or as the largest picture since. If mending would take the same number, the chain is mended.
 - A repair's price counts the packets that are waiting to be resent, and not those already spent.
 - A frame that needs an abandoned one is accepted and abandoned at once. If it's sound, it's listed.

@@ -74,6 +74,7 @@ A repair *rescues* the damaged frame and all that depend on it, as far as their 
 
 A frame is abandoned, with all that depend on it, if:
 - its repair would rescue nothing, or all those deadlines pass before it's first sent
+- it's waiting to be sent, is predicted to miss all those deadlines, and is in the way of a frame that could be in time
 - it's a picture that the newest doesn't depend on, and would take more than `resends_per_picture` (4) packets for each picture rescued
 - it's a damaged or overdue part of the newest picture's chain, and that chain is short of more packets than a fresh picture would take
 - it's the newest sound, and what it needs can't all be sent in time
@@ -101,7 +102,8 @@ They don't say that anything gets through, or that a hearing ends as `:complete`
 - A track's store never has more frames, or more bytes of frames, than the limits that you gave, and the log of sent packets never exceeds its capacity.
 
 **Only tested**
-- The ranking and the abandoning, against a slow, plain version.
+- The ranking and abandoning of repairs, against a slow, plain version.
+- That a link which is too thin loses little more than the excess, for sound and for pictures that need no others.
 - Whole hearings with loss, reordering, repeats, outages, full stores and unrelated clocks. These check from outside that frames get through, and that packets keep to the rate and to `max_packet_size`. They work out from the packets and reports what's waiting, and check that nothing goes out of turn. They also check the proved rules on delivery, resending and the list.
 - That a report reads back as it was written.
 - That a faulty peer can't crash either end, or make the receiver store more frames than its limits allow.

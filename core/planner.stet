@@ -4,12 +4,13 @@ import ./outbox { Outbox, Stored, dependent_builds_on, pieces_leave_dependents }
 import ./policy { Price, Repair, Rescue }
 import ./script { builds_on }
 
-// The lists are scratch space. Those of flags have one for each position in the store.
+// The lists are scratch space. All but the chain have an item for each position in the store.
 pub type Planner {
   price: Price,
   is_broken: List<Bool> = [],
   is_dependent: List<Bool> = [],
   is_needed: List<Bool> = [],
+  bytes_until_ready: List<Int> = [],
   chain: List<Size> = [],
 }
 
@@ -46,7 +47,7 @@ pub fn Planner.take_piece(
     return (outbox.floor + at, index)
   }
 
-  at = try @next_unsent(edit outbox, now)
+  at = try @next_unsent(edit outbox, link, now)
   (outbox.floor + at, outbox.take_unsent(at))
 }
 
@@ -55,7 +56,7 @@ pub fn Planner.take_piece(
 fn Planner.review_newest_chain(edit self, edit outbox: Outbox, link: Link, now: Duration) {
   claim outbox.is_left_of(old outbox)
 
-  is_behind = outbox.first_unsent() is some(at) and now > outbox.frames[at].deadline
+  is_behind = outbox.first_unsent() is some(at) and is_late(outbox.frames[at], link, now)
   if (outbox.lost == 0 and not is_behind) or outbox.wants_fresh() { return }
 
   @find_newest_chain(outbox)
@@ -167,21 +168,67 @@ fn Planner.survey(edit self, edit outbox: Outbox, link: Link, now: Duration) -> 
   best.map(((at, _)) => at)
 }
 
-// Returns the position of the oldest frame that has a piece to send for the first time. That goes
-// unless every deadline has really passed, so that a bad prediction can't silence the hearing.
-fn Planner.next_unsent(edit self, edit outbox: Outbox, now: Duration) -> Size? {
+// Returns the position of the oldest frame that has a piece to send for the first time. One that's
+// only predicted to be late still goes if it's in nobody's way, so that a bad prediction can't
+// silence the hearing.
+fn Planner.next_unsent(edit self, edit outbox: Outbox, link: Link, now: Duration) -> Size? {
   claim if old outbox.lost == 0 { outbox.lost == 0 }
   claim outbox.is_left_of(old outbox)
 
   while outbox.first_unsent() is some(at) {
     invariant if old outbox.lost == 0 { outbox.lost == 0 }
 
-    if now <= outbox.frames[at].deadline or @rescue(outbox, at, now).worth > 0 { return at }
+    if not is_late(outbox.frames[at], link, now) { return at }
+    has_expired = now > outbox.frames[at].deadline and @rescue(outbox, at, now).worth == 0
+    if not has_expired and not @should_give_way(outbox, at, link, now) { return at }
     outbox.abandon(at)
   }
 
   none
 }
+
+// Whether the oldest unsent frame can't be in time for itself or anything that depends on it, while
+// another frame could be, but not if it waited its turn.
+fn Planner.should_give_way(
+  edit self,
+  outbox: Outbox,
+  oldest: Size,
+  link: Link,
+  now: Duration,
+) -> Bool {
+  @is_dependent.grow_to(outbox.frames.size, false)
+  @bytes_until_ready.grow_to(outbox.frames.size, 0)
+  var queued = 0, is_in_the_way = false
+  for at in oldest..outbox.frames.size {
+    frame = outbox.frames[at]
+    if frame.is_abandoned { continue }
+
+    // Of its unsent needs only the costliest counts, since they may share needs of their own.
+    var bytes = 0
+    for need in frame.label.needs {
+      if need >= outbox.floor + oldest {
+        bytes = max(bytes, @bytes_until_ready[need - outbox.floor])
+      }
+    }
+
+    bytes += unsent_bytes(frame)
+    queued += unsent_bytes(frame)
+    @bytes_until_ready[at] = bytes
+    @is_dependent[at] = at == oldest or needs_any(frame, outbox.floor, oldest, @is_dependent[..at])
+    if link.predicted_arrival(bytes, now) > frame.deadline { continue }
+    if @is_dependent[at] { return false }
+    if link.predicted_arrival(queued, now) > frame.deadline { is_in_the_way = true }
+  }
+
+  is_in_the_way
+}
+
+// Whether a frame's unsent pieces would miss its own deadline, even if they went next.
+fn is_late(frame: Stored, link: Link, now: Duration) -> Bool {
+  link.predicted_arrival(unsent_bytes(frame), now) > frame.deadline
+}
+
+fn unsent_bytes(frame: Stored) -> Int { frame.pieces.unsent * frame.label.max_packet_size() }
 
 // What it would rescue if the frame at `root` were whole at `arrival`.
 fn Planner.rescue(edit self, outbox: Outbox, root: Size, arrival: Duration) -> Rescue {

@@ -119,9 +119,39 @@ test "an unsent frame is dropped once its deadline and its dependents' have pass
   _ = outbox.add(:picture, [], 10ms, [])
   _ = outbox.add(:picture, [], 10ms, [])
   _ = outbox.add(:picture, [], 20ms, [1])
-  expect planner.next_unsent(edit outbox, 10ms) == 0
-  expect planner.next_unsent(edit outbox, 20ms) == 1
-  expect planner.next_unsent(edit outbox, 21ms) is none
+  expect planner.next_unsent(edit outbox, fast_link(), 10ms) == 0
+  expect planner.next_unsent(edit outbox, fast_link(), 20ms) == 1
+  expect planner.next_unsent(edit outbox, fast_link(), 21ms) is none
+}
+
+// Queues one-packet pictures with these deadlines in milliseconds, and these needs. Returns the
+// position of the first to be sent, on a link where each takes 10 ms to send and 50 ms to arrive.
+fn first_sent(frames: [(Int, List<Serial>)]) -> Size? {
+  var outbox = pictures(), planner = Planner.new(4)
+  for (deadline, needs) in frames {
+    _ = outbox.add(:picture, List.filled(912 - 3 * needs.size, u8(0)), deadline * 1ms, needs)
+  }
+
+  planner.next_unsent(edit outbox, Link.new(100_000, 100ms), 0s)
+}
+
+test "an unsent frame that's predicted to be late gives way only if that saves another" {
+  expect first_sent([(59, []), (60, [])]) == 1
+  expect first_sent([(59, []), (69, [])]) == 1
+  expect first_sent([(59, []), (59, []), (79, [])]) == 1
+
+  // It's in time itself, the other is late anyway, or the other can wait.
+  expect first_sent([(60, []), (60, [])]) == 0
+  expect first_sent([(59, []), (59, [])]) == 0
+  expect first_sent([(59, []), (70, [])]) == 0
+}
+
+test "a late frame keeps its turn for a dependent that's in time, after all that that needs" {
+  expect first_sent([(59, []), (69, [0]), (80, [1]), (60, [])]) == 0
+  expect first_sent([(59, []), (69, [0]), (79, [1]), (60, [])]) == 3
+
+  // The last frame of this chain doesn't have to wait for the second.
+  expect first_sent([(59, []), (69, [0]), (70, [0]), (60, [])]) == 0
 }
 
 // A fresh picture of 4 packets, and a chain of two more that have lost 2 and `lost`.
