@@ -85,6 +85,14 @@ pub fn Link.patience(self) -> Patience {
 
 // Learns from a report. The round trip is smoothed as in RFC 6298.
 pub fn Link.measure(edit self, echo: Echo, now: Duration) {
+  // However the clocks stood before, deadlines are now right to within two of this round trip.
+  claim every ahead: Duration {
+    (there, back) = delays(echo, now, ahead)
+    if (old self).is_news(echo) and is_in_range(echo, now) and there >= 0 and back >= 0 {
+      @due(0s, now) is :at(time) and (time.micros() - ahead.micros()).abs() <= 2 * (there + back)
+    }
+  }
+
   // On a very short link, drift can make the report seem to have been held for longer than it took.
   round_trip = max(now - echo.sent_at - echo.held_for, 0s)
   forward = echo.arrived_at - echo.sent_at
@@ -106,4 +114,19 @@ pub fn Link.measure(edit self, echo: Echo, now: Duration) {
     drift = (now - known.clock.at) / drift_divisor
     if clock.error <= known.clock.error + drift { known.clock = clock }
   }
+}
+
+spec fn Link.is_news(self, echo: Echo) -> Bool {
+  if @measured is some(known) { echo.sent_at > known.last_sent_at }
+}
+
+// The microseconds that a packet and its report each took, if the receiver's clock is so far ahead.
+spec fn delays(echo: Echo, now: Duration, ahead: Duration) -> (Int, Int) {
+  arrived_at = echo.arrived_at.micros() - ahead.micros()
+  (arrived_at - echo.sent_at.micros(), now.micros() - arrived_at - echo.held_for.micros())
+}
+
+// These times are under 4,000 years, so no sum of them is clamped.
+spec fn is_in_range(echo: Echo, now: Duration) -> Bool {
+  [echo.sent_at, echo.arrived_at, echo.held_for, now].all(time => time.micros().abs() < 1 << 57)
 }
