@@ -1,7 +1,7 @@
 # mediarepair
 A partly reliable transport for live sound and pictures, as in a court's remote hearing. It carries opaque frames, each with a deadline and the earlier frames that it needs. A lost packet is resent only if it can still arrive in time and what it rescues is worth the cost. The receiver lists exactly which speech wasn't heard.
 
-The package does no input or output. You give it packets and the time, and it gives you packets to send, over UDP for example. The two ends' clocks needn't agree.
+The package does no input or output. You give it packets and the time, and it gives you packets to send, over UDP for example. The two ends' clocks needn't agree, and may stop while a machine sleeps.
 
 ## Use it
 Add it with `stet add DIR court/mediarepair`.
@@ -98,6 +98,7 @@ They don't say that anything gets through, or that a hearing ends as `:complete`
 
 **Proved of the sender**
 - A packet that repeats a piece is predicted to meet the deadline of its frame, or of one that depends on it and isn't abandoned. The prediction counts the wait for the link, the time to send that packet, and the transit time. Estimating the transit time, and keeping to the rate, are only tested.
+- After a true report on a newer packet, its estimate of the receiver's clock is off by at most twice that packet's round trip, whatever either clock did before. That it's usually far closer is only tested.
 - No picture is sent or repaired while a piece of sound that's known to be lost is waiting. Noticing losses, and not abandoning sound too soon, are only tested.
 - A track's store never has more frames, or more bytes of frames, than the limits that you gave, and the log of sent packets never exceeds its capacity.
 

@@ -110,9 +110,13 @@ pub fn Link.measure(edit self, echo: Echo, now: Duration) {
     @jitter += ((round_trip - @round_trip).abs() - @jitter) / 4
     @round_trip += (round_trip - @round_trip) / 8
 
-    // As in NTP, the quickest trip gives the best fix, since it met the fewest queues.
+    // As in NTP, the quickest trip gives the best fix, since it met the fewest queues. But queues
+    // can't explain a difference of more than the whole trip, so then a clock has jumped, as it
+    // does when its machine sleeps.
     drift = (now - known.clock.at) / drift_divisor
-    if clock.error <= known.clock.error + drift { known.clock = clock }
+    has_jumped = (clock.offset - known.clock.offset).abs() > round_trip
+    if has_jumped { known.forward = forward }
+    if has_jumped or clock.error <= known.clock.error + drift { known.clock = clock }
   }
 }
 

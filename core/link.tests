@@ -39,6 +39,14 @@ test "a clock that drifts is followed" {
   expect link.due(1h, 1h) is :at(time) and (time - (1h + 360ms)).abs() < 2ms
 }
 
+test "a clock that jumps either way is followed at once, and so is the transit time" {
+  var link = Link.new(100_000, 100ms)
+  link.trip(0s, 30ms, 30ms)
+  ahead = 7h + each(-10m, -200ms, 200ms, 10m)
+  link.trip(1s, 80ms, 80ms, ahead)
+  expect link.due(9s, 8s) == :at(ahead + 9s) and link.transit() == 80ms
+}
+
 test "a report that comes again teaches nothing" {
   var link = Link.new(100_000, 100ms)
   link.trip(0s, 30ms, 30ms)
