@@ -5,6 +5,12 @@
 - **Is sound that arrives late "undelivered"?** Here it is, since nobody heard it. It's on the clerk's list, though the decoder still gets it.
 - **Is silence sound?** The receiver can't tell a pause from a loss, so any time that no frame covers is listed. A caller sends an empty frame for a pause.
 - **When do frames "justify the cost"?** The spec gives no price. Sound always does. A picture's repair may cost 4 packets for each picture that it rescues, which the caller can change, or up to the cost of a fresh picture if the newest picture depends on it.
+- **Should that price cap a picture's total?** It counts only the packets that are waiting to be resent, and on a paced link losses are noticed and resent one by one. So with 20% loss, 50 KB pictures took 11 resends each at a price of 4. A cap on the total would save bytes and lose pictures.
+- **May a receiver restart and rejoin?** Not here. With the old session number it lists all earlier sound as missing, and confirms frames whose needs it never had. A chain of pictures then stays frozen, and `wants_fresh` stays false. To rejoin, reports would have to say what the receiver can't decode.
+- **Should new sound ever go before sound repairs?** It never does. If only the reports are lost, a growing chain of sound is resent again and again, and new words wait. 20 s without reports cost 11 s of speech on a link that delivered everything. Words that need no others weren't lost.
+- **Should the encoder be told that a chain of pictures is running late?** If the link can barely carry the chain, nearly every picture is late, and `wants_fresh` says nothing until the arrears exceed a fresh picture. Only a lower bit rate would help, and the caller has to choose that.
+- **Should a higher rate take effect at once?** A packet holds the link for as long as it takes at the rate when it left. So one second at `set_rate(1)` silenced a sender for nearly two minutes.
+- **Should callers be able to say that their clocks agree?** The sender has to guess at the delay in each direction. With 10 ms there and 700 ms back, words with 300 ms to spare were all judged late. Before the first report, words that took 2 s were played and not listed.
 
 ## Rules that must always hold
 1. Nobody is handed a frame before they've been handed every frame that it needs.
@@ -20,9 +26,9 @@
 - If a clock jumps by more than a round trip, as when its machine sleeps, the next report puts that right. A smaller jump may take minutes.
 - A track's new frames go in the order that they were given. One that's predicted to be late still goes, unless it would make another miss its deadline, it's sound that's stuck behind its needs, or every deadline that it could serve has really passed.
 - A fresh picture is expected to take as many packets as the last one did, or as the largest picture since. If mending would take the same number, the chain is mended.
-- A repair's price counts the packets that are waiting to be resent, and not those already spent.
 - A frame that needs an abandoned one is accepted and abandoned at once. If it's sound, it's listed.
-- A frame is refused, and nothing changes, if it's larger than its store, needs a frame more than `max_frames` back, has needs that would fill half a packet (over 170 by default), is sound that overlaps the last, or comes after `close`.
+- A frame takes up its bytes in a store, and 1 more for each packet and 8 for each need.
+- A frame is refused, and nothing changes, if it would take up more than its store, needs a frame more than `max_frames` back, has needs that would fill half a packet (over 170 by default), is sound that overlaps the last, or comes after `close`. Refused sound is listed only once later sound has been accepted.
 - A frame counts against the store's limit until all older frames of its track are settled.
 - The sender sends a status every 100 ms, even when it's idle. Neither end gives up on a silent peer by itself.
 - The clerk's list grows by one entry for each gap, without a limit.

@@ -65,6 +65,7 @@ demo/main.stet is a minute's hearing, with pictures, over a bad network. Build i
 - **Frames come out as soon as they're ready,** so a repaired one may follow a later one that didn't need it. Play sound by its stretch.
 - **Give both ends the same `Limits`.** By default a packet has up to 1,200 bytes, and the sender stores 1 MiB of sound, 8 MiB of pictures and 1,024 frames of each. A full store gives up its oldest frames.
 - **There's no encryption, authentication or congestion control.** A checksum only rejects damage and other sessions' packets, so use DTLS or a VPN. Set the rate with `set_rate`.
+- **If either end restarts, start a new pair,** with a new session number. A new receiver can't join the old sender, whose pictures it may never be able to decode.
 - A sender and a receiver carry one direction. For two, use two pairs.
 
 ## How it chooses
@@ -75,7 +76,7 @@ A repair *rescues* the damaged frame and all that depend on it, as far as their 
 A frame is abandoned, with all that depend on it, if:
 - its repair would rescue nothing, or all those deadlines pass before it's first sent
 - it's waiting to be sent, is predicted to miss all those deadlines, and is in the way of a frame that could be in time
-- it's a picture that the newest doesn't depend on, and would take more than `resends_per_picture` (4) packets for each picture rescued
+- it's a picture that the newest doesn't depend on, and has more than `resends_per_picture` (4) packets waiting to be resent for each picture rescued
 - it's a damaged or overdue part of the newest picture's chain, and that chain is short of more packets than a fresh picture would take
 - it's the newest sound, and what it needs can't all be sent in time
 
@@ -88,7 +89,7 @@ Apart from the decoder's, the proofs are about calls that return. Indexes and su
 - A frame is delivered at most once, with the content, bytes and needs that were given to `send`, and only after all those needs.
 - The clerk's final list has exactly the time that wasn't played, up to the end of the last sound that was sent. If it's cut off, that holds up to the time that it gives, and nothing later was played. The list so far is exact in the same way.
 
-They don't say that anything gets through, or that a hearing ends as `:complete`. That's only tested.
+They don't say that anything gets through, or that a hearing ends as `:complete`. That's only tested. "Played" means handed out as `:play`, which rests on an estimate of the deadline. NOTES.md says how far off that can be.
 
 **Proved of the receiver,** whatever packets it's given
 - No frame is handed out twice, or before the needs that it lists.
@@ -100,7 +101,7 @@ They don't say that anything gets through, or that a hearing ends as `:complete`
 - A packet that repeats a piece is predicted to meet the deadline of its frame, or of one that depends on it and isn't abandoned. The prediction counts the wait for the link, the time to send that packet, and the transit time. Estimating the transit time, and keeping to the rate, are only tested.
 - After a true report on a newer packet, its estimate of the receiver's clock is off by at most twice that packet's round trip, whatever either clock did before. That it's usually far closer is only tested.
 - No picture is sent or repaired while a piece of sound that's known to be lost is waiting. Noticing losses, and not abandoning sound too soon, are only tested.
-- A track's store never has more frames, or more bytes of frames, than the limits that you gave, and the log of sent packets never exceeds its capacity.
+- A track's store never has more frames, or more bytes of frames, than the limits that you gave, and the log of sent packets never outgrows the size that it was made with.
 
 **Only tested**
 - The ranking and abandoning of repairs, against a slow, plain version.

@@ -15,7 +15,7 @@ pub data Options {
   limits: Limits = Limits {},
   // Used until the first report comes back.
   assumed_round_trip: Duration = 100ms,
-  // How many packets may be resent for each picture that they rescue.
+  // How many packets may be waiting to be resent, for each picture that they would rescue.
   resends_per_picture: Price = 4,
 } where assumed_round_trip >= 0s
 
