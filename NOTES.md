@@ -1,16 +1,9 @@
 # Notes
 
 ## Open questions
-- **May a picture need a sound frame, or the reverse?** Not here. Sound and pictures are two tracks, and a frame needs only frames of its own. Otherwise a word could wait for a picture's repair.
-- **Is sound that arrives late "undelivered"?** Here it is, since nobody heard it. It's on the clerk's list, though the decoder still gets it.
-- **Is silence sound?** The receiver can't tell a pause from a loss, so any time that no frame covers is listed. A caller sends an empty frame for a pause.
-- **When do frames "justify the cost"?** The spec gives no price. Sound always does. A picture's repair may cost 4 packets for each picture that it rescues, which the caller can change, or up to the cost of a fresh picture if the newest picture depends on it.
-- **Should that price cap a picture's total?** It counts only the packets that are waiting to be resent, and on a paced link losses are noticed and resent one by one. So with 20% loss, 50 KB pictures took 11 resends each at a price of 4. A cap on the total would save bytes and lose pictures.
 - **May a receiver restart and rejoin?** Not here. With the old session number it lists all earlier sound as missing, and confirms frames whose needs it never had. A chain of pictures then stays frozen, and `wants_fresh` stays false. To rejoin, reports would have to say what the receiver can't decode.
 - **Should new sound ever go before sound repairs?** It never does. If only the reports are lost, a growing chain of sound is resent again and again, and new words wait. 20 s without reports cost 11 s of speech on a link that delivered everything. Words that need no others weren't lost.
-- **Should the encoder be told that a chain of pictures is running late?** If the link can barely carry the chain, nearly every picture is late, and `wants_fresh` says nothing until the arrears exceed a fresh picture. Only a lower bit rate would help, and the caller has to choose that.
 - **Should a higher rate take effect at once?** A packet holds the link for as long as it takes at the rate when it left. So one second at `set_rate(1)` silenced a sender for nearly two minutes.
-- **Should callers be able to say that their clocks agree?** The sender has to guess at the delay in each direction. With 10 ms there and 700 ms back, words with 300 ms to spare were all judged late. Before the first report, words that took 2 s were played and not listed.
 
 ## Rules that must always hold
 1. Nobody is handed a frame before they've been handed every frame that it needs.
@@ -21,6 +14,13 @@
 6. A frame is delivered at most once, with the bytes and the needs that were sent.
 
 ## Other rules
+- A frame needs only frames of its own track, so a word never waits for a picture's repair.
+- Sound that arrives late is on the clerk's list, though the decoder still gets it.
+- Any time that no frame covers is listed, so a pause takes an empty frame.
+- Sound always justifies its repair. A picture's repair may cost 4 packets for each picture that it rescues, which the caller can change, or up to the cost of a fresh picture if the newest picture depends on it.
+- That price counts the packets that are waiting to be resent, and doesn't cap a picture's total.
+- The caller chooses a bit rate that fits the link. If the link can barely carry a chain of pictures, nearly all are late, and `wants_fresh` says nothing until the arrears exceed a fresh picture.
+- There's no option to say that the two clocks agree.
 - A frame that's ready exactly on its deadline is in time.
 - The receiver judges deadlines by the sender's estimate of its clock, which is off by half of any difference between the two directions' delays. Until the first report gets back, the trip is taken to be half of `assumed_round_trip`.
 - If a clock jumps by more than a round trip, as when its machine sleeps, the next report puts that right. A smaller jump may take minutes.
