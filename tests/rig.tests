@@ -124,7 +124,9 @@ fn Rig.occupy_link(edit self, size: Size) -> Duration {
 // the sender has abandoned doesn't count.
 fn Rig.could_serve(self, root: FrameId, arrival: MonotonicTime) -> Bool {
   var chain = Set<FrameId>()
-  for id, frame in @sent {
+  for number in root.number..@sent.size {
+    id = FrameId { track: root.track, number }
+    frame = @sent.get(id) else break
     depends = id == root or frame.needs.any(need => chain.has(need))
     if not depends or not @sender.can_build_on(id) { continue }
     if arrival <= frame.deadline { return true }

@@ -1,0 +1,47 @@
+// Stands in for a witness's encoders. It gives a rig a word every 20 ms and a picture every 40 ms,
+// each with a deadline 300 ms away.
+import mediarepair { Content, Frame, FrameId, Stretch, Track }
+import ./rig { Rig, sender_clock }
+
+// A chained frame needs the one before it, unless the sender wants a fresh one.
+pub type Coding = off | separate | chained
+
+pub data Witness {
+  sound: Coding = :chained,
+  pictures: Coding = :off,
+  next_at: Duration = 0s,
+  given_at: Map<FrameId, Duration> = Map(),
+  references: Map<Track, FrameId> = Map(),
+}
+
+pub fn Witness.testify_until(edit self, edit rig: Rig, end: Duration) {
+  while @next_at < end {
+    rig.run_until(@next_at)
+    @next_at += 20ms
+    @give(edit rig, @sound, :sound(Stretch { start: rig.now, end: @next_at }))
+    if rig.now % 40ms == 0s { @give(edit rig, @pictures, :picture) }
+  }
+
+  rig.run_until(end)
+}
+
+fn Witness.give(edit self, edit rig: Rig, coding: Coding, content: Content) {
+  track = content.track()
+  is_fresh = match coding {
+    :off => return
+    :separate => true
+    :chained => rig.sender.wants_fresh(track)
+  }
+
+  size = if track is :sound { 80 } else if is_fresh { 20_000 } else { 3000 }
+  needs: List<FrameId> = if is_fresh { [] } else { [@references[track]] }
+  deadline = sender_clock(rig.now + 300ms)
+  id = rig.send(Frame { content, bytes: List.filled(size, u8(0)), deadline, needs })
+  @given_at[id] = rig.now
+  @references[track] = id
+}
+
+// The frames that were given from this time on, and haven't been played.
+pub fn Witness.unplayed(self, rig: Rig, from: Duration = 0s) -> List<FrameId> {
+  @given_at.keys().filter(id => @given_at[id] >= from and not rig.played.has(id))
+}
