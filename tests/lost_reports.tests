@@ -1,6 +1,8 @@
 // A link that delivers the sender's packets loses no speech, whatever becomes of the reports.
+import mediarepair { Content, Frame, FrameId, Limits, Stretch }
+import random
 import ../demo/network { Weather }
-import ./rig { Rig }
+import ./rig { Rig, sender_clock }
 import ./witness { Witness }
 
 fn expect_all_played(take witness: Witness, rate: Int, silent_until: Duration) {
@@ -17,6 +19,46 @@ test "chained sound is all played through 20 s without reports" {
 
 test "chained sound is all played when reports are lost for longer than the store holds" {
   expect_all_played(Witness {}, 100_000, 65s)
+}
+
+type Percent = Int where 0 <= it <= 95
+type Millis = Int where 0 <= it <= 3000
+
+// The words have any sizes, deadlines and needs, and may take a while to encode. The rate is at
+// least three times what they need.
+test "whichever reports are lost, no word is" (
+  from: Millis,
+  length: Millis,
+  loss: Percent,
+  seed: u16,
+) {
+  var rng = random.new(seed)
+  max_size = [80, 600][rng.below(2)]
+  limits = Limits {
+    max_packet_size: 256,
+    max_frames: [4, 8, 1024][rng.below(3)],
+    max_sound_bytes: max_size * [6, 1000][rng.below(2)],
+  }
+
+  there = Weather { delay: rng.below(50) * 1ms, jitter: rng.below(8) * 1ms }
+  back = Weather { ..there, loss_percent: loss, outages: [(from * 1ms, (from + length) * 1ms)] }
+  var rig = Rig.new(there, back, 75 * max_size * [3, 10, 1000][rng.below(3)], seed, limits)
+  budgets = [100ms, [100ms, 300ms, 5s][rng.below(3)]]
+  var chain = List<FrameId>()
+  for tick in 0..200 {
+    start = tick * 20ms
+    rig.run_until(start)
+    if rig.sender.wants_fresh(:sound) { chain = [] }
+    rig.run_until(start + rng.below(3) * 10ms)
+
+    content: Content = :sound(Stretch { start, end: start + 20ms })
+    bytes = rng.bytes(rng.below(max_size + 1))
+    deadline = sender_clock(rig.now + budgets[rng.below(2)])
+    needs = copy chain.last_items(1 + rng.below(3))
+    chain.push(rig.send(Frame { content, bytes, deadline, needs }))
+  }
+
+  expect rig.finish().is_empty()
 }
 
 fn after_outage(until: Duration) -> Rig {
