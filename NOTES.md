@@ -7,7 +7,7 @@
 
 ## Rules that must always hold
 1. Nobody is handed a frame before they've been handed every frame that it needs.
-2. Nothing is resent when its predicted arrival is past every deadline that it could serve. An abandoned frame's deadline doesn't count.
+2. Nothing is resent when its predicted arrival is past every deadline that it could serve. The deadline of a frame that's written off or abandoned doesn't count.
 3. No picture is repaired while sound is waiting for repair.
 4. The clerk's list has every stretch of sound that wasn't delivered in time, and nothing else.
 5. The sender never stores more than its limits, however long the other end is silent.
@@ -26,7 +26,7 @@
 - If a clock jumps by more than a round trip, as when its machine sleeps, the next report puts that right. A smaller jump may take minutes.
 - A track's new frames go in the order that they were given. One that's predicted to be late still goes, unless it would make another miss its deadline, it's sound that's stuck behind its needs, or every deadline that it could serve has really passed.
 - A fresh picture is expected to take as many packets as the last one did, or as the largest picture since. If mending would take the same number, the chain is mended.
-- A frame that needs an abandoned one is accepted and abandoned at once. If it's sound, it's listed.
+- A frame that needs an abandoned one is accepted and abandoned at once. If it's sound, it's listed. One that needs a written-off frame is sent once. `abandoned_frames` counts both kinds.
 - A frame takes up its bytes in a store, and 1 more for each packet and 8 for each need.
 - A frame is refused, and nothing changes, if it would take up more than its store, needs a frame more than `max_frames` back, has needs that would fill half a packet (over 170 by default), is sound that overlaps the last, or comes after `close`. Refused sound is listed only once later sound has been accepted.
 - A frame counts against the store's limit until all older frames of its track are settled.

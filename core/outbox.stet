@@ -26,9 +26,14 @@ Refused is Shown {
   }
 }
 
-// Totals for one track. A frame that the sender abandons may still have arrived, if only the
-// reports were lost, so it's the receiver's list that says what's missing.
+// Totals for one track. The abandoned frames include those that were written off. They may still
+// have arrived, if only the reports were lost, so it's the receiver's list that says what's
+// missing.
 pub data Counts { packets: Int = 0, resent_packets: Int = 0, abandoned_frames: Int = 0 }
+
+// A frame that's written off isn't repaired or offered as a need. But it may yet be delivered, so
+// each of its pieces is still sent once. Nothing more is sent of one that's abandoned.
+pub type Standing = kept | written_off | abandoned
 
 pub data Stored {
   label: Label,
@@ -40,14 +45,16 @@ pub data Stored {
   charge: ByteCount,
   // The last frame that names this one as a need, or else this one. Searches stop there.
   last_dependent: Serial,
-  is_abandoned: Bool = false,
+  standing: Standing,
 } where bytes.size <= charge and label.piece_count > 0
+
+pub fn Stored.is_abandoned(self) -> Bool { @standing is :abandoned }
 
 // An abandoned frame keeps only its number and its content.
 pub spec fn Stored.is_copy_of(self, original: Original, number: Int) -> Bool {
   @label.number == number
     and @label.content == original.content
-    and (@is_abandoned
+    and (@is_abandoned()
       or (original.has_label(@label)
         and @label.is_possible()
         and @label.has_near_needs()
@@ -61,12 +68,14 @@ pub type Outbox {
   max_packet_size: PacketSize,
   pub readonly max_frames: FrameCount,
   pub readonly max_bytes: ByteCount,
-  // The frames from `floor` on. Whatever needs an abandoned frame is abandoned too.
+  // The frames from `floor` on. None has a better standing than any that it needs.
   pub readonly floor: Int = 0,
   pub readonly frames: Deque<Stored> = Deque(),
   pub readonly used_bytes: Int = 0,
   // The frames before the floor that the receiver is known to have delivered.
   delivered: Gate,
+  // Those, and the ones that were written off.
+  maybe_delivered: Gate,
   // Where the last sound frame before the floor ends.
   pub readonly settled_until: Duration = 0s,
   // The lost pieces of the frames that aren't abandoned.
@@ -92,7 +101,11 @@ pub type Outbox {
   claim @used_bytes == @frames.items().sum(frame => frame.charge) and @used_bytes <= @max_bytes
   claim @lost == @frames.items().sum(frame => frame.pieces.lost)
   claim every frame in @frames {
-    if frame.is_abandoned { frame.pieces.lost == 0 and frame.pieces.unsent == 0 }
+    match frame.standing {
+      :kept => true
+      :written_off => frame.pieces.lost == 0
+      :abandoned => frame.pieces.lost == 0 and frame.pieces.unsent == 0
+    }
   }
 
 pub fn Outbox.new(track: Track, limits: Limits) -> Outbox {
@@ -107,19 +120,26 @@ pub fn Outbox.new(track: Track, limits: Limits) -> Outbox {
     max_frames: limits.max_frames,
     max_bytes: limits.max_bytes(track),
     delivered: Gate.new(limits.max_frames),
+    maybe_delivered: Gate.new(limits.max_frames),
   }
 }
 
 pub fn Outbox.next_number(self) -> Int { @floor + @frames.size }
 
-// Whether the frame has been delivered or still may be, and the next frame can reach it.
+// Whether the frame has been delivered or will be repaired, and the next frame can reach it.
 pub fn Outbox.can_build_on(self, number: Serial) -> Bool {
-  if number >= @next_number() or number < @next_number() - @max_frames { return false }
-  if number < @floor {
-    @delivered.remembers(number)
-  } else {
-    not @frames[number - @floor].is_abandoned
-  }
+  @next_number() - @max_frames <= number < @next_number() and @standing_of(number) is :kept
+}
+
+fn Outbox.standing_of(self, number: Serial) -> Standing {
+  if number >= @floor { return @frames[number - @floor].standing }
+  if @delivered.remembers(number) { return :kept }
+  if @maybe_delivered.remembers(number) { :written_off } else { :abandoned }
+}
+
+fn Outbox.worst_standing(self, needs: [Serial]) -> Standing {
+  if needs.all(need => @standing_of(need) is :kept) { return :kept }
+  if needs.any(need => @standing_of(need) is :abandoned) { :abandoned } else { :written_off }
 }
 
 pub fn Outbox.wants_fresh(self) -> Bool {
@@ -127,7 +147,7 @@ pub fn Outbox.wants_fresh(self) -> Bool {
 }
 
 // Stores a frame, and gives up the oldest ones if it needs their room. If it needs a frame that has
-// been abandoned, it gets a number, and is abandoned at once.
+// been written off or abandoned, it gets a number, and shares that fate at once.
 pub fn Outbox.add(
   edit self,
   content: Content,
@@ -147,10 +167,12 @@ pub fn Outbox.add(
   var label = @label_for(content, bytes.size, needs)
   number = label.number
   @fresh_cost = max(label.piece_count, if label.needs.is_empty() { 0 } else { @fresh_cost })
-  if label.needs.all(need => @can_build_on(need)) { @make_room(label.charge()) }
+  if @worst_standing(label.needs) is not :abandoned { @make_room(label.charge()) }
 
   // Making room may have cost it one of its needs.
-  if not label.needs.all(need => @can_build_on(need)) {
+  standing = @worst_standing(label.needs)
+  if standing is not :kept { @counts.abandoned_frames += 1 }
+  if standing is :abandoned {
     @make_room(0)
     label.needs = []
     pieces = Pieces.new(0)
@@ -161,11 +183,10 @@ pub fn Outbox.add(
       pieces,
       charge: 0,
       last_dependent: number,
-      is_abandoned: true,
+      standing,
     })
 
     @given = proof_only(@given + [original])
-    @counts.abandoned_frames += 1
     @release()
     return number
   }
@@ -174,7 +195,16 @@ pub fn Outbox.add(
   bytes.shrink_to_fit()
   charge = label.charge()
   pieces = Pieces.new(label.piece_count)
-  @frames.push_back(Stored { label, deadline, bytes, pieces, charge, last_dependent: number })
+  @frames.push_back(Stored {
+    label,
+    deadline,
+    bytes,
+    pieces,
+    charge,
+    last_dependent: number,
+    standing,
+  })
+
   @given = proof_only(@given + [original])
   @used_bytes += charge
   number
@@ -206,19 +236,29 @@ fn Outbox.make_room(edit self, charge: Size) {
   while @frames.size >= @max_frames or @used_bytes + charge > @max_bytes {
     decreases @frames.size
 
-    if not @frames[0].pieces.have_all_arrived() { @abandon(0) }
+    if @frames[0].pieces.unsent > 0 { @abandon(0) }
+    if not @frames[0].pieces.have_all_arrived() { @give_up(0) }
     @drop_oldest()
   }
 }
 
-// Gives up on the frame at this position, and on all that depend on it. They keep their positions
-// until the next `release`.
-pub fn Outbox.abandon(edit self, root: Size) {
+// Stops repairing the frame at this position, and all that depend on it. Sound that seems lost may
+// have arrived, so the words that need it still have to go.
+pub fn Outbox.give_up(edit self, root: Size) {
+  @demote(root, if @track is :sound { :written_off } else { :abandoned })
+}
+
+// Sends no more of the frame at this position, or of any that depend on it.
+pub fn Outbox.abandon(edit self, root: Size) { @demote(root, :abandoned) }
+
+// The frames keep their positions until the next `release`.
+fn Outbox.demote(edit self, root: Size, standing: Standing) {
+  proved require standing is not :kept
   claim @frames.size == old @frames.size and @floor == old @floor and @lost <= old @lost
   claim @is_left_of(old self)
   claim @counts.abandoned_frames >= old @counts.abandoned_frames
-  claim if @counts.abandoned_frames == old @counts.abandoned_frames {
-    identical(self, old self) and (root >= @frames.size or @frames[root].is_abandoned)
+  claim if root < @frames.size and (old @frames)[root].standing is :kept {
+    @counts.abandoned_frames > old @counts.abandoned_frames
   }
 
   var end = root + 1
@@ -226,23 +266,31 @@ pub fn Outbox.abandon(edit self, root: Size) {
     if at >= end { break }
     frame = @frames[at]
     is_doomed = at == root
-      or frame.label.needs.any(need => need >= @floor and @frames[need - @floor].is_abandoned)
-    if frame.is_abandoned or not is_doomed { continue }
+      or frame.label.needs.any(
+        need => need >= @floor and @frames[need - @floor].standing == standing
+      )
+    if frame.is_abandoned() or frame.standing == standing or not is_doomed { continue }
     end = max(end, frame.last_dependent - @floor + 1)
-    @abandon_one(at)
+    @demote_one(at, standing)
   }
 }
 
-fn Outbox.abandon_one(edit self, at: Size) {
+fn Outbox.demote_one(edit self, at: Size, standing: Standing) {
+  proved require standing is not :kept and @is_wanted(@floor + at)
   claim @frames.size == old @frames.size
-  claim @counts.abandoned_frames == old @counts.abandoned_frames + 1
+  claim @counts.abandoned_frames
+    == old @counts.abandoned_frames + Int((old @frames)[at].standing is :kept)
 
   edit frame = @frames[at]
   @lost -= frame.pieces.lost
-  @counts.abandoned_frames += 1
-  frame.is_abandoned = true
-  frame.bytes = []
-  frame.pieces = Pieces.new(0)
+  if frame.standing is :kept { @counts.abandoned_frames += 1 }
+  frame.standing = standing
+  if standing is :written_off {
+    frame.pieces.write_off_lost()
+  } else {
+    frame.bytes = []
+    frame.pieces = Pieces.new(0)
+  }
 }
 
 // Moves the floor past the frames that need nothing more. An abandoned frame has no pieces.
@@ -265,8 +313,13 @@ fn Outbox.drop_oldest(edit self) {
   @used_bytes -= oldest.charge
   @floor += 1
   if oldest.label.content is :sound(stretch) { @settled_until = stretch.end }
-  if not oldest.is_abandoned and not @delivered.admit(oldest.label.number, oldest.label.needs) {
+  label = oldest.label
+  if not oldest.is_abandoned() and not @maybe_delivered.admit(label.number, label.needs) {
     panic("a frame is abandoned along with its needs")
+  }
+
+  if oldest.standing is :kept and not @delivered.admit(label.number, label.needs) {
+    panic("a frame is written off along with its needs")
   }
 }
 
@@ -303,14 +356,16 @@ pub fn Outbox.take_lost(edit self, at: Size) -> Int {
   @frames[at].pieces.take_lost()
 }
 
-// Records what became of a piece, unless its frame is already finished with.
+// Records what became of a piece, unless its frame is already finished with. A frame that's written
+// off waits for this too, so that the floor doesn't overtake its packets.
 pub fn Outbox.record(edit self, number: Serial, index: Int, has_arrived: Bool) {
-  claim every other: Int { @is_wanted(other) == (old self).is_wanted(other) }
+  claim every other: Int { @is_kept(other) == (old self).is_kept(other) }
 
-  if number < @floor or @frames[number - @floor].is_abandoned { return }
+  if number < @floor or @frames[number - @floor].is_abandoned() { return }
+  is_settled = has_arrived or @frames[number - @floor].standing is :written_off
   edit pieces = @frames[number - @floor].pieces
   lost_before = pieces.lost
-  if has_arrived { pieces.mark_arrived(index) } else { pieces.mark_lost(index) }
+  if is_settled { pieces.mark_arrived(index) } else { pieces.mark_lost(index) }
   @lost += pieces.lost - lost_before
 }
 
@@ -319,7 +374,7 @@ pub fn Outbox.record(edit self, number: Serial, index: Int, has_arrived: Bool) {
 pub spec fn Outbox.depends(self, at: Int, root: Int) -> Bool {
   decreases at
 
-  if at < root or at < 0 or at >= @frames.size or @frames[at].is_abandoned { return false }
+  if at < root or at < 0 or at >= @frames.size or @frames[at].is_abandoned() { return false }
   at == root or any need in @frames[at].label.needs {
     0 <= need - @floor < at and @depends(need - @floor, root)
   }
@@ -341,7 +396,12 @@ pub proof fn dependent_builds_on(outbox: Outbox, at: Int, root: Int) {
 
 // Whether the frame with this number is stored, and isn't abandoned.
 pub spec fn Outbox.is_wanted(self, number: Int) -> Bool {
-  @floor <= number < @given.size and not @frames[number - @floor].is_abandoned
+  @floor <= number < @given.size and not @frames[number - @floor].is_abandoned()
+}
+
+// Whether it isn't written off either.
+pub spec fn Outbox.is_kept(self, number: Int) -> Bool {
+  @floor <= number < @given.size and @frames[number - @floor].standing is :kept
 }
 
 pub spec fn Outbox.has_piece(self, number: Int, index: Int) -> Bool {
@@ -361,18 +421,24 @@ pub spec fn Outbox.has_nothing_more_unsent(self, earlier: Outbox) -> Bool {
   }
 }
 
-// Whether the two hold the same frames, apart from any that this one has abandoned.
+// Whether the two hold the same frames, apart from any that this one has demoted.
 pub spec fn Outbox.is_left_of(self, earlier: Outbox) -> Bool {
-  @floor == earlier.floor
-    and @frames.size == earlier.frames.size
-    and every at, frame in @frames { frame.is_abandoned or identical(frame, earlier.frames[at]) }
+  @floor == earlier.floor and @frames.size == earlier.frames.size and every at, frame in @frames {
+    before = earlier.frames[at]
+    match frame.standing {
+      :kept => identical(frame, before)
+      :written_off => frame.pieces.count() == before.pieces.count()
+        and frame.pieces.unsent == before.pieces.unsent
+      :abandoned => true
+    }
+  }
 }
 
 pub spec fn Outbox.differs_only_in_pieces(self, other: Outbox) -> Bool {
   @floor == other.floor and @frames.size == other.frames.size and every at, frame in @frames {
     frame.label == other.frames[at].label
       and frame.deadline == other.frames[at].deadline
-      and frame.is_abandoned == other.frames[at].is_abandoned
+      and frame.standing == other.frames[at].standing
   }
 }
 

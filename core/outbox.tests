@@ -1,3 +1,5 @@
+import ./media { Stretch }
+
 fn Outbox.picture(edit self, size: Size, take needs: List<Serial> = []) -> Serial {
   @add(:picture, List.filled(size, u8(0)), 1s, needs)
 }
@@ -52,4 +54,45 @@ test "a frame that could never be sent is refused" {
   expect outbox.picture(1, List.filled(171, 2)) fails :too_many_needs
   expect outbox.picture(4996) fails :too_large
   expect outbox.picture(4995) == 3
+}
+
+fn Outbox.word(edit self, take needs: List<Serial> = []) {
+  start = @next_number() * 20ms
+  _ = @add(:sound(Stretch { start, end: start + 20ms }), [], 1s, needs)
+}
+
+// Sends all that's unsent, and returns each piece's frame.
+fn Outbox.send_all(edit self) -> List<Int> {
+  var numbers = List<Int>()
+  while @first_unsent() is some(at) {
+    _ = @take_unsent(at)
+    numbers.push(@floor + at)
+  }
+
+  numbers
+}
+
+test "the words that need one that's written off are sent once, and aren't repaired or offered" {
+  var outbox = Outbox.new(:sound, Limits {})
+  outbox.word()
+  _ = outbox.send_all()
+  outbox.record(0, 0, false)
+  outbox.word([0])
+  outbox.give_up(0)
+  outbox.release()
+  outbox.word([0])
+  expect outbox.send_all() == [1, 2] and outbox.usable() == []
+
+  outbox.record(1, 0, false)
+  outbox.release()
+  expect outbox.floor == 2 and not outbox.has_work() and outbox.counts.abandoned_frames == 3
+}
+
+test "a word whose need is pushed out of the store is sent just if that need was" {
+  var outbox = Outbox.new(:sound, Limits { max_frames: 1 })
+  outbox.word()
+  was_sent = each(false, true)
+  if was_sent { _ = outbox.send_all() }
+  outbox.word([0])
+  expect outbox.has_work() == was_sent and outbox.wants_fresh()
 }

@@ -85,3 +85,14 @@ pub fn Pieces.mark_arrived(edit self, index: Int) {
   @states[index] = :arrived
   @arrived += 1
 }
+
+// Counts the lost pieces as arrived, so that they aren't resent.
+pub fn Pieces.write_off_lost(edit self) {
+  claim @lost == 0 and @unsent == old @unsent
+
+  while @lost > 0 {
+    decreases @lost
+
+    @mark_arrived(@take_lost())
+  }
+}

@@ -91,15 +91,18 @@ fn abandon_if_fresh_is_cheaper(edit outbox: Outbox, chain: [Size], now: Duration
 
 // Sound isn't given up for its cost, but only if what has to go before it can't arrive in time.
 fn abandon_newest_if_stuck(edit outbox: Outbox, chain: [Size], link: Link, now: Duration) {
-  var backlog = 0
+  var unsent = 0, lost = 0
   for at in chain[1..] {
     frame = outbox.frames[at]
-    owed = frame.pieces.lost + frame.pieces.unsent
-    backlog += owed * frame.label.max_packet_size()
+    unsent += unsent_bytes(frame)
+    lost += frame.pieces.lost * frame.label.max_packet_size()
   }
 
-  if backlog > 0 and link.predicted_arrival(backlog, now) > outbox.frames[chain[0]].deadline {
+  deadline = outbox.frames[chain[0]].deadline
+  if unsent > 0 and link.predicted_arrival(unsent, now) > deadline {
     outbox.abandon(chain[0])
+  } else if lost > 0 and link.predicted_arrival(unsent + lost, now) > deadline {
+    outbox.give_up(chain[0])
   }
 }
 
@@ -159,7 +162,7 @@ fn Planner.survey(edit self, edit outbox: Outbox, link: Link, now: Duration) -> 
     arrival = link.predicted_arrival(cost * frame.label.max_packet_size(), now)
     repair = Repair { cost, rescue: @rescue(outbox, at, arrival) }
     if policy.judge(outbox.track, repair, @price) is not :resend {
-      outbox.abandon(at)
+      outbox.give_up(at)
     } else if best is not some((_, rival)) or repair.outranks(rival) {
       best = (at, repair)
     }
@@ -201,7 +204,7 @@ fn Planner.should_give_way(
   var queued = 0, is_in_the_way = false
   for at in oldest..outbox.frames.size {
     frame = outbox.frames[at]
-    if frame.is_abandoned { continue }
+    if frame.is_abandoned() { continue }
 
     // Of its unsent needs only the costliest counts, since they may share needs of their own.
     var bytes = 0
@@ -230,13 +233,15 @@ fn is_late(frame: Stored, link: Link, now: Duration) -> Bool {
 
 fn unsent_bytes(frame: Stored) -> Int { frame.pieces.unsent * frame.label.max_packet_size() }
 
-// What it would rescue if the frame at `root` were whole at `arrival`.
+// What it would rescue if the frame at `root` were whole at `arrival`. Frames of a worse standing
+// than its own don't count.
 fn Planner.rescue(edit self, outbox: Outbox, root: Size, arrival: Duration) -> Rescue {
   proved require outbox.is_wanted(outbox.floor + root)
   claim if result.worth > 0 { serves(outbox, root, arrival) }
   claim @is_broken == old @is_broken
 
   @is_dependent.grow_to(outbox.frames.size, false)
+  standing = outbox.frames[root].standing
   var rescue = Rescue {}, end = root + 1
   for at in root..outbox.frames.size {
     invariant every i in root..at {
@@ -246,7 +251,7 @@ fn Planner.rescue(edit self, outbox: Outbox, root: Size, arrival: Duration) -> R
     if at >= end { break }
     frame = outbox.frames[at]
     depends = at == root
-      or (not frame.is_abandoned and needs_any(frame, outbox.floor, root, @is_dependent[..at]))
+      or (frame.standing == standing and needs_any(frame, outbox.floor, root, @is_dependent[..at]))
     @is_dependent[at] = depends
     if not depends { continue }
 
@@ -274,28 +279,32 @@ fn worth(frame: Stored) -> Int {
 }
 
 // Whether the frame at `root`, or one that depends on it, has a deadline that this arrival meets.
-spec fn serves(outbox: Outbox, root: Int, arrival: Duration) -> Bool {
+spec fn serves(outbox: Outbox, root: Size, arrival: Duration) -> Bool {
   any at in 0..outbox.frames.size {
-    outbox.depends(at, root) and arrival <= outbox.frames[at].deadline
+    outbox.depends(at, root)
+      and outbox.frames[at].standing == outbox.frames[root].standing
+      and arrival <= outbox.frames[at].deadline
   }
 }
 
 // Whether the lost pieces of the frame at `root`, and those just taken, would all arrive in time
-// for it or for a frame that depends on it. An abandoned frame's deadline doesn't count.
+// for it or for a frame that depends on it. Only a kept frame's deadline counts.
 pub spec fn is_timely(outbox: Outbox, root: Int, taken: Int, link: Link, now: Duration) -> Bool {
   frame = outbox.frames.get(root) else return false
   bytes = (frame.pieces.lost + taken) * frame.label.max_packet_size()
   any at in 0..outbox.frames.size {
-    outbox.depends(at, root) and link.meets(outbox.frames[at].deadline, bytes, now)
+    outbox.depends(at, root)
+      and outbox.frames[at].standing is :kept
+      and link.meets(outbox.frames[at].deadline, bytes, now)
   }
 }
 
 // Whether a packet of this size, for the frame numbered `root`, would meet the deadline of a frame
-// that builds on it and isn't abandoned. The needs and deadlines are those that the caller gave.
+// that builds on it and is still kept. The needs and deadlines are those that the caller gave.
 pub spec fn could_serve(outbox: Outbox, root: Int, size: Int, link: Link, now: Duration) -> Bool {
   any number in root..outbox.given.size {
     builds_on(outbox.given, number, root)
-      and outbox.is_wanted(number)
+      and outbox.is_kept(number)
       and link.meets(outbox.given[number].deadline, size, now)
   }
 }

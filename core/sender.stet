@@ -112,7 +112,7 @@ pub fn Sender.send(edit self, take frame: Frame) -> FrameId fails Refused {
   FrameId { track, number }
 }
 
-// Whether a new frame that needs this one has a chance of being delivered.
+// Whether this frame is worth needing: it has been delivered, or it will be repaired if it's lost.
 pub fn Sender.can_build_on(self, id: FrameId) -> Bool { @outbox(id.track).can_build_on(id.number) }
 
 // Whether the track's next frame should be self-contained, because it's the first or because the
@@ -238,7 +238,7 @@ fn Sender.write_piece(edit self, track: Track, number: Int, index: Int, now: Dur
 
   proved require @outbox(track).has_piece(number, index)
   claim @script() == (old self).script() and @outbox(track).has_nothing_more_unsent(before)
-  claim every other: Int { @outbox(track).is_wanted(other) == before.is_wanted(other) }
+  claim every other: Int { @outbox(track).is_kept(other) == before.is_kept(other) }
   claim @packet.size <= before.frames[number - before.floor].label.max_packet_size()
   claim wire.decode(@packet, @session) is :piece(header, label, bytes)
     and label.content.track() == track
