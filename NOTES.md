@@ -2,7 +2,6 @@
 
 ## Open questions
 - **May a receiver restart and rejoin?** Not here. With the old session number it lists all earlier sound as missing, and confirms frames whose needs it never had. A chain of pictures then stays frozen, and `wants_fresh` stays false. To rejoin, reports would have to say what the receiver can't decode.
-- **Should new sound ever go before sound repairs?** It never does. If only the reports are lost, a growing chain of sound is resent again and again, and new words wait. 20 s without reports cost 11 s of speech on a link that delivered everything. Words that need no others weren't lost.
 - **Should a higher rate take effect at once?** A packet holds the link for as long as it takes at the rate when it left. So one second at `set_rate(1)` silenced a sender for nearly two minutes.
 
 ## Rules that must always hold
@@ -12,6 +11,7 @@
 4. The clerk's list has every stretch of sound that wasn't delivered in time, and nothing else.
 5. The sender never stores more than its limits, however long the other end is silent.
 6. A frame is delivered at most once, with the bytes and the needs that were sent.
+7. No word is lost for want of reports, if the link delivers the sender's packets promptly, the rate is ample for the sound, and the encoder obeys `wants_fresh`.
 
 ## Other rules
 - A frame needs only frames of its own track, so a word never waits for a picture's repair.
@@ -24,6 +24,7 @@
 - A frame that's ready exactly on its deadline is in time.
 - The receiver judges deadlines by the sender's estimate of its clock, which is off by half of any difference between the two directions' delays. Until the first report gets back, the trip is taken to be half of `assumed_round_trip`.
 - If a clock jumps by more than a round trip, as when its machine sleeps, the next report puts that right. A smaller jump may take minutes.
+- Reports are missing from when a packet is called lost with no report since it was sent, until the next report.
 - A track's new frames go in the order that they were given. One that's predicted to be late still goes, unless it would make another miss its deadline, it's sound that's stuck behind its needs, or every deadline that it could serve has really passed.
 - A fresh picture is expected to take as many packets as the last one did, or as the largest picture since. If mending would take the same number, the chain is mended.
 - A frame that needs an abandoned one is accepted and abandoned at once. If it's sound, it's listed. One that needs a written-off frame is sent once. `abandoned_frames` counts both kinds.

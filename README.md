@@ -70,7 +70,7 @@ demo/main.stet is a minute's hearing, with pictures, over a bad network. Build i
 - A sender and a receiver carry one direction. For two, use two pairs.
 
 ## How it chooses
-Packets go in this order: sound repairs, new sound, picture repairs, new pictures.
+Packets go in this order: sound repairs, new sound, picture repairs, new pictures. But new sound goes before a repair whose loss no report has shown, since it may be only the reports that are lost.
 
 A repair *rescues* the damaged frame and all that depend on it, as far as their deadlines are no earlier than the predicted arrival of its last packet. So a frame that's late itself may be repaired for the sake of later ones. A frame's needs are repaired before it is. Otherwise the repair that rescues the most for each packet goes first, counting pictures or length of sound, and then the more urgent.
 
@@ -81,7 +81,9 @@ A frame is abandoned, with all that depend on it, if:
 - it's a damaged or overdue part of the newest picture's chain, and that chain is short of more packets than a fresh picture would take
 - it's the newest sound, and what it needs can't all be sent in time
 
-When a track's newest frame is abandoned, `wants_fresh` becomes true.
+Sound that seems lost may have arrived. So if it's given up for its losses, or is pushed out of the store after it was sent, it's only *written off*, with all that depend on it. Those frames aren't repaired, but each is still sent once.
+
+When a track's newest frame is abandoned or written off, `wants_fresh` becomes true. For sound, it's also true while reports are missing.
 
 ## What's proved, and what's tested
 Apart from the decoder's, the proofs are about calls that return. Indexes and sums outside it are checked at run time.

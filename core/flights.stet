@@ -17,6 +17,10 @@ pub type Flights {
   log: Deque<Entry> = Deque(),
   // Every packet before this one has arrived or been called lost.
   judged_until: Int = 0,
+  // `find_gaps` has looked at every packet before this one.
+  searched_until: Int = 0,
+  // The first packet that was sent after the latest report came.
+  first_since_report: Int = 0,
   newest_arrived: Int = -1,
 } where capacity > 0
   claim @log.size <= @capacity
@@ -79,6 +83,23 @@ pub fn Flights.judge(edit self, now: Duration, patience: Patience, on_loss: fn(F
     @oldest += 1
   }
 }
+
+// Calls `on_gap` once for each lost packet that a report has skipped. Until then, it may be only
+// the reports that are lost.
+pub fn Flights.find_gaps(edit self, on_gap: fn(Flight)) {
+  end = min(@judged_until, @newest_arrived)
+  for number in max(@searched_until, @oldest)..end {
+    entry = @log[number - @oldest]
+    if not entry.has_arrived { on_gap(entry.flight) }
+  }
+
+  @searched_until = end
+}
+
+pub fn Flights.note_report(edit self) { @first_since_report = @next_number() }
+
+// Whether a packet has been sent and called lost since the latest report came.
+pub fn Flights.are_reports_missing(self) -> Bool { @judged_until > @first_since_report }
 
 // When `judge` will next have something to do, if no report comes.
 pub fn Flights.next_judgment(self, patience: Patience) -> Duration? {

@@ -46,3 +46,28 @@ test "a packet that's pushed out of a full log is lost, unless it has arrived" {
   expect flights.add(flight(2)) == flight(0) and flights.add(flight(3)) is none
   expect flights.losses(1s) == [2, 3]
 }
+
+fn Flights.gaps(edit self) -> List<Int> {
+  var frames = List<Int>()
+  @find_gaps(lost => frames.push(lost.frame))
+  frames
+}
+
+test "a lost packet is a gap, once, when a report has skipped it" {
+  var flights = sent(5)
+  _ = flights.arrivals(1, 1)
+  expect flights.gaps().is_empty()
+  expect flights.losses(250ms) == [0, 2, 3, 4] and flights.gaps() == [0]
+  _ = flights.arrivals(3, 3)
+  expect flights.gaps() == [2]
+}
+
+test "reports are missing from when a packet runs out of time without any, until the next" {
+  var flights = sent(1)
+  flights.note_report()
+  _ = flights.add(flight(1))
+  expect flights.losses(200ms) == [0] and not flights.are_reports_missing()
+  expect flights.losses(201ms) == [1] and flights.are_reports_missing()
+  flights.note_report()
+  expect not flights.are_reports_missing()
+}

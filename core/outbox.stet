@@ -46,6 +46,8 @@ pub data Stored {
   // The last frame that names this one as a need, or else this one. Searches stop there.
   last_dependent: Serial,
   standing: Standing,
+  // Whether a report has shown that its latest loss is real.
+  is_reported_lost: Bool = false,
 } where bytes.size <= charge and label.piece_count > 0
 
 pub fn Stored.is_abandoned(self) -> Bool { @standing is :abandoned }
@@ -362,11 +364,17 @@ pub fn Outbox.record(edit self, number: Serial, index: Int, has_arrived: Bool) {
   claim every other: Int { @is_kept(other) == (old self).is_kept(other) }
 
   if number < @floor or @frames[number - @floor].is_abandoned() { return }
-  is_settled = has_arrived or @frames[number - @floor].standing is :written_off
-  edit pieces = @frames[number - @floor].pieces
-  lost_before = pieces.lost
-  if is_settled { pieces.mark_arrived(index) } else { pieces.mark_lost(index) }
-  @lost += pieces.lost - lost_before
+  edit frame = @frames[number - @floor]
+  lost_before = frame.pieces.lost
+  is_settled = has_arrived or frame.standing is :written_off
+  if is_settled { frame.pieces.mark_arrived(index) } else { frame.pieces.mark_lost(index) }
+  if lost_before == 0 and frame.pieces.lost > 0 { frame.is_reported_lost = false }
+  @lost += frame.pieces.lost - lost_before
+}
+
+// Records that a report has skipped a lost packet of this frame.
+pub fn Outbox.record_gap(edit self, number: Serial) {
+  if number >= @floor { @frames[number - @floor].is_reported_lost = true }
 }
 
 // Whether the frame at one position is the frame at `root`, or needs it through any number of

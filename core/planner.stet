@@ -16,7 +16,8 @@ pub type Planner {
 
 pub fn Planner.new(price: Price) -> Planner { Planner { price } }
 
-// Takes the piece to send next, and returns its frame's number and its index. Repairs go first.
+// Takes the piece to send next, and returns its frame's number and its index. Repairs go first,
+// unless a new word shouldn't wait for them.
 pub fn Planner.take_piece(
   edit self,
   edit outbox: Outbox,
@@ -37,6 +38,10 @@ pub fn Planner.take_piece(
   }
 
   @review_newest_chain(edit outbox, link, now)
+  if @word_before_repair(edit outbox, link, now) is some(at) {
+    return (outbox.floor + at, outbox.take_unsent(at))
+  }
+
   if @next_repair(edit outbox, link, now) is some(at) {
     spec before = outbox
     index = outbox.take_lost(at)
@@ -49,6 +54,17 @@ pub fn Planner.take_piece(
 
   at = try @next_unsent(edit outbox, link, now)
   (outbox.floor + at, outbox.take_unsent(at))
+}
+
+// Returns the position of the next unsent sound, if the next repair may be needless. Otherwise lost
+// reports would fill the link with copies of what the court has already heard.
+fn Planner.word_before_repair(edit self, edit outbox: Outbox, link: Link, now: Duration) -> Size? {
+  claim outbox.is_left_of(old outbox)
+
+  if outbox.track is :picture or outbox.first_unsent() is none { return none }
+  repair = try @next_repair(edit outbox, link, now)
+  if outbox.frames[repair].is_reported_lost { return none }
+  @next_unsent(edit outbox, link, now)
 }
 
 // Each new frame brings its chain a later deadline, so a chain that's still growing never runs out

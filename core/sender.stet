@@ -116,8 +116,11 @@ pub fn Sender.send(edit self, take frame: Frame) -> FrameId fails Refused {
 pub fn Sender.can_build_on(self, id: FrameId) -> Bool { @outbox(id.track).can_build_on(id.number) }
 
 // Whether the track's next frame should be self-contained, because it's the first or because the
-// newest one was abandoned. Ask just before encoding each frame.
-pub fn Sender.wants_fresh(self, track: Track) -> Bool { @outbox(track).wants_fresh() }
+// newest one can't be built on. Ask just before encoding each frame.
+pub fn Sender.wants_fresh(self, track: Track) -> Bool {
+  // Without reports, a chain of sound would be resent whole for as long as it grew.
+  @outbox(track).wants_fresh() or (track is :sound and @flights.are_reports_missing())
+}
 
 // Returns a packet to pass to the receiver, if one is due. It's valid until the next call. Call it
 // until it returns none, after each `send` or `receive` and at `wake_at`.
@@ -159,6 +162,10 @@ fn Sender.notice_losses(edit self, now: Duration) {
     and @pictures.has_nothing_more_unsent(old @pictures)
 
   @flights.judge(now, @link.patience(), lost => record(edit @sound, edit @pictures, lost, false))
+  @flights.find_gaps(lost => {
+    edit track = if lost.track is :sound { @sound } else { @pictures }
+    track.record_gap(lost.frame)
+  })
 }
 
 fn record(edit sound: Outbox, edit pictures: Outbox, flight: Flight, has_arrived: Bool) {
@@ -190,7 +197,7 @@ fn Sender.write_status(edit self, now: Duration) {
   @status_due = max(now, @link.free_at) + status_interval
 }
 
-// The order is sound repairs, new sound, picture repairs and new pictures.
+// All sound goes before any picture.
 fn Sender.write_next_piece(edit self, now: Duration) -> Bool {
   claim if result { @is_packet_timely(old self, now) }
 
@@ -281,6 +288,7 @@ pub fn Sender.receive(edit self, packet: [u8], now: MonotonicTime) fails BadPack
   if not is_possible { fail BadPacket.inconsistent }
 
   @link.measure(report.echo, time)
+  @flights.note_report()
   for run in report.runs {
     @flights.confirm(run, arrived => record(edit @sound, edit @pictures, arrived, true))
   }

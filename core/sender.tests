@@ -51,6 +51,18 @@ test "sound repairs go first, then new sound, picture repairs and new pictures" 
   expect sender.counts(:picture) == Counts { packets: 4, resent_packets: 1 }
 }
 
+test "while no report says that a word is lost, its repair goes after new sound" {
+  var sender = new_sender()
+  _ = sender.send(word(0))
+  _ = sender.send(picture(1))
+  _ = sender.packets(10)
+  _ = sender.send(word(1))
+  expect sender.packets(350) == ["status", "sound 1.0", "sound 0.0", "picture 0.0"]
+  expect sender.wants_fresh(:sound) and not sender.wants_fresh(:picture)
+  sender.receive(report(0, 0), time(360))
+  expect not sender.wants_fresh(:sound)
+}
+
 test "a word isn't resent when it couldn't arrive in time" {
   var sender = new_sender()
   for n, deadline in [95, 96, 1000] { _ = sender.send(word(n, deadline)) }

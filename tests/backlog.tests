@@ -9,7 +9,7 @@ pub type Work = sound_repair | new_sound | picture_repair | new_picture
 
 type PieceId = (FrameId, Int)
 
-data Sending { packet_number: Int, sent_at: Duration }
+data Sending { packet_number: Int, sent_at: Duration, went_unanswered: Bool = false }
 
 pub type Backlog {
   link: Link = Link.new(1, 100ms),
@@ -38,6 +38,7 @@ pub fn Backlog.note_piece(edit self, header: Header, label: Label) -> Work {
 }
 
 pub fn Backlog.note_report(edit self, report: Report, now: Duration) {
+  @note_time(now)
   @link.measure(report.echo, now)
   for run in report.runs {
     @newest_reported = max(@newest_reported, run.last)
@@ -45,6 +46,21 @@ pub fn Backlog.note_report(edit self, report: Report, now: Duration) {
       if @unreported.swap_remove(number) is some(piece) { @unconfirmed.swap_remove(piece) }
     }
   }
+}
+
+// Marks the pieces that have run out of time before any report could say that they were lost.
+fn Backlog.note_time(edit self, now: Duration) {
+  wait = @link.patience().unanswered
+  for _, edit sending in @unconfirmed {
+    if sending.packet_number > @newest_reported and now >= sending.sent_at + wait {
+      sending.went_unanswered = true
+    }
+  }
+}
+
+pub fn Backlog.has_unanswered_sound(edit self, now: Duration) -> Bool {
+  @note_time(now)
+  @unconfirmed.any((piece, sending) => piece.0.track is :sound and sending.went_unanswered)
 }
 
 // The kinds of work that are waiting, for frames that the sender hasn't abandoned.

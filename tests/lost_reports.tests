@@ -75,3 +75,19 @@ test "chained sound that's lost in a short outage is repaired" {
 test "chained sound that's lost in a long outage is listed, and is heard again after it" {
   expect after_outage(25s).finish() is [gap] and gap.start == 5s and 24.7s <= gap.end <= 25.5s
 }
+
+test "a word that's really lost while the reports are is still repaired" {
+  lost_at = 1s + each(0..20) * 20ms
+  there = Weather { outages: [(lost_at, lost_at + 30ms)] }
+  var rig = Rig.new(there, Weather { outages: [(1s, 3s)] }, 20_000), witness = Witness {}
+  witness.testify_until(edit rig, 2s)
+  expect rig.finish().is_empty()
+}
+
+// There's nearly always a new word waiting here, so a repair that gave way to them all would
+// starve.
+test "on a link with little to spare, a short outage is repaired once a report shows it" {
+  var rig = Rig.new(Weather { outages: [(1s, 1.06s)] }, Weather {}, 6000), witness = Witness {}
+  witness.testify_until(edit rig, 4s)
+  expect rig.finish().is_empty()
+}

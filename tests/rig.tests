@@ -107,7 +107,11 @@ fn Rig.exchange(edit self) {
 
 // Nothing that should have gone before this work is still waiting.
 fn Rig.check_turn(edit self, work: Work) {
-  waiting = @backlog.waiting(@sender, @now)
+  var waiting = @backlog.waiting(@sender, @now)
+  if work is :new_sound and @backlog.has_unanswered_sound(@now) {
+    waiting.swap_remove(:sound_repair)
+  }
+
   expect waiting.all(other => Int(other) >= Int(work))
   if work is :sound_repair and waiting.has(:picture_repair) { @words_put_first += 1 }
 }
