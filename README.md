@@ -81,7 +81,7 @@ A frame is abandoned, with all that depend on it, if:
 - it's a damaged or overdue part of the newest picture's chain, and that chain is short of more packets than a fresh picture would take
 - it's the newest sound, and what it needs can't all be sent in time
 
-Sound that seems lost may have arrived. So if it's given up for its losses, or is pushed out of the store after it was sent, it's only *written off*, with all that depend on it. Those frames aren't repaired, but each is still sent once.
+A frame that seems lost may have arrived. So if it's given up for its losses, or is pushed out of the store after it was sent, it's only *written off*, with all that depend on it. Those frames aren't repaired, but each is still sent once. Pictures get this benefit only until a report shows that the loss is real.
 
 When a track's newest frame is abandoned or written off, `wants_fresh` becomes true. For sound, it's also true while reports are missing.
 

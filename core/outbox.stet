@@ -244,10 +244,13 @@ fn Outbox.make_room(edit self, charge: Size) {
   }
 }
 
-// Stops repairing the frame at this position, and all that depend on it. Sound that seems lost may
-// have arrived, so the words that need it still have to go.
+// Stops repairing the frame at this position, and all that depend on it. If it may have arrived,
+// they still get their first sending. Sound always does, since even a report can skip a packet that
+// was only slow.
 pub fn Outbox.give_up(edit self, root: Size) {
-  @demote(root, if @track is :sound { :written_off } else { :abandoned })
+  frame = @frames[root]
+  is_hopeless = @track is :picture and (frame.is_reported_lost or frame.pieces.unsent > 0)
+  @demote(root, if is_hopeless { :abandoned } else { :written_off })
 }
 
 // Sends no more of the frame at this position, or of any that depend on it.
@@ -375,6 +378,12 @@ pub fn Outbox.record(edit self, number: Serial, index: Int, has_arrived: Bool) {
 // Records that a report has skipped a lost packet of this frame.
 pub fn Outbox.record_gap(edit self, number: Serial) {
   if number >= @floor { @frames[number - @floor].is_reported_lost = true }
+  if @track is :sound or @standing_of(number) is not :written_off { return }
+
+  // It wasn't only reports that were lost, so these pictures would just hold up a fresh one.
+  for at in 0..@frames.size {
+    if @frames[at].standing is :written_off { @abandon(at) }
+  }
 }
 
 // Whether the frame at one position is the frame at `root`, or needs it through any number of

@@ -96,3 +96,18 @@ test "a word whose need is pushed out of the store is sent just if that need was
   outbox.word([0])
   expect outbox.has_work() == was_sent and outbox.wants_fresh()
 }
+
+test "the pictures that need one that's given up still go, until a report shows that it's lost" {
+  var outbox = Outbox.new(:picture, Limits {})
+  _ = outbox.picture(10)
+  _ = outbox.send_all()
+  _ = outbox.picture(10, [0])
+  outbox.record(0, 0, false)
+  is_reported = each(false, true)
+  if is_reported { outbox.record_gap(0) }
+  outbox.give_up(0)
+  outbox.release()
+  expect outbox.has_work() != is_reported and outbox.wants_fresh()
+  outbox.record_gap(0)
+  expect not outbox.has_work() and outbox.counts.abandoned_frames == 2
+}

@@ -77,8 +77,8 @@ fn Planner.review_newest_chain(edit self, edit outbox: Outbox, link: Link, now: 
 
   @find_newest_chain(outbox)
   match outbox.track {
-    :picture => abandon_if_fresh_is_cheaper(edit outbox, @chain, now)
-    :sound => abandon_newest_if_stuck(edit outbox, @chain, link, now)
+    :picture => give_up_if_fresh_is_cheaper(edit outbox, @chain, now)
+    :sound => give_up_newest_if_stuck(edit outbox, @chain, link, now)
   }
 }
 
@@ -98,15 +98,15 @@ fn Planner.find_newest_chain(edit self, outbox: Outbox) {
   }
 }
 
-fn abandon_if_fresh_is_cheaper(edit outbox: Outbox, chain: [Size], now: Duration) {
+fn give_up_if_fresh_is_cheaper(edit outbox: Outbox, chain: [Size], now: Duration) {
   if chain.sum(at => arrears(outbox.frames[at], now)) <= outbox.fresh_cost { return }
   for at in reverse chain {
-    if arrears(outbox.frames[at], now) > 0 { outbox.abandon(at) }
+    if arrears(outbox.frames[at], now) > 0 { outbox.give_up(at) }
   }
 }
 
 // Sound isn't given up for its cost, but only if what has to go before it can't arrive in time.
-fn abandon_newest_if_stuck(edit outbox: Outbox, chain: [Size], link: Link, now: Duration) {
+fn give_up_newest_if_stuck(edit outbox: Outbox, chain: [Size], link: Link, now: Duration) {
   var unsent = 0, lost = 0
   for at in chain[1..] {
     frame = outbox.frames[at]

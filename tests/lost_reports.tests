@@ -21,6 +21,10 @@ test "chained sound is all played when reports are lost for longer than the stor
   expect_all_played(Witness {}, 100_000, 65s)
 }
 
+test "pictures are all played too, through 20 s without reports" {
+  expect_all_played(Witness { pictures: :chained }, 250_000, 25s)
+}
+
 type Percent = Int where 0 <= it <= 95
 type Millis = Int where 0 <= it <= 3000
 
