@@ -76,9 +76,10 @@ pub fn Flights.judge(edit self, now: Duration, patience: Patience, on_loss: fn(F
     @judged_until += 1
   }
 
-  // A lost packet is kept for a while, in case it was only slow.
+  // A lost packet is kept until a report has skipped it, and for a while in case it was only slow.
   for _ in @oldest..@judged_until {
-    if not @log[0].has_arrived and now < @log[0].flight.sent_at + patience.unanswered * 2 { break }
+    is_recent = now < @log[0].flight.sent_at + patience.unanswered * 2
+    if not @log[0].has_arrived and (is_recent or @oldest >= @searched_until) { break }
     @log.pop_front()
     @oldest += 1
   }

@@ -31,7 +31,13 @@ test "an overtaken packet is lost sooner than the last one, and each is lost onc
   expect flights.next_judgment(patience) == 203ms
   expect flights.losses(202ms).is_empty() and flights.losses(203ms) == [3]
   expect flights.next_judgment(patience) is none and flights.losses(1s).is_empty()
-  expect flights.log.is_empty()
+}
+
+test "a lost packet is remembered until a report confirms or skips it, however late" {
+  var flights = sent(3)
+  expect flights.losses(1h) == [0, 1, 2] and flights.arrivals(1, 2) == [1, 2]
+  expect flights.losses(1h).is_empty() and flights.gaps() == [0]
+  expect flights.losses(1h).is_empty() and flights.log.is_empty()
 }
 
 test "a packet that was called lost can still be confirmed, once" {

@@ -91,7 +91,9 @@ test "a word that's really lost while the reports are is still repaired" {
 // There's nearly always a new word waiting here, so a repair that gave way to them all would
 // starve.
 test "on a link with little to spare, a short outage is repaired once a report shows it" {
-  var rig = Rig.new(Weather { outages: [(1s, 1.06s)] }, Weather {}, 6000), witness = Witness {}
+  (until, budget) = each((1.06s, 300ms), (1.4s, 1s))
+  var rig = Rig.new(Weather { outages: [(1s, until)] }, Weather {}, 6000)
+  var witness = Witness { budget }
   witness.testify_until(edit rig, 4s)
   expect rig.finish().is_empty()
 }

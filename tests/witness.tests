@@ -1,5 +1,4 @@
-// Stands in for a witness's encoders. It gives a rig a word every 20 ms and a picture every 40 ms,
-// each with a deadline 300 ms away.
+// Stands in for a witness's encoders. It gives a rig a word every 20 ms and a picture every 40 ms.
 import mediarepair { Content, Frame, FrameId, Stretch, Track }
 import ./rig { Rig, sender_clock }
 
@@ -9,6 +8,8 @@ pub type Coding = off | separate | chained
 pub data Witness {
   sound: Coding = :chained,
   pictures: Coding = :off,
+  // How long after a frame is given its deadline comes.
+  budget: Duration = 300ms,
   next_at: Duration = 0s,
   given_at: Map<FrameId, Duration> = Map(),
   references: Map<Track, FrameId> = Map(),
@@ -35,7 +36,7 @@ fn Witness.give(edit self, edit rig: Rig, coding: Coding, content: Content) {
 
   size = if track is :sound { 80 } else if is_fresh { 20_000 } else { 3000 }
   needs: List<FrameId> = if is_fresh { [] } else { [@references[track]] }
-  deadline = sender_clock(rig.now + 300ms)
+  deadline = sender_clock(rig.now + @budget)
   id = rig.send(Frame { content, bytes: List.filled(size, u8(0)), deadline, needs })
   @given_at[id] = rig.now
   @references[track] = id
