@@ -1,6 +1,7 @@
 # Notes
 
 ## Open questions
+- **Which gives way if the sender's machine sleeps while reports are lost, rule 4 or rule 7?** To the receiver, that looks just like a link that has become slow. For the first minute without reports, rule 4 wins, and the words are listed as late. After that rule 7 wins, so words on a link that has really become slow are played and not listed.
 - **May a receiver restart and rejoin?** Not here. With the old session number it lists all earlier sound as missing, and confirms frames whose needs it never had. A chain of pictures then stays frozen, and `wants_fresh` stays false. To rejoin, reports would have to say what the receiver can't decode.
 - **Should a higher rate take effect at once?** A packet holds the link for as long as it takes at the rate when it left. So one second at `set_rate(1)` silenced a sender for nearly two minutes.
 
@@ -23,6 +24,7 @@
 - There's no option to say that the two clocks agree.
 - A frame that's ready exactly on its deadline is in time.
 - The receiver judges deadlines by the sender's estimate of its clock, which is off by half of any difference between the two directions' delays. Until the first report gets back, the trip is taken to be half of `assumed_round_trip`.
+- After a minute without reports the clocks may have drifted, so deadlines count from a packet's arrival, as before the first report. The trip is taken to be half of the quickest round trip.
 - If a clock jumps by more than a round trip, as when its machine sleeps, the next report puts that right. A smaller jump may take minutes.
 - Reports are missing from when a packet is called lost with no report since it was sent, until the next report.
 - A track's new frames go in the order that they were given. One that's predicted to be late still goes, unless it would make another miss its deadline, it's sound that's stuck behind its needs, or every deadline that it could serve has really passed.

@@ -15,6 +15,10 @@ const burst = 2ms
 // The two clocks are taken to drift apart by at most one part in this many.
 const drift_divisor = 5000
 
+// How long the estimate of the receiver's clock outlasts the last report. It may have drifted by
+// 12 ms then, and would in the end make every frame seem late.
+const clock_lifetime = 1m
+
 // Allows for a lost report, which the next sound frame's report makes up for.
 const timeout_margin = 40ms
 
@@ -26,6 +30,7 @@ type Measured {
   // The smoothed arrival time less the sending time, which includes the clocks' offset.
   forward: Duration,
   last_sent_at: Duration,
+  last_heard_at: Duration,
 }
 
 pub type Link {
@@ -73,6 +78,12 @@ pub spec fn Link.meets(self, deadline: Duration, bytes: Int, now: Duration) -> B
 
 pub fn Link.due(self, deadline: Duration, now: Duration) -> Due {
   measured = @measured else return :within(deadline - now - @transit())
+
+  // The queues may have cleared since, so this allows for half of the quickest round trip.
+  if now - measured.last_heard_at > clock_lifetime {
+    return :within(deadline - now - measured.clock.error)
+  }
+
   :at(deadline + measured.clock.offset)
 }
 
@@ -100,12 +111,13 @@ pub fn Link.measure(edit self, echo: Echo, now: Duration) {
   if @measured is none {
     @round_trip = round_trip
     @jitter = round_trip / 4
-    @measured = Measured { clock, forward, last_sent_at: echo.sent_at }
+    @measured = Measured { clock, forward, last_sent_at: echo.sent_at, last_heard_at: now }
   }
 
   // A report that's repeated or overtaken would make the link look slower than it is.
   if edit @measured is some(known) and echo.sent_at > known.last_sent_at {
     known.last_sent_at = echo.sent_at
+    known.last_heard_at = now
     known.forward += (forward - known.forward) / 8
     @jitter += ((round_trip - @round_trip).abs() - @jitter) / 4
     @round_trip += (round_trip - @round_trip) / 8

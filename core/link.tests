@@ -20,6 +20,14 @@ test "a deadline is counted from arrival until the receiver's clock is known" {
   expect link.due(1200ms, 1s) == :at(7h + 1200ms) and link.transit() == 30ms
 }
 
+test "it's counted from arrival again after a minute without reports" {
+  var link = Link.new(100_000, 100ms)
+  link.trip(0s, 30ms, 30ms)
+  expect link.due(62s, 60s) == :at(7h + 62s) and link.due(62s, 61s) == :within(970ms)
+  link.trip(61s, 30ms, 30ms)
+  expect link.due(63s, 62s) == :at(7h + 63s)
+}
+
 test "a queue on the way there delays arrivals, and one on the way back doesn't" {
   var link = Link.new(100_000, 100ms)
   link.trip(0s, 30ms, 30ms)

@@ -1,5 +1,5 @@
 // A link that delivers the sender's packets loses no speech, whatever becomes of the reports.
-import mediarepair { Content, Frame, FrameId, Limits, Stretch }
+import mediarepair { Content, Frame, FrameId, Limits, Receiver, Sender, Stretch }
 import random
 import ../demo/network { Weather }
 import ./rig { Rig, sender_clock }
@@ -63,6 +63,28 @@ test "whichever reports are lost, no word is" (
   }
 
   expect rig.finish().is_empty()
+}
+
+// The receiver's clock gains 360 ms in this hour. Each word lasts a second, and arrives at once.
+test "clocks that drift apart while reports stay away cost no word" {
+  var sender = Sender.new(1, 1 << 30, sender_clock(0s))
+  var receiver = Receiver.new(1, sender_clock(0s))
+  for second in 0..3600 {
+    start = second * 1s
+    now = sender_clock(start)
+    now_there = now + second * 100us
+    content: Content = :sound(Stretch { start, end: start + 1s })
+    _ = sender.send(Frame { content, bytes: [], deadline: now + 300ms })
+    while sender.next_packet(now + 1ms) is some(packet) {
+      _ = receiver.receive(packet, now_there + 1ms)
+    }
+
+    if second < 5 {
+      sender.receive(try receiver.next_packet(now_there + 6ms), now + 6ms)
+    }
+  }
+
+  expect receiver.missing_sound().is_empty() and receiver.sound_settled_until() == 1h
 }
 
 fn after_outage(until: Duration) -> Rig {
