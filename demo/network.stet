@@ -7,6 +7,9 @@ pub data Weather {
   jitter: Duration = 0s,
   loss_percent: Int = 0,
   repeat_percent: Int = 0,
+  // Every packet at this interval takes so much longer, and every one at the next arrives twice.
+  slow_every: (Int, Duration)? = none,
+  repeat_every: Int? = none,
   // Everything that's sent from the first time until the second is lost.
   outages: List<(Duration, Duration)> = [],
 }
@@ -18,6 +21,7 @@ pub type Channel {
   rng: random.Rng,
   carried: Heap<Carried> = Heap(),
   count: Int = 0,
+  offered: Int = 0,
 }
 
 pub fn Channel.new(take weather: Weather, seed: Int) -> Channel {
@@ -25,11 +29,14 @@ pub fn Channel.new(take weather: Weather, seed: Int) -> Channel {
 }
 
 pub fn Channel.put(edit self, packet: [u8], now: Duration) {
+  @offered += 1
   is_out = @weather.outages.any(((from, until)) => from <= now < until)
   if is_out or @rng.below(100) < @weather.loss_percent { return }
-  copies = if @rng.below(100) < @weather.repeat_percent { 2 } else { 1 }
+  var copies = if @rng.below(100) < @weather.repeat_percent { 2 } else { 1 }, delay = @weather.delay
+  if @weather.repeat_every is some(interval) and @offered % interval == 0 { copies = 2 }
+  if @weather.slow_every is some((interval, extra)) and @offered % interval == 0 { delay += extra }
   for _ in 0..copies {
-    arrives_at = now + @weather.delay + @rng.below(@weather.jitter.micros() + 1) * 1us
+    arrives_at = now + delay + @rng.below(@weather.jitter.micros() + 1) * 1us
     @carried.push(Carried { arrives_at, order: @count, packet: copy packet }, is_sooner)
     @count += 1
   }

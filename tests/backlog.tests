@@ -37,6 +37,8 @@ pub fn Backlog.note_piece(edit self, header: Header, label: Label) -> Work {
   work
 }
 
+pub fn Backlog.note_new_receiver(edit self) { @link = Link.new(1, 100ms) }
+
 pub fn Backlog.note_report(edit self, report: Report, now: Duration) {
   @note_time(now)
   @link.measure(report.echo, now)

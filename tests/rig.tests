@@ -27,8 +27,13 @@ pub unique data Rig {
   backlog: Backlog = Backlog.new(),
   // How many words were repaired while a picture waited for repair.
   words_put_first: Int = 0,
+  // These are the current receiver's.
   delivered: Set<FrameId> = Set(),
   played: Set<FrameId> = Set(),
+  // Receivers are numbered from 0. Each report is kept with the number of the one that wrote it.
+  restarts: Int = 0,
+  reports: Map<List<u8>, Int> = Map(),
+  newest_heard: Int = 0,
 }
 
 pub fn Rig.new(
@@ -84,12 +89,12 @@ fn Rig.exchange(edit self) {
     for delivery in @receiver.receive(packet, receiver_clock(@now)) { @check_delivery(delivery) }
   }
 
-  while @back.arrived(@now) is some(packet) {
-    @sender.receive(packet, sender_clock(@now))
-    if wire.decode(packet, session) is :report(report) { @backlog.note_report(report, @now) }
+  while @back.arrived(@now) is some(packet) { @pass_report(packet) }
+  if @receiver.next_packet(receiver_clock(@now)) is some(packet) {
+    @back.put(packet, @now)
+    @reports[copy packet] = @restarts
   }
 
-  if @receiver.next_packet(receiver_clock(@now)) is some(packet) { @back.put(packet, @now) }
   var has_sent_picture = false
   while @sender.next_packet(sender_clock(@now)) is some(borrowed) {
     packet = copy borrowed
@@ -103,6 +108,24 @@ fn Rig.exchange(edit self) {
     @check_turn(work)
     if id.track is :picture { has_sent_picture = true } else { expect not has_sent_picture }
   }
+}
+
+pub fn Rig.pass_report(edit self, packet: [u8]) {
+  @sender.receive(packet, sender_clock(@now))
+  author = @reports[packet]
+  if author < @newest_heard { return }
+  if author > @newest_heard { @backlog.note_new_receiver() }
+  @newest_heard = author
+  if wire.decode(packet, session) is :report(report) { @backlog.note_report(report, @now) }
+}
+
+// Checks the receiver's list, and puts a new receiver in its place.
+pub fn Rig.restart(edit self) {
+  expect @receiver.missing_sound() == @unheard(@receiver.sound_settled_until())
+  @receiver = Receiver.new(session, receiver_clock(-3s), @limits)
+  @delivered = Set()
+  @played = Set()
+  @restarts += 1
 }
 
 // Nothing that should have gone before this work is still waiting.

@@ -2,8 +2,9 @@
 import mediarepair { Content, Frame, FrameId, Stretch, Track }
 import ./rig { Rig, sender_clock }
 
-// A chained frame needs the one before it, unless the sender wants a fresh one.
-pub type Coding = off | separate | chained
+// A chained frame needs the one before it, unless the sender wants a fresh one. A keyed frame needs
+// only the latest fresh one, for as long as that can be built on.
+pub type Coding = off | separate | chained | keyed
 
 pub data Witness {
   sound: Coding = :chained,
@@ -12,6 +13,8 @@ pub data Witness {
   budget: Duration = 300ms,
   next_at: Duration = 0s,
   given_at: Map<FrameId, Duration> = Map(),
+  // When `wants_fresh` was true, just before a frame.
+  asked_at: List<Duration> = [],
   references: Map<Track, FrameId> = Map(),
 }
 
@@ -32,14 +35,16 @@ fn Witness.give(edit self, edit rig: Rig, coding: Coding, content: Content) {
     :off => return
     :separate => true
     :chained => rig.sender.wants_fresh(track)
+    :keyed => @references.get(track) is not some(key) or not rig.sender.can_build_on(key)
   }
 
+  if rig.sender.wants_fresh(track) { @asked_at.push(rig.now) }
   size = if track is :sound { 80 } else if is_fresh { 20_000 } else { 3000 }
   needs: List<FrameId> = if is_fresh { [] } else { [@references[track]] }
   deadline = sender_clock(rig.now + @budget)
   id = rig.send(Frame { content, bytes: List.filled(size, u8(0)), deadline, needs })
   @given_at[id] = rig.now
-  @references[track] = id
+  if is_fresh or coding is :chained { @references[track] = id }
 }
 
 // The frames that were given from this time on, and haven't been played.
