@@ -1,8 +1,8 @@
 // A new receiver joins a running sender.
 import mediarepair { FrameId }
 import ../demo/network { Weather }
-import ./rig { Rig }
-import ./witness { Witness }
+import ./rig { Restart, Rig }
+import ./witness { Coding, Witness }
 
 // Finishes a hearing of 20 s, whose last receiver has to play all that's given from a time on.
 fn expect_recovery(take rig: Rig, edit witness: Witness, restarted_at: Duration, from: Duration) {
@@ -62,4 +62,41 @@ test "packets that are delayed or repeated aren't taken for a restart" {
   rig.run_until(21s)
   expect witness.unplayed(rig).size == 0 and witness.asked_at == [0s, 0s]
   expect rig.finish().is_empty()
+}
+
+type Percent = Int where 0 <= it <= 30
+type Millis = Int where 0 <= it <= 400
+type Restarts = List<(Millis, Restart)> where it.size <= 4
+
+// Reports can take so long that an old receiver's come after a new one's.
+test "however receivers come and go, the last ends up with all that can be built on" (
+  restarts: Restarts,
+  sound: Coding,
+  pictures: Coding,
+  losses: (Percent, Percent),
+  seed: u16,
+) {
+  there = Weather { loss_percent: losses.0, repeat_percent: 10 }
+  back = Weather { loss_percent: 3 * losses.1, repeat_percent: 10, jitter: (seed % 3) * 20ms }
+  var rig = Rig.new(there, back, 250_000, seed), witness = Witness { sound, pictures }
+  for (wait, kind) in restarts {
+    witness.testify_until(edit rig, rig.now + wait * 1ms)
+    rig.restart(kind)
+  }
+
+  while rig.newest_heard < restarts.size { witness.testify_until(edit rig, rig.now + 20ms) }
+  heard_at = rig.now
+  stragglers = rig.reports.keys().filter(report => rig.reports[report] < restarts.size)
+  witness.testify_until(edit rig, heard_at + 500ms)
+  for report in stragglers { rig.pass_report(report) }
+  witness.testify_until(edit rig, heard_at + 1s)
+  rig.run_until(heard_at + 2s)
+
+  // The link is too thin for every picture to be fresh.
+  if losses == (0, 0) {
+    expect witness.unplayed(rig, heard_at + 200ms)
+      .all(id => id.track is :picture and pictures is :separate)
+  }
+
+  _ = rig.finish()
 }

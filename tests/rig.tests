@@ -28,6 +28,7 @@ pub unique data Rig {
   // How many words were repaired while a picture waited for repair.
   words_put_first: Int = 0,
   // These are the current receiver's.
+  booted_at: Duration = 0s,
   delivered: Set<FrameId> = Set(),
   played: Set<FrameId> = Set(),
   // Receivers are numbered from 0. Each report is kept with the number of the one that wrote it.
@@ -57,6 +58,8 @@ pub fn Rig.new(
   }
 }
 
+fn Rig.receiver_time(self, time: Duration) -> MonotonicTime { receiver_clock(time - @booted_at) }
+
 pub fn Rig.send(edit self, frame: Frame) -> FrameId {
   id = @sender.send(frame)
   @sent[id] = frame
@@ -71,7 +74,7 @@ pub fn Rig.run_until(edit self, end: Duration) {
     @exchange()
     wakes = [
       @sender.wake_at().map(time => time - sender_clock(0s)),
-      @receiver.wake_at().map(time => time - receiver_clock(0s)),
+      @receiver.wake_at().map(time => time - @receiver_time(0s)),
       @there.next_arrival(),
       @back.next_arrival(),
     ]
@@ -86,11 +89,11 @@ pub fn Rig.run_until(edit self, end: Duration) {
 
 fn Rig.exchange(edit self) {
   while @there.arrived(@now) is some(packet) {
-    for delivery in @receiver.receive(packet, receiver_clock(@now)) { @check_delivery(delivery) }
+    for delivery in @receiver.receive(packet, @receiver_time(@now)) { @check_delivery(delivery) }
   }
 
   while @back.arrived(@now) is some(packet) { @pass_report(packet) }
-  if @receiver.next_packet(receiver_clock(@now)) is some(packet) {
+  if @receiver.next_packet(@receiver_time(@now)) is some(packet) {
     @back.put(packet, @now)
     @reports[copy packet] = @restarts
   }
@@ -119,10 +122,16 @@ pub fn Rig.pass_report(edit self, packet: [u8]) {
   if wire.decode(packet, session) is :report(report) { @backlog.note_report(report, @now) }
 }
 
+// A new receiver may be given the old one's start or the time now. After a reboot, its clock reads
+// just what the old one's did at first.
+pub type Restart = old_start | new_start | reboot
+
 // Checks the receiver's list, and puts a new receiver in its place.
-pub fn Rig.restart(edit self) {
+pub fn Rig.restart(edit self, kind: Restart = :new_start) {
   expect @receiver.missing_sound() == @unheard(@receiver.sound_settled_until())
-  @receiver = Receiver.new(session, receiver_clock(-3s), @limits)
+  if kind is :reboot { @booted_at = @now }
+  start = if kind is :new_start { @receiver_time(@now) } else { receiver_clock(-3s) }
+  @receiver = Receiver.new(session, start, @limits)
   @delivered = Set()
   @played = Set()
   @restarts += 1
@@ -172,9 +181,9 @@ fn Rig.check_delivery(edit self, delivery: Delivery) {
   original = @sent[id]
   expect not @delivered.has(id) and original.needs.all(need => @delivered.has(need))
   expect frame == Frame { ..original, deadline: frame.deadline }
-  error = (frame.deadline - receiver_clock(0s)) - (original.deadline - sender_clock(0s))
+  error = (frame.deadline - @receiver_time(0s)) - (original.deadline - sender_clock(0s))
   expect error.abs() <= @clock_error
-  expect is_played == (receiver_clock(@now) <= frame.deadline)
+  expect is_played == (@receiver_time(@now) <= frame.deadline)
   @delivered.add(id)
   if is_played { @played.add(id) }
 }
@@ -205,6 +214,9 @@ pub fn Rig.finish(take self) -> List<Stretch> {
   @sender.close()
   @run_until(@now + 60s)
   expect @sender.is_finished() and @receiver.stored_bytes() == 0
+
+  // The sender never ends up offering a frame that this receiver doesn't have.
+  for id, _ in @sent { expect @delivered.has(id) or not @sender.can_build_on(id) }
   missing = @unheard(1000h)
   receiver = take @receiver
   expect receiver.close() == :complete(missing)
