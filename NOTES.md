@@ -24,6 +24,7 @@
 - There's no option to say that the two clocks agree.
 - A frame that's ready exactly on its deadline is in time.
 - The receiver judges deadlines by the sender's estimate of its clock, which is off by half of any difference between the two directions' delays. Until the first report gets back, the trip is taken to be half of `assumed_round_trip`.
+- Until the sender hears from a new receiver, that one judges deadlines by the estimate for the old one. That's also off by the difference between their first packets' trips, and by any drift or sleep in between.
 - After a minute without reports the clocks may have drifted, so deadlines count from a packet's arrival, as before the first report. The trip is taken to be half of the quickest round trip.
 - If a clock jumps by more than a round trip, as when its machine sleeps, the next report puts that right. A smaller jump may take minutes.
 - Reports are missing from when a packet is called lost with no report since it was sent, until the next report.

@@ -7,7 +7,7 @@ import ./inbox { BadPacket, Inbox }
 import ./ledger { Ledger }
 import ./media { Delivery, Limits, PacketSize, Stretch, Track }
 import ./script { Script, is_sound_in_order }
-import ./wire { Echo, Header, Label, Report, Status }
+import ./wire { Echo, Header, Label, ReceiverId, Report, Status }
 
 // The clerk's final list. If the sender's last word never came, the list is exact up to the time
 // that's given, no sound after that was delivered, and this end can't know how much there was.
@@ -15,6 +15,8 @@ pub type MissingSound = complete(List<Stretch>) | cut_off(List<Stretch>, Duratio
 
 pub unique type Receiver {
   internal readonly session: u32,
+  // When the first packet left and arrived, each by that end's clock.
+  joined_at: Duration? = none,
   origin: MonotonicTime,
   max_packet_size: PacketSize,
   sound: Inbox,
@@ -127,10 +129,11 @@ fn Receiver.receive_piece(
     }
   }
 
+  joined_at = @join(header.sent_at, now)
   number = label.number
   content = label.content
   deadline = match header.due {
-    :at(time) => @origin + time
+    :at(time) => @origin + (time - joined_at)
     :within(time) => now + time
   }
 
@@ -151,12 +154,23 @@ fn Receiver.receive_status(edit self, status: Status, now: MonotonicTime) {
     if (old self).follows(script) and script.allows_status(status) { @follows(script) }
   }
 
+  _ = @join(status.sent_at, now)
   @sound.settle(status.sound_floor, edit @ledger)
   @pictures.settle(status.picture_floor, edit @ledger)
   @ledger.miss_until(status.sound_settled_until)
   @sound_sent_until = max(@sound_sent_until, status.sound_sent_until)
   @has_ended = @has_ended or status.has_ended
   @owe_report(status.sent_at, now)
+}
+
+// Until the sender hears from a new receiver, its deadlines are on the old one's clock. Each sets
+// its count of time by the sender's, so that those are nearly right for it too. Returns what the
+// count was at the origin.
+fn Receiver.join(edit self, sent_at: Duration, now: MonotonicTime) -> Duration {
+  if @joined_at is some(time) { return time }
+  @joined_at = sent_at
+  @origin = now
+  sent_at
 }
 
 fn Receiver.owe_report(edit self, sent_at: Duration, now: MonotonicTime) {
@@ -167,13 +181,15 @@ fn Receiver.owe_report(edit self, sent_at: Duration, now: MonotonicTime) {
 pub fn Receiver.next_packet(edit self, now: MonotonicTime) -> edit [u8]? {
   owed = try @owed
   if now < owed.due { return none }
+  joined_at = @joined_at else panic("a report is only owed for a packet")
+  author = ReceiverId { joined_at, clock_reading: @origin - MonotonicTime.distant_past() }
   echo = Echo {
     sent_at: owed.sent_at,
-    arrived_at: owed.arrived_at - @origin,
+    arrived_at: joined_at + (owed.arrived_at - @origin),
     held_for: now - owed.arrived_at,
   }
 
-  report = Report { echo, runs: @arrivals.newest_first(), has_ended: @has_ended }
+  report = Report { author, echo, runs: @arrivals.newest_first(), has_ended: @has_ended }
   wire.put_report(edit @packet, @session, report, @max_packet_size)
   @owed = none
   @packet[..]

@@ -49,7 +49,8 @@ test "one report answers the packets of the last few milliseconds" {
   _ = receiver.receive(word(2), time(112))
   expect receiver.wake_at() == time(115) and receiver.next_packet(time(114)) is none
   expect wire.decode(try receiver.next_packet(time(115)), 1) == :report(Report {
-    echo: Echo { sent_at: 3ms, arrived_at: 12ms, held_for: 3ms },
+    author: ReceiverId { joined_at: 3ms, clock_reading: 110ms },
+    echo: Echo { sent_at: 3ms, arrived_at: 5ms, held_for: 3ms },
     runs: [Run { first: 2, last: 2 }, Run { first: 0, last: 0 }],
     has_ended: false,
   })
@@ -57,8 +58,9 @@ test "one report answers the packets of the last few milliseconds" {
   expect receiver.next_packet(time(200)) is none
 }
 
-test "a deadline is put on the receiver's clock" {
-  var receiver = Receiver.new(1, time(100))
+test "a deadline is put on the receiver's clock, which its first packet sets" {
+  var receiver = Receiver.new(1, time(20))
+  _ = receiver.receive(status(0, 0, false), time(100))
   expect receiver.receive(word(0, :at(50ms)), time(150)) is [:play(_, frame)]
     and frame.deadline == time(150)
   expect receiver.receive(word(1, :at(50ms)), time(151)) is [:decode_only(_, _)]

@@ -1,5 +1,5 @@
 import ./media { Serial, Stretch }
-import ./wire { Echo, Report, Run }
+import ./wire { Echo, ReceiverId, Report, Run }
 
 fn time(ms: Int) -> MonotonicTime { MonotonicTime.distant_past() + ms * 1ms }
 
@@ -29,11 +29,18 @@ fn Sender.packets(edit self, at: Int) -> List<Text> {
   names
 }
 
+const author = ReceiverId { joined_at: 0s, clock_reading: 0s }
+
 // Reports on packets that were sent at 10 ms and took 20 ms each way.
 fn report(first: Serial, last: Serial, has_ended: Bool = false) -> List<u8> {
   echo = Echo { sent_at: 10ms, arrived_at: 30ms, held_for: 0s }
   var out = List<u8>()
-  wire.put_report(edit out, 1, Report { echo, runs: [Run { first, last }], has_ended }, 1200)
+  wire.put_report(
+    edit out,
+    1,
+    Report { author, echo, runs: [Run { first, last }], has_ended },
+    1200,
+  )
   out
 }
 

@@ -2,7 +2,8 @@
 //
 // A packet is a tag byte, its fields, and a CRC-32C of those that starts from the session's number.
 // Numbers are LEB128 varints, and times are zigzag varints of microseconds. The `put_` functions
-// show the fields' order. Each end counts time from when it was created, on its own clock.
+// show the fields' order. The sender counts time from when it was created. The receiver sets its
+// count by its first packet, and keeps it on its own clock from then on.
 part layout
 
 import crc
@@ -117,7 +118,11 @@ pub data Status {
 }
 
 // The receiver's answer. Its runs are the packets that arrived, with the newest first.
-pub data Report { echo: Echo, runs: List<Run>, has_ended: Bool }
+pub data Report { author: ReceiverId, echo: Echo, runs: List<Run>, has_ended: Bool }
+
+// Tells one session's receivers apart: when the first packet that this one got was sent, and what
+// its machine's clock read when that arrived.
+pub data ReceiverId { joined_at: Duration, clock_reading: Duration }
 
 // When the latest packet left and arrived, each by that end's clock, and how long ago it arrived.
 pub data Echo { sent_at: Duration, arrived_at: Duration, held_for: Duration }
@@ -192,6 +197,8 @@ pub fn put_status(edit out: List<u8>, session: u32, status: Status) {
 // Leaves out the oldest runs if they don't all fit in `max_size`.
 pub fn put_report(edit out: List<u8>, session: u32, report: Report, max_size: Size) {
   start(edit out, report_tag | u8(Int(report.has_ended)))
+  put_time(edit out, report.author.joined_at)
+  put_time(edit out, report.author.clock_reading)
   put_time(edit out, report.echo.sent_at)
   put_time(edit out, report.echo.arrived_at)
   put_time(edit out, report.echo.held_for)
@@ -359,6 +366,8 @@ fn read_status(edit input: Cursor, has_ended: Bool) -> Status {
 }
 
 fn read_report(edit input: Cursor, has_ended: Bool) -> Report {
+  joined_at = read_time(edit input)
+  author = ReceiverId { joined_at, clock_reading: read_time(edit input) }
   sent_at = read_time(edit input)
   arrived_at = read_time(edit input)
   held_for = read_time(edit input)
@@ -375,7 +384,7 @@ fn read_report(edit input: Cursor, has_ended: Bool) -> Report {
     runs.push(Run { first: read_earlier(edit input, last), last })
   }
 
-  Report { echo: Echo { sent_at, arrived_at, held_for }, runs, has_ended }
+  Report { author, echo: Echo { sent_at, arrived_at, held_for }, runs, has_ended }
 }
 
 fn read_stretch(edit input: Cursor) -> Stretch {

@@ -40,15 +40,19 @@ test "a status reads back the same" (status: Status) {
   expect decode(out, session) == :status(status)
 }
 
-test "a report reads back with as many of its newest runs as fit" (echo: Echo, has_ended: Bool) {
+test "a report reads back with as many of its newest runs as fit" (
+  author: ReceiverId,
+  echo: Echo,
+  has_ended: Bool,
+) {
   runs = List.filled_by(200, i => Run { first: 9000 - 9 * i, last: 9003 - 9 * i })
   var out = List<u8>()
-  put_report(edit out, session, Report { echo, runs, has_ended }, 1200)
-  expect decode(out, session) == :report(Report { echo, runs, has_ended })
-  put_report(edit out, session, Report { echo, runs, has_ended }, 256)
-  expect out.size <= 256
+  put_report(edit out, session, Report { author, echo, runs, has_ended }, 1200)
+  expect decode(out, session) == :report(Report { author, echo, runs, has_ended })
+  put_report(edit out, session, Report { author, echo, runs, has_ended }, 256)
+  expect 256 - max_run_size < out.size <= 256
   expect decode(out, session) is :report(cut)
-    and cut.runs.size > 100
+    and cut.runs.size > 91
     and cut.runs == runs[..cut.runs.size]
 }
 

@@ -1,7 +1,7 @@
 // Packets with good checksums and any contents, as a faulty peer might send.
 import crc
 import mediarepair { Content, Frame, Limits, Receiver, Sender, Stretch }
-import ../core/wire { Due, Echo, Header, Label, Report, Run, Status }
+import ../core/wire { Due, Echo, Header, Label, ReceiverId, Report, Run, Status }
 
 const start = MonotonicTime.distant_past() + 1h
 
@@ -65,11 +65,18 @@ test "a receiver stays in its limits, and delivers needs first" (messages: List<
   _ = receiver.close()
 }
 
-data Answer { sent_at: Few, arrived_at: Duration, held_for: Duration, first: u8, more: Few }
+data Answer {
+  joined_at: Few,
+  sent_at: Few,
+  arrived_at: Duration,
+  held_for: Duration,
+  first: u8,
+  more: Few,
+}
 
 test "a sender outlasts any reports" (answers: List<Answer>, deadline: MonotonicTime) {
   var sender = Sender.new(1, 1_000_000, start), packet = List<u8>()
-  for i, Answer { sent_at, arrived_at, held_for, first, more } in answers {
+  for i, Answer { joined_at, sent_at, arrived_at, held_for, first, more } in answers {
     now = start + i * 50ms
     content: Content = :sound(Stretch { start: i * 20ms, end: (i + 1) * 20ms })
     _ = sender.send(Frame { content, bytes: List.filled(2000, u8(0)), deadline })
@@ -77,8 +84,9 @@ test "a sender outlasts any reports" (answers: List<Answer>, deadline: Monotonic
     expect sender.wake_at() is some(time) and time > now
 
     echo = Echo { sent_at: now - start - sent_at * 10ms, arrived_at, held_for }
+    author = ReceiverId { joined_at: joined_at * 10ms, clock_reading: 0s }
     runs: List<Run> = [Run { first, last: Int(first) + more }]
-    wire.put_report(edit packet, 1, Report { echo, runs, has_ended: true }, 1200)
+    wire.put_report(edit packet, 1, Report { author, echo, runs, has_ended: true }, 1200)
     sender.receive(packet, now) catch :inconsistent {}
   }
 }
