@@ -2,7 +2,6 @@
 
 ## Open questions
 - **Which gives way if the sender's machine sleeps while reports are lost, rule 4 or rule 7?** To the receiver, that looks just like a link that has become slow. For the first minute without reports, rule 4 wins, and the words are listed as late. After that rule 7 wins, so words on a link that has really become slow are played and not listed.
-- **May a receiver restart and rejoin?** Not here. With the old session number it lists all earlier sound as missing, and confirms frames whose needs it never had. A chain of pictures then stays frozen, and `wants_fresh` stays false. To rejoin, reports would have to say what the receiver can't decode.
 - **Should a higher rate take effect at once?** A packet holds the link for as long as it takes at the rate when it left. So one second at `set_rate(1)` silenced a sender for nearly two minutes.
 
 ## Rules that must always hold
@@ -13,6 +12,9 @@
 5. The sender never stores more than its limits, however long the other end is silent.
 6. A frame is delivered at most once, with the bytes and the needs that were sent.
 7. No word is lost for want of reports, if the link delivers the sender's packets promptly, the rate is ample for the sound, and the encoder obeys `wants_fresh`.
+8. Once the sender has heard from a new receiver, `can_build_on` is false for every frame that it can never be given.
+
+Rules 1, 4 and 6 hold for each receiver by itself, from time zero.
 
 ## Other rules
 - A frame needs only frames of its own track, so a word never waits for a picture's repair.
@@ -24,6 +26,7 @@
 - There's no option to say that the two clocks agree.
 - A frame that's ready exactly on its deadline is in time.
 - The receiver judges deadlines by the sender's estimate of its clock, which is off by half of any difference between the two directions' delays. Until the first report gets back, the trip is taken to be half of `assumed_round_trip`.
+- A receiver is known by when its first packet was sent and what its clock then read, so two that match in both, to the microsecond, are taken for one. If that packet was no newer than an earlier receiver's first, the sender may take another round trip to notice it.
 - Until the sender hears from a new receiver, that one judges deadlines by the estimate for the old one. That's also off by the difference between their first packets' trips, and by any drift or sleep in between.
 - After a minute without reports the clocks may have drifted, so deadlines count from a packet's arrival, as before the first report. The trip is taken to be half of the quickest round trip.
 - If a clock jumps by more than a round trip, as when its machine sleeps, the next report puts that right. A smaller jump may take minutes.

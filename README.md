@@ -66,7 +66,8 @@ demo/main.stet is a minute's hearing, with pictures, over a bad network. Build i
 - **Give both ends the same `Limits`.** By default a packet has up to 1,200 bytes, and the sender stores 1 MiB of sound, 8 MiB of pictures and 1,024 frames of each. A full store gives up its oldest frames.
 - **The receiver's deadlines are estimates.** Lopsided delays, or a slow link before the first report, can make it misjudge a deadline either way: it may list a word that came in time, or play one that came late. So can a slow link after a minute without reports.
 - **There's no encryption, authentication or congestion control.** A checksum only rejects damage and other sessions' packets, so use DTLS or a VPN. Set the rate with `set_rate`.
-- **If either end restarts, start a new pair,** with a new session number. A new receiver can't join the old sender, whose pictures it may never be able to decode.
+- **If the receiver restarts, make a new one** with the same session number and limits. Once the sender hears from it, `wants_fresh` and `can_build_on` say what it lacks. Its list starts at time zero, so it includes what only the old receiver played.
+- **If the sender restarts, start a new pair,** with a new session number.
 - A sender and a receiver carry one direction. For two, use two pairs.
 
 ## How it chooses

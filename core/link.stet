@@ -94,6 +94,9 @@ pub fn Link.patience(self) -> Patience {
   }
 }
 
+// The next report starts the estimates afresh.
+pub fn Link.forget_receiver(edit self) { @measured = none }
+
 // Learns from a report. The round trip is smoothed as in RFC 6298.
 pub fn Link.measure(edit self, echo: Echo, now: Duration) {
   // However the clocks stood before, deadlines are now right to within two of this round trip.

@@ -386,6 +386,28 @@ pub fn Outbox.record_gap(edit self, number: Serial) {
   }
 }
 
+// Starts again with a receiver that has nothing. What the old one confirmed is lost, and only the
+// frames that are still stored, with all their needs, can be repaired.
+pub fn Outbox.forget_receiver(edit self) {
+  @delivered = Gate.new(@max_frames)
+  @maybe_delivered = Gate.new(@max_frames)
+  for at in 0..@frames.size {
+    if @frames[at].label.needs.any(need => need < @floor) { @abandon(at) }
+    @lose_arrived(at)
+  }
+}
+
+fn Outbox.lose_arrived(edit self, at: Size) {
+  claim @frames.size == old @frames.size
+
+  edit frame = @frames[at]
+  if frame.standing is not :kept { return }
+  lost_before = frame.pieces.lost
+  frame.pieces.lose_arrived()
+  if frame.pieces.lost > lost_before { frame.is_reported_lost = true }
+  @lost += frame.pieces.lost - lost_before
+}
+
 // Whether the frame at one position is the frame at `root`, or needs it through any number of
 // others, and none of them is abandoned.
 pub spec fn Outbox.depends(self, at: Int, root: Int) -> Bool {

@@ -111,3 +111,15 @@ test "the pictures that need one that's given up still go, until a report shows 
   outbox.record_gap(0)
   expect not outbox.has_work() and outbox.counts.abandoned_frames == 2
 }
+
+test "a new receiver is sent what the old one confirmed, if that and its needs are still stored" {
+  var outbox = Outbox.new(:picture, Limits {})
+  _ = outbox.picture(10)
+  _ = outbox.picture(3000)
+  for need in [0, 1, 2] { _ = outbox.picture(10, [need]) }
+  _ = outbox.send_all()
+  for number in 0..5 { outbox.record(number, 0, true) }
+  outbox.release()
+  outbox.forget_receiver()
+  expect outbox.usable() == [1, 3] and outbox.lost == 2 and outbox.wants_fresh()
+}

@@ -96,3 +96,13 @@ pub fn Pieces.write_off_lost(edit self) {
     @mark_arrived(@take_lost())
   }
 }
+
+// Counts the pieces that had arrived as lost.
+pub fn Pieces.lose_arrived(edit self) {
+  for index in 0..@states.size {
+    if @states[index] is not :arrived { continue }
+    @states[index] = :in_flight
+    @arrived -= 1
+    @mark_lost(index)
+  }
+}

@@ -4,6 +4,7 @@ import ./inbox { BadPacket }
 import ./link { Link, Rate }
 import ./media { Frame, FrameId, Limits, Track }
 import ./outbox { Counts, Outbox, Refused }
+import ./peer { Peer }
 import ./planner { Planner, could_serve, timely_piece_could_serve }
 import ./policy { Price }
 import ./script { Script, end_of, is_sound_in_order }
@@ -28,6 +29,7 @@ pub unique type Sender {
   sound: Outbox,
   pictures: Outbox,
   link: Link,
+  peer: Peer = Peer.new(),
   flights: Flights,
   planner: Planner,
   sound_sent_until: Duration = 0s,
@@ -276,6 +278,7 @@ fn Sender.write_piece(edit self, track: Track, number: Int, index: Int, now: Dur
 }
 
 // Takes a packet from the receiver. One that's refused changes nothing, so it's safe to carry on.
+// One from a receiver that has since been replaced is ignored.
 pub fn Sender.receive(edit self, packet: [u8], now: MonotonicTime) fails BadPacket {
   claim @script() == (old self).script()
 
@@ -286,6 +289,16 @@ pub fn Sender.receive(edit self, packet: [u8], now: MonotonicTime) fails BadPack
     and report.echo.held_for >= 0s
     and report.runs.all(run => run.last < @flights.next_number())
   if not is_possible { fail BadPacket.inconsistent }
+
+  match @peer.identify(report, time) {
+    :current => {}
+    :predecessor => return
+    :successor => {
+      @link.forget_receiver()
+      @sound.forget_receiver()
+      @pictures.forget_receiver()
+    }
+  }
 
   @link.measure(report.echo, time)
   @flights.note_report()
