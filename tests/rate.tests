@@ -36,3 +36,47 @@ test "setting the same rate changes nothing, and lowering and restoring it gains
   expect packets_with([100_000]) == packets_with([])
   expect 998_000 <= packets_with([1, 100_000]).sum(((_, packet)) => packet.size) <= 1_002_000
 }
+
+type Exponent = Int where 0 <= it <= 6
+type Step = set_rate(Exponent) | wait(Exponent) | send(u16)
+
+test "any run of rates holds the link no longer than the latest, and no less than the highest" (
+  first: Exponent,
+  steps: List<Step>,
+) {
+  var rate = 10.pow(first), highest = rate, now = 0s
+  var sender = Sender.new(1, rate, sender_clock(now)), sent = List<(Duration, Int)>()
+  for step in steps {
+    while sender.next_packet(sender_clock(now)) is some(packet) {
+      // A sender that was idle may catch up by 2 ms.
+      var bytes = 0
+      for (sent_at, size) in reverse sent {
+        bytes += size
+        expect bytes * 1_000_000 <= highest * (now - sent_at + 2ms).micros()
+      }
+
+      sent.push((now, packet.size))
+    }
+
+    // With no frame to send, the next packet is a status.
+    var pause = 100ms
+    match step {
+      :set_rate(exponent) => {
+        before = (rate, sender.wake_at())
+        rate = 10.pow(exponent)
+        highest = max(highest, rate)
+        sender.set_rate(rate)
+        if rate <= before.0 { expect sender.wake_at() == before.1 }
+      }
+      :wait(exponent) => now += 10.pow(exponent) * 10us
+      :send(size) => {
+        _ = sender.send(picture(size))
+        pause = 0s
+      }
+    }
+
+    (sent_at, size) = try sent.last()
+    time_to_send = (size * 1_000_000).ceil_div(rate) * 1us
+    expect (try sender.wake_at()) <= sender_clock(sent_at + time_to_send + pause)
+  }
+}
