@@ -2,7 +2,6 @@
 
 ## Open questions
 - **Which gives way if the sender's machine sleeps while reports are lost, rule 4 or rule 7?** To the receiver, that looks just like a link that has become slow. For the first minute without reports, rule 4 wins, and the words are listed as late. After that rule 7 wins, so words on a link that has really become slow are played and not listed.
-- **Should a higher rate take effect at once?** A packet holds the link for as long as it takes at the rate when it left. So one second at `set_rate(1)` silenced a sender for nearly two minutes.
 
 ## Rules that must always hold
 1. Nobody is handed a frame before they've been handed every frame that it needs.

@@ -57,6 +57,7 @@ demo/main.stet is a minute's hearing, with pictures, over a bad network. Build i
 | `next_packet(now)` | Returns a packet for the other end. Call it until it returns none. |
 | `receive(packet, now)` | Takes a packet from the other end. The receiver's returns the frames that are ready. |
 | `wake_at()` | Says when to call `next_packet` again if nothing else happens. |
+| `sender.set_rate(rate)` | Changes the rate. A higher one also shortens the wait for the last packet, so ask `wake_at` again. |
 | `receiver.missing_sound()` | The clerk's list so far, which is final up to `sound_settled_until()`. |
 | `sender.close()` | Ends the hearing. Keep passing packets until `is_finished()`, or you give up. |
 | `receiver.close()` | Returns the final list, which is `:complete` once `has_ended` is true. |

@@ -34,13 +34,16 @@ type Measured {
 }
 
 pub type Link {
-  pub rate: Rate,
+  rate: Rate,
+  // When the last packet began to leave, and its size.
+  last_start: Duration = 0s,
+  last_size: ByteTotal = 0,
   pub readonly free_at: Duration = 0s,
   pub readonly round_trip: Duration,
   jitter: Duration,
   measured: Measured? = none,
 }
-  claim @round_trip >= 0s and @free_at >= 0s
+  claim @round_trip >= 0s and @free_at >= 0s and @last_start >= 0s
 
 pub fn Link.new(rate: Rate, assumed_round_trip: Duration) -> Link {
   require assumed_round_trip >= 0s
@@ -53,7 +56,15 @@ fn Link.time_to_send(self, bytes: ByteTotal) -> Duration {
 }
 
 pub fn Link.occupy(edit self, bytes: ByteTotal, now: Duration) {
-  @free_at = max(@free_at, now - burst) + @time_to_send(bytes)
+  @last_start = max(@free_at, now - burst)
+  @last_size = bytes
+  @free_at = @last_start + @time_to_send(bytes)
+}
+
+// A higher rate applies to the last packet too, and a lower one only to those that follow.
+pub fn Link.set_rate(edit self, rate: Rate) {
+  @rate = rate
+  @free_at = min(@free_at, @last_start + @time_to_send(@last_size))
 }
 
 // How long a packet is expected to take, with the queues along the way as they are now.

@@ -320,8 +320,15 @@ pub fn Sender.wake_at(self) -> MonotonicTime? {
   @origin + min(sending, @flights.next_judgment(@link.patience()) else sending)
 }
 
-// For a congestion controller. The sender never changes its rate by itself.
-pub fn Sender.set_rate(edit self, rate: Rate) { @link.rate = rate }
+// For a congestion controller. The sender never changes its rate by itself. A higher rate takes
+// effect at once, so ask `wake_at` again.
+pub fn Sender.set_rate(edit self, rate: Rate) {
+  was_free_at = @link.free_at
+  @link.set_rate(rate)
+  if @link.free_at < was_free_at {
+    @status_due = min(@status_due, @link.free_at + status_interval)
+  }
+}
 
 pub fn Sender.round_trip(self) -> Duration { @link.round_trip }
 
