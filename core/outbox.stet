@@ -248,26 +248,33 @@ fn Outbox.make_room(edit self, charge: Size) {
 // they still get their first sending. Sound always does, since even a report can skip a packet that
 // was only slow.
 pub fn Outbox.give_up(edit self, root: Size) {
+  claim @is_left_of(old self) and @has_counted(old self, root)
+
   frame = @frames[root]
   is_hopeless = @track is :picture and (frame.is_reported_lost or frame.pieces.unsent > 0)
   @demote(root, if is_hopeless { :abandoned } else { :written_off })
 }
 
 // Sends no more of the frame at this position, or of any that depend on it.
-pub fn Outbox.abandon(edit self, root: Size) { @demote(root, :abandoned) }
+pub fn Outbox.abandon(edit self, root: Size) {
+  claim @is_left_of(old self) and @lost <= old @lost
+
+  @demote(root, :abandoned)
+}
 
 // The frames keep their positions until the next `release`.
 fn Outbox.demote(edit self, root: Size, standing: Standing) {
   proved require standing is not :kept
-  claim @frames.size == old @frames.size and @floor == old @floor and @lost <= old @lost
-  claim @is_left_of(old self)
-  claim @counts.abandoned_frames >= old @counts.abandoned_frames
-  claim if root < @frames.size and (old @frames)[root].standing is :kept {
-    @counts.abandoned_frames > old @counts.abandoned_frames
-  }
+  claim @is_left_of(old self) and @lost <= old @lost and @has_counted(old self, root)
 
   var end = root + 1
   for at in root..@frames.size {
+    invariant if at == root {
+      identical(self, old self) and end > root
+    } else {
+      @has_counted(old self, root)
+    }
+
     if at >= end { break }
     frame = @frames[at]
     is_doomed = at == root
@@ -466,11 +473,18 @@ pub spec fn Outbox.is_left_of(self, earlier: Outbox) -> Bool {
     before = earlier.frames[at]
     match frame.standing {
       :kept => identical(frame, before)
-      :written_off => frame.pieces.count() == before.pieces.count()
+      :written_off => not before.is_abandoned()
+        and frame.pieces.count() == before.pieces.count()
         and frame.pieces.unsent == before.pieces.unsent
       :abandoned => true
     }
   }
+}
+
+// Whether the count of abandoned frames hasn't fallen, and has risen if this frame was kept.
+pub spec fn Outbox.has_counted(self, earlier: Outbox, root: Size) -> Bool {
+  was_kept = root < earlier.frames.size and earlier.frames[root].standing is :kept
+  @counts.abandoned_frames >= earlier.counts.abandoned_frames + Int(was_kept)
 }
 
 pub spec fn Outbox.differs_only_in_pieces(self, other: Outbox) -> Bool {
