@@ -61,7 +61,7 @@ pub fn Planner.take_piece(
 fn Planner.word_before_repair(edit self, edit outbox: Outbox, link: Link, now: Duration) -> Size? {
   claim outbox.is_left_of(old outbox)
 
-  if outbox.track is :picture or outbox.first_unsent() is none { return none }
+  if outbox.track is :picture or outbox.lost == 0 or outbox.first_unsent() is none { return none }
   repair = try @next_repair(edit outbox, link, now)
   if outbox.frames[repair].is_reported_lost { return none }
   @next_unsent(edit outbox, link, now)
