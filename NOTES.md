@@ -2,6 +2,7 @@
 
 ## Open questions
 - **Which gives way if the sender's machine sleeps while reports are lost, rule 4 or rule 7?** To the receiver, that looks just like a link that has become slow. For the first minute without reports, rule 4 wins, and the words are listed as late. After that rule 7 wins, so words on a link that has really become slow are played and not listed.
+- **Should rule 7 cover a deadline that's nearer than half of `assumed_round_trip`, if no report has ever come?** Such a word is judged late, however quick the link is. The caller can lower that option.
 
 ## Rules that must always hold
 1. Nobody is handed a frame before they've been handed every frame that it needs.
@@ -33,6 +34,7 @@ Rules 1, 4 and 6 hold for each receiver by itself, from time zero.
 - A track's new frames go in the order that they were given. One that's predicted to be late still goes, unless it would make another miss its deadline, it's sound that's stuck behind its needs, or every deadline that it could serve has really passed.
 - A fresh picture is expected to take as many packets as the last one did, or as the largest picture since. If mending would take the same number, the chain is mended.
 - A frame that needs an abandoned one is accepted and abandoned at once. If it's sound, it's listed. One that needs a written-off frame is sent once. `abandoned_frames` counts both kinds.
+- Once a report shows that a written-off picture was really lost, every written-off picture is abandoned.
 - A frame takes up its bytes in a store, and 1 more for each packet and 8 for each need.
 - A frame is refused, and nothing changes, if it would take up more than its store, needs a frame more than `max_frames` back, has needs that would fill half a packet (over 170 by default), is sound that overlaps the last, or comes after `close`. Refused sound is listed only once later sound has been accepted.
 - A frame counts against the store's limit until all older frames of its track are settled.

@@ -76,21 +76,21 @@ Packets go in this order: sound repairs, new sound, picture repairs, new picture
 
 A repair *rescues* the damaged frame and all that depend on it, as far as their deadlines are no earlier than the predicted arrival of its last packet. So a frame that's late itself may be repaired for the sake of later ones. A frame's needs are repaired before it is. Otherwise the repair that rescues the most for each packet goes first, counting pictures or length of sound, and then the more urgent.
 
-A frame is abandoned, with all that depend on it, if:
+A frame is given up, with all that depend on it, if:
 - its repair would rescue nothing, or all those deadlines pass before it's first sent
 - it's waiting to be sent, is predicted to miss all those deadlines, and is in the way of a frame that could be in time
 - it's a picture that the newest doesn't depend on, and has more than `resends_per_picture` (4) packets waiting to be resent for each picture rescued
 - it's a damaged or overdue part of the newest picture's chain, and that chain is short of more packets than a fresh picture would take
 - it's the newest sound, and what it needs can't all be sent in time
 
-A frame that seems lost may have arrived. So if it's given up for its losses, or is pushed out of the store after it was sent, it's only *written off*, with all that depend on it. Those frames aren't repaired, but each is still sent once. Pictures get this benefit only until a report shows that the loss is real.
+A frame that seems lost may have arrived. So if it's given up for its losses, or is pushed out of the store after it was sent, it's only *written off*, with all that depend on it. Those frames aren't repaired, but each is still sent once. Otherwise they're *abandoned*, and no more of them is sent. A picture is also abandoned if it wasn't all sent, or once a report shows that its loss is real.
 
 When a track's newest frame is abandoned or written off, `wants_fresh` becomes true. For sound, it's also true while reports are missing.
 
 ## What's proved, and what's tested
 Apart from the decoder's, the proofs are about calls that return. Indexes and sums outside it are checked at run time.
 
-**Proved of a whole hearing** (core/proved.stet). These hold for any calls on the sender and any reports that it gets, however its packets are lost, repeated, reordered or delayed. They suppose that every packet which passes the receiver's checksum was written by that sender.
+**Proved of a whole hearing** (core/proved.stet). These hold for any calls on the sender and any reports that it gets, however its packets are lost, repeated, reordered or delayed. So they hold for each receiver by itself, whenever it joins. They suppose that every packet which passes the receiver's checksum was written by that sender.
 - A frame is delivered at most once, with the content, bytes and needs that were given to `send`, and only after all those needs.
 - The clerk's final list has exactly the time that wasn't played, up to the end of the last sound that was sent. If it's cut off, that holds up to the time that it gives, and nothing later was played. The list so far is exact in the same way.
 
@@ -103,14 +103,17 @@ They don't say that anything gets through, or that a hearing ends as `:complete`
 - No bytes can make the packet decoder panic.
 
 **Proved of the sender**
-- A packet that repeats a piece is predicted to meet the deadline of its frame, or of one that depends on it and isn't abandoned. The prediction counts the wait for the link, the time to send that packet, and the transit time. Estimating the transit time, and keeping to the rate, are only tested.
-- After a true report on a newer packet, its estimate of the receiver's clock is off by at most twice that packet's round trip, whatever either clock did before. That it's usually far closer is only tested.
+- A packet that repeats a piece is predicted to meet the deadline of its frame, or of one that depends on it and isn't abandoned or written off. The prediction counts the wait for the link, the time to send that packet, and the transit time. Estimating the transit time, and keeping to the rate, are only tested.
+- After a true report on a newer packet, from the receiver that it takes to be current, its estimate of the receiver's clock is off by at most twice that packet's round trip, whatever either clock did before. That it's usually far closer is only tested.
 - No picture is sent or repaired while a piece of sound that's known to be lost is waiting. Noticing losses, and not abandoning sound too soon, are only tested.
 - A track's store never has more frames, or more bytes of frames, than the limits that you gave, and the log of sent packets never outgrows the size that it was made with.
 
 **Only tested**
 - The ranking and abandoning of repairs, against a slow, plain version.
 - That a link which is too thin loses little more than the excess, for sound and for pictures that need no others.
+- That losing only reports loses no speech, if packets arrive promptly, the rate is ample, and the encoder obeys `wants_fresh`.
+- That the sender notices a new receiver, stops building on what that lacks, and ignores the old one's reports.
+- That a raised rate takes effect at once, and that no run of rates beats the highest.
 - Whole hearings with loss, reordering, repeats, outages, full stores and unrelated clocks. These check from outside that frames get through, and that packets keep to the rate and to `max_packet_size`. They work out from the packets and reports what's waiting, and check that nothing goes out of turn. They also check the proved rules on delivery, resending and the list.
 - That a report reads back as it was written.
 - That a faulty peer can't crash either end, or make the receiver store more frames than its limits allow.
