@@ -1,8 +1,7 @@
 # Notes
 
 ## Open questions
-- **Which gives way if the sender's machine sleeps while reports are lost, rule 4 or rule 7?** To the receiver, that looks just like a link that has become slow. For the first minute without reports, rule 4 wins, and the words are listed as late. After that rule 7 wins, so words on a link that has really become slow are played and not listed.
-- **Should rule 7 cover a deadline that's nearer than half of `assumed_round_trip`, if no report has ever come?** Such a word is judged late, however quick the link is. The caller can lower that option.
+None.
 
 ## Rules that must always hold
 1. Nobody is handed a frame before they've been handed every frame that it needs.
@@ -11,10 +10,14 @@
 4. The clerk's list has every stretch of sound that wasn't delivered in time, and nothing else.
 5. The sender never stores more than its limits, however long the other end is silent.
 6. A frame is delivered at most once, with the bytes and the needs that were sent.
-7. No word is lost for want of reports, if the link delivers the sender's packets promptly, the rate is ample for the sound, and the encoder obeys `wants_fresh`.
+7. No word is lost for want of reports, if the link delivers the sender's packets promptly, the rate is ample for the sound, and the encoder obeys `wants_fresh`. With fitting on, that goes for a narrowed link too. The rule has two limits:
+   - If the sender's machine sleeps while reports are lost, that looks like a slow link. Its words are listed as late until a minute has passed without reports. After that they're played, as are words on a link that has really become slow.
+   - Before any report has come, a word whose deadline is nearer than half of `assumed_round_trip` is judged late, however quick the link is.
 8. Once the sender has heard from a new receiver, `can_build_on` is false for every frame that it can never be given.
+9. A picture within a nonzero allowance, given at once, fits the store without loss to another frame, and is predicted to be in time.
+10. Whatever reports come, fitting never takes the sender, or its estimate, above the caller's rate.
 
-Rules 1, 4 and 6 hold for each receiver by itself, from time zero.
+Rules 1, 4 and 6 hold for each receiver by itself, from time zero. All hold with fitting on or off, and predictions of arrival use the pace at which the sender is really going.
 
 ## Other rules
 - A frame needs only frames of its own track, so a word never waits for a picture's repair.
@@ -22,7 +25,7 @@ Rules 1, 4 and 6 hold for each receiver by itself, from time zero.
 - Any time that no frame covers is listed, so a pause takes an empty frame.
 - Sound always justifies its repair. A picture's repair may cost 4 packets for each picture that it rescues, which the caller can change, or up to the cost of a fresh picture if the newest picture depends on it.
 - That price counts the packets that are waiting to be resent, and doesn't cap a picture's total.
-- The caller chooses a bit rate that fits the link. If the link can barely carry a chain of pictures, nearly all are late, and `wants_fresh` says nothing until the arrears exceed a fresh picture.
+- If the encoder ignores the allowance, and the link can barely carry its chain of pictures, nearly all are late, and `wants_fresh` says nothing until the arrears exceed a fresh picture.
 - There's no option to say that the two clocks agree.
 - A frame that's ready exactly on its deadline is in time.
 - The receiver judges deadlines by the sender's estimate of its clock, which is off by half of any difference between the two directions' delays. Until the first report gets back, the trip is taken to be half of `assumed_round_trip`.
@@ -40,3 +43,7 @@ Rules 1, 4 and 6 hold for each receiver by itself, from time zero.
 - A frame counts against the store's limit until all older frames of its track are settled.
 - The sender sends a status every 100 ms, even when it's idle. Neither end gives up on a silent peer by itself.
 - The clerk's list grows by one entry for each gap, without a limit.
+- The allowance leaves room for the sound that keeps coming, and for a repair where the deadline has time for one. It's zero once the sender is closed, and it's only advice.
+- With fitting on, pictures and their repairs give way first, and the sender is never slowed below what the sound needs. A raised rate takes effect at once for sound.
+- From 5 s after a link narrows, pictures cost no speech, if it loses only its overflow, queues up to 1 s and carries twice what the sound needs, and words have 250 ms to spare.
+- Pictures are back within 15 s of a link's widening. Random loss of 5%, jitter or a longer route doesn't keep them small.
