@@ -34,13 +34,13 @@ type Measured {
 }
 
 pub type Link {
-  rate: Rate,
+  pub readonly rate: Rate,
   // When the last packet began to leave, and its size.
   last_start: Duration = 0s,
   last_size: ByteTotal = 0,
   pub readonly free_at: Duration = 0s,
   pub readonly round_trip: Duration,
-  jitter: Duration,
+  pub readonly jitter: Duration,
   measured: Measured? = none,
 }
   claim @round_trip >= 0s and @free_at >= 0s and @last_start >= 0s
@@ -80,6 +80,11 @@ pub fn Link.predicted_arrival(self, bytes: ByteTotal, now: Duration) -> Duration
   max(now, @free_at) + @time_to_send(bytes) + @transit()
 }
 
+// For how long the link could send, from when it's next free, and still meet a deadline.
+pub fn Link.time_left(self, deadline: Duration, now: Duration) -> Duration {
+  deadline - max(now, @free_at) - @transit()
+}
+
 // Whether these bytes would arrive by a deadline, after the wait for the link, the time to send
 // them and the trip. The longest Duration stands for no deadline.
 pub spec fn Link.meets(self, deadline: Duration, bytes: Int, now: Duration) -> Bool {
@@ -104,6 +109,9 @@ pub fn Link.patience(self) -> Patience {
     unanswered: @round_trip + @jitter * 4 + timeout_margin,
   }
 }
+
+// How much later a piece usually arrives if it has to be resent.
+pub fn Link.repair_time(self) -> Duration { @patience().overtaken + timeout_margin }
 
 // The next report starts the estimates afresh.
 pub fn Link.forget_receiver(edit self) { @measured = none }

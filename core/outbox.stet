@@ -52,6 +52,8 @@ pub data Stored {
 
 pub fn Stored.is_abandoned(self) -> Bool { @standing is :abandoned }
 
+fn Stored.waiting_bytes(self) -> Int { (@pieces.unsent + @pieces.lost) * @label.max_packet_size() }
+
 // An abandoned frame keeps only its number and its content.
 pub spec fn Stored.is_copy_of(self, original: Original, number: Int) -> Bool {
   @label.number == number
@@ -67,7 +69,7 @@ pub spec fn Stored.is_copy_of(self, original: Original, number: Int) -> Bool {
 
 pub type Outbox {
   pub readonly track: Track,
-  max_packet_size: PacketSize,
+  pub readonly max_packet_size: PacketSize,
   pub readonly max_frames: FrameCount,
   pub readonly max_bytes: ByteCount,
   // The frames from `floor` on. None has a better standing than any that it needs.
@@ -228,6 +230,38 @@ fn Outbox.label_for(self, content: Content, size: Size, take needs: List<Serial>
   label = Label { number, content, size, piece_count: max(size.ceil_div(room), 1), needs }
   if label.charge() > @max_bytes { fail Refused.too_large }
   label
+}
+
+// The least of a frame that a full packet holds, if the frame has up to so many needs.
+fn Outbox.least_room(self, max_needs: u16) -> Int {
+  max(@max_packet_size - wire.max_overhead(max_needs), @max_packet_size / 2)
+}
+
+// A frame of up to this size can be added without giving up another, unless it's zero.
+pub fn Outbox.largest_storable(self, max_needs: u16) -> Size {
+  // Needs take 3 bytes each of half a packet at most, and 8 each of the store.
+  need_count = min(Int(max_needs), @max_packet_size / 6)
+  free = @max_bytes - @used_bytes - 8 * need_count
+  if @frames.size >= @max_frames or free <= 0 { return 0 }
+  free - free.ceil_div(@least_room(max_needs))
+}
+
+// The packets of a frame of up to this size take no more than `bytes`, unless it's zero.
+pub fn Outbox.largest_within(self, bytes: Int, max_needs: u16) -> Size {
+  room = @least_room(max_needs)
+
+  // A prediction rounds each piece up, so it may count one more byte.
+  overhead = @max_packet_size - room + 1
+  if bytes <= overhead { return 0 }
+  full_packets = bytes / (room + overhead)
+  full_packets * room + max(bytes % (room + overhead) - overhead, 0)
+}
+
+// The most that the packets of all its unsent and lost pieces take.
+pub fn Outbox.waiting_bytes(self) -> Int {
+  var bytes = 0
+  for frame in @frames { bytes += frame.waiting_bytes() }
+  bytes
 }
 
 fn Outbox.make_room(edit self, charge: Size) {

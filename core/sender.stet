@@ -8,7 +8,9 @@ import ./peer { Peer }
 import ./planner { Planner, could_serve, timely_piece_could_serve }
 import ./policy { Price }
 import ./script { Script, end_of, is_sound_in_order }
+import ./speech { Speech }
 import ./wire { Header, Status }
+import ./allowance
 
 const status_interval = 100ms
 
@@ -30,6 +32,7 @@ pub unique type Sender {
   pictures: Outbox,
   link: Link,
   peer: Peer = Peer.new(),
+  speech: Speech = Speech.new(),
   flights: Flights,
   planner: Planner,
   sound_sent_until: Duration = 0s,
@@ -109,8 +112,13 @@ pub fn Sender.send(edit self, take frame: Frame) -> FrameId fails Refused {
   if needs.any(need => need.track != track) { fail Refused.unknown_need }
 
   deadline_here = deadline - @origin
+  size = bytes.size
   number = @outbox(track).add(content, bytes, deadline_here, needs.map(need => need.number))
-  if content is :sound(stretch) { @sound_sent_until = stretch.end }
+  if content is :sound(stretch) {
+    @sound_sent_until = stretch.end
+    @speech.note(stretch, size, @sound.max_packet_size)
+  }
+
   FrameId { track, number }
 }
 
@@ -122,6 +130,27 @@ pub fn Sender.can_build_on(self, id: FrameId) -> Bool { @outbox(id.track).can_bu
 pub fn Sender.wants_fresh(self, track: Track) -> Bool {
   // Without reports, a chain of sound would be resent whole for as long as it grew.
   @outbox(track).wants_fresh() or (track is :sound and @flights.are_reports_missing())
+}
+
+// How many bytes the next picture may have, if it's given at once. Zero means skip it. Such a
+// picture pushes nothing out of the store, and is predicted to arrive by its deadline. Needs take
+// room too, so an encoder may be allowed more if it says how many the picture has at most.
+pub fn Sender.picture_allowance(
+  self,
+  now: MonotonicTime,
+  deadline: MonotonicTime,
+  max_needs: u16 = 1024,
+) -> Size {
+  if @phase is not :open { return 0 }
+  allowance.picture_allowance(
+    @sound,
+    @pictures,
+    @speech,
+    @link,
+    now - @origin,
+    deadline - @origin,
+    max_needs,
+  )
 }
 
 // Returns a packet to pass to the receiver, if one is due. It's valid until the next call. Call it

@@ -6,11 +6,19 @@ import ./rig { Rig, sender_clock }
 // only the latest fresh one, for as long as that can be built on.
 pub type Coding = off | separate | chained | keyed
 
+// A picture may ignore the allowance, be cut down to it, or be skipped unless it all fits.
+pub type Sizing = full | cut | all_or_nothing
+
+pub fn full_size(is_fresh: Bool) -> Size {
+  if is_fresh { 20_000 } else { 3000 }
+}
+
 pub data Witness {
   sound: Coding = :chained,
   pictures: Coding = :off,
   // How long after a frame is given its deadline comes.
   budget: Duration = 300ms,
+  sizing: Sizing = :full,
   next_at: Duration = 0s,
   given_at: Map<FrameId, Duration> = Map(),
   // When `wants_fresh` was true, just before a frame.
@@ -39,12 +47,40 @@ fn Witness.give(edit self, edit rig: Rig, coding: Coding, content: Content) {
   }
 
   if rig.sender.wants_fresh(track) { @asked_at.push(rig.now) }
-  size = if track is :sound { 80 } else if is_fresh { 20_000 } else { 3000 }
+  size = if track is :sound { 80 } else { @picture_size(rig, is_fresh) else return }
   needs: List<FrameId> = if is_fresh { [] } else { [@references[track]] }
   deadline = sender_clock(rig.now + @budget)
   id = rig.send(Frame { content, bytes: List.filled(size, u8(0)), deadline, needs })
   @given_at[id] = rig.now
   if is_fresh or coding is :chained { @references[track] = id }
+}
+
+// This is none if the picture is to be skipped.
+fn Witness.picture_size(self, rig: Rig, is_fresh: Bool) -> Size? {
+  least = match @sizing {
+    :full => return full_size(is_fresh)
+    :cut => if is_fresh { 1000 } else { 300 }
+    :all_or_nothing => full_size(is_fresh)
+  }
+
+  allowed = rig.sender.picture_allowance(sender_clock(rig.now), sender_clock(rig.now + @budget))
+  if allowed < least { none } else { min(allowed, full_size(is_fresh)) }
+}
+
+pub data Tally { count: Int = 0, at_full_size: Int = 0, bytes: Int = 0 }
+
+// The pictures that were given from this time on, and have been played.
+pub fn Witness.shown(self, rig: Rig, from: Duration = 0s) -> Tally {
+  var shown = Tally {}
+  for id, time in @given_at {
+    if id.track is :sound or time < from or not rig.played.has(id) { continue }
+    frame = rig.sent[id]
+    shown.count += 1
+    shown.bytes += frame.bytes.size
+    if frame.bytes.size == full_size(frame.needs.is_empty()) { shown.at_full_size += 1 }
+  }
+
+  shown
 }
 
 // The frames that were given from this time on, and haven't been played.
