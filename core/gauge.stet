@@ -1,0 +1,99 @@
+// Reads from one receiver's reports how much the link is delivering, and whether it's overloaded.
+// The reports are gathered into rounds, and each round gives a reading.
+import ./wire { Echo }
+
+const round_length = 100ms
+
+// The least delay of this many rounds is taken to have met no queue. That's long enough for a queue
+// of a second to drain, and a longer route is only mistaken for a queue until then.
+const remembered_rounds = 50
+
+// A packet's delay is its arrival time less its sending time, which includes the clocks' offset.
+type Round {
+  least_delay: Duration,
+  // From the last arrival of the round before to its own, on the receiver's clock.
+  span: Duration,
+  tally: Tally,
+}
+
+type Tally { bytes: Size = 0, arrived: Size = 0, lost: Size = 0 }
+
+pub data Reading {
+  // In bytes a second.
+  delivered: Size,
+  // How long even the round's quickest packet was held up.
+  queue: Duration,
+  // Whether more is going in than is coming out, so that `delivered` is all that the link carries.
+  is_overfull: Bool,
+  // Whether heavy loss has lasted for about a second.
+  is_lossy: Bool,
+}
+
+type Latest { echo: Echo, round_began: Duration, span_began: Duration, least_delay: Duration? }
+
+pub type Gauge { rounds: List<Round> = [], tally: Tally = Tally {}, latest: Latest? = none }
+
+pub fn Gauge.new() -> Gauge { Gauge {} }
+
+pub fn Gauge.note_arrival(edit self, size: Size) {
+  @tally.bytes += size
+  @tally.arrived += 1
+}
+
+pub fn Gauge.note_loss(edit self) { @tally.lost += 1 }
+
+// Takes a report, after the arrivals that it told of. Returns a reading if it ends a round.
+pub fn Gauge.note_report(edit self, echo: Echo, now: Duration) -> Reading? {
+  if @latest is none or @has_clock_jumped(echo, now) {
+    latest = Latest {
+      echo,
+      round_began: now,
+      span_began: echo.arrived_at,
+      least_delay: delay_of(echo),
+    }
+
+    self = Gauge { latest }
+  }
+
+  edit latest = try @latest
+  is_stale = echo.arrived_at <= latest.echo.arrived_at and echo.sent_at <= latest.echo.sent_at
+  if is_stale { return none }
+  least_delay = min(latest.least_delay else delay_of(echo), delay_of(echo))
+  if now - latest.round_began < round_length {
+    latest = Latest { ..latest, echo, least_delay }
+    return none
+  }
+
+  span = echo.arrived_at - latest.span_began
+  latest = Latest { echo, round_began: now, span_began: echo.arrived_at, least_delay: none }
+  if @rounds.size == remembered_rounds { _ = @rounds.remove(0) }
+  @rounds.push(Round { least_delay, span, tally: replace(edit @tally, Tally {}) })
+  @reading()
+}
+
+fn delay_of(echo: Echo) -> Duration { echo.arrived_at - echo.sent_at }
+
+// No queue can have held a packet for longer than it's been since it was sent.
+fn Gauge.has_clock_jumped(self, echo: Echo, now: Duration) -> Bool {
+  @rounds.last() is some(last) and delay_of(echo) - last.least_delay > now - echo.sent_at
+}
+
+fn Gauge.reading(self) -> Reading? {
+  [.., previous, last] = @rounds else return none
+  quickest = try @rounds.min_by(round => round.least_delay)
+  bytes = previous.tally.bytes + last.tally.bytes
+  recent = @rounds.last_items(12)
+  Reading {
+    delivered: bytes * 1_000_000 / max(previous.span + last.span, round_length).micros(),
+    queue: last.least_delay - quickest.least_delay,
+    is_overfull: last.least_delay - previous.least_delay > 10ms
+      or lose_heavily(recent.last_items(4)),
+    is_lossy: recent.size == 12 and recent.chunks(4).all(lose_heavily),
+  }
+}
+
+// Whether more than 15% of their packets were lost.
+fn lose_heavily(rounds: [Round]) -> Bool {
+  lost = rounds.sum(round => round.tally.lost)
+  lost * 100 > 15 * (lost + rounds.sum(round => round.tally.arrived))
+}
