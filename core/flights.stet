@@ -3,7 +3,7 @@
 import ./media { Serial, Track }
 import ./wire { Run }
 
-pub data Flight { track: Track, frame: Serial, index: Int, sent_at: Duration }
+pub data Flight { track: Track, frame: Serial, index: Int, size: Size, sent_at: Duration }
 
 // How long after it was sent a packet is lost, if a later one has arrived and if none has.
 pub data Patience { overtaken: Duration, unanswered: Duration }

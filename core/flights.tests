@@ -2,7 +2,7 @@ const patience = Patience { overtaken: 100ms, unanswered: 200ms }
 
 // Packet n has frame n, and is sent at n ms.
 fn flight(n: Serial) -> Flight {
-  Flight { track: :sound, frame: n, index: 0, sent_at: n * 1ms }
+  Flight { track: :sound, frame: n, index: 0, size: 100, sent_at: n * 1ms }
 }
 
 fn sent(count: Size, capacity: Size = 100) -> Flights {

@@ -10,7 +10,7 @@ pub type Rate = Int where it >= 1
 pub type ByteTotal = Int where 0 <= it <= 1 << 40
 
 // Timers fire late, so a sender that was idle may catch up by this much.
-const burst = 2ms
+pub const burst = 2ms
 
 // The two clocks are taken to drift apart by at most one part in this many.
 const drift_divisor = 5000
@@ -51,20 +51,25 @@ pub fn Link.new(rate: Rate, assumed_round_trip: Duration) -> Link {
   Link { rate, round_trip: assumed_round_trip, jitter: assumed_round_trip / 2 }
 }
 
-fn Link.time_to_send(self, bytes: ByteTotal) -> Duration {
-  (bytes * 1_000_000).ceil_div(@rate) * 1us
+pub fn time_to_send(bytes: ByteTotal, rate: Rate) -> Duration {
+  (bytes * 1_000_000).ceil_div(rate) * 1us
 }
 
 pub fn Link.occupy(edit self, bytes: ByteTotal, now: Duration) {
   @last_start = max(@free_at, now - burst)
   @last_size = bytes
-  @free_at = @last_start + @time_to_send(bytes)
+  @free_at = @last_start + time_to_send(bytes, @rate)
 }
 
 // A higher rate applies to the last packet too, and a lower one only to those that follow.
 pub fn Link.set_rate(edit self, rate: Rate) {
   @rate = rate
-  @free_at = min(@free_at, @last_start + @time_to_send(@last_size))
+  @free_at = min(@free_at, @last_start + time_to_send(@last_size, @rate))
+}
+
+// The same link, for packets that have to keep to a second rate and wait as well.
+pub fn Link.slowed(self, rate: Rate, free_at: Duration) -> Link {
+  Link { ..self, rate: min(@rate, rate), free_at: max(@free_at, free_at) }
 }
 
 // How long a packet is expected to take, with the queues along the way as they are now.
@@ -77,7 +82,7 @@ pub fn Link.transit(self) -> Duration {
 pub fn Link.predicted_arrival(self, bytes: ByteTotal, now: Duration) -> Duration {
   claim every deadline: Duration { (result <= deadline) == @meets(deadline, bytes, now) }
 
-  max(now, @free_at) + @time_to_send(bytes) + @transit()
+  max(now, @free_at) + time_to_send(bytes, @rate) + @transit()
 }
 
 // For how long the link could send, from when it's next free, and still meet a deadline.

@@ -380,6 +380,12 @@ pub fn Outbox.first_unsent(self) -> Size? {
 
 pub fn Outbox.has_work(self) -> Bool { @lost > 0 or @first_unsent() is not none }
 
+// Whether it has any work besides repairs that may be needless.
+pub fn Outbox.has_sure_work(self) -> Bool {
+  @first_unsent() is not none
+    or (@lost > 0 and @frames.any(frame => frame.pieces.lost > 0 and frame.is_reported_lost))
+}
+
 // Takes a piece of the frame that `first_unsent` found, and returns its index.
 pub fn Outbox.take_unsent(edit self, at: Size) -> Int {
   claim (old @frames)[at].pieces.is_unsent(result)

@@ -1,4 +1,5 @@
 // The sending end. It stores frames, paces their packets, and repairs what's worth repairing.
+import ./fit { Fit }
 import ./flights { Flight, Flights }
 import ./inbox { BadPacket }
 import ./link { Link, Rate }
@@ -20,6 +21,8 @@ pub data Options {
   assumed_round_trip: Duration = 100ms,
   // How many packets may be waiting to be resent, for each picture that they would rescue.
   resends_per_picture: Price = 4,
+  // Whether to learn from reports what the link carries, and keep to that as well as to the rate.
+  fitting: Bool = false,
 } where assumed_round_trip >= 0s
 
 // When it's `ending`, every frame is settled, and the receiver has been told but hasn't answered.
@@ -31,6 +34,7 @@ pub unique type Sender {
   sound: Outbox,
   pictures: Outbox,
   link: Link,
+  fit: Fit?,
   peer: Peer = Peer.new(),
   speech: Speech = Speech.new(),
   flights: Flights,
@@ -75,6 +79,7 @@ pub fn Sender.new(
     sound: Outbox.new(:sound, limits),
     pictures: Outbox.new(:picture, limits),
     link: Link.new(rate, options.assumed_round_trip),
+    fit: if options.fitting { Fit.new(rate) } else { none },
     flights: Flights.new(2 * max_pieces),
     planner: Planner.new(options.resends_per_picture),
     limits: proof_only(limits),
@@ -83,6 +88,17 @@ pub fn Sender.new(
 
 fn Sender.outbox(self, track: Track) -> edit Outbox {
   if track is :sound { @sound } else { @pictures }
+}
+
+// The link at the pace that the track's next packet has to keep to. Fitting doesn't hold back sound
+// that's new or is known to be lost.
+fn Sender.link_for(self, track: Track) -> Link {
+  fitted = @fit else return @link
+  if track is :sound and @sound.has_sure_work() {
+    @link
+  } else {
+    fitted.narrow(@link, @speech.need())
+  }
 }
 
 // Queues a frame. If the store is full, its oldest frames are given up to make room. A frame that
@@ -146,7 +162,7 @@ pub fn Sender.picture_allowance(
     @sound,
     @pictures,
     @speech,
-    @link,
+    @link_for(:picture),
     now - @origin,
     deadline - @origin,
     max_needs,
@@ -156,6 +172,7 @@ pub fn Sender.picture_allowance(
 // Returns a packet to pass to the receiver, if one is due. It's valid until the next call. Call it
 // until it returns none, after each `send` or `receive` and at `wake_at`.
 pub fn Sender.next_packet(edit self, now: MonotonicTime) -> edit [u8]? {
+  @notice_losses(now - @origin)
   if not @write_packet(now - @origin) { return none }
   @packet[..]
 }
@@ -170,7 +187,6 @@ fn Sender.write_packet(edit self, now: Duration) -> Bool {
   // Nothing is resent when its predicted arrival is past every deadline that it could serve.
   claim if result { @is_packet_timely(old self, now) }
 
-  @notice_losses(now)
   if @phase is :finished or now < @link.free_at { return false }
   if now < @status_due and not @is_drained() { return @write_next_piece(now) }
   @write_status(now)
@@ -184,7 +200,8 @@ spec fn Sender.is_packet_timely(self, before: Sender, now: Duration) -> Bool {
     track = label.content.track()
     is_first = before.outbox(track).is_unsent(label.number, header.index)
     not @outbox(track).is_unsent(label.number, header.index)
-      and (is_first or could_serve(@outbox(track), label.number, @packet.size, before.link, now))
+      and (is_first
+        or could_serve(@outbox(track), label.number, @packet.size, before.link_for(track), now))
   }
 }
 
@@ -196,6 +213,7 @@ fn Sender.notice_losses(edit self, now: Duration) {
   @flights.find_gaps(lost => {
     edit track = if lost.track is :sound { @sound } else { @pictures }
     track.record_gap(lost.frame)
+    if edit @fit is some(fitted) { fitted.note_loss() }
   })
 }
 
@@ -222,17 +240,24 @@ fn Sender.write_status(edit self, now: Duration) {
     has_ended: @phase is :ending,
   })
 
-  @link.occupy(@packet.size, now)
+  @occupy_link(now)
 
   // Counting from when the link is free leaves room for frames at any rate.
   @status_due = max(now, @link.free_at) + status_interval
+}
+
+fn Sender.occupy_link(edit self, now: Duration) {
+  @link.occupy(@packet.size, now)
+  if edit @fit is some(fitted) { fitted.occupy(@packet.size, now, @speech.need()) }
 }
 
 // All sound goes before any picture.
 fn Sender.write_next_piece(edit self, now: Duration) -> Bool {
   claim if result { @is_packet_timely(old self, now) }
 
-  @write_piece_of(:sound, now) or @write_piece_of(:picture, now)
+  if now < @link_for(:sound).free_at { return false }
+  if @write_piece_of(:sound, now) { return true }
+  now >= @link_for(:picture).free_at and @write_piece_of(:picture, now)
 }
 
 fn Sender.write_piece_of(edit self, track: Track, now: Duration) -> Bool {
@@ -248,8 +273,9 @@ fn Sender.write_piece_of(edit self, track: Track, now: Duration) -> Bool {
 
   claim if result { @is_packet_timely(old self, now) }
 
+  paced = @link_for(track)
   edit store = if track is :sound { @sound } else { @pictures }
-  piece = @planner.take_piece(edit store, @link, now)
+  piece = @planner.take_piece(edit store, paced, now)
   spec planned = store
   store.release()
   (number, index) = piece else return false
@@ -259,13 +285,13 @@ fn Sender.write_piece_of(edit self, track: Track, now: Duration) -> Bool {
   prove identical(released.frames[number - released.floor], planned.frames[number - planned.floor])
   @write_piece(track, number, index, now)
   spec is_resent = not (old self).outbox(track).is_unsent(number, index)
-  prove if is_resent { could_serve(planned, number, @packet.size, old @link, now) } by {
-    timely_piece_could_serve(planned, number - planned.floor, @packet.size, old @link, now)
+  prove if is_resent { could_serve(planned, number, @packet.size, paced, now) } by {
+    timely_piece_could_serve(planned, number - planned.floor, @packet.size, paced, now)
   }
 
-  prove if is_resent { could_serve(released, number, @packet.size, old @link, now) }
+  prove if is_resent { could_serve(released, number, @packet.size, paced, now) }
   prove if is_resent {
-    could_serve(@outbox(track), number, @packet.size, old @link, now)
+    could_serve(@outbox(track), number, @packet.size, paced, now)
   }
 
   true
@@ -300,8 +326,9 @@ fn Sender.write_piece(edit self, track: Track, number: Int, index: Int, now: Dur
   prove frame.label.is_possible() and frame.label.has_piece(index, bytes.size)
   prove @script().allows_piece(frame.label, index, bytes)
   wire.put_piece(edit @packet, @session, header, frame.label, bytes)
-  @link.occupy(@packet.size, now)
-  if @flights.add(Flight { track, frame: number, index, sent_at: now }) is some(forgotten) {
+  @occupy_link(now)
+  flight = Flight { track, frame: number, index, size: @packet.size, sent_at: now }
+  if @flights.add(flight) is some(forgotten) {
     record(edit @sound, edit @pictures, forgotten, false)
   }
 }
@@ -324,6 +351,7 @@ pub fn Sender.receive(edit self, packet: [u8], now: MonotonicTime) fails BadPack
     :predecessor => return
     :successor => {
       @link.forget_receiver()
+      if edit @fit is some(fitted) { fitted.forget_receiver() }
       @sound.forget_receiver()
       @pictures.forget_receiver()
     }
@@ -332,9 +360,13 @@ pub fn Sender.receive(edit self, packet: [u8], now: MonotonicTime) fails BadPack
   @link.measure(report.echo, time)
   @flights.note_report()
   for run in report.runs {
-    @flights.confirm(run, arrived => record(edit @sound, edit @pictures, arrived, true))
+    @flights.confirm(run, arrived => {
+      record(edit @sound, edit @pictures, arrived, true)
+      if edit @fit is some(fitted) { fitted.note_arrival(arrived.size) }
+    })
   }
 
+  if edit @fit is some(fitted) { fitted.note_report(report.echo, time, @link.rate) }
   @sound.release()
   @pictures.release()
   if report.has_ended and @phase is :ending { @phase = :finished }
@@ -344,13 +376,16 @@ pub fn Sender.receive(edit self, packet: [u8], now: MonotonicTime) fails BadPack
 // The time may already have passed.
 pub fn Sender.wake_at(self) -> MonotonicTime? {
   if @phase is :finished { return none }
-  has_work = @sound.has_work() or @pictures.has_work() or @is_drained()
-  sending = if has_work { @link.free_at } else { max(@link.free_at, @status_due) }
+  var sending = if @is_drained() { @link.free_at } else { max(@link.free_at, @status_due) }
+  for track in Track.all {
+    if @outbox(track).has_work() { sending = min(sending, @link_for(track).free_at) }
+  }
+
   @origin + min(sending, @flights.next_judgment(@link.patience()) else sending)
 }
 
-// For a congestion controller. The sender never changes its rate by itself. A higher rate takes
-// effect at once, so ask `wake_at` again.
+// The sender never goes faster than this, and only goes slower if it's fitting. A higher rate takes
+// effect at once, at least for sound, so ask `wake_at` again.
 pub fn Sender.set_rate(edit self, rate: Rate) {
   was_free_at = @link.free_at
   @link.set_rate(rate)
@@ -358,6 +393,10 @@ pub fn Sender.set_rate(edit self, rate: Rate) {
     @status_due = min(@status_due, @link.free_at + status_interval)
   }
 }
+
+// How many bytes a second the link is thought to carry, up to the caller's rate. With fitting off,
+// it's that rate.
+pub fn Sender.estimated_rate(self) -> Rate { @link_for(:picture).rate }
 
 pub fn Sender.round_trip(self) -> Duration { @link.round_trip }
 

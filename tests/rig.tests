@@ -43,12 +43,13 @@ pub fn Rig.new(
   rate: Int,
   seed: Int = 1,
   limits: Limits = Limits {},
+  fitting: Bool = false,
 ) -> Rig {
   // Half the difference between the two directions can't be measured. Before the first report, the
   // error is the difference from the 50 ms that the sender assumes.
   unknowable = ((there.delay - back.delay).abs() + there.jitter + back.jitter) / 2
   Rig {
-    sender: Sender.new(session, rate, sender_clock(0s), Options { limits }),
+    sender: Sender.new(session, rate, sender_clock(0s), Options { limits, fitting }),
     receiver: Receiver.new(session, receiver_clock(-3s), limits),
     limits,
     rate,
@@ -103,10 +104,13 @@ fn Rig.exchange(edit self) {
     packet = copy borrowed
     expect packet.size <= @limits.max_packet_size
     @there.put(packet, @now)
-    arrival = @occupy_link(packet.size) + @sender.transit()
+    @occupy_link(packet.size)
     :piece(header, label, _) = wire.decode(packet, session) else continue
     id = FrameId { track: label.content.track(), number: label.number }
     work = @backlog.note_piece(header, label)
+    pace = if id.track is :sound { @rate } else { @sender.estimated_rate() }
+    expect pace <= @rate
+    arrival = @now + (packet.size * 1_000_000).ceil_div(pace) * 1us + @sender.transit()
     if work is :sound_repair | :picture_repair { expect @could_serve(id, sender_clock(arrival)) }
     @check_turn(work)
     if id.track is :picture { has_sent_picture = true } else { expect not has_sent_picture }
@@ -148,12 +152,11 @@ fn Rig.check_turn(edit self, work: Work) {
   if work is :sound_repair and waiting.has(:picture_repair) { @words_put_first += 1 }
 }
 
-// Returns when a packet's last byte leaves. A sender that was idle may catch up by 2 ms.
-fn Rig.occupy_link(edit self, size: Size) -> Duration {
+// A sender that was idle may catch up by 2 ms.
+fn Rig.occupy_link(edit self, size: Size) {
   expect @now >= @link_free_at
   time_to_send = (size * 1_000_000).ceil_div(@rate) * 1us
   @link_free_at = max(@link_free_at, @now - 2ms) + time_to_send
-  @now + time_to_send
 }
 
 // Whether an arrival meets the deadline of this frame or of one that depends on it. A frame that

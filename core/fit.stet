@@ -1,0 +1,74 @@
+// Finds the pace that the link carries, and says when the packets so far will have left at it.
+import ./gauge { Gauge, Reading }
+import ./link { ByteTotal, Link, Rate }
+import ./wire { Echo }
+
+// Any less may be only jitter.
+const queue_limit = 30ms
+
+// The pace is cut by enough to drain a queue in about this long, and by at least `least_cut`.
+const drain_time = 600ms
+const least_cut = 100ms
+
+// Sound may run ahead of the pace. Pictures make up for no more than this.
+const max_debt = 500ms
+
+pub type Fit {
+  gauge: Gauge = Gauge.new(),
+  target: Size,
+  // What the link delivered when it was last overloaded, and how many readings ago that was.
+  capacity: Size = 0,
+  calm_readings: Size = 1,
+  // When the last packet began to leave at this pace, and its size.
+  last_start: Duration = 0s,
+  last_size: ByteTotal = 0,
+}
+
+pub fn Fit.new(ceiling: Rate) -> Fit { Fit { target: min(ceiling, 1 << 48) } }
+
+fn Fit.pace(self, sound_need: Rate) -> Rate { max(@target, sound_need) }
+
+fn Fit.free_at(self, sound_need: Rate) -> Duration {
+  @last_start + link.time_to_send(@last_size, @pace(sound_need))
+}
+
+// The link as it is for packets that keep to this pace, as well as to the caller's rate.
+pub fn Fit.narrow(self, whole: Link, sound_need: Rate) -> Link {
+  whole.slowed(@pace(sound_need), @free_at(sound_need))
+}
+
+pub fn Fit.occupy(edit self, bytes: ByteTotal, now: Duration, sound_need: Rate) {
+  @last_start = @free_at(sound_need).clamp(now - link.burst, now + max_debt)
+  @last_size = bytes
+}
+
+pub fn Fit.note_arrival(edit self, size: Size) { @gauge.note_arrival(size) }
+
+pub fn Fit.note_loss(edit self) { @gauge.note_loss() }
+
+// A new receiver has another clock, but it's most likely on the same link.
+pub fn Fit.forget_receiver(edit self) { @gauge = Gauge.new() }
+
+pub fn Fit.note_report(edit self, echo: Echo, now: Duration, ceiling: Rate) {
+  reading = @gauge.note_report(echo, now) else return
+  if reading.queue > queue_limit or reading.is_lossy { @back_off(reading) } else { @grow(ceiling) }
+}
+
+fn Fit.back_off(edit self, reading: Reading) {
+  // A link that keeps up with a pace that was cut hasn't become any narrower.
+  is_news = @calm_readings > 0 or reading.is_overfull or reading.delivered > @capacity
+  if is_news { @capacity = reading.delivered }
+  @target = @draining(reading.queue)
+  @calm_readings = 0
+}
+
+fn Fit.draining(self, queue: Duration) -> Size {
+  @capacity * (drain_time - queue.clamp(least_cut, drain_time)).ms() / drain_time.ms()
+}
+
+// It grows gently at first, while it's near the capacity, and by up to a twentieth each time.
+fn Fit.grow(edit self, ceiling: Rate) {
+  @calm_readings += 1
+  grown = @target + @target * min(@calm_readings, 20) / 400 + 50
+  @target = max(max(@target, @draining(0s)), min(grown, min(ceiling, 1 << 48)))
+}

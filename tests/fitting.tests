@@ -1,0 +1,107 @@
+// Hearings with fitting on, over a link that narrows and widens.
+import mediarepair { Stretch }
+import ../demo/network { Weather }
+import ./rig { Rig }
+import ./witness { Sizing, Tally, Witness }
+
+const wide = 500_000
+
+unique type Hearing { rig: Rig, witness: Witness }
+
+fn Hearing.new(
+  there: Weather,
+  back: Weather = Weather {},
+  sizing: Sizing = :cut,
+  seed: Int = 1,
+) -> Hearing {
+  Hearing {
+    rig: Rig.new(there, back, 250_000, seed, fitting: true),
+    witness: Witness { sound: :separate, pictures: :chained, sizing },
+  }
+}
+
+fn never_narrow() -> Weather { Weather { widths: [(0s, wide)] } }
+
+fn narrowing(from: Duration, width: Int, queue: Duration) -> Weather {
+  Weather { widths: [(0s, wide), (from, width)], queue }
+}
+
+fn Hearing.run_until(edit self, end: Duration) { @witness.testify_until(edit @rig, end) }
+
+fn Hearing.mean_estimate_until(edit self, end: Duration) -> Int {
+  var estimates = List<Int>()
+  while @rig.now < end {
+    @run_until(@rig.now + 40ms)
+    estimates.push(@rig.sender.estimated_rate())
+  }
+
+  estimates.sum() / estimates.size
+}
+
+// Returns the clerk's list, and the pictures that were played of those from a time on.
+fn Hearing.finish(take self, from: Duration, end: Duration = 40s) -> (List<Stretch>, Tally) {
+  @run_until(end)
+  @rig.run_until(end + 1s)
+  shown = @witness.shown(@rig, from)
+  finished = take @rig
+  (finished.finish(), shown)
+}
+
+fn length_of(missing: [Stretch]) -> Duration {
+  missing.sum(gap => (gap.end - gap.start).micros()) * 1us
+}
+
+test "when the link narrows, the pictures shrink to fit it, and the speech is heard" {
+  (from, queue) = each((10s, 200ms), (10s, 1s))
+  var hearing = Hearing.new(narrowing(from, 60_000, queue))
+  hearing.run_until(15s)
+  expect 40_000 <= hearing.mean_estimate_until(40s) <= 70_000
+  (missing, shown) = hearing.finish(15s)
+  expect length_of(missing) <= 500ms and missing.all(gap => gap.end <= 15s)
+  expect shown.count >= 550 and shown.bytes >= 25 * 35_000
+}
+
+test "the speech is heard even if the encoder ignores the allowance" {
+  (missing, _) = Hearing.new(narrowing(10s, 60_000, each(200ms, 1s)), sizing: :full).finish(15s)
+  expect length_of(missing) <= 500ms and missing.all(gap => gap.end <= 15s)
+}
+
+test "a link with room for little but sound carries it, and the pictures return when it widens" {
+  weather = Weather { widths: [(0s, wide), (10s, 15_000), (20s, wide)], queue: each(200ms, 1s) }
+  (missing, shown) = Hearing.new(weather, sizing: each(:cut, :full)).finish(35s)
+  expect missing.all(gap => gap.start >= 9.9s and gap.end <= 15s)
+  expect shown.at_full_size == 125
+}
+
+test "on a link that never narrows, fitting costs nothing" {
+  (missing, shown) = Hearing.new(never_narrow()).finish(5s)
+  expect missing.is_empty() and shown.at_full_size == 875
+}
+
+test "random loss and jitter don't keep the pictures small" {
+  back = Weather { loss_percent: 5, jitter: 30ms }
+  there = Weather { ..back, widths: [(0s, wide)] }
+  (_, shown) = Hearing.new(there, back, seed: each(1, 3, 5)).finish(5s)
+  expect shown.bytes >= 35 * 65_000
+}
+
+test "nor does a longer route" {
+  back = Weather { new_route: (10s, 100ms) }
+  (missing, shown) = Hearing.new(Weather { ..back, widths: [(0s, wide)] }, back).finish(30s)
+  expect missing.is_empty() and shown.at_full_size == 250
+}
+
+test "a raised rate takes effect at once for sound, and the estimate is never above the rate" {
+  var hearing = Hearing.new(never_narrow())
+  hearing.witness.pictures = :off
+  for (rate, until) in [(250_000, 5s), (1, 6s), (250_000, 20s)] {
+    hearing.rig.sender.set_rate(rate)
+    while hearing.rig.now < until {
+      expect hearing.rig.sender.estimated_rate() <= rate
+      hearing.run_until(hearing.rig.now + 20ms)
+    }
+  }
+
+  (missing, _) = hearing.finish(0s, 20s)
+  expect missing.all(gap => gap.start >= 5s and gap.end <= 5.8s)
+}
