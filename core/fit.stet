@@ -1,6 +1,8 @@
 // Finds the pace that the link carries, and says when the packets so far will have left at it.
+import ./flights { Flight }
 import ./gauge { Gauge, Reading }
 import ./link { ByteTotal, Link, Rate }
+import ./trials { Trials }
 import ./wire { Echo }
 
 // Any less may be only jitter.
@@ -15,7 +17,10 @@ const max_debt = 500ms
 
 pub type Fit {
   gauge: Gauge = Gauge.new(),
+  trials: Trials = Trials.new(),
+  // The pace that the queue calls for, and what the link is delivering.
   target: Size,
+  delivered: Size = 0,
   // What the link delivered when it was last overloaded, and how many readings ago that was.
   capacity: Size = 0,
   calm_readings: Size = 1,
@@ -26,7 +31,9 @@ pub type Fit {
 
 pub fn Fit.new(ceiling: Rate) -> Fit { Fit { target: min(ceiling, 1 << 48) } }
 
-fn Fit.pace(self, sound_need: Rate) -> Rate { max(@target, sound_need) }
+fn Fit.pace(self, sound_need: Rate) -> Rate {
+  max(min(@target, @trials.fastest else @target), sound_need)
+}
 
 fn Fit.free_at(self, sound_need: Rate) -> Duration {
   @last_start + link.time_to_send(@last_size, @pace(sound_need))
@@ -42,7 +49,14 @@ pub fn Fit.occupy(edit self, bytes: ByteTotal, now: Duration, sound_need: Rate) 
   @last_size = bytes
 }
 
-pub fn Fit.note_arrival(edit self, size: Size) { @gauge.note_arrival(size) }
+pub fn Fit.next_probe_at(self) -> Duration? { @trials.next_probe_at() }
+
+pub fn Fit.note_status(edit self, now: Duration) { @trials.note_status(now) }
+
+pub fn Fit.note_arrival(edit self, flight: Flight) {
+  @gauge.note_arrival(flight.size)
+  @trials.note_arrival(flight)
+}
 
 pub fn Fit.note_loss(edit self) { @gauge.note_loss() }
 
@@ -50,8 +64,18 @@ pub fn Fit.note_loss(edit self) { @gauge.note_loss() }
 pub fn Fit.forget_receiver(edit self) { @gauge = Gauge.new() }
 
 pub fn Fit.note_report(edit self, echo: Echo, now: Duration, ceiling: Rate) {
-  reading = @gauge.note_report(echo, now) else return
-  if reading.queue > queue_limit or reading.is_lossy { @back_off(reading) } else { @grow(ceiling) }
+  if @gauge.note_report(echo, now) is some(reading) {
+    @delivered = reading.delivered
+    if reading.queue > queue_limit or reading.is_lossy {
+      @back_off(reading)
+    } else {
+      @grow(min(ceiling, @trials.fastest else 0))
+      @trials.probe_if_due(now)
+    }
+  }
+
+  // Packets that are paced can't show much more than their pace, so it needs some room to grow.
+  @trials.note_report(echo.sent_at, @gauge.cleared_at(echo), @delivered + @delivered / 16, now)
 }
 
 fn Fit.back_off(edit self, reading: Reading) {
@@ -67,8 +91,8 @@ fn Fit.draining(self, queue: Duration) -> Size {
 }
 
 // It grows gently at first, while it's near the capacity, and by up to a twentieth each time.
-fn Fit.grow(edit self, ceiling: Rate) {
+fn Fit.grow(edit self, limit: Size) {
   @calm_readings += 1
   grown = @target + @target * min(@calm_readings, 20) / 400 + 50
-  @target = max(max(@target, @draining(0s)), min(grown, min(ceiling, 1 << 48)))
+  @target = max(max(@target, @draining(0s)), min(grown, limit))
 }

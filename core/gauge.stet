@@ -31,7 +31,12 @@ pub data Reading {
 
 type Latest { echo: Echo, round_began: Duration, span_began: Duration, least_delay: Duration? }
 
-pub type Gauge { rounds: List<Round> = [], tally: Tally = Tally {}, latest: Latest? = none }
+pub type Gauge {
+  rounds: List<Round> = [],
+  tally: Tally = Tally {},
+  latest: Latest? = none,
+  least_delay: Duration = 0s,
+}
 
 pub fn Gauge.new() -> Gauge { Gauge {} }
 
@@ -52,12 +57,13 @@ pub fn Gauge.note_report(edit self, echo: Echo, now: Duration) -> Reading? {
       least_delay: delay_of(echo),
     }
 
-    self = Gauge { latest }
+    self = Gauge { latest, least_delay: delay_of(echo) }
   }
 
   edit latest = try @latest
   is_stale = echo.arrived_at <= latest.echo.arrived_at and echo.sent_at <= latest.echo.sent_at
   if is_stale { return none }
+  @least_delay = min(@least_delay, delay_of(echo))
   least_delay = min(latest.least_delay else delay_of(echo), delay_of(echo))
   if now - latest.round_began < round_length {
     latest = Latest { ..latest, echo, least_delay }
@@ -68,8 +74,12 @@ pub fn Gauge.note_report(edit self, echo: Echo, now: Duration) -> Reading? {
   latest = Latest { echo, round_began: now, span_began: echo.arrived_at, least_delay: none }
   if @rounds.size == remembered_rounds { _ = @rounds.remove(0) }
   @rounds.push(Round { least_delay, span, tally: replace(edit @tally, Tally {}) })
+  @least_delay = (try @rounds.min_by(round => round.least_delay)).least_delay
   @reading()
 }
+
+// When the echoed packet would have been sent, to arrive when it did without being held up.
+pub fn Gauge.cleared_at(self, echo: Echo) -> Duration { echo.arrived_at - @least_delay }
 
 fn delay_of(echo: Echo) -> Duration { echo.arrived_at - echo.sent_at }
 
@@ -80,12 +90,11 @@ fn Gauge.has_clock_jumped(self, echo: Echo, now: Duration) -> Bool {
 
 fn Gauge.reading(self) -> Reading? {
   [.., previous, last] = @rounds else return none
-  quickest = try @rounds.min_by(round => round.least_delay)
   bytes = previous.tally.bytes + last.tally.bytes
   recent = @rounds.last_items(12)
   Reading {
     delivered: bytes * 1_000_000 / max(previous.span + last.span, round_length).micros(),
-    queue: last.least_delay - quickest.least_delay,
+    queue: last.least_delay - @least_delay,
     is_overfull: last.least_delay - previous.least_delay > 10ms
       or lose_heavily(recent.last_items(4)),
     is_lossy: recent.size == 12 and recent.chunks(4).all(lose_heavily),

@@ -188,7 +188,11 @@ fn Sender.write_packet(edit self, now: Duration) -> Bool {
   claim if result { @is_packet_timely(old self, now) }
 
   if @phase is :finished or now < @link.free_at { return false }
-  if now < @status_due and not @is_drained() { return @write_next_piece(now) }
+  if now < @status_due and not @is_drained() {
+    if @write_next_piece(now) { return true }
+    if now < @next_status_at() { return false }
+  }
+
   @write_status(now)
   true
 }
@@ -226,6 +230,15 @@ fn Sender.is_drained(self) -> Bool {
   @phase is :closed and @sound.frames.is_empty() and @pictures.frames.is_empty()
 }
 
+// A probe's statuses come sooner than the usual one, but they wait for any piece that can go.
+fn Sender.next_status_at(self) -> Duration {
+  if @fit is some(fitted) and fitted.next_probe_at() is some(time) {
+    min(time, @status_due)
+  } else {
+    @status_due
+  }
+}
+
 fn Sender.write_status(edit self, now: Duration) {
   claim @script() == (old self).script()
   claim wire.decode(@packet, @session) is :status(status) and @script().allows_status(status)
@@ -241,6 +254,7 @@ fn Sender.write_status(edit self, now: Duration) {
   })
 
   @occupy_link(now)
+  if edit @fit is some(fitted) { fitted.note_status(now) }
 
   // Counting from when the link is free leaves room for frames at any rate.
   @status_due = max(now, @link.free_at) + status_interval
@@ -362,7 +376,7 @@ pub fn Sender.receive(edit self, packet: [u8], now: MonotonicTime) fails BadPack
   for run in report.runs {
     @flights.confirm(run, arrived => {
       record(edit @sound, edit @pictures, arrived, true)
-      if edit @fit is some(fitted) { fitted.note_arrival(arrived.size) }
+      if edit @fit is some(fitted) { fitted.note_arrival(arrived) }
     })
   }
 
@@ -376,7 +390,7 @@ pub fn Sender.receive(edit self, packet: [u8], now: MonotonicTime) fails BadPack
 // The time may already have passed.
 pub fn Sender.wake_at(self) -> MonotonicTime? {
   if @phase is :finished { return none }
-  var sending = if @is_drained() { @link.free_at } else { max(@link.free_at, @status_due) }
+  var sending = if @is_drained() { @link.free_at } else { max(@link.free_at, @next_status_at()) }
   for track in Track.all {
     if @outbox(track).has_work() { sending = min(sending, @link_for(track).free_at) }
   }

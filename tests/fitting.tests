@@ -52,8 +52,13 @@ fn length_of(missing: [Stretch]) -> Duration {
 }
 
 test "when the link narrows, the pictures shrink to fit it, and the speech is heard" {
-  (from, queue) = each((10s, 200ms), (10s, 1s))
+  (from, queue) = each((10s, 200ms), (10s, 1s), (0s, 1s))
   var hearing = Hearing.new(narrowing(from, 60_000, queue))
+
+  // Until the first report, the receiver can't know how long a packet has queued.
+  if from == 0s { hearing.rig.clock_error = 300ms }
+  hearing.run_until(1s)
+  hearing.rig.clock_error = 20ms
   hearing.run_until(15s)
   expect 40_000 <= hearing.mean_estimate_until(40s) <= 70_000
   (missing, shown) = hearing.finish(15s)
@@ -68,7 +73,7 @@ test "the speech is heard even if the encoder ignores the allowance" {
 
 test "a link with room for little but sound carries it, and the pictures return when it widens" {
   weather = Weather { widths: [(0s, wide), (10s, 15_000), (20s, wide)], queue: each(200ms, 1s) }
-  (missing, shown) = Hearing.new(weather, sizing: each(:cut, :full)).finish(35s)
+  (missing, shown) = Hearing.new(weather, sizing: each(Sizing.all)).finish(35s)
   expect missing.all(gap => gap.start >= 9.9s and gap.end <= 15s)
   expect shown.at_full_size == 125
 }
@@ -104,4 +109,27 @@ test "a raised rate takes effect at once for sound, and the estimate is never ab
 
   (missing, _) = hearing.finish(0s, 20s)
   expect missing.all(gap => gap.start >= 5s and gap.end <= 5.8s)
+}
+
+// Sound alone doesn't show that the link has narrowed.
+test "a camera that's switched on after the link has narrowed costs no speech" {
+  var hearing = Hearing.new(narrowing(2s, 15_000, 1s), sizing: each(:cut, :full))
+  hearing.run_until(2s)
+  hearing.witness.pictures = :off
+  hearing.run_until(each(7s, 20s))
+  hearing.witness.pictures = :separate
+  (missing, _) = hearing.finish(0s, 25s)
+  expect missing.is_empty()
+}
+
+test "on a wide link, its pictures are played at once" {
+  var hearing = Hearing.new(never_narrow(), sizing: each(Sizing.all))
+  hearing.witness.pictures = :off
+  hearing.run_until(10s)
+  expect hearing.rig.sender.estimated_rate() == 250_000
+  hearing.witness.pictures = :chained
+  hearing.run_until(12s)
+  hearing.rig.run_until(13s)
+  expect hearing.witness.unplayed(hearing.rig).is_empty()
+  expect hearing.witness.shown(hearing.rig).at_full_size >= 48
 }

@@ -1,0 +1,38 @@
+import ./media { Track }
+
+// A packet is sent at a time, and is held up by so much.
+fn Trials.time(edit self, track: Track, size: Size, sent_at: Duration, held_up: Duration) {
+  @note_arrival(Flight { track, frame: 0, index: 0, size, sent_at })
+  @note_report(sent_at, sent_at + held_up, 0, sent_at + held_up + 60ms)
+}
+
+test "the best trial counts, until it's old" {
+  var trials = Trials.new()
+  trials.time(:picture, 1000, 0s, 8ms)
+  trials.time(:picture, 1000, 1s, 98ms)
+  expect trials.fastest == 87_500
+  trials.time(:sound, 1000, 2.5s, 0s)
+  expect trials.fastest == 8750
+  trials.time(:picture, 100, 4s, 0s)
+  expect trials.fastest == 0
+}
+
+test "a probe stands in for pictures after a second, and ends when its last status is echoed" {
+  var trials = Trials.new()
+  trials.time(:picture, 1000, 0s, 98ms)
+  trials.probe_if_due(1s)
+  expect trials.next_probe_at() is none
+
+  trials.probe_if_due(2s)
+  var times = List<Duration>()
+  while trials.next_probe_at() is some(time) {
+    trials.note_status(time)
+    times.push(time)
+  }
+
+  expect times == List.filled(15, 2s) + [2s + 1us]
+  trials.note_report(2s, 2s, 0, 2.06s)
+  expect trials.fastest == 8750
+  trials.note_report(2s + 1us, 2.008s, 0, 2.07s)
+  expect trials.fastest == 67_200
+}
