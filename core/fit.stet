@@ -5,8 +5,9 @@ import ./link { ByteTotal, Link, Rate }
 import ./trials { Trials }
 import ./wire { Echo }
 
-// Any less may be only jitter.
-const queue_limit = 30ms
+// A queue only counts if it's longer than the jitter, which is taken to be within these limits.
+const least_jitter = 30ms
+const most_jitter = 100ms
 
 // The pace is cut by enough to drain a queue in about this long, and by at least `least_cut`.
 const drain_time = 600ms
@@ -18,9 +19,9 @@ const max_debt = 500ms
 pub type Fit {
   gauge: Gauge = Gauge.new(),
   trials: Trials = Trials.new(),
-  // The pace that the queue calls for, and what the link is delivering.
+  reading: Reading = Reading {},
+  // The pace that the readings call for.
   target: Size,
-  delivered: Size = 0,
   // What the link delivered when it was last overloaded, and how many readings ago that was.
   capacity: Size = 0,
   calm_readings: Size = 1,
@@ -58,24 +59,23 @@ pub fn Fit.note_arrival(edit self, flight: Flight) {
   @trials.note_arrival(flight)
 }
 
-pub fn Fit.note_loss(edit self) { @gauge.note_loss() }
+pub fn Fit.note_expected(edit self, count: Size) { @gauge.note_expected(count) }
 
 // A new receiver has another clock, but it's most likely on the same link.
 pub fn Fit.forget_receiver(edit self) { @gauge = Gauge.new() }
 
 pub fn Fit.note_report(edit self, echo: Echo, now: Duration, ceiling: Rate) {
   if @gauge.note_report(echo, now) is some(reading) {
-    @delivered = reading.delivered
-    if reading.queue > queue_limit or reading.is_lossy {
+    @reading = reading
+    if reading.queue > reading.jitter.clamp(least_jitter, most_jitter) or reading.is_lossy {
       @back_off(reading)
     } else {
-      @grow(min(ceiling, @trials.fastest else 0))
+      @grow(min(ceiling, 4 * (@trials.fastest else 0)))
       @trials.probe_if_due(now)
     }
   }
 
-  // Packets that are paced can't show much more than their pace, so it needs some room to grow.
-  @trials.note_report(echo.sent_at, @gauge.cleared_at(echo), @delivered + @delivered / 16, now)
+  @trials.note_report(echo.sent_at, @gauge.cleared_at(echo), @reading, now)
 }
 
 fn Fit.back_off(edit self, reading: Reading) {

@@ -21,7 +21,7 @@ pub type Flights {
   searched_until: Int = 0,
   // The first packet that was sent after the latest report came.
   first_since_report: Int = 0,
-  newest_arrived: Int = -1,
+  pub readonly newest_arrived: Int = -1,
 } where capacity > 0
   claim @log.size <= @capacity
 

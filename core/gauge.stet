@@ -16,17 +16,20 @@ type Round {
   tally: Tally,
 }
 
-type Tally { bytes: Size = 0, arrived: Size = 0, lost: Size = 0 }
+// A packet is expected once it or a later one has arrived, so one that's only slow evens out.
+type Tally { bytes: Size = 0, arrived: Size = 0, expected: Size = 0, overtaken_by: Duration = 0s }
 
 pub data Reading {
   // In bytes a second.
-  delivered: Size,
+  delivered: Size = 0,
   // How long even the round's quickest packet was held up.
-  queue: Duration,
+  queue: Duration = 0s,
+  // The most that a packet has lately been overtaken by. A queue keeps them in order.
+  jitter: Duration = 0s,
   // Whether more is going in than is coming out, so that `delivered` is all that the link carries.
-  is_overfull: Bool,
+  is_overfull: Bool = false,
   // Whether heavy loss has lasted for about a second.
-  is_lossy: Bool,
+  is_lossy: Bool = false,
 }
 
 type Latest { echo: Echo, round_began: Duration, span_began: Duration, least_delay: Duration? }
@@ -45,7 +48,7 @@ pub fn Gauge.note_arrival(edit self, size: Size) {
   @tally.arrived += 1
 }
 
-pub fn Gauge.note_loss(edit self) { @tally.lost += 1 }
+pub fn Gauge.note_expected(edit self, count: Size) { @tally.expected += count }
 
 // Takes a report, after the arrivals that it told of. Returns a reading if it ends a round.
 pub fn Gauge.note_report(edit self, echo: Echo, now: Duration) -> Reading? {
@@ -63,6 +66,7 @@ pub fn Gauge.note_report(edit self, echo: Echo, now: Duration) -> Reading? {
   edit latest = try @latest
   is_stale = echo.arrived_at <= latest.echo.arrived_at and echo.sent_at <= latest.echo.sent_at
   if is_stale { return none }
+  @tally.overtaken_by = max(@tally.overtaken_by, latest.echo.sent_at - echo.sent_at)
   @least_delay = min(@least_delay, delay_of(echo))
   least_delay = min(latest.least_delay else delay_of(echo), delay_of(echo))
   if now - latest.round_began < round_length {
@@ -95,6 +99,7 @@ fn Gauge.reading(self) -> Reading? {
   Reading {
     delivered: bytes * 1_000_000 / max(previous.span + last.span, round_length).micros(),
     queue: last.least_delay - @least_delay,
+    jitter: (try @rounds.max_by(round => round.tally.overtaken_by)).tally.overtaken_by,
     is_overfull: last.least_delay - previous.least_delay > 10ms
       or lose_heavily(recent.last_items(4)),
     is_lossy: recent.size == 12 and recent.chunks(4).all(lose_heavily),
@@ -103,6 +108,5 @@ fn Gauge.reading(self) -> Reading? {
 
 // Whether more than 15% of their packets were lost.
 fn lose_heavily(rounds: [Round]) -> Bool {
-  lost = rounds.sum(round => round.tally.lost)
-  lost * 100 > 15 * (lost + rounds.sum(round => round.tally.arrived))
+  rounds.sum(round => round.tally.arrived) * 100 < 85 * rounds.sum(round => round.tally.expected)
 }

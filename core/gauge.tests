@@ -10,11 +10,8 @@ fn Gauge.watch(
   var last: Reading? = none
   for tick in from / 20ms..until / 20ms {
     sent_at = tick * 20ms
-    delay = delay_at(sent_at) else {
-      @note_loss()
-      continue
-    }
-
+    @note_expected(1)
+    delay = delay_at(sent_at) else continue
     @note_arrival(1000)
     echo = Echo { sent_at, arrived_at: sent_at + delay + ahead, held_for: 0s }
     last = @note_report(echo, sent_at + delay + 30ms) else last
@@ -23,7 +20,7 @@ fn Gauge.watch(
   last else panic("there was time for a reading")
 }
 
-const clear = Reading { delivered: 50_000, queue: 0s, is_overfull: false, is_lossy: false }
+const clear = Reading { delivered: 50_000 }
 
 fn after_clear_second() -> Gauge {
   var gauge = Gauge.new()

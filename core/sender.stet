@@ -217,7 +217,6 @@ fn Sender.notice_losses(edit self, now: Duration) {
   @flights.find_gaps(lost => {
     edit track = if lost.track is :sound { @sound } else { @pictures }
     track.record_gap(lost.frame)
-    if edit @fit is some(fitted) { fitted.note_loss() }
   })
 }
 
@@ -373,6 +372,7 @@ pub fn Sender.receive(edit self, packet: [u8], now: MonotonicTime) fails BadPack
 
   @link.measure(report.echo, time)
   @flights.note_report()
+  newest_before = @flights.newest_arrived
   for run in report.runs {
     @flights.confirm(run, arrived => {
       record(edit @sound, edit @pictures, arrived, true)
@@ -380,7 +380,11 @@ pub fn Sender.receive(edit self, packet: [u8], now: MonotonicTime) fails BadPack
     })
   }
 
-  if edit @fit is some(fitted) { fitted.note_report(report.echo, time, @link.rate) }
+  if edit @fit is some(fitted) {
+    fitted.note_expected(@flights.newest_arrived - newest_before)
+    fitted.note_report(report.echo, time, @link.rate)
+  }
+
   @sound.release()
   @pictures.release()
   if report.has_ended and @phase is :ending { @phase = :finished }

@@ -4,6 +4,7 @@
 // A trial times some packets, from when the first was sent until all had arrived. They're pictures
 // if there are any, and otherwise a probe, which is a burst of statuses.
 import ./flights { Flight }
+import ./gauge { Reading }
 
 // A queue that's filled on the strength of an old trial still has time to drain within 5 s.
 const lifetime = 2.2s
@@ -80,15 +81,16 @@ fn extend(burst: Burst?, size: Size, sent_at: Duration) -> Burst {
 }
 
 // Takes a report, after the arrivals that it told of. Its latest packet would have arrived just as
-// soon if it had been sent at `cleared_at`, and met no queue. A trial is credited with at least
-// `least_rate`.
+// soon if it had been sent at `cleared_at`, and met no queue.
 pub fn Trials.note_report(
   edit self,
   sent_at: Duration,
   cleared_at: Duration,
-  least_rate: Size,
+  reading: Reading,
   now: Duration,
 ) {
+  // Packets that are paced can't show much more than their pace, so it needs some room to grow.
+  least_rate = reading.delivered + reading.delivered / 16
   has_picture = replace(edit @has_picture, false)
   if @confirmed.take() is some(burst) and has_picture {
     @record(max(burst.rate(cleared_at), least_rate), now)
@@ -97,7 +99,9 @@ pub fn Trials.note_report(
 
   if @probe is some(Probe { burst: some(burst), statuses_left: 0, last_sent_at })
       and sent_at >= last_sent_at {
-    @record(max(burst.rate(cleared_at), least_rate), now)
+    // Of many pictures some escape the jitter, but probes are too few for that.
+    excused = min(reading.jitter, probe_time / 3)
+    @record(max(burst.rate(cleared_at - excused), least_rate), now)
     @probe = none
   }
 

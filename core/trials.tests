@@ -3,7 +3,7 @@ import ./media { Track }
 // A packet is sent at a time, and is held up by so much.
 fn Trials.time(edit self, track: Track, size: Size, sent_at: Duration, held_up: Duration) {
   @note_arrival(Flight { track, frame: 0, index: 0, size, sent_at })
-  @note_report(sent_at, sent_at + held_up, 0, sent_at + held_up + 60ms)
+  @note_report(sent_at, sent_at + held_up, Reading {}, sent_at + held_up + 60ms)
 }
 
 test "the best trial counts, until it's old" {
@@ -31,8 +31,8 @@ test "a probe stands in for pictures after a second, and ends when its last stat
   }
 
   expect times == List.filled(15, 2s) + [2s + 1us]
-  trials.note_report(2s, 2s, 0, 2.06s)
+  trials.note_report(2s, 2s, Reading {}, 2.06s)
   expect trials.fastest == 8750
-  trials.note_report(2s + 1us, 2.008s, 0, 2.07s)
+  trials.note_report(2s + 1us, 2.008s, Reading {}, 2.07s)
   expect trials.fastest == 67_200
 }

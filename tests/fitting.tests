@@ -90,6 +90,12 @@ test "random loss and jitter don't keep the pictures small" {
   expect shown.bytes >= 35 * 65_000
 }
 
+test "nor do packets that are far out of order" {
+  weather = each(Weather { slow_every: (5, 40ms) }, Weather { jitter: 80ms })
+  (_, shown) = Hearing.new(weather, weather).finish(5s, 20s)
+  expect shown.bytes >= 15 * 65_000
+}
+
 test "nor does a longer route" {
   back = Weather { new_route: (10s, 100ms) }
   (missing, shown) = Hearing.new(Weather { ..back, widths: [(0s, wide)] }, back).finish(30s)
@@ -132,4 +138,15 @@ test "on a wide link, its pictures are played at once" {
   hearing.rig.run_until(13s)
   expect hearing.witness.unplayed(hearing.rig).is_empty()
   expect hearing.witness.shown(hearing.rig).at_full_size >= 48
+}
+
+test "jitter doesn't keep full pictures from starting" {
+  back = Weather { loss_percent: 5, jitter: 30ms }
+  var hearing =
+    Hearing.new(Weather { ..back, widths: [(0s, wide)] }, back, :all_or_nothing, each(1, 3))
+  hearing.witness.pictures = :off
+  hearing.run_until(5s)
+  hearing.witness.pictures = :chained
+  (_, shown) = hearing.finish(20s, 24s)
+  expect shown.at_full_size >= 90
 }
