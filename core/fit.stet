@@ -16,6 +16,10 @@ const least_cut = 100ms
 // Sound may run ahead of the pace. Pictures make up for no more than this.
 const max_debt = 500ms
 
+// Without reports the pace is halved. After this long the link may have narrowed by any amount, so
+// the pace is little more than the sound needs.
+const long_silence = 500ms
+
 pub type Fit {
   gauge: Gauge = Gauge.new(),
   trials: Trials = Trials.new(),
@@ -25,6 +29,9 @@ pub type Fit {
   // What the link delivered when it was last overloaded, and how many readings ago that was.
   capacity: Size = 0,
   calm_readings: Size = 1,
+  last_heard_at: Duration = 0s,
+  // How long it's been since then, if reports are missing.
+  silence: Duration? = none,
   // When the last packet began to leave at this pace, and its size.
   last_start: Duration = 0s,
   last_size: ByteTotal = 0,
@@ -33,7 +40,16 @@ pub type Fit {
 pub fn Fit.new(ceiling: Rate) -> Fit { Fit { target: min(ceiling, 1 << 48) } }
 
 fn Fit.pace(self, sound_need: Rate) -> Rate {
-  max(min(@target, @trials.fastest else @target), sound_need)
+  var carried = min(@target, @trials.fastest else @target)
+  if @silence is some(length) {
+    carried = if length < long_silence {
+      carried / 2
+    } else {
+      min(carried, sound_need + sound_need / 4)
+    }
+  }
+
+  max(carried, sound_need)
 }
 
 fn Fit.free_at(self, sound_need: Rate) -> Duration {
@@ -61,10 +77,14 @@ pub fn Fit.note_arrival(edit self, flight: Flight) {
 
 pub fn Fit.note_expected(edit self, count: Size) { @gauge.note_expected(count) }
 
+pub fn Fit.note_silence(edit self, now: Duration) { @silence = now - @last_heard_at }
+
 // A new receiver has another clock, but it's most likely on the same link.
 pub fn Fit.forget_receiver(edit self) { @gauge = Gauge.new() }
 
 pub fn Fit.note_report(edit self, echo: Echo, now: Duration, ceiling: Rate) {
+  @last_heard_at = now
+  @silence = none
   if @gauge.note_report(echo, now) is some(reading) {
     @reading = reading
     if reading.queue > reading.jitter.clamp(least_jitter, most_jitter) or reading.is_lossy {

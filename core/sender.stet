@@ -218,6 +218,8 @@ fn Sender.notice_losses(edit self, now: Duration) {
     edit track = if lost.track is :sound { @sound } else { @pictures }
     track.record_gap(lost.frame)
   })
+
+  if @flights.are_reports_missing() and edit @fit is some(fitted) { fitted.note_silence(now) }
 }
 
 fn record(edit sound: Outbox, edit pictures: Outbox, flight: Flight, has_arrived: Bool) {

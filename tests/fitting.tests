@@ -150,3 +150,27 @@ test "jitter doesn't keep full pictures from starting" {
   (_, shown) = hearing.finish(20s, 24s)
   expect shown.at_full_size >= 90
 }
+
+test "lost reports cost no word on a narrowed link, and the pictures return with them" {
+  hearing = Hearing.new(narrowing(10s, 60_000, 1s), Weather { outages: [(20s, 30s)] })
+  (missing, shown) = hearing.finish(45s, 50s)
+  expect missing.all(gap => gap.end <= 15s) and shown.count >= 110
+}
+
+// With a far deadline, there's time to resend each word many times.
+test "nor do they on a link of twice the sound, even if it narrows while they're lost" {
+  back = Weather { outages: [(each(3s, 5s, 12s), 20s)] }
+  var hearing = Hearing.new(narrowing(5s, 15_000, 1s), back, each(:cut, :full))
+  hearing.witness.budget = each(300ms, 900ms)
+  (missing, _) = hearing.finish(0s, 25s)
+  expect missing.all(gap => gap.end <= 10s)
+}
+
+test "a new receiver joins on a narrowed link, whatever its clock reads" {
+  var hearing = Hearing.new(narrowing(10s, 60_000, 1s))
+  hearing.run_until(20s)
+  hearing.rig.restart()
+  hearing.rig.booted_at = each(1h, -1h)
+  (missing, shown) = hearing.finish(25s, 50s)
+  expect missing.all(gap => gap.end <= 21s) and shown.count >= 550
+}

@@ -165,7 +165,7 @@ test "the rules hold in any weather" (there: Storm, back: Storm, seed: u16) {
   }
 
   rate = [5000, 50_000, 1 << 40][rng.below(3)]
-  var rig = Rig.new(there.weather(), back.weather(), rate, seed, limits)
+  var rig = Rig.new(there.weather(), back.weather(), rate, seed, limits, fitting: each(false, true))
   var counts = [0, 0], spoken = 0s
   for _ in 0..80 {
     rig.run_until(rig.now + rng.below(3) * 15ms)

@@ -1,6 +1,6 @@
 // Packets with good checksums and any contents, as a faulty peer might send.
 import crc
-import mediarepair { Content, Frame, Limits, Receiver, Sender, Stretch }
+import mediarepair { Content, Frame, Limits, Options, Receiver, Sender, Stretch }
 import ../core/wire { Due, Echo, Header, Label, ReceiverId, Report, Run, Status }
 
 const start = MonotonicTime.distant_past() + 1h
@@ -75,7 +75,8 @@ data Answer {
 }
 
 test "a sender outlasts any reports" (answers: List<Answer>, deadline: MonotonicTime) {
-  var sender = Sender.new(1, 1_000_000, start), packet = List<u8>()
+  var sender = Sender.new(1, 1_000_000, start, Options { fitting: each(false, true) })
+  var packet = List<u8>()
   for i, Answer { joined_at, sent_at, arrived_at, held_for, first, more } in answers {
     now = start + i * 50ms
     content: Content = :sound(Stretch { start: i * 20ms, end: (i + 1) * 20ms })
@@ -88,5 +89,7 @@ test "a sender outlasts any reports" (answers: List<Answer>, deadline: Monotonic
     runs: List<Run> = [Run { first, last: Int(first) + more }]
     wire.put_report(edit packet, 1, Report { author, echo, runs, has_ended: true }, 1200)
     sender.receive(packet, now) catch :inconsistent {}
+    expect sender.estimated_rate() <= 1_000_000
+      and sender.picture_allowance(now, deadline) < 8 << 20
   }
 }

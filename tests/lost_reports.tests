@@ -46,7 +46,14 @@ test "whichever reports are lost, no word is" (
 
   there = Weather { delay: rng.below(50) * 1ms, jitter: rng.below(8) * 1ms }
   back = Weather { ..there, loss_percent: loss, outages: [(from * 1ms, (from + length) * 1ms)] }
-  var rig = Rig.new(there, back, 75 * max_size * [3, 10, 1000][rng.below(3)], seed, limits)
+  var rig = Rig.new(
+    there,
+    back,
+    75 * max_size * [3, 10, 1000][rng.below(3)],
+    seed,
+    limits,
+    fitting: each(false, true),
+  )
   budgets = [100ms, [100ms, 300ms, 5s][rng.below(3)]]
   var chain = List<FrameId>()
   for tick in 0..200 {
