@@ -1,6 +1,7 @@
-// A minute of a remote hearing, over a simulated network that loses 4% of its packets and goes down
-// twice. In a real program, `now` is `Clock.monotonic()`, and the channels are a UDP socket.
-import mediarepair { Content, Frame, FrameId, Receiver, Sender, Stretch, Track }
+// A minute of a remote hearing, over a simulated network that loses 4% of its packets, narrows for
+// a while and goes down twice. In a real program, `now` is `Clock.monotonic()`, and the channels
+// are a UDP socket.
+import mediarepair { Content, Frame, FrameId, Options, Receiver, Sender, Stretch, Track }
 import ./network { Channel, Weather }
 
 const session: u32 = 2027
@@ -10,7 +11,15 @@ const length = 60s
 // How long after it's captured a frame is still worth playing.
 const allowed_delay = 300ms
 
-unique type Witness { sender: Sender, last_picture: FrameId? = none, fresh_pictures: Int = 0 }
+// Less than this can't carry the pictures at their full size.
+const poor_rate = 70_000
+
+unique type Witness {
+  sender: Sender,
+  last_picture: FrameId? = none,
+  fresh_pictures: Int = 0,
+  is_warned: Bool = false,
+}
 
 // Stands in for a microphone and a camera, with their encoders.
 fn Witness.capture(edit self, elapsed: Duration, now: MonotonicTime) {
@@ -21,21 +30,33 @@ fn Witness.capture(edit self, elapsed: Duration, now: MonotonicTime) {
   }
 
   if elapsed % 40ms != 0s { return }
-  picture = if @last_picture is some(last) and not @sender.wants_fresh(:picture) {
-    Frame { content: :picture, bytes: List.filled(3000, u8(0)), deadline, needs: [last] }
-  } else {
-    @fresh_pictures += 1
-    Frame { content: :picture, bytes: List.filled(20_000, u8(0)), deadline }
-  }
+  var needs = List<FrameId>()
+  if @last_picture is some(last) and not @sender.wants_fresh(:picture) { needs.push(last) }
+  (least_size, full_size) = if needs.is_empty() { (1000, 20_000) } else { (300, 3000) }
+  size = min(@sender.picture_allowance(now, deadline), full_size)
+  if size < least_size { return }
 
-  @last_picture = @sender.send(picture)
+  if needs.is_empty() { @fresh_pictures += 1 }
+  @last_picture =
+    @sender.send(Frame { content: :picture, bytes: List.filled(size, u8(0)), deadline, needs })
+}
+
+fn Witness.check_connection(edit self, elapsed: Duration) {
+  rate = @sender.estimated_rate()
+  is_poor = rate < poor_rate
+  if is_poor == @is_warned { return }
+  @is_warned = is_poor
+  verdict = if is_poor { "poor" } else { "good" }
+  Console.print("{elapsed}: the connection is {verdict}, at {rate.with_commas()} bytes a second")
 }
 
 fn main() {
   weather = Weather { jitter: 8ms, loss_percent: 4, outages: [(12s, 12.1s), (41s, 42.5s)] }
-  var to_court = Channel.new(weather, 1), to_witness = Channel.new(weather, 2)
+  widths: List<(Duration, Int)> = [(0s, 500_000), (20s, 60_000), (30s, 500_000)]
+  var to_court = Channel.new(Weather { ..weather, widths }, 1), to_witness = Channel.new(weather, 2)
   start = Clock.monotonic()
-  var witness = Witness { sender: Sender.new(session, bytes_per_second, start) }
+  options = Options { fitting: true }
+  var witness = Witness { sender: Sender.new(session, bytes_per_second, start, options) }
   var court = Receiver.new(session, start)
   var played = Map<Track, Int>(), elapsed = 0s
 
@@ -43,6 +64,7 @@ fn main() {
   while not witness.sender.is_finished() and elapsed < length + 5s {
     now = start + elapsed
     if elapsed < length { witness.capture(elapsed, now) } else { witness.sender.close() }
+    if elapsed % 1s == 0s { witness.check_connection(elapsed) }
 
     // Anyone can send to a socket, so a bad packet mustn't end the hearing.
     while to_witness.arrived(elapsed) is some(packet) {
