@@ -1,6 +1,6 @@
 // How large the next picture may be.
 import ./link { Link }
-import ./outbox { Outbox }
+import ./outbox { Outbox, allows_needs, cost_of }
 import ./speech { Speech }
 
 pub fn picture_allowance(
@@ -12,12 +12,26 @@ pub fn picture_allowance(
   deadline: Duration,
   max_needs: u16,
 ) -> Size {
+  claim every size: Size {
+    every need_count: u16 {
+      is_covered = need_count <= max_needs and allows_needs(pictures.max_packet_size, need_count)
+      if result > 0 and size <= result and is_covered {
+        bytes = sound.all_waiting()
+          + pictures.all_waiting()
+          + cost_of(pictures.max_packet_size, size, need_count)
+        pictures.has_room(size, need_count) and link.meets(deadline, bytes, now)
+      }
+    }
+  }
+
   waiting = sound.waiting_bytes() + pictures.waiting_bytes()
   time = link.time_left(deadline, now)
+  sendable = bytes_in(time, link.rate)
+  prove sendable == 0 or link.meets(deadline, sendable, now)
 
   // These two are promised, so they allow for as many needs as the picture could have.
   storable = pictures.largest_storable(max_needs)
-  timely = pictures.largest_within(bytes_in(time, link.rate) - waiting, max_needs)
+  timely = pictures.largest_within(sendable - waiting, max_needs)
 
   left_by_sound = bytes_in(first_sending_time(time, link), link.rate - speech.need())
   prudent = pictures.largest_within(left_by_sound - speech.frame_size - waiting, 1)
@@ -34,6 +48,8 @@ fn first_sending_time(time: Duration, link: Link) -> Duration {
 
 // The result stops far beyond the largest store.
 fn bytes_in(time: Duration, rate: Int) -> Size {
+  claim result == 0 or (time > 0s and result * 1_000_000 <= time.micros() * rate)
+
   if time <= 0s or rate <= 0 { return 0 }
   Int(min(i128(time.micros()) * i128(rate) / 1_000_000, 1 << 40))
 }

@@ -56,9 +56,20 @@ pub fn time_to_send(bytes: ByteTotal, rate: Rate) -> Duration {
 }
 
 pub fn Link.occupy(edit self, bytes: ByteTotal, now: Duration) {
+  claim if now >= old @free_at { @has_taken(bytes, old self, now) }
+
   @last_start = max(@free_at, now - burst)
   @last_size = bytes
   @free_at = @last_start + time_to_send(bytes, @rate)
+}
+
+// Whether a packet of this size went only once the link was free, and now holds it for as long as
+// the rate calls for. The longest Duration stands for forever.
+pub spec fn Link.has_taken(self, bytes: Int, before: Link, now: Duration) -> Bool {
+  held_for = @free_at.micros() - max(before.free_at, now - burst).micros()
+  now >= before.free_at
+    and @rate == before.rate
+    and (@free_at.micros() == 1 << 60 or bytes * 1_000_000 <= held_for * @rate)
 }
 
 // A higher rate applies to the last packet too, and a lower one only to those that follow.

@@ -167,11 +167,21 @@ pub fn Outbox.add(
         == old @given + [Original { content, bytes: old bytes, deadline, needs: old needs }]
   }
 
+  claim if succeeds or fails :too_large { allows_needs(@max_packet_size, old needs.size) }
+  claim if (old self).has_room(old bytes.size, old needs.size) {
+    not fails :too_large and if succeeds { @has_gained(old self, old bytes.size, old needs.size) }
+  }
+
   spec original = Original { content, bytes, deadline, needs }
+  spec has_room = @has_room(bytes.size, needs.size)
   var label = @label_for(content, bytes.size, needs)
   number = label.number
   @fresh_cost = max(label.piece_count, if label.needs.is_empty() { 0 } else { @fresh_cost })
   if @worst_standing(label.needs) is not :abandoned { @make_room(label.charge()) }
+
+  prove if has_room {
+    @floor == old @floor and identical(@frames, old @frames) and @used_bytes == old @used_bytes
+  }
 
   // Making room may have cost it one of its needs.
   standing = @worst_standing(label.needs)
@@ -191,6 +201,11 @@ pub fn Outbox.add(
     })
 
     @given = proof_only(@given + [original])
+    prove if has_room {
+      @floor == old @floor and identical(@frames.items()[..old @frames.size], old @frames.items())
+    }
+
+    prove if has_room { @all_waiting() == (old self).all_waiting() }
     @release()
     return number
   }
@@ -216,11 +231,18 @@ pub fn Outbox.add(
 
 fn Outbox.note_dependent(edit self, need: Serial, dependent: Serial) {
   claim @frames.size == old @frames.size
+  claim @keeps_all_of(old self) and @all_waiting() == (old self).all_waiting()
 
   if need >= @floor { @frames[need - @floor].last_dependent = dependent }
 }
 
 fn Outbox.label_for(self, content: Content, size: Size, take needs: List<Serial>) -> Label {
+  claim if succeeds {
+    result.piece_count == pieces_for(@max_packet_size, size, old needs.size)
+      and result.piece_count * result.max_packet_size()
+        <= cost_of(@max_packet_size, size, old needs.size)
+  }
+
   number = @next_number()
   if needs.any(need => need >= number) { fail Refused.unknown_need }
   if needs.any(need => need < number - @max_frames) { fail Refused.need_too_old }
@@ -239,6 +261,17 @@ fn Outbox.least_room(self, max_needs: u16) -> Int {
 
 // A frame of up to this size can be added without giving up another, unless it's zero.
 pub fn Outbox.largest_storable(self, max_needs: u16) -> Size {
+  claim every size: Size {
+    every need_count: u16 {
+      if result > 0
+          and size <= result
+          and need_count <= max_needs
+          and allows_needs(@max_packet_size, need_count) {
+        @has_room(size, need_count)
+      }
+    }
+  }
+
   // Needs take 3 bytes each of half a packet at most, and 8 each of the store.
   need_count = min(Int(max_needs), @max_packet_size / 6)
   free = @max_bytes - @used_bytes - 8 * need_count
@@ -248,6 +281,17 @@ pub fn Outbox.largest_storable(self, max_needs: u16) -> Size {
 
 // The packets of a frame of up to this size take no more than `bytes`, unless it's zero.
 pub fn Outbox.largest_within(self, bytes: Int, max_needs: u16) -> Size {
+  claim every size: Size {
+    every need_count: u16 {
+      if result > 0
+          and size <= result
+          and need_count <= max_needs
+          and allows_needs(@max_packet_size, need_count) {
+        cost_of(@max_packet_size, size, need_count) <= bytes
+      }
+    }
+  }
+
   room = @least_room(max_needs)
 
   // A prediction rounds each piece up, so it may count one more byte.
@@ -259,8 +303,15 @@ pub fn Outbox.largest_within(self, bytes: Int, max_needs: u16) -> Size {
 
 // The most that the packets of all its unsent and lost pieces take.
 pub fn Outbox.waiting_bytes(self) -> Int {
+  claim result == @all_waiting() >= 0
+
   var bytes = 0
-  for frame in @frames { bytes += frame.waiting_bytes() }
+  for at in 0..@frames.size {
+    invariant bytes == @frames.items()[..at].sum(frame => frame.all_waiting())
+
+    bytes += @frames[at].waiting_bytes()
+  }
+
   bytes
 }
 
@@ -268,6 +319,9 @@ fn Outbox.make_room(edit self, charge: Size) {
   require charge <= @max_bytes
   claim @frames.size < @max_frames and @used_bytes + charge <= @max_bytes
   claim @max_frames == old @max_frames and @max_bytes == old @max_bytes
+  claim if old @frames.size < @max_frames and old @used_bytes + charge <= @max_bytes {
+    identical(self, old self)
+  }
 
   while @frames.size >= @max_frames or @used_bytes + charge > @max_bytes {
     decreases @frames.size
@@ -344,9 +398,11 @@ pub fn Outbox.release(edit self) {
   claim @floor >= old @floor
     and identical(@frames.items(), (old @frames.items())[@floor - old @floor..])
   claim every at in 0..@floor - old @floor { (old @frames)[at].pieces.have_all_arrived() }
+  claim @all_waiting() <= (old self).all_waiting()
 
   while @frames.first() is some(oldest) and oldest.pieces.have_all_arrived() {
     decreases @frames.size
+    invariant @all_waiting() <= (old self).all_waiting()
 
     @drop_oldest()
   }
@@ -354,6 +410,7 @@ pub fn Outbox.release(edit self) {
 
 fn Outbox.drop_oldest(edit self) {
   require @frames.size > 0, @frames[0].pieces.lost == 0
+  claim @all_waiting() <= (old self).all_waiting()
 
   oldest = @frames.pop_front() else panic("there's a frame to drop")
   @used_bytes -= oldest.charge
@@ -519,6 +576,50 @@ pub spec fn Outbox.is_left_of(self, earlier: Outbox) -> Bool {
       :abandoned => true
     }
   }
+}
+
+// Whether a frame may have so many needs.
+pub spec fn allows_needs(packet_size: PacketSize, need_count: Size) -> Bool {
+  packet_size - wire.max_overhead(need_count) >= packet_size / 2
+}
+
+pub spec fn pieces_for(packet_size: PacketSize, size: Size, need_count: Size) -> Int {
+  max(size.ceil_div(max(packet_size - wire.max_overhead(need_count), 1)), 1)
+}
+
+// The most that such a frame's packets are predicted to take.
+pub spec fn cost_of(packet_size: PacketSize, size: Size, need_count: Size) -> Int {
+  size + pieces_for(packet_size, size, need_count) * (wire.max_overhead(need_count) + 1)
+}
+
+pub spec fn Outbox.has_room(self, size: Size, need_count: Size) -> Bool {
+  charge = size + pieces_for(@max_packet_size, size, need_count) + 8 * need_count
+  @frames.size < @max_frames and @used_bytes + charge <= @max_bytes
+}
+
+// Whether a frame of this size was added without loss to another, and delays the next by no more
+// than its cost.
+pub spec fn Outbox.has_gained(self, earlier: Outbox, size: Size, need_count: Size) -> Bool {
+  @keeps_all_of(earlier)
+    and @all_waiting() <= earlier.all_waiting() + cost_of(earlier.max_packet_size, size, need_count)
+}
+
+// Whether it still has every frame that wasn't finished with, in the same standing and with the
+// same pieces.
+pub spec fn Outbox.keeps_all_of(self, earlier: Outbox) -> Bool {
+  every at, before in earlier.frames {
+    before.pieces.have_all_arrived()
+      or (@frames.get(earlier.floor + at - @floor) is some(frame)
+        and frame.standing == before.standing
+        and identical(frame.pieces, before.pieces))
+  }
+}
+
+// The bytes of all the packets that are waiting, if each has the longest header.
+pub spec fn Outbox.all_waiting(self) -> Int { @frames.items().sum(frame => frame.all_waiting()) }
+
+spec fn Stored.all_waiting(self) -> Int {
+  (@pieces.unsent + @pieces.lost) * @label.max_packet_size()
 }
 
 // Whether the count of abandoned frames hasn't fallen, and has risen if this frame was kept.

@@ -65,6 +65,7 @@ pub fn Sender.new(
   options: Options = Options {},
 ) -> Sender {
   claim result.limits == options.limits
+  claim result.link.rate == rate and (result.fit is not none) == options.fitting
   claim result.session == session
     and result.script() == Script { sound: [], pictures: [], is_closed: false }
 
@@ -116,6 +117,18 @@ pub fn Sender.send(edit self, take frame: Frame) -> FrameId fails Refused {
       and original.matches(old frame)
       and original.deadline == (old frame).deadline - @origin
       and @script() == (old self).script().with_frame(original)
+  }
+
+  claim if (old frame).content is :picture {
+    (size, need_count) = (old frame.bytes.size, old frame.needs.size)
+    identical(self, Sender { ..old self, pictures: @pictures })
+      and if succeeds or fails :too_large {
+        outbox.allows_needs(old @pictures.max_packet_size, need_count)
+      }
+      and if (old @pictures).has_room(size, need_count) {
+        not fails :too_large
+          and if succeeds { @pictures.has_gained(old @pictures, size, need_count) }
+      }
   }
 
   Frame { content, bytes, deadline, needs } = take frame
@@ -186,6 +199,14 @@ fn Sender.write_packet(edit self, now: Duration) -> Bool {
 
   // Nothing is resent when its predicted arrival is past every deadline that it could serve.
   claim if result { @is_packet_timely(old self, now) }
+
+  // Whatever fitting does, each packet waits for the last to leave at the caller's rate.
+  claim @link.rate == old @link.rate
+  claim if result {
+    @link.has_taken(@packet.size, old @link, now)
+  } else {
+    @link.free_at == old @link.free_at
+  }
 
   if @phase is :finished or now < @link.free_at { return false }
   if now < @status_due and not @is_drained() {
@@ -278,6 +299,7 @@ fn Sender.write_next_piece(edit self, now: Duration) -> Bool {
 fn Sender.write_piece_of(edit self, track: Track, now: Duration) -> Bool {
   // No picture is sent or repaired while any sound is waiting for repair.
   proved require track is :sound or @sound.lost == 0
+  proved require now >= @link.free_at
   claim result or @outbox(track).lost == 0
   claim @script() == (old self).script()
   claim if result {
@@ -287,6 +309,7 @@ fn Sender.write_piece_of(edit self, track: Track, now: Duration) -> Bool {
   }
 
   claim if result { @is_packet_timely(old self, now) }
+  claim if result { @link.has_taken(@packet.size, old @link, now) } else { @link == old @link }
 
   paced = @link_for(track)
   edit store = if track is :sound { @sound } else { @pictures }
@@ -315,9 +338,10 @@ fn Sender.write_piece_of(edit self, track: Track, now: Duration) -> Bool {
 fn Sender.write_piece(edit self, track: Track, number: Int, index: Int, now: Duration) {
   spec before = (old self).outbox(track)
 
-  proved require @outbox(track).has_piece(number, index)
+  proved require @outbox(track).has_piece(number, index) and now >= @link.free_at
   claim @script() == (old self).script() and @outbox(track).has_nothing_more_unsent(before)
   claim every other: Int { @outbox(track).is_kept(other) == before.is_kept(other) }
+  claim @link.has_taken(@packet.size, old @link, now)
   claim @packet.size <= before.frames[number - before.floor].label.max_packet_size()
   claim wire.decode(@packet, @session) is :piece(header, label, bytes)
     and label.content.track() == track
@@ -352,6 +376,7 @@ fn Sender.write_piece(edit self, track: Track, number: Int, index: Int, now: Dur
 // One from a receiver that has since been replaced is ignored.
 pub fn Sender.receive(edit self, packet: [u8], now: MonotonicTime) fails BadPacket {
   claim @script() == (old self).script()
+  claim @link.rate == old @link.rate and @link.free_at == old @link.free_at
 
   time = now - @origin
   decoded = wire.decode(packet, @session) catch _ { fail BadPacket.damaged }
@@ -407,6 +432,8 @@ pub fn Sender.wake_at(self) -> MonotonicTime? {
 // The sender never goes faster than this, and only goes slower if it's fitting. A higher rate takes
 // effect at once, at least for sound, so ask `wake_at` again.
 pub fn Sender.set_rate(edit self, rate: Rate) {
+  claim @link.rate == rate
+
   was_free_at = @link.free_at
   @link.set_rate(rate)
   if @link.free_at < was_free_at {
@@ -416,7 +443,12 @@ pub fn Sender.set_rate(edit self, rate: Rate) {
 
 // How many bytes a second the link is thought to carry, up to the caller's rate. With fitting off,
 // it's that rate.
-pub fn Sender.estimated_rate(self) -> Rate { @link_for(:picture).rate }
+pub fn Sender.estimated_rate(self) -> Rate {
+  claim min(@speech.need(), @link.rate) <= result <= @link.rate
+  claim if @fit is none { result == @link.rate }
+
+  @link_for(:picture).rate
+}
 
 pub fn Sender.round_trip(self) -> Duration { @link.round_trip }
 
@@ -442,3 +474,30 @@ pub fn Sender.close(edit self) {
 
 // Whether the receiver has confirmed the end, so that its list of missing sound is complete.
 pub fn Sender.is_finished(self) -> Bool { @phase is :finished }
+
+// Makes the two calls that an encoder does, so that there can be claims about both.
+internal fn send_if_allowed(
+  edit sender: Sender,
+  picture: Frame,
+  now: MonotonicTime,
+  max_needs: u16,
+) -> Bool fails Refused {
+  require picture.content is :picture and picture.needs.size <= max_needs
+  spec before = old sender.pictures
+
+  claim never fails :too_large
+
+  // No frame is pushed out or given up.
+  claim identical(sender.sound, old sender.sound) and sender.pictures.keeps_all_of(before)
+
+  // All that's then waiting, with its headers, is predicted to arrive by the picture's deadline.
+  claim if succeeds and result {
+    waiting = sender.sound.all_waiting() + sender.pictures.all_waiting()
+    sender.link_for(:picture).meets(picture.deadline - sender.origin, waiting, now - sender.origin)
+  }
+
+  allowed = sender.picture_allowance(now, picture.deadline, max_needs)
+  if allowed == 0 or picture.bytes.size > allowed { return false }
+  _ = sender.send(picture)
+  true
+}
