@@ -87,9 +87,11 @@ pub fn Fit.note_report(edit self, echo: Echo, now: Duration, ceiling: Rate) {
   @silence = none
   if @gauge.note_report(echo, now) is some(reading) {
     @reading = reading
-    if reading.queue > reading.jitter.clamp(least_jitter, most_jitter) or reading.is_lossy {
+    has_queue = reading.queue > reading.jitter.clamp(least_jitter, most_jitter)
+    if has_queue or reading.has_crept or reading.is_lossy {
       @back_off(reading)
     } else {
+      // The target runs ahead of the trials, so that a good one takes effect at once.
       @grow(min(ceiling, 4 * (@trials.fastest else 0)))
       @trials.probe_if_due(now)
     }

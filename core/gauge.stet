@@ -1,5 +1,6 @@
 // Reads from one receiver's reports how much the link is delivering, and whether it's overloaded.
 // The reports are gathered into rounds, and each round gives a reading.
+import ./link { drift_divisor }
 import ./wire { Echo }
 
 const round_length = 100ms
@@ -7,6 +8,9 @@ const round_length = 100ms
 // The least delay of this many rounds is taken to have met no queue. That's long enough for a queue
 // of a second to drain, and a longer route is only mistaken for a queue until then.
 const remembered_rounds = 50
+
+// A smaller rise in the delay may be chance.
+const least_rise = 10ms
 
 // A packet's delay is its arrival time less its sending time, which includes the clocks' offset.
 type Round {
@@ -30,6 +34,8 @@ pub data Reading {
   is_overfull: Bool = false,
   // Whether heavy loss has lasted for about a second.
   is_lossy: Bool = false,
+  // Whether the least delay has just risen. A queue that grows very slowly shows only in that.
+  has_crept: Bool = false,
 }
 
 type Latest { echo: Echo, round_began: Duration, span_began: Duration, least_delay: Duration? }
@@ -39,6 +45,8 @@ pub type Gauge {
   tally: Tally = Tally {},
   latest: Latest? = none,
   least_delay: Duration = 0s,
+  // How far that has risen since a reading last said so, beyond what drift explains.
+  creep: Duration = 0s,
 }
 
 pub fn Gauge.new() -> Gauge { Gauge {} }
@@ -67,6 +75,7 @@ pub fn Gauge.note_report(edit self, echo: Echo, now: Duration) -> Reading? {
   is_stale = echo.arrived_at <= latest.echo.arrived_at and echo.sent_at <= latest.echo.sent_at
   if is_stale { return none }
   @tally.overtaken_by = max(@tally.overtaken_by, latest.echo.sent_at - echo.sent_at)
+  @creep -= max(@least_delay - delay_of(echo), 0s)
   @least_delay = min(@least_delay, delay_of(echo))
   least_delay = min(latest.least_delay else delay_of(echo), delay_of(echo))
   if now - latest.round_began < round_length {
@@ -76,10 +85,18 @@ pub fn Gauge.note_report(edit self, echo: Echo, now: Duration) -> Reading? {
 
   span = echo.arrived_at - latest.span_began
   latest = Latest { echo, round_began: now, span_began: echo.arrived_at, least_delay: none }
+  @end_round(least_delay, span)
+}
+
+fn Gauge.end_round(edit self, least_delay: Duration, span: Duration) -> Reading? {
   if @rounds.size == remembered_rounds { _ = @rounds.remove(0) }
   @rounds.push(Round { least_delay, span, tally: replace(edit @tally, Tally {}) })
-  @least_delay = (try @rounds.min_by(round => round.least_delay)).least_delay
-  @reading()
+  quickest = (try @rounds.min_by(round => round.least_delay)).least_delay
+  @creep = max(@creep + (quickest - @least_delay) - span / drift_divisor, 0s)
+  @least_delay = quickest
+  reading = try @reading()
+  if reading.has_crept { @creep = 0s }
+  reading
 }
 
 // When the echoed packet would have been sent, to arrive when it did without being held up.
@@ -100,9 +117,10 @@ fn Gauge.reading(self) -> Reading? {
     delivered: bytes * 1_000_000 / max(previous.span + last.span, round_length).micros(),
     queue: last.least_delay - @least_delay,
     jitter: (try @rounds.max_by(round => round.tally.overtaken_by)).tally.overtaken_by,
-    is_overfull: last.least_delay - previous.least_delay > 10ms
+    is_overfull: last.least_delay - previous.least_delay > least_rise
       or lose_heavily(recent.last_items(4)),
     is_lossy: recent.size == 12 and recent.chunks(4).all(lose_heavily),
+    has_crept: @creep > least_rise,
   }
 }
 

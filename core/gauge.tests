@@ -45,6 +45,18 @@ test "a longer route looks like a steady queue, and only for a while" {
   expect gauge.watch(3s, 7s, _ => 100ms) == clear
 }
 
+test "a queue that grows very slowly is noticed, and a clock that drifts isn't" {
+  (divisor, expected) = each((500, 4), (10_000, 0))
+  var gauge = Gauge.new(), noticed = 0
+  for tick in 0..1500 {
+    sent_at = tick * 20ms
+    echo = Echo { sent_at, arrived_at: sent_at + sent_at / divisor, held_for: 0s }
+    if gauge.note_report(echo, sent_at + 200ms)?.has_crept == true { noticed += 1 }
+  }
+
+  expect noticed == expected
+}
+
 test "a clock that jumps isn't a queue" {
   var gauge = after_clear_second()
   expect gauge.watch(1s, 1.5s, _ => 30ms, 7h + 10s) == clear

@@ -13,7 +13,7 @@ pub type ByteTotal = Int where 0 <= it <= 1 << 40
 pub const burst = 2ms
 
 // The two clocks are taken to drift apart by at most one part in this many.
-const drift_divisor = 5000
+pub const drift_divisor = 5000
 
 // How long the estimate of the receiver's clock outlasts the last report. It may have drifted by
 // 12 ms then, and would in the end make every frame seem late.
