@@ -9,6 +9,9 @@ const round_length = 100ms
 // of a second to drain, and a longer route is only mistaken for a queue until then.
 const remembered_rounds = 50
 
+// An average over longer than this, as when reports were lost, may hide that the link has narrowed.
+const longest_average = 1s
+
 // A smaller rise in the delay may be chance.
 const least_rise = 10ms
 
@@ -114,7 +117,7 @@ fn Gauge.reading(self) -> Reading? {
   bytes = previous.tally.bytes + last.tally.bytes
   recent = @rounds.last_items(12)
   Reading {
-    delivered: bytes * 1_000_000 / max(previous.span + last.span, round_length).micros(),
+    delivered: rate_of(bytes, max(previous.span + last.span, round_length)),
     queue: last.least_delay - @least_delay,
     jitter: (try @rounds.max_by(round => round.tally.overtaken_by)).tally.overtaken_by,
     is_overfull: last.least_delay - previous.least_delay > least_rise
@@ -122,6 +125,13 @@ fn Gauge.reading(self) -> Reading? {
     is_lossy: recent.size == 12 and recent.chunks(4).all(lose_heavily),
     has_crept: @creep > least_rise,
   }
+}
+
+// In bytes a second. This is zero if the time is too long to say anything of the link as it is now.
+pub fn rate_of(bytes: Size, time: Duration) -> Size {
+  require time > 0s
+
+  if time > longest_average { 0 } else { bytes * 1_000_000 / time.micros() }
 }
 
 // Whether more than 15% of their packets were lost.

@@ -112,7 +112,7 @@ pub fn Trials.note_report(
 
 // An eighth is taken off, since short words spend more of the link on UDP's and IP's headers.
 fn Burst.rate(self, cleared_at: Duration) -> Size {
-  @bytes * 875_000 / (max(cleared_at - @first_sent_at, 0s) + timing_error).micros()
+  gauge.rate_of(@bytes, max(cleared_at - @first_sent_at, 0s) + timing_error) * 7 / 8
 }
 
 // Trials that end close together share an entry, so that the list stays short.

@@ -36,3 +36,13 @@ test "a probe stands in for pictures after a second, and ends when its last stat
   trials.note_report(2s + 1us, 2.008s, Reading {}, 2.07s)
   expect trials.fastest == 67_200
 }
+
+test "a report that ends a long silence shows nothing of the link as it is now" {
+  var trials = Trials.new()
+  for _ in 0..200 {
+    trials.note_arrival(Flight { track: :picture, frame: 0, index: 0, size: 1000, sent_at: 0s })
+  }
+
+  trials.note_report(10s, 10s, Reading {}, 10.06s)
+  expect trials.fastest == 0
+}
