@@ -91,8 +91,7 @@ pub fn Fit.note_report(edit self, echo: Echo, now: Duration, ceiling: Rate) {
     if has_queue or reading.has_crept or reading.is_lossy {
       @back_off(reading)
     } else {
-      // The target runs ahead of the trials, so that a good one takes effect at once.
-      @grow(min(ceiling, 4 * (@trials.fastest else 0)))
+      @grow(ceiling)
       @trials.probe_if_due(now)
     }
   }
@@ -104,6 +103,7 @@ fn Fit.back_off(edit self, reading: Reading) {
   // A link that keeps up with a pace that was cut hasn't become any narrower.
   is_news = @calm_readings > 0 or reading.is_overfull or reading.delivered > @capacity
   if is_news { @capacity = reading.delivered }
+  if reading.is_overfull { @trials.forget_earlier() }
   @target = @draining(reading.queue)
   @calm_readings = 0
 }
@@ -112,9 +112,15 @@ fn Fit.draining(self, queue: Duration) -> Size {
   @capacity * (drain_time - queue.clamp(least_cut, drain_time)).ms() / drain_time.ms()
 }
 
-// It grows gently at first, while it's near the capacity, and by up to a twentieth each time.
-fn Fit.grow(edit self, limit: Size) {
+// It grows by a twentieth if the trials show plenty of room. Otherwise it starts far more gently,
+// so that a queue is noticed while it's still short. The extra bytes get it started from nothing.
+fn Fit.grow(edit self, ceiling: Rate) {
   @calm_readings += 1
-  grown = @target + @target * min(@calm_readings, 20) / 400 + 50
+  fastest = @trials.fastest else 0
+  haste = if fastest > 2 * @target { 20 } else { min(@calm_readings / 10 + 1, 20) }
+  grown = @target + (@target + 1000) * haste / 400
+
+  // The target may run ahead of the trials, so that a good one takes effect at once.
+  limit = min(ceiling, 4 * fastest)
   @target = max(max(@target, @draining(0s)), min(grown, limit))
 }

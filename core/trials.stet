@@ -110,6 +110,9 @@ pub fn Trials.note_report(
   @fastest = @outcomes.max_by(outcome => outcome.rate)?.rate else 0
 }
 
+// Keeps only the latest, since the link may have narrowed after the others.
+pub fn Trials.forget_earlier(edit self) { @outcomes = copy @outcomes.last_items(1) }
+
 // An eighth is taken off, since short words spend more of the link on UDP's and IP's headers.
 fn Burst.rate(self, cleared_at: Duration) -> Size {
   gauge.rate_of(@bytes, max(cleared_at - @first_sent_at, 0s) + timing_error) * 7 / 8

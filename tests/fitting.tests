@@ -171,6 +171,47 @@ test "a new receiver joins on a narrowed link, whatever its clock reads" {
   hearing.run_until(20s)
   hearing.rig.restart()
   hearing.rig.booted_at = each(1h, -1h)
+
+  // Its first deadlines are also off by as long as its first packet queued.
+  hearing.rig.clock_error += 80ms
   (missing, shown) = hearing.finish(25s, 50s)
   expect missing.all(gap => gap.end <= 21s) and shown.count >= 550
+}
+
+test "from 5 s after a link narrows, pictures cost no speech, whatever its width and its length" {
+  there = Weather {
+    ..narrowing(2s, each(15_000, 22_000, 40_000), each(200ms, 1s)),
+    delay: each(5ms, 100ms),
+  }
+
+  var hearing = Hearing.new(there, Weather { delay: there.delay }, each(:cut, :full))
+  hearing.witness.budget = there.delay + 250ms
+  hearing.rig.clock_error += 5ms  // The first packets take this long to pass the router.
+  (missing, _) = hearing.finish(0s, 25s)
+  expect missing.all(gap => gap.end <= 7s)
+}
+
+test "pictures return even if there's no sound, and the link has carried next to nothing" {
+  var hearing = Hearing.new(Weather { widths: [(0s, wide), (2s, 1000), (10s, wide)], queue: 1s })
+  hearing.witness.sound = :off
+  (_, shown) = hearing.finish(25s, 27s)
+  expect shown.at_full_size == 50
+}
+
+test "the sender keeps to its estimate, however much is waiting" {
+  var hearing = Hearing.new(narrowing(2s, 60_000, 1s), sizing: :full)
+  hearing.witness.budget = 60s
+  hearing.run_until(7s)
+  before = hearing.rig.sent_bytes
+  estimate = hearing.mean_estimate_until(17s)
+  expect ((hearing.rig.sent_bytes - before) / 10 - estimate).abs() <= estimate / 50
+}
+
+test "one that joins while the queue is full doesn't take that for the route" {
+  var hearing = Hearing.new(narrowing(2s, 15_000, each(200ms, 1s)), sizing: each(:cut, :full))
+  hearing.run_until(2.3s)
+  hearing.rig.restart()
+  hearing.rig.clock_error += 1s
+  (missing, _) = hearing.finish(0s, 15s)
+  expect missing.all(gap => gap.end <= 7s)
 }

@@ -24,6 +24,7 @@ pub unique data Rig {
   sent: Map<FrameId, Frame> = Map(),
   // When the packets so far will all have left, at the rate.
   link_free_at: Duration = 0s,
+  sent_bytes: Int = 0,
   backlog: Backlog = Backlog.new(),
   // How many words were repaired while a picture waited for repair.
   words_put_first: Int = 0,
@@ -155,6 +156,7 @@ fn Rig.check_turn(edit self, work: Work) {
 // A sender that was idle may catch up by 2 ms.
 fn Rig.occupy_link(edit self, size: Size) {
   expect @now >= @link_free_at
+  @sent_bytes += size
   time_to_send = (size * 1_000_000).ceil_div(@rate) * 1us
   @link_free_at = max(@link_free_at, @now - 2ms) + time_to_send
 }

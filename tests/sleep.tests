@@ -1,12 +1,13 @@
 // A monotonic clock stops while its machine sleeps, so the gap between the two clocks can jump.
-import mediarepair { Content, Frame, Receiver, Sender, Stretch }
+import mediarepair { Content, Frame, Options, Receiver, Sender, Stretch }
 import ../demo/network { Channel, Weather }
 
 const start = MonotonicTime.distant_past()
 
 // A witness's laptop sleeps from 2 s to 12 s, and wakes on a slower network.
 test "words are heard again as soon as the sender wakes" {
-  var sender = Sender.new(1, 100_000, start), receiver = Receiver.new(1, start)
+  var sender = Sender.new(1, 100_000, start, Options { fitting: each(false, true) })
+  var receiver = Receiver.new(1, start)
   var there = Channel.new(Weather {}, 1), back = Channel.new(Weather {}, 2)
   for tick in 0..3200 {
     time = tick * 5ms
