@@ -16,9 +16,14 @@ unique type Call {
   heard: Duration = 0s,
 }
 
-fn Call.new(weather: Weather, rate: Int, limits: Limits = Limits {}) -> Call {
+fn Call.new(
+  weather: Weather,
+  rate: Int,
+  limits: Limits = Limits {},
+  fitting: Bool = false,
+) -> Call {
   Call {
-    sender: Sender.new(1, rate, origin, Options { limits }),
+    sender: Sender.new(1, rate, origin, Options { limits, fitting }),
     receiver: Receiver.new(1, origin, limits),
     there: Channel.new(weather, 1),
     back: Channel.new(weather, 2),
@@ -76,20 +81,26 @@ fn Call.finish(take self, title: Str, began: MonotonicTime) -> Int {
 }
 
 // Sound, and 25 pictures a second at 2 Mbit/s, with 3% of the packets lost each way.
-pub fn hearing(minutes: Int) -> Int {
+pub fn hearing(minutes: Int, fitting: Bool = false) -> Int {
   began = Clock.monotonic()
-  var call = Call.new(Weather { jitter: 5ms, loss_percent: 3 }, 500_000), needs = List<FrameId>()
+  var call = Call.new(Weather { jitter: 5ms, loss_percent: 3 }, 500_000, fitting: fitting)
+  var needs = List<FrameId>()
   for _ in 0..minutes * 60 * 25 {
     if call.sender.wants_fresh(:picture) { needs = [] }
     size = if needs.is_empty() { 60_000 } else { 10_000 }
-    needs = [call.send(:picture, size, 300ms, needs)]
+    now = origin + call.elapsed
+    allowed = if fitting { call.sender.picture_allowance(now, now + 300ms) } else { size }
+    if allowed > 0 {
+      needs = [call.send(:picture, min(size, allowed), 300ms, needs)]
+    }
+
     for _ in 0..2 {
       _ = call.speak(300ms)
       for _ in 0..10 { call.tick() }
     }
   }
 
-  call.finish("a hearing of {minutes} minutes", began)
+  call.finish("a {if fitting { "fitted " } else { "" }}hearing of {minutes} minutes", began)
 }
 
 // One picture that nearly fills the store, with a fifth of the packets lost.
@@ -117,7 +128,7 @@ pub fn full_store(max_frames: Int, is_tangled: Bool) -> Int {
 }
 
 fn main() {
-  _ = hearing(8 * 60)
+  for fitting in [false, true] { _ = hearing(8 * 60, fitting) }
   for size in [8 << 20, 1 << 30] { _ = largest_picture(size) }
   for is_tangled in [false, true] { _ = full_store(1024, is_tangled) }
   _ = full_store(16_384, false)

@@ -3,7 +3,10 @@ import ../bench/main as bench
 
 fn main() {
   // Of 270,000 frames, a few lose every copy that there's time to send.
-  if bench.hearing(60) > 30 { panic("too many of the hearing's frames weren't played") }
+  for fitting in [false, true] {
+    if bench.hearing(60, fitting) > 30 { panic("too many of the hearing's frames weren't played") }
+  }
+
   if bench.largest_picture(8 << 20) > 0 { panic("the largest picture wasn't played") }
   for is_tangled in [false, true] {
     if bench.full_store(1024, is_tangled) > 0 { panic("a full store wasn't repaired") }
