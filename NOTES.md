@@ -1,7 +1,8 @@
 # Notes
 
 ## Open questions
-None.
+- **Should fitting make packets smaller on a thin link?** It keeps to `max_packet_size`, and a word has to wait for a picture's packet that's ahead of it. So with 9,000-byte packets on a link of 15,000 bytes a second, an encoder that ignores the allowance still costs speech.
+- **Is 200 ms short enough as the least queue behind which speech is safe?** Shorter ones can overflow while the sender feels for the link's pace. README.md gives the figures.
 
 ## Rules that must always hold
 1. Nobody is handed a frame before they've been handed every frame that it needs.
@@ -14,7 +15,7 @@ None.
    - If the sender's machine sleeps while reports are lost, that looks like a slow link. Its words are listed as late until a minute has passed without reports. After that they're played, as are words on a link that has really become slow.
    - Before any report has come, a word whose deadline is nearer than half of `assumed_round_trip` is judged late, however quick the link is.
 8. Once the sender has heard from a new receiver, `can_build_on` is false for every frame that it can never be given.
-9. A picture within a nonzero allowance, given at once, fits the store without loss to another frame, and is predicted to be in time.
+9. A picture within a nonzero allowance, given at once, fits the store without loss to another frame, and is predicted to be in time. If it has over 1,024 needs, the caller has to say so.
 10. Whatever reports come, fitting never takes the sender, or its estimate, above the caller's rate.
 
 Rules 1, 4 and 6 hold for each receiver by itself, from time zero. All hold with fitting on or off, and predictions of arrival use the pace at which the sender is really going.
@@ -41,9 +42,14 @@ Rules 1, 4 and 6 hold for each receiver by itself, from time zero. All hold with
 - A frame takes up its bytes in a store, and 1 more for each packet and 8 for each need.
 - A frame is refused, and nothing changes, if it would take up more than its store, needs a frame more than `max_frames` back, has needs that would fill half a packet (over 170 by default), is sound that overlaps the last, or comes after `close`. Refused sound is listed only once later sound has been accepted.
 - A frame counts against the store's limit until all older frames of its track are settled.
-- The sender sends a status every 100 ms, even when it's idle. Neither end gives up on a silent peer by itself.
+- The sender sends a status every 100 ms, even when it's idle, and more if it's fitting and has no pictures. Neither end gives up on a silent peer by itself.
 - The clerk's list grows by one entry for each gap, without a limit.
 - The allowance leaves room for the sound that keeps coming, and for a repair where the deadline has time for one. It's zero once the sender is closed, and it's only advice.
+- A deadline has time for a repair if the quickest would leave a quarter of the time for sending the picture.
+- The allowance allows for needs that fill half of each packet, unless `max_needs` rules that out. So by default it's at most half of what could be sent, and is zero if the store has under about 1,600 bytes free.
+- What the sound needs is its average over about the last half second, with headers and statuses. An empty frame doesn't lower it. The estimate is never below that, unless the caller's rate is.
+- With fitting on, a word's repair keeps to the fitted pace until a report shows that it's lost. So a word that's really lost while the reports are may not be repaired.
+- A sender that's fitting starts at the caller's rate. If that's raised, pictures may take some seconds to follow.
 - With fitting on, pictures and their repairs give way first, and the sender is never slowed below what the sound needs. A raised rate takes effect at once for sound.
-- From 5 s after a link narrows, pictures cost no speech, if it loses only its overflow, queues up to 1 s and carries twice what the sound needs, and words have 250 ms to spare.
+- From 5 s after a link narrows, pictures cost no speech, if it loses only its overflow, queues from 200 ms to 1 s and carries twice what the sound needs, and words have 250 ms to spare.
 - Pictures are back within 15 s of a link's widening. Random loss of 5%, jitter or a longer route doesn't keep them small.

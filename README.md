@@ -47,13 +47,15 @@ fn main() {
 heard: guilty
 missing: [0s to 20ms]
 ```
-demo/main.stet is a minute's hearing, with pictures, over a bad network. Build it with `stet build demo/main.stet -o tmp/demo`.
+demo/main.stet is a minute's hearing, with pictures, over a bad network that narrows. Build it with `stet build demo/main.stet -o tmp/demo`.
 
 | Call | What it does |
 |-|-|
 | `sender.send(frame)` | Queues a frame, and returns the id by which later frames can need it. |
 | `sender.wants_fresh(track)` | Says that the next frame should need no others. Ask before you encode each one. |
 | `sender.can_build_on(id)` | Says whether a frame is still worth needing, for encoders that choose their references. |
+| `sender.picture_allowance(now, deadline)` | Says how many bytes the next picture may have. Zero means skip it. |
+| `sender.estimated_rate()` | What the link is thought to carry, up to your rate. With fitting off, it's your rate. |
 | `next_packet(now)` | Returns a packet for the other end. Call it until it returns none. |
 | `receive(packet, now)` | Takes a packet from the other end. The receiver's returns the frames that are ready. |
 | `wake_at()` | Says when to call `next_packet` again if nothing else happens. |
@@ -66,10 +68,47 @@ demo/main.stet is a minute's hearing, with pictures, over a bad network. Build i
 - **Frames come out as soon as they're ready,** so a repaired one may follow a later one that didn't need it. Play sound by its stretch.
 - **Give both ends the same `Limits`.** By default a packet has up to 1,200 bytes, and the sender stores 1 MiB of sound, 8 MiB of pictures and 1,024 frames of each. A full store gives up its oldest frames.
 - **The receiver's deadlines are estimates.** Lopsided delays, or a slow link before the first report, can make it misjudge a deadline either way: it may list a word that came in time, or play one that came late. So can a slow link after a minute without reports.
-- **There's no encryption, authentication or congestion control.** A checksum only rejects damage and other sessions' packets, so use DTLS or a VPN. Set the rate with `set_rate`.
+- **There's no encryption or authentication.** A checksum only rejects damage and other sessions' packets, so use DTLS or a VPN.
 - **If the receiver restarts, make a new one** with the same session number and limits. Once the sender hears from it, `wants_fresh` and `can_build_on` say what it lacks. Its list starts at time zero, so it includes what only the old receiver played.
 - **If the sender restarts, start a new pair,** with a new session number.
 - A sender and a receiver carry one direction. For two, use two pairs.
+
+## Fit the pictures to the link
+Turn on `fitting`, and ask for an allowance just before you encode each picture.
+
+```stet
+import court/mediarepair { Frame, FrameId, Options, Sender }
+
+// Returns the id of the picture, or none if it was skipped.
+fn give_picture(edit sender: Sender, last: FrameId?, now: MonotonicTime) -> FrameId? {
+  var needs = List<FrameId>()
+  if last is some(id) and not sender.wants_fresh(:picture) { needs.push(id) }
+  (least_size, full_size) = if needs.is_empty() { (1000, 20_000) } else { (300, 3000) }
+
+  deadline = now + 300ms
+  size = min(sender.picture_allowance(now, deadline), full_size)
+  if size < least_size { return none }
+  bytes = List.filled(size, u8(0))  // Have your encoder make no more than this.
+  sender.send(Frame { content: :picture, bytes, deadline, needs })
+}
+
+fn main() {
+  now = Clock.monotonic()
+  var sender = Sender.new(42, 250_000, now, Options { fitting: true })
+  var last: FrameId? = none
+  last = give_picture(edit sender, last, now) else last
+  if sender.estimated_rate() < 70_000 { Console.print("the connection is poor") }
+}
+```
+
+**The allowance** is advice, and works with fitting on or off. A picture within it fits the store, and is predicted to be in time after all that's waiting. It leaves room for the sound, and for a repair if the deadline has time for one. It covers a picture with up to 1,024 needs. Pass `max_needs` if yours may have more, or to be allowed more bytes for fewer.
+
+**Fitting** keeps pictures to the pace that the link carries, and your rate stays the ceiling. Sound that's new or known to be lost still goes at your rate, and pictures get what it leaves.
+- The pace is cut when reports show a queue of over 30 ms, and grows while they don't. It's never much more than the link was seen to carry in the last 2 s. When there are no pictures to show that, the sender times the link with up to 50 small packets a second.
+- While reports are missing the pace is halved, and after half a second it's little more than the sound needs.
+- **Loss counts as a narrow link only if it's over 15% for about a second.** Any less is taken to be random. So a link whose queue is too short to measure, or never drains, may go on losing that much, words included, and the estimate may be too high. A wide link that loses more gets few pictures.
+- **Speech is only safe behind a queue of about 200 ms or more,** and if a full packet crosses the link in about 100 ms. In trials on narrow links, a queue of 100 ms sometimes lost a few words a minute, and one of 50 ms could lose seconds. The default packet suits links down to about 12,000 bytes a second, so lower `max_packet_size` for thinner ones.
+- **Cut a fresh picture down, and don't wait for its full size.** With no pictures to time, jitter or coarse timers can keep the estimate low until some are sent.
 
 ## How it chooses
 Packets go in this order: sound repairs, new sound, picture repairs, new pictures. But new sound goes before a repair whose loss no report has shown, since it may be only the reports that are lost.
@@ -103,7 +142,9 @@ They don't say that anything gets through, or that a hearing ends as `:complete`
 - No bytes can make the packet decoder panic.
 
 **Proved of the sender**
-- A packet that repeats a piece is predicted to meet the deadline of its frame, or of one that depends on it and isn't abandoned or written off. The prediction counts the wait for the link, the time to send that packet, and the transit time. Estimating the transit time, and keeping to the rate, are only tested.
+- A packet that repeats a piece is predicted to meet the deadline of its frame, or of one that depends on it and isn't abandoned or written off. The prediction counts the wait for the link and the time to send that packet, at the fitted pace where that applies, and the transit time. Estimating the pace and the transit time is only tested.
+- Each packet waits until the last has left at your rate, less 2 ms after a pause, and no report changes that rate or that wait. The estimate is never above your rate, and is that rate with fitting off.
+- A picture that's within a nonzero allowance and `max_needs`, and is given at once, isn't refused for its size, and no other frame is pushed out or given up for it. It and all that's waiting, with the longest headers, are then predicted to arrive by its deadline. That the allowance is ever above zero, and leaves room for sound and repairs, is only tested.
 - After a true report on a newer packet, from the receiver that it takes to be current, its estimate of the receiver's clock is off by at most twice that packet's round trip, whatever either clock did before. That it's usually far closer is only tested.
 - No picture is sent or repaired while a piece of sound that's known to be lost is waiting. Noticing losses, and not abandoning sound too soon, are only tested.
 - A track's store never has more frames, or more bytes of frames, than the limits that you gave, and the log of sent packets never outgrows the size that it was made with.
@@ -115,6 +156,7 @@ They don't say that anything gets through, or that a hearing ends as `:complete`
 - That the sender notices a new receiver, stops building on what that lacks, and ignores the old one's reports.
 - That a raised rate takes effect at once, and that no run of rates beats the highest.
 - Whole hearings with loss, reordering, repeats, outages, full stores and unrelated clocks. These check from outside that frames get through, and that packets keep to the rate and to `max_packet_size`. They work out from the packets and reports what's waiting, and check that nothing goes out of turn. They also check the proved rules on delivery, resending and the list.
+- That fitting finds the link's pace, keeps pictures from costing speech from 5 s after it narrows, and brings them back within 15 s of its widening, on a simulated link. It hasn't been tried on a real network, or against competing traffic.
 - That a report reads back as it was written.
 - That a faulty peer can't crash either end, or make the receiver store more frames than its limits allow.
 
@@ -124,6 +166,7 @@ These are from bench/main.stet, on one core, for both ends and the simulated net
 | Load | Time |
 |-|-|
 | An 8-hour hearing at 2 Mbit/s with 3% loss: 8.9 million packets | 8 to 11 s, or about 1 µs a packet |
+| The same, with fitting and the allowance | About the same |
 | One picture of 8 MiB, or of 1 GiB, with 20% loss | 24 ms, or 3 s |
 | A default store of 1,024 sound frames, all lost | 20 ms, or 1.3 s if 512 of them share one long chain |
 | 16,384 stored frames, all lost | 5 s |
