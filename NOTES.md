@@ -46,7 +46,7 @@ Rules 1, 4 and 6 hold for each receiver by itself, from time zero. All hold with
 - The clerk's list grows by one entry for each gap, without a limit.
 - The allowance leaves room for the sound that keeps coming, and for a repair where the deadline has time for one. It's zero once the sender is closed, and it's only advice.
 - A deadline has time for a repair if the quickest would leave a quarter of the time for sending the picture.
-- The allowance allows for needs that fill half of each packet, unless `max_needs` rules that out. So by default it's at most half of what could be sent, and is zero if the store has under about 1,600 bytes free.
+- The allowance allows for needs that fill half of each packet, unless `max_needs` rules that out. So with the default limits it's at most half of what could be sent beside the sound, and is zero if the store has under about 1,600 bytes free.
 - What the sound needs is its average over about the last half second, with headers and statuses. An empty frame doesn't lower it. The estimate is never below that, unless the caller's rate is.
 - With fitting on, a word's repair keeps to the fitted pace until a report shows that it's lost. So a word that's really lost while the reports are may not be repaired.
 - A sender that's fitting starts at the caller's rate. If that's raised, pictures may take some seconds to follow.

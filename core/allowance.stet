@@ -3,6 +3,9 @@ import ./link { Link }
 import ./outbox { Outbox, allows_needs, cost_of }
 import ./speech { Speech }
 
+// A tag, three times, two frame numbers and a checksum.
+const max_status_size = 46
+
 pub fn picture_allowance(
   sound: Outbox,
   pictures: Outbox,
@@ -24,17 +27,18 @@ pub fn picture_allowance(
     }
   }
 
-  waiting = sound.waiting_bytes() + pictures.waiting_bytes()
+  // A word and a status may be due at any moment.
+  ahead = sound.waiting_bytes() + pictures.waiting_bytes() + speech.frame_size + max_status_size
   time = link.time_left(deadline, now)
-  sendable = bytes_in(time, link.rate)
+  spare_rate = link.rate - speech.need()
+  sendable = bytes_in(time, spare_rate)
   prove sendable == 0 or link.meets(deadline, sendable, now)
 
   // These two are promised, so they allow for as many needs as the picture could have.
   storable = pictures.largest_storable(max_needs)
-  timely = pictures.largest_within(sendable - waiting, max_needs)
+  timely = pictures.largest_within(sendable - ahead, max_needs)
 
-  left_by_sound = bytes_in(first_sending_time(time, link), link.rate - speech.need())
-  prudent = pictures.largest_within(left_by_sound - speech.frame_size - waiting, 1)
+  prudent = pictures.largest_within(bytes_in(first_sending_time(time, link), spare_rate) - ahead, 1)
   min(min(storable, timely), prudent)
 }
 

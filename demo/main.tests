@@ -7,7 +7,7 @@ test "the short outage is repaired, and the long one is listed" {
   listed = stdout.out.utf8_lossy().lines().filter_map(line => copy line.strip_prefix("not heard: "))
 
   // The first two are lost while the sender is finding out that the link has narrowed.
-  expect listed == ["20.64s to 20.66s", "20.7s to 20.72s", "41s to 42.28s", "42.3s to 42.32s"]
+  expect listed == ["20.64s to 20.66s", "20.7s to 20.72s", "41s to 42.28s", "42.3s to 42.34s"]
 }
 
 test "the witness is warned while the link is narrow" {

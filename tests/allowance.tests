@@ -73,15 +73,13 @@ test "a picture that takes its whole allowance is played, whichever packet of it
 test "the allowance leaves room for sound that takes most of the link" {
   var rig = Rig.new(Weather {}, Weather {}, 8000), witness = Witness { sound: :separate }
   witness.testify_until(edit rig, 1s)
-  size = allowed(rig.sender, 5s, 1s)
+  size = rig.sender.picture_allowance(sender_clock(1s), sender_clock(6s), max_needs: 0)
   id = rig.send(picture(size, 6s))
   witness.testify_until(edit rig, 7s)
   expect size > 5000 and rig.played.has(id)
 }
 
-test "on a clear link, every picture within its allowance is played, whatever it needs" (
-  seed: u16,
-) {
+fn expect_all_played(seed: u16) {
   var rng = random.new(seed)
   limits = Limits {
     max_packet_size: [256, 1200, 9000][rng.below(3)],
@@ -108,4 +106,14 @@ test "on a clear link, every picture within its allowance is played, whatever it
   rig.run_until(rig.now + 2s)
   expect rig.played.size == rig.sent.size > 0
   expect rig.sender.counts(:picture).abandoned_frames == 0
+}
+
+test "on a clear link, every picture within its allowance is played, whatever it needs" (
+  seed: u16,
+) {
+  expect_all_played(seed)
+}
+
+test "the allowance leaves room for a status that's due before the picture" {
+  expect_all_played(4556)
 }
