@@ -1,12 +1,11 @@
 # Notes
 
 ## Open questions
-- **Should fitting make packets smaller on a thin link?** It keeps to `max_packet_size`, and a word has to wait for a picture's packet that's ahead of it. So with 9,000-byte packets on a link of 15,000 bytes a second, an encoder that ignores the allowance still costs speech.
-- **Is 200 ms short enough as the least queue behind which speech is safe?** Shorter ones can overflow while the sender feels for the link's pace. README.md gives the figures.
+None.
 
 ## Rules that must always hold
 1. Nobody is handed a frame before they've been handed every frame that it needs.
-2. Nothing is resent when its predicted arrival is past every deadline that it could serve. The deadline of a frame that's written off or abandoned doesn't count.
+2. Nothing is resent when its predicted arrival is past every deadline that it could serve. The deadline of a frame that's written off or abandoned doesn't count. This goes for copies of sound too.
 3. No picture is repaired while sound is waiting for repair.
 4. The clerk's list has every stretch of sound that wasn't delivered in time, and nothing else.
 5. The sender never stores more than its limits, however long the other end is silent.
@@ -17,8 +16,10 @@
 8. Once the sender has heard from a new receiver, `can_build_on` is false for every frame that it can never be given.
 9. A picture within a nonzero allowance, given at once, fits the store without loss to another frame, and is predicted to be in time. If it has over 1,024 needs, the caller has to say so.
 10. Whatever reports come, fitting never takes the sender, or its estimate, above the caller's rate.
+11. A copy never goes ahead of a word that's waiting for its first sending.
+12. Without `sound_copy_delay`, no copies are sent, and no room is left for them.
 
-Rules 1, 4 and 6 hold for each receiver by itself, from time zero. All hold with fitting on or off, and predictions of arrival use the pace at which the sender is really going.
+Rules 1, 4 and 6 hold for each receiver by itself, from time zero. All hold with fitting and copies on or off, and predictions of arrival use the pace at which the sender is really going.
 
 ## Other rules
 - A frame needs only frames of its own track, so a word never waits for a picture's repair.
@@ -53,3 +54,12 @@ Rules 1, 4 and 6 hold for each receiver by itself, from time zero. All hold with
 - With fitting on, pictures and their repairs give way first, and the sender is never slowed below what the sound needs. A raised rate takes effect at once for sound.
 - From 5 s after a link narrows, pictures cost no speech, if it loses only its overflow, queues from 200 ms to 1 s and carries twice what the sound needs, and words have 250 ms to spare.
 - Pictures are back within 15 s of a link's widening. Random loss of 5%, jitter or a longer route doesn't keep them small.
+- Fitting has two limits, which the owner has accepted:
+  - It doesn't make packets smaller. A word has to wait for a picture's packet that's ahead of it, so with 9,000-byte packets on a link of 15,000 bytes a second, an encoder that ignores the allowance still costs speech.
+  - Speech is only safe behind a queue of 200 ms or more. Shorter ones can overflow while the sender feels for the link's pace.
+- With `sound_copy_delay`, which can't be negative, each packet of sound gets one copy that long after its first sending, unless by its turn it's been confirmed or resent. Empty frames get copies, and pictures and repairs don't.
+- By rule 2, there's also no copy if at its turn it's predicted to be too late, or its frame is written off or abandoned. That doesn't give the frame up.
+- Copies that are due go oldest first, after new sound and sound repairs, and before any picture. They count as resent packets.
+- Once its copy has gone, a packet is called lost only when the copy is, and neither has been confirmed.
+- Copies keep to the fitted pace, and aren't part of what the sound needs. So on a link that only carries the sound once, they give way.
+- The allowance leaves room for a copy of all the sound that may still get one, and of the sound that keeps coming, even where reports come soon enough to spare them.
