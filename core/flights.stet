@@ -1,5 +1,5 @@
 // The packets that were sent lately, and the decision that one is lost. A resent piece goes in a
-// packet with a new number, so a report says which copy arrived.
+// packet with a new number, so a report says which sending arrived.
 import ./media { Serial, Track }
 import ./wire { Run }
 
@@ -19,6 +19,8 @@ pub type Flights {
   judged_until: Int = 0,
   // `find_gaps` has looked at every packet before this one.
   searched_until: Int = 0,
+  // No packet before this one is waiting for a copy.
+  copied_until: Int = 0,
   // The first packet that was sent after the latest report came.
   first_since_report: Int = 0,
   pub readonly newest_arrived: Int = -1,
@@ -95,6 +97,20 @@ pub fn Flights.find_gaps(edit self, on_gap: fn(Flight)) {
   }
 
   @searched_until = end
+}
+
+// The oldest packet that may be waiting for a copy.
+pub fn Flights.next_to_copy(self) -> Flight? { @log.get(max(@copied_until - @oldest, 0))?.flight }
+
+// Moves `next_to_copy` on to a packet that's waiting for one, and returns it.
+pub fn Flights.seek_copy(edit self, awaits_copy: fn(Flight) -> Bool) -> Flight? {
+  @copied_until = max(@copied_until, @oldest)
+  for number in @copied_until..@next_number() {
+    if awaits_copy(@log[number - @oldest].flight) { break }
+    @copied_until += 1
+  }
+
+  @next_to_copy()
 }
 
 pub fn Flights.note_report(edit self) { @first_since_report = @next_number() }

@@ -465,6 +465,22 @@ pub fn Outbox.take_lost(edit self, at: Size) -> Int {
   @frames[at].pieces.take_lost()
 }
 
+// Whether this piece may still get a copy. A frame that's written off gets none, since its deadline
+// doesn't count.
+pub fn Outbox.awaits_copy(self, number: Serial, index: Int) -> Bool {
+  @frames.get(number - @floor) is some(frame)
+    and frame.standing is :kept
+    and frame.pieces.is_uncopied(index)
+}
+
+// Ends a piece's wait for its copy, whether or not that goes.
+pub fn Outbox.take_copy(edit self, at: Size, index: Int, is_sent: Bool) {
+  @frames[at].pieces.take_copy(index)
+  if not is_sent { return }
+  @counts.packets += 1
+  @counts.resent_packets += 1
+}
+
 // Records what became of a piece, unless its frame is already finished with. A frame that's written
 // off waits for this too, so that the floor doesn't overtake its packets.
 pub fn Outbox.record(edit self, number: Serial, index: Int, has_arrived: Bool) {
@@ -551,7 +567,7 @@ pub spec fn Outbox.has_piece(self, number: Int, index: Int) -> Bool {
   @is_wanted(number) and 0 <= index < @frames[number - @floor].label.piece_count
 }
 
-// Whether the frame with this number is stored, and no copy of this piece of it has been sent.
+// Whether the frame with this number is stored, and this piece of it has never been sent.
 pub spec fn Outbox.is_unsent(self, number: Int, index: Int) -> Bool {
   @floor <= number < @given.size and @frames[number - @floor].pieces.is_unsent(index)
 }

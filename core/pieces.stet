@@ -1,7 +1,8 @@
 // What has become of each piece of one frame.
 import ./media { ByteCount }
 
-type Piece = unsent | in_flight | lost | resent | arrived
+// A piece that's `past_copy` is in flight too, but its copy has gone or was too late to go.
+type Piece = unsent | in_flight | past_copy | lost | resent | arrived
 
 pub type Pieces {
   states: List<Piece>,
@@ -27,7 +28,7 @@ pub fn Pieces.have_all_arrived(self) -> Bool { @arrived == @states.size }
 
 pub spec fn Pieces.count(self) -> Int { @states.size }
 
-// Whether no copy of this piece has been sent.
+// Whether this piece has never been sent.
 pub spec fn Pieces.is_unsent(self, index: Int) -> Bool {
   @states.size - @unsent <= index < @states.size
 }
@@ -59,12 +60,22 @@ pub fn Pieces.take_lost(edit self) -> Int {
   @search_from
 }
 
-// This changes nothing if another copy has arrived.
+// Whether this piece has been sent just once, nothing is known of it, and its copy hasn't had its
+// turn.
+pub fn Pieces.is_uncopied(self, index: Int) -> Bool { @states.get(index) is some(:in_flight) }
+
+pub fn Pieces.take_copy(edit self, index: Int) {
+  require @is_uncopied(index)
+
+  @states[index] = :past_copy
+}
+
+// This changes nothing if another sending has arrived.
 pub fn Pieces.mark_lost(edit self, index: Int) {
   match @states[index] {
     :unsent | :lost | :arrived => return
     :resent => @resent -= 1
-    :in_flight => {}
+    :in_flight | :past_copy => {}
   }
 
   @states[index] = :lost
@@ -79,7 +90,7 @@ pub fn Pieces.mark_arrived(edit self, index: Int) {
     :arrived => return
     :lost => @lost -= 1
     :resent => @resent -= 1
-    :in_flight => {}
+    :in_flight | :past_copy => {}
   }
 
   @states[index] = :arrived

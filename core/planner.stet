@@ -1,5 +1,6 @@
 // Chooses which of a track's frames to send a piece of, and abandons those that are past saving.
 import ./link { Link }
+import ./media { Serial }
 import ./outbox { Outbox, Stored, dependent_builds_on, pieces_leave_dependents }
 import ./policy { Price, Repair, Rescue }
 import ./script { builds_on }
@@ -56,8 +57,27 @@ pub fn Planner.take_piece(
   (outbox.floor + at, outbox.take_unsent(at))
 }
 
+// Gives a piece's copy its turn, and returns whether it goes. One that would be too late doesn't,
+// but its frame isn't given up, since the first sending will most likely arrive.
+pub fn Planner.take_copy(
+  edit self,
+  edit outbox: Outbox,
+  number: Serial,
+  index: Int,
+  link: Link,
+  now: Duration,
+) -> Bool {
+  require outbox.awaits_copy(number, index)
+
+  at = number - outbox.floor
+  arrival = link.predicted_arrival(outbox.frames[at].label.max_packet_size(), now)
+  is_in_time = @rescue(outbox, at, arrival).worth > 0
+  outbox.take_copy(at, index, is_in_time)
+  is_in_time
+}
+
 // Returns the position of the next unsent sound, if the next repair may be needless. Otherwise lost
-// reports would fill the link with copies of what the court has already heard.
+// reports would fill the link with repeats of what the court has already heard.
 fn Planner.word_before_repair(edit self, edit outbox: Outbox, link: Link, now: Duration) -> Size? {
   claim outbox.is_left_of(old outbox)
 

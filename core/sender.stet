@@ -23,7 +23,10 @@ pub data Options {
   resends_per_picture: Price = 4,
   // Whether to learn from reports what the link carries, and keep to that as well as to the rate.
   fitting: Bool = false,
-} where assumed_round_trip >= 0s
+  // If this is set, each packet of sound is sent again so long after its first sending, unless it's
+  // been confirmed or resent by then, or would be too late.
+  sound_copy_delay: Duration? = none,
+} where assumed_round_trip >= 0s and (sound_copy_delay else 0s) >= 0s
 
 // When it's `ending`, every frame is settled, and the receiver has been told but hasn't answered.
 type Phase = open | closed | ending | finished
@@ -35,6 +38,7 @@ pub unique type Sender {
   pictures: Outbox,
   link: Link,
   fit: Fit?,
+  copy_delay: Duration?,
   peer: Peer = Peer.new(),
   speech: Speech = Speech.new(),
   flights: Flights,
@@ -71,7 +75,8 @@ pub fn Sender.new(
 
   limits = options.limits
 
-  // A piece has at most one copy in flight, so this leaves as much room again for lost ones.
+  // The log has room for every piece's sendings in flight, and as much again for lost ones.
+  sendings = if options.sound_copy_delay is none { 1 } else { 2 }
   max_bytes = limits.max_sound_bytes + limits.max_picture_bytes
   max_pieces = max_bytes / (limits.max_packet_size / 2) + 2 * limits.max_frames
   Sender {
@@ -81,7 +86,8 @@ pub fn Sender.new(
     pictures: Outbox.new(:picture, limits),
     link: Link.new(rate, options.assumed_round_trip),
     fit: if options.fitting { Fit.new(rate) } else { none },
-    flights: Flights.new(2 * max_pieces),
+    copy_delay: options.sound_copy_delay,
+    flights: Flights.new(2 * sendings * max_pieces),
     planner: Planner.new(options.resends_per_picture),
     limits: proof_only(limits),
   }
@@ -101,6 +107,9 @@ fn Sender.link_for(self, track: Track) -> Link {
     fitted.narrow(@link, @speech.need())
   }
 }
+
+// The link at the fitted pace, which pictures and copies of sound always keep to.
+fn Sender.paced_link(self) -> Link { @link_for(:picture) }
 
 // Queues a frame. If the store is full, its oldest frames are given up to make room. A frame that
 // needs one which was given up is given up at once, and `can_build_on` then says so.
@@ -195,7 +204,7 @@ fn Sender.write_packet(edit self, now: Duration) -> Bool {
   claim if result { @script().allows(wire.decode(@packet, @session)) }
 
   // Every piece has to wait its turn there.
-  claim never uses wire.put_piece except [Sender.write_piece_of]
+  claim never uses wire.put_piece except [Sender.write_piece_of, Sender.write_copy]
 
   // Nothing is resent when its predicted arrival is past every deadline that it could serve.
   claim if result { @is_packet_timely(old self, now) }
@@ -219,7 +228,7 @@ fn Sender.write_packet(edit self, now: Duration) -> Bool {
 }
 
 // Whether the packet that was just written is a first sending, or is predicted to serve a deadline.
-// Either way, the next copy of its piece won't be a first sending.
+// Either way, its piece can't have another first sending.
 spec fn Sender.is_packet_timely(self, before: Sender, now: Duration) -> Bool {
   if wire.decode(@packet, @session) returns :piece(header, label, _) {
     track = label.content.track()
@@ -287,13 +296,29 @@ fn Sender.occupy_link(edit self, now: Duration) {
   if edit @fit is some(fitted) { fitted.occupy(@packet.size, now, @speech.need()) }
 }
 
-// All sound goes before any picture.
+// All sound goes before any picture, and its copies go last.
 fn Sender.write_next_piece(edit self, now: Duration) -> Bool {
   claim if result { @is_packet_timely(old self, now) }
 
   if now < @link_for(:sound).free_at { return false }
   if @write_piece_of(:sound, now) { return true }
-  now >= @link_for(:picture).free_at and @write_piece_of(:picture, now)
+  now >= @paced_link().free_at and (@write_copy(now) or @write_piece_of(:picture, now))
+}
+
+// Writes the oldest copy that's due and would be in time.
+fn Sender.write_copy(edit self, now: Duration) -> Bool {
+  delay = @copy_delay else return false
+  paced = @paced_link()
+  loop {
+    first = @flights.seek_copy(
+      sent => sent.track is :sound and @sound.awaits_copy(sent.frame, sent.index)
+    ) else return false
+    if now < first.sent_at + delay { return false }
+    if @planner.take_copy(edit @sound, first.frame, first.index, paced, now) {
+      @write_piece(:sound, first.frame, first.index, now)
+      return true
+    }
+  }
 }
 
 fn Sender.write_piece_of(edit self, track: Track, now: Duration) -> Bool {
@@ -424,6 +449,10 @@ pub fn Sender.wake_at(self) -> MonotonicTime? {
   var sending = if @is_drained() { @link.free_at } else { max(@link.free_at, @next_status_at()) }
   for track in Track.all {
     if @outbox(track).has_work() { sending = min(sending, @link_for(track).free_at) }
+  }
+
+  if @copy_delay is some(delay) and not @is_drained() and @flights.next_to_copy() is some(first) {
+    sending = min(sending, max(first.sent_at + delay, @paced_link().free_at))
   }
 
   @origin + min(sending, @flights.next_judgment(@link.patience()) else sending)

@@ -58,6 +58,22 @@ test "sound repairs go first, then new sound, picture repairs and new pictures" 
   expect sender.counts(:picture) == Counts { packets: 4, resent_packets: 1 }
 }
 
+test "a copy that's due goes after repairs and new sound, and before any picture" {
+  var sender = Sender.new(1, 1 << 40, time(0), Options { sound_copy_delay: 70ms })
+  _ = sender.send(word(0))
+  _ = sender.send(picture(2))
+  expect sender.packets(10) == ["status", "sound 0.0", "picture 0.0", "picture 0.1"]
+
+  // This picture doesn't wait for the copies that aren't due.
+  _ = sender.send(word(1))
+  _ = sender.send(picture(1))
+  expect sender.packets(20) == ["sound 1.0", "picture 1.0"]
+  sender.receive(report(2, 2), time(50))
+  _ = sender.send(word(2))
+  _ = sender.send(picture(1))
+  expect sender.packets(90) == ["sound 0.0", "sound 2.0", "sound 1.0", "picture 0.0", "picture 2.0"]
+}
+
 test "while no report says that a word is lost, its repair goes after new sound" {
   var sender = new_sender()
   _ = sender.send(word(0))

@@ -5,23 +5,32 @@ import ../core/link { Link }
 import ../core/wire { Header, Label, Report }
 
 // In the order that they have to go.
-pub type Work = sound_repair | new_sound | picture_repair | new_picture
+pub type Work = sound_repair | new_sound | sound_copy | picture_repair | new_picture
 
-type PieceId = (FrameId, Int)
+pub type PieceId = (FrameId, Int)
 
-data Sending { packet_number: Int, sent_at: Duration, went_unanswered: Bool = false }
+data Sending {
+  packet_number: Int,
+  sent_at: Duration,
+  size_limit: Int,
+  // This is none once it's been called lost, or if it's a picture or isn't a first sending.
+  copy_due: Duration?,
+  copy_may_be_late: Bool = false,
+  went_unanswered: Bool = false,
+}
 
 pub type Backlog {
+  copy_delay: Duration?,
   link: Link = Link.new(1, 100ms),
   partly_unsent: Set<FrameId> = Set(),
   ever_sent: Set<PieceId> = Set(),
-  // The latest copy of each piece that no report has confirmed.
+  // The latest sending of each piece that no report has confirmed.
   unconfirmed: Map<PieceId, Sending> = Map(),
   unreported: Map<Int, PieceId> = Map(),
   newest_reported: Int = -1,
 }
 
-pub fn Backlog.new() -> Backlog { Backlog {} }
+pub fn Backlog.new(copy_delay: Duration?) -> Backlog { Backlog { copy_delay } }
 
 pub fn Backlog.note_frame(edit self, id: FrameId) { @partly_unsent.add(id) }
 
@@ -29,9 +38,27 @@ pub fn Backlog.note_frame(edit self, id: FrameId) { @partly_unsent.add(id) }
 pub fn Backlog.note_piece(edit self, header: Header, label: Label) -> Work {
   id = FrameId { track: label.content.track(), number: label.number }
   piece: PieceId = (id, header.index)
-  work = if @ever_sent.has(piece) { repair_of(id) } else { first_sending_of(id) }
+  var work = if @ever_sent.has(piece) { repair_of(id) } else { first_sending_of(id) }
+
+  // A packet that's pushed out of the sender's log is called lost.
+  if @unconfirmed.get(piece) is some(Sending { copy_due: some(due), packet_number, .. })
+      and packet_number >= header.oldest_awaited {
+    expect header.sent_at >= due
+    work = :sound_copy
+  }
+
   @ever_sent.add(piece)
-  @unconfirmed[piece] = Sending { packet_number: header.packet_number, sent_at: header.sent_at }
+  @unconfirmed[piece] = Sending {
+    packet_number: header.packet_number,
+    sent_at: header.sent_at,
+    size_limit: label.max_packet_size(),
+    copy_due: if work is :new_sound {
+      @copy_delay.map(delay => header.sent_at + delay)
+    } else {
+      none
+    },
+  }
+
   @unreported[header.packet_number] = piece
   if header.index == label.piece_count - 1 { @partly_unsent.swap_remove(id) }
   work
@@ -60,6 +87,23 @@ fn Backlog.note_time(edit self, now: Duration) {
   }
 }
 
+// Call this whenever the sender has been asked for a packet. A copy that's once too late may be
+// dropped, even if a later frame then comes to depend on it.
+pub fn Backlog.review_copies(edit self, now: Duration, is_in_time: fn(FrameId, Int) -> Bool) {
+  if @copy_delay is none { return }
+  for (id, _), edit sending in @unconfirmed {
+    due = sending.copy_due else continue
+    if sending.is_lost(now, @link, @newest_reported) { sending.copy_due = none }
+    if now >= due and not is_in_time(id, sending.size_limit) { sending.copy_may_be_late = true }
+  }
+}
+
+fn Sending.is_lost(self, now: Duration, link: Link, newest_reported: Int) -> Bool {
+  patience = link.patience()
+  wait = if @packet_number < newest_reported { patience.overtaken } else { patience.unanswered }
+  now >= @sent_at + wait
+}
+
 pub fn Backlog.has_unanswered_sound(edit self, now: Duration) -> Bool {
   @note_time(now)
   @unconfirmed.any((piece, sending) => piece.0.track is :sound and sending.went_unanswered)
@@ -72,11 +116,11 @@ pub fn Backlog.waiting(edit self, sender: Sender, now: Duration) -> Set<Work> {
 
   var kinds = Set<Work>()
   for id in @partly_unsent { kinds.add(first_sending_of(id)) }
-  patience = @link.patience()
   for (id, _), sending in @unconfirmed {
-    is_overtaken = sending.packet_number < @newest_reported
-    wait = if is_overtaken { patience.overtaken } else { patience.unanswered }
-    if now >= sending.sent_at + wait { kinds.add(repair_of(id)) }
+    if sending.is_lost(now, @link, @newest_reported) { kinds.add(repair_of(id)) }
+    if sending.copy_due is some(due) and now >= due and not sending.copy_may_be_late {
+      kinds.add(:sound_copy)
+    }
   }
 
   kinds

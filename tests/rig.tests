@@ -3,7 +3,7 @@
 import mediarepair { Delivery, Frame, FrameId, Limits, Options, Receiver, Sender, Stretch, Track }
 import ../core/wire
 import ../demo/network { Channel, Weather }
-import ./backlog { Backlog, Work }
+import ./backlog { Backlog, PieceId, Work }
 
 const session: u32 = 77
 
@@ -25,7 +25,10 @@ pub unique data Rig {
   // When the packets so far will all have left, at the rate.
   link_free_at: Duration = 0s,
   sent_bytes: Int = 0,
-  backlog: Backlog = Backlog.new(),
+  backlog: Backlog,
+  // When each piece was sent, and how many of its first sendings are lost, whatever the weather.
+  sendings: Map<PieceId, List<Duration>> = Map(),
+  doomed: Map<PieceId, Int> = Map(),
   // How many words were repaired while a picture waited for repair.
   words_put_first: Int = 0,
   // These are the current receiver's.
@@ -45,17 +48,23 @@ pub fn Rig.new(
   seed: Int = 1,
   limits: Limits = Limits {},
   fitting: Bool = false,
+  sound_copy_delay: Duration? = none,
 ) -> Rig {
   // Half the difference between the two directions can't be measured. Before the first report, the
   // error is the difference from the 50 ms that the sender assumes.
   unknowable = ((there.delay - back.delay).abs() + there.jitter + back.jitter) / 2
   Rig {
-    sender: Sender.new(session, rate, sender_clock(0s), Options { limits, fitting }),
+    sender: Sender.new(session, rate, sender_clock(0s), Options {
+      limits,
+      fitting,
+      sound_copy_delay,
+    }),
     receiver: Receiver.new(session, receiver_clock(-3s), limits),
     limits,
     rate,
     there: Channel.new(there, seed),
     back: Channel.new(back, seed + 1),
+    backlog: Backlog.new(sound_copy_delay),
     clock_error: max(unknowable, (there.delay - 50ms).abs() + there.jitter) + 1us,
   }
 }
@@ -104,18 +113,40 @@ fn Rig.exchange(edit self) {
   while @sender.next_packet(sender_clock(@now)) is some(borrowed) {
     packet = copy borrowed
     expect packet.size <= @limits.max_packet_size
-    @there.put(packet, @now)
     @occupy_link(packet.size)
-    :piece(header, label, _) = wire.decode(packet, session) else continue
+    @review_copies()
+    :piece(header, label, _) = wire.decode(packet, session) else {
+      @there.put(packet, @now)
+      continue
+    }
+
     id = FrameId { track: label.content.track(), number: label.number }
+    piece: PieceId = (id, header.index)
+    @sendings.get_or_insert(piece, []).push(@now)
+    if @sendings[piece].size > (@doomed.get(piece) else 0) { @there.put(packet, @now) }
     work = @backlog.note_piece(header, label)
-    pace = if id.track is :sound { @rate } else { @sender.estimated_rate() }
+    pace = if work is :sound_repair | :new_sound { @rate } else { @sender.estimated_rate() }
     expect pace <= @rate
-    arrival = @now + (packet.size * 1_000_000).ceil_div(pace) * 1us + @sender.transit()
-    if work is :sound_repair | :picture_repair { expect @could_serve(id, sender_clock(arrival)) }
+    if work is :sound_repair | :sound_copy | :picture_repair {
+      expect @could_serve(id, @arrival(packet.size, pace))
+    }
+
     @check_turn(work)
     if id.track is :picture { has_sent_picture = true } else { expect not has_sent_picture }
   }
+
+  @review_copies()
+}
+
+fn Rig.arrival(self, size: Int, pace: Int) -> MonotonicTime {
+  sender_clock(@now + (size * 1_000_000).ceil_div(pace) * 1us + @sender.transit())
+}
+
+fn Rig.review_copies(edit self) {
+  var backlog = replace(edit @backlog, Backlog.new(none))
+  pace = @sender.estimated_rate()
+  backlog.review_copies(@now, (id, size) => @could_serve(id, @arrival(size, pace)))
+  @backlog = backlog
 }
 
 pub fn Rig.pass_report(edit self, packet: [u8]) {

@@ -1,0 +1,112 @@
+// Hearings in which each packet of sound is sent twice.
+import mediarepair { Content, Frame, FrameId, Stretch }
+import ../demo/network { Weather }
+import ./backlog { PieceId }
+import ./rig { Rig, sender_clock }
+import ./witness { Witness }
+
+fn rig_at(distance: Duration = 120ms, copy_delay: Duration? = 40ms) -> Rig {
+  weather = Weather { delay: distance }
+  Rig.new(weather, weather, 250_000, sound_copy_delay: copy_delay)
+}
+
+fn word(number: Int, index: Int = 0) -> PieceId { (FrameId { track: :sound, number }, index) }
+
+// Gives the rest of 30 s of frames, closes the sender just after the last, and lets it finish.
+fn Witness.conclude(edit self, edit rig: Rig) {
+  @testify_until(edit rig, 29.98s + 1us)
+  rig.sender.close()
+  rig.run_until(32s)
+}
+
+fn speak(edit rig: Rig) {
+  var witness = Witness { sound: :separate }
+  witness.conclude(edit rig)
+}
+
+fn say(edit rig: Rig, size: Size, length: Duration, budget: Duration = 300ms) -> FrameId {
+  content: Content = :sound(Stretch { start: rig.now, end: rig.now + length })
+  rig.send(Frame {
+    content,
+    bytes: List.filled(size, u8(0)),
+    deadline: sender_clock(rig.now + budget),
+  })
+}
+
+test "each word goes exactly twice, and its copy leaves on time" {
+  delay = each(40ms, 0s, 33ms)
+  var rig = rig_at(copy_delay: delay)
+  speak(edit rig)
+  for number in 0..1500 {
+    expect rig.sendings[word(number)] is [first, second] and delay <= second - first <= delay + 2ms
+  }
+
+  counts = rig.sender.counts(:sound)
+  expect counts.packets == 3000 and counts.resent_packets == 1500
+  expect rig.finish().is_empty()
+}
+
+test "with the option off, or reports that come before the copy is due, each word goes once" {
+  var rig = if each(false, true) { rig_at(copy_delay: none) } else { rig_at(5ms) }
+  speak(edit rig)
+  expect rig.sendings.size == 1500 and rig.sendings.all((_, times) => times.size == 1)
+  expect rig.sender.counts(:sound).resent_packets == 0
+  expect rig.finish().is_empty()
+}
+
+test "a word that's too far away to repair is heard from its copy" {
+  copy_delay: Duration? = each(40ms, none)
+  var rig = rig_at(copy_delay: copy_delay), witness = Witness { sound: :separate }
+  rig.doomed[word(500)] = 1
+  witness.testify_until(edit rig, 10.165s)
+  expect rig.played.has(word(500).0) == (copy_delay is not none)
+  witness.conclude(edit rig)
+  expect rig.finish() == if copy_delay is none { [Stretch { start: 10s, end: 10.02s }] } else { [] }
+}
+
+test "a pause's empty frame gets a copy, and so does each packet of a long word" {
+  var rig = rig_at()
+  for tick in 0..1500 {
+    rig.run_until(tick * 20ms)
+    if rig.now == 10s {
+      rig.doomed[(say(edit rig, 0, 10s), 0)] = 1
+    } else if rig.now == 25s {
+      rig.doomed[(say(edit rig, 3000, 20ms), 1)] = 1
+    } else if rig.now < 10s or rig.now >= 20s {
+      _ = say(edit rig, 80, 20ms)
+    }
+  }
+
+  expect rig.finish().is_empty()
+}
+
+test "a word that's already been repaired gets no copy" {
+  var rig = rig_at(30ms, 100ms)
+  rig.doomed[word(500)] = 1
+  speak(edit rig)
+  expect rig.sendings[word(500)] is [_, repair] and repair < 10.1s
+  expect rig.sender.counts(:sound).resent_packets == 1
+  expect rig.finish().is_empty()
+}
+
+// The copy would take 120 ms, and is allowed 672 us to leave.
+test "a copy that would be too late doesn't go, and its word isn't given up" {
+  (budget, sendings) = each((160_671us, 1), (160_672us, 2))
+  var rig = rig_at()
+  rig.run_until(1.05s)
+  id = say(edit rig, 80, 20ms, budget)
+  rig.run_until(2s)
+  expect rig.sendings[(id, 0)].size == sendings and rig.played.has(id)
+  expect rig.sender.can_build_on(id) and rig.sender.counts(:sound).resent_packets == sendings - 1
+}
+
+test "a copy that's too late for its own word still goes for one that needs it" {
+  var rig = rig_at(), witness = Witness { budget: 150ms }
+  witness.testify_until(edit rig, 1s)
+  rig.doomed[word(50)] = 1
+  witness.testify_until(edit rig, 1.04s)
+  expect rig.sendings[word(50)].size == 1
+  witness.testify_until(edit rig, 1.2s)
+  expect rig.delivered.has(word(50).0) and not rig.played.has(word(50).0)
+  expect rig.played.has(word(51).0)
+}
