@@ -8,14 +8,17 @@ pub data Flight { track: Track, frame: Serial, index: Int, size: Size, sent_at: 
 // How long after it was sent a packet is lost, if a later one has arrived and if none has.
 pub data Patience { overtaken: Duration, unanswered: Duration }
 
-type Entry { flight: Flight, has_arrived: Bool = false }
+type Entry { flight: Flight, has_arrived: Bool = false, has_copy: Bool = false }
+
+// A packet whose copy has gone is never called lost. Its copy is judged later, and stands for both.
+fn Entry.is_lost_if_overdue(self) -> Bool { not @has_arrived and not @has_copy }
 
 pub type Flights {
   pub readonly capacity: Size,
   // The log starts with the packet of this number.
   pub readonly oldest: Int = 0,
   log: Deque<Entry> = Deque(),
-  // Every packet before this one has arrived or been called lost.
+  // Every packet before this one has arrived or run out of time.
   judged_until: Int = 0,
   // `find_gaps` has looked at every packet before this one.
   searched_until: Int = 0,
@@ -23,6 +26,7 @@ pub type Flights {
   copied_until: Int = 0,
   // The first packet that was sent after the latest report came.
   first_since_report: Int = 0,
+  newest_lost: Int = -1,
   pub readonly newest_arrived: Int = -1,
 } where capacity > 0
   claim @log.size <= @capacity
@@ -40,7 +44,11 @@ pub fn Flights.add(edit self, flight: Flight) -> Flight? {
   var lost: Flight? = none
   if @log.size >= @capacity {
     if @judged_until == @oldest {
-      if not @log[0].has_arrived { lost = @log[0].flight }
+      if @log[0].is_lost_if_overdue() {
+        lost = @log[0].flight
+        @newest_lost = @oldest
+      }
+
       @judged_until += 1
     }
 
@@ -70,9 +78,10 @@ pub fn Flights.confirm(edit self, run: Run, on_arrival: fn(Flight)) {
 pub fn Flights.judge(edit self, now: Duration, patience: Patience, on_loss: fn(Flight)) {
   for number in @judged_until..@next_number() {
     entry = @log[number - @oldest]
-    if not entry.has_arrived {
-      if now < @lost_at(number, patience) { break }
+    if not entry.has_arrived and now < @lost_at(number, patience) { break }
+    if entry.is_lost_if_overdue() {
       on_loss(entry.flight)
+      @newest_lost = number
     }
 
     @judged_until += 1
@@ -93,7 +102,7 @@ pub fn Flights.find_gaps(edit self, on_gap: fn(Flight)) {
   end = min(@judged_until, @newest_arrived)
   for number in max(@searched_until, @oldest)..end {
     entry = @log[number - @oldest]
-    if not entry.has_arrived { on_gap(entry.flight) }
+    if entry.is_lost_if_overdue() { on_gap(entry.flight) }
   }
 
   @searched_until = end
@@ -113,10 +122,13 @@ pub fn Flights.seek_copy(edit self, awaits_copy: fn(Flight) -> Bool) -> Flight? 
   @next_to_copy()
 }
 
+// Records that the packet which `seek_copy` found has been copied.
+pub fn Flights.note_copy(edit self) { @log[@copied_until - @oldest].has_copy = true }
+
 pub fn Flights.note_report(edit self) { @first_since_report = @next_number() }
 
 // Whether a packet has been sent and called lost since the latest report came.
-pub fn Flights.are_reports_missing(self) -> Bool { @judged_until > @first_since_report }
+pub fn Flights.are_reports_missing(self) -> Bool { @newest_lost >= @first_since_report }
 
 // When `judge` will next have something to do, if no report comes.
 pub fn Flights.next_judgment(self, patience: Patience) -> Duration? {

@@ -77,3 +77,27 @@ test "reports are missing from when a packet runs out of time without any, until
   flights.note_report()
   expect not flights.are_reports_missing()
 }
+
+// The second of its two packets is a copy of the first.
+fn copied(capacity: Size = 100) -> Flights {
+  var flights = sent(1, capacity)
+  expect flights.seek_copy(_ => true) == flight(0)
+  flights.note_copy()
+  _ = flights.add(flight(1))
+  flights
+}
+
+test "a packet whose copy has gone isn't lost, a gap, or a sign that reports are missing" {
+  var flights = copied()
+  expect flights.losses(200ms).is_empty() and not flights.are_reports_missing()
+  expect flights.losses(201ms) == [1] and flights.are_reports_missing()
+  _ = flights.add(flight(2))
+  expect flights.arrivals(2, 2) == [2] and flights.gaps() == [1]
+}
+
+test "it can still be confirmed, and isn't lost if it's pushed out of the log" {
+  var flights = copied(capacity: 2)
+  expect flights.losses(200ms).is_empty() and flights.arrivals(0, 0) == [0]
+  flights = copied(capacity: 2)
+  expect flights.add(flight(2)) is none and flights.add(flight(3)) == flight(1)
+}

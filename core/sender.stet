@@ -315,6 +315,7 @@ fn Sender.write_copy(edit self, now: Duration) -> Bool {
     ) else return false
     if now < first.sent_at + delay { return false }
     if @planner.take_copy(edit @sound, first.frame, first.index, paced, now) {
+      @flights.note_copy()
       @write_piece(:sound, first.frame, first.index, now)
       return true
     }

@@ -1,3 +1,5 @@
+import sim
+import tasks
 import ./media { Serial, Stretch }
 import ./wire { Echo, ReceiverId, Report, Run }
 
@@ -125,6 +127,15 @@ test "a caller's mistakes are refused" {
   expect sender.send(picture(1, [first])) fails :unknown_need
   sender.close()
   expect sender.send(word(2)) fails :closed
+}
+
+fn copying_sender(delay: Duration) -> Sender {
+  Sender.new(1, 1 << 40, time(0), Options { sound_copy_delay: delay })
+}
+
+test "a copy's delay can't be negative" {
+  sim.allow_panics(1)
+  expect tasks.isolated(() => copying_sender(-1us).is_finished()) fails tasks.StopReport { .. }
 }
 
 test "a report on what hasn't been sent is refused" {

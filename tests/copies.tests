@@ -110,3 +110,50 @@ test "a copy that's too late for its own word still goes for one that needs it" 
   expect rig.delivered.has(word(50).0) and not rig.played.has(word(50).0)
   expect rig.played.has(word(51).0)
 }
+
+test "a word is repaired if both it and its copy are lost, and only then" {
+  (lost, sendings) = each((1, 2), (2, 3), (3, 4))
+  var rig = rig_at(30ms)
+  rig.doomed[word(500)] = lost
+  speak(edit rig)
+  expect rig.sendings[word(500)].size == sendings
+  expect rig.sender.counts(:sound).resent_packets == 1498 + sendings
+  expect rig.finish().is_empty()
+}
+
+test "a chain of words isn't broken by losses that their copies make up for" {
+  var rig = rig_at(), witness = Witness { sound: :chained }
+  for number in each(0, 9)..1500 by 10 { rig.doomed[word(number)] = 1 }
+  witness.conclude(edit rig)
+  expect rig.sendings.all((_, times) => times.size == 2) and witness.asked_at == [0s]
+  expect rig.finish().is_empty()
+}
+
+// No other packet is sent in time to bring a report before the first sending runs out of time.
+test "nor does a lone word's loss call for a fresh one, while its copy is on the way" {
+  var rig = rig_at(20ms)
+  rig.run_until(5.046s)
+  id = say(edit rig, 80, 1s)
+  rig.doomed[(id, 0)] = 1
+  while rig.now < 6s {
+    rig.run_until(rig.now + 1ms)
+    expect not rig.sender.wants_fresh(:sound)
+  }
+
+  expect rig.sendings[(id, 0)].size == 2 and rig.played.has(id)
+}
+
+test "3% loss costs a distant witness next to no speech" {
+  weather = Weather { delay: 120ms, loss_percent: 3 }
+  var rig = Rig.new(
+    weather,
+    weather,
+    250_000,
+    each(1, 3, 5),
+    fitting: each(false, true),
+    sound_copy_delay: 40ms,
+  )
+  var witness = Witness { sound: :separate, pictures: :separate, fresh_size: 3000 }
+  witness.conclude(edit rig)
+  expect rig.finish().sum(gap => (gap.end - gap.start).ms()) <= 200
+}

@@ -9,16 +9,15 @@ pub type Coding = off | separate | chained | keyed
 // A picture may ignore the allowance, be cut down to it, or be skipped unless it all fits.
 pub type Sizing = full | cut | all_or_nothing
 
-pub fn full_size(is_fresh: Bool) -> Size {
-  if is_fresh { 20_000 } else { 3000 }
-}
-
 pub data Witness {
   sound: Coding = :chained,
   pictures: Coding = :off,
   // How long after a frame is given its deadline comes.
   budget: Duration = 300ms,
   sizing: Sizing = :full,
+  // A fresh picture's full size, and the least that it can be cut down to.
+  fresh_size: Size = 20_000,
+  least_fresh_size: Size = 1000,
   next_at: Duration = 0s,
   given_at: Map<FrameId, Duration> = Map(),
   // When `wants_fresh` was true, just before a frame.
@@ -55,16 +54,20 @@ fn Witness.give(edit self, edit rig: Rig, coding: Coding, content: Content) {
   if is_fresh or coding is :chained { @references[track] = id }
 }
 
+fn Witness.full_size(self, is_fresh: Bool) -> Size {
+  if is_fresh { @fresh_size } else { 3000 }
+}
+
 // This is none if the picture is to be skipped.
 fn Witness.picture_size(self, rig: Rig, is_fresh: Bool) -> Size? {
   least = match @sizing {
-    :full => return full_size(is_fresh)
-    :cut => if is_fresh { 1000 } else { 300 }
-    :all_or_nothing => full_size(is_fresh)
+    :full => return @full_size(is_fresh)
+    :cut => if is_fresh { @least_fresh_size } else { 300 }
+    :all_or_nothing => @full_size(is_fresh)
   }
 
   allowed = rig.sender.picture_allowance(sender_clock(rig.now), sender_clock(rig.now + @budget))
-  if allowed < least { none } else { min(allowed, full_size(is_fresh)) }
+  if allowed < least { none } else { min(allowed, @full_size(is_fresh)) }
 }
 
 pub data Tally { count: Int = 0, at_full_size: Int = 0, bytes: Int = 0 }
@@ -77,7 +80,7 @@ pub fn Witness.shown(self, rig: Rig, from: Duration = 0s) -> Tally {
     frame = rig.sent[id]
     shown.count += 1
     shown.bytes += frame.bytes.size
-    if frame.bytes.size == full_size(frame.needs.is_empty()) { shown.at_full_size += 1 }
+    if frame.bytes.size == @full_size(frame.needs.is_empty()) { shown.at_full_size += 1 }
   }
 
   shown
