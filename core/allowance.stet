@@ -10,6 +10,7 @@ pub fn picture_allowance(
   sound: Outbox,
   pictures: Outbox,
   speech: Speech,
+  has_copies: Bool,
   link: Link,
   now: Duration,
   deadline: Duration,
@@ -28,9 +29,14 @@ pub fn picture_allowance(
   }
 
   // A word and a status may be due at any moment.
-  ahead = sound.waiting_bytes() + pictures.waiting_bytes() + speech.frame_size + max_status_size
+  var ahead = sound.waiting_bytes() + pictures.waiting_bytes() + speech.frame_size + max_status_size
+  var spare_rate = link.rate - speech.need()
+  if has_copies {
+    ahead += sound.copy_bytes() + speech.frame_size
+    spare_rate -= speech.bytes_per_second
+  }
+
   time = link.time_left(deadline, now)
-  spare_rate = link.rate - speech.need()
   sendable = bytes_in(time, spare_rate)
   prove sendable == 0 or link.meets(deadline, sendable, now)
 

@@ -315,6 +315,18 @@ pub fn Outbox.waiting_bytes(self) -> Int {
   bytes
 }
 
+// The most that copies of its frames can still take, if they get any.
+pub fn Outbox.copy_bytes(self) -> Int {
+  var bytes = 0
+  for frame in @frames {
+    if frame.standing is :kept {
+      bytes += frame.pieces.copies_to_come() * frame.label.max_packet_size()
+    }
+  }
+
+  bytes
+}
+
 fn Outbox.make_room(edit self, charge: Size) {
   require charge <= @max_bytes
   claim @frames.size < @max_frames and @used_bytes + charge <= @max_bytes

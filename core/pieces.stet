@@ -64,6 +64,9 @@ pub fn Pieces.take_lost(edit self) -> Int {
 // turn.
 pub fn Pieces.is_uncopied(self, index: Int) -> Bool { @states.get(index) is some(:in_flight) }
 
+// How many pieces are uncopied, or will be once they're sent.
+pub fn Pieces.copies_to_come(self) -> Size { @states.count(state => state is :unsent | :in_flight) }
+
 pub fn Pieces.take_copy(edit self, index: Int) {
   require @is_uncopied(index)
 

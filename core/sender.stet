@@ -184,6 +184,7 @@ pub fn Sender.picture_allowance(
     @sound,
     @pictures,
     @speech,
+    @copy_delay is not none,
     @link_for(:picture),
     now - @origin,
     deadline - @origin,

@@ -12,7 +12,7 @@ const status_bytes_per_second = 300
 const memory = 500ms
 
 pub type Speech {
-  bytes_per_second: Size = 0,
+  pub readonly bytes_per_second: Size = 0,
   averaged_over: Duration = 0s,
   // The latest frame, with its headers.
   pub readonly frame_size: Size = 0,

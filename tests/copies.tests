@@ -157,3 +157,59 @@ test "3% loss costs a distant witness next to no speech" {
   witness.conclude(edit rig)
   expect rig.finish().sum(gap => (gap.end - gap.start).ms()) <= 200
 }
+
+test "pictures that are cut to the allowance fill a thin link, and leave room for the copies" {
+  weather = Weather { delay: 60ms }
+  var rig = Rig.new(weather, weather, 70_000, sound_copy_delay: 40ms)
+  var witness = Witness {
+    sound: :separate,
+    pictures: :separate,
+    sizing: :cut,
+    fresh_size: 3000,
+    least_fresh_size: 300,
+  }
+
+  witness.conclude(edit rig)
+  for (id, _), times in rig.sendings {
+    expect times.size == if id.track is :sound { 2 } else { 1 }
+  }
+
+  expect witness.shown(rig).count >= 710 and witness.shown(rig).bytes >= 30 * 45_000
+  expect rig.finish().is_empty()
+}
+
+// Gives a picture of its whole allowance, and returns its id.
+fn show_largest(edit rig: Rig, budget: Duration) -> FrameId {
+  deadline = sender_clock(rig.now + budget)
+  size = rig.sender.picture_allowance(sender_clock(rig.now), deadline, max_needs: 0)
+  expect size > 5000
+  rig.send(Frame { content: :picture, bytes: List.filled(size, u8(0)), deadline })
+}
+
+test "the allowance leaves room for the copies of sound that keeps coming" {
+  weather = Weather { delay: 120ms }
+  var rig = Rig.new(weather, weather, 15_000, sound_copy_delay: 40ms)
+  var witness = Witness { sound: :separate }
+  witness.testify_until(edit rig, 1s)
+  id = show_largest(edit rig, 5s)
+  witness.testify_until(edit rig, 7s)
+  expect rig.played.has(id)
+}
+
+// There's no time for a repair, so the allowance has no other room to spare. The last word is
+// short, so that no long one is expected.
+test "and for those of a long word, whether or not it has had its first sending" {
+  weather = Weather { delay: 120ms }
+  var rig = Rig.new(weather, weather, 500_000, sound_copy_delay: 100ms)
+  rig.run_until(5s)
+  deadline = sender_clock(6s)
+  for (start, size) in [(0s, 30_000), (60s, 80)] {
+    content: Content = :sound(Stretch { start, end: start + 60s })
+    _ = rig.send(Frame { content, bytes: List.filled(size, u8(0)), deadline })
+  }
+
+  rig.run_until(5s + each(0s, 30ms, 80ms))
+  id = show_largest(edit rig, 420ms)
+  rig.run_until(6s)
+  expect rig.played.has(id) and rig.sender.counts(:sound).resent_packets == 28
+}
