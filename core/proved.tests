@@ -3,8 +3,8 @@ import ./media { Content, FrameId, Limits, Stretch }
 
 const start = MonotonicTime.distant_past()
 
-fn small_setup(rate: Rate = 1 << 40) -> Setup {
-  options = Options { limits: Limits { max_packet_size: 256, max_frames: 4 } }
+fn small_setup(rate: Rate = 1 << 40, sound_copy_delay: Duration? = none) -> Setup {
+  options = Options { limits: Limits { max_packet_size: 256, max_frames: 4 }, sound_copy_delay }
   Setup { session: 1, rate, options, sender_start: start, receiver_start: start }
 }
 
@@ -38,6 +38,6 @@ test "no calls make either end panic, at any times" (
 ) {
   var receiving = List<ReceiverCall>()
   for (place, now) in arrivals { receiving += [:receive(place, now), :next_packet(now + 5ms)] }
-  hearing = hold_hearing(small_setup(rate), sending, receiving)
+  hearing = hold_hearing(small_setup(rate, each(none, 0s, 40ms)), sending, receiving)
   expect hearing.delivered.size <= hearing.sent.sound.size + hearing.sent.pictures.size
 }

@@ -13,9 +13,10 @@ fn Hearing.new(
   back: Weather = Weather {},
   sizing: Sizing = :cut,
   seed: Int = 1,
+  copy_delay: Duration? = none,
 ) -> Hearing {
   Hearing {
-    rig: Rig.new(there, back, 250_000, seed, fitting: true),
+    rig: Rig.new(there, back, 250_000, seed, fitting: true, sound_copy_delay: copy_delay),
     witness: Witness { sound: :separate, pictures: :chained, sizing },
   }
 }
@@ -214,4 +215,34 @@ test "one that joins while the queue is full doesn't take that for the route" {
   hearing.rig.clock_error += 1s
   (missing, _) = hearing.finish(0s, 15s)
   expect missing.all(gap => gap.end <= 7s)
+}
+
+test "copies give way on a link that can't carry the sound twice, and return when it widens" {
+  back = Weather { delay: 120ms }
+  widths: List<(Duration, Int)> = [(0s, wide), (2s, each(9000, 12_000)), (20s, wide)]
+  var hearing =
+    Hearing.new(Weather { ..back, widths, queue: each(200ms, 1s) }, back, copy_delay: 40ms)
+  hearing.witness.budget = 370ms
+  hearing.rig.clock_error += 5ms  // The first packets take this long to pass the router.
+  hearing.run_until(35s)
+  copies_before = hearing.rig.sender.counts(:sound).resent_packets
+  hearing.run_until(37s)
+  expect hearing.rig.sender.counts(:sound).resent_packets == copies_before + 100
+  (missing, shown) = hearing.finish(35s, 37s)
+  expect missing.all(gap => gap.end <= 7s) and shown.at_full_size == 50
+}
+
+test "copies cost no word on a narrowed link whose reports are lost" {
+  back = Weather { outages: [(each(3s, 12s), 20s)] }
+  var hearing = Hearing.new(narrowing(5s, 15_000, 1s), back, each(:cut, :full), copy_delay: 40ms)
+  hearing.witness.budget = each(300ms, 900ms)
+  (missing, _) = hearing.finish(0s, 25s)
+  expect missing.all(gap => gap.end <= 10s)
+}
+
+test "nor do they keep the pictures small, under random loss and jitter" {
+  back = Weather { loss_percent: 5, jitter: 30ms }
+  there = Weather { ..back, widths: [(0s, wide)] }
+  (_, shown) = Hearing.new(there, back, seed: each(1, 3), copy_delay: 40ms).finish(5s, 20s)
+  expect shown.bytes >= 15 * 65_000
 }

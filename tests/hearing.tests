@@ -155,7 +155,7 @@ fn Storm.weather(self) -> Weather {
 }
 
 // Frames have any size, deadline and needs, and come in bursts, into stores that are often full.
-test "the rules hold in any weather" (there: Storm, back: Storm, seed: u16) {
+test "the rules hold in any weather" (there: Storm, back: Storm, copy_delay: Millis, seed: u16) {
   var rng = random.new(seed)
   limits = Limits {
     max_packet_size: 256,
@@ -165,7 +165,15 @@ test "the rules hold in any weather" (there: Storm, back: Storm, seed: u16) {
   }
 
   rate = [5000, 50_000, 1 << 40][rng.below(3)]
-  var rig = Rig.new(there.weather(), back.weather(), rate, seed, limits, fitting: each(false, true))
+  var rig = Rig.new(
+    there.weather(),
+    back.weather(),
+    rate,
+    seed,
+    limits,
+    fitting: each(false, true),
+    sound_copy_delay: each(none, copy_delay * 1ms),
+  )
   var counts = [0, 0], spoken = 0s
   for _ in 0..80 {
     rig.run_until(rig.now + rng.below(3) * 15ms)

@@ -75,7 +75,8 @@ data Answer {
 }
 
 test "a sender outlasts any reports" (answers: List<Answer>, deadline: MonotonicTime) {
-  var sender = Sender.new(1, 1_000_000, start, Options { fitting: each(false, true) })
+  options = Options { fitting: each(false, true), sound_copy_delay: each(none, 0s, 70ms) }
+  var sender = Sender.new(1, 1_000_000, start, options)
   var packet = List<u8>()
   for i, Answer { joined_at, sent_at, arrived_at, held_for, first, more } in answers {
     now = start + i * 50ms

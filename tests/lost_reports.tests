@@ -53,6 +53,7 @@ test "whichever reports are lost, no word is" (
     seed,
     limits,
     fitting: each(false, true),
+    sound_copy_delay: each(none, (seed % 4) * 20ms),
   )
   budgets = [100ms, [100ms, 300ms, 5s][rng.below(3)]]
   var chain = List<FrameId>()

@@ -78,7 +78,14 @@ test "however receivers come and go, the last ends up with all that can be built
 ) {
   there = Weather { loss_percent: losses.0, repeat_percent: 10 }
   back = Weather { loss_percent: 3 * losses.1, repeat_percent: 10, jitter: (seed % 3) * 20ms }
-  var rig = Rig.new(there, back, 250_000, seed, fitting: each(false, true))
+  var rig = Rig.new(
+    there,
+    back,
+    250_000,
+    seed,
+    fitting: each(false, true),
+    sound_copy_delay: each(none, 40ms),
+  )
   var witness = Witness { sound, pictures }
   for (wait, kind) in restarts {
     witness.testify_until(edit rig, rig.now + wait * 1ms)
