@@ -16,15 +16,10 @@ unique type Call {
   heard: Duration = 0s,
 }
 
-fn Call.new(
-  weather: Weather,
-  rate: Int,
-  limits: Limits = Limits {},
-  fitting: Bool = false,
-) -> Call {
+fn Call.new(weather: Weather, rate: Int, options: Options = Options {}) -> Call {
   Call {
-    sender: Sender.new(1, rate, origin, Options { limits, fitting }),
-    receiver: Receiver.new(1, origin, limits),
+    sender: Sender.new(1, rate, origin, options),
+    receiver: Receiver.new(1, origin, options.limits),
     there: Channel.new(weather, 1),
     back: Channel.new(weather, 2),
   }
@@ -81,9 +76,10 @@ fn Call.finish(take self, title: Str, began: MonotonicTime) -> Int {
 }
 
 // Sound, and 25 pictures a second at 2 Mbit/s, with 3% of the packets lost each way.
-pub fn hearing(minutes: Int, fitting: Bool = false) -> Int {
+pub fn hearing(minutes: Int, fitting: Bool, sound_copy_delay: Duration? = none) -> Int {
   began = Clock.monotonic()
-  var call = Call.new(Weather { jitter: 5ms, loss_percent: 3 }, 500_000, fitting: fitting)
+  options = Options { fitting, sound_copy_delay }
+  var call = Call.new(Weather { jitter: 5ms, loss_percent: 3 }, 500_000, options)
   var needs = List<FrameId>()
   for _ in 0..minutes * 60 * 25 {
     if call.sender.wants_fresh(:picture) { needs = [] }
@@ -100,23 +96,26 @@ pub fn hearing(minutes: Int, fitting: Bool = false) -> Int {
     }
   }
 
-  call.finish("a {if fitting { "fitted " } else { "" }}hearing of {minutes} minutes", began)
+  copies = if sound_copy_delay is none { "" } else { ", with copies" }
+  call.finish("a {if fitting { "fitted " } else { "" }}hearing of {minutes} minutes{copies}", began)
 }
 
 // One picture that nearly fills the store, with a fifth of the packets lost.
 pub fn largest_picture(max_picture_bytes: Int) -> Int {
   began = Clock.monotonic()
-  var call = Call.new(Weather { loss_percent: 20 }, 100_000_000, Limits { max_picture_bytes })
+  limits = Limits { max_picture_bytes }
+  var call = Call.new(Weather { loss_percent: 20 }, 100_000_000, Options { limits })
   _ = call.send(:picture, max_picture_bytes - max_picture_bytes / 1000, 1h, [])
   call.finish("a picture of {max_picture_bytes >> 20} MiB", began)
 }
 
 // The most work for the ranking: a full store of sound, all of it lost. If it's tangled, each frame
 // of the second half needs the one before it and one of the first half.
-pub fn full_store(max_frames: Int, is_tangled: Bool) -> Int {
+pub fn full_store(max_frames: Int, is_tangled: Bool, sound_copy_delay: Duration? = none) -> Int {
   began = Clock.monotonic()
   limits = Limits { max_frames, max_sound_bytes: 128 * max_frames }
-  var call = Call.new(Weather { outages: [(0s, 200ms)] }, 1 << 30, limits), ids = List<FrameId>()
+  options = Options { limits, sound_copy_delay }
+  var call = Call.new(Weather { outages: [(0s, 200ms)] }, 1 << 30, options), ids = List<FrameId>()
   half = max_frames / 2
   for i in 0..max_frames {
     ids.push(
@@ -124,12 +123,18 @@ pub fn full_store(max_frames: Int, is_tangled: Bool) -> Int {
     )
   }
 
-  call.finish("{max_frames} lost {if is_tangled { "tangled" } else { "separate" }} frames", began)
+  copies = if sound_copy_delay is none { "" } else { ", with copies" }
+  call.finish(
+    "{max_frames} lost {if is_tangled { "tangled" } else { "separate" }} frames{copies}",
+    began,
+  )
 }
 
 fn main() {
   for fitting in [false, true] { _ = hearing(8 * 60, fitting) }
+  _ = hearing(8 * 60, true, 40ms)
   for size in [8 << 20, 1 << 30] { _ = largest_picture(size) }
   for is_tangled in [false, true] { _ = full_store(1024, is_tangled) }
+  _ = full_store(1024, true, 40ms)
   _ = full_store(16_384, false)
 }
