@@ -21,6 +21,7 @@ pub fn picture_allowance(
       is_covered = need_count <= max_needs and allows_needs(pictures.max_packet_size, need_count)
       if result > 0 and size <= result and is_covered {
         bytes = sound.all_waiting()
+          + (if has_copies { sound.all_copies() } else { 0 })
           + pictures.all_waiting()
           + cost_of(pictures.max_packet_size, size, need_count)
         pictures.has_room(size, need_count) and link.meets(deadline, bytes, now)

@@ -101,6 +101,7 @@ pub type Outbox {
   claim @settled_until == end_of(@given, @floor)
   // A piece that has been sent never counts as unsent again.
   claim every method { @has_nothing_more_unsent(old self) }
+  claim @sent_until <= @given.size and @has_sent_all_before(@sent_until)
   claim @frames.size <= @max_frames
   claim @used_bytes == @frames.items().sum(frame => frame.charge) and @used_bytes <= @max_bytes
   claim @lost == @frames.items().sum(frame => frame.pieces.lost)
@@ -317,8 +318,13 @@ pub fn Outbox.waiting_bytes(self) -> Int {
 
 // The most that copies of its frames can still take, if they get any.
 pub fn Outbox.copy_bytes(self) -> Int {
+  claim result == @all_copies() >= 0
+
   var bytes = 0
-  for frame in @frames {
+  for at in 0..@frames.size {
+    invariant bytes == @frames.items()[..at].sum(frame => frame.all_copies())
+
+    frame = @frames[at]
     if frame.standing is :kept {
       bytes += frame.pieces.copies_to_come() * frame.label.max_packet_size()
     }
@@ -440,6 +446,8 @@ fn Outbox.drop_oldest(edit self) {
 
 // The position of the oldest frame that has an unsent piece.
 pub fn Outbox.first_unsent(self) -> Size? {
+  claim @has_sent_all_before(@floor + (result else @frames.size))
+
   for at in max(@sent_until - @floor, 0)..@frames.size {
     if @frames[at].pieces.unsent > 0 { return at }
   }
@@ -457,6 +465,7 @@ pub fn Outbox.has_sure_work(self) -> Bool {
 
 // Takes a piece of the frame that `first_unsent` found, and returns its index.
 pub fn Outbox.take_unsent(edit self, at: Size) -> Int {
+  proved require @has_sent_all_before(@floor + at)
   claim (old @frames)[at].pieces.is_unsent(result)
     and @frames[at].pieces.is_awaited(result)
     and @differs_only_in_pieces(old self)
@@ -468,7 +477,7 @@ pub fn Outbox.take_unsent(edit self, at: Size) -> Int {
 
 pub fn Outbox.take_lost(edit self, at: Size) -> Int {
   claim @frames[at].pieces.lost == (old @frames)[at].pieces.lost - 1 >= 0
-  claim @frames[at].pieces.is_awaited(result)
+  claim (old @frames)[at].pieces.is_lost(result) and @frames[at].pieces.is_awaited(result)
   claim @differs_only_in_pieces(old self)
 
   @lost -= 1
@@ -487,6 +496,9 @@ pub fn Outbox.awaits_copy(self, number: Serial, index: Int) -> Bool {
 
 // Ends a piece's wait for its copy, whether or not that goes.
 pub fn Outbox.take_copy(edit self, at: Size, index: Int, is_sent: Bool) {
+  claim @frames[at].pieces.is_awaited(index) and not @awaits_copy(@floor + at, index)
+  claim @has_same_work(old self)
+
   @frames[at].pieces.take_copy(index)
   if not is_sent { return }
   @counts.packets += 1
@@ -584,6 +596,25 @@ pub spec fn Outbox.is_unsent(self, number: Int, index: Int) -> Bool {
   @floor <= number < @given.size and @frames[number - @floor].pieces.is_unsent(index)
 }
 
+pub spec fn Outbox.is_lost(self, number: Int, index: Int) -> Bool {
+  @floor <= number < @given.size and @frames[number - @floor].pieces.is_lost(index)
+}
+
+// Whether no frame before this number is waiting for a first sending.
+pub spec fn Outbox.has_sent_all_before(self, number: Int) -> Bool {
+  every at, frame in @frames { @floor + at >= number or frame.pieces.unsent == 0 }
+}
+
+// Whether nothing is waiting for a first sending or a repair.
+pub spec fn Outbox.is_idle(self) -> Bool { @lost == 0 and @has_sent_all_before(@given.size) }
+
+// Whether it has the same frames, and the same work waiting apart from copies.
+pub spec fn Outbox.has_same_work(self, earlier: Outbox) -> Bool {
+  @differs_only_in_pieces(earlier)
+    and @lost == earlier.lost
+    and every at, frame in @frames { frame.pieces.unsent == earlier.frames[at].pieces.unsent }
+}
+
 pub spec fn Outbox.has_nothing_more_unsent(self, earlier: Outbox) -> Bool {
   every number in 0..earlier.given.size {
     every index: Int {
@@ -648,6 +679,13 @@ pub spec fn Outbox.all_waiting(self) -> Int { @frames.items().sum(frame => frame
 
 spec fn Stored.all_waiting(self) -> Int {
   (@pieces.unsent + @pieces.lost) * @label.max_packet_size()
+}
+
+// The same for the copies that may still go.
+pub spec fn Outbox.all_copies(self) -> Int { @frames.items().sum(frame => frame.all_copies()) }
+
+spec fn Stored.all_copies(self) -> Int {
+  if @standing is :kept { @pieces.copies_to_come() * @label.max_packet_size() } else { 0 }
 }
 
 // Whether the count of abandoned frames hasn't fallen, and has risen if this frame was kept.

@@ -33,6 +33,8 @@ pub spec fn Pieces.is_unsent(self, index: Int) -> Bool {
   @states.size - @unsent <= index < @states.size
 }
 
+pub spec fn Pieces.is_lost(self, index: Int) -> Bool { @states.get(index) is some(:lost) }
+
 // Whether this piece has been sent, and the frame isn't known to be whole.
 pub spec fn Pieces.is_awaited(self, index: Int) -> Bool {
   0 <= index < @states.size - @unsent and not @have_all_arrived()
@@ -51,7 +53,7 @@ pub fn Pieces.take_unsent(edit self) -> Int {
 
 pub fn Pieces.take_lost(edit self) -> Int {
   require @lost > 0
-  claim @lost == old @lost - 1 and @is_awaited(result)
+  claim @lost == old @lost - 1 and (old self).is_lost(result) and @is_awaited(result)
 
   while @states[@search_from] is not :lost { @search_from += 1 }
   @states[@search_from] = :resent
@@ -69,6 +71,8 @@ pub fn Pieces.copies_to_come(self) -> Size { @states.count(state => state is :un
 
 pub fn Pieces.take_copy(edit self, index: Int) {
   require @is_uncopied(index)
+  claim @is_awaited(index) and not @is_uncopied(index)
+  claim @lost == old @lost and @unsent == old @unsent
 
   @states[index] = :past_copy
 }

@@ -25,11 +25,12 @@ pub fn Planner.take_piece(
   link: Link,
   now: Duration,
 ) -> (Int, Int)? {
-  claim if result is none { outbox.lost == 0 }
+  claim if result is none { outbox.is_idle() }
 
   claim if result is some((number, index)) {
     outbox.has_piece(number, index)
       and outbox.frames[number - outbox.floor].pieces.is_awaited(index)
+      and ((old outbox).is_unsent(number, index) or (old outbox).is_lost(number, index))
   }
 
   // A piece is only resent if it and the rest of its frame's lost pieces are predicted to meet that
@@ -68,10 +69,18 @@ pub fn Planner.take_copy(
   now: Duration,
 ) -> Bool {
   require outbox.awaits_copy(number, index)
+  claim outbox.has_same_work(old outbox) and not outbox.awaits_copy(number, index)
+  claim if result { is_timely_copy(outbox, number, index, link, now) }
 
   at = number - outbox.floor
   arrival = link.predicted_arrival(outbox.frames[at].label.max_packet_size(), now)
   is_in_time = @rescue(outbox, at, arrival).worth > 0
+  prove every i in 0..outbox.frames.size {
+    if outbox.depends(i, at) { builds_on(outbox.given, outbox.floor + i, number) }
+  } by {
+    dependent_builds_on(outbox, i, at)
+  }
+
   outbox.take_copy(at, index, is_in_time)
   is_in_time
 }
@@ -80,6 +89,7 @@ pub fn Planner.take_copy(
 // reports would fill the link with repeats of what the court has already heard.
 fn Planner.word_before_repair(edit self, edit outbox: Outbox, link: Link, now: Duration) -> Size? {
   claim outbox.is_left_of(old outbox)
+  claim if result is some(at) { outbox.has_sent_all_before(outbox.floor + at) }
 
   if outbox.track is :picture or outbox.lost == 0 or outbox.first_unsent() is none { return none }
   repair = try @next_repair(edit outbox, link, now)
@@ -212,6 +222,7 @@ fn Planner.survey(edit self, edit outbox: Outbox, link: Link, now: Duration) -> 
 // silence the hearing.
 fn Planner.next_unsent(edit self, edit outbox: Outbox, link: Link, now: Duration) -> Size? {
   claim if old outbox.lost == 0 { outbox.lost == 0 }
+  claim outbox.has_sent_all_before(outbox.floor + (result else outbox.frames.size))
   claim outbox.is_left_of(old outbox)
 
   while outbox.first_unsent() is some(at) {
@@ -343,6 +354,25 @@ pub spec fn could_serve(outbox: Outbox, root: Int, size: Int, link: Link, now: D
       and outbox.is_kept(number)
       and link.meets(outbox.given[number].deadline, size, now)
   }
+}
+
+// Whether this piece has been sent before, and another packet of it could serve a deadline.
+pub spec fn is_timely_copy(
+  outbox: Outbox,
+  number: Int,
+  index: Int,
+  link: Link,
+  now: Duration,
+) -> Bool {
+  outbox.has_piece(number, index)
+    and not outbox.is_unsent(number, index)
+    and could_serve(
+      outbox,
+      number,
+      outbox.frames[number - outbox.floor].label.max_packet_size(),
+      link,
+      now,
+    )
 }
 
 pub proof fn timely_piece_could_serve(

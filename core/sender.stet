@@ -6,7 +6,7 @@ import ./link { Link, Rate }
 import ./media { Frame, FrameId, Limits, Track }
 import ./outbox { Counts, Outbox, Refused }
 import ./peer { Peer }
-import ./planner { Planner, could_serve, timely_piece_could_serve }
+import ./planner { Planner, could_serve, is_timely_copy, timely_piece_could_serve }
 import ./policy { Price }
 import ./script { Script, end_of, is_sound_in_order }
 import ./speech { Speech }
@@ -69,6 +69,7 @@ pub fn Sender.new(
   options: Options = Options {},
 ) -> Sender {
   claim result.limits == options.limits
+  claim result.copy_delay == options.sound_copy_delay
   claim result.link.rate == rate and (result.fit is not none) == options.fitting
   claim result.session == session
     and result.script() == Script { sound: [], pictures: [], is_closed: false }
@@ -210,6 +211,9 @@ fn Sender.write_packet(edit self, now: Duration) -> Bool {
   // Nothing is resent when its predicted arrival is past every deadline that it could serve.
   claim if result { @is_packet_timely(old self, now) }
 
+  // A copy never goes ahead of a word that's waiting for its first sending.
+  claim if result { @is_packet_in_turn(old self, now) }
+
   // Whatever fitting does, each packet waits for the last to leave at the caller's rate.
   claim @link.rate == old @link.rate
   claim if result {
@@ -238,6 +242,24 @@ spec fn Sender.is_packet_timely(self, before: Sender, now: Duration) -> Bool {
       and (is_first
         or could_serve(@outbox(track), label.number, @packet.size, before.link_for(track), now))
   }
+}
+
+// Whether the packet that was just written is a first sending, a repair or a copy that may go.
+spec fn Sender.is_packet_in_turn(self, before: Sender, now: Duration) -> Bool {
+  if wire.decode(@packet, @session) returns :piece(header, label, _) {
+    track = label.content.track()
+    before.outbox(track).is_unsent(label.number, header.index)
+      or before.outbox(track).is_lost(label.number, header.index)
+      or (track is :sound and @is_copy_in_turn(before, label.number, now))
+  }
+}
+
+spec fn Sender.is_copy_in_turn(self, before: Sender, number: Int, now: Duration) -> Bool {
+  paced = before.paced_link()
+  before.copy_delay is not none
+    and @sound.has_sent_all_before(@sound.given.size)
+    and now >= paced.free_at
+    and could_serve(@sound, number, @packet.size, paced, now)
 }
 
 fn Sender.notice_losses(edit self, now: Duration) {
@@ -300,25 +322,76 @@ fn Sender.occupy_link(edit self, now: Duration) {
 // All sound goes before any picture, and its copies go last.
 fn Sender.write_next_piece(edit self, now: Duration) -> Bool {
   claim if result { @is_packet_timely(old self, now) }
+  claim if result { @is_packet_in_turn(old self, now) }
+  claim if result { @link.has_taken(@packet.size, old @link, now) } else { @link == old @link }
 
   if now < @link_for(:sound).free_at { return false }
   if @write_piece_of(:sound, now) { return true }
-  now >= @paced_link().free_at and (@write_copy(now) or @write_piece_of(:picture, now))
+  if now < @paced_link().free_at { return false }
+  prove @paced_link() == (old self).paced_link()
+  if @write_copy(now) {
+    prove every deadline: Duration {
+      if (old self).paced_link().meets(deadline, @packet.size, now) {
+        (old self).link_for(:sound).meets(deadline, @packet.size, now)
+      }
+    }
+
+    return true
+  }
+
+  prove identical(@pictures, old @pictures) and @link_for(:picture) == (old self).link_for(:picture)
+  @write_piece_of(:picture, now)
 }
 
-// Writes the oldest copy that's due and would be in time.
 fn Sender.write_copy(edit self, now: Duration) -> Bool {
-  delay = @copy_delay else return false
+  spec paced = (old self).paced_link()
+
+  proved require @sound.is_idle() and now >= @paced_link().free_at
+  claim @script() == (old self).script()
+  claim if result {
+    wire.decode(@packet, @session) is :piece(header, label, bytes)
+      and label.content.track() is :sound
+      and @script().allows(:piece(header, label, bytes))
+      and not @sound.is_unsent(label.number, header.index)
+      and @is_copy_in_turn(old self, label.number, now)
+  }
+
+  claim if result { @link.has_taken(@packet.size, old @link, now) }
+  claim if not result {
+    identical(self, Sender { ..old self, sound: @sound, flights: @flights, planner: @planner })
+      and @sound.is_idle()
+  }
+
+  first = @take_due_copy(now) else return false
+  spec planned = @sound
+  @write_piece(:sound, first.frame, first.index, now)
+  prove could_serve(planned, first.frame, @packet.size, paced, now)
+  prove could_serve(@sound, first.frame, @packet.size, paced, now)
+  prove @sound.has_sent_all_before(@sound.given.size)
+  true
+}
+
+// Takes the oldest copy that's due and would be in time, and returns its first sending.
+fn Sender.take_due_copy(edit self, now: Duration) -> Flight? {
+  claim identical(self, Sender { ..old self, sound: @sound, flights: @flights, planner: @planner })
+  claim @sound.has_same_work(old @sound) and @sound.given == old @sound.given
+  claim if result is some(first) {
+    @copy_delay is not none
+      and is_timely_copy(@sound, first.frame, first.index, (old self).paced_link(), now)
+  }
+
+  delay = @copy_delay else return none
   paced = @paced_link()
   loop {
-    first = @flights.seek_copy(
+    invariant @sound.has_same_work(old @sound)
+
+    first = try @flights.seek_copy(
       sent => sent.track is :sound and @sound.awaits_copy(sent.frame, sent.index)
-    ) else return false
-    if now < first.sent_at + delay { return false }
+    )
+    if now < first.sent_at + delay { return none }
     if @planner.take_copy(edit @sound, first.frame, first.index, paced, now) {
       @flights.note_copy()
-      @write_piece(:sound, first.frame, first.index, now)
-      return true
+      return first
     }
   }
 }
@@ -327,7 +400,7 @@ fn Sender.write_piece_of(edit self, track: Track, now: Duration) -> Bool {
   // No picture is sent or repaired while any sound is waiting for repair.
   proved require track is :sound or @sound.lost == 0
   proved require now >= @link.free_at
-  claim result or @outbox(track).lost == 0
+  claim result or @outbox(track).is_idle()
   claim @script() == (old self).script()
   claim if result {
     wire.decode(@packet, @session) is :piece(header, label, bytes)
@@ -335,7 +408,10 @@ fn Sender.write_piece_of(edit self, track: Track, now: Duration) -> Bool {
       and @script().allows(:piece(header, label, bytes))
   }
 
-  claim if result { @is_packet_timely(old self, now) }
+  claim if result {
+    @is_packet_timely(old self, now) and @is_packet_in_turn(old self, now)
+  }
+
   claim if result { @link.has_taken(@packet.size, old @link, now) } else { @link == old @link }
 
   paced = @link_for(track)
@@ -521,9 +597,11 @@ internal fn send_if_allowed(
   // No frame is pushed out or given up.
   claim identical(sender.sound, old sender.sound) and sender.pictures.keeps_all_of(before)
 
-  // All that's then waiting, with its headers, is predicted to arrive by the picture's deadline.
+  // All that's then waiting, with its headers and any copies of sound that are still to come, is
+  // predicted to arrive by the picture's deadline.
   claim if succeeds and result {
-    waiting = sender.sound.all_waiting() + sender.pictures.all_waiting()
+    copies = if sender.copy_delay is none { 0 } else { sender.sound.all_copies() }
+    waiting = sender.sound.all_waiting() + copies + sender.pictures.all_waiting()
     sender.link_for(:picture).meets(picture.deadline - sender.origin, waiting, now - sender.origin)
   }
 
