@@ -73,8 +73,11 @@ pub fn Planner.take_copy(
   claim if result { is_timely_copy(outbox, number, index, link, now) }
 
   at = number - outbox.floor
-  arrival = link.predicted_arrival(outbox.frames[at].label.max_packet_size(), now)
-  is_in_time = @rescue(outbox, at, arrival).worth > 0
+  frame = outbox.frames[at]
+  arrival = link.predicted_arrival(frame.label.max_packet_size(), now)
+
+  // Its own deadline nearly always settles it, which spares each copy a search of the whole chain.
+  is_in_time = arrival <= frame.deadline or @rescue(outbox, at, arrival).worth > 0
   prove every i in 0..outbox.frames.size {
     if outbox.depends(i, at) { builds_on(outbox.given, outbox.floor + i, number) }
   } by {
