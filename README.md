@@ -101,17 +101,31 @@ fn main() {
 }
 ```
 
-**The allowance** is advice, and works with fitting on or off. A picture within it fits the store, and is predicted to be in time after all that's waiting. It leaves room for the sound, and for a repair if the deadline has time for one. It covers a picture with up to 1,024 needs. Pass `max_needs` if yours may have more, or to be allowed more bytes for fewer.
+**The allowance** is advice, and works with fitting on or off. A picture within it fits the store, and is predicted to be in time after all that's waiting. It leaves room for the sound and any copies of it, and for a repair if the deadline has time for one. It covers a picture with up to 1,024 needs. Pass `max_needs` if yours may have more, or to be allowed more bytes for fewer.
 
 **Fitting** keeps pictures to the pace that the link carries, and your rate stays the ceiling. Sound that's new or known to be lost still goes at your rate, and pictures get what it leaves.
 - The pace is cut when reports show a queue of over 30 ms, and grows while they don't. It's never much more than the link was seen to carry in the last 2 s. When there are no pictures to show that, the sender times the link with up to 50 small packets a second.
 - While reports are missing the pace is halved, and after half a second it's little more than the sound needs.
 - **Loss counts as a narrow link only if it's over 15% for about a second.** Any less is taken to be random. So a link whose queue is too short to measure, or never drains, may go on losing that much, words included, and the estimate may be too high. A wide link that loses more gets few pictures.
-- **Speech is only safe behind a queue of about 200 ms or more,** and if a full packet crosses the link in about 100 ms. In trials on narrow links, a queue of 100 ms sometimes lost a few words a minute, and one of 50 ms could lose seconds. The default packet suits links down to about 12,000 bytes a second, so lower `max_packet_size` for thinner ones.
+- **Speech is only safe behind a queue of about 200 ms or more.** In trials on narrow links, a queue of 100 ms sometimes lost a few words a minute, and one of 50 ms could lose seconds.
+- **Fitting doesn't make packets smaller,** and speech is only safe if a full packet crosses the link in about 100 ms. The default packet suits links down to about 12,000 bytes a second, so lower `max_packet_size` for thinner ones.
 - **Cut a fresh picture down, and don't wait for its full size.** With no pictures to time, jitter or coarse timers can keep the estimate low until some are sent.
 
+## Send each word twice for a distant witness
+Give the sender `Options { sound_copy_delay: 40ms }`, and each packet of sound is sent again that long after its first sending, without waiting to hear of a loss. Either sending will do, and the receiver needs no setting. The delay may be zero, but not negative.
+
+**Turn it on when the link loses packets, has room to spare, and is too long for a repair.** A repair arrives a little over three one-way trips after the word was first sent, so with deadlines of 300 ms that's a link of about 100 ms or more each way. On a simulated link of 120 ms with 3% loss, copies took the clerk's list from 43 gaps in half a minute to 1 or 2.
+
+**Choose a delay that's longer than a burst of loss,** but leaves the copy time for its trip. There's no copy if it's predicted to be too late, or if by its turn the packet has been confirmed, resent or given up.
+
+**What it costs**
+- **Sound takes twice the bytes,** headers included: 80-byte words every 20 ms go from about 5,500 to 11,000 bytes a second. Copies count in `resent_packets`. Few are sent if reports come back sooner than the delay.
+- **Pictures pay for that.** A copy that's due goes before them, and their allowance always leaves room for copies, so it's zero unless the link carries more than twice the sound. Pictures get no copies.
+- **A repair comes later by the delay,** since a packet is only lost once its copy is too. On a link that's just short enough for repairs, that can cost a word whose two sendings are both lost.
+- **Copies keep to your rate, and to the fitted pace.** Turn on `fitting` if the link may narrow, so that they give way. Without it they can overload a link that would have carried the sound once.
+
 ## How it chooses
-Packets go in this order: sound repairs, new sound, picture repairs, new pictures. But new sound goes before a repair whose loss no report has shown, since it may be only the reports that are lost.
+Packets go in this order: sound repairs, new sound, copies of sound that are due, picture repairs, new pictures. But new sound goes before a repair whose loss no report has shown, since it may be only the reports that are lost.
 
 A repair *rescues* the damaged frame and all that depend on it, as far as their deadlines are no earlier than the predicted arrival of its last packet. So a frame that's late itself may be repaired for the sake of later ones. A frame's needs are repaired before it is. Otherwise the repair that rescues the most for each packet goes first, counting pictures or length of sound, and then the more urgent.
 
@@ -142,9 +156,10 @@ They don't say that anything gets through, or that a hearing ends as `:complete`
 - No bytes can make the packet decoder panic.
 
 **Proved of the sender**
-- A packet that repeats a piece is predicted to meet the deadline of its frame, or of one that depends on it and isn't abandoned or written off. The prediction counts the wait for the link and the time to send that packet, at the fitted pace where that applies, and the transit time. Estimating the pace and the transit time is only tested.
+- A packet that repeats a piece, as a repair or a copy, is predicted to meet the deadline of its frame, or of one that depends on it and isn't abandoned or written off. The prediction counts the wait for the link and the time to send that packet, at the fitted pace where that applies, and the transit time. Estimating the pace and the transit time is only tested.
+- A piece that's been sent and isn't called lost only goes again if it's sound and `sound_copy_delay` is set. Such a copy never goes while a word is waiting for its first sending or its repair, or before the fitted pace allows. That copies go at all, once each and on time, is only tested.
 - Each packet waits until the last has left at your rate, less 2 ms after a pause, and no report changes that rate or that wait. The estimate is never above your rate, and is that rate with fitting off.
-- A picture that's within a nonzero allowance and `max_needs`, and is given at once, isn't refused for its size, and no other frame is pushed out or given up for it. It and all that's waiting, with the longest headers, are then predicted to arrive by its deadline. That the allowance is ever above zero, and leaves room for sound and repairs, is only tested.
+- A picture that's within a nonzero allowance and `max_needs`, and is given at once, isn't refused for its size, and no other frame is pushed out or given up for it. It and all that's waiting, with the longest headers, are then predicted to arrive by its deadline, along with the copies that stored sound may still get. Counting those copies is only tested, and so is that the allowance is ever above zero, and leaves room for repairs and for the sound to come.
 - After a true report on a newer packet, from the receiver that it takes to be current, its estimate of the receiver's clock is off by at most twice that packet's round trip, whatever either clock did before. That it's usually far closer is only tested.
 - No picture is sent or repaired while a piece of sound that's known to be lost is waiting. Noticing losses, and not abandoning sound too soon, are only tested.
 - A track's store never has more frames, or more bytes of frames, than the limits that you gave, and the log of sent packets never outgrows the size that it was made with.
@@ -157,6 +172,7 @@ They don't say that anything gets through, or that a hearing ends as `:complete`
 - That a raised rate takes effect at once, and that no run of rates beats the highest.
 - Whole hearings with loss, reordering, repeats, outages, full stores and unrelated clocks. These check from outside that frames get through, and that packets keep to the rate and to `max_packet_size`. They work out from the packets and reports what's waiting, and check that nothing goes out of turn. They also check the proved rules on delivery, resending and the list.
 - That fitting finds the link's pace, keeps pictures from costing speech from 5 s after it narrows, and brings them back within 15 s of its widening, on a simulated link. It hasn't been tried on a real network, or against competing traffic.
+- That a copy goes before any picture, that a copied packet is lost only if both sendings are, and that copies give way on a link too narrow for them.
 - That a report reads back as it was written.
 - That a faulty peer can't crash either end, or make the receiver store more frames than its limits allow.
 
@@ -167,6 +183,7 @@ These are from bench/main.stet, on one core, for both ends and the simulated net
 |-|-|
 | An 8-hour hearing at 2 Mbit/s with 3% loss: 8.9 million packets | 8 to 11 s, or about 1 µs a packet |
 | The same, with fitting and the allowance | About the same |
+| The same, with copies of sound too: 10.3 million packets | About 15% longer |
 | One picture of 8 MiB, or of 1 GiB, with 20% loss | 24 ms, or 3 s |
 | A default store of 1,024 sound frames, all lost | 20 ms, or 1.3 s if 512 of them share one long chain |
 | 16,384 stored frames, all lost | 5 s |
