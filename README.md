@@ -141,30 +141,33 @@ A frame that seems lost may have arrived. So if it's given up for its losses, or
 When a track's newest frame is abandoned or written off, `wants_fresh` becomes true. For sound, it's also true while reports are missing.
 
 ## What's proved, and what's tested
-Apart from the decoder's, the proofs are about calls that return. Indexes and sums outside it are checked at run time.
+The proofs share four gaps:
+- **They don't say that anything gets through.** It's only tested that frames, repairs and copies are sent at all, that losses are noticed, that sound isn't given up too soon, and that a hearing ends as `:complete`.
+- **"Played" means handed out as `:play`,** which rests on an estimate of the deadline. If reports are much slower than packets, every word can go unplayed though it came in time.
+- **"Predicted" rests on estimates too.** A prediction adds up the wait for the link, the time to send, and the trip. Finding the pace and the length of the trip is only tested.
+- **They don't rule out a panic,** except in parsing a packet. Other indexes and sums are checked at run time.
 
 **Proved of a whole hearing** (core/proved.stet). These hold for any calls on the sender and any reports that it gets, however its packets are lost, repeated, reordered or delayed. So they hold for each receiver by itself, whenever it joins. They suppose that every packet which passes the receiver's checksum was written by that sender.
 - A frame is delivered at most once, with the content, bytes and needs that were given to `send`, and only after all those needs.
 - The clerk's final list has exactly the time that wasn't played, up to the end of the last sound that was sent. If it's cut off, that holds up to the time that it gives, and nothing later was played. The list so far is exact in the same way.
 
-They don't say that anything gets through, or that a hearing ends as `:complete`. That's only tested. "Played" means handed out as `:play`, which rests on an estimate of the deadline. NOTES.md says how far off that can be.
-
 **Proved of the receiver,** whatever packets it's given
 - No frame is handed out twice, or before the needs that it lists.
 - No time that went unplayed is left off the list, as far as the list reaches, and the final list reaches the end of any sound in a packet that was accepted. The list stays in order, with no overlaps. A faulty sender can get sound listed that was played.
-- A frame is played just if it's handed out by the deadline that comes with it. Putting the sender's deadline on the receiver's clock is only tested.
-- No bytes can make the packet decoder panic.
+- A frame is handed out as `:play` if the deadline that comes with it hasn't passed, and otherwise as `:decode_only`. Putting the sender's deadline on the receiver's clock is only tested.
+- No bytes can make the packet parser panic.
 
 **Proved of the sender**
-- A packet that repeats a piece, as a repair or a copy, is predicted to meet the deadline of its frame, or of one that depends on it and isn't abandoned or written off. The prediction counts the wait for the link and the time to send that packet, at the fitted pace where that applies, and the transit time. Estimating the pace and the transit time is only tested.
-- A piece that's been sent and isn't called lost only goes again if it's sound and `sound_copy_delay` is set. Such a copy never goes while a word is waiting for its first sending or its repair, or before the fitted pace allows. That copies go at all, once each and on time, is only tested.
-- Each packet waits until the last has left at your rate, less 2 ms after a pause, and no report changes that rate or that wait. The estimate is never above your rate, and is that rate with fitting off.
-- A picture that's within a nonzero allowance and `max_needs`, and is given at once, isn't refused for its size, and no other frame is pushed out or given up for it. It and all that's waiting, with the longest headers, are then predicted to arrive by its deadline, along with the copies that stored sound may still get. Counting those copies is only tested, and so is that the allowance is ever above zero, and leaves room for repairs and for the sound to come.
-- After a true report on a newer packet, from the receiver that it takes to be current, its estimate of the receiver's clock is off by at most twice that packet's round trip, whatever either clock did before. That it's usually far closer is only tested.
-- No picture is sent or repaired while a piece of sound that's known to be lost is waiting. Noticing losses, and not abandoning sound too soon, are only tested.
-- A track's store never has more frames, or more bytes of frames, than the limits that you gave, and the log of sent packets never outgrows the size that it was made with.
+- A repair or a copy only goes if it's predicted to meet the deadline of its frame, or of one that depends on it. Frames that have been given up don't count.
+- No picture is sent or repaired while sound is waiting for repair.
+- A packet that isn't thought lost only goes again as a copy of sound, with `sound_copy_delay` set. A copy keeps to the fitted pace, and never goes while a word is waiting for its first sending or its repair.
+- Each packet waits until the last has left at your rate, though an idle sender may catch up by 2 ms. No report changes that. `estimated_rate()` is never above your rate, and equals it with fitting off.
+- A picture that's within a nonzero allowance and `max_needs`, and is given at once, isn't refused for its size and pushes no frame out of the store. It can still be refused for its needs, such as having over 170 with the default packet size.
+- Such a picture is predicted to be in time, behind all that's waiting and the copies that stored sound may still get. Counting those copies is only tested.
+- A track's store never has more frames, or more bytes of frames, than the limits that you gave. The log of sent packets is bounded too.
+- Working out the receiver's clock from a truthful report on a newer packet is off by at most twice that packet's round trip, whatever the clocks did before. That's too loose to protect a word: it allows 480 ms on a link of 120 ms each way. It's only tested that reports are truthful and are put to use, and that the error is usually far smaller.
 
-**Only tested**
+**Only tested.** REVIEWS.md has three known cases in which pictures do cost speech with fitting on, two of them after lost reports.
 - The ranking and abandoning of repairs, against a slow, plain version.
 - That a link which is too thin loses little more than the excess, for sound and for pictures that need no others.
 - That losing only reports loses no speech, if packets arrive promptly, the rate is ample, and the encoder obeys `wants_fresh`.
@@ -172,7 +175,8 @@ They don't say that anything gets through, or that a hearing ends as `:complete`
 - That a raised rate takes effect at once, and that no run of rates beats the highest.
 - Whole hearings with loss, reordering, repeats, outages, full stores and unrelated clocks. These check from outside that frames get through, and that packets keep to the rate and to `max_packet_size`. They work out from the packets and reports what's waiting, and check that nothing goes out of turn. They also check the proved rules on delivery, resending and the list.
 - That fitting finds the link's pace, keeps pictures from costing speech from 5 s after it narrows, and brings them back within 15 s of its widening, on a simulated link. It hasn't been tried on a real network, or against competing traffic.
-- That a copy goes before any picture, that a copied packet is lost only if both sendings are, and that copies give way on a link too narrow for them.
+- That the allowance is ever above zero, and leaves room for repairs and for the sound to come.
+- That each copy goes once, on time and before any picture, that a copied packet is lost only if both sendings are, and that copies give way on a link too narrow for them.
 - That a report reads back as it was written.
 - That a faulty peer can't crash either end, or make the receiver store more frames than its limits allow.
 
