@@ -21,6 +21,9 @@ pub unique data Rig {
   // How far the receiver's idea of a deadline may be from the truth.
   clock_error: Duration,
   now: Duration = 0s,
+  // The sending program sleeps for each of these in turn. If there are none, it keeps to `wake_at`.
+  sleeps: List<Duration> = [],
+  wakings: Int = 0,
   sent: Map<FrameId, Frame> = Map(),
   // When the packets so far will all have left, at the rate.
   link_free_at: Duration = 0s,
@@ -79,14 +82,32 @@ pub fn Rig.send(edit self, frame: Frame) -> FrameId {
   id
 }
 
-// Goes from event to event, so an end that asked to be woken too late would miss its deadlines.
+// From now on, the sender is only called after each of these sleeps.
+pub fn Rig.wake_after(edit self, sleeps: [Duration]) {
+  @sleeps = copy sleeps
+
+  // A report that waits for the program seems to have taken that much longer.
+  @clock_error += (sleeps.max() else 0s) / 2
+}
+
+// A program that sleeps is left at its first waking from then on, with the reports passed in.
 pub fn Rig.run_until(edit self, end: Duration) {
+  if @sleeps.is_empty() { @keep_time_until(end) }
+  while @now < end {
+    @exchange()
+    @sleep_until(@now + @sleeps[@wakings % @sleeps.size])
+    @wakings += 1
+    @pass_reports()
+  }
+}
+
+// Goes from event to event, so an end that asked to be woken too late would miss its deadlines.
+fn Rig.keep_time_until(edit self, end: Duration) {
   loop {
     @exchange()
     wakes = [
       @sender.wake_at().map(time => time - sender_clock(0s)),
-      @receiver.wake_at().map(time => time - @receiver_time(0s)),
-      @there.next_arrival(),
+      @next_at_court(),
       @back.next_arrival(),
     ]
 
@@ -98,17 +119,38 @@ pub fn Rig.run_until(edit self, end: Duration) {
   @now = end
 }
 
-fn Rig.exchange(edit self) {
+fn Rig.sleep_until(edit self, end: Duration) {
+  while @next_at_court() is some(next) and next < end {
+    @now = max(@now, next)
+    @run_court()
+  }
+
+  @now = end
+}
+
+fn Rig.next_at_court(self) -> Duration? {
+  wakes = [@receiver.wake_at().map(time => time - @receiver_time(0s)), @there.next_arrival()]
+  wakes.filter_map(time => time).min()
+}
+
+fn Rig.run_court(edit self) {
   while @there.arrived(@now) is some(packet) {
     for delivery in @receiver.receive(packet, @receiver_time(@now)) { @check_delivery(delivery) }
   }
 
-  while @back.arrived(@now) is some(packet) { @pass_report(packet) }
   if @receiver.next_packet(@receiver_time(@now)) is some(packet) {
     @back.put(packet, @now)
     @reports[copy packet] = @restarts
   }
+}
 
+fn Rig.pass_reports(edit self) {
+  while @back.arrived(@now) is some(packet) { @pass_report(packet) }
+}
+
+fn Rig.exchange(edit self) {
+  @run_court()
+  @pass_reports()
   var has_sent_picture = false
   while @sender.next_packet(sender_clock(@now)) is some(borrowed) {
     packet = copy borrowed
@@ -184,12 +226,13 @@ fn Rig.check_turn(edit self, work: Work) {
   if work is :sound_repair and waiting.has(:picture_repair) { @words_put_first += 1 }
 }
 
-// A sender that was idle may catch up by 2 ms.
+// A sender that was idle may catch up by 2 ms, or by 50 ms if its program sleeps.
 fn Rig.occupy_link(edit self, size: Size) {
   expect @now >= @link_free_at
   @sent_bytes += size
   time_to_send = (size * 1_000_000).ceil_div(@rate) * 1us
-  @link_free_at = max(@link_free_at, @now - 2ms) + time_to_send
+  catch_up = if @sleeps.is_empty() { 2ms } else { 50ms }
+  @link_free_at = max(@link_free_at, @now - catch_up) + time_to_send
 }
 
 // Whether an arrival meets the deadline of this frame or of one that depends on it. A frame that

@@ -27,10 +27,11 @@ pub data Witness {
 
 pub fn Witness.testify_until(edit self, edit rig: Rig, end: Duration) {
   while @next_at < end {
-    rig.run_until(@next_at)
+    start = @next_at
+    rig.run_until(start)
     @next_at += 20ms
-    @give(edit rig, @sound, :sound(Stretch { start: rig.now, end: @next_at }))
-    if rig.now % 40ms == 0s { @give(edit rig, @pictures, :picture) }
+    @give(edit rig, @sound, :sound(Stretch { start, end: @next_at }))
+    if start % 40ms == 0s { @give(edit rig, @pictures, :picture) }
   }
 
   rig.run_until(end)
