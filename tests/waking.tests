@@ -1,5 +1,5 @@
 // Programs that call the sender only when they wake, and not at `wake_at`.
-import mediarepair { Frame, Sender }
+import mediarepair { Frame, Options, Sender }
 import ../demo/network { Weather }
 import ./rig { Rig, sender_clock }
 import ./witness { Witness }
@@ -36,8 +36,8 @@ test "and they fit a link that narrows" {
   expect rig.finish().all(gap => gap.end <= 15s)
 }
 
-fn large_picture() -> Frame {
-  Frame { content: :picture, bytes: List.filled(4_000_000, u8(0)), deadline: sender_clock(60s) }
+fn picture(size: Size, deadline: Duration) -> Frame {
+  Frame { content: :picture, bytes: List.filled(size, u8(0)), deadline: sender_clock(deadline) }
 }
 
 fn bytes_sent(edit sender: Sender, now: Duration) -> Int {
@@ -48,8 +48,63 @@ fn bytes_sent(edit sender: Sender, now: Duration) -> Int {
 
 test "it gets its whole rate, but makes up for only 50 ms of a long sleep" {
   var sender = Sender.new(1, 100_000, sender_clock(0s)), bytes = 0
-  _ = sender.send(large_picture())
+  _ = sender.send(picture(4_000_000, 60s))
   for tick in 0..250 { bytes += bytes_sent(edit sender, tick * 40ms) }
   expect 950_000 <= bytes <= 1_006_200
   expect bytes_sent(edit sender, 12s) <= 6200
+}
+
+type Millis = Int where 0 <= it <= 120
+type Step = sleep(Millis) | keep_time | send(u16)
+
+// Whatever is waiting, it gets no more. If enough is, it gets no less.
+test "each waking is owed the time since `wake_at`, from 2 ms up to 50 ms" (steps: List<Step>) {
+  rate = each(5000, 100_000, 1_000_000)
+  options = Options { assumed_round_trip: 1h, fitting: each(false, true) }
+  var sender = Sender.new(1, rate, sender_clock(0s), options), now = 0s
+  var free_at = bytes_sent(edit sender, now) * 1s / rate
+  for step in steps {
+    asked_for = (try sender.wake_at()) - sender_clock(0s)
+    match step {
+      :sleep(time) => now += time * 1ms
+      :keep_time => now = asked_for
+      :send(size) => _ = sender.send(picture(size, 10h))
+    }
+
+    owed = (now - asked_for).clamp(2ms, 50ms)
+    while sender.next_packet(sender_clock(now)) is some(packet) {
+      expect now >= free_at
+      free_at = max(free_at, now - owed) + packet.size * 1s / rate
+    }
+  }
+
+  _ = sender.send(picture(1, 10h))
+  expect sender.wake_at() == sender_clock(free_at)
+}
+
+// Returns the bytes of the pictures that were played, of 3 s of them.
+fn bytes_shown(take rig: Rig, camera_from: Duration) -> Int {
+  var witness = Witness { ..with_camera(), sound: :chained, pictures: :off }
+  witness.testify_until(edit rig, camera_from)
+  witness.pictures = :chained
+  witness.testify_until(edit rig, camera_from + 3s)
+  rig.run_until(camera_from + 4s)
+  expect rig.share_played(:sound) == 1.0
+  witness.shown(rig).bytes
+}
+
+type Sleep = Int where 1 <= it <= 50
+type Sleeps = List<Sleep> where 1 <= it.size <= 3
+type Kilobytes = Int where 30 <= it <= 300
+
+test "however it sleeps, up to 50 ms, it has about as much played as if it kept to `wake_at`" (
+  sleeps: Sleeps,
+  rate: Kilobytes,
+  fitting: Bool,
+) {
+  camera_from = each(0s, 2s)
+  punctual = Rig.new(Weather {}, Weather {}, rate * 1000, fitting: fitting)
+  var sleepy = Rig.new(Weather {}, Weather {}, rate * 1000, fitting: fitting)
+  sleepy.wake_after(sleeps.map(sleep => sleep * 1ms))
+  expect bytes_shown(sleepy, camera_from) >= bytes_shown(punctual, camera_from) * 85 / 100
 }
