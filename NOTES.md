@@ -5,7 +5,7 @@ None.
 
 ## Rules that must always hold
 1. Nobody is handed a frame before they've been handed every frame that it needs.
-2. Nothing is resent when its predicted arrival is past every deadline that it could serve. The deadline of a frame that's written off or abandoned doesn't count. This goes for copies of sound too.
+2. Nothing is resent when its predicted arrival is past every deadline that it could serve, counting from when it really leaves. The deadline of a frame that's written off or abandoned doesn't count. This goes for copies of sound too.
 3. No picture is repaired while sound is waiting for repair.
 4. The clerk's list has every stretch of sound that wasn't delivered in time, and nothing else.
 5. The sender never stores more than its limits, however long the other end is silent.
@@ -18,6 +18,7 @@ None.
 10. Whatever reports come, fitting never takes the sender, or its estimate, above the caller's rate.
 11. A copy never goes ahead of a word that's waiting for its first sending.
 12. Without `sound_copy_delay`, no copies are sent, and no room is left for them.
+13. However its calls are timed, the sender is never more than 50 ms and one packet ahead of the caller's rate, over any stretch of time.
 
 Rules 1, 4 and 6 hold for each receiver by itself, from time zero. All hold with fitting and copies on or off, and predictions of arrival use the pace at which the sender is really going.
 
@@ -43,6 +44,7 @@ Rules 1, 4 and 6 hold for each receiver by itself, from time zero. All hold with
 - A frame takes up its bytes in a store, and 1 more for each packet and 8 for each need.
 - A frame is refused, and nothing changes, if it would take up more than its store, needs a frame more than `max_frames` back, has needs that would fill half a packet (over 170 by default), is sound that overlaps the last, or comes after `close`. Refused sound is listed only once later sound has been accepted.
 - A frame counts against the store's limit until all older frames of its track are settled.
+- A call that's late for `wake_at` makes up the time that it lost, up to 50 ms, at the caller's rate or the fitted pace. Any other makes up 2 ms at most. The first call is never late, and a frame only counts as waiting from the first `next_packet` after it's given.
 - The sender sends a status every 100 ms, even when it's idle, and more if it's fitting and has no pictures. Neither end gives up on a silent peer by itself.
 - The clerk's list grows by one entry for each gap, without a limit.
 - The allowance leaves room for the sound that keeps coming, and for a repair where the deadline has time for one. It's zero once the sender is closed, and it's only advice.

@@ -61,8 +61,8 @@ pub fn Fit.narrow(self, whole: Link, sound_need: Rate) -> Link {
   whole.slowed(@pace(sound_need), @free_at(sound_need))
 }
 
-pub fn Fit.occupy(edit self, bytes: ByteTotal, now: Duration, sound_need: Rate) {
-  @last_start = @free_at(sound_need).clamp(now - link.burst, now + max_debt)
+pub fn Fit.occupy(edit self, whole: Link, bytes: ByteTotal, now: Duration, sound_need: Rate) {
+  @last_start = @free_at(sound_need).clamp(whole.earliest_start(now), now + max_debt)
   @last_size = bytes
 }
 

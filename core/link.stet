@@ -10,7 +10,10 @@ pub type Rate = Int where it >= 1
 pub type ByteTotal = Int where 0 <= it <= 1 << 40
 
 // Timers fire late, so a sender that was idle may catch up by this much.
-pub const burst = 2ms
+const burst = 2ms
+
+// A program that's late for `wake_at` may make up for the time that it lost, up to this much.
+const longest_sleep = 50ms
 
 // The two clocks are taken to drift apart by at most one part in this many.
 pub const drift_divisor = 5000
@@ -39,6 +42,8 @@ pub type Link {
   last_start: Duration = 0s,
   last_size: ByteTotal = 0,
   pub readonly free_at: Duration = 0s,
+  // When the program should next ask for a packet, once it has begun to.
+  pub readonly call_due: Duration? = none,
   pub readonly round_trip: Duration,
   pub readonly jitter: Duration,
   measured: Measured? = none,
@@ -55,18 +60,28 @@ pub fn time_to_send(bytes: ByteTotal, rate: Rate) -> Duration {
   (bytes * 1_000_000).ceil_div(rate) * 1us
 }
 
+pub fn Link.expect_call(edit self, time: Duration) { @call_due = time }
+
+// A packet that's sent now may be charged to the link's idle time from here on. It still only
+// leaves now, so that's when predictions count from.
+pub fn Link.earliest_start(self, now: Duration) -> Duration {
+  (@call_due else now).clamp(now - longest_sleep, now - burst)
+}
+
 pub fn Link.occupy(edit self, bytes: ByteTotal, now: Duration) {
   claim if now >= old @free_at { @has_taken(bytes, old self, now) }
 
-  @last_start = max(@free_at, now - burst)
+  @last_start = max(@free_at, @earliest_start(now))
   @last_size = bytes
   @free_at = @last_start + time_to_send(bytes, @rate)
 }
 
 // Whether a packet of this size went only once the link was free, and now holds it for as long as
-// the rate calls for. The longest Duration stands for forever.
+// the rate calls for. It may catch up by 2 ms, or by 50 ms if the call was late. The longest
+// Duration stands for forever.
 pub spec fn Link.has_taken(self, bytes: Int, before: Link, now: Duration) -> Bool {
-  held_for = @free_at.micros() - max(before.free_at, now - burst).micros()
+  catch_up = if before.call_due is some(time) and time < now { 50ms } else { 2ms }
+  held_for = @free_at.micros() - max(before.free_at, now - catch_up).micros()
   now >= before.free_at
     and @rate == before.rate
     and (@free_at.micros() == 1 << 60 or bytes * 1_000_000 <= held_for * @rate)

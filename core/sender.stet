@@ -194,10 +194,12 @@ pub fn Sender.picture_allowance(
 }
 
 // Returns a packet to pass to the receiver, if one is due. It's valid until the next call. Call it
-// until it returns none, after each `send` or `receive` and at `wake_at`.
+// until it returns none, after each `send` or `receive`, and at `wake_at` or at least every 50 ms.
 pub fn Sender.next_packet(edit self, now: MonotonicTime) -> edit [u8]? {
   @notice_losses(now - @origin)
-  if not @write_packet(now - @origin) { return none }
+  has_packet = @write_packet(now - @origin)
+  @link.expect_call(@next_work_at())
+  if not has_packet { return none }
   @packet[..]
 }
 
@@ -316,7 +318,7 @@ fn Sender.write_status(edit self, now: Duration) {
 
 fn Sender.occupy_link(edit self, now: Duration) {
   @link.occupy(@packet.size, now)
-  if edit @fit is some(fitted) { fitted.occupy(@packet.size, now, @speech.need()) }
+  if edit @fit is some(fitted) { fitted.occupy(@link, @packet.size, now, @speech.need()) }
 }
 
 // All sound goes before any picture, and its copies go last.
@@ -518,12 +520,18 @@ pub fn Sender.receive(edit self, packet: [u8], now: MonotonicTime) fails BadPack
   @sound.release()
   @pictures.release()
   if report.has_ended and @phase is :ending { @phase = :finished }
+
+  // A report can put off the next call. If it brings that forward, the program still isn't late.
+  if @link.call_due is some(due) { @link.expect_call(max(due, @next_work_at())) }
 }
 
 // When to call `next_packet` again if nothing else happens, or none once the sender has finished.
 // The time may already have passed.
 pub fn Sender.wake_at(self) -> MonotonicTime? {
-  if @phase is :finished { return none }
+  if @phase is :finished { none } else { @origin + @next_work_at() }
+}
+
+fn Sender.next_work_at(self) -> Duration {
   var sending = if @is_drained() { @link.free_at } else { max(@link.free_at, @next_status_at()) }
   for track in Track.all {
     if @outbox(track).has_work() { sending = min(sending, @link_for(track).free_at) }
@@ -533,7 +541,7 @@ pub fn Sender.wake_at(self) -> MonotonicTime? {
     sending = min(sending, max(first.sent_at + delay, @paced_link().free_at))
   }
 
-  @origin + min(sending, @flights.next_judgment(@link.patience()) else sending)
+  min(sending, @flights.next_judgment(@link.patience()) else sending)
 }
 
 // The sender never goes faster than this, and only goes slower if it's fitting. A higher rate takes

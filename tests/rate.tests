@@ -45,18 +45,21 @@ test "any run of rates holds the link no longer than the latest, and no less tha
   steps: List<Step>,
 ) {
   var rate = 10.pow(first), highest = rate, now = 0s
-  var sender = Sender.new(1, rate, sender_clock(now)), sent = List<(Duration, Int)>()
+  var sender = Sender.new(1, rate, sender_clock(now)), sent = List<(Duration, Int, Duration)>()
+  var asked_for = sender_clock(now)
   for step in steps {
     while sender.next_packet(sender_clock(now)) is some(packet) {
-      // A sender that was idle may catch up by 2 ms.
       var bytes = 0
-      for (sent_at, size) in reverse sent {
+      for (sent_at, size, catch_up) in reverse sent {
         bytes += size
-        expect bytes * 1_000_000 <= highest * (now - sent_at + 2ms).micros()
+        expect bytes * 1_000_000 <= highest * (now - sent_at + catch_up).micros()
       }
 
-      sent.push((now, packet.size))
+      // A sender that was idle may catch up by 2 ms, and one that's called late by up to 50 ms.
+      sent.push((now, packet.size, (sender_clock(now) - asked_for).clamp(2ms, 50ms)))
     }
+
+    asked_for = try sender.wake_at()
 
     // With no frame to send, the next packet is a status.
     var pause = 100ms
@@ -75,7 +78,7 @@ test "any run of rates holds the link no longer than the latest, and no less tha
       }
     }
 
-    (sent_at, size) = try sent.last()
+    (sent_at, size, _) = try sent.last()
     time_to_send = (size * 1_000_000).ceil_div(rate) * 1us
     expect (try sender.wake_at()) <= sender_clock(sent_at + time_to_send + pause)
   }

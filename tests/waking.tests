@@ -1,5 +1,5 @@
 // Programs that call the sender only when they wake, and not at `wake_at`.
-import mediarepair { Frame, Options, Sender }
+import mediarepair { Content, Frame, Options, Sender, Stretch }
 import ../demo/network { Weather }
 import ./rig { Rig, sender_clock }
 import ./witness { Witness }
@@ -57,7 +57,7 @@ test "it gets its whole rate, but makes up for only 50 ms of a long sleep" {
 type Millis = Int where 0 <= it <= 120
 type Step = sleep(Millis) | keep_time | send(u16)
 
-// Whatever is waiting, it gets no more. If enough is, it gets no less.
+// No report comes, and the round trip is too long for anything to be called lost.
 test "each waking is owed the time since `wake_at`, from 2 ms up to 50 ms" (steps: List<Step>) {
   rate = each(5000, 100_000, 1_000_000)
   options = Options { assumed_round_trip: 1h, fitting: each(false, true) }
@@ -107,4 +107,17 @@ test "however it sleeps, up to 50 ms, it has about as much played as if it kept 
   var sleepy = Rig.new(Weather {}, Weather {}, rate * 1000, fitting: fitting)
   sleepy.wake_after(sleeps.map(sleep => sleep * 1ms))
   expect bytes_shown(sleepy, camera_from) >= bytes_shown(punctual, camera_from) * 85 / 100
+}
+
+// The word is called lost at the waking at 360 ms. It's allowed 672 us to leave, and 37.5 ms for
+// its trip. A repair at `wake_at` would have met both of these deadlines.
+test "a late call doesn't resend what could only have been in time if it had gone sooner" {
+  (deadline, sendings) = each((398_171us, 1), (398_172us, 2))
+  var rig = Rig.new(Weather { outages: [(200ms, 201ms)] }, Weather {}, 250_000)
+  rig.wake_after([40ms])
+  rig.run_until(200ms)
+  content: Content = :sound(Stretch { start: 0s, end: 1s })
+  id = rig.send(Frame { content, bytes: List.filled(80, u8(0)), deadline: sender_clock(deadline) })
+  rig.run_until(1s)
+  expect rig.sendings[(id, 0)].size == sendings
 }
