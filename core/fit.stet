@@ -64,11 +64,14 @@ pub fn Fit.narrow(self, whole: Link, sound_need: Rate) -> Link {
 pub fn Fit.occupy(edit self, whole: Link, bytes: ByteTotal, now: Duration, sound_need: Rate) {
   @last_start = @free_at(sound_need).clamp(whole.earliest_start(now), now + max_debt)
   @last_size = bytes
+  if whole.is_call_late(now) { @trials.note_late_call() }
 }
 
 pub fn Fit.next_probe_at(self) -> Duration? { @trials.next_probe_at() }
 
-pub fn Fit.note_status(edit self, now: Duration) { @trials.note_status(now) }
+pub fn Fit.status_date(self, now: Duration) -> Duration { @trials.status_date(now) }
+
+pub fn Fit.note_status(edit self, sent_at: Duration) { @trials.note_status(sent_at) }
 
 pub fn Fit.note_arrival(edit self, flight: Flight) {
   @gauge.note_arrival(flight.size)

@@ -62,6 +62,8 @@ pub fn time_to_send(bytes: ByteTotal, rate: Rate) -> Duration {
 
 pub fn Link.expect_call(edit self, time: Duration) { @call_due = time }
 
+pub fn Link.is_call_late(self, now: Duration) -> Bool { @earliest_start(now) < now - burst }
+
 // A packet that's sent now may be charged to the link's idle time from here on. It still only
 // leaves now, so that's when predictions count from.
 pub fn Link.earliest_start(self, now: Duration) -> Duration {

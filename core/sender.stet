@@ -12,6 +12,7 @@ import ./script { Script, end_of, is_sound_in_order }
 import ./speech { Speech }
 import ./wire { Header, Status }
 import ./allowance
+import ./trials
 
 const status_interval = 100ms
 
@@ -300,8 +301,9 @@ fn Sender.write_status(edit self, now: Duration) {
   claim wire.decode(@packet, @session) is :status(status) and @script().allows_status(status)
 
   if @is_drained() { @phase = :ending }
+  sent_at = if @fit is some(fitted) { fitted.status_date(now) } else { now }
   wire.put_status(edit @packet, @session, Status {
-    sent_at: now,
+    sent_at,
     sound_floor: @sound.floor,
     picture_floor: @pictures.floor,
     sound_settled_until: @sound.settled_until,
@@ -310,7 +312,7 @@ fn Sender.write_status(edit self, now: Duration) {
   })
 
   @occupy_link(now)
-  if edit @fit is some(fitted) { fitted.note_status(now) }
+  if edit @fit is some(fitted) { fitted.note_status(sent_at) }
 
   // Counting from when the link is free leaves room for frames at any rate.
   @status_due = max(now, @link.free_at) + status_interval
@@ -486,7 +488,7 @@ pub fn Sender.receive(edit self, packet: [u8], now: MonotonicTime) fails BadPack
   time = now - @origin
   decoded = wire.decode(packet, @session) catch _ { fail BadPacket.damaged }
   :report(report) = decoded else fail BadPacket.inconsistent
-  is_possible = 0s <= report.echo.sent_at <= time
+  is_possible = 0s <= report.echo.sent_at <= time + trials.tick
     and report.echo.held_for >= 0s
     and report.runs.all(run => run.last < @flights.next_number())
   if not is_possible { fail BadPacket.inconsistent }

@@ -22,9 +22,19 @@ const least_timed_size = 160
 // Timers are coarse, so a trial may have taken this much longer than it seems.
 const timing_error = 2ms
 
+// A probe's last status is dated at least this much after the others, so that a report's echo tells
+// it from them.
+pub const tick = 1us
+
 type Burst { bytes: Size, first_sent_at: Duration }
 
-type Probe { burst: Burst? = none, statuses_left: Size, last_sent_at: Duration }
+type Probe {
+  begins_at: Duration,
+  is_unbroken: Bool,
+  statuses_left: Size,
+  burst: Burst? = none,
+  last_sent_at: Duration = 0s,
+}
 
 type Outcome { rate: Size, at: Duration }
 
@@ -37,36 +47,51 @@ pub type Trials {
   has_picture: Bool = false,
   probe: Probe? = none,
   probe_due: Duration = 0s,
+  // Whether the program has been late for a call since the last probe began.
+  has_overslept: Bool = false,
 }
 
 pub fn Trials.new() -> Trials { Trials {} }
 
 // When a probe's next status should go, if nothing else can. Its last waits for the clock to move,
-// so that a report's echo tells it from the others.
+// unless it's to be unbroken.
 pub fn Trials.next_probe_at(self) -> Duration? {
   probe = try @probe
   match probe.statuses_left {
     0 => none
-    1 => probe.last_sent_at + 1us
-    else => probe.last_sent_at
+    1 if not probe.is_unbroken => probe.last_sent_at + tick
+    else => probe.begins_at
   }
 }
+
+// The time to put on a status that's sent now.
+pub fn Trials.status_date(self, now: Duration) -> Duration {
+  probe = @probe else return now
+  if probe.statuses_left == 1 { max(now, probe.last_sent_at + tick) } else { now }
+}
+
+pub fn Trials.note_late_call(edit self) { @has_overslept = true }
 
 pub fn Trials.probe_if_due(edit self, now: Duration) {
   if @probe is not none or now < @probe_due { return }
   statuses = (@fastest else 0) / (1s / probe_time) / status_size
+
+  // A sleep in the middle of a probe would be taken for a slow link. So a program that oversleeps
+  // begins at its next waking, when it has time to make up.
+  is_unbroken = replace(edit @has_overslept, false)
   @probe = Probe {
+    begins_at: if is_unbroken { now + tick } else { now },
+    is_unbroken,
     statuses_left: statuses.clamp(fewest_statuses, most_statuses),
-    last_sent_at: now,
   }
 
   @probe_due = now + probe_interval
 }
 
-pub fn Trials.note_status(edit self, now: Duration) {
-  if edit @probe is some(probe) and probe.statuses_left > 0 {
-    burst = extend(probe.burst, status_size, now)
-    probe = Probe { burst, statuses_left: probe.statuses_left - 1, last_sent_at: now }
+pub fn Trials.note_status(edit self, sent_at: Duration) {
+  if edit @probe is some(probe) and probe.statuses_left > 0 and sent_at >= probe.begins_at {
+    burst = extend(probe.burst, status_size, sent_at)
+    probe = Probe { ..probe, burst, statuses_left: probe.statuses_left - 1, last_sent_at: sent_at }
   }
 }
 
@@ -97,7 +122,7 @@ pub fn Trials.note_report(
     @probe_due = now + probe_interval
   }
 
-  if @probe is some(Probe { burst: some(burst), statuses_left: 0, last_sent_at })
+  if @probe is some(Probe { burst: some(burst), statuses_left: 0, last_sent_at, .. })
       and sent_at >= last_sent_at {
     // Of many pictures some escape the jitter, but probes are too few for that.
     excused = min(reading.jitter, probe_time / 3)

@@ -36,6 +36,15 @@ test "and they fit a link that narrows" {
   expect rig.finish().all(gap => gap.end <= 15s)
 }
 
+test "with no pictures to time, it still finds what the link carries" {
+  (width, least) = each((500_000, 250_000), (60_000, 40_000), (15_000, 8000))
+  var rig = Rig.new(Weather { widths: [(0s, width)] }, Weather {}, 250_000, fitting: true)
+  var witness = Witness {}
+  rig.wake_after([each(15_625us, 20ms, 40ms, 50ms)])
+  witness.testify_until(edit rig, 5s)
+  expect least <= rig.sender.estimated_rate() <= width
+}
+
 fn picture(size: Size, deadline: Duration) -> Frame {
   Frame { content: :picture, bytes: List.filled(size, u8(0)), deadline: sender_clock(deadline) }
 }
