@@ -45,7 +45,8 @@ pub fn picture_allowance(
   storable = pictures.largest_storable(max_needs)
   timely = pictures.largest_within(sendable - ahead, max_needs)
 
-  prudent = pictures.largest_within(bytes_in(first_sending_time(time, link), spare_rate) - ahead, 1)
+  sending_time = first_sending_time(time, link) + link.time_owed(now)
+  prudent = pictures.largest_within(bytes_in(sending_time, spare_rate) - ahead, 1)
   min(min(storable, timely), prudent)
 }
 

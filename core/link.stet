@@ -70,6 +70,11 @@ pub fn Link.earliest_start(self, now: Duration) -> Duration {
   (@call_due else now).clamp(now - longest_sleep, now - burst)
 }
 
+// How much of the link's time a late call can make up at once, beyond what any call can.
+pub fn Link.time_owed(self, now: Duration) -> Duration {
+  max(now - burst - max(@free_at, @earliest_start(now)), 0s)
+}
+
 pub fn Link.occupy(edit self, bytes: ByteTotal, now: Duration) {
   claim if now >= old @free_at { @has_taken(bytes, old self, now) }
 

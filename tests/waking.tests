@@ -36,6 +36,17 @@ test "and they fit a link that narrows" {
   expect rig.finish().all(gap => gap.end <= 15s)
 }
 
+// There's only just time for a repair here, so the allowance leaves a picture little more than 40
+// ms.
+test "the allowance counts the time that a late call is about to make up" {
+  weather = Weather { delay: 70ms }
+  var rig = Rig.new(weather, weather, 40_000), witness = with_camera()
+  rig.wake_after([40ms])
+  witness.testify_until(edit rig, 10s)
+  rig.run_until(11s)
+  expect witness.unplayed(rig).is_empty() and witness.shown(rig).bytes >= 10 * 31_000
+}
+
 test "with no pictures to time, it still finds what the link carries" {
   (width, least) = each((500_000, 250_000), (60_000, 40_000), (15_000, 8000))
   var rig = Rig.new(Weather { widths: [(0s, width)] }, Weather {}, 250_000, fitting: true)
