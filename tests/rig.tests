@@ -25,6 +25,8 @@ pub unique data Rig {
   sleeps: List<Duration> = [],
   wakings: Int = 0,
   sent: Map<FrameId, Frame> = Map(),
+  // The latest end of any sound that was given, even if it was refused.
+  spoken_until: Duration = 0s,
   // When the packets so far will all have left, at the rate.
   link_free_at: Duration = 0s,
   sent_bytes: Int = 0,
@@ -75,6 +77,7 @@ pub fn Rig.new(
 fn Rig.receiver_time(self, time: Duration) -> MonotonicTime { receiver_clock(time - @booted_at) }
 
 pub fn Rig.send(edit self, frame: Frame) -> FrameId {
+  if frame.content is :sound(stretch) { @spoken_until = max(@spoken_until, stretch.end) }
   id = @sender.send(frame)
   @sent[id] = frame
   @backlog.note_frame(id)
@@ -271,19 +274,20 @@ pub fn Rig.share_played(self, track: Track) -> F64 {
   F64(@played.count(id => id.track == track)) / F64(@sent.count((id, _) => id.track == track))
 }
 
-// The sound that was sent and not played, up to a time.
+// The time that wasn't played, up to a time.
 pub fn Rig.unheard(self, until: Duration) -> List<Stretch> {
-  var stretches = List<Stretch>()
+  var stretches = List<Stretch>(), heard_until = 0s
   for id, frame in @sent {
     :sound(stretch) = frame.content else continue
-    if @played.has(id) or stretch.end > until { continue }
-    if edit stretches.last() is some(last) and last.end == stretch.start {
-      last.end = stretch.end
-    } else {
-      stretches.push(stretch)
+    if not @played.has(id) or stretch.start >= until { continue }
+    if heard_until < stretch.start {
+      stretches.push(Stretch { start: heard_until, end: stretch.start })
     }
+
+    heard_until = stretch.end
   }
 
+  if heard_until < until { stretches.push(Stretch { start: heard_until, end: until }) }
   stretches
 }
 
@@ -296,7 +300,8 @@ pub fn Rig.finish(take self) -> List<Stretch> {
 
   // The sender never ends up offering a frame that this receiver doesn't have.
   for id, _ in @sent { expect @delivered.has(id) or not @sender.can_build_on(id) }
-  missing = @unheard(1000h)
+  missing = @unheard(@spoken_until)
+  expect @receiver.missing_sound() == missing
   receiver = take @receiver
   expect receiver.close() == :complete(missing)
   missing
