@@ -46,7 +46,7 @@ pub fn hold_hearing(setup: Setup, sending: [SenderCall], receiving: [ReceiverCal
   // The clerk's list has all the sound that wasn't played, and nothing else.
   claim match result.missing {
     :complete(missing) =>
-      is_exact(missing, result.sent.sound_end(), of_track(result.delivered, :sound))
+      is_exact(missing, spoken_until(sending), of_track(result.delivered, :sound))
     :cut_off(missing, until) => until <= result.sent.sound_end()
       and is_exact(missing, until, of_track(result.delivered, :sound))
       and every time: Duration {
@@ -129,6 +129,19 @@ fn Sent.close(self, edit sender: Sender) {
 spec fn Sent.is_record_of(self, sender: Sender) -> Bool {
   @follows(sender.script(), sender.session)
 }
+
+// The latest end of any sound that was given before `close`, whether it was accepted or refused.
+spec fn spoken_until(calls: [SenderCall]) -> Duration {
+  last = calls.last() else return 0s
+  earlier = calls[..calls.size - 1]
+  if last is :send(frame) and frame.content is :sound(stretch) and not closes(earlier) {
+    max(spoken_until(earlier), stretch.end)
+  } else {
+    spoken_until(earlier)
+  }
+}
+
+spec fn closes(calls: [SenderCall]) -> Bool { calls.any(call => call is :close) }
 
 spec fn of_track(deliveries: [Delivery], track: Track) -> [Delivery] {
   deliveries.filter(delivery => id_of(delivery).track == track)
