@@ -194,6 +194,7 @@ pub fn Inbox.settle(edit self, floor: Int, edit ledger: Ledger) {
   claim every script: Script {
     if (old self).agrees_with(old ledger, script) and floor <= script.sound.size {
       @agrees_with(ledger, script)
+        and ledger.settled_until <= max(old ledger.settled_until, script.sound_end())
     }
   }
 
@@ -204,7 +205,10 @@ pub fn Inbox.settle(edit self, floor: Int, edit ledger: Ledger) {
     }
 
     invariant every script: Script {
-      if (old self).agrees_with(old ledger, script) { @agrees_with(ledger, script) }
+      if (old self).agrees_with(old ledger, script) {
+        @agrees_with(ledger, script)
+          and ledger.settled_until <= max(old ledger.settled_until, script.sound_end())
+      }
     }
 
     match slot {
@@ -257,13 +261,14 @@ pub spec fn Inbox.follows(self, script: Script) -> Bool {
 }
 
 // Whether the ledger has been told of all the sound that was played before the floor, and of no
-// time after the floor.
+// time after the floor while any frame is left.
 pub spec fn Inbox.agrees_with(self, ledger: Ledger, script: Script) -> Bool {
   @track is :sound
     and is_sound_in_order(script.sound)
     and @follows(script)
     and @floor <= script.sound.size
-    and ledger.settled_until <= end_of(script.sound, @floor)
+    and (ledger.settled_until <= end_of(script.sound, @floor)
+      or (script.is_closed and @floor == script.sound.size))
     and lists_nothing_played(ledger.missing, @handed_out)
     and every delivery in @handed_out {
       if id_of(delivery).number < @floor {

@@ -74,12 +74,15 @@ pub fn hold_hearing(setup: Setup, sending: [SenderCall], receiving: [ReceiverCal
 
 fn run_sender(setup: Setup, calls: [SenderCall]) -> (Sent, ProofOnly<Script>) {
   claim result.0.follows(result.1, setup.session) and is_sound_in_order(result.1.sound)
+  claim result.1.spoken_until == spoken_until(calls)
 
   var sender = Sender.new(setup.session, setup.rate, setup.sender_start, setup.options)
   var sent = Sent {}
-  for call in calls {
+  for at, call in calls {
     // Every packet so far is true of all the frames so far.
     invariant sender.session == setup.session and sent.is_record_of(sender)
+    invariant sender.script().is_closed == closes(calls[..at])
+    invariant sender.script().spoken_until == spoken_until(calls[..at])
 
     match call {
       :send(frame) => sent.send(edit sender, frame)

@@ -47,8 +47,13 @@ internal spec fn Receiver.handed_out(self, track: Track) -> [Delivery] {
 internal spec fn Receiver.follows(self, script: Script) -> Bool {
   @sound.agrees_with(@ledger, script)
     and @pictures.follows(script)
-    and @sound_sent_until <= script.sound_end()
-    and if @has_ended { script.is_closed and @sound_sent_until == script.sound_end() }
+    and if @has_ended {
+      script.is_closed
+        and @sound_sent_until == @ledger.settled_until == script.spoken_until
+        and script.sound_end() <= script.spoken_until
+    } else {
+      max(@sound_sent_until, @ledger.settled_until) <= script.sound_end()
+    }
 }
 
 // When a report is due, and when the latest packet left and arrived.
@@ -229,7 +234,7 @@ pub fn Receiver.close(take self) -> MissingSound {
   claim every script: Script {
     if (old self).follows(script) {
       match result {
-        :complete(missing) => script.is_closed and is_exact(missing, script.sound_end(), heard)
+        :complete(missing) => script.is_closed and is_exact(missing, script.spoken_until, heard)
         :cut_off(missing, until) => until <= script.sound_end()
           and is_exact(missing, until, heard)
           and every time: Duration {

@@ -19,8 +19,14 @@ pub spec fn Original.has_label(self, label: Label) -> Bool {
   label.content == @content and label.needs == @needs and label.size == @bytes.size
 }
 
-// Each track's frames, by their numbers.
-pub spec data Script { sound: List<Original>, pictures: List<Original>, is_closed: Bool }
+pub spec data Script {
+  // Each track's frames, by their numbers.
+  sound: List<Original>,
+  pictures: List<Original>,
+  // The latest end of any sound, including what was refused.
+  spoken_until: Duration,
+  is_closed: Bool,
+}
 
 pub spec fn Script.frame(self, track: Track, number: Int) -> Original? {
   if track is :sound { @sound.get(number) } else { @pictures.get(number) }
@@ -77,10 +83,16 @@ pub spec fn Script.allows_piece(self, label: Label, index: Int, bytes: [u8]) -> 
 }
 
 pub spec fn Script.allows_status(self, status: Status) -> Bool {
-  status.sound_floor <= @sound.size
-    and status.sound_settled_until == end_of(@sound, status.sound_floor)
-    and status.sound_sent_until <= @sound_end()
-    and if status.has_ended { @is_closed and status.sound_sent_until == @sound_end() }
+  if status.has_ended {
+    @is_closed
+      and status.sound_floor == @sound.size
+      and status.sound_settled_until == status.sound_sent_until == @spoken_until
+      and @sound_end() <= @spoken_until
+  } else {
+    status.sound_floor <= @sound.size
+      and status.sound_settled_until == end_of(@sound, status.sound_floor)
+      and status.sound_sent_until <= @sound_end()
+  }
 }
 
 // Whether the frame with one number is the frame numbered `root`, or needs it through any number of

@@ -45,6 +45,8 @@ pub unique type Sender {
   flights: Flights,
   planner: Planner,
   sound_sent_until: Duration = 0s,
+  // The latest end of any sound that was given before the close, even if it was refused.
+  spoken_until: Duration = 0s,
   status_due: Duration = 0s,
   phase: Phase = :open,
   packet: List<u8> = [],
@@ -56,10 +58,17 @@ pub unique type Sender {
     and @pictures.max_bytes == @limits.max_picture_bytes
   claim @sound.track is :sound and @pictures.track is :picture
   claim is_sound_in_order(@sound.given) and @sound_sent_until == @script().sound_end()
+  claim @sound_sent_until <= @spoken_until
+  claim if @phase is :ending { @sound.frames.size == 0 }
 
-// Every frame that `send` has accepted.
+// What `send` has been given.
 internal spec fn Sender.script(self) -> Script {
-  Script { sound: @sound.given, pictures: @pictures.given, is_closed: @phase is not :open }
+  Script {
+    sound: @sound.given,
+    pictures: @pictures.given,
+    spoken_until: @spoken_until,
+    is_closed: @phase is not :open,
+  }
 }
 
 // Both ends need the same session number and limits. Choose a new number for each sender.
@@ -73,7 +82,7 @@ pub fn Sender.new(
   claim result.copy_delay == options.sound_copy_delay
   claim result.link.rate == rate and (result.fit is not none) == options.fitting
   claim result.session == session
-    and result.script() == Script { sound: [], pictures: [], is_closed: false }
+    and result.script() == Script { sound: [], pictures: [], spoken_until: 0s, is_closed: false }
 
   limits = options.limits
 
@@ -117,9 +126,20 @@ fn Sender.paced_link(self) -> Link { @link_for(:picture) }
 // needs one which was given up is given up at once, and `can_build_on` then says so.
 //
 // Sound has to be sent in order. Any time that no frame covers is listed as missing, so cover a
-// pause with a frame that has no bytes.
+// pause with a frame that has no bytes. Sound that's refused is listed too, unless it's given
+// again.
 pub fn Sender.send(edit self, take frame: Frame) -> FrameId fails Refused {
-  claim if fails { identical(self, old self) }
+  claim @spoken_until
+    == if (old frame).content is :sound(stretch) and old @phase is :open {
+      max(old @spoken_until, stretch.end)
+    } else {
+      old @spoken_until
+    }
+
+  claim if fails {
+    identical(self, Sender { ..old self, spoken_until: @spoken_until })
+  }
+
   claim if succeeds {
     not (old self).script().is_closed
       and result.track == (old frame).content.track()
@@ -127,7 +147,8 @@ pub fn Sender.send(edit self, take frame: Frame) -> FrameId fails Refused {
       and @script().frame(result.track, result.number) is some(original)
       and original.matches(old frame)
       and original.deadline == (old frame).deadline - @origin
-      and @script() == (old self).script().with_frame(original)
+      and @script()
+        == Script { ..(old self).script().with_frame(original), spoken_until: @spoken_until }
   }
 
   claim if (old frame).content is :picture {
@@ -145,8 +166,9 @@ pub fn Sender.send(edit self, take frame: Frame) -> FrameId fails Refused {
   Frame { content, bytes, deadline, needs } = take frame
   track = content.track()
   if @phase is not :open { fail Refused.closed }
-  if content is :sound(stretch) and stretch.start < @sound_sent_until {
-    fail Refused.sound_overlaps
+  if content is :sound(stretch) {
+    @spoken_until = max(@spoken_until, stretch.end)
+    if stretch.start < @sound_sent_until { fail Refused.sound_overlaps }
   }
 
   if needs.any(need => need.track != track) { fail Refused.unknown_need }
@@ -301,14 +323,15 @@ fn Sender.write_status(edit self, now: Duration) {
   claim wire.decode(@packet, @session) is :status(status) and @script().allows_status(status)
 
   if @is_drained() { @phase = :ending }
+  has_ended = @phase is :ending
   sent_at = if @fit is some(fitted) { fitted.status_date(now) } else { now }
   wire.put_status(edit @packet, @session, Status {
     sent_at,
     sound_floor: @sound.floor,
     picture_floor: @pictures.floor,
-    sound_settled_until: @sound.settled_until,
-    sound_sent_until: @sound_sent_until,
-    has_ended: @phase is :ending,
+    sound_settled_until: if has_ended { @spoken_until } else { @sound.settled_until },
+    sound_sent_until: if has_ended { @spoken_until } else { @sound_sent_until },
+    has_ended,
   })
 
   @occupy_link(now)
@@ -371,6 +394,10 @@ fn Sender.write_copy(edit self, now: Duration) -> Bool {
   @write_piece(:sound, first.frame, first.index, now)
   prove could_serve(planned, first.frame, @packet.size, paced, now)
   prove could_serve(@sound, first.frame, @packet.size, paced, now)
+  prove every at, frame in @sound.frames {
+    not @sound.is_unsent(@sound.floor + at, frame.pieces.count() - 1)
+  }
+
   prove @sound.has_sent_all_before(@sound.given.size)
   true
 }

@@ -111,7 +111,8 @@ pub data Status {
   sent_at: Duration,
   sound_floor: Serial,
   picture_floor: Serial,
-  // Where the sound before the floor ends, and where all the sound so far ends.
+  // Where the sound before the floor ends, and where all the sound so far ends. Once the hearing
+  // has ended, both reach any sound that was refused too.
   sound_settled_until: Duration,
   sound_sent_until: Duration,
   has_ended: Bool,
