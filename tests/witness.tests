@@ -1,4 +1,5 @@
-// Stands in for a witness's encoders. It gives a rig a word every 20 ms and a picture every 40 ms.
+// Stands in for a witness's encoders. It gives a rig each word as it begins, and a picture every
+// 40 ms.
 import mediarepair { Content, Frame, FrameId, Stretch, Track }
 import ./rig { Rig, sender_clock }
 
@@ -12,13 +13,18 @@ pub type Sizing = full | cut | all_or_nothing
 pub data Witness {
   sound: Coding = :chained,
   pictures: Coding = :off,
+  word_size: Size = 80,
+  word_length: Duration = 20ms,
+  // While it's muted, it gives empty frames of these lengths in turn.
+  pause: List<Duration> = [],
   // How long after a frame is given its deadline comes.
   budget: Duration = 300ms,
   sizing: Sizing = :full,
   // A fresh picture's full size, and the least that it can be cut down to.
   fresh_size: Size = 20_000,
   least_fresh_size: Size = 1000,
-  next_at: Duration = 0s,
+  next_word_at: Duration = 0s,
+  next_picture_at: Duration = 0s,
   given_at: Map<FrameId, Duration> = Map(),
   // When `wants_fresh` was true, just before a frame.
   asked_at: List<Duration> = [],
@@ -26,12 +32,20 @@ pub data Witness {
 }
 
 pub fn Witness.testify_until(edit self, edit rig: Rig, end: Duration) {
-  while @next_at < end {
-    start = @next_at
+  loop {
+    start = min(@next_word_at, @next_picture_at)
+    if start >= end { break }
     rig.run_until(start)
-    @next_at += 20ms
-    @give(edit rig, @sound, :sound(Stretch { start, end: @next_at }))
-    if start % 40ms == 0s { @give(edit rig, @pictures, :picture) }
+    if start == @next_word_at {
+      @next_word_at += @pause.first() else @word_length
+      @give(edit rig, @sound, :sound(Stretch { start, end: @next_word_at }))
+      if not @pause.is_empty() { @pause = @pause[1..] + @pause[..1] }
+    }
+
+    if start == @next_picture_at {
+      @next_picture_at += 40ms
+      @give(edit rig, @pictures, :picture)
+    }
   }
 
   rig.run_until(end)
@@ -47,7 +61,8 @@ fn Witness.give(edit self, edit rig: Rig, coding: Coding, content: Content) {
   }
 
   if rig.sender.wants_fresh(track) { @asked_at.push(rig.now) }
-  size = if track is :sound { 80 } else { @picture_size(rig, is_fresh) else return }
+  word_size = if @pause.is_empty() { @word_size } else { 0 }
+  size = if track is :sound { word_size } else { @picture_size(rig, is_fresh) else return }
   needs: List<FrameId> = if is_fresh { [] } else { [@references[track]] }
   deadline = sender_clock(rig.now + @budget)
   id = rig.send(Frame { content, bytes: List.filled(size, u8(0)), deadline, needs })
