@@ -30,11 +30,12 @@ pub fn picture_allowance(
   }
 
   // A word and a status may be due at any moment.
-  var ahead = sound.waiting_bytes() + pictures.waiting_bytes() + speech.frame_size + max_status_size
+  var ahead =
+    sound.waiting_bytes() + pictures.waiting_bytes() + speech.frame_size() + max_status_size
   var spare_rate = link.rate - speech.need()
   if has_copies {
-    ahead += sound.copy_bytes() + speech.frame_size
-    spare_rate -= speech.bytes_per_second
+    ahead += sound.copy_bytes() + speech.frame_size()
+    spare_rate -= speech.bytes_per_second()
   }
 
   time = link.time_left(deadline, now)

@@ -1,5 +1,7 @@
 fn Speech.hear(edit self, count: Size, size: ByteCount, length: Duration = 20ms) {
-  for _ in 0..count { @note(Stretch { start: 0s, end: length }, size, 1200) }
+  for _ in 0..count {
+    @note(Stretch { start: @end, end: @end + length }, size, 1200)
+  }
 }
 
 test "the need is known from the first word, and counts each packet's header" {
@@ -10,10 +12,15 @@ test "the need is known from the first word, and counts each packet's header" {
   expect speech.need() == 4460
 }
 
-test "a pause doesn't lower the need, and quieter speech does" {
+test "a long pause lowers the need until the next word, and quieter speech lowers it for good" {
   var speech = Speech.new()
   speech.hear(50, 80)
-  speech.hear(500, 0, each(20ms, 8s))
+  speech.hear(25, 0)
+  expect speech.need() == 6300
+  (length, need) = each((20ms, 2300), (8s, 305))
+  speech.hear(500, 0, length)
+  expect speech.need() == need
+  speech.hear(1, 80)
   expect speech.need() == 6300
   speech.hear(200, 20)
   expect speech.need() == 3300
@@ -45,7 +52,7 @@ test "however a pause is cut, from a second into it the need is about what it ta
     end = start + if at < flurry { 1us } else { lengths[at % lengths.size] }
     speech.note(Stretch { start, end }, 0, 1200)
     if end >= 1.02s {
-      expect (speech.need() - taken).abs() <= 500 and speech.frame_size == 40
+      expect (speech.need() - taken).abs() <= 500 and speech.frame_size() == 40
     }
 
     start = end
