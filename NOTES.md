@@ -52,7 +52,7 @@ Rules 1, 4 and 6 hold for each receiver by itself, from time zero. All hold with
 - The allowance allows for needs that fill half of each packet, unless `max_needs` rules that out. So with the default limits it's at most half of what could be sent beside the sound, and is zero if the store has under about 1,600 bytes free.
 - What the sound needs is its average over about the last half second, with headers and statuses. For a pause's first half second it's what the words before it needed, if any. From a second into it, however it's cut, it's about what the empty frames take, until the next word. The estimate is never below that, unless the caller's rate is.
 - With fitting on, a word's repair keeps to the fitted pace until a report shows that it's lost. So a word that's really lost while the reports are may not be repaired.
-- A sender that's fitting starts at the caller's rate. If that's raised, pictures may take some seconds to follow. With no pictures to time, the estimate may dip for a second when calls begin to come late.
+- A sender that's fitting starts at the caller's rate. If that's raised, pictures may take some seconds to follow.
 - With fitting on, pictures and their repairs give way first, and the sender is never slowed below what the sound needs. A raised rate takes effect at once for sound.
 - From 5 s after a link narrows, pictures cost no speech, if it loses only its overflow, queues from 200 ms to 1 s and carries twice what the sound needs, and words have 250 ms to spare.
 - Pictures are back within 15 s of a link's widening. Random loss of 5%, jitter or a longer route doesn't keep them small.

@@ -64,7 +64,7 @@ pub fn Fit.narrow(self, whole: Link, sound_need: Rate) -> Link {
 pub fn Fit.occupy(edit self, whole: Link, bytes: ByteTotal, now: Duration, sound_need: Rate) {
   @last_start = @free_at(sound_need).clamp(whole.earliest_start(now), now + max_debt)
   @last_size = bytes
-  if whole.is_call_late(now) { @trials.note_late_call() }
+  @trials.note_packet(bytes, whole.is_call_late(now), now)
 }
 
 pub fn Fit.next_probe_at(self) -> Duration? { @trials.next_probe_at() }

@@ -30,11 +30,15 @@ type Burst { bytes: Size, first_sent_at: Duration }
 
 type Probe {
   begins_at: Duration,
-  is_unbroken: Bool,
+  size: Size,
   statuses_left: Size,
   burst: Burst? = none,
   last_sent_at: Duration = 0s,
+  restart: Restart? = none,
 }
+
+// The part of a probe that came after its program slept, which is also timed by itself.
+type Restart { slept: Duration, burst: Burst }
 
 type Outcome { rate: Size, at: Duration }
 
@@ -47,19 +51,17 @@ pub type Trials {
   has_picture: Bool = false,
   probe: Probe? = none,
   probe_due: Duration = 0s,
-  // Whether the program has been late for a call since the last probe began.
-  has_overslept: Bool = false,
 }
 
 pub fn Trials.new() -> Trials { Trials {} }
 
 // When a probe's next status should go, if nothing else can. Its last waits for the clock to move,
-// unless it's to be unbroken.
+// unless the program would then sleep.
 pub fn Trials.next_probe_at(self) -> Duration? {
   probe = try @probe
   match probe.statuses_left {
     0 => none
-    1 if not probe.is_unbroken => probe.last_sent_at + tick
+    1 if probe.restart is none => probe.last_sent_at + tick
     else => probe.begins_at
   }
 }
@@ -70,26 +72,32 @@ pub fn Trials.status_date(self, now: Duration) -> Duration {
   if probe.statuses_left == 1 { max(now, probe.last_sent_at + tick) } else { now }
 }
 
-pub fn Trials.note_late_call(edit self) { @has_overslept = true }
+// A sleep in the middle of a probe would be taken for a slow link. So it starts again, while
+// there's time to make up. Only a far longer sleep does that a second time, so it soon ends.
+pub fn Trials.note_packet(edit self, size: Size, is_call_late: Bool, now: Duration) {
+  edit probe = @probe else return
+  if probe.burst is none or probe.statuses_left == 0 { return }
+  slept = now - probe.last_sent_at
+  if is_call_late and slept > 2 * (probe.restart?.slept else timing_error) {
+    // The smallest probe is only half repeated, since twice as much would queue on a narrow link.
+    probe.statuses_left = max(probe.statuses_left, probe.size - fewest_statuses / 2)
+    probe.restart = Restart { slept, burst: Burst { bytes: 0, first_sent_at: now } }
+  }
+
+  // The words that came due in the sleep go first, so they're timed too.
+  if edit probe.restart is some(restart) { restart.burst.bytes += max(size, status_size) }
+}
 
 pub fn Trials.probe_if_due(edit self, now: Duration) {
   if @probe is not none or now < @probe_due { return }
   statuses = (@fastest else 0) / (1s / probe_time) / status_size
-
-  // A sleep in the middle of a probe would be taken for a slow link. So a program that oversleeps
-  // begins at its next waking, when it has time to make up.
-  is_unbroken = replace(edit @has_overslept, false)
-  @probe = Probe {
-    begins_at: if is_unbroken { now + tick } else { now },
-    is_unbroken,
-    statuses_left: statuses.clamp(fewest_statuses, most_statuses),
-  }
-
+  size = statuses.clamp(fewest_statuses, most_statuses)
+  @probe = Probe { begins_at: now, size, statuses_left: size }
   @probe_due = now + probe_interval
 }
 
 pub fn Trials.note_status(edit self, sent_at: Duration) {
-  if edit @probe is some(probe) and probe.statuses_left > 0 and sent_at >= probe.begins_at {
+  if edit @probe is some(probe) and probe.statuses_left > 0 {
     burst = extend(probe.burst, status_size, sent_at)
     probe = Probe { ..probe, burst, statuses_left: probe.statuses_left - 1, last_sent_at: sent_at }
   }
@@ -122,11 +130,12 @@ pub fn Trials.note_report(
     @probe_due = now + probe_interval
   }
 
-  if @probe is some(Probe { burst: some(burst), statuses_left: 0, last_sent_at, .. })
+  if @probe is some(Probe { burst: some(burst), statuses_left: 0, last_sent_at, restart, .. })
       and sent_at >= last_sent_at {
     // Of many pictures some escape the jitter, but probes are too few for that.
     excused = min(reading.jitter, probe_time / 3)
     @record(max(burst.rate(cleared_at - excused), least_rate), now)
+    if restart is some(part) { @record(part.burst.rate(cleared_at - excused), now) }
     @probe = none
   }
 

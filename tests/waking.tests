@@ -117,16 +117,25 @@ type Sleep = Int where 1 <= it <= 50
 type Sleeps = List<Sleep> where 1 <= it.size <= 3
 type Kilobytes = Int where 30 <= it <= 300
 
-test "however it sleeps, up to 50 ms, it has about as much played as if it kept to `wake_at`" (
-  sleeps: Sleeps,
-  rate: Kilobytes,
-  fitting: Bool,
-) {
+fn expect_as_much_played(sleeps: Sleeps, rate: Kilobytes, fitting: Bool) {
   camera_from = each(0s, 2s)
   punctual = Rig.new(Weather {}, Weather {}, rate * 1000, fitting: fitting)
   var sleepy = Rig.new(Weather {}, Weather {}, rate * 1000, fitting: fitting)
   sleepy.wake_after(sleeps.map(sleep => sleep * 1ms))
   expect bytes_shown(sleepy, camera_from) >= bytes_shown(punctual, camera_from) * 85 / 100
+}
+
+test "however it sleeps, up to 50 ms, it has about as much played as if it kept to `wake_at`" (
+  sleeps: Sleeps,
+  rate: Kilobytes,
+  fitting: Bool,
+) {
+  expect_as_much_played(sleeps, rate, fitting)
+}
+
+test "a long sleep may follow a short one in the middle of timing the link" {
+  expect_as_much_played([40, 1, 3], 37, true)
+  expect_as_much_played([10, 50], 33, true)
 }
 
 // The word is called lost at the waking at 360 ms. It's allowed 672 us to leave, and 37.5 ms for
