@@ -2,6 +2,7 @@
 import mediarepair { Content, Frame, FrameId, Stretch }
 import ../demo/network { Weather }
 import ./rig { Rig, sender_clock }
+import ./witness { Witness }
 
 type Load = separate_words | chained_words | separate_pictures
 
@@ -48,4 +49,17 @@ test "however thin the link, nearly all that it can carry is played" (
   carried = 300 * min(share, 100) / 100
   expect rig.played.size >= carried * 85 / 100
   _ = rig.finish()
+}
+
+fn length_of(missing: [Stretch]) -> Duration {
+  missing.sum(gap => (gap.end - gap.start).micros()) * 1us
+}
+
+test "a rate that's a hair too low costs long chained words little more than the excess" {
+  (word_size, rate, most) = each((1600, 16_700, 2s), (1600, 16_000, 8s), (3200, 32_600, 4s))
+  var rig = Rig.new(Weather {}, Weather {}, rate)
+  var witness = Witness { word_size, word_length: 100ms }
+  witness.testify_until(edit rig, 2m)
+  missing = rig.finish()
+  expect length_of(missing) <= most and missing.all(gap => gap.end - gap.start <= 1s)
 }
