@@ -63,3 +63,26 @@ test "a rate that's a hair too low costs long chained words little more than the
   missing = rig.finish()
   expect length_of(missing) <= most and missing.all(gap => gap.end - gap.start <= 1s)
 }
+
+type WordLength = Int where 10 <= it <= 250
+type BytesPerMilli = Int where 2 <= it <= 192
+type Thousandths = Int where 20 <= it <= 300
+
+// The hearing is long enough for the backlog to fill the time allowed four times. A word has time
+// to wait for one other, since the link would otherwise stand idle after each that's dropped.
+test "chained words of any size lose little more than the excess" (
+  length: WordLength,
+  density: BytesPerMilli,
+  excess: Thousandths,
+  spare: Millis,
+) {
+  set_time_limit(120s)
+  word_size = length * density
+  taken = (word_size + 32 * word_size.ceil_div(1109)) * 1000 / length + 200
+  var rig = Rig.new(Weather {}, Weather {}, taken * (1000 - excess) / 1000)
+  budget = (30 + max(3 * length, 200) + spare) * 1ms
+  var witness = Witness { word_size, word_length: length * 1ms, budget }
+  end = budget * 4000 / excess
+  witness.testify_until(edit rig, end)
+  expect length_of(rig.finish()) <= end * excess / 1000 * 3 / 2
+}
