@@ -37,7 +37,7 @@ Rules 1, 4 and 6 hold for each receiver by itself, from time zero. All hold with
 - After a minute without reports the clocks may have drifted, so deadlines count from a packet's arrival, as before the first report. The trip is taken to be half of the quickest round trip.
 - If a clock jumps by more than a round trip, as when its machine sleeps, the next report puts that right. A smaller jump may take minutes.
 - Reports are missing from when a packet is called lost with no report since it was sent, until the next report.
-- A track's new frames go in the order that they were given. One that's predicted to be late still goes, unless it would make another miss its deadline, it's sound that's stuck behind its needs, or every deadline that it could serve has really passed.
+- A track's new frames go in the order that they were given. One that's predicted to be late still goes, unless it would make another miss its deadline, it's the newest sound and its needs are still waiting to go, or every deadline that it could serve has really passed.
 - A fresh picture is expected to take as many packets as the last one did, or as the largest picture since. If mending would take the same number, the chain is mended.
 - A frame that needs an abandoned one is accepted and abandoned at once. If it's sound, it's listed. One that needs a written-off frame is sent once. `abandoned_frames` counts both kinds.
 - Once a report shows that a written-off picture was really lost, every written-off picture is abandoned.

@@ -5,9 +5,14 @@ import ./outbox { Outbox, Stored, dependent_builds_on, pieces_leave_dependents }
 import ./policy { Price, Repair, Rescue }
 import ./script { builds_on }
 
+// What a word's header usually takes. Other predictions allow for the longest.
+const usual_overhead = 32
+
 // The lists are scratch space. All but the chain have an item for each position in the store.
 pub type Planner {
   price: Price,
+  // The newest word that's been checked against the queue ahead of it.
+  last_queued_word: Int? = none,
   is_broken: List<Bool> = [],
   is_dependent: List<Bool> = [],
   is_needed: List<Bool> = [],
@@ -106,13 +111,23 @@ fn Planner.review_newest_chain(edit self, edit outbox: Outbox, link: Link, now: 
   claim outbox.is_left_of(old outbox)
 
   is_behind = outbox.first_unsent() is some(at) and is_late(outbox.frames[at], link, now)
-  if (outbox.lost == 0 and not is_behind) or outbox.wants_fresh() { return }
+  has_queued_word = @note_queued_word(outbox)
+  if (outbox.lost == 0 and not is_behind and not has_queued_word) or outbox.wants_fresh() { return }
 
   @find_newest_chain(outbox)
   match outbox.track {
     :picture => give_up_if_fresh_is_cheaper(edit outbox, @chain, now)
-    :sound => give_up_newest_if_stuck(edit outbox, @chain, link, now)
+    :sound => give_up_newest_if_stuck(edit outbox, @chain, is_behind, link, now)
   }
+}
+
+// Whether a word has been queued behind others since the last call.
+fn Planner.note_queued_word(edit self, outbox: Outbox) -> Bool {
+  newest = outbox.next_number() - 1
+  outbox.track is :sound
+    and outbox.first_unsent() is some(at)
+    and outbox.floor + at < newest
+    and replace(edit @last_queued_word, newest) != newest
 }
 
 // Finds the positions of the newest frame and of all that it depends on, with the newest first.
@@ -138,8 +153,14 @@ fn give_up_if_fresh_is_cheaper(edit outbox: Outbox, chain: [Size], now: Duration
   }
 }
 
-// Sound isn't given up for its cost, but only if what has to go before it can't arrive in time.
-fn give_up_newest_if_stuck(edit outbox: Outbox, chain: [Size], link: Link, now: Duration) {
+// Sound isn't given up for its cost, but only if it would be late after what has to go before it.
+fn give_up_newest_if_stuck(
+  edit outbox: Outbox,
+  chain: [Size],
+  is_behind: Bool,
+  link: Link,
+  now: Duration,
+) {
   var unsent = 0, lost = 0
   for at in chain[1..] {
     frame = outbox.frames[at]
@@ -147,12 +168,27 @@ fn give_up_newest_if_stuck(edit outbox: Outbox, chain: [Size], link: Link, now: 
     lost += frame.pieces.lost * frame.label.max_packet_size()
   }
 
-  deadline = outbox.frames[chain[0]].deadline
-  if unsent > 0 and link.predicted_arrival(unsent, now) > deadline {
+  // By the time that the oldest word is late, all those behind it may be. So a new one is judged at
+  // once too, but by the usual headers, since the longest would condemn a long queue that's in
+  // time.
+  newest = outbox.frames[chain[0]]
+  deadline = newest.deadline
+  until_whole = if is_behind { unsent + unsent_bytes(newest) } else { usual_queue(outbox) }
+  if unsent > 0 and link.predicted_arrival(until_whole, now) > deadline {
     outbox.abandon(chain[0])
   } else if lost > 0 and link.predicted_arrival(unsent + lost, now) > deadline {
     outbox.give_up(chain[0])
   }
+}
+
+// What all the unsent pieces are likely to take.
+fn usual_queue(outbox: Outbox) -> Int {
+  var bytes = 0
+  for frame in outbox.frames {
+    bytes += frame.pieces.unsent * (frame.label.size / frame.label.piece_count + usual_overhead)
+  }
+
+  bytes
 }
 
 // The packets by which a frame holds its chain back: those lost, and those overdue and still

@@ -86,3 +86,18 @@ test "chained words of any size lose little more than the excess" (
   witness.testify_until(edit rig, end)
   expect length_of(rig.finish()) <= end * excess / 1000 * 3 / 2
 }
+
+test "chained words that are given far ahead aren't taken to be late, even if one is lost" {
+  var rig = Rig.new(Weather {}, Weather {}, 7000), needs = List<FrameId>()
+  rig.doomed[(FrameId { track: :sound, number: 100 }, 0)] = each(0, 1)
+  for tick in 0..300 {
+    start = tick * 20ms
+    rig.run_until(start - start % 2s)
+    if rig.sender.wants_fresh(:sound) { needs = [] }
+    content: Content = :sound(Stretch { start, end: start + 20ms })
+    deadline = sender_clock(start + 300ms)
+    needs = [rig.send(Frame { content, bytes: List.filled(80, u8(0)), deadline, needs })]
+  }
+
+  expect rig.finish().is_empty()
+}
