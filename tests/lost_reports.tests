@@ -127,3 +127,19 @@ test "on a link with little to spare, a short outage is repaired once a report s
   witness.testify_until(edit rig, 4s)
   expect rig.finish().is_empty()
 }
+
+fn expect_slow_words_played(rate: Int, word_length: Duration, extra: Duration, end: Duration) {
+  back = Weather { outages: [(5s, end - 5s)] }
+  var rig = Rig.new(Weather { slow_every: (7, extra) }, back, rate, fitting: true)
+  var witness = Witness { sound: :separate, word_length }
+  witness.testify_until(edit rig, end)
+  expect rig.finish().is_empty()
+}
+
+test "a word that's overtaken while reports are lost is played, if it's in time" {
+  expect_slow_words_played(20_000, 100ms, 200ms, 20s)
+}
+
+test "so it is at a high rate, whatever its length" {
+  expect_slow_words_played(250_000, each(40ms, 60ms, 100ms), 240ms, 30s)
+}
