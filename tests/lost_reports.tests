@@ -3,7 +3,7 @@ import mediarepair { Content, Frame, FrameId, Limits, Receiver, Sender, Stretch 
 import random
 import ../demo/network { Weather }
 import ./rig { Rig, sender_clock }
-import ./witness { Witness }
+import ./witness { Coding, Witness }
 
 fn expect_all_played(take witness: Witness, rate: Int, silent_until: Duration) {
   var rig = Rig.new(Weather {}, Weather { outages: [(5s, silent_until)] }, rate)
@@ -142,4 +142,42 @@ test "a word that's overtaken while reports are lost is played, if it's in time"
 
 test "so it is at a high rate, whatever its length" {
   expect_slow_words_played(250_000, each(40ms, 60ms, 100ms), 240ms, 30s)
+}
+
+type Interval = Int where 2 <= it <= 12
+type WordLength = Int where 10 <= it <= 300
+
+// The slow packets have from 5 ms to spare, and the hearing may close while reports are still lost.
+test "no word is lost that arrives by its deadline, whatever overtakes it" (
+  interval: Interval,
+  word_length: WordLength,
+  outage: (Millis, Millis),
+  seed: u16,
+) {
+  var rng = random.new(seed)
+  delay = rng.below(150) * 1ms
+  extra = (50 + rng.below(500)) * 1ms
+  back = Weather {
+    delay,
+    loss_percent: [0, 50][rng.below(2)],
+    outages: [(outage.0 * 1ms, (outage.0 + outage.1) * 1ms)],
+  }
+
+  var rig = Rig.new(
+    Weather { delay, slow_every: (interval, extra) },
+    back,
+    [100_000, 1_000_000][rng.below(2)],
+    seed,
+    fitting: each(false, true),
+    sound_copy_delay: each(none, 40ms),
+  )
+  rig.clock_error += extra  // The first packet to be timed may be a slow one.
+  var witness = Witness {
+    sound: Coding.all[1 + rng.below(3)],
+    word_length: word_length * 1ms,
+    budget: delay + extra + (5 + rng.below(80)) * 1ms,
+  }
+
+  witness.testify_until(edit rig, 4s)
+  expect rig.finish().is_empty()
 }
