@@ -10,7 +10,7 @@ None.
 4. The clerk's list has every stretch of sound that wasn't delivered in time, and nothing else. A complete list has exactly the time that wasn't played, up to the latest end of any sound that was given before `close`, whether it was accepted or refused.
 5. The sender never stores more than its limits, however long the other end is silent.
 6. A frame is delivered at most once, with the bytes and the needs that were sent.
-7. No word is lost for want of reports, if the link delivers the sender's packets promptly, the rate is ample for the sound, and the encoder obeys `wants_fresh`. With fitting on, that goes for a narrowed link too. The rule has two limits:
+7. No word is lost for want of reports, if the link delivers the sender's packets promptly, the rate is ample for the sound, and the encoder obeys `wants_fresh`. Promptly means by the word's deadline, even if later packets overtake it, so long as the stores have room. With fitting on, that goes for a narrowed link too. The rule has two limits:
    - If the sender's machine sleeps while reports are lost, that looks like a slow link. Its words are listed as late until a minute has passed without reports. After that they're played, as are words on a link that has really become slow.
    - Before any report has come, a word whose deadline is nearer than half of `assumed_round_trip` is judged late, however quick the link is.
 8. Once the sender has heard from a new receiver, `can_build_on` is false for every frame that it can never be given.
@@ -43,7 +43,7 @@ Rules 1, 4 and 6 hold for each receiver by itself, from time zero. All hold with
 - Once a report shows that a written-off picture was really lost, every written-off picture is abandoned.
 - A frame takes up its bytes in a store, and 1 more for each packet and 8 for each need.
 - A frame is refused if it would take up more than its store, needs a frame more than `max_frames` back, has needs that would fill half a packet (over 170 by default), is sound that overlaps the last, or comes after `close`. A refusal changes nothing but how far a complete list reaches, so that stretch may be given again. A list that's cut off only reaches sound that was accepted.
-- A frame counts against the store's limit until all older frames of its track are settled.
+- A frame counts against the store's limit until all older frames of its track are settled. A word that's written off and unconfirmed isn't settled until its deadline, so the list and the end of the hearing wait until then. They don't if the last word to be given up was pushed out of a full store.
 - A call that's late for `wake_at` makes up the time that it lost, up to 50 ms, at the caller's rate or the fitted pace. Any other makes up 2 ms at most. The first call is never late, and a frame only counts as waiting from the first `next_packet` after it's given.
 - The sender sends a status every 100 ms, even when it's idle, and more if it's fitting and has no pictures. Neither end gives up on a silent peer by itself.
 - The clerk's list grows by one entry for each gap, without a limit.

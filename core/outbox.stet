@@ -90,6 +90,10 @@ pub type Outbox {
   // the largest frame since.
   pub readonly fresh_cost: Int = 0,
   pub readonly counts: Counts = Counts {},
+  // The latest time that it's been told of.
+  now: Duration = 0s,
+  // Whether the last frame to be given up was pushed out of a full store.
+  is_crowded: Bool = false,
   // Every frame that it has accepted.
   pub readonly given: ProofOnly<List<Original>> = proof_only([]),
 }
@@ -345,7 +349,11 @@ fn Outbox.make_room(edit self, charge: Size) {
     decreases @frames.size
 
     if @frames[0].pieces.unsent > 0 { @abandon(0) }
-    if not @frames[0].pieces.have_all_arrived() { @give_up(0) }
+    if not @frames[0].pieces.are_settled() {
+      @give_up(0)
+      @is_crowded = true
+    }
+
     @drop_oldest()
   }
 }
@@ -358,6 +366,7 @@ pub fn Outbox.give_up(edit self, root: Size) {
 
   frame = @frames[root]
   is_hopeless = @track is :picture and (frame.is_reported_lost or frame.pieces.unsent > 0)
+  @is_crowded = false
   @demote(root, if is_hopeless { :abandoned } else { :written_off })
 }
 
@@ -411,14 +420,28 @@ fn Outbox.demote_one(edit self, at: Size, standing: Standing) {
   }
 }
 
+// Whether this is a word that seems lost, but may only be slow. If the floor passed it, a later
+// packet could tell the receiver to stop waiting. A full store writes off words however far away
+// their deadlines are, so it doesn't wait for those, or the hearing might never end.
+fn Outbox.may_still_be_heard(self, frame: Stored) -> Bool {
+  frame.pieces.written_off > 0 and @track is :sound and @now <= frame.deadline and not @is_crowded
+}
+
+pub fn Outbox.note_time(edit self, now: Duration) {
+  @now = now
+  @release()
+}
+
 // Moves the floor past the frames that need nothing more. An abandoned frame has no pieces.
 pub fn Outbox.release(edit self) {
   claim @floor >= old @floor
     and identical(@frames.items(), (old @frames.items())[@floor - old @floor..])
-  claim every at in 0..@floor - old @floor { (old @frames)[at].pieces.have_all_arrived() }
+  claim every at in 0..@floor - old @floor { (old @frames)[at].pieces.are_settled() }
   claim @all_waiting() <= (old self).all_waiting()
 
-  while @frames.first() is some(oldest) and oldest.pieces.have_all_arrived() {
+  while @frames.first() is some(oldest)
+      and oldest.pieces.are_settled()
+      and not @may_still_be_heard(oldest) {
     decreases @frames.size
     invariant @all_waiting() <= (old self).all_waiting()
 
@@ -513,8 +536,8 @@ pub fn Outbox.record(edit self, number: Serial, index: Int, has_arrived: Bool) {
   if number < @floor or @frames[number - @floor].is_abandoned() { return }
   edit frame = @frames[number - @floor]
   lost_before = frame.pieces.lost
-  is_settled = has_arrived or frame.standing is :written_off
-  if is_settled { frame.pieces.mark_arrived(index) } else { frame.pieces.mark_lost(index) }
+  if has_arrived { frame.pieces.mark_arrived(index) } else { frame.pieces.mark_lost(index) }
+  if frame.standing is :written_off { frame.pieces.write_off_lost() }
   if lost_before == 0 and frame.pieces.lost > 0 { frame.is_reported_lost = false }
   @lost += frame.pieces.lost - lost_before
 }
@@ -667,7 +690,7 @@ pub spec fn Outbox.has_gained(self, earlier: Outbox, size: Size, need_count: Siz
 // same pieces.
 pub spec fn Outbox.keeps_all_of(self, earlier: Outbox) -> Bool {
   every at, before in earlier.frames {
-    before.pieces.have_all_arrived()
+    before.pieces.are_settled()
       or (@frames.get(earlier.floor + at - @floor) is some(frame)
         and frame.standing == before.standing
         and identical(frame.pieces, before.pieces))

@@ -84,8 +84,21 @@ test "the words that need one that's written off are sent once, and aren't repai
   expect outbox.send_all() == [1, 2] and outbox.usable() == []
 
   outbox.record(1, 0, false)
-  outbox.release()
+  outbox.note_time(1s)
+  expect outbox.floor == 0
+  outbox.note_time(1s + 1us)
   expect outbox.floor == 2 and not outbox.has_work() and outbox.counts.abandoned_frames == 3
+}
+
+test "a word that's written off leaves the store as soon as it's confirmed" {
+  var outbox = Outbox.new(:sound, Limits {})
+  outbox.word()
+  _ = outbox.send_all()
+  outbox.record(0, 0, false)
+  outbox.give_up(0)
+  outbox.record(0, 0, true)
+  outbox.release()
+  expect outbox.floor == 1
 }
 
 test "a word whose need is pushed out of the store is sent just if that need was" {

@@ -1,8 +1,9 @@
 // What has become of each piece of one frame.
 import ./media { ByteCount }
 
-// A piece that's `past_copy` is in flight too, but its copy has gone or was too late to go.
-type Piece = unsent | in_flight | past_copy | lost | resent | arrived
+// A piece that's `past_copy` is in flight too, but its copy has gone or was too late to go. One
+// that's `written_off` seems lost, and won't be resent.
+type Piece = unsent | in_flight | past_copy | lost | resent | written_off | arrived
 
 pub type Pieces {
   states: List<Piece>,
@@ -10,12 +11,14 @@ pub type Pieces {
   pub readonly unsent: Int,
   pub readonly lost: Int = 0,
   pub readonly resent: Int = 0,
-  arrived: Int = 0,
+  pub readonly written_off: Int = 0,
+  // How many have arrived or been written off.
+  settled: Int = 0,
   // No piece before this one is lost, so repairing a large frame doesn't search it over and over.
   search_from: Int = 0,
 }
   claim @lost == @states.count(state => state is :lost)
-  claim @arrived == @states.count(state => state is :arrived)
+  claim @settled == @states.count(state => state is :arrived | :written_off)
   claim 0 <= @unsent <= @states.size
   claim every i in @states.size - @unsent..@states.size { @states[i] is :unsent }
   claim every method { @states.size == old @states.size and @unsent <= old @unsent }
@@ -24,7 +27,7 @@ pub fn Pieces.new(count: ByteCount) -> Pieces {
   Pieces { states: List.filled(count, Piece.unsent), unsent: count }
 }
 
-pub fn Pieces.have_all_arrived(self) -> Bool { @arrived == @states.size }
+pub fn Pieces.are_settled(self) -> Bool { @settled == @states.size }
 
 pub spec fn Pieces.count(self) -> Int { @states.size }
 
@@ -37,7 +40,7 @@ pub spec fn Pieces.is_lost(self, index: Int) -> Bool { @states.get(index) is som
 
 // Whether this piece has been sent, and the frame isn't known to be whole.
 pub spec fn Pieces.is_awaited(self, index: Int) -> Bool {
-  0 <= index < @states.size - @unsent and not @have_all_arrived()
+  0 <= index < @states.size - @unsent and not @are_settled()
 }
 
 // Returns the index of a piece, which is now in flight.
@@ -80,7 +83,7 @@ pub fn Pieces.take_copy(edit self, index: Int) {
 // This changes nothing if another sending has arrived.
 pub fn Pieces.mark_lost(edit self, index: Int) {
   match @states[index] {
-    :unsent | :lost | :arrived => return
+    :unsent | :lost | :written_off | :arrived => return
     :resent => @resent -= 1
     :in_flight | :past_copy => {}
   }
@@ -95,23 +98,30 @@ pub fn Pieces.mark_arrived(edit self, index: Int) {
   match @states[index] {
     :unsent => panic("only a piece that was sent is reported on")
     :arrived => return
+    :written_off => {
+      @written_off -= 1
+      @settled -= 1
+    }
     :lost => @lost -= 1
     :resent => @resent -= 1
     :in_flight | :past_copy => {}
   }
 
   @states[index] = :arrived
-  @arrived += 1
+  @settled += 1
 }
 
-// Counts the lost pieces as arrived, so that they aren't resent.
 pub fn Pieces.write_off_lost(edit self) {
   claim @lost == 0 and @unsent == old @unsent
 
   while @lost > 0 {
     decreases @lost
 
-    @mark_arrived(@take_lost())
+    index = @take_lost()
+    @states[index] = :written_off
+    @resent -= 1
+    @written_off += 1
+    @settled += 1
   }
 }
 
@@ -120,7 +130,7 @@ pub fn Pieces.lose_arrived(edit self) {
   for index in 0..@states.size {
     if @states[index] is not :arrived { continue }
     @states[index] = :in_flight
-    @arrived -= 1
+    @settled -= 1
     @mark_lost(index)
   }
 }

@@ -297,6 +297,7 @@ fn Sender.notice_losses(edit self, now: Duration) {
     track.record_gap(lost.frame)
   })
 
+  @sound.note_time(now)
   if @flights.are_reports_missing() and edit @fit is some(fitted) { fitted.note_silence(now) }
 }
 

@@ -181,3 +181,11 @@ test "no word is lost that arrives by its deadline, whatever overtakes it" (
   witness.testify_until(edit rig, 4s)
   expect rig.finish().is_empty()
 }
+
+test "words that a full store has written off don't hold up the end, however far their deadlines" {
+  there = Weather { outages: [(1s, 2s)] }
+  var rig = Rig.new(there, Weather {}, 250_000, limits: Limits { max_frames: 4 })
+  var witness = Witness { budget: 1h }
+  witness.testify_until(edit rig, 1.1s)
+  expect rig.finish() == [Stretch { start: 1s, end: 1.1s }]
+}
