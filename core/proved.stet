@@ -72,6 +72,53 @@ pub fn hold_hearing(setup: Setup, sending: [SenderCall], receiving: [ReceiverCal
   Hearing { sent, delivered, missing: receiver.close() }
 }
 
+// Makes the calls of any stretch of time in which the rate isn't changed. Returns the bytes of all
+// its packets but the last.
+pub fn bytes_before_last(
+  edit sender: Sender,
+  calls: [SenderCall],
+  from: MonotonicTime,
+  until: MonotonicTime,
+) -> Int {
+  spec start = (old sender).elapsed(from) - 50ms
+  spec end = (old sender).elapsed(until)
+  spec rate = (old sender).pacing().rate
+
+  require from <= until
+
+  // However they're timed, the sender is never more than 50 ms and one packet ahead of the rate.
+  // The longest Duration stands for forever.
+  claim if end.micros() < 1 << 60 { result * 1_000_000 <= (end.micros() - start.micros()) * rate }
+
+  var earlier = 0, last = 0
+  for call in calls {
+    invariant sender.pacing().rate == rate
+      and sender.elapsed(from) - 50ms == start
+      and sender.elapsed(until) == end
+    invariant if end.micros() < 1 << 60 {
+      earlier * 1_000_000 <= (end.micros() - start.micros()) * rate
+    }
+
+    invariant if sender.pacing().free_at.micros() < 1 << 60 {
+      (earlier + last) * 1_000_000
+        <= (max(sender.pacing().free_at, start).micros() - start.micros()) * rate
+    }
+
+    match call {
+      :send(frame) => _ = sender.send(frame) catch _ {}
+      :next_packet(now) => if from <= now <= until and sender.next_packet(now) is some(packet) {
+        earlier += last
+        last = packet.size
+      }
+      :receive(packet, now) => sender.receive(packet, now) catch _ {}
+      :set_rate(_) => break
+      :close => sender.close()
+    }
+  }
+
+  earlier
+}
+
 fn run_sender(setup: Setup, calls: [SenderCall]) -> (Sent, ProofOnly<Script>) {
   claim result.0.follows(result.1, setup.session) and is_sound_in_order(result.1.sound)
   claim result.1.spoken_until == spoken_until(calls)

@@ -71,6 +71,10 @@ internal spec fn Sender.script(self) -> Script {
   }
 }
 
+internal spec fn Sender.elapsed(self, time: MonotonicTime) -> Duration { time - @origin }
+
+internal spec fn Sender.pacing(self) -> Link { @link }
+
 // Both ends need the same session number and limits. Choose a new number for each sender.
 pub fn Sender.new(
   session: u32,
