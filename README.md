@@ -64,7 +64,10 @@ demo/main.stet is a minute's hearing, with pictures, over a bad network that nar
 | `sender.close()` | Ends the hearing. Keep passing packets until `is_finished()`, or you give up. |
 | `receiver.close()` | Returns the final list, which is `:complete` once `has_ended` is true. |
 
-- **Cover each pause with an empty sound frame.** Time that no frame covers is listed as missing.
+- **Call the sender at `wake_at`, or at least every 50 ms.** Each time, pass in the reports, give the frames that are due, and then call `next_packet` until it returns none. A late call makes up the lost time in a burst, so you get your whole rate, or the fitted pace. Any wait beyond 50 ms is lost.
+- **If you call on a timer, leave frames one and a half waits to spare.** A packet may wait for the next call, and a report that waits makes the receiver's deadlines early by half as long. The allowance is smaller for that too, which shows on thin links.
+- **Cover each pause with short empty sound frames.** Time that no frame covers is listed as missing.
+- **Sound that `send` refuses is listed,** unless you give that stretch again and it's played. A complete list reaches the end of all the sound that you gave before `close`.
 - **Frames come out as soon as they're ready,** so a repaired one may follow a later one that didn't need it. Play sound by its stretch.
 - **Give both ends the same `Limits`.** By default a packet has up to 1,200 bytes, and the sender stores 1 MiB of sound, 8 MiB of pictures and 1,024 frames of each. A full store gives up its oldest frames.
 - **The receiver's deadlines are estimates.** Lopsided delays, or a slow link before the first report, can make it misjudge a deadline either way: it may list a word that came in time, or play one that came late. So can a slow link after a minute without reports.
@@ -104,9 +107,9 @@ fn main() {
 **The allowance** is advice, and works with fitting on or off. A picture within it fits the store, and is predicted to be in time after all that's waiting. It leaves room for the sound and any copies of it, and for a repair if the deadline has time for one. It covers a picture with up to 1,024 needs. Pass `max_needs` if yours may have more, or to be allowed more bytes for fewer.
 
 **Fitting** keeps pictures to the pace that the link carries, and your rate stays the ceiling. Sound that's new or known to be lost still goes at your rate, and pictures get what it leaves.
-- The pace is cut when reports show a queue of over 30 ms, and grows while they don't. It's never much more than the link was seen to carry in the last 2 s. When there are no pictures to show that, the sender times the link with up to 50 small packets a second.
+- The pace is cut when reports show a queue of over 30 ms, and grows while they don't. It's never much more than the link was seen to carry in the last 2 s. When there are no pictures to show that, the sender times the link with up to 50 small packets a second, and repeats some if a late call interrupts them.
 - While reports are missing the pace is halved, and after half a second it's little more than the sound needs.
-- **Loss counts as a narrow link only if it's over 15% for about a second.** Any less is taken to be random. So a link whose queue is too short to measure, or never drains, may go on losing that much, words included, and the estimate may be too high. A wide link that loses more gets few pictures.
+- **Loss counts as a narrow link only if it's over 15% for about a second.** Any less is taken to be random. So a link whose queue is too short to measure, or never drains, may go on losing that much, words included, and the estimate may be too high. A wide link that loses more gets few pictures, and few copies.
 - **Speech is only safe behind a queue of about 200 ms or more.** In trials on narrow links, a queue of 100 ms sometimes lost a few words a minute, and one of 50 ms could lose seconds.
 - **Fitting doesn't make packets smaller,** and speech is only safe if a full packet crosses the link in about 100 ms. The default packet suits links down to about 12,000 bytes a second, so lower `max_packet_size` for thinner ones.
 - **Cut a fresh picture down, and don't wait for its full size.** With no pictures to time, jitter or coarse timers can keep the estimate low until some are sent.
@@ -114,7 +117,7 @@ fn main() {
 ## Send each word twice for a distant witness
 Give the sender `Options { sound_copy_delay: 40ms }`, and each packet of sound is sent again that long after its first sending, without waiting to hear of a loss. Either sending will do, and the receiver needs no setting. The delay may be zero, but not negative.
 
-**Turn it on when the link loses packets, has room to spare, and is too long for a repair.** A repair arrives a little over three one-way trips after the word was first sent, so with deadlines of 300 ms that's a link of about 100 ms or more each way. On a simulated link of 120 ms with 3% loss, copies took the clerk's list from 43 gaps in half a minute to 1 or 2.
+**Turn it on when the link loses packets, has room to spare, and is too long for a repair.** A repair arrives a little over three one-way trips after the word was first sent, so with deadlines of 300 ms that's a link of about 100 ms or more each way, or 80 ms with 20 ms of jitter. On a simulated link of 120 ms with 3% loss, copies took the clerk's list from 43 gaps in half a minute to 1 or 2.
 
 **Choose a delay that's longer than a burst of loss,** but leaves the copy time for its trip. There's no copy if it's predicted to be too late, or if by its turn the packet has been confirmed, resent or given up.
 
@@ -123,6 +126,24 @@ Give the sender `Options { sound_copy_delay: 40ms }`, and each packet of sound i
 - **Pictures pay for that.** A copy that's due goes before them, and their allowance always leaves room for copies, so it's zero unless the link carries more than twice the sound. Pictures get no copies.
 - **A repair comes later by the delay,** since a packet is only lost once its copy is too. On a link that's just short enough for repairs, that can cost a word whose two sendings are both lost.
 - **Copies keep to your rate, and to the fitted pace.** Turn on `fitting` if the link may narrow, so that they give way. Without it they can overload a link that would have carried the sound once.
+
+## Known limits
+REVIEWS.md has the cases behind most of these.
+
+| Limit | What you can do |
+|-|-|
+| On a narrow link, even with fitting, pictures can cost a second or two of speech just after a late first report, or after a pause in which reports stopped. | Start, and resume after a long pause, at a rate that the link is sure to carry. Raise it once the court is hearing you. |
+| On a long, narrow link, even with fitting, pictures can keep costing words of 100 ms. | Use words of 20 ms, or lower the rate. |
+| Reports that stay much slower than packets can silence the rest of a hearing, though every word arrives in time. | Leave the way back room for them, which is about 4,300 bytes a second for sound and small pictures. If `round_trip()` grows, lengthen your deadlines. |
+| A receiver whose clock stops while packets wait may play them late, and not list them. | Give it a clock that keeps running, or throw away the packets that waited. |
+| A lost empty frame is listed whole, as if it were speech. | Cover pauses with short ones, such as 20 ms. |
+| If the clocks have drifted, a new receiver may play nothing until one of its reports gets back. | If it's replaced late in a hearing, and reports may be lost, start a new pair. |
+| A clock that jumps by less than a round trip can cost a distant witness seconds of speech. | Use clocks that don't jump, or longer deadlines. |
+| With over 15% loss, fitting all but turns copies off. Without fitting, copies can ruin a link that carried the sound once. So no setting suits every link. | On a link that you know is wide, use copies without fitting. Otherwise keep fitting on. |
+| On a thin rate, pictures that ignore the allowance can nearly all be late, above all beside large sound. | Cut them to the allowance. |
+| With uncompressed sound and slight jitter, fitting can hold back the first picture for over a minute. | Compress the sound, or turn fitting off. |
+| If chained sound is given far ahead, a loss can get its last word written off, or dropped if the first falls behind. | Give it as it comes due, or don't chain it. |
+| A rate that's too low costs more than the excess if a word has no time to wait for the one before, or if uncompressed words meet jitter. | Keep words to a third of the time that the trip leaves them, and leave the rate some room. |
 
 ## How it chooses
 Packets go in this order: sound repairs, new sound, copies of sound that are due, picture repairs, new pictures. But new sound goes before a repair whose loss no report has shown, since it may be only the reports that are lost.
@@ -134,22 +155,22 @@ A frame is given up, with all that depend on it, if:
 - it's waiting to be sent, is predicted to miss all those deadlines, and is in the way of a frame that could be in time
 - it's a picture that the newest doesn't depend on, and has more than `resends_per_picture` (4) packets waiting to be resent for each picture rescued
 - it's a damaged or overdue part of the newest picture's chain, and that chain is short of more packets than a fresh picture would take
-- it's the newest sound, and what it needs can't all be sent in time
+- it's the newest sound, and it would be late behind needs that haven't been sent yet, or their repairs would be
 
-A frame that seems lost may have arrived. So if it's given up for its losses, or is pushed out of the store after it was sent, it's only *written off*, with all that depend on it. Those frames aren't repaired, but each is still sent once. Otherwise they're *abandoned*, and no more of them is sent. A picture is also abandoned if it wasn't all sent, or once a report shows that its loss is real.
+A frame that seems lost may have arrived. So if it's given up for its losses, or is pushed out of the store after it was sent, it's only *written off*, with all that depend on it. Those frames aren't repaired, but each is still sent once, and a word is waited for until its deadline if the store has room. Otherwise they're *abandoned*, and no more of them is sent. A picture is also abandoned if it wasn't all sent, or once a report shows that its loss is real.
 
 When a track's newest frame is abandoned or written off, `wants_fresh` becomes true. For sound, it's also true while reports are missing.
 
 ## What's proved, and what's tested
 The proofs share four gaps:
 - **They don't say that anything gets through.** It's only tested that frames, repairs and copies are sent at all, that losses are noticed, that sound isn't given up too soon, and that a hearing ends as `:complete`.
-- **"Played" means handed out as `:play`,** which rests on an estimate of the deadline. If reports are much slower than packets, every word can go unplayed though it came in time.
+- **"Played" means handed out as `:play`,** which rests on an estimate of the deadline. So a word that came in time can go unplayed, and one that came late can be played.
 - **"Predicted" rests on estimates too.** A prediction adds up the wait for the link, the time to send, and the trip. Finding the pace and the length of the trip is only tested.
 - **They don't rule out a panic,** except in parsing a packet. Other indexes and sums are checked at run time.
 
 **Proved of a whole hearing** (core/proved.stet). These hold for any calls on the sender and any reports that it gets, however its packets are lost, repeated, reordered or delayed. So they hold for each receiver by itself, whenever it joins. They suppose that every packet which passes the receiver's checksum was written by that sender.
 - A frame is delivered at most once, with the content, bytes and needs that were given to `send`, and only after all those needs.
-- The clerk's final list has exactly the time that wasn't played, up to the end of the last sound that was sent. If it's cut off, that holds up to the time that it gives, and nothing later was played. The list so far is exact in the same way.
+- The clerk's final list has exactly the time that wasn't played, up to the end of all the sound that was given before `close`, whether it was accepted or refused. If it's cut off, that holds up to the time that it gives, and nothing later was played. The list so far is exact in the same way.
 
 **Proved of the receiver,** whatever packets it's given
 - No frame is handed out twice, or before the needs that it lists.
@@ -158,19 +179,23 @@ The proofs share four gaps:
 - No bytes can make the packet parser panic.
 
 **Proved of the sender**
-- A repair or a copy only goes if it's predicted to meet the deadline of its frame, or of one that depends on it. Frames that have been given up don't count.
+- A repair or a copy only goes if it's predicted to meet the deadline of its frame, or of one that depends on it, counting from the call that sends it. Frames that have been given up don't count.
 - No picture is sent or repaired while sound is waiting for repair.
 - A packet that isn't thought lost only goes again as a copy of sound, with `sound_copy_delay` set. A copy keeps to the fitted pace, and never goes while a word is waiting for its first sending or its repair.
-- Each packet waits until the last has left at your rate, though an idle sender may catch up by 2 ms. No report changes that. `estimated_rate()` is never above your rate, and equals it with fitting off.
+- However you time your calls, and whatever reports come, the sender is never more than 50 ms and one packet ahead of your rate, over any stretch of time in which you don't change that.
+- It only catches up by more than 2 ms in a call that it takes to be late. That those are just the calls which miss `wake_at` is only tested.
+- `estimated_rate()` is never above your rate, and equals it with fitting off.
 - A picture that's within a nonzero allowance and `max_needs`, and is given at once, isn't refused for its size and pushes no frame out of the store. It can still be refused for its needs, such as having over 170 with the default packet size.
 - Such a picture is predicted to be in time, behind all that's waiting and the copies that stored sound may still get. Counting those copies is only tested.
 - A track's store never has more frames, or more bytes of frames, than the limits that you gave. The log of sent packets is bounded too.
 - Working out the receiver's clock from a truthful report on a newer packet is off by at most twice that packet's round trip, whatever the clocks did before. That's too loose to protect a word: it allows 480 ms on a link of 120 ms each way. It's only tested that reports are truthful and are put to use, and that the error is usually far smaller.
 
-**Only tested.** REVIEWS.md has three known cases in which pictures do cost speech with fitting on, two of them after lost reports.
+**Only tested,** and subject to the known limits
 - The ranking and abandoning of repairs, against a slow, plain version.
-- That a link which is too thin loses little more than the excess, for sound and for pictures that need no others.
-- That losing only reports loses no speech, if packets arrive promptly, the rate is ample, and the encoder obeys `wants_fresh`.
+- That a link which is too thin loses little more than the excess, for sound, chained or not, and for pictures that need no others and have the link to themselves.
+- That a program which calls at least every 50 ms gets its whole rate, or the fitted pace.
+- That from a second into a pause, however it's cut, the sound counts as needing about what it takes.
+- That losing only reports loses no speech, if packets arrive by their deadlines, in any order, the stores have room, the rate is ample, and the encoder obeys `wants_fresh`.
 - That the sender notices a new receiver, stops building on what that lacks, and ignores the old one's reports.
 - That a raised rate takes effect at once, and that no run of rates beats the highest.
 - Whole hearings with loss, reordering, repeats, outages, full stores and unrelated clocks. These check from outside that frames get through, and that packets keep to the rate and to `max_packet_size`. They work out from the packets and reports what's waiting, and check that nothing goes out of turn. They also check the proved rules on delivery, resending and the list.
