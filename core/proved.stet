@@ -95,9 +95,6 @@ pub fn bytes_before_last(
     invariant sender.pacing().rate == rate
       and sender.elapsed(from) - 50ms == start
       and sender.elapsed(until) == end
-    invariant if end.micros() < 1 << 60 {
-      earlier * 1_000_000 <= (end.micros() - start.micros()) * rate
-    }
 
     invariant if sender.pacing().free_at.micros() < 1 << 60 {
       (earlier + last) * 1_000_000

@@ -376,8 +376,6 @@ fn Sender.write_next_piece(edit self, now: Duration) -> Bool {
 }
 
 fn Sender.write_copy(edit self, now: Duration) -> Bool {
-  spec paced = (old self).paced_link()
-
   proved require @sound.is_idle() and now >= @paced_link().free_at
   claim @script() == (old self).script()
   claim if result {
@@ -395,15 +393,13 @@ fn Sender.write_copy(edit self, now: Duration) -> Bool {
   }
 
   first = @take_due_copy(now) else return false
-  spec planned = @sound
   @write_piece(:sound, first.frame, first.index, now)
-  prove could_serve(planned, first.frame, @packet.size, paced, now)
-  prove could_serve(@sound, first.frame, @packet.size, paced, now)
+
+  // A frame with any piece unsent would have its last one unsent.
   prove every at, frame in @sound.frames {
     not @sound.is_unsent(@sound.floor + at, frame.pieces.count() - 1)
   }
 
-  prove @sound.has_sent_all_before(@sound.given.size)
   true
 }
 
@@ -458,7 +454,6 @@ fn Sender.write_piece_of(edit self, track: Track, now: Duration) -> Bool {
   (number, index) = piece else return false
 
   spec released = store
-  prove released.is_wanted(number) and not released.is_unsent(number, index)
   prove identical(released.frames[number - released.floor], planned.frames[number - planned.floor])
   @write_piece(track, number, index, now)
   spec is_resent = not (old self).outbox(track).is_unsent(number, index)
