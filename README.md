@@ -217,4 +217,4 @@ These are from bench/main.stet, on one core, for both ends and the simulated net
 | A default store of 1,024 sound frames, all lost | 20 ms, or 1.3 s if 512 of them share one long chain |
 | 16,384 stored frames, all lost | 5 s |
 
-Each repair is ranked against all that are waiting, so repairing a whole store takes at least quadratic time. A store only fills when deadlines are many seconds away.
+Each repair is ranked against all that are waiting, so repairing a whole store takes at least quadratic time. So does queuing chained words faster than they leave, which costs about 3 µs a word behind 1,000 others. A store only fills when deadlines are many seconds away.
