@@ -60,7 +60,12 @@ pub fn time_to_send(bytes: ByteTotal, rate: Rate) -> Duration {
   (bytes * 1_000_000).ceil_div(rate) * 1us
 }
 
-pub fn Link.expect_call(edit self, time: Duration) { @call_due = time }
+// Work that has only come to light now doesn't make the program any later than it was.
+pub fn Link.expect_call(edit self, time: Duration, now: Duration) {
+  claim if @is_call_late(now) { (old self).is_call_late(now) }
+
+  @call_due = max(time, min(@call_due else now, now))
+}
 
 pub fn Link.is_call_late(self, now: Duration) -> Bool { @earliest_start(now) < now - burst }
 

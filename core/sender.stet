@@ -225,7 +225,7 @@ pub fn Sender.picture_allowance(
 pub fn Sender.next_packet(edit self, now: MonotonicTime) -> edit [u8]? {
   @notice_losses(now - @origin)
   has_packet = @write_packet(now - @origin)
-  @link.expect_call(@next_work_at())
+  @link.expect_call(@next_work_at(), now - @origin)
   if not has_packet { return none }
   @packet[..]
 }
@@ -549,9 +549,7 @@ pub fn Sender.receive(edit self, packet: [u8], now: MonotonicTime) fails BadPack
   @sound.release()
   @pictures.release()
   if report.has_ended and @phase is :ending { @phase = :finished }
-
-  // A report can put off the next call. If it brings that forward, the program still isn't late.
-  if @link.call_due is some(due) { @link.expect_call(max(due, @next_work_at())) }
+  @link.expect_call(@next_work_at(), time)
 }
 
 // When to call `next_packet` again if nothing else happens, or none once the sender has finished.

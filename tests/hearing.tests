@@ -155,7 +155,7 @@ fn Storm.weather(self) -> Weather {
 }
 
 // Frames have any size, deadline and needs, and come in bursts, into stores that are often full.
-test "the rules hold in any weather" (there: Storm, back: Storm, copy_delay: Millis, seed: u16) {
+fn expect_rules_to_hold(there: Storm, back: Storm, copy_delay: Millis, seed: u16) {
   var rng = random.new(seed)
   limits = Limits {
     max_packet_size: 256,
@@ -198,4 +198,14 @@ test "the rules hold in any weather" (there: Storm, back: Storm, copy_delay: Mil
   }
 
   _ = rig.finish()
+}
+
+test "the rules hold in any weather" (there: Storm, back: Storm, copy_delay: Millis, seed: u16) {
+  expect_rules_to_hold(there, back, copy_delay, seed)
+}
+
+test "a punctual call isn't late for work that it uncovers itself" {
+  there = Storm { delay: 265, jitter: 278, loss: 54, repeats: 53, outage: 87 }
+  back = Storm { delay: 8, jitter: 106, loss: 0, repeats: 0, outage: 37 }
+  expect_rules_to_hold(there, back, 0, 15)
 }
