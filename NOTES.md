@@ -12,7 +12,7 @@
 6. A frame is delivered at most once, with the bytes and the needs that were sent.
 7. No word is lost for want of reports, if the link delivers the sender's packets promptly, the rate is ample for the sound, and the encoder obeys `wants_fresh`. Promptly means by the word's deadline, even if later packets overtake it, so long as the stores have room. With fitting on, that goes for a narrowed link too. The rule has these limits:
    - If the sender's machine sleeps while reports are lost, that looks like a slow link. Its words are listed as late until a minute has passed without reports. After that they're played, as are words on a link that has really become slow.
-   - Before any report has come, a word whose deadline is nearer than half of `assumed_round_trip` is judged late, however quick the link is.
+   - Before any report has come, a word whose deadline is nearer than half of `assumed_round_trip` is judged late, however quick the link is. Any wait for its needs comes on top of that.
    - If the clocks have drifted, a new receiver may judge every word late until the sender hears from it.
    - On a narrow link, pictures can cost speech just after a late first report, and after a pause in which reports stopped.
    - Reports that stay much slower than packets can silence the rest of a hearing.

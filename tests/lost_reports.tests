@@ -148,7 +148,7 @@ type Interval = Int where 2 <= it <= 12
 type WordLength = Int where 10 <= it <= 300
 
 // The slow packets have from 5 ms to spare, and the hearing may close while reports are still lost.
-test "no word is lost that arrives by its deadline, whatever overtakes it" (
+fn expect_overtaken_words_played(
   interval: Interval,
   word_length: WordLength,
   outage: (Millis, Millis),
@@ -172,12 +172,18 @@ test "no word is lost that arrives by its deadline, whatever overtakes it" (
     sound_copy_delay: each(none, 40ms),
   )
   rig.clock_error += extra  // The first packet to be timed may be a slow one.
-  var witness = Witness {
-    sound: Coding.all[1 + rng.below(3)],
-    word_length: word_length * 1ms,
-    budget: delay + extra + (5 + rng.below(80)) * 1ms,
+  sound = Coding.all[1 + rng.below(3)]
+  budget = delay + extra + (5 + rng.below(80)) * 1ms
+  var witness = Witness { sound, word_length: word_length * 1ms, budget }
+
+  // Until the first report, neither end can tell that a trip took under 50 ms. That costs a word
+  // the difference, if it then has to wait for its needs.
+  if sound is not :separate { witness.budget += max(50ms - delay, 0s) }
+  while rig.now < 4s and rig.sender.transit() == 50ms {
+    witness.testify_until(edit rig, rig.now + 10ms)
   }
 
+  witness.budget = budget
   witness.testify_until(edit rig, 4s)
   expect rig.finish().is_empty()
 }
@@ -188,4 +194,17 @@ test "words that a full store has written off don't hold up the end, however far
   var witness = Witness { budget: 1h }
   witness.testify_until(edit rig, 1.1s)
   expect rig.finish() == [Stretch { start: 1s, end: 1.1s }]
+}
+
+test "no word is lost that arrives by its deadline, whatever overtakes it" (
+  interval: Interval,
+  word_length: WordLength,
+  outage: (Millis, Millis),
+  seed: u16,
+) {
+  expect_overtaken_words_played(interval, word_length, outage, seed)
+}
+
+test "nor is one that waits for a slow need before the first report" {
+  expect_overtaken_words_played(2, 10, (0, 341), 2)
 }
