@@ -1,8 +1,5 @@
 # Notes
 
-## Open questions
-1. Is it enough that a program which calls on a timer leaves its frames one and a half waits to spare? The ticket allows for one. A frame arrives within that, but a report that waits for the call looks like a slow way back, so the receiver's deadlines are early by up to half a wait.
-
 ## Rules that must always hold
 1. Nobody is handed a frame before they've been handed every frame that it needs.
 2. Nothing is resent when its predicted arrival is past every deadline that it could serve, counting from when it really leaves. The deadline of a frame that's written off or abandoned doesn't count. This goes for copies of sound too.
@@ -10,7 +7,7 @@
 4. The clerk's list has every stretch of sound that wasn't delivered in time, as the receiver judges that, and nothing else. A complete list has exactly the time that wasn't played, up to the latest end of any sound that was given before `close`, whether it was accepted or refused.
 5. The sender never stores more than its limits, however long the other end is silent.
 6. A frame is delivered at most once, with the bytes and the needs that were sent.
-7. No word is lost for want of reports, if the link delivers the sender's packets promptly, the rate is ample for the sound, and the encoder obeys `wants_fresh`. Promptly means by the word's deadline, even if later packets overtake it, so long as the stores have room. With fitting on, that goes for a narrowed link too. The rule has these limits:
+7. No word is lost for want of reports, if the link delivers the sender's packets promptly, the rate is ample for the sound, and the encoder obeys `wants_fresh`. Promptly means by the word's deadline, even if later packets overtake it, so long as the stores have room. With fitting on, that goes for a narrowed link too. The owner has accepted these limits:
    - If the sender's machine sleeps while reports are lost, that looks like a slow link. Its words are listed as late until a minute has passed without reports. After that they're played, as are words on a link that has really become slow.
    - Before any report has come, a word whose deadline is nearer than half of `assumed_round_trip` is judged late, however quick the link is. Any wait for its needs comes on top of that.
    - If the clocks have drifted, a new receiver may judge every word late until the sender hears from it.
@@ -42,7 +39,7 @@ Rules 1, 4 and 6 hold for each receiver by itself, from time zero. All hold with
 - If a clock jumps by more than a round trip, as when its machine sleeps, the next report puts that right. A smaller jump may take minutes. The list isn't mended, so a receiver whose clock stops while packets wait may play them late, and not list them.
 - Reports are missing from when a packet is called lost with no report since it was sent, until the next report.
 - A track's new frames go in the order that they were given. One that's predicted to be late still goes, unless it would make another miss its deadline, it's the newest sound and would be late behind its unsent needs, or every deadline that it could serve has really passed.
-- On a rate that's too low, chained sound loses little more than the excess, whatever the size of its words, if the encoder obeys `wants_fresh`. It loses more, as unchained sound does, if a word has no time to wait for the one before, or if uncompressed words meet jitter.
+- On a rate that's too low, chained sound loses little more than the excess, whatever the size of its words, if the encoder obeys `wants_fresh`. It loses more, as unchained sound does, if a word has no time to wait for the one before, or if uncompressed words meet jitter. The owner has accepted that.
 - Pictures that ignore the allowance may nearly all be late on a thin rate beside sound, even if they need no others.
 - A fresh picture is expected to take as many packets as the last one did, or as the largest picture since. If mending would take the same number, the chain is mended.
 - A frame that needs an abandoned one is accepted and abandoned at once. If it's sound, it's listed. One that needs a written-off frame is sent once. `abandoned_frames` counts both kinds.
@@ -50,7 +47,7 @@ Rules 1, 4 and 6 hold for each receiver by itself, from time zero. All hold with
 - A frame takes up its bytes in a store, and 1 more for each packet and 8 for each need.
 - A frame is refused if it would take up more than its store, needs a frame more than `max_frames` back, has needs that would fill half a packet (over 170 by default), is sound that overlaps the last, or comes after `close`. A refusal changes nothing but how far a complete list reaches, so that stretch may be given again. A list that's cut off only reaches sound that was accepted.
 - A frame counts against the store's limit until all older frames of its track are settled. A word that's written off and unconfirmed isn't settled until its deadline, so the list and the end of the hearing wait until then. They don't if the last word to be given up was pushed out of a full store.
-- A call that's late for `wake_at` makes up the time that it lost, up to 50 ms, at the caller's rate or the fitted pace. So a program that calls at least every 50 ms gets the use of all of that, though a frame with under one and a half waits to spare may be late. Any other call makes up 2 ms at most. The first call is never late, and a frame only counts as waiting from the first `next_packet` after it's given.
+- A call that's late for `wake_at` makes up the time that it lost, up to 50 ms, at the caller's rate or the fitted pace. So a program that calls at least every 50 ms gets the use of all of that. It has to leave its frames one and a half waits to spare. Any other call makes up 2 ms at most. The first call is never late, and a frame only counts as waiting from the first `next_packet` after it's given.
 - The sender sends a status every 100 ms, even when it's idle, and more if it's fitting and has no pictures. Neither end gives up on a silent peer by itself.
 - The clerk's list grows by one entry for each gap, without a limit.
 - The allowance leaves room for the sound that keeps coming, and for a repair where the deadline has time for one. It's zero once the sender is closed, and it's only advice.
