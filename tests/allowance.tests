@@ -1,20 +1,12 @@
-import mediarepair { Content, Frame, FrameId, Limits, Options, Sender, Stretch }
+import mediarepair { FrameId, Limits, Options, Sender }
 import random
 import ../demo/network { Weather }
-import ./rig { Rig, sender_clock }
-import ./witness { Witness }
+import ./frames { picture, sender_clock }
+import ./rig { Rig }
+import ./witness { Witness, with_camera }
 
 fn allowed(sender: Sender, budget: Duration, now: Duration = 0s) -> Size {
   sender.picture_allowance(sender_clock(now), sender_clock(now + budget))
-}
-
-fn picture(size: Size, deadline: Duration, take needs: List<FrameId> = []) -> Frame {
-  Frame {
-    content: :picture,
-    bytes: List.filled(size, u8(0)),
-    deadline: sender_clock(deadline),
-    needs,
-  }
 }
 
 test "the allowance is what can arrive in time, after all that's waiting" {
@@ -42,7 +34,7 @@ test "with no limit on the rate or the time, the allowance is nearly the whole s
 
 test "pictures that are cut to the allowance fill a thin link, and cost no speech" {
   var rig = Rig.new(Weather { widths: [(0s, 500_000)] }, Weather {}, 70_000)
-  var witness = Witness { sound: :separate, pictures: :chained, sizing: :cut }
+  var witness = with_camera()
   witness.testify_until(edit rig, 40s)
   rig.run_until(41s)
   expect witness.shown(rig).count >= 950 and witness.shown(rig).bytes >= 40 * 45_000
@@ -52,7 +44,7 @@ test "pictures that are cut to the allowance fill a thin link, and cost no speec
 test "they leave time for their repairs" {
   back = Weather { loss_percent: 3 }
   var rig = Rig.new(Weather { ..back, widths: [(0s, 500_000)] }, back, 70_000, each(1, 3, 5))
-  var witness = Witness { sound: :separate, pictures: :chained, sizing: :cut }
+  var witness = with_camera()
   witness.testify_until(edit rig, 40s)
   rig.run_until(41s)
   expect witness.shown(rig).count >= 900

@@ -1,8 +1,9 @@
 // Hearings in which each packet of sound is sent twice.
-import mediarepair { Content, Frame, FrameId, Stretch }
+import mediarepair { FrameId, Stretch }
 import ../demo/network { Weather }
 import ./backlog { PieceId }
-import ./rig { Rig, sender_clock }
+import ./frames { length_of, picture, sender_clock, word }
+import ./rig { Rig }
 import ./witness { Witness }
 
 fn rig_at(distance: Duration = 120ms, copy_delay: Duration? = 40ms) -> Rig {
@@ -10,7 +11,7 @@ fn rig_at(distance: Duration = 120ms, copy_delay: Duration? = 40ms) -> Rig {
   Rig.new(weather, weather, 250_000, sound_copy_delay: copy_delay)
 }
 
-fn word(number: Int, index: Int = 0) -> PieceId { (FrameId { track: :sound, number }, index) }
+fn word_piece(number: Int) -> PieceId { (FrameId { track: :sound, number }, 0) }
 
 // Gives the rest of 30 s of frames, closes the sender just after the last, and lets it finish.
 fn Witness.conclude(edit self, edit rig: Rig) {
@@ -25,12 +26,7 @@ fn speak(edit rig: Rig) {
 }
 
 fn say(edit rig: Rig, size: Size, length: Duration, budget: Duration = 300ms) -> FrameId {
-  content: Content = :sound(Stretch { start: rig.now, end: rig.now + length })
-  rig.send(Frame {
-    content,
-    bytes: List.filled(size, u8(0)),
-    deadline: sender_clock(rig.now + budget),
-  })
+  rig.send(word(rig.now, length, size, rig.now + budget))
 }
 
 test "each word goes exactly twice, and its copy leaves on time" {
@@ -38,7 +34,8 @@ test "each word goes exactly twice, and its copy leaves on time" {
   var rig = rig_at(copy_delay: delay)
   speak(edit rig)
   for number in 0..1500 {
-    expect rig.sendings[word(number)] is [first, second] and delay <= second - first <= delay + 2ms
+    expect rig.sendings[word_piece(number)] is [first, second]
+      and delay <= second - first <= delay + 2ms
   }
 
   counts = rig.sender.counts(:sound)
@@ -57,9 +54,9 @@ test "with the option off, or reports that come before the copy is due, each wor
 test "a word that's too far away to repair is heard from its copy" {
   copy_delay: Duration? = each(40ms, none)
   var rig = rig_at(copy_delay: copy_delay), witness = Witness { sound: :separate }
-  rig.doomed[word(500)] = 1
+  rig.doomed[word_piece(500)] = 1
   witness.testify_until(edit rig, 10.165s)
-  expect rig.played.has(word(500).0) == (copy_delay is not none)
+  expect rig.played.has(word_piece(500).0) == (copy_delay is not none)
   witness.conclude(edit rig)
   expect rig.finish() == if copy_delay is none { [Stretch { start: 10s, end: 10.02s }] } else { [] }
 }
@@ -82,9 +79,9 @@ test "a pause's empty frame gets a copy, and so does each packet of a long word"
 
 test "a word that's already been repaired gets no copy" {
   var rig = rig_at(30ms, 100ms)
-  rig.doomed[word(500)] = 1
+  rig.doomed[word_piece(500)] = 1
   speak(edit rig)
-  expect rig.sendings[word(500)] is [_, repair] and repair < 10.1s
+  expect rig.sendings[word_piece(500)] is [_, repair] and repair < 10.1s
   expect rig.sender.counts(:sound).resent_packets == 1
   expect rig.finish().is_empty()
 }
@@ -103,27 +100,27 @@ test "a copy that would be too late doesn't go, and its word isn't given up" {
 test "a copy that's too late for its own word still goes for one that needs it" {
   var rig = rig_at(), witness = Witness { budget: 150ms }
   witness.testify_until(edit rig, 1s)
-  rig.doomed[word(50)] = 1
+  rig.doomed[word_piece(50)] = 1
   witness.testify_until(edit rig, 1.04s)
-  expect rig.sendings[word(50)].size == 1
+  expect rig.sendings[word_piece(50)].size == 1
   witness.testify_until(edit rig, 1.2s)
-  expect rig.delivered.has(word(50).0) and not rig.played.has(word(50).0)
-  expect rig.played.has(word(51).0)
+  expect rig.delivered.has(word_piece(50).0) and not rig.played.has(word_piece(50).0)
+  expect rig.played.has(word_piece(51).0)
 }
 
 test "a word is repaired if both it and its copy are lost, and only then" {
   (lost, sendings) = each((1, 2), (2, 3), (3, 4))
   var rig = rig_at(30ms)
-  rig.doomed[word(500)] = lost
+  rig.doomed[word_piece(500)] = lost
   speak(edit rig)
-  expect rig.sendings[word(500)].size == sendings
+  expect rig.sendings[word_piece(500)].size == sendings
   expect rig.sender.counts(:sound).resent_packets == 1498 + sendings
   expect rig.finish().is_empty()
 }
 
 test "a chain of words isn't broken by losses that their copies make up for" {
   var rig = rig_at(), witness = Witness { sound: :chained }
-  for number in each(0, 9)..1500 by 10 { rig.doomed[word(number)] = 1 }
+  for number in each(0, 9)..1500 by 10 { rig.doomed[word_piece(number)] = 1 }
   witness.conclude(edit rig)
   expect rig.sendings.all((_, times) => times.size == 2) and witness.asked_at == [0s]
   expect rig.finish().is_empty()
@@ -155,7 +152,7 @@ test "3% loss costs a distant witness next to no speech" {
   )
   var witness = Witness { sound: :separate, pictures: :separate, fresh_size: 3000 }
   witness.conclude(edit rig)
-  expect rig.finish().sum(gap => (gap.end - gap.start).ms()) <= 200
+  expect length_of(rig.finish()) <= 200ms
 }
 
 test "pictures that are cut to the allowance fill a thin link, and leave room for the copies" {
@@ -180,10 +177,10 @@ test "pictures that are cut to the allowance fill a thin link, and leave room fo
 
 // Gives a picture of its whole allowance, and returns its id.
 fn show_largest(edit rig: Rig, budget: Duration) -> FrameId {
-  deadline = sender_clock(rig.now + budget)
-  size = rig.sender.picture_allowance(sender_clock(rig.now), deadline, max_needs: 0)
+  deadline = rig.now + budget
+  size = rig.sender.picture_allowance(sender_clock(rig.now), sender_clock(deadline), max_needs: 0)
   expect size > 5000
-  rig.send(Frame { content: :picture, bytes: List.filled(size, u8(0)), deadline })
+  rig.send(picture(size, deadline))
 }
 
 test "the allowance leaves room for the copies of sound that keeps coming" {
@@ -202,12 +199,8 @@ test "and for those of a long word, whether or not it has had its first sending"
   weather = Weather { delay: 120ms }
   var rig = Rig.new(weather, weather, 500_000, sound_copy_delay: 100ms)
   rig.run_until(5s)
-  deadline = sender_clock(6s)
-  for (start, size) in [(0s, 30_000), (60s, 80)] {
-    content: Content = :sound(Stretch { start, end: start + 60s })
-    _ = rig.send(Frame { content, bytes: List.filled(size, u8(0)), deadline })
-  }
-
+  _ = rig.send(word(0s, 60s, size: 30_000, deadline: 6s))
+  _ = rig.send(word(60s, 60s, deadline: 6s))
   rig.run_until(5s + each(0s, 30ms, 80ms))
   id = show_largest(edit rig, 420ms)
   rig.run_until(6s)

@@ -1,8 +1,9 @@
 // Hearings with fitting on, over a link that narrows and widens.
 import mediarepair { Stretch }
 import ../demo/network { Weather }
+import ./frames { length_of }
 import ./rig { Rig }
-import ./witness { Sizing, Tally, Witness }
+import ./witness { Sizing, Tally, Witness, with_camera }
 
 const wide = 500_000
 
@@ -17,7 +18,7 @@ fn Hearing.new(
 ) -> Hearing {
   Hearing {
     rig: Rig.new(there, back, 250_000, seed, fitting: true, sound_copy_delay: copy_delay),
-    witness: Witness { sound: :separate, pictures: :chained, sizing },
+    witness: Witness { ..with_camera(), sizing },
   }
 }
 
@@ -46,10 +47,6 @@ fn Hearing.finish(take self, from: Duration, end: Duration = 40s) -> (List<Stret
   shown = @witness.shown(@rig, from)
   finished = take @rig
   (finished.finish(), shown)
-}
-
-fn length_of(missing: [Stretch]) -> Duration {
-  missing.sum(gap => (gap.end - gap.start).micros()) * 1us
 }
 
 test "when the link narrows, the pictures shrink to fit it, and the speech is heard" {

@@ -1,7 +1,8 @@
 import mediarepair { Content, Frame, FrameId, Limits, Stretch, Track }
 import random
 import ../demo/network { Weather }
-import ./rig { Rig, sender_clock }
+import ./frames { sender_clock, word }
+import ./rig { Rig }
 
 // Sends 50 frames of sound and 25 pictures a second, in which each picture needs the one before.
 // Returns how many fresh pictures were asked for.
@@ -58,9 +59,7 @@ test "on a slow link, a word is resent only if there's time to send it too" {
   for budget in 30..70 {
     var rig = Rig.new(Weather { outages: [(200ms, 201ms)] }, Weather {}, 7000)
     rig.run_until(200ms)
-    content: Content = :sound(Stretch { start: 0s, end: 1s })
-    deadline = sender_clock(budget * 10ms)
-    _ = rig.send(Frame { content, bytes: List.filled(1000, u8(0)), deadline })
+    _ = rig.send(word(0s, 1s, size: 1000, deadline: budget * 10ms))
     rig.run_until(1s)
     is_resent = rig.sender.counts(:sound).resent_packets > 0
     expect is_resent == (budget >= 54)

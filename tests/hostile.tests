@@ -1,9 +1,10 @@
 // Packets with good checksums and any contents, as a faulty peer might send.
 import crc
-import mediarepair { Content, Frame, Limits, Options, Receiver, Sender, Stretch }
+import mediarepair { Content, Frame, Limits, Options, Receiver, Sender }
 import ../core/wire { Due, Echo, Header, Label, ReceiverId, Report, Run, Status }
+import ./frames { sender_clock, word }
 
-const start = MonotonicTime.distant_past() + 1h
+const start = sender_clock(0s)
 
 type Few = Int where 0 <= it <= 5
 
@@ -80,8 +81,7 @@ test "a sender outlasts any reports" (answers: List<Answer>, deadline: Monotonic
   var packet = List<u8>()
   for i, Answer { joined_at, sent_at, arrived_at, held_for, first, more } in answers {
     now = start + i * 50ms
-    content: Content = :sound(Stretch { start: i * 20ms, end: (i + 1) * 20ms })
-    _ = sender.send(Frame { content, bytes: List.filled(2000, u8(0)), deadline })
+    _ = sender.send(Frame { ..word(i * 20ms, size: 2000), deadline })
     while sender.next_packet(now) is not none {}
     expect sender.wake_at() is some(time) and time > now
 

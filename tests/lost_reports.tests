@@ -1,8 +1,9 @@
 // A link that delivers the sender's packets loses no speech, whatever becomes of the reports.
-import mediarepair { Content, Frame, FrameId, Limits, Receiver, Sender, Stretch }
+import mediarepair { Frame, FrameId, Limits, Receiver, Sender, Stretch }
 import random
 import ../demo/network { Weather }
-import ./rig { Rig, sender_clock }
+import ./frames { sender_clock, word }
+import ./rig { Rig }
 import ./witness { Coding, Witness }
 
 fn expect_all_played(take witness: Witness, rate: Int, silent_until: Duration) {
@@ -63,11 +64,10 @@ test "whichever reports are lost, no word is" (
     if rig.sender.wants_fresh(:sound) { chain = [] }
     rig.run_until(start + rng.below(3) * 10ms)
 
-    content: Content = :sound(Stretch { start, end: start + 20ms })
     bytes = rng.bytes(rng.below(max_size + 1))
-    deadline = sender_clock(rig.now + budgets[rng.below(2)])
+    deadline = rig.now + budgets[rng.below(2)]
     needs = copy chain.last_items(1 + rng.below(3))
-    chain.push(rig.send(Frame { content, bytes, deadline, needs }))
+    chain.push(rig.send(Frame { ..word(start, deadline: deadline), bytes, needs }))
   }
 
   expect rig.finish().is_empty()
@@ -81,8 +81,7 @@ test "clocks that drift apart while reports stay away cost no word" {
     start = second * 1s
     now = sender_clock(start)
     now_there = now + second * 100us
-    content: Content = :sound(Stretch { start, end: start + 1s })
-    _ = sender.send(Frame { content, bytes: [], deadline: now + 300ms })
+    _ = sender.send(word(start, 1s, size: 0))
     while sender.next_packet(now + 1ms) is some(packet) {
       _ = receiver.receive(packet, now_there + 1ms)
     }

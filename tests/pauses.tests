@@ -1,11 +1,7 @@
 // Hearings in which the microphone is muted, and empty frames cover the pause.
 import ../demo/network { Weather }
 import ./rig { Rig }
-import ./witness { Witness }
-
-fn with_camera() -> Witness {
-  Witness { sound: :separate, pictures: :chained, sizing: :cut }
-}
+import ./witness { Witness, with_camera }
 
 // Gives an empty frame of this length, which those of 20 ms will follow.
 fn Witness.begin_muted(edit self, edit rig: Rig, first: Duration) {

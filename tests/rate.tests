@@ -1,6 +1,7 @@
-import mediarepair { Frame, Sender }
+import mediarepair { Sender }
 import ../demo/network { Weather }
-import ./rig { Rig, sender_clock }
+import ./frames { picture, sender_clock }
+import ./rig { Rig }
 import ./witness { Witness }
 
 test "speech is heard again as soon as the rate is raised" {
@@ -14,14 +15,10 @@ test "speech is heard again as soon as the rate is raised" {
   expect rig.finish().all(gap => gap.start >= 5s and gap.end <= 5.8s)
 }
 
-fn picture(size: Size) -> Frame {
-  Frame { content: :picture, bytes: List.filled(size, u8(0)), deadline: sender_clock(60s) }
-}
-
 // The first 10 s of a large picture's packets, if these rates are set every millisecond.
 fn packets_with(rates: [Int]) -> List<(Int, List<u8>)> {
   var sender = Sender.new(1, 100_000, sender_clock(0s)), packets = List<(Int, List<u8>)>()
-  _ = sender.send(picture(4_000_000))
+  _ = sender.send(picture(4_000_000, 60s))
   for tick in 0..10_000 {
     for rate in rates { sender.set_rate(rate) }
     while sender.next_packet(sender_clock(tick * 1ms)) is some(packet) {
@@ -73,7 +70,7 @@ test "any run of rates holds the link no longer than the latest, and no less tha
       }
       :wait(exponent) => now += 10.pow(exponent) * 10us
       :send(size) => {
-        _ = sender.send(picture(size))
+        _ = sender.send(picture(size, 60s))
         pause = 0s
       }
     }

@@ -1,19 +1,15 @@
 // Sound that `send` refuses wasn't heard, so the clerk has to be told of it.
-import mediarepair { Content, Frame, FrameId, Limits, Stretch }
+import mediarepair { Limits, Stretch }
 import ../demo/network { Weather }
-import ./rig { Rig, sender_clock }
-
-fn sound(start: Duration, end: Duration, size: Size, take needs: List<FrameId> = []) -> Frame {
-  content: Content = :sound(Stretch { start, end })
-  Frame { content, bytes: List.filled(size, u8(0)), deadline: sender_clock(start + 300ms), needs }
-}
+import ./frames { word }
+import ./rig { Rig }
 
 test "the last words are listed if they're refused" {
   var rig = Rig.new(Weather {}, Weather {}, 250_000), refused = 0
-  first = rig.send(sound(0s, 20ms, 80))
+  first = rig.send(word(0s))
   for tick in 1..1500 {
     rig.run_until(tick * 20ms)
-    _ = rig.send(sound(rig.now, rig.now + 20ms, 80, [first])) catch :need_too_old { refused += 1 }
+    _ = rig.send(word(rig.now, needs: [first])) catch :need_too_old { refused += 1 }
   }
 
   expect refused == 475 and rig.finish() == [Stretch { start: 20.5s, end: 30s }]
@@ -23,25 +19,25 @@ test "the last words are listed if they're refused" {
 fn after_refusal() -> Rig {
   var rig = Rig.new(Weather {}, Weather {}, 250_000, limits: Limits { max_sound_bytes: 5000 })
   for tick in 1..=50 {
-    _ = rig.send(sound(rig.now, tick * 20ms, 80))
+    _ = rig.send(word(rig.now))
     rig.run_until(tick * 20ms)
   }
 
-  expect rig.send(sound(1s, 2s, 6000)) fails :too_large
+  expect rig.send(word(1s, 1s, size: 6000)) fails :too_large
   rig
 }
 
 test "sound that's refused before the close is listed, and sound that's given after it isn't" {
   var rig = after_refusal()
   rig.sender.close()
-  if each(false, true) { expect rig.sender.send(sound(2s, 3s, 80)) fails :closed }
+  if each(false, true) { expect rig.sender.send(word(2s, 1s)) fails :closed }
   expect rig.finish() == [Stretch { start: 1s, end: 2s }]
 }
 
 test "a refused stretch may be given again, and what's then played isn't listed" {
   var rig = after_refusal()
   rig.run_until(each(1s, 1.2s))
-  _ = rig.send(sound(1s, 1.5s, 80))
+  _ = rig.send(word(1s, 500ms))
   expect rig.finish() == [Stretch { start: 1.5s, end: 2s }]
 }
 

@@ -4,11 +4,11 @@ import mediarepair { Delivery, Frame, FrameId, Limits, Options, Receiver, Sender
 import ../core/wire
 import ../demo/network { Channel, Weather }
 import ./backlog { Backlog, PieceId, Work }
+import ./frames { sender_clock }
 
 const session: u32 = 77
 
-// The two ends' clocks are nowhere near each other.
-pub fn sender_clock(time: Duration) -> MonotonicTime { MonotonicTime.distant_past() + 1h + time }
+// This is nowhere near the sender's clock.
 fn receiver_clock(time: Duration) -> MonotonicTime { MonotonicTime.distant_past() + 900h + time }
 
 pub unique data Rig {

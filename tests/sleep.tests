@@ -1,6 +1,7 @@
 // A monotonic clock stops while its machine sleeps, so the gap between the two clocks can jump.
-import mediarepair { Content, Frame, Options, Receiver, Sender, Stretch }
+import mediarepair { Frame, Options, Receiver, Sender, Stretch }
 import ../demo/network { Channel, Weather }
+import ./frames { word }
 
 const start = MonotonicTime.distant_past()
 
@@ -19,8 +20,7 @@ test "words are heard again as soon as the sender wakes" {
     if time < 2s or time >= 12s {
       now = start + if time < 2s { time } else { time - 10s }
       if time % 20ms == 0s {
-        content: Content = :sound(Stretch { start: time, end: time + 20ms })
-        _ = sender.send(Frame { content, bytes: [], deadline: now + 300ms })
+        _ = sender.send(Frame { ..word(time, size: 0), deadline: now + 300ms })
       }
 
       while back.arrived(time) is some(packet) { sender.receive(packet, now) }

@@ -1,7 +1,8 @@
 // A link that's too thin for what it's given should lose only the excess.
 import mediarepair { Content, Frame, FrameId, Stretch }
 import ../demo/network { Weather }
-import ./rig { Rig, sender_clock }
+import ./frames { length_of, sender_clock, word }
+import ./rig { Rig }
 import ./witness { Witness }
 
 type Load = separate_words | chained_words | separate_pictures
@@ -51,10 +52,6 @@ test "however thin the link, nearly all that it can carry is played" (
   _ = rig.finish()
 }
 
-fn length_of(missing: [Stretch]) -> Duration {
-  missing.sum(gap => (gap.end - gap.start).micros()) * 1us
-}
-
 test "a rate that's a hair too low costs long chained words little more than the excess" {
   (word_size, rate, most) = each((1600, 16_700, 2s), (1600, 16_000, 8s), (3200, 32_600, 4s))
   var rig = Rig.new(Weather {}, Weather {}, rate)
@@ -94,9 +91,7 @@ test "chained words that are given far ahead aren't taken to be late, even if on
     start = tick * 20ms
     rig.run_until(start - start % 2s)
     if rig.sender.wants_fresh(:sound) { needs = [] }
-    content: Content = :sound(Stretch { start, end: start + 20ms })
-    deadline = sender_clock(start + 300ms)
-    needs = [rig.send(Frame { content, bytes: List.filled(80, u8(0)), deadline, needs })]
+    needs = [rig.send(word(start, needs: needs))]
   }
 
   expect rig.finish().is_empty()

@@ -1,12 +1,9 @@
 // Programs that call the sender only when they wake, and not at `wake_at`.
-import mediarepair { Content, Frame, Options, Sender, Stretch }
+import mediarepair { Options, Sender }
 import ../demo/network { Weather }
-import ./rig { Rig, sender_clock }
-import ./witness { Witness }
-
-fn with_camera() -> Witness {
-  Witness { sound: :separate, pictures: :chained, sizing: :cut }
-}
+import ./frames { picture, sender_clock, word }
+import ./rig { Rig }
+import ./witness { Witness, with_camera }
 
 test "a program that wakes once a frame loses no speech" {
   var rig = Rig.new(Weather {}, Weather {}, each(50_000, 20_000, 10_000))
@@ -54,10 +51,6 @@ test "with no pictures to time, it still finds what the link carries" {
   rig.wake_after([each(15_625us, 20ms, 40ms, 50ms)])
   witness.testify_until(edit rig, 5s)
   expect least <= rig.sender.estimated_rate() <= width
-}
-
-fn picture(size: Size, deadline: Duration) -> Frame {
-  Frame { content: :picture, bytes: List.filled(size, u8(0)), deadline: sender_clock(deadline) }
 }
 
 fn bytes_sent(edit sender: Sender, now: Duration) -> Int {
@@ -145,8 +138,7 @@ test "a late call doesn't resend what could only have been in time if it had gon
   var rig = Rig.new(Weather { outages: [(200ms, 201ms)] }, Weather {}, 250_000)
   rig.wake_after([40ms])
   rig.run_until(200ms)
-  content: Content = :sound(Stretch { start: 0s, end: 1s })
-  id = rig.send(Frame { content, bytes: List.filled(80, u8(0)), deadline: sender_clock(deadline) })
+  id = rig.send(word(0s, 1s, deadline: deadline))
   rig.run_until(1s)
   expect rig.sendings[(id, 0)].size == sendings
 }

@@ -1,7 +1,8 @@
 // Stands in for a witness's encoders. It gives a rig each word as it begins, and a picture every
 // 40 ms.
 import mediarepair { Content, Frame, FrameId, Stretch, Track }
-import ./rig { Rig, sender_clock }
+import ./frames { sender_clock }
+import ./rig { Rig }
 
 // A chained frame needs the one before it, unless the sender wants a fresh one. A keyed frame needs
 // only the latest fresh one, for as long as that can be built on.
@@ -29,6 +30,11 @@ pub data Witness {
   // When `wants_fresh` was true, just before a frame.
   asked_at: List<Duration> = [],
   references: Map<Track, FrameId> = Map(),
+}
+
+// Its pictures are encoded as in README.md's example.
+pub fn with_camera() -> Witness {
+  Witness { sound: :separate, pictures: :chained, sizing: :cut }
 }
 
 pub fn Witness.testify_until(edit self, edit rig: Rig, end: Duration) {
