@@ -1,3 +1,4 @@
+// Whole hearings, over links that lose, delay and repeat packets.
 import mediarepair { Content, Frame, FrameId, Limits, Stretch, Track }
 import random
 import ../demo/network { Weather }
