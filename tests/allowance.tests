@@ -2,6 +2,7 @@ import mediarepair { FrameId, Limits, Options, Sender }
 import random
 import ../demo/network { Weather }
 import ./frames { picture, sender_clock }
+import ./hearing { Hearing }
 import ./rig { Rig }
 import ./witness { Witness, with_camera }
 
@@ -33,42 +34,40 @@ test "with no limit on the rate or the time, the allowance is nearly the whole s
 }
 
 test "pictures that are cut to the allowance fill a thin link, and cost no speech" {
-  var rig = Rig.new(Weather { widths: [(0s, 500_000)] }, Weather {}, 70_000)
-  var witness = with_camera()
-  witness.testify_until(edit rig, 40s)
-  rig.run_until(41s)
-  expect witness.shown(rig).count >= 950 and witness.shown(rig).bytes >= 40 * 45_000
-  expect rig.finish().is_empty()
+  rig = Rig.new(Weather { widths: [(0s, 500_000)] }, Weather {}, 70_000)
+  var hearing = Hearing.new(rig, with_camera())
+  hearing.stop_at(40s)
+  expect hearing.shown().count >= 950 and hearing.shown().bytes >= 40 * 45_000
+  expect hearing.finish().is_empty()
 }
 
 test "they leave time for their repairs" {
   back = Weather { loss_percent: 3 }
-  var rig = Rig.new(Weather { ..back, widths: [(0s, 500_000)] }, back, 70_000, each(1, 3, 5))
-  var witness = with_camera()
-  witness.testify_until(edit rig, 40s)
-  rig.run_until(41s)
-  expect witness.shown(rig).count >= 900
-  _ = rig.finish()
+  rig = Rig.new(Weather { ..back, widths: [(0s, 500_000)] }, back, 70_000, each(1, 3, 5))
+  var hearing = Hearing.new(rig, with_camera())
+  hearing.stop_at(40s)
+  expect hearing.shown().count >= 900
+  _ = hearing.finish()
 }
 
 test "a picture that takes its whole allowance is played, whichever packet of it is lost" {
   lost_at = 1s + each(0..20) * 10ms
-  var rig = Rig.new(Weather { outages: [(lost_at, lost_at + 10ms)] }, Weather {}, 70_000)
-  var witness = Witness { sound: each(:off, :separate) }
-  witness.testify_until(edit rig, 1s)
-  size = allowed(rig.sender, 300ms, 1s)
-  id = rig.send(picture(size, 1.3s))
-  witness.testify_until(edit rig, 2s)
-  expect size > 7000 and rig.played.has(id)
+  rig = Rig.new(Weather { outages: [(lost_at, lost_at + 10ms)] }, Weather {}, 70_000)
+  var hearing = Hearing.new(rig, Witness { sound: each(:off, :separate) })
+  hearing.run_until(1s)
+  size = allowed(hearing.rig.sender, 300ms, 1s)
+  id = hearing.rig.send(picture(size, 1.3s))
+  hearing.run_until(2s)
+  expect size > 7000 and hearing.rig.played.has(id)
 }
 
 test "the allowance leaves room for sound that takes most of the link" {
-  var rig = Rig.new(Weather {}, Weather {}, 8000), witness = Witness { sound: :separate }
-  witness.testify_until(edit rig, 1s)
-  size = rig.sender.picture_allowance(sender_clock(1s), sender_clock(6s), max_needs: 0)
-  id = rig.send(picture(size, 6s))
-  witness.testify_until(edit rig, 7s)
-  expect size > 5000 and rig.played.has(id)
+  var hearing = Hearing.new(Rig.new(Weather {}, Weather {}, 8000), Witness { sound: :separate })
+  hearing.run_until(1s)
+  size = hearing.rig.sender.picture_allowance(sender_clock(1s), sender_clock(6s), max_needs: 0)
+  id = hearing.rig.send(picture(size, 6s))
+  hearing.run_until(7s)
+  expect size > 5000 and hearing.rig.played.has(id)
 }
 
 fn expect_all_played(seed: u16) {

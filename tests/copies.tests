@@ -3,6 +3,7 @@ import mediarepair { FrameId, Stretch }
 import ../demo/network { Weather }
 import ./backlog { PieceId }
 import ./frames { length_of, picture, sender_clock, word }
+import ./hearing { Hearing }
 import ./rig { Rig }
 import ./witness { Witness }
 
@@ -14,15 +15,10 @@ fn rig_at(distance: Duration = 120ms, copy_delay: Duration? = 40ms) -> Rig {
 fn word_piece(number: Int) -> PieceId { (FrameId { track: :sound, number }, 0) }
 
 // Gives the rest of 30 s of frames, closes the sender just after the last, and lets it finish.
-fn Witness.conclude(edit self, edit rig: Rig) {
-  @testify_until(edit rig, 29.98s + 1us)
-  rig.sender.close()
-  rig.run_until(32s)
-}
-
-fn speak(edit rig: Rig) {
-  var witness = Witness { sound: :separate }
-  witness.conclude(edit rig)
+fn Hearing.conclude(edit self) {
+  @run_until(29.98s + 1us)
+  @rig.sender.close()
+  @rig.run_until(32s)
 }
 
 fn say(edit rig: Rig, size: Size, length: Duration, budget: Duration = 300ms) -> FrameId {
@@ -31,34 +27,37 @@ fn say(edit rig: Rig, size: Size, length: Duration, budget: Duration = 300ms) ->
 
 test "each word goes exactly twice, and its copy leaves on time" {
   delay = each(40ms, 0s, 33ms)
-  var rig = rig_at(copy_delay: delay)
-  speak(edit rig)
+  var hearing = Hearing.new(rig_at(copy_delay: delay), Witness { sound: :separate })
+  hearing.conclude()
   for number in 0..1500 {
-    expect rig.sendings[word_piece(number)] is [first, second]
+    expect hearing.rig.sendings[word_piece(number)] is [first, second]
       and delay <= second - first <= delay + 2ms
   }
 
-  counts = rig.sender.counts(:sound)
+  counts = hearing.rig.sender.counts(:sound)
   expect counts.packets == 3000 and counts.resent_packets == 1500
-  expect rig.finish().is_empty()
+  expect hearing.finish().is_empty()
 }
 
 test "with the option off, or reports that come before the copy is due, each word goes once" {
-  var rig = if each(false, true) { rig_at(copy_delay: none) } else { rig_at(5ms) }
-  speak(edit rig)
-  expect rig.sendings.size == 1500 and rig.sendings.all((_, times) => times.size == 1)
-  expect rig.sender.counts(:sound).resent_packets == 0
-  expect rig.finish().is_empty()
+  rig = if each(false, true) { rig_at(copy_delay: none) } else { rig_at(5ms) }
+  var hearing = Hearing.new(rig, Witness { sound: :separate })
+  hearing.conclude()
+  expect hearing.rig.sendings.size == 1500
+    and hearing.rig.sendings.all((_, times) => times.size == 1)
+  expect hearing.rig.sender.counts(:sound).resent_packets == 0
+  expect hearing.finish().is_empty()
 }
 
 test "a word that's too far away to repair is heard from its copy" {
   copy_delay: Duration? = each(40ms, none)
-  var rig = rig_at(copy_delay: copy_delay), witness = Witness { sound: :separate }
-  rig.doomed[word_piece(500)] = 1
-  witness.testify_until(edit rig, 10.165s)
-  expect rig.played.has(word_piece(500).0) == (copy_delay is not none)
-  witness.conclude(edit rig)
-  expect rig.finish() == if copy_delay is none { [Stretch { start: 10s, end: 10.02s }] } else { [] }
+  var hearing = Hearing.new(rig_at(copy_delay: copy_delay), Witness { sound: :separate })
+  hearing.rig.doomed[word_piece(500)] = 1
+  hearing.run_until(10.165s)
+  expect hearing.rig.played.has(word_piece(500).0) == (copy_delay is not none)
+  hearing.conclude()
+  expect hearing.finish()
+    == if copy_delay is none { [Stretch { start: 10s, end: 10.02s }] } else { [] }
 }
 
 test "a pause's empty frame gets a copy, and so does each packet of a long word" {
@@ -78,12 +77,12 @@ test "a pause's empty frame gets a copy, and so does each packet of a long word"
 }
 
 test "a word that's already been repaired gets no copy" {
-  var rig = rig_at(30ms, 100ms)
-  rig.doomed[word_piece(500)] = 1
-  speak(edit rig)
-  expect rig.sendings[word_piece(500)] is [_, repair] and repair < 10.1s
-  expect rig.sender.counts(:sound).resent_packets == 1
-  expect rig.finish().is_empty()
+  var hearing = Hearing.new(rig_at(30ms, 100ms), Witness { sound: :separate })
+  hearing.rig.doomed[word_piece(500)] = 1
+  hearing.conclude()
+  expect hearing.rig.sendings[word_piece(500)] is [_, repair] and repair < 10.1s
+  expect hearing.rig.sender.counts(:sound).resent_packets == 1
+  expect hearing.finish().is_empty()
 }
 
 // The copy would take 120 ms, and is allowed 672 us to leave.
@@ -98,32 +97,34 @@ test "a copy that would be too late doesn't go, and its word isn't given up" {
 }
 
 test "a copy that's too late for its own word still goes for one that needs it" {
-  var rig = rig_at(), witness = Witness { budget: 150ms }
-  witness.testify_until(edit rig, 1s)
-  rig.doomed[word_piece(50)] = 1
-  witness.testify_until(edit rig, 1.04s)
-  expect rig.sendings[word_piece(50)].size == 1
-  witness.testify_until(edit rig, 1.2s)
-  expect rig.delivered.has(word_piece(50).0) and not rig.played.has(word_piece(50).0)
-  expect rig.played.has(word_piece(51).0)
+  var hearing = Hearing.new(rig_at(), Witness { budget: 150ms })
+  hearing.run_until(1s)
+  hearing.rig.doomed[word_piece(50)] = 1
+  hearing.run_until(1.04s)
+  expect hearing.rig.sendings[word_piece(50)].size == 1
+  hearing.run_until(1.2s)
+  expect hearing.rig.delivered.has(word_piece(50).0)
+    and not hearing.rig.played.has(word_piece(50).0)
+  expect hearing.rig.played.has(word_piece(51).0)
 }
 
 test "a word is repaired if both it and its copy are lost, and only then" {
   (lost, sendings) = each((1, 2), (2, 3), (3, 4))
-  var rig = rig_at(30ms)
-  rig.doomed[word_piece(500)] = lost
-  speak(edit rig)
-  expect rig.sendings[word_piece(500)].size == sendings
-  expect rig.sender.counts(:sound).resent_packets == 1498 + sendings
-  expect rig.finish().is_empty()
+  var hearing = Hearing.new(rig_at(30ms), Witness { sound: :separate })
+  hearing.rig.doomed[word_piece(500)] = lost
+  hearing.conclude()
+  expect hearing.rig.sendings[word_piece(500)].size == sendings
+  expect hearing.rig.sender.counts(:sound).resent_packets == 1498 + sendings
+  expect hearing.finish().is_empty()
 }
 
 test "a chain of words isn't broken by losses that their copies make up for" {
-  var rig = rig_at(), witness = Witness { sound: :chained }
-  for number in each(0, 9)..1500 by 10 { rig.doomed[word_piece(number)] = 1 }
-  witness.conclude(edit rig)
-  expect rig.sendings.all((_, times) => times.size == 2) and witness.asked_at == [0s]
-  expect rig.finish().is_empty()
+  var hearing = Hearing.new(rig_at(), Witness { sound: :chained })
+  for number in each(0, 9)..1500 by 10 { hearing.rig.doomed[word_piece(number)] = 1 }
+  hearing.conclude()
+  expect hearing.rig.sendings.all((_, times) => times.size == 2)
+    and hearing.witness.asked_at == [0s]
+  expect hearing.finish().is_empty()
 }
 
 // No other packet is sent in time to bring a report before the first sending runs out of time.
@@ -142,7 +143,7 @@ test "nor does a lone word's loss call for a fresh one, while its copy is on the
 
 test "3% loss costs a distant witness next to no speech" {
   weather = Weather { delay: 120ms, loss_percent: 3 }
-  var rig = Rig.new(
+  rig = Rig.new(
     weather,
     weather,
     250_000,
@@ -150,29 +151,30 @@ test "3% loss costs a distant witness next to no speech" {
     fitting: each(false, true),
     sound_copy_delay: 40ms,
   )
-  var witness = Witness { sound: :separate, pictures: :separate, fresh_size: 3000 }
-  witness.conclude(edit rig)
-  expect length_of(rig.finish()) <= 200ms
+  var hearing =
+    Hearing.new(rig, Witness { sound: :separate, pictures: :separate, fresh_size: 3000 })
+  hearing.conclude()
+  expect length_of(hearing.finish()) <= 200ms
 }
 
 test "pictures that are cut to the allowance fill a thin link, and leave room for the copies" {
   weather = Weather { delay: 60ms }
-  var rig = Rig.new(weather, weather, 70_000, sound_copy_delay: 40ms)
-  var witness = Witness {
+  rig = Rig.new(weather, weather, 70_000, sound_copy_delay: 40ms)
+  var hearing = Hearing.new(rig, Witness {
     sound: :separate,
     pictures: :separate,
     sizing: :cut,
     fresh_size: 3000,
     least_fresh_size: 300,
-  }
+  })
 
-  witness.conclude(edit rig)
-  for (id, _), times in rig.sendings {
+  hearing.conclude()
+  for (id, _), times in hearing.rig.sendings {
     expect times.size == if id.track is :sound { 2 } else { 1 }
   }
 
-  expect witness.shown(rig).count >= 710 and witness.shown(rig).bytes >= 30 * 45_000
-  expect rig.finish().is_empty()
+  expect hearing.shown().count >= 710 and hearing.shown().bytes >= 30 * 45_000
+  expect hearing.finish().is_empty()
 }
 
 // Gives a picture of its whole allowance, and returns its id.
@@ -185,12 +187,12 @@ fn show_largest(edit rig: Rig, budget: Duration) -> FrameId {
 
 test "the allowance leaves room for the copies of sound that keeps coming" {
   weather = Weather { delay: 120ms }
-  var rig = Rig.new(weather, weather, 15_000, sound_copy_delay: 40ms)
-  var witness = Witness { sound: :separate }
-  witness.testify_until(edit rig, 1s)
-  id = show_largest(edit rig, 5s)
-  witness.testify_until(edit rig, 7s)
-  expect rig.played.has(id)
+  rig = Rig.new(weather, weather, 15_000, sound_copy_delay: 40ms)
+  var hearing = Hearing.new(rig, Witness { sound: :separate })
+  hearing.run_until(1s)
+  id = show_largest(edit hearing.rig, 5s)
+  hearing.run_until(7s)
+  expect hearing.rig.played.has(id)
 }
 
 // There's no time for a repair, so the allowance has no other room to spare. The last word is

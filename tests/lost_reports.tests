@@ -3,15 +3,16 @@ import mediarepair { Frame, FrameId, Limits, Receiver, Sender, Stretch }
 import random
 import ../demo/network { Weather }
 import ./frames { sender_clock, word }
+import ./hearing { Hearing }
 import ./rig { Rig }
 import ./witness { Coding, Witness }
 
 fn expect_all_played(take witness: Witness, rate: Int, silent_until: Duration) {
-  var rig = Rig.new(Weather {}, Weather { outages: [(5s, silent_until)] }, rate)
-  witness.testify_until(edit rig, silent_until + 10s)
-  rig.run_until(rig.now + 1s)
-  expect witness.unplayed(rig).size == 0
-  expect rig.finish().is_empty()
+  back = Weather { outages: [(5s, silent_until)] }
+  var hearing = Hearing.new(Rig.new(Weather {}, back, rate), witness)
+  hearing.stop_at(silent_until + 10s)
+  expect hearing.unplayed().size == 0
+  expect hearing.finish().is_empty()
 }
 
 test "chained sound is all played through 20 s without reports" {
@@ -94,11 +95,11 @@ test "clocks that drift apart while reports stay away cost no word" {
   expect receiver.missing_sound().is_empty() and receiver.sound_settled_until() == 1h
 }
 
-fn after_outage(until: Duration) -> Rig {
+fn after_outage(until: Duration) -> Hearing {
   outage = Weather { outages: [(5s, until)] }
-  var rig = Rig.new(outage, outage, 100_000), witness = Witness {}
-  witness.testify_until(edit rig, 35s)
-  rig
+  var hearing = Hearing.new(Rig.new(outage, outage, 100_000))
+  hearing.run_until(35s)
+  hearing
 }
 
 test "chained sound that's lost in a short outage is repaired" {
@@ -112,27 +113,27 @@ test "chained sound that's lost in a long outage is listed, and is heard again a
 test "a word that's really lost while the reports are is still repaired" {
   lost_at = 1s + each(0..20) * 20ms
   there = Weather { outages: [(lost_at, lost_at + 30ms)] }
-  var rig = Rig.new(there, Weather { outages: [(1s, 3s)] }, 20_000), witness = Witness {}
-  witness.testify_until(edit rig, 2s)
-  expect rig.finish().is_empty()
+  var hearing = Hearing.new(Rig.new(there, Weather { outages: [(1s, 3s)] }, 20_000))
+  hearing.run_until(2s)
+  expect hearing.finish().is_empty()
 }
 
 // There's nearly always a new word waiting here, so a repair that gave way to them all would
 // starve.
 test "on a link with little to spare, a short outage is repaired once a report shows it" {
   (until, budget) = each((1.06s, 300ms), (1.4s, 1s))
-  var rig = Rig.new(Weather { outages: [(1s, until)] }, Weather {}, 6000)
-  var witness = Witness { budget }
-  witness.testify_until(edit rig, 4s)
-  expect rig.finish().is_empty()
+  rig = Rig.new(Weather { outages: [(1s, until)] }, Weather {}, 6000)
+  var hearing = Hearing.new(rig, Witness { budget })
+  hearing.run_until(4s)
+  expect hearing.finish().is_empty()
 }
 
 fn expect_slow_words_played(rate: Int, word_length: Duration, extra: Duration, end: Duration) {
   back = Weather { outages: [(5s, end - 5s)] }
-  var rig = Rig.new(Weather { slow_every: (7, extra) }, back, rate, fitting: true)
-  var witness = Witness { sound: :separate, word_length }
-  witness.testify_until(edit rig, end)
-  expect rig.finish().is_empty()
+  rig = Rig.new(Weather { slow_every: (7, extra) }, back, rate, fitting: true)
+  var hearing = Hearing.new(rig, Witness { sound: :separate, word_length })
+  hearing.run_until(end)
+  expect hearing.finish().is_empty()
 }
 
 test "a word that's overtaken while reports are lost is played, if it's in time" {
@@ -162,7 +163,7 @@ fn expect_overtaken_words_played(
     outages: [(outage.0 * 1ms, (outage.0 + outage.1) * 1ms)],
   }
 
-  var rig = Rig.new(
+  rig = Rig.new(
     Weather { delay, slow_every: (interval, extra) },
     back,
     [100_000, 1_000_000][rng.below(2)],
@@ -170,29 +171,27 @@ fn expect_overtaken_words_played(
     fitting: each(false, true),
     sound_copy_delay: each(none, 40ms),
   )
-  rig.clock_error += extra  // The first packet to be timed may be a slow one.
   sound = Coding.all[1 + rng.below(3)]
   budget = delay + extra + (5 + rng.below(80)) * 1ms
-  var witness = Witness { sound, word_length: word_length * 1ms, budget }
+  var hearing = Hearing.new(rig, Witness { sound, word_length: word_length * 1ms, budget })
+  hearing.rig.clock_error += extra  // The first packet to be timed may be a slow one.
 
   // Until the first report, neither end can tell that a trip took under 50 ms. That costs a word
   // the difference, if it then has to wait for its needs.
-  if sound is not :separate { witness.budget += max(50ms - delay, 0s) }
-  while rig.now < 4s and rig.sender.transit() == 50ms {
-    witness.testify_until(edit rig, rig.now + 10ms)
-  }
+  if sound is not :separate { hearing.witness.budget += max(50ms - delay, 0s) }
+  while hearing.rig.now < 4s and hearing.rig.sender.transit() == 50ms { hearing.run_for(10ms) }
 
-  witness.budget = budget
-  witness.testify_until(edit rig, 4s)
-  expect rig.finish().is_empty()
+  hearing.witness.budget = budget
+  hearing.run_until(4s)
+  expect hearing.finish().is_empty()
 }
 
 test "words that a full store has written off don't hold up the end, however far their deadlines" {
   there = Weather { outages: [(1s, 2s)] }
-  var rig = Rig.new(there, Weather {}, 250_000, limits: Limits { max_frames: 4 })
-  var witness = Witness { budget: 1h }
-  witness.testify_until(edit rig, 1.1s)
-  expect rig.finish() == [Stretch { start: 1s, end: 1.1s }]
+  rig = Rig.new(there, Weather {}, 250_000, limits: Limits { max_frames: 4 })
+  var hearing = Hearing.new(rig, Witness { budget: 1h })
+  hearing.run_until(1.1s)
+  expect hearing.finish() == [Stretch { start: 1s, end: 1.1s }]
 }
 
 test "no word is lost that arrives by its deadline, whatever overtakes it" (

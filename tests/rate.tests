@@ -1,18 +1,19 @@
 import mediarepair { Sender }
 import ../demo/network { Weather }
 import ./frames { picture, sender_clock }
+import ./hearing { Hearing }
 import ./rig { Rig }
 import ./witness { Witness }
 
 test "speech is heard again as soon as the rate is raised" {
-  var rig = Rig.new(Weather {}, Weather {}, 250_000), witness = Witness { sound: :separate }
-  witness.testify_until(edit rig, 5s)
-  rig.sender.set_rate(1)
-  witness.testify_until(edit rig, 6s)
-  rig.sender.set_rate(250_000)
-  expect (try rig.sender.wake_at()) - sender_clock(0s) <= 6.001s
-  witness.testify_until(edit rig, 20s)
-  expect rig.finish().all(gap => gap.start >= 5s and gap.end <= 5.8s)
+  var hearing = Hearing.new(Rig.new(Weather {}, Weather {}, 250_000), Witness { sound: :separate })
+  hearing.run_until(5s)
+  hearing.rig.sender.set_rate(1)
+  hearing.run_until(6s)
+  hearing.rig.sender.set_rate(250_000)
+  expect (try hearing.rig.sender.wake_at()) - sender_clock(0s) <= 6.001s
+  hearing.run_until(20s)
+  expect hearing.finish().all(gap => gap.start >= 5s and gap.end <= 5.8s)
 }
 
 // The first 10 s of a large picture's packets, if these rates are set every millisecond.

@@ -1,67 +1,69 @@
 // A new receiver joins a running sender.
 import mediarepair { FrameId }
 import ../demo/network { Weather }
+import ./hearing { Hearing }
 import ./rig { Restart, Rig }
 import ./witness { Coding, Witness }
 
 // Finishes a hearing of 20 s, whose last receiver has to play all that's given from a time on.
-fn expect_recovery(take rig: Rig, edit witness: Witness, restarted_at: Duration, from: Duration) {
-  witness.testify_until(edit rig, 20s)
-  rig.run_until(21s)
-  expect witness.unplayed(rig, from).size == 0
-  missing = rig.finish()
+fn expect_recovery(take hearing: Hearing, restarted_at: Duration, from: Duration) {
+  hearing.stop_at(20s)
+  expect hearing.unplayed(from).size == 0
+  missing = hearing.finish()
   expect missing[0].start == 0s and missing[0].end >= restarted_at - 100ms
   expect missing.all(gap => gap.end <= from)
 }
 
 test "a restarted receiver plays everything from a second later" {
-  var rig = Rig.new(Weather {}, Weather {}, 250_000), witness = Witness { pictures: :chained }
-  witness.testify_until(edit rig, each(5s, 5.013s, 5.036s))
-  rig.restart()
-  expect_recovery(rig, edit witness, 5s, 6s)
+  rig = Rig.new(Weather {}, Weather {}, 250_000)
+  var hearing = Hearing.new(rig, Witness { pictures: :chained })
+  hearing.run_until(each(5s, 5.013s, 5.036s))
+  hearing.rig.restart()
+  expect_recovery(hearing, 5s, 6s)
 }
 
 test "so does a third receiver" {
-  var rig = Rig.new(Weather {}, Weather {}, 250_000), witness = Witness { pictures: :chained }
+  rig = Rig.new(Weather {}, Weather {}, 250_000)
+  var hearing = Hearing.new(rig, Witness { pictures: :chained })
   for time in [5s, 12s] {
-    witness.testify_until(edit rig, time)
-    rig.restart()
+    hearing.run_until(time)
+    hearing.rig.restart()
   }
 
-  expect_recovery(rig, edit witness, 12s, 13s)
+  expect_recovery(hearing, 12s, 13s)
 }
 
 test "a picture that only the old receiver had can't be built on" {
-  var rig = Rig.new(Weather {}, Weather {}, 250_000), witness = Witness { pictures: :keyed }
+  var hearing = Hearing.new(Rig.new(Weather {}, Weather {}, 250_000), Witness { pictures: :keyed })
   first = FrameId { track: :picture, number: 0 }
-  witness.testify_until(edit rig, 4.9s)
-  expect rig.sender.can_build_on(first)
-  witness.testify_until(edit rig, 5s)
-  rig.restart()
-  witness.testify_until(edit rig, 5.5s)
-  expect not rig.sender.can_build_on(first)
-  expect_recovery(rig, edit witness, 5s, 6s)
+  hearing.run_until(4.9s)
+  expect hearing.rig.sender.can_build_on(first)
+  hearing.run_until(5s)
+  hearing.rig.restart()
+  hearing.run_until(5.5s)
+  expect not hearing.rig.sender.can_build_on(first)
+  expect_recovery(hearing, 5s, 6s)
 }
 
 test "lost reports only delay the recovery, and the old receiver's straggler doesn't undo it" {
-  var rig = Rig.new(Weather {}, Weather { outages: [(5s, 7s)] }, 250_000)
-  var witness = Witness { pictures: :chained }
-  witness.testify_until(edit rig, 5s)
-  straggler = copy (try rig.reports.keys().last())
-  rig.restart()
-  witness.testify_until(edit rig, 10s)
-  rig.pass_report(straggler)
-  expect_recovery(rig, edit witness, 5s, 8s)
-  expect witness.asked_at.all(time => time < 8s)
+  rig = Rig.new(Weather {}, Weather { outages: [(5s, 7s)] }, 250_000)
+  var hearing = Hearing.new(rig, Witness { pictures: :chained })
+  hearing.run_until(5s)
+  straggler = copy (try hearing.rig.reports.keys().last())
+  hearing.rig.restart()
+  hearing.run_until(10s)
+  hearing.rig.pass_report(straggler)
+  hearing.run_until(20s)
+  expect hearing.witness.asked_at.all(time => time < 8s)
+  expect_recovery(hearing, 5s, 8s)
 }
 
 test "packets that are delayed or repeated aren't taken for a restart" {
   weather = Weather { slow_every: (5, 40ms), repeat_every: 7 }
-  var rig = Rig.new(weather, weather, 250_000), witness = Witness { pictures: :chained }
-  witness.testify_until(edit rig, 20s)
-  rig.run_until(21s)
-  expect witness.unplayed(rig).size == 0 and witness.asked_at == [0s, 0s]
-  expect rig.finish().is_empty()
+  var hearing = Hearing.new(Rig.new(weather, weather, 250_000), Witness { pictures: :chained })
+  hearing.stop_at(20s)
+  expect hearing.unplayed().size == 0 and hearing.witness.asked_at == [0s, 0s]
+  expect hearing.finish().is_empty()
 }
 
 type Percent = Int where 0 <= it <= 30
@@ -78,7 +80,7 @@ test "however receivers come and go, the last ends up with all that can be built
 ) {
   there = Weather { loss_percent: losses.0, repeat_percent: 10 }
   back = Weather { loss_percent: 3 * losses.1, repeat_percent: 10, jitter: (seed % 3) * 20ms }
-  var rig = Rig.new(
+  rig = Rig.new(
     there,
     back,
     250_000,
@@ -86,25 +88,25 @@ test "however receivers come and go, the last ends up with all that can be built
     fitting: each(false, true),
     sound_copy_delay: each(none, 40ms),
   )
-  var witness = Witness { sound, pictures }
+  var hearing = Hearing.new(rig, Witness { sound, pictures })
   for (wait, kind) in restarts {
-    witness.testify_until(edit rig, rig.now + wait * 1ms)
-    rig.restart(kind)
+    hearing.run_for(wait * 1ms)
+    hearing.rig.restart(kind)
   }
 
-  while rig.newest_heard < restarts.size { witness.testify_until(edit rig, rig.now + 20ms) }
-  heard_at = rig.now
-  stragglers = rig.reports.keys().filter(report => rig.reports[report] < restarts.size)
-  witness.testify_until(edit rig, heard_at + 500ms)
-  for report in stragglers { rig.pass_report(report) }
-  witness.testify_until(edit rig, heard_at + 1s)
-  rig.run_until(heard_at + 2s)
+  while hearing.rig.newest_heard < restarts.size { hearing.run_for(20ms) }
+  heard_at = hearing.rig.now
+  stragglers =
+    hearing.rig.reports.keys().filter(report => hearing.rig.reports[report] < restarts.size)
+  hearing.run_until(heard_at + 500ms)
+  for report in stragglers { hearing.rig.pass_report(report) }
+  hearing.stop_at(heard_at + 1s)
 
   // The link is too thin for every picture to be fresh.
   if losses == (0, 0) {
-    expect witness.unplayed(rig, heard_at + 200ms)
+    expect hearing.unplayed(heard_at + 200ms)
       .all(id => id.track is :picture and pictures is :separate)
   }
 
-  _ = rig.finish()
+  _ = hearing.finish()
 }

@@ -2,6 +2,7 @@
 import mediarepair { Content, Frame, FrameId, Stretch }
 import ../demo/network { Weather }
 import ./frames { length_of, sender_clock, word }
+import ./hearing { Hearing }
 import ./rig { Rig }
 import ./witness { Witness }
 
@@ -54,10 +55,10 @@ test "however thin the link, nearly all that it can carry is played" (
 
 test "a rate that's a hair too low costs long chained words little more than the excess" {
   (word_size, rate, most) = each((1600, 16_700, 2s), (1600, 16_000, 8s), (3200, 32_600, 4s))
-  var rig = Rig.new(Weather {}, Weather {}, rate)
-  var witness = Witness { word_size, word_length: 100ms }
-  witness.testify_until(edit rig, 2m)
-  missing = rig.finish()
+  rig = Rig.new(Weather {}, Weather {}, rate)
+  var hearing = Hearing.new(rig, Witness { word_size, word_length: 100ms })
+  hearing.run_until(2m)
+  missing = hearing.finish()
   expect length_of(missing) <= most and missing.all(gap => gap.end - gap.start <= 1s)
 }
 
@@ -76,12 +77,12 @@ test "chained words of any size lose little more than the excess" (
   set_time_limit(120s)
   word_size = length * density
   taken = (word_size + 32 * word_size.ceil_div(1109)) * 1000 / length + 200
-  var rig = Rig.new(Weather {}, Weather {}, taken * (1000 - excess) / 1000)
   budget = (30 + max(3 * length, 200) + spare) * 1ms
-  var witness = Witness { word_size, word_length: length * 1ms, budget }
+  rig = Rig.new(Weather {}, Weather {}, taken * (1000 - excess) / 1000)
+  var hearing = Hearing.new(rig, Witness { word_size, word_length: length * 1ms, budget })
   end = budget * 4000 / excess
-  witness.testify_until(edit rig, end)
-  expect length_of(rig.finish()) <= end * excess / 1000 * 3 / 2
+  hearing.run_until(end)
+  expect length_of(hearing.finish()) <= end * excess / 1000 * 3 / 2
 }
 
 test "chained words that are given far ahead aren't taken to be late, even if one is lost" {

@@ -2,55 +2,54 @@
 import mediarepair { Options, Sender }
 import ../demo/network { Weather }
 import ./frames { picture, sender_clock, word }
+import ./hearing { Hearing }
 import ./rig { Rig }
 import ./witness { Witness, with_camera }
 
 test "a program that wakes once a frame loses no speech" {
-  var rig = Rig.new(Weather {}, Weather {}, each(50_000, 20_000, 10_000))
-  var witness = Witness { sound: :separate }
-  rig.wake_after([each(40ms, 50ms)])
-  witness.testify_until(edit rig, 30s)
-  expect rig.finish().is_empty()
+  rig = Rig.new(Weather {}, Weather {}, each(50_000, 20_000, 10_000))
+  var hearing = Hearing.new(rig, Witness { sound: :separate })
+  hearing.rig.wake_after([each(40ms, 50ms)])
+  hearing.run_until(30s)
+  expect hearing.finish().is_empty()
 }
 
 test "its pictures are played too" {
   (fitting, least) = each((false, 740), (true, 700))
-  var rig = Rig.new(Weather {}, Weather {}, 250_000, fitting: fitting), witness = with_camera()
-  rig.wake_after([each(15_625us, 20ms, 40ms)])
-  witness.testify_until(edit rig, 30s)
-  rig.run_until(31s)
-  expect witness.shown(rig).count >= least
-  expect rig.finish().is_empty()
+  rig = Rig.new(Weather {}, Weather {}, 250_000, fitting: fitting)
+  var hearing = Hearing.new(rig, with_camera())
+  hearing.rig.wake_after([each(15_625us, 20ms, 40ms)])
+  hearing.stop_at(30s)
+  expect hearing.shown().count >= least
+  expect hearing.finish().is_empty()
 }
 
 test "and they fit a link that narrows" {
   there = Weather { widths: [(0s, 500_000), (10s, 60_000)], queue: each(200ms, 1s) }
-  var rig = Rig.new(there, Weather {}, 250_000, fitting: true), witness = with_camera()
-  rig.wake_after([20ms])
-  witness.testify_until(edit rig, 40s)
-  rig.run_until(41s)
-  expect witness.shown(rig, 15s).count >= 300
-  expect rig.finish().all(gap => gap.end <= 15s)
+  var hearing = Hearing.new(Rig.new(there, Weather {}, 250_000, fitting: true), with_camera())
+  hearing.rig.wake_after([20ms])
+  hearing.stop_at(40s)
+  expect hearing.shown(15s).count >= 300
+  expect hearing.finish().all(gap => gap.end <= 15s)
 }
 
 // There's only just time for a repair here, so the allowance leaves a picture little more than 40
 // ms.
 test "the allowance counts the time that a late call is about to make up" {
   weather = Weather { delay: 70ms }
-  var rig = Rig.new(weather, weather, 40_000), witness = with_camera()
-  rig.wake_after([40ms])
-  witness.testify_until(edit rig, 10s)
-  rig.run_until(11s)
-  expect witness.unplayed(rig).is_empty() and witness.shown(rig).bytes >= 10 * 31_000
+  var hearing = Hearing.new(Rig.new(weather, weather, 40_000), with_camera())
+  hearing.rig.wake_after([40ms])
+  hearing.stop_at(10s)
+  expect hearing.unplayed().is_empty() and hearing.shown().bytes >= 10 * 31_000
 }
 
 test "with no pictures to time, it still finds what the link carries" {
   (width, least) = each((500_000, 250_000), (60_000, 40_000), (15_000, 8000))
-  var rig = Rig.new(Weather { widths: [(0s, width)] }, Weather {}, 250_000, fitting: true)
-  var witness = Witness {}
-  rig.wake_after([each(15_625us, 20ms, 40ms, 50ms)])
-  witness.testify_until(edit rig, 5s)
-  expect least <= rig.sender.estimated_rate() <= width
+  rig = Rig.new(Weather { widths: [(0s, width)] }, Weather {}, 250_000, fitting: true)
+  var hearing = Hearing.new(rig)
+  hearing.rig.wake_after([each(15_625us, 20ms, 40ms, 50ms)])
+  hearing.run_until(5s)
+  expect least <= hearing.rig.sender.estimated_rate() <= width
 }
 
 fn bytes_sent(edit sender: Sender, now: Duration) -> Int {
@@ -97,13 +96,12 @@ test "each waking is owed the time since `wake_at`, from 2 ms up to 50 ms" (step
 
 // Returns the bytes of the pictures that were played, of 3 s of them.
 fn bytes_shown(take rig: Rig, camera_from: Duration) -> Int {
-  var witness = Witness { ..with_camera(), sound: :chained, pictures: :off }
-  witness.testify_until(edit rig, camera_from)
-  witness.pictures = :chained
-  witness.testify_until(edit rig, camera_from + 3s)
-  rig.run_until(camera_from + 4s)
-  expect rig.share_played(:sound) == 1.0
-  witness.shown(rig).bytes
+  var hearing = Hearing.new(rig, Witness { ..with_camera(), sound: :chained, pictures: :off })
+  hearing.run_until(camera_from)
+  hearing.witness.pictures = :chained
+  hearing.stop_at(camera_from + 3s)
+  expect hearing.rig.share_played(:sound) == 1.0
+  hearing.shown().bytes
 }
 
 type Sleep = Int where 1 <= it <= 50

@@ -37,24 +37,21 @@ pub fn with_camera() -> Witness {
   Witness { sound: :separate, pictures: :chained, sizing: :cut }
 }
 
-pub fn Witness.testify_until(edit self, edit rig: Rig, end: Duration) {
-  loop {
-    start = min(@next_word_at, @next_picture_at)
-    if start >= end { break }
-    rig.run_until(start)
-    if start == @next_word_at {
-      @next_word_at += @pause.first() else @word_length
-      @give(edit rig, @sound, :sound(Stretch { start, end: @next_word_at }))
-      if not @pause.is_empty() { @pause = @pause[1..] + @pause[..1] }
-    }
+pub fn Witness.next_frame_at(self) -> Duration { min(@next_word_at, @next_picture_at) }
 
-    if start == @next_picture_at {
-      @next_picture_at += 40ms
-      @give(edit rig, @pictures, :picture)
-    }
+// Gives the frames that are due at `next_frame_at`.
+pub fn Witness.give_next_frames(edit self, edit rig: Rig) {
+  start = @next_frame_at()
+  if start == @next_word_at {
+    @next_word_at += @pause.first() else @word_length
+    @give(edit rig, @sound, :sound(Stretch { start, end: @next_word_at }))
+    if not @pause.is_empty() { @pause = @pause[1..] + @pause[..1] }
   }
 
-  rig.run_until(end)
+  if start == @next_picture_at {
+    @next_picture_at += 40ms
+    @give(edit rig, @pictures, :picture)
+  }
 }
 
 fn Witness.give(edit self, edit rig: Rig, coding: Coding, content: Content) {
@@ -76,7 +73,7 @@ fn Witness.give(edit self, edit rig: Rig, coding: Coding, content: Content) {
   if is_fresh or coding is :chained { @references[track] = id }
 }
 
-fn Witness.full_size(self, is_fresh: Bool) -> Size {
+pub fn Witness.full_size(self, is_fresh: Bool) -> Size {
   if is_fresh { @fresh_size } else { 3000 }
 }
 
@@ -90,25 +87,4 @@ fn Witness.picture_size(self, rig: Rig, is_fresh: Bool) -> Size? {
 
   allowed = rig.sender.picture_allowance(sender_clock(rig.now), sender_clock(rig.now + @budget))
   if allowed < least { none } else { min(allowed, @full_size(is_fresh)) }
-}
-
-pub data Tally { count: Int = 0, at_full_size: Int = 0, bytes: Int = 0 }
-
-// The pictures that were given from this time on, and have been played.
-pub fn Witness.shown(self, rig: Rig, from: Duration = 0s) -> Tally {
-  var shown = Tally {}
-  for id, time in @given_at {
-    if id.track is :sound or time < from or not rig.played.has(id) { continue }
-    frame = rig.sent[id]
-    shown.count += 1
-    shown.bytes += frame.bytes.size
-    if frame.bytes.size == @full_size(frame.needs.is_empty()) { shown.at_full_size += 1 }
-  }
-
-  shown
-}
-
-// The frames that were given from this time on, and haven't been played.
-pub fn Witness.unplayed(self, rig: Rig, from: Duration = 0s) -> List<FrameId> {
-  @given_at.keys().filter(id => @given_at[id] >= from and not rig.played.has(id))
 }
