@@ -12,7 +12,9 @@ fn rig_at(distance: Duration = 120ms, copy_delay: Duration? = 40ms) -> Rig {
   Rig.new(weather, weather, 250_000, sound_copy_delay: copy_delay)
 }
 
-fn word_piece(number: Int) -> PieceId { (FrameId { track: :sound, number }, 0) }
+fn word_id(number: Int) -> FrameId { FrameId { track: :sound, number } }
+
+fn word_piece(number: Int) -> PieceId { (word_id(number), 0) }
 
 // Gives the rest of 30 s of frames, closes the sender just after the last, and lets it finish.
 fn Hearing.conclude(edit self) {
@@ -54,26 +56,28 @@ test "a word that's too far away to repair is heard from its copy" {
   var hearing = Hearing.new(rig_at(copy_delay: copy_delay), Witness { sound: :separate })
   hearing.rig.doomed[word_piece(500)] = 1
   hearing.run_until(10.165s)
-  expect hearing.rig.played.has(word_piece(500).0) == (copy_delay is not none)
+  expect hearing.rig.played.has(word_id(500)) == (copy_delay is not none)
   hearing.conclude()
   expect hearing.finish()
     == if copy_delay is none { [Stretch { start: 10s, end: 10.02s }] } else { [] }
 }
 
 test "a pause's empty frame gets a copy, and so does each packet of a long word" {
-  var rig = rig_at()
-  for tick in 0..1500 {
-    rig.run_until(tick * 20ms)
-    if rig.now == 10s {
-      rig.doomed[(say(edit rig, 0, 10s), 0)] = 1
-    } else if rig.now == 25s {
-      rig.doomed[(say(edit rig, 3000, 20ms), 1)] = 1
-    } else if rig.now < 10s or rig.now >= 20s {
-      _ = say(edit rig, 80, 20ms)
-    }
+  var hearing = Hearing.new(rig_at(), Witness { sound: :separate })
+  (pause, long_word) = (word_id(500), word_id(751))
+  hearing.rig.doomed[(pause, 0)] = 1
+  hearing.rig.doomed[(long_word, 1)] = 1
+  hearing.run_until(10s)
+  hearing.witness.pause = [10s]
+  hearing.run_until(20s)
+  hearing.witness.pause = []
+  for (size, until) in [(80, 25s), (3000, 25.02s), (80, 30s)] {
+    hearing.witness.word_size = size
+    hearing.run_until(until)
   }
 
-  expect rig.finish().is_empty()
+  expect [pause, long_word].map(id => hearing.rig.sent[id].bytes.size) == [0, 3000]
+  expect hearing.finish().is_empty()
 }
 
 test "a word that's already been repaired gets no copy" {
@@ -103,9 +107,8 @@ test "a copy that's too late for its own word still goes for one that needs it" 
   hearing.run_until(1.04s)
   expect hearing.rig.sendings[word_piece(50)].size == 1
   hearing.run_until(1.2s)
-  expect hearing.rig.delivered.has(word_piece(50).0)
-    and not hearing.rig.played.has(word_piece(50).0)
-  expect hearing.rig.played.has(word_piece(51).0)
+  expect hearing.rig.delivered.has(word_id(50)) and not hearing.rig.played.has(word_id(50))
+  expect hearing.rig.played.has(word_id(51))
 }
 
 test "a word is repaired if both it and its copy are lost, and only then" {

@@ -2,7 +2,9 @@
 import mediarepair { Limits, Stretch }
 import ../demo/network { Weather }
 import ./frames { word }
+import ./hearing { Hearing }
 import ./rig { Rig }
+import ./witness { Witness }
 
 test "the last words are listed if they're refused" {
   var rig = Rig.new(Weather {}, Weather {}, 250_000), refused = 0
@@ -17,14 +19,11 @@ test "the last words are listed if they're refused" {
 
 // Words run until 1 s, and the next second is refused.
 fn after_refusal() -> Rig {
-  var rig = Rig.new(Weather {}, Weather {}, 250_000, limits: Limits { max_sound_bytes: 5000 })
-  for tick in 1..=50 {
-    _ = rig.send(word(rig.now))
-    rig.run_until(tick * 20ms)
-  }
-
-  expect rig.send(word(1s, 1s, size: 6000)) fails :too_large
-  rig
+  rig = Rig.new(Weather {}, Weather {}, 250_000, limits: Limits { max_sound_bytes: 5000 })
+  var hearing = Hearing.new(rig, Witness { sound: :separate })
+  hearing.run_until(1s)
+  expect hearing.rig.send(word(1s, 1s, size: 6000)) fails :too_large
+  take hearing.rig
 }
 
 test "sound that's refused before the close is listed, and sound that's given after it isn't" {

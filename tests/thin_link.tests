@@ -1,35 +1,35 @@
 // A link that's too thin for what it's given should lose only the excess.
-import mediarepair { Content, Frame, FrameId, Stretch }
+import mediarepair { FrameId }
 import ../demo/network { Weather }
-import ./frames { length_of, sender_clock, word }
+import ./frames { length_of, word }
 import ./hearing { Hearing }
 import ./rig { Rig }
 import ./witness { Witness }
 
 type Load = separate_words | chained_words | separate_pictures
 
-// Sends a frame of this size every 20 ms.
-fn offer(edit rig: Rig, load: Load, count: Size, size: Size, budget: Duration) {
-  var needs = List<FrameId>()
-  for tick in 0..count {
-    start = tick * 20ms
-    rig.run_until(start)
-    if load is not :chained_words or rig.sender.wants_fresh(:sound) { needs = [] }
-    stretch = Stretch { start, end: start + 20ms }
-    content: Content = if load is :separate_pictures { :picture } else { :sound(stretch) }
-    deadline = sender_clock(start + budget)
-    needs = [rig.send(Frame { content, bytes: List.filled(size, u8(0)), deadline, needs })]
+// Gives a frame of this size every 20 ms.
+fn Load.witness(self, size: Size, budget: Duration) -> Witness {
+  match self {
+    :separate_words => Witness { sound: :separate, word_size: size, budget }
+    :chained_words => Witness { sound: :chained, word_size: size, budget }
+    :separate_pictures => Witness {
+      sound: :off,
+      pictures: :separate,
+      picture_interval: 20ms,
+      fresh_size: size,
+      budget,
+    }
   }
-
-  rig.run_until(count * 20ms + budget + 1s)
 }
 
 // With their headers, these frames take about 5,600 bytes a second.
 test "a link that's a tenth too thin loses about a tenth of the frames" {
-  var rig = Rig.new(Weather {}, Weather {}, 5000)
-  offer(edit rig, each(Load.all), 500, 80, 300ms)
-  expect rig.played.size >= 425
-  _ = rig.finish()
+  var hearing =
+    Hearing.new(Rig.new(Weather {}, Weather {}, 5000), each(Load.all).witness(80, 300ms))
+  hearing.stop_at(10s)
+  expect hearing.rig.played.size >= 425
+  _ = hearing.finish()
 }
 
 type Percent = Int where 30 <= it <= 110
@@ -46,11 +46,12 @@ test "however thin the link, nearly all that it can carry is played" (
   // A header takes about 30 bytes, and the statuses 200 a second.
   bytes_per_second = 50 * (size + 30 * size.ceil_div(1100))
   weather = Weather { delay: delay * 1ms, jitter: 4ms }
-  var rig = Rig.new(weather, weather, bytes_per_second * share / 100 + 200)
-  offer(edit rig, load, 300, size, (delay + 200 + spare) * 1ms)
+  rig = Rig.new(weather, weather, bytes_per_second * share / 100 + 200)
+  var hearing = Hearing.new(rig, load.witness(size, (delay + 200 + spare) * 1ms))
+  hearing.stop_at(6s)
   carried = 300 * min(share, 100) / 100
-  expect rig.played.size >= carried * 85 / 100
-  _ = rig.finish()
+  expect hearing.rig.played.size >= carried * 85 / 100
+  _ = hearing.finish()
 }
 
 test "a rate that's a hair too low costs long chained words little more than the excess" {

@@ -3,56 +3,46 @@ import mediarepair { Content, Frame, FrameId, Limits, Stretch, Track }
 import random
 import ../demo/network { Weather }
 import ./frames { sender_clock, word }
+import ./hearing { Hearing }
 import ./rig { Rig }
+import ./witness { Witness }
 
-// Sends 50 frames of sound and 25 pictures a second, in which each picture needs the one before.
-// Returns how many fresh pictures were asked for.
-fn hold_hearing(edit rig: Rig, length: Duration, budget: Duration) -> Int {
-  var previous = List<FrameId>(), fresh_pictures = 0
-  for tick in 0..length / 20ms {
-    start = tick * 20ms
-    rig.run_until(start)
-    deadline = sender_clock(start + budget)
-    content: Content = :sound(Stretch { start, end: start + 20ms })
-    _ = rig.send(Frame { content, bytes: List.filled(80, u8.wrap(tick)), deadline })
-    if tick % 2 == 1 { continue }
-    if rig.sender.wants_fresh(:picture) {
-      previous = []
-      fresh_pictures += 1
-    }
+// Returns a hearing of separate words and chained pictures, once its witness has stopped.
+fn testimony(take rig: Rig, length: Duration, budget: Duration) -> Hearing {
+  var hearing = Hearing.new(rig, Witness { sound: :separate, pictures: :chained, budget })
+  hearing.stop_at(length)
+  hearing
+}
 
-    bytes = List.filled(if previous.is_empty() { 20_000 } else { 3000 }, u8.wrap(tick))
-    previous = [rig.send(Frame { content: :picture, bytes, deadline, needs: previous })]
-  }
-
-  rig.run_until(length + 1s)
-  fresh_pictures
+fn Hearing.fresh_pictures(self) -> Int {
+  @rig.sent.count((id, frame) => id.track is :picture and frame.needs.is_empty())
 }
 
 test "on a clear link everything is played, and nothing is resent" {
-  var rig = Rig.new(Weather {}, Weather {}, 250_000)
-  expect hold_hearing(edit rig, 4s, 200ms) == 1
+  hearing = testimony(Rig.new(Weather {}, Weather {}, 250_000), 4s, 200ms)
+  expect hearing.fresh_pictures() == 1
   for track in Track.all {
-    expect rig.share_played(track) == 1.0 and rig.sender.counts(track).resent_packets == 0
+    expect hearing.rig.share_played(track) == 1.0
+      and hearing.rig.sender.counts(track).resent_packets == 0
   }
 
-  expect rig.finish().is_empty()
+  expect hearing.finish().is_empty()
 }
 
 test "with time to repair, losing a tenth of the packets loses no word and no picture" {
   lossy = Weather { loss_percent: 10, jitter: 5ms, repeat_percent: 2 }
-  var rig = Rig.new(lossy, lossy, 250_000)
-  expect hold_hearing(edit rig, 6s, 600ms) == 1 and rig.share_played(:picture) == 1.0
-  counts = rig.sender.counts(:picture)
+  hearing = testimony(Rig.new(lossy, lossy, 250_000), 6s, 600ms)
+  expect hearing.fresh_pictures() == 1 and hearing.rig.share_played(:picture) == 1.0
+  counts = hearing.rig.sender.counts(:picture)
   expect counts.resent_packets < counts.packets / 6
-  expect rig.finish().is_empty()
+  expect hearing.finish().is_empty()
 }
 
 test "with no time to repair, no word is resent, and those that are lost are listed" {
-  var rig = Rig.new(Weather { delay: 80ms, loss_percent: 10 }, Weather { delay: 80ms }, 250_000)
-  _ = hold_hearing(edit rig, 4s, 150ms)
-  expect rig.sender.counts(:sound).resent_packets == 0
-  expect rig.finish().size > 10
+  rig = Rig.new(Weather { delay: 80ms, loss_percent: 10 }, Weather { delay: 80ms }, 250_000)
+  hearing = testimony(rig, 4s, 150ms)
+  expect hearing.rig.sender.counts(:sound).resent_packets == 0
+  expect hearing.finish().size > 10
 }
 
 // The word can go again at about 347 ms. It's allowed 155 ms to send, and 30 ms more to arrive.
@@ -70,72 +60,66 @@ test "on a slow link, a word is resent only if there's time to send it too" {
 
 test "after an outage the picture starts afresh, and the clerk is told what was lost" {
   outage = Weather { outages: [(1s, 3s)] }
-  var rig = Rig.new(outage, outage, 250_000)
-  expect hold_hearing(edit rig, 5s, 200ms) > 1
-  for number in 85..125 { expect rig.played.has(FrameId { track: :picture, number }) }
-  expect rig.finish() is [gap] and gap.start == 1s and 2800ms <= gap.end <= 3s
+  hearing = testimony(Rig.new(outage, outage, 250_000), 5s, 200ms)
+  expect hearing.fresh_pictures() > 1
+  for number in 85..125 {
+    expect hearing.rig.played.has(FrameId { track: :picture, number })
+  }
+
+  expect hearing.finish() is [gap] and gap.start == 1s and 2800ms <= gap.end <= 3s
 }
 
 // Losses are noticed one at a time here, and there's room to resend each at once.
 test "on a fast link, an outage doesn't have the whole chain resent over and over" {
   outage = Weather { outages: [(1s, 4s)] }
-  var rig = Rig.new(outage, outage, 1 << 30)
-  expect hold_hearing(edit rig, 5s, 200ms) > 1
-  counts = rig.sender.counts(:picture)
+  hearing = testimony(Rig.new(outage, outage, 1 << 30), 5s, 200ms)
+  expect hearing.fresh_pictures() > 1
+  counts = hearing.rig.sender.counts(:picture)
   expect counts.resent_packets < counts.packets / 2
 }
 
 test "sound in which each frame needs the last is heard again soon after an outage" {
   outage = Weather { outages: [(1s, 11s)] }
-  var rig = Rig.new(outage, outage, 12_000), needs = List<FrameId>()
-  for tick in 0..750 {
-    start = tick * 20ms
-    rig.run_until(start)
-    if rig.sender.wants_fresh(:sound) { needs = [] }
-    content: Content = :sound(Stretch { start, end: start + 20ms })
-    deadline = sender_clock(start + 300ms)
-    needs = [rig.send(Frame { content, bytes: List.filled(80, u8(0)), deadline, needs })]
-  }
-
-  missing = rig.finish()
+  var hearing = Hearing.new(Rig.new(outage, outage, 12_000), Witness { sound: :chained })
+  hearing.run_until(15s)
+  missing = hearing.finish()
   expect missing[0].start == 1s and missing[missing.size - 1].end <= 11.5s
 }
 
 test "if only the reports are lost, no word is" {
-  var rig = Rig.new(Weather {}, Weather { outages: [(1s, 3s)] }, 250_000)
-  _ = hold_hearing(edit rig, 4s, 200ms)
-  expect rig.finish().is_empty()
+  hearing = testimony(Rig.new(Weather {}, Weather { outages: [(1s, 3s)] }, 250_000), 4s, 200ms)
+  expect hearing.finish().is_empty()
 }
 
 test "on a link too thin for the pictures, every word still gets through" {
-  var rig = Rig.new(Weather { loss_percent: 3 }, Weather {}, 30_000)
-  _ = hold_hearing(edit rig, 6s, 500ms)
-  expect rig.share_played(:picture) < 0.5
-  expect rig.finish().is_empty()
+  hearing = testimony(Rig.new(Weather { loss_percent: 3 }, Weather {}, 30_000), 6s, 500ms)
+  expect hearing.rig.share_played(:picture) < 0.5
+  expect hearing.finish().is_empty()
 }
 
 // The rig checks each packet's turn. This makes sure that the two kinds of repair really compete.
 test "on a busy link, no picture is repaired while a lost word waits" {
-  var rig = Rig.new(Weather { loss_percent: 25 }, Weather {}, 130_000)
-  _ = hold_hearing(edit rig, 6s, 2s)
-  expect rig.words_put_first > 10 and rig.sender.counts(:picture).resent_packets > 50
-  expect rig.finish().is_empty()
+  hearing = testimony(Rig.new(Weather { loss_percent: 25 }, Weather {}, 130_000), 6s, 2s)
+  expect hearing.rig.words_put_first > 10
+    and hearing.rig.sender.counts(:picture).resent_packets > 50
+  expect hearing.finish().is_empty()
 }
 
 test "a link that's far slower than was assumed is learned" {
   slow = Weather { delay: 400ms }
-  var rig = Rig.new(slow, slow, 250_000)
-  _ = hold_hearing(edit rig, 5s, 700ms)
-  for number in 50..125 { expect rig.played.has(FrameId { track: :picture, number }) }
-  expect rig.finish().is_empty()
+  hearing = testimony(Rig.new(slow, slow, 250_000), 5s, 700ms)
+  for number in 50..125 {
+    expect hearing.rig.played.has(FrameId { track: :picture, number })
+  }
+
+  expect hearing.finish().is_empty()
 }
 
 test "a link that never comes back leaves the store bounded, and the list says it was cut off" {
   limits = Limits { max_frames: 16, max_picture_bytes: 50_000 }
   dead = Weather { outages: [(1s, 1000h)] }
-  var rig = Rig.new(dead, dead, 250_000, limits: limits)
-  _ = hold_hearing(edit rig, 4s, 1h)
-  receiver = take rig.receiver
+  hearing = testimony(Rig.new(dead, dead, 250_000, limits: limits), 4s, 1h)
+  receiver = take hearing.rig.receiver
   expect receiver.close() is :cut_off([], until) and until == 1s
 }
 

@@ -1,5 +1,5 @@
-// Stands in for a witness's encoders. It gives a rig each word as it begins, and a picture every
-// 40 ms.
+// Stands in for a witness's encoders. It gives a rig each word as it begins, and pictures at a
+// steady pace.
 import mediarepair { Content, Frame, FrameId, Stretch, Track }
 import ./frames { sender_clock }
 import ./rig { Rig }
@@ -16,6 +16,7 @@ pub data Witness {
   pictures: Coding = :off,
   word_size: Size = 80,
   word_length: Duration = 20ms,
+  picture_interval: Duration = 40ms,
   // While it's muted, it gives empty frames of these lengths in turn.
   pause: List<Duration> = [],
   // How long after a frame is given its deadline comes.
@@ -49,7 +50,7 @@ pub fn Witness.give_next_frames(edit self, edit rig: Rig) {
   }
 
   if start == @next_picture_at {
-    @next_picture_at += 40ms
+    @next_picture_at += @picture_interval
     @give(edit rig, @pictures, :picture)
   }
 }
@@ -68,7 +69,10 @@ fn Witness.give(edit self, edit rig: Rig, coding: Coding, content: Content) {
   size = if track is :sound { word_size } else { @picture_size(rig, is_fresh) else return }
   needs: List<FrameId> = if is_fresh { [] } else { [@references[track]] }
   deadline = sender_clock(rig.now + @budget)
-  id = rig.send(Frame { content, bytes: List.filled(size, u8(0)), deadline, needs })
+
+  // Each frame's bytes differ from its neighbors', so that the rig would notice a mix-up.
+  bytes = List.filled(size, u8.wrap(@given_at.size))
+  id = rig.send(Frame { content, bytes, deadline, needs })
   @given_at[id] = rig.now
   if is_fresh or coding is :chained { @references[track] = id }
 }
