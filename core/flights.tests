@@ -95,7 +95,7 @@ test "a packet whose copy has gone isn't lost, a gap, or a sign that reports are
   expect flights.arrivals(2, 2) == [2] and flights.gaps() == [1]
 }
 
-test "it can still be confirmed, and isn't lost if it's pushed out of the log" {
+test "a packet whose copy has gone can be confirmed, and isn't lost if it's pushed out of the log" {
   var flights = copied(capacity: 2)
   expect flights.losses(200ms).is_empty() and flights.arrivals(0, 0) == [0]
   flights = copied(capacity: 2)

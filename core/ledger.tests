@@ -1,6 +1,6 @@
 fn ms(start: Int, end: Int) -> Stretch { Stretch { start: start * 1ms, end: end * 1ms } }
 
-test "it lists what's lost at the start, in the middle and at the end" {
+test "the ledger lists what's lost at the start, in the middle and at the end" {
   var ledger = Ledger.new()
   for heard in [ms(20, 40), ms(40, 60), ms(100, 120)] { ledger.hear(heard) }
   ledger.miss_until(130ms)

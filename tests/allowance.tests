@@ -41,7 +41,7 @@ test "pictures that are cut to the allowance fill a thin link, and cost no speec
   expect hearing.finish().is_empty()
 }
 
-test "they leave time for their repairs" {
+test "pictures that are cut to the allowance leave time for their repairs" {
   back = Weather { loss_percent: 3 }
   rig = Rig.new(Weather { ..back, widths: [(0s, 500_000)] }, back, 70_000, each(1, 3, 5))
   var hearing = Hearing.new(rig, with_camera())

@@ -41,7 +41,7 @@ test "each word goes exactly twice, and its copy leaves on time" {
   expect hearing.finish().is_empty()
 }
 
-test "with the option off, or reports that come before the copy is due, each word goes once" {
+test "with copies off, or reports that come before the copy is due, each word goes once" {
   rig = if each(false, true) { rig_at(copy_delay: none) } else { rig_at(5ms) }
   var hearing = Hearing.new(rig, Witness { sound: :separate })
   hearing.conclude()
@@ -131,7 +131,7 @@ test "a chain of words isn't broken by losses that their copies make up for" {
 }
 
 // No other packet is sent in time to bring a report before the first sending runs out of time.
-test "nor does a lone word's loss call for a fresh one, while its copy is on the way" {
+test "a lone word's loss doesn't call for a fresh one, while its copy is on the way" {
   var rig = rig_at(20ms)
   rig.run_until(5.046s)
   id = say(edit rig, 80, 1s)
@@ -200,7 +200,7 @@ test "the allowance leaves room for the copies of sound that keeps coming" {
 
 // There's no time for a repair, so the allowance has no other room to spare. The last word is
 // short, so that no long one is expected.
-test "and for those of a long word, whether or not it has had its first sending" {
+test "the allowance leaves room for a long word's copies, before and after its first sending" {
   weather = Weather { delay: 120ms }
   var rig = Rig.new(weather, weather, 500_000, sound_copy_delay: 100ms)
   rig.run_until(5s)

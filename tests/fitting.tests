@@ -59,7 +59,7 @@ test "when the link narrows, the pictures shrink to fit it, and the speech is he
   expect shown.count >= 550 and shown.bytes >= 25 * 35_000
 }
 
-test "the speech is heard even if the encoder ignores the allowance" {
+test "when the link narrows, the speech is heard even if the encoder ignores the allowance" {
   (missing, _) = fitted(narrowing(10s, 60_000, each(200ms, 1s)), sizing: :full).outcome(15s)
   expect length_of(missing) <= 500ms and missing.all(gap => gap.end <= 15s)
 }
@@ -83,13 +83,13 @@ test "random loss and jitter don't keep the pictures small" {
   expect shown.bytes >= 35 * 65_000
 }
 
-test "nor do packets that are far out of order" {
+test "packets that are far out of order don't keep the pictures small" {
   weather = each(Weather { slow_every: (5, 40ms) }, Weather { jitter: 80ms })
   (_, shown) = fitted(weather, weather).outcome(5s, 20s)
   expect shown.bytes >= 15 * 65_000
 }
 
-test "nor does a longer route" {
+test "a longer route doesn't keep the pictures small" {
   back = Weather { new_route: (10s, 100ms) }
   (missing, shown) = fitted(Weather { ..back, widths: [(0s, wide)] }, back).outcome(30s)
   expect missing.is_empty() and shown.at_full_size == 250
@@ -121,7 +121,7 @@ test "a camera that's switched on after the link has narrowed costs no speech" {
   expect missing.is_empty()
 }
 
-test "on a wide link, its pictures are played at once" {
+test "on a wide link, a camera that's switched on late has its pictures played at once" {
   var hearing = fitted(never_narrow(), sizing: each(Sizing.all))
   hearing.witness.pictures = :off
   hearing.run_until(10s)
@@ -149,7 +149,7 @@ test "lost reports cost no word on a narrowed link, and the pictures return with
 }
 
 // With a far deadline, there's time to resend each word many times.
-test "nor do they on a link of twice the sound, even if it narrows while they're lost" {
+test "lost reports cost no word on a link of twice the sound, even if it narrows meanwhile" {
   back = Weather { outages: [(each(3s, 5s, 12s), 20s)] }
   var hearing = fitted(narrowing(5s, 15_000, 1s), back, each(:cut, :full))
   hearing.witness.budget = each(300ms, 900ms)
@@ -198,7 +198,7 @@ test "the sender keeps to its estimate, however much is waiting" {
   expect ((hearing.rig.sent_bytes - before) / 10 - estimate).abs() <= estimate / 50
 }
 
-test "one that joins while the queue is full doesn't take that for the route" {
+test "if a new receiver joins while the queue is full, fitting doesn't take that for the route" {
   var hearing = fitted(narrowing(2s, 15_000, each(200ms, 1s)), sizing: each(:cut, :full))
   hearing.run_until(2.3s)
   hearing.rig.restart()
@@ -229,7 +229,7 @@ test "copies cost no word on a narrowed link whose reports are lost" {
   expect missing.all(gap => gap.end <= 10s)
 }
 
-test "nor do they keep the pictures small, under random loss and jitter" {
+test "copies don't keep the pictures small, under random loss and jitter" {
   back = Weather { loss_percent: 5, jitter: 30ms }
   there = Weather { ..back, widths: [(0s, wide)] }
   (_, shown) = fitted(there, back, seed: each(1, 3), copy_delay: 40ms).outcome(5s, 20s)

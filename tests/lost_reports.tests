@@ -23,7 +23,7 @@ test "chained sound is all played when reports are lost for longer than the stor
   expect_all_played(Witness {}, 100_000, 65s)
 }
 
-test "pictures are all played too, through 20 s without reports" {
+test "chained pictures are all played through 20 s without reports" {
   expect_all_played(Witness { pictures: :chained }, 250_000, 25s)
 }
 
@@ -140,7 +140,7 @@ test "a word that's overtaken while reports are lost is played, if it's in time"
   expect_slow_words_played(20_000, 100ms, 200ms, 20s)
 }
 
-test "so it is at a high rate, whatever its length" {
+test "at a high rate, a word of any length that's overtaken while reports are lost is played" {
   expect_slow_words_played(250_000, each(40ms, 60ms, 100ms), 240ms, 30s)
 }
 
@@ -203,6 +203,6 @@ test "no word is lost that arrives by its deadline, whatever overtakes it" (
   expect_overtaken_words_played(interval, word_length, outage, seed)
 }
 
-test "nor is one that waits for a slow need before the first report" {
+test "a word that waits for a slow need before the first report isn't lost" {
   expect_overtaken_words_played(2, 10, (0, 341), 2)
 }

@@ -24,14 +24,14 @@ test "a pause that begins with a very short frame doesn't stop the pictures" {
   expect_pictures_for_a_minute(hearing)
 }
 
-test "nor does one whose frames are short and long by turns" {
+test "a pause whose frames are short and long by turns doesn't stop the pictures" {
   var hearing = Hearing.new(Rig.new(Weather {}, Weather {}, 40_000), with_camera())
   hearing.run_until(5s)
   hearing.witness.pause = [10us, 19_990us]
   expect_pictures_for_a_minute(hearing)
 }
 
-test "a link that narrows during such a pause loses none of the words after it" {
+test "a link that narrows during a pause with a very short first frame loses no word after it" {
   there = Weather { widths: [(0s, 500_000), (5s, 15_000)], queue: 1s }
   rig = Rig.new(there, Weather {}, 250_000, fitting: true)
   var hearing = Hearing.new(rig, Witness { ..with_camera(), sizing: :full })

@@ -22,7 +22,7 @@ test "a restarted receiver plays everything from a second later" {
   expect_recovery(hearing, 5s, 6s)
 }
 
-test "so does a third receiver" {
+test "a receiver that's restarted twice plays everything from a second later" {
   rig = Rig.new(Weather {}, Weather {}, 250_000)
   var hearing = Hearing.new(rig, Witness { pictures: :chained })
   for time in [5s, 12s] {

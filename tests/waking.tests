@@ -14,7 +14,7 @@ test "a program that wakes once a frame loses no speech" {
   expect hearing.finish().is_empty()
 }
 
-test "its pictures are played too" {
+test "a program that wakes on a timer has its pictures played" {
   (fitting, least) = each((false, 740), (true, 700))
   rig = Rig.new(Weather {}, Weather {}, 250_000, fitting: fitting)
   var hearing = Hearing.new(rig, with_camera())
@@ -24,7 +24,7 @@ test "its pictures are played too" {
   expect hearing.finish().is_empty()
 }
 
-test "and they fit a link that narrows" {
+test "a program that wakes on a timer has its pictures fitted to a link that narrows" {
   there = Weather { widths: [(0s, 500_000), (10s, 60_000)], queue: each(200ms, 1s) }
   var hearing = Hearing.new(Rig.new(there, Weather {}, 250_000, fitting: true), with_camera())
   hearing.rig.wake_after([20ms])
@@ -43,7 +43,7 @@ test "the allowance counts the time that a late call is about to make up" {
   expect hearing.unplayed().is_empty() and hearing.shown().bytes >= 10 * 31_000
 }
 
-test "with no pictures to time, it still finds what the link carries" {
+test "a sender that's called on a timer finds what the link carries, with no pictures to time" {
   (width, least) = each((500_000, 250_000), (60_000, 40_000), (15_000, 8000))
   rig = Rig.new(Weather { widths: [(0s, width)] }, Weather {}, 250_000, fitting: true)
   var hearing = Hearing.new(rig)
@@ -58,7 +58,7 @@ fn bytes_sent(edit sender: Sender, now: Duration) -> Int {
   bytes
 }
 
-test "it gets its whole rate, but makes up for only 50 ms of a long sleep" {
+test "a program on a timer gets its whole rate, but makes up for only 50 ms of a long sleep" {
   var sender = Sender.new(1, 100_000, sender_clock(0s)), bytes = 0
   _ = sender.send(picture(4_000_000, 60s))
   for tick in 0..250 { bytes += bytes_sent(edit sender, tick * 40ms) }
@@ -116,7 +116,7 @@ fn expect_as_much_played(sleeps: Sleeps, rate: Kilobytes, fitting: Bool) {
   expect bytes_shown(sleepy, camera_from) >= bytes_shown(punctual, camera_from) * 85 / 100
 }
 
-test "however it sleeps, up to 50 ms, it has about as much played as if it kept to `wake_at`" (
+test "a program that sleeps up to 50 ms has about as much played as if it kept to `wake_at`" (
   sleeps: Sleeps,
   rate: Kilobytes,
   fitting: Bool,
