@@ -35,3 +35,22 @@ test "a packet that's looped back to its own sender is refused" {
   packet = copy (try speaker.next_packet(start))
   expect speaker.receive(packet, start) fails :inconsistent
 }
+
+test "a receiver refuses a report, and another session's packet, and answers neither" {
+  var speaker = Sender.new(1, 250_000, start), court = Receiver.new(1, start)
+  _ = court.receive(try speaker.next_packet(start), start)
+  report = copy (try court.next_packet(try court.wake_at()))
+
+  var stranger = Sender.new(2, 250_000, start), new_court = Receiver.new(1, start)
+  foreign = copy (try stranger.next_packet(start))
+  expect new_court.receive(report, start) fails :inconsistent
+  expect new_court.receive(foreign, start) fails :damaged
+  expect new_court.wake_at() is none
+  expect "{BadPacket.inconsistent}"
+    == "the packet doesn't fit with what has been sent and received so far"
+  expect "{BadPacket.damaged}" == "the packet is damaged, or is from another session"
+}
+
+test "a receiver that never got a packet has an empty list, which is cut off at the start" {
+  expect Receiver.new(1, start).close() == :cut_off([], 0s)
+}

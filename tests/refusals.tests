@@ -1,5 +1,5 @@
 // Sound that `send` refuses wasn't heard, so the clerk has to be told of it.
-import mediarepair { Limits, Stretch }
+import mediarepair { Limits, Refused, Stretch }
 import ../demo/network { Weather }
 import ./frames { word }
 import ./hearing { Hearing }
@@ -17,13 +17,18 @@ test "the last words are listed if they're refused" {
   expect refused == 475 and rig.finish() == [Stretch { start: 20.5s, end: 30s }]
 }
 
-// Words run until 1 s, and the next second is refused.
-fn after_refusal() -> Rig {
-  rig = Rig.new(Weather {}, Weather {}, 250_000, limits: Limits { max_sound_bytes: 5000 })
+fn after_one_second(limits: Limits = Limits {}) -> Rig {
+  rig = Rig.new(Weather {}, Weather {}, 250_000, limits: limits)
   var hearing = Hearing.new(rig, Witness { sound: :separate })
   hearing.run_until(1s)
-  expect hearing.rig.send(word(1s, 1s, size: 6000)) fails :too_large
   take hearing.rig
+}
+
+// Words run until 1 s, and the next second is refused.
+fn after_refusal() -> Rig {
+  var rig = after_one_second(Limits { max_sound_bytes: 5000 })
+  expect rig.send(word(1s, 1s, size: 6000)) fails :too_large
+  rig
 }
 
 test "sound that's refused before the close is listed, and sound that's given after it isn't" {
@@ -45,4 +50,12 @@ test "a list that's cut off ends with the sound that was accepted" {
   rig.run_until(3s)
   receiver = take rig.receiver
   expect receiver.close() == :cut_off([], 1s)
+}
+
+test "sound that overlaps the last word is listed only as far as it reaches beyond that" {
+  end = each(3s, 0.9s)
+  var rig = after_one_second()
+  expect rig.send(word(0.5s, end - 0.5s)) fails :sound_overlaps
+  expect "{Refused.sound_overlaps}" == "a sound frame can't start before the last one ends"
+  expect rig.finish() == if end == 3s { [Stretch { start: 1s, end: 3s }] } else { [] }
 }

@@ -1,12 +1,15 @@
 // Runs a sender and a receiver over a simulated network, and checks NOTES.md's rules from outside,
 // against its own record of what was sent.
-import mediarepair { Delivery, Frame, FrameId, Limits, Options, Receiver, Sender, Stretch, Track }
+import mediarepair {
+  Delivery, Frame, FrameId, Limits, Options, Price, Receiver, Sender, Stretch, Track,
+}
 import ../core/wire
 import ../demo/network { Channel, Weather }
 import ./backlog { Backlog, PieceId, Work }
 import ./frames { sender_clock }
 
 const session: u32 = 77
+const defaults = Options {}
 
 // This is nowhere near the sender's clock.
 fn receiver_clock(time: Duration) -> MonotonicTime { MonotonicTime.distant_past() + 900h + time }
@@ -54,15 +57,19 @@ pub fn Rig.new(
   limits: Limits = Limits {},
   fitting: Bool = false,
   sound_copy_delay: Duration? = none,
+  resends_per_picture: Price = defaults.resends_per_picture,
+  assumed_round_trip: Duration = defaults.assumed_round_trip,
 ) -> Rig {
   // Half the difference between the two directions can't be measured. Before the first report, the
-  // error is the difference from the 50 ms that the sender assumes.
+  // error is the difference from the trip that the sender assumes.
   unknowable = ((there.delay - back.delay).abs() + there.jitter + back.jitter) / 2
   Rig {
     sender: Sender.new(session, rate, sender_clock(0s), Options {
       limits,
       fitting,
       sound_copy_delay,
+      resends_per_picture,
+      assumed_round_trip,
     }),
     receiver: Receiver.new(session, receiver_clock(-3s), limits),
     limits,
@@ -70,7 +77,7 @@ pub fn Rig.new(
     there: Channel.new(there, seed),
     back: Channel.new(back, seed + 1),
     backlog: Backlog.new(sound_copy_delay),
-    clock_error: max(unknowable, (there.delay - 50ms).abs() + there.jitter) + 1us,
+    clock_error: max(unknowable, (there.delay - assumed_round_trip / 2).abs() + there.jitter) + 1us,
   }
 }
 

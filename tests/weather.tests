@@ -2,7 +2,7 @@
 import mediarepair { Content, Frame, FrameId, Limits, Stretch, Track }
 import random
 import ../demo/network { Weather }
-import ./frames { sender_clock, word }
+import ./frames { picture, sender_clock, word }
 import ./hearing { Hearing }
 import ./rig { Rig }
 import ./witness { Witness }
@@ -27,6 +27,25 @@ test "on a clear link everything is played, and nothing is resent" {
   }
 
   expect hearing.finish().is_empty()
+}
+
+test "a hearing with no frames ends within a second, and its list is complete and empty" {
+  var rig = Rig.new(Weather {}, Weather {}, 250_000)
+  rig.sender.close()
+  rig.run_until(1s)
+  expect rig.sender.is_finished()
+  expect rig.finish().is_empty()
+}
+
+test "a frame is stored with a byte for each packet and 8 for each need, until it has arrived" {
+  var rig = Rig.new(Weather {}, Weather {}, 250_000)
+  first = rig.send(picture(500, 1s))
+  second = rig.send(picture(0, 1s))
+  _ = rig.send(picture(3000, 1s, [first, second]))
+  expect rig.sender.stored_bytes(:picture) == 3521 and rig.sender.stored_bytes(:sound) == 0
+  rig.run_until(1s)
+  for track in Track.all { expect rig.sender.stored_bytes(track) == 0 }
+  expect rig.receiver.stored_bytes() == 0
 }
 
 test "with time to repair, losing a tenth of the packets loses no word and no picture" {
