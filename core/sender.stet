@@ -1,4 +1,9 @@
 // The sending end. It stores frames, paces their packets, and repairs what's worth repairing.
+//
+// This file has the calls that users make. dispatch.stet chooses and writes each packet, and
+// sender_specs.stet has what only proofs use.
+part dispatch, sender_specs
+
 import ./fit { Fit }
 import ./flights { Flight, Flights }
 import ./inbox { BadPacket }
@@ -60,20 +65,6 @@ pub unique type Sender {
   claim is_sound_in_order(@sound.given) and @sound_sent_until == @script().sound_end()
   claim @sound_sent_until <= @spoken_until
   claim if @phase is :ending { @sound.frames.size == 0 }
-
-// What `send` has been given.
-internal spec fn Sender.script(self) -> Script {
-  Script {
-    sound: @sound.given,
-    pictures: @pictures.given,
-    spoken_until: @spoken_until,
-    is_closed: @phase is not :open,
-  }
-}
-
-internal spec fn Sender.elapsed(self, time: MonotonicTime) -> Duration { time - @origin }
-
-internal spec fn Sender.pacing(self) -> Link { @link }
 
 // Both ends need the same session number and limits. Choose a new number for each sender.
 pub fn Sender.new(
@@ -230,67 +221,6 @@ pub fn Sender.next_packet(edit self, now: MonotonicTime) -> edit [u8]? {
   @packet[..]
 }
 
-fn Sender.write_packet(edit self, now: Duration) -> Bool {
-  claim @script() == (old self).script()
-  claim if result { @script().allows(wire.decode(@packet, @session)) }
-
-  // Every piece has to wait its turn there.
-  claim never uses wire.put_piece except [Sender.write_piece_of, Sender.write_copy]
-
-  // Nothing is resent when its predicted arrival is past every deadline that it could serve.
-  claim if result { @is_packet_timely(old self, now) }
-
-  // A copy never goes ahead of a word that's waiting for its first sending.
-  claim if result { @is_packet_in_turn(old self, now) }
-
-  // Whatever fitting does, each packet waits for the last to leave at the caller's rate.
-  claim @link.rate == old @link.rate
-  claim if result {
-    @link.has_taken(@packet.size, old @link, now)
-  } else {
-    @link.free_at == old @link.free_at
-  }
-
-  if @phase is :finished or now < @link.free_at { return false }
-  if now < @status_due and not @is_drained() {
-    if @write_next_piece(now) { return true }
-    if now < @next_status_at() { return false }
-  }
-
-  @write_status(now)
-  true
-}
-
-// Whether the packet that was just written is a first sending, or is predicted to serve a deadline.
-// Either way, its piece can't have another first sending.
-spec fn Sender.is_packet_timely(self, before: Sender, now: Duration) -> Bool {
-  if wire.decode(@packet, @session) returns :piece(header, label, _) {
-    track = label.content.track()
-    is_first = before.outbox(track).is_unsent(label.number, header.index)
-    not @outbox(track).is_unsent(label.number, header.index)
-      and (is_first
-        or could_serve(@outbox(track), label.number, @packet.size, before.link_for(track), now))
-  }
-}
-
-// Whether the packet that was just written is a first sending, a repair or a copy that may go.
-spec fn Sender.is_packet_in_turn(self, before: Sender, now: Duration) -> Bool {
-  if wire.decode(@packet, @session) returns :piece(header, label, _) {
-    track = label.content.track()
-    before.outbox(track).is_unsent(label.number, header.index)
-      or before.outbox(track).is_lost(label.number, header.index)
-      or (track is :sound and @is_copy_in_turn(before, label.number, now))
-  }
-}
-
-spec fn Sender.is_copy_in_turn(self, before: Sender, number: Int, now: Duration) -> Bool {
-  paced = before.paced_link()
-  before.copy_delay is not none
-    and @sound.has_sent_all_before(@sound.given.size)
-    and now >= paced.free_at
-    and could_serve(@sound, number, @packet.size, paced, now)
-}
-
 fn Sender.notice_losses(edit self, now: Duration) {
   claim @sound.has_nothing_more_unsent(old @sound)
     and @pictures.has_nothing_more_unsent(old @pictures)
@@ -320,189 +250,6 @@ fn Sender.next_status_at(self) -> Duration {
     min(time, @status_due)
   } else {
     @status_due
-  }
-}
-
-fn Sender.write_status(edit self, now: Duration) {
-  claim @script() == (old self).script()
-  claim wire.decode(@packet, @session) is :status(status) and @script().allows_status(status)
-
-  if @is_drained() { @phase = :ending }
-  has_ended = @phase is :ending
-  sent_at = if @fit is some(fitted) { fitted.status_date(now) } else { now }
-  wire.put_status(edit @packet, @session, Status {
-    sent_at,
-    sound_floor: @sound.floor,
-    picture_floor: @pictures.floor,
-    sound_settled_until: if has_ended { @spoken_until } else { @sound.settled_until },
-    sound_sent_until: if has_ended { @spoken_until } else { @sound_sent_until },
-    has_ended,
-  })
-
-  @occupy_link(now)
-  if edit @fit is some(fitted) { fitted.note_status(sent_at) }
-
-  // Counting from when the link is free leaves room for frames at any rate.
-  @status_due = max(now, @link.free_at) + status_interval
-}
-
-fn Sender.occupy_link(edit self, now: Duration) {
-  @link.occupy(@packet.size, now)
-  if edit @fit is some(fitted) { fitted.occupy(@link, @packet.size, now, @speech.need()) }
-}
-
-// All sound goes before any picture, and its copies go last.
-fn Sender.write_next_piece(edit self, now: Duration) -> Bool {
-  claim if result { @is_packet_timely(old self, now) }
-  claim if result { @is_packet_in_turn(old self, now) }
-  claim if result { @link.has_taken(@packet.size, old @link, now) } else { @link == old @link }
-
-  if now < @link_for(:sound).free_at { return false }
-  if @write_piece_of(:sound, now) { return true }
-  if now < @paced_link().free_at { return false }
-  prove @paced_link() == (old self).paced_link()
-  if @write_copy(now) {
-    prove every deadline: Duration {
-      if (old self).paced_link().meets(deadline, @packet.size, now) {
-        (old self).link_for(:sound).meets(deadline, @packet.size, now)
-      }
-    }
-
-    return true
-  }
-
-  prove identical(@pictures, old @pictures) and @link_for(:picture) == (old self).link_for(:picture)
-  @write_piece_of(:picture, now)
-}
-
-fn Sender.write_copy(edit self, now: Duration) -> Bool {
-  proved require @sound.is_idle() and now >= @paced_link().free_at
-  claim @script() == (old self).script()
-  claim if result {
-    wire.decode(@packet, @session) is :piece(header, label, bytes)
-      and label.content.track() is :sound
-      and @script().allows(:piece(header, label, bytes))
-      and not @sound.is_unsent(label.number, header.index)
-      and @is_copy_in_turn(old self, label.number, now)
-  }
-
-  claim if result { @link.has_taken(@packet.size, old @link, now) }
-  claim if not result {
-    identical(self, Sender { ..old self, sound: @sound, flights: @flights, planner: @planner })
-      and @sound.is_idle()
-  }
-
-  first = @take_due_copy(now) else return false
-  @write_piece(:sound, first.frame, first.index, now)
-
-  // A frame with any piece unsent would have its last one unsent.
-  prove every at, frame in @sound.frames {
-    not @sound.is_unsent(@sound.floor + at, frame.pieces.count() - 1)
-  }
-
-  true
-}
-
-// Takes the oldest copy that's due and would be in time, and returns its first sending.
-fn Sender.take_due_copy(edit self, now: Duration) -> Flight? {
-  claim identical(self, Sender { ..old self, sound: @sound, flights: @flights, planner: @planner })
-  claim @sound.has_same_work(old @sound) and @sound.given == old @sound.given
-  claim if result is some(first) {
-    @copy_delay is not none
-      and is_timely_copy(@sound, first.frame, first.index, (old self).paced_link(), now)
-  }
-
-  delay = @copy_delay else return none
-  paced = @paced_link()
-  loop {
-    invariant @sound.has_same_work(old @sound)
-
-    first = try @flights.seek_copy(
-      sent => sent.track is :sound and @sound.awaits_copy(sent.frame, sent.index)
-    )
-    if now < first.sent_at + delay { return none }
-    if @planner.take_copy(edit @sound, first.frame, first.index, paced, now) {
-      @flights.note_copy()
-      return first
-    }
-  }
-}
-
-fn Sender.write_piece_of(edit self, track: Track, now: Duration) -> Bool {
-  // No picture is sent or repaired while any sound is waiting for repair.
-  proved require track is :sound or @sound.lost == 0
-  proved require now >= @link.free_at
-  claim result or @outbox(track).is_idle()
-  claim @script() == (old self).script()
-  claim if result {
-    wire.decode(@packet, @session) is :piece(header, label, bytes)
-      and label.content.track() == track
-      and @script().allows(:piece(header, label, bytes))
-  }
-
-  claim if result {
-    @is_packet_timely(old self, now) and @is_packet_in_turn(old self, now)
-  }
-
-  claim if result { @link.has_taken(@packet.size, old @link, now) } else { @link == old @link }
-
-  paced = @link_for(track)
-  edit store = if track is :sound { @sound } else { @pictures }
-  piece = @planner.take_piece(edit store, paced, now)
-  spec planned = store
-  store.release()
-  (number, index) = piece else return false
-
-  spec released = store
-  prove identical(released.frames[number - released.floor], planned.frames[number - planned.floor])
-  @write_piece(track, number, index, now)
-  spec is_resent = not (old self).outbox(track).is_unsent(number, index)
-  prove if is_resent { could_serve(planned, number, @packet.size, paced, now) } by {
-    timely_piece_could_serve(planned, number - planned.floor, @packet.size, paced, now)
-  }
-
-  prove if is_resent { could_serve(released, number, @packet.size, paced, now) }
-  prove if is_resent {
-    could_serve(@outbox(track), number, @packet.size, paced, now)
-  }
-
-  true
-}
-
-fn Sender.write_piece(edit self, track: Track, number: Int, index: Int, now: Duration) {
-  spec before = (old self).outbox(track)
-
-  proved require @outbox(track).has_piece(number, index) and now >= @link.free_at
-  claim @script() == (old self).script() and @outbox(track).has_nothing_more_unsent(before)
-  claim every other: Int { @outbox(track).is_kept(other) == before.is_kept(other) }
-  claim @link.has_taken(@packet.size, old @link, now)
-  claim @packet.size <= before.frames[number - before.floor].label.max_packet_size()
-  claim wire.decode(@packet, @session) is :piece(header, label, bytes)
-    and label.content.track() == track
-    and label.number == number
-    and header.index == index
-    and @script().allows(:piece(header, label, bytes))
-
-  edit store = if track is :sound { @sound } else { @pictures }
-  frame = store.frames[number - store.floor]
-  header = Header {
-    packet_number: @flights.next_number(),
-    oldest_awaited: @flights.oldest,
-    sent_at: now,
-    floor: store.floor,
-    due: @link.due(frame.deadline, now),
-    index,
-  }
-
-  bytes = frame.bytes[frame.label.piece_start(index)..frame.label.piece_start(index + 1)]
-  prove frame.label.number == number and frame.label.content.track() == track
-  prove frame.label.is_possible() and frame.label.has_piece(index, bytes.size)
-  prove @script().allows_piece(frame.label, index, bytes)
-  wire.put_piece(edit @packet, @session, header, frame.label, bytes)
-  @occupy_link(now)
-  flight = Flight { track, frame: number, index, size: @packet.size, sent_at: now }
-  if @flights.add(flight) is some(forgotten) {
-    record(edit @sound, edit @pictures, forgotten, false)
   }
 }
 
@@ -616,32 +363,3 @@ pub fn Sender.close(edit self) {
 
 // Whether the receiver has confirmed the end, so that its list of missing sound is complete.
 pub fn Sender.is_finished(self) -> Bool { @phase is :finished }
-
-// Makes the two calls that an encoder does, so that there can be claims about both.
-internal fn send_if_allowed(
-  edit sender: Sender,
-  picture: Frame,
-  now: MonotonicTime,
-  max_needs: u16,
-) -> Bool fails Refused {
-  require picture.content is :picture and picture.needs.size <= max_needs
-  spec before = old sender.pictures
-
-  claim never fails :too_large
-
-  // No frame is pushed out or given up.
-  claim identical(sender.sound, old sender.sound) and sender.pictures.keeps_all_of(before)
-
-  // All that's then waiting, with its headers and any copies of sound that are still to come, is
-  // predicted to arrive by the picture's deadline.
-  claim if succeeds and result {
-    copies = if sender.copy_delay is none { 0 } else { sender.sound.all_copies() }
-    waiting = sender.sound.all_waiting() + copies + sender.pictures.all_waiting()
-    sender.link_for(:picture).meets(picture.deadline - sender.origin, waiting, now - sender.origin)
-  }
-
-  allowed = sender.picture_allowance(now, picture.deadline, max_needs)
-  if allowed == 0 or picture.bytes.size > allowed { return false }
-  _ = sender.send(picture)
-  true
-}

@@ -1,0 +1,75 @@
+// What exists only for the sender's proofs. No program calls any of it.
+part of sender
+
+// What `send` has been given.
+internal spec fn Sender.script(self) -> Script {
+  Script {
+    sound: @sound.given,
+    pictures: @pictures.given,
+    spoken_until: @spoken_until,
+    is_closed: @phase is not :open,
+  }
+}
+
+internal spec fn Sender.elapsed(self, time: MonotonicTime) -> Duration { time - @origin }
+
+internal spec fn Sender.pacing(self) -> Link { @link }
+
+// Whether the packet that was just written is a first sending, or is predicted to serve a deadline.
+// Either way, its piece can't have another first sending.
+spec fn Sender.is_packet_timely(self, before: Sender, now: Duration) -> Bool {
+  if wire.decode(@packet, @session) returns :piece(header, label, _) {
+    track = label.content.track()
+    is_first = before.outbox(track).is_unsent(label.number, header.index)
+    not @outbox(track).is_unsent(label.number, header.index)
+      and (is_first
+        or could_serve(@outbox(track), label.number, @packet.size, before.link_for(track), now))
+  }
+}
+
+// Whether the packet that was just written is a first sending, a repair or a copy that may go.
+spec fn Sender.is_packet_in_turn(self, before: Sender, now: Duration) -> Bool {
+  if wire.decode(@packet, @session) returns :piece(header, label, _) {
+    track = label.content.track()
+    before.outbox(track).is_unsent(label.number, header.index)
+      or before.outbox(track).is_lost(label.number, header.index)
+      or (track is :sound and @is_copy_in_turn(before, label.number, now))
+  }
+}
+
+spec fn Sender.is_copy_in_turn(self, before: Sender, number: Int, now: Duration) -> Bool {
+  paced = before.paced_link()
+  before.copy_delay is not none
+    and @sound.has_sent_all_before(@sound.given.size)
+    and now >= paced.free_at
+    and could_serve(@sound, number, @packet.size, paced, now)
+}
+
+// Makes the two calls that an encoder does, so that there can be claims about both.
+internal fn send_if_allowed(
+  edit sender: Sender,
+  picture: Frame,
+  now: MonotonicTime,
+  max_needs: u16,
+) -> Bool fails Refused {
+  require picture.content is :picture and picture.needs.size <= max_needs
+  spec before = old sender.pictures
+
+  claim never fails :too_large
+
+  // No frame is pushed out or given up.
+  claim identical(sender.sound, old sender.sound) and sender.pictures.keeps_all_of(before)
+
+  // All that's then waiting, with its headers and any copies of sound that are still to come, is
+  // predicted to arrive by the picture's deadline.
+  claim if succeeds and result {
+    copies = if sender.copy_delay is none { 0 } else { sender.sound.all_copies() }
+    waiting = sender.sound.all_waiting() + copies + sender.pictures.all_waiting()
+    sender.link_for(:picture).meets(picture.deadline - sender.origin, waiting, now - sender.origin)
+  }
+
+  allowed = sender.picture_allowance(now, picture.deadline, max_needs)
+  if allowed == 0 or picture.bytes.size > allowed { return false }
+  _ = sender.send(picture)
+  true
+}
