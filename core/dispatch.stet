@@ -41,9 +41,9 @@ fn Sender.write_status(edit self, now: Duration) {
   sent_at = if @fit is some(fitted) { fitted.status_date(now) } else { now }
   wire.put_status(edit @packet, @session, Status {
     sent_at,
-    sound_floor: @sound.floor,
-    picture_floor: @pictures.floor,
-    sound_settled_until: if has_ended { @spoken_until } else { @sound.settled_until },
+    sound_floor: @stores.sound.floor,
+    picture_floor: @stores.pictures.floor,
+    sound_settled_until: if has_ended { @spoken_until } else { @stores.sound.settled_until },
     sound_sent_until: if has_ended { @spoken_until } else { @sound_sent_until },
     has_ended,
   })
@@ -80,33 +80,33 @@ fn Sender.write_next_piece(edit self, now: Duration) -> Bool {
     return true
   }
 
-  prove identical(@pictures, old @pictures) and @link_for(:picture) == (old self).link_for(:picture)
+  prove identical(@stores.pictures, old @stores.pictures)
+    and @link_for(:picture) == (old self).link_for(:picture)
   @write_piece_of(:picture, now)
 }
 
 fn Sender.write_copy(edit self, now: Duration) -> Bool {
-  proved require @sound.is_idle() and now >= @paced_link().free_at
+  proved require @stores.sound.is_idle() and now >= @paced_link().free_at
   claim @script() == (old self).script()
   claim if result {
     wire.decode(@packet, @session) is :piece(header, label, bytes)
       and label.content.track() is :sound
       and @script().allows(:piece(header, label, bytes))
-      and not @sound.is_unsent(label.number, header.index)
+      and not @stores.sound.is_unsent(label.number, header.index)
       and @is_copy_in_turn(old self, label.number, now)
   }
 
   claim if result { @link.has_taken(@packet.size, old @link, now) }
   claim if not result {
-    identical(self, Sender { ..old self, sound: @sound, flights: @flights, planner: @planner })
-      and @sound.is_idle()
+    @has_only_sought_copies(old self) and @stores.sound.is_idle()
   }
 
   first = @take_due_copy(now) else return false
   @write_piece(:sound, first.frame, first.index, now)
 
   // A frame with any piece unsent would have its last one unsent.
-  prove every at, frame in @sound.frames {
-    not @sound.is_unsent(@sound.floor + at, frame.pieces.count() - 1)
+  prove every at, frame in @stores.sound.frames {
+    not @stores.sound.is_unsent(@stores.sound.floor + at, frame.pieces.count() - 1)
   }
 
   true
@@ -114,23 +114,24 @@ fn Sender.write_copy(edit self, now: Duration) -> Bool {
 
 // Takes the oldest copy that's due and would be in time, and returns its first sending.
 fn Sender.take_due_copy(edit self, now: Duration) -> Flight? {
-  claim identical(self, Sender { ..old self, sound: @sound, flights: @flights, planner: @planner })
-  claim @sound.has_same_work(old @sound) and @sound.given == old @sound.given
+  claim @has_only_sought_copies(old self)
+  claim @stores.sound.has_same_work(old @stores.sound)
+    and @stores.sound.given == old @stores.sound.given
   claim if result is some(first) {
     @copy_delay is not none
-      and is_timely_copy(@sound, first.frame, first.index, (old self).paced_link(), now)
+      and is_timely_copy(@stores.sound, first.frame, first.index, (old self).paced_link(), now)
   }
 
   delay = @copy_delay else return none
   paced = @paced_link()
   loop {
-    invariant @sound.has_same_work(old @sound)
+    invariant @stores.sound.has_same_work(old @stores.sound)
 
     first = try @flights.seek_copy(
-      sent => sent.track is :sound and @sound.awaits_copy(sent.frame, sent.index)
+      sent => sent.track is :sound and @stores.sound.awaits_copy(sent.frame, sent.index)
     )
     if now < first.sent_at + delay { return none }
-    if @planner.take_copy(edit @sound, first.frame, first.index, paced, now) {
+    if @planner.take_copy(edit @stores.sound, first.frame, first.index, paced, now) {
       @flights.note_copy()
       return first
     }
@@ -139,9 +140,9 @@ fn Sender.take_due_copy(edit self, now: Duration) -> Flight? {
 
 fn Sender.write_piece_of(edit self, track: Track, now: Duration) -> Bool {
   // No picture is sent or repaired while any sound is waiting for repair.
-  proved require track is :sound or @sound.lost == 0
+  proved require track is :sound or @stores.sound.lost == 0
   proved require now >= @link.free_at
-  claim result or @outbox(track).is_idle()
+  claim result or @stores.of(track).is_idle()
   claim @script() == (old self).script()
   claim if result {
     wire.decode(@packet, @session) is :piece(header, label, bytes)
@@ -156,7 +157,7 @@ fn Sender.write_piece_of(edit self, track: Track, now: Duration) -> Bool {
   claim if result { @link.has_taken(@packet.size, old @link, now) } else { @link == old @link }
 
   paced = @link_for(track)
-  edit store = if track is :sound { @sound } else { @pictures }
+  edit store = @stores.of(track)
   piece = @planner.take_piece(edit store, paced, now)
   spec planned = store
   store.release()
@@ -165,25 +166,25 @@ fn Sender.write_piece_of(edit self, track: Track, now: Duration) -> Bool {
   spec released = store
   prove identical(released.frames[number - released.floor], planned.frames[number - planned.floor])
   @write_piece(track, number, index, now)
-  spec is_resent = not (old self).outbox(track).is_unsent(number, index)
+  spec is_resent = not (old self).stores.of(track).is_unsent(number, index)
   prove if is_resent { could_serve(planned, number, @packet.size, paced, now) } by {
     timely_piece_could_serve(planned, number - planned.floor, @packet.size, paced, now)
   }
 
   prove if is_resent { could_serve(released, number, @packet.size, paced, now) }
   prove if is_resent {
-    could_serve(@outbox(track), number, @packet.size, paced, now)
+    could_serve(@stores.of(track), number, @packet.size, paced, now)
   }
 
   true
 }
 
 fn Sender.write_piece(edit self, track: Track, number: Int, index: Int, now: Duration) {
-  spec before = (old self).outbox(track)
+  spec before = (old self).stores.of(track)
 
-  proved require @outbox(track).has_piece(number, index) and now >= @link.free_at
-  claim @script() == (old self).script() and @outbox(track).has_nothing_more_unsent(before)
-  claim every other: Int { @outbox(track).is_kept(other) == before.is_kept(other) }
+  proved require @stores.of(track).has_piece(number, index) and now >= @link.free_at
+  claim @script() == (old self).script() and @stores.of(track).has_nothing_more_unsent(before)
+  claim every other: Int { @stores.of(track).is_kept(other) == before.is_kept(other) }
   claim @link.has_taken(@packet.size, old @link, now)
   claim @packet.size <= before.frames[number - before.floor].label.max_packet_size()
   claim wire.decode(@packet, @session) is :piece(header, label, bytes)
@@ -192,7 +193,7 @@ fn Sender.write_piece(edit self, track: Track, number: Int, index: Int, now: Dur
     and header.index == index
     and @script().allows(:piece(header, label, bytes))
 
-  edit store = if track is :sound { @sound } else { @pictures }
+  edit store = @stores.of(track)
   frame = store.frames[number - store.floor]
   header = Header {
     packet_number: @flights.next_number(),
@@ -210,7 +211,5 @@ fn Sender.write_piece(edit self, track: Track, number: Int, index: Int, now: Dur
   wire.put_piece(edit @packet, @session, header, frame.label, bytes)
   @occupy_link(now)
   flight = Flight { track, frame: number, index, size: @packet.size, sent_at: now }
-  if @flights.add(flight) is some(forgotten) {
-    record(edit @sound, edit @pictures, forgotten, false)
-  }
+  if @flights.add(flight) is some(forgotten) { @stores.record(forgotten, false) }
 }

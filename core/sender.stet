@@ -9,12 +9,13 @@ import ./flights { Flight, Flights }
 import ./inbox { BadPacket }
 import ./link { Link, Rate }
 import ./media { Frame, FrameId, Limits, Track }
-import ./outbox { Counts, Outbox, Refused }
+import ./outbox { Counts, Refused }
 import ./peer { Peer }
 import ./planner { Planner, could_serve, is_timely_copy, timely_piece_could_serve }
 import ./policy { Price }
 import ./script { Script, end_of, is_sound_in_order }
 import ./speech { Speech }
+import ./stores { Stores }
 import ./wire { Header, Status }
 import ./allowance
 import ./trials
@@ -40,8 +41,7 @@ type Phase = open | closed | ending | finished
 pub unique type Sender {
   internal readonly session: u32,
   origin: MonotonicTime,
-  sound: Outbox,
-  pictures: Outbox,
+  stores: Stores,
   link: Link,
   fit: Fit?,
   copy_delay: Duration?,
@@ -58,13 +58,14 @@ pub unique type Sender {
   limits: ProofOnly<Limits>,
 }
   // Each track's store keeps within the limits that the caller gave.
-  claim @sound.max_frames == @limits.max_frames and @sound.max_bytes == @limits.max_sound_bytes
-  claim @pictures.max_frames == @limits.max_frames
-    and @pictures.max_bytes == @limits.max_picture_bytes
-  claim @sound.track is :sound and @pictures.track is :picture
-  claim is_sound_in_order(@sound.given) and @sound_sent_until == @script().sound_end()
+  claim @stores.sound.max_frames == @limits.max_frames
+    and @stores.sound.max_bytes == @limits.max_sound_bytes
+  claim @stores.pictures.max_frames == @limits.max_frames
+    and @stores.pictures.max_bytes == @limits.max_picture_bytes
+  claim @stores.sound.track is :sound and @stores.pictures.track is :picture
+  claim is_sound_in_order(@stores.sound.given) and @sound_sent_until == @script().sound_end()
   claim @sound_sent_until <= @spoken_until
-  claim if @phase is :ending { @sound.frames.size == 0 }
+  claim if @phase is :ending { @stores.sound.frames.size == 0 }
 
 // Both ends need the same session number and limits. Choose a new number for each sender.
 pub fn Sender.new(
@@ -88,8 +89,7 @@ pub fn Sender.new(
   Sender {
     session,
     origin: now,
-    sound: Outbox.new(:sound, limits),
-    pictures: Outbox.new(:picture, limits),
+    stores: Stores.new(limits),
     link: Link.new(rate, options.assumed_round_trip),
     fit: if options.fitting { Fit.new(rate) } else { none },
     copy_delay: options.sound_copy_delay,
@@ -99,15 +99,11 @@ pub fn Sender.new(
   }
 }
 
-fn Sender.outbox(self, track: Track) -> edit Outbox {
-  if track is :sound { @sound } else { @pictures }
-}
-
 // The link at the pace that the track's next packet has to keep to. Fitting doesn't hold back sound
 // that's new or is known to be lost.
 fn Sender.link_for(self, track: Track) -> Link {
   fitted = @fit else return @link
-  if track is :sound and @sound.has_sure_work() {
+  if track is :sound and @stores.sound.has_sure_work() {
     @link
   } else {
     fitted.narrow(@link, @speech.need())
@@ -148,13 +144,16 @@ pub fn Sender.send(edit self, take frame: Frame) -> FrameId fails Refused {
 
   claim if (old frame).content is :picture {
     (size, need_count) = (old frame.bytes.size, old frame.needs.size)
-    identical(self, Sender { ..old self, pictures: @pictures })
+    identical(self, Sender { ..old self, stores: @stores })
+      and identical(@stores.sound, old @stores.sound)
       and if succeeds or fails :too_large {
-        outbox.allows_needs(old @pictures.max_packet_size, need_count)
+        outbox.allows_needs(old @stores.pictures.max_packet_size, need_count)
       }
-      and if (old @pictures).has_room(size, need_count) {
+      and if (old @stores.pictures).has_room(size, need_count) {
         not fails :too_large
-          and if succeeds { @pictures.has_gained(old @pictures, size, need_count) }
+          and if succeeds {
+            @stores.pictures.has_gained(old @stores.pictures, size, need_count)
+          }
       }
   }
 
@@ -170,23 +169,25 @@ pub fn Sender.send(edit self, take frame: Frame) -> FrameId fails Refused {
 
   deadline_here = deadline - @origin
   size = bytes.size
-  number = @outbox(track).add(content, bytes, deadline_here, needs.map(need => need.number))
+  number = @stores.of(track).add(content, bytes, deadline_here, needs.map(need => need.number))
   if content is :sound(stretch) {
     @sound_sent_until = stretch.end
-    @speech.note(stretch, size, @sound.max_packet_size)
+    @speech.note(stretch, size, @stores.sound.max_packet_size)
   }
 
   FrameId { track, number }
 }
 
 // Whether this frame is worth needing: it has been delivered, or it will be repaired if it's lost.
-pub fn Sender.can_build_on(self, id: FrameId) -> Bool { @outbox(id.track).can_build_on(id.number) }
+pub fn Sender.can_build_on(self, id: FrameId) -> Bool {
+  @stores.of(id.track).can_build_on(id.number)
+}
 
 // Whether the track's next frame should be self-contained, because it's the first or because the
 // newest one can't be built on. Ask just before encoding each frame.
 pub fn Sender.wants_fresh(self, track: Track) -> Bool {
   // Without reports, a chain of sound would be resent whole for as long as it grew.
-  @outbox(track).wants_fresh() or (track is :sound and @flights.are_reports_missing())
+  @stores.of(track).wants_fresh() or (track is :sound and @flights.are_reports_missing())
 }
 
 // How many bytes the next picture may have, if it's given at once. Zero means skip it. Such a
@@ -200,8 +201,8 @@ pub fn Sender.picture_allowance(
 ) -> Size {
   if @phase is not :open { return 0 }
   allowance.picture_allowance(
-    @sound,
-    @pictures,
+    @stores.sound,
+    @stores.pictures,
     @speech,
     @copy_delay is not none,
     @link_for(:picture),
@@ -222,27 +223,16 @@ pub fn Sender.next_packet(edit self, now: MonotonicTime) -> edit [u8]? {
 }
 
 fn Sender.notice_losses(edit self, now: Duration) {
-  claim @sound.has_nothing_more_unsent(old @sound)
-    and @pictures.has_nothing_more_unsent(old @pictures)
+  claim @stores.sound.has_nothing_more_unsent(old @stores.sound)
+    and @stores.pictures.has_nothing_more_unsent(old @stores.pictures)
 
-  @flights.judge(now, @link.patience(), lost => record(edit @sound, edit @pictures, lost, false))
-  @flights.find_gaps(lost => {
-    edit track = if lost.track is :sound { @sound } else { @pictures }
-    track.record_gap(lost.frame)
-  })
-
-  @sound.note_time(now)
+  @flights.judge(now, @link.patience(), lost => @stores.record(lost, false))
+  @flights.find_gaps(lost => @stores.of(lost.track).record_gap(lost.frame))
+  @stores.sound.note_time(now)
   if @flights.are_reports_missing() and edit @fit is some(fitted) { fitted.note_silence(now) }
 }
 
-fn record(edit sound: Outbox, edit pictures: Outbox, flight: Flight, has_arrived: Bool) {
-  edit track = if flight.track is :sound { sound } else { pictures }
-  track.record(flight.frame, flight.index, has_arrived)
-}
-
-fn Sender.is_drained(self) -> Bool {
-  @phase is :closed and @sound.frames.is_empty() and @pictures.frames.is_empty()
-}
+fn Sender.is_drained(self) -> Bool { @phase is :closed and @stores.are_empty() }
 
 // A probe's statuses come sooner than the usual one, but they wait for any piece that can go.
 fn Sender.next_status_at(self) -> Duration {
@@ -273,8 +263,8 @@ pub fn Sender.receive(edit self, packet: [u8], now: MonotonicTime) fails BadPack
     :successor => {
       @link.forget_receiver()
       if edit @fit is some(fitted) { fitted.forget_receiver() }
-      @sound.forget_receiver()
-      @pictures.forget_receiver()
+      @stores.sound.forget_receiver()
+      @stores.pictures.forget_receiver()
     }
   }
 
@@ -283,7 +273,7 @@ pub fn Sender.receive(edit self, packet: [u8], now: MonotonicTime) fails BadPack
   newest_before = @flights.newest_arrived
   for run in report.runs {
     @flights.confirm(run, arrived => {
-      record(edit @sound, edit @pictures, arrived, true)
+      @stores.record(arrived, true)
       if edit @fit is some(fitted) { fitted.note_arrival(arrived) }
     })
   }
@@ -293,8 +283,8 @@ pub fn Sender.receive(edit self, packet: [u8], now: MonotonicTime) fails BadPack
     fitted.note_report(report.echo, time, @link.rate)
   }
 
-  @sound.release()
-  @pictures.release()
+  @stores.sound.release()
+  @stores.pictures.release()
   if report.has_ended and @phase is :ending { @phase = :finished }
   @link.expect_call(@next_work_at(), time)
 }
@@ -308,7 +298,7 @@ pub fn Sender.wake_at(self) -> MonotonicTime? {
 fn Sender.next_work_at(self) -> Duration {
   var sending = if @is_drained() { @link.free_at } else { max(@link.free_at, @next_status_at()) }
   for track in Track.all {
-    if @outbox(track).has_work() { sending = min(sending, @link_for(track).free_at) }
+    if @stores.of(track).has_work() { sending = min(sending, @link_for(track).free_at) }
   }
 
   if @copy_delay is some(delay) and not @is_drained() and @flights.next_to_copy() is some(first) {
@@ -344,15 +334,15 @@ pub fn Sender.round_trip(self) -> Duration { @link.round_trip }
 // How long a packet is predicted to take to reach the receiver.
 pub fn Sender.transit(self) -> Duration { @link.transit() }
 
-pub fn Sender.counts(self, track: Track) -> Counts { @outbox(track).counts }
+pub fn Sender.counts(self, track: Track) -> Counts { @stores.of(track).counts }
 
 // What the track's frames count for against its limit.
 pub fn Sender.stored_bytes(self, track: Track) -> Int {
-  claim @outbox(track).frames.items().sum(frame => frame.bytes.size)
+  claim @stores.of(track).frames.items().sum(frame => frame.bytes.size)
     <= result
     <= @limits.max_bytes(track)
 
-  @outbox(track).used_bytes
+  @stores.of(track).used_bytes
 }
 
 // Says that there are no more frames. Keep passing packets until `is_finished`, or until you give

@@ -4,8 +4,8 @@ part of sender
 // What `send` has been given.
 internal spec fn Sender.script(self) -> Script {
   Script {
-    sound: @sound.given,
-    pictures: @pictures.given,
+    sound: @stores.sound.given,
+    pictures: @stores.pictures.given,
     spoken_until: @spoken_until,
     is_closed: @phase is not :open,
   }
@@ -20,10 +20,10 @@ internal spec fn Sender.pacing(self) -> Link { @link }
 spec fn Sender.is_packet_timely(self, before: Sender, now: Duration) -> Bool {
   if wire.decode(@packet, @session) returns :piece(header, label, _) {
     track = label.content.track()
-    is_first = before.outbox(track).is_unsent(label.number, header.index)
-    not @outbox(track).is_unsent(label.number, header.index)
+    is_first = before.stores.of(track).is_unsent(label.number, header.index)
+    not @stores.of(track).is_unsent(label.number, header.index)
       and (is_first
-        or could_serve(@outbox(track), label.number, @packet.size, before.link_for(track), now))
+        or could_serve(@stores.of(track), label.number, @packet.size, before.link_for(track), now))
   }
 }
 
@@ -31,8 +31,8 @@ spec fn Sender.is_packet_timely(self, before: Sender, now: Duration) -> Bool {
 spec fn Sender.is_packet_in_turn(self, before: Sender, now: Duration) -> Bool {
   if wire.decode(@packet, @session) returns :piece(header, label, _) {
     track = label.content.track()
-    before.outbox(track).is_unsent(label.number, header.index)
-      or before.outbox(track).is_lost(label.number, header.index)
+    before.stores.of(track).is_unsent(label.number, header.index)
+      or before.stores.of(track).is_lost(label.number, header.index)
       or (track is :sound and @is_copy_in_turn(before, label.number, now))
   }
 }
@@ -40,9 +40,15 @@ spec fn Sender.is_packet_in_turn(self, before: Sender, now: Duration) -> Bool {
 spec fn Sender.is_copy_in_turn(self, before: Sender, number: Int, now: Duration) -> Bool {
   paced = before.paced_link()
   before.copy_delay is not none
-    and @sound.has_sent_all_before(@sound.given.size)
+    and @stores.sound.has_sent_all_before(@stores.sound.given.size)
     and now >= paced.free_at
-    and could_serve(@sound, number, @packet.size, paced, now)
+    and could_serve(@stores.sound, number, @packet.size, paced, now)
+}
+
+// Whether nothing has changed but what a search for a copy may change.
+spec fn Sender.has_only_sought_copies(self, before: Sender) -> Bool {
+  identical(self, Sender { ..before, stores: @stores, flights: @flights, planner: @planner })
+    and identical(@stores.pictures, before.stores.pictures)
 }
 
 // Makes the two calls that an encoder does, so that there can be claims about both.
@@ -53,18 +59,19 @@ internal fn send_if_allowed(
   max_needs: u16,
 ) -> Bool fails Refused {
   require picture.content is :picture and picture.needs.size <= max_needs
-  spec before = old sender.pictures
+  spec before = old sender.stores.pictures
 
   claim never fails :too_large
 
   // No frame is pushed out or given up.
-  claim identical(sender.sound, old sender.sound) and sender.pictures.keeps_all_of(before)
+  claim identical(sender.stores.sound, old sender.stores.sound)
+    and sender.stores.pictures.keeps_all_of(before)
 
   // All that's then waiting, with its headers and any copies of sound that are still to come, is
   // predicted to arrive by the picture's deadline.
   claim if succeeds and result {
-    copies = if sender.copy_delay is none { 0 } else { sender.sound.all_copies() }
-    waiting = sender.sound.all_waiting() + copies + sender.pictures.all_waiting()
+    copies = if sender.copy_delay is none { 0 } else { sender.stores.sound.all_copies() }
+    waiting = sender.stores.sound.all_waiting() + copies + sender.stores.pictures.all_waiting()
     sender.link_for(:picture).meets(picture.deadline - sender.origin, waiting, now - sender.origin)
   }
 
