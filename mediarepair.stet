@@ -7,9 +7,9 @@
 pub module
 
 import ./core/inbox
-import ./core/link
 import ./core/media
 import ./core/outbox
+import ./core/pacer
 import ./core/policy
 import ./core/receiver
 import ./core/sender
@@ -28,7 +28,7 @@ pub type ByteCount = media.ByteCount
 
 pub type Sender = sender.Sender
 pub type Options = sender.Options
-pub type Rate = link.Rate
+pub type Rate = pacer.Rate
 pub type Price = policy.Price
 pub type Counts = outbox.Counts
 pub type Refused = outbox.Refused

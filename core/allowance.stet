@@ -1,22 +1,27 @@
 // How large the next picture may be.
 import ./link { Link }
-import ./outbox { Outbox, allows_needs, cost_of }
+import ./outbox { allows_needs, cost_of }
+import ./pacer { Pacer }
+import ./route { Route }
 import ./speech { Speech }
+import ./stores { Stores }
 
 // A tag, three times, two frame numbers and a checksum.
 const max_status_size = 46
 
 pub fn picture_allowance(
-  sound: Outbox,
-  pictures: Outbox,
+  stores: Stores,
   speech: Speech,
   has_copies: Bool,
   link: Link,
+  route: Route,
+  pacer: Pacer,
   now: Duration,
   deadline: Duration,
   max_needs: u16,
 ) -> Size {
   claim every size: Size {
+    Stores { sound, pictures } = stores
     every need_count: u16 {
       is_covered = need_count <= max_needs and allows_needs(pictures.max_packet_size, need_count)
       if result > 0 and size <= result and is_covered {
@@ -28,6 +33,8 @@ pub fn picture_allowance(
       }
     }
   }
+
+  Stores { sound, pictures } = stores
 
   // A word and a status may be due at any moment.
   var ahead =
@@ -46,17 +53,17 @@ pub fn picture_allowance(
   storable = pictures.largest_storable(max_needs)
   timely = pictures.largest_within(sendable - ahead, max_needs)
 
-  sending_time = first_sending_time(time, link) + link.time_owed(now)
+  sending_time = first_sending_time(time, route) + pacer.time_owed(link.free_at, now)
   prudent = pictures.largest_within(bytes_in(sending_time, spare_rate) - ahead, 1)
   min(min(storable, timely), prudent)
 }
 
 // How much of the time that's left may go on sending a picture once. There's time for a repair if
 // the quickest would leave it a quarter. Any less would keep pictures tiny on some routes.
-fn first_sending_time(time: Duration, link: Link) -> Duration {
-  patience = link.patience()
+fn first_sending_time(time: Duration, route: Route) -> Duration {
+  patience = route.patience()
   has_time_for_repair = time - patience.overtaken >= time / 4
-  max(time / 4, time - if has_time_for_repair { link.repair_time() } else { link.jitter * 2 })
+  max(time / 4, time - if has_time_for_repair { route.repair_time() } else { route.jitter * 2 })
 }
 
 // The result stops far beyond the largest store.

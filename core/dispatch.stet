@@ -15,14 +15,14 @@ fn Sender.write_packet(edit self, now: Duration) -> Bool {
   claim if result { @is_packet_in_turn(old self, now) }
 
   // Whatever fitting does, each packet waits for the last to leave at the caller's rate.
-  claim @link.rate == old @link.rate
+  claim @pacer.rate == old @pacer.rate
   claim if result {
-    @link.has_taken(@packet.size, old @link, now)
+    @pacer.has_taken(@packet.size, old @pacer, now)
   } else {
-    @link.free_at == old @link.free_at
+    @pacer.free_at == old @pacer.free_at
   }
 
-  if @phase is :finished or now < @link.free_at { return false }
+  if @phase is :finished or now < @pacer.free_at { return false }
   if now < @status_due and not @is_drained() {
     if @write_next_piece(now) { return true }
     if now < @next_status_at() { return false }
@@ -52,19 +52,23 @@ fn Sender.write_status(edit self, now: Duration) {
   if edit @fit is some(fitted) { fitted.note_status(sent_at) }
 
   // Counting from when the link is free leaves room for frames at any rate.
-  @status_due = max(now, @link.free_at) + status_interval
+  @status_due = max(now, @pacer.free_at) + status_interval
 }
 
 fn Sender.occupy_link(edit self, now: Duration) {
-  @link.occupy(@packet.size, now)
-  if edit @fit is some(fitted) { fitted.occupy(@link, @packet.size, now, @speech.need()) }
+  @pacer.occupy(@packet.size, now)
+  if edit @fit is some(fitted) { fitted.occupy(@pacer, @packet.size, now, @speech.need()) }
 }
 
 // All sound goes before any picture, and its copies go last.
 fn Sender.write_next_piece(edit self, now: Duration) -> Bool {
   claim if result { @is_packet_timely(old self, now) }
   claim if result { @is_packet_in_turn(old self, now) }
-  claim if result { @link.has_taken(@packet.size, old @link, now) } else { @link == old @link }
+  claim if result {
+    @pacer.has_taken(@packet.size, old @pacer, now)
+  } else {
+    @pacer == old @pacer and @route == old @route
+  }
 
   if now < @link_for(:sound).free_at { return false }
   if @write_piece_of(:sound, now) { return true }
@@ -96,7 +100,7 @@ fn Sender.write_copy(edit self, now: Duration) -> Bool {
       and @is_copy_in_turn(old self, label.number, now)
   }
 
-  claim if result { @link.has_taken(@packet.size, old @link, now) }
+  claim if result { @pacer.has_taken(@packet.size, old @pacer, now) }
   claim if not result {
     @has_only_sought_copies(old self) and @stores.sound.is_idle()
   }
@@ -141,7 +145,7 @@ fn Sender.take_due_copy(edit self, now: Duration) -> Flight? {
 fn Sender.write_piece_of(edit self, track: Track, now: Duration) -> Bool {
   // No picture is sent or repaired while any sound is waiting for repair.
   proved require track is :sound or @stores.sound.lost == 0
-  proved require now >= @link.free_at
+  proved require now >= @pacer.free_at
   claim result or @stores.of(track).is_idle()
   claim @script() == (old self).script()
   claim if result {
@@ -154,7 +158,11 @@ fn Sender.write_piece_of(edit self, track: Track, now: Duration) -> Bool {
     @is_packet_timely(old self, now) and @is_packet_in_turn(old self, now)
   }
 
-  claim if result { @link.has_taken(@packet.size, old @link, now) } else { @link == old @link }
+  claim if result {
+    @pacer.has_taken(@packet.size, old @pacer, now)
+  } else {
+    @pacer == old @pacer and @route == old @route
+  }
 
   paced = @link_for(track)
   edit store = @stores.of(track)
@@ -182,10 +190,10 @@ fn Sender.write_piece_of(edit self, track: Track, now: Duration) -> Bool {
 fn Sender.write_piece(edit self, track: Track, number: Int, index: Int, now: Duration) {
   spec before = (old self).stores.of(track)
 
-  proved require @stores.of(track).has_piece(number, index) and now >= @link.free_at
+  proved require @stores.of(track).has_piece(number, index) and now >= @pacer.free_at
   claim @script() == (old self).script() and @stores.of(track).has_nothing_more_unsent(before)
   claim every other: Int { @stores.of(track).is_kept(other) == before.is_kept(other) }
-  claim @link.has_taken(@packet.size, old @link, now)
+  claim @pacer.has_taken(@packet.size, old @pacer, now)
   claim @packet.size <= before.frames[number - before.floor].label.max_packet_size()
   claim wire.decode(@packet, @session) is :piece(header, label, bytes)
     and label.content.track() == track
@@ -200,7 +208,7 @@ fn Sender.write_piece(edit self, track: Track, number: Int, index: Int, now: Dur
     oldest_awaited: @flights.oldest,
     sent_at: now,
     floor: store.floor,
-    due: @link.due(frame.deadline, now),
+    due: @route.due(frame.deadline, now),
     index,
   }
 

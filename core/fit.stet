@@ -1,7 +1,8 @@
 // Finds the pace that the link carries, and says when the packets so far will have left at it.
 import ./flights { Flight }
 import ./gauge { Gauge, Reading }
-import ./link { ByteTotal, Link, Rate }
+import ./link { Link }
+import ./pacer { ByteTotal, Pacer, Rate }
 import ./trials { Trials }
 import ./wire { Echo }
 
@@ -53,15 +54,19 @@ fn Fit.pace(self, sound_need: Rate) -> Rate {
 }
 
 fn Fit.free_at(self, sound_need: Rate) -> Duration {
-  @last_start + link.time_to_send(@last_size, @pace(sound_need))
+  @last_start + pacer.time_to_send(@last_size, @pace(sound_need))
 }
 
 // The link as it is for packets that keep to this pace, as well as to the caller's rate.
 pub fn Fit.narrow(self, whole: Link, sound_need: Rate) -> Link {
-  whole.slowed(@pace(sound_need), @free_at(sound_need))
+  Link {
+    ..whole,
+    rate: min(whole.rate, @pace(sound_need)),
+    free_at: max(whole.free_at, @free_at(sound_need)),
+  }
 }
 
-pub fn Fit.occupy(edit self, whole: Link, bytes: ByteTotal, now: Duration, sound_need: Rate) {
+pub fn Fit.occupy(edit self, whole: Pacer, bytes: ByteTotal, now: Duration, sound_need: Rate) {
   @last_start = @free_at(sound_need).clamp(whole.earliest_start(now), now + max_debt)
   @last_size = bytes
   @trials.note_packet(bytes, whole.is_call_late(now), now)

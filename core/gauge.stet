@@ -1,6 +1,6 @@
 // Reads from one receiver's reports how much the link is delivering, and whether it's overloaded.
 // The reports are gathered into rounds, and each round gives a reading.
-import ./link { drift_divisor }
+import ./route { drift_divisor }
 import ./wire { Echo }
 
 const round_length = 100ms

@@ -1,7 +1,7 @@
 import ./media { Content, Limits, Serial, Stretch }
 
 // A packet takes 50 ms to arrive, and next to no time to send.
-fn fast_link() -> Link { Link.new(1 << 40, 100ms) }
+fn fast_link() -> Link { Link { rate: 1 << 40, transit: 50ms } }
 
 // Adds a frame and sends it all. Its first `lost` pieces are lost.
 fn Outbox.sent(
@@ -63,7 +63,7 @@ test "a repair isn't begun if its last packet would be late" {
   var outbox = pictures()
   outbox.sent(70ms, pieces: 3, lost: 3)
   outbox.sent(70ms, pieces: 3, lost: 1)
-  expect outbox.repairs(Link.new(120_000, 100ms)) == [1]
+  expect outbox.repairs(Link { rate: 120_000, transit: 50ms }) == [1]
 }
 
 test "a deadline doesn't count if its frame is doomed by another loss" {
@@ -132,7 +132,7 @@ fn first_sent(frames: [(Int, List<Serial>)]) -> Size? {
     _ = outbox.add(:picture, List.filled(912 - 3 * needs.size, u8(0)), deadline * 1ms, needs)
   }
 
-  planner.next_unsent(edit outbox, Link.new(100_000, 100ms), 0s)
+  planner.next_unsent(edit outbox, Link { rate: 100_000, transit: 50ms }, 0s)
 }
 
 test "an unsent frame that's predicted to be late gives way only if that saves another" {

@@ -3,8 +3,8 @@
 // The sender may be given any bytes as reports, so it can run first. The receiver then gets its
 // packets in any order, any number of times or never, at any times.
 import ./history { frame_of, has_needs_first, has_no_repeats, id_of, is_exact, plays }
-import ./link { Rate }
 import ./media { Delivery, Frame, Track }
+import ./pacer { Rate }
 import ./receiver { MissingSound, Receiver }
 import ./script { Original, Script, is_sound_in_order, stays_allowed }
 import ./sender { Options, Sender }

@@ -7,12 +7,14 @@ part dispatch, sender_specs
 import ./fit { Fit }
 import ./flights { Flight, Flights }
 import ./inbox { BadPacket }
-import ./link { Link, Rate }
+import ./link { Link }
 import ./media { Frame, FrameId, Limits, Track }
 import ./outbox { Counts, Refused }
+import ./pacer { Pacer, Rate }
 import ./peer { Peer }
 import ./planner { Planner, could_serve, is_timely_copy, timely_piece_could_serve }
 import ./policy { Price }
+import ./route { Route }
 import ./script { Script, end_of, is_sound_in_order }
 import ./speech { Speech }
 import ./stores { Stores }
@@ -42,7 +44,8 @@ pub unique type Sender {
   internal readonly session: u32,
   origin: MonotonicTime,
   stores: Stores,
-  link: Link,
+  pacer: Pacer,
+  route: Route,
   fit: Fit?,
   copy_delay: Duration?,
   peer: Peer = Peer.new(),
@@ -76,7 +79,7 @@ pub fn Sender.new(
 ) -> Sender {
   claim result.limits == options.limits
   claim result.copy_delay == options.sound_copy_delay
-  claim result.link.rate == rate and (result.fit is not none) == options.fitting
+  claim result.pacer.rate == rate and (result.fit is not none) == options.fitting
   claim result.session == session
     and result.script() == Script { sound: [], pictures: [], spoken_until: 0s, is_closed: false }
 
@@ -90,7 +93,8 @@ pub fn Sender.new(
     session,
     origin: now,
     stores: Stores.new(limits),
-    link: Link.new(rate, options.assumed_round_trip),
+    pacer: Pacer.new(rate),
+    route: Route.new(options.assumed_round_trip),
     fit: if options.fitting { Fit.new(rate) } else { none },
     copy_delay: options.sound_copy_delay,
     flights: Flights.new(2 * sendings * max_pieces),
@@ -102,11 +106,12 @@ pub fn Sender.new(
 // The link at the pace that the track's next packet has to keep to. Fitting doesn't hold back sound
 // that's new or is known to be lost.
 fn Sender.link_for(self, track: Track) -> Link {
-  fitted = @fit else return @link
+  whole = Link { rate: @pacer.rate, free_at: @pacer.free_at, transit: @route.transit() }
+  fitted = @fit else return whole
   if track is :sound and @stores.sound.has_sure_work() {
-    @link
+    whole
   } else {
-    fitted.narrow(@link, @speech.need())
+    fitted.narrow(whole, @speech.need())
   }
 }
 
@@ -201,11 +206,12 @@ pub fn Sender.picture_allowance(
 ) -> Size {
   if @phase is not :open { return 0 }
   allowance.picture_allowance(
-    @stores.sound,
-    @stores.pictures,
+    @stores,
     @speech,
     @copy_delay is not none,
     @link_for(:picture),
+    @route,
+    @pacer,
     now - @origin,
     deadline - @origin,
     max_needs,
@@ -217,7 +223,7 @@ pub fn Sender.picture_allowance(
 pub fn Sender.next_packet(edit self, now: MonotonicTime) -> edit [u8]? {
   @notice_losses(now - @origin)
   has_packet = @write_packet(now - @origin)
-  @link.expect_call(@next_work_at(), now - @origin)
+  @pacer.expect_call(@next_work_at(), now - @origin)
   if not has_packet { return none }
   @packet[..]
 }
@@ -226,7 +232,7 @@ fn Sender.notice_losses(edit self, now: Duration) {
   claim @stores.sound.has_nothing_more_unsent(old @stores.sound)
     and @stores.pictures.has_nothing_more_unsent(old @stores.pictures)
 
-  @flights.judge(now, @link.patience(), lost => @stores.record(lost, false))
+  @flights.judge(now, @route.patience(), lost => @stores.record(lost, false))
   @flights.find_gaps(lost => @stores.of(lost.track).record_gap(lost.frame))
   @stores.sound.note_time(now)
   if @flights.are_reports_missing() and edit @fit is some(fitted) { fitted.note_silence(now) }
@@ -247,7 +253,7 @@ fn Sender.next_status_at(self) -> Duration {
 // One from a receiver that has since been replaced is ignored.
 pub fn Sender.receive(edit self, packet: [u8], now: MonotonicTime) fails BadPacket {
   claim @script() == (old self).script()
-  claim @link.rate == old @link.rate and @link.free_at == old @link.free_at
+  claim @pacer.rate == old @pacer.rate and @pacer.free_at == old @pacer.free_at
 
   time = now - @origin
   decoded = wire.decode(packet, @session) catch _ { fail BadPacket.damaged }
@@ -261,14 +267,14 @@ pub fn Sender.receive(edit self, packet: [u8], now: MonotonicTime) fails BadPack
     :current => {}
     :predecessor => return
     :successor => {
-      @link.forget_receiver()
+      @route.forget_receiver()
       if edit @fit is some(fitted) { fitted.forget_receiver() }
       @stores.sound.forget_receiver()
       @stores.pictures.forget_receiver()
     }
   }
 
-  @link.measure(report.echo, time)
+  @route.measure(report.echo, time)
   @flights.note_report()
   newest_before = @flights.newest_arrived
   for run in report.runs {
@@ -280,13 +286,13 @@ pub fn Sender.receive(edit self, packet: [u8], now: MonotonicTime) fails BadPack
 
   if edit @fit is some(fitted) {
     fitted.note_expected(@flights.newest_arrived - newest_before)
-    fitted.note_report(report.echo, time, @link.rate)
+    fitted.note_report(report.echo, time, @pacer.rate)
   }
 
   @stores.sound.release()
   @stores.pictures.release()
   if report.has_ended and @phase is :ending { @phase = :finished }
-  @link.expect_call(@next_work_at(), time)
+  @pacer.expect_call(@next_work_at(), time)
 }
 
 // When to call `next_packet` again if nothing else happens, or none once the sender has finished.
@@ -296,7 +302,7 @@ pub fn Sender.wake_at(self) -> MonotonicTime? {
 }
 
 fn Sender.next_work_at(self) -> Duration {
-  var sending = if @is_drained() { @link.free_at } else { max(@link.free_at, @next_status_at()) }
+  var sending = if @is_drained() { @pacer.free_at } else { max(@pacer.free_at, @next_status_at()) }
   for track in Track.all {
     if @stores.of(track).has_work() { sending = min(sending, @link_for(track).free_at) }
   }
@@ -305,34 +311,34 @@ fn Sender.next_work_at(self) -> Duration {
     sending = min(sending, max(first.sent_at + delay, @paced_link().free_at))
   }
 
-  min(sending, @flights.next_judgment(@link.patience()) else sending)
+  min(sending, @flights.next_judgment(@route.patience()) else sending)
 }
 
 // The sender never goes faster than this, and only goes slower if it's fitting. A higher rate takes
 // effect at once, at least for sound, so ask `wake_at` again.
 pub fn Sender.set_rate(edit self, rate: Rate) {
-  claim @link.rate == rate
+  claim @pacer.rate == rate
 
-  was_free_at = @link.free_at
-  @link.set_rate(rate)
-  if @link.free_at < was_free_at {
-    @status_due = min(@status_due, @link.free_at + status_interval)
+  was_free_at = @pacer.free_at
+  @pacer.set_rate(rate)
+  if @pacer.free_at < was_free_at {
+    @status_due = min(@status_due, @pacer.free_at + status_interval)
   }
 }
 
 // How many bytes a second the link is thought to carry, up to the caller's rate. With fitting off,
 // it's that rate.
 pub fn Sender.estimated_rate(self) -> Rate {
-  claim min(@speech.need(), @link.rate) <= result <= @link.rate
-  claim if @fit is none { result == @link.rate }
+  claim min(@speech.need(), @pacer.rate) <= result <= @pacer.rate
+  claim if @fit is none { result == @pacer.rate }
 
   @link_for(:picture).rate
 }
 
-pub fn Sender.round_trip(self) -> Duration { @link.round_trip }
+pub fn Sender.round_trip(self) -> Duration { @route.round_trip }
 
 // How long a packet is predicted to take to reach the receiver.
-pub fn Sender.transit(self) -> Duration { @link.transit() }
+pub fn Sender.transit(self) -> Duration { @route.transit() }
 
 pub fn Sender.counts(self, track: Track) -> Counts { @stores.of(track).counts }
 

@@ -13,7 +13,7 @@ internal spec fn Sender.script(self) -> Script {
 
 internal spec fn Sender.elapsed(self, time: MonotonicTime) -> Duration { time - @origin }
 
-internal spec fn Sender.pacing(self) -> Link { @link }
+internal spec fn Sender.pacing(self) -> Pacer { @pacer }
 
 // Whether the packet that was just written is a first sending, or is predicted to serve a deadline.
 // Either way, its piece can't have another first sending.

@@ -1,6 +1,6 @@
 // How much of the link the sound needs, going by the frames that were given lately.
-import ./link { Rate }
 import ./media { ByteCount, PacketSize, Stretch }
+import ./pacer { Rate }
 import ./wire
 
 // These are a little more than is usual. A header's limit is so much more that, for short words, it

@@ -1,7 +1,7 @@
 // Works out what a sender has waiting, from the packets that it sends and the reports that it gets.
 // It shares only the estimate of how long to wait for a report with the code that it checks.
 import mediarepair { FrameId, Sender }
-import ../core/link { Link }
+import ../core/route { Route }
 import ../core/wire { Header, Label, Report }
 
 // In the order that they have to go.
@@ -21,7 +21,7 @@ data Sending {
 
 pub type Backlog {
   copy_delay: Duration?,
-  link: Link = Link.new(1, 100ms),
+  route: Route = Route.new(100ms),
   partly_unsent: Set<FrameId> = Set(),
   ever_sent: Set<PieceId> = Set(),
   // The latest sending of each piece that no report has confirmed.
@@ -64,11 +64,11 @@ pub fn Backlog.note_piece(edit self, header: Header, label: Label) -> Work {
   work
 }
 
-pub fn Backlog.note_new_receiver(edit self) { @link = Link.new(1, 100ms) }
+pub fn Backlog.note_new_receiver(edit self) { @route = Route.new(100ms) }
 
 pub fn Backlog.note_report(edit self, report: Report, now: Duration) {
   @note_time(now)
-  @link.measure(report.echo, now)
+  @route.measure(report.echo, now)
   for run in report.runs {
     @newest_reported = max(@newest_reported, run.last)
     for number in run.first..=run.last {
@@ -79,7 +79,7 @@ pub fn Backlog.note_report(edit self, report: Report, now: Duration) {
 
 // Marks the pieces that have run out of time before any report could say that they were lost.
 fn Backlog.note_time(edit self, now: Duration) {
-  wait = @link.patience().unanswered
+  wait = @route.patience().unanswered
   for _, edit sending in @unconfirmed {
     if sending.packet_number > @newest_reported and now >= sending.sent_at + wait {
       sending.went_unanswered = true
@@ -93,13 +93,13 @@ pub fn Backlog.review_copies(edit self, now: Duration, is_in_time: fn(FrameId, I
   if @copy_delay is none { return }
   for (id, _), edit sending in @unconfirmed {
     due = sending.copy_due else continue
-    if sending.is_lost(now, @link, @newest_reported) { sending.copy_due = none }
+    if sending.is_lost(now, @route, @newest_reported) { sending.copy_due = none }
     if now >= due and not is_in_time(id, sending.size_limit) { sending.copy_may_be_late = true }
   }
 }
 
-fn Sending.is_lost(self, now: Duration, link: Link, newest_reported: Int) -> Bool {
-  patience = link.patience()
+fn Sending.is_lost(self, now: Duration, route: Route, newest_reported: Int) -> Bool {
+  patience = route.patience()
   wait = if @packet_number < newest_reported { patience.overtaken } else { patience.unanswered }
   now >= @sent_at + wait
 }
@@ -117,7 +117,7 @@ pub fn Backlog.waiting(edit self, sender: Sender, now: Duration) -> Set<Work> {
   var kinds = Set<Work>()
   for id in @partly_unsent { kinds.add(first_sending_of(id)) }
   for (id, _), sending in @unconfirmed {
-    if sending.is_lost(now, @link, @newest_reported) { kinds.add(repair_of(id)) }
+    if sending.is_lost(now, @route, @newest_reported) { kinds.add(repair_of(id)) }
     if sending.copy_due is some(due) and now >= due and not sending.copy_may_be_late {
       kinds.add(:sound_copy)
     }

@@ -117,7 +117,7 @@ test "the planner agrees with the plain version" (drawing: Drawing, track: Track
     for index in 0..frames[number].lost { outbox.record(number, index, false) }
   }
 
-  link = Link.new((piece_size + 88) * 1000, 2ms)
+  link = Link { rate: (piece_size + 88) * 1000, transit: 1ms }
   var planner = Planner.new(price)
   loop {
     expected = plain_repair(edit frames, track)
