@@ -1,7 +1,7 @@
 // How large the next picture may be.
+import ./alarm { Alarm }
 import ./link { Link }
 import ./outbox { allows_needs, cost_of }
-import ./pacer { Pacer }
 import ./route { Route }
 import ./speech { Speech }
 import ./stores { Stores }
@@ -15,7 +15,7 @@ pub fn picture_allowance(
   has_copies: Bool,
   link: Link,
   route: Route,
-  pacer: Pacer,
+  alarm: Alarm,
   now: Duration,
   deadline: Duration,
   max_needs: u16,
@@ -53,7 +53,7 @@ pub fn picture_allowance(
   storable = pictures.largest_storable(max_needs)
   timely = pictures.largest_within(sendable - ahead, max_needs)
 
-  sending_time = first_sending_time(time, route) + pacer.time_owed(link.free_at, now)
+  sending_time = first_sending_time(time, route) + alarm.time_owed(link.free_at, now)
   prudent = pictures.largest_within(bytes_in(sending_time, spare_rate) - ahead, 1)
   min(min(storable, timely), prudent)
 }

@@ -17,7 +17,7 @@ fn Sender.write_packet(edit self, now: Duration) -> Bool {
   // Whatever fitting does, each packet waits for the last to leave at the caller's rate.
   claim @pacer.rate == old @pacer.rate
   claim if result {
-    @pacer.has_taken(@packet.size, old @pacer, now)
+    @has_taken(@packet.size, old self, now)
   } else {
     @pacer.free_at == old @pacer.free_at
   }
@@ -56,8 +56,10 @@ fn Sender.write_status(edit self, now: Duration) {
 }
 
 fn Sender.occupy_link(edit self, now: Duration) {
-  @pacer.occupy(@packet.size, now)
-  if edit @fit is some(fitted) { fitted.occupy(@pacer, @packet.size, now, @speech.need()) }
+  claim if now >= old @pacer.free_at { @has_taken(@packet.size, old self, now) }
+
+  @pacer.occupy(@packet.size, @alarm.earliest_start(now))
+  if edit @fit is some(fitted) { fitted.occupy(@alarm, @packet.size, now, @speech.need()) }
 }
 
 // All sound goes before any picture, and its copies go last.
@@ -65,9 +67,9 @@ fn Sender.write_next_piece(edit self, now: Duration) -> Bool {
   claim if result { @is_packet_timely(old self, now) }
   claim if result { @is_packet_in_turn(old self, now) }
   claim if result {
-    @pacer.has_taken(@packet.size, old @pacer, now)
+    @has_taken(@packet.size, old self, now)
   } else {
-    @pacer == old @pacer and @route == old @route
+    @pacer == old @pacer and @alarm == old @alarm and @route == old @route
   }
 
   if now < @link_for(:sound).free_at { return false }
@@ -100,7 +102,7 @@ fn Sender.write_copy(edit self, now: Duration) -> Bool {
       and @is_copy_in_turn(old self, label.number, now)
   }
 
-  claim if result { @pacer.has_taken(@packet.size, old @pacer, now) }
+  claim if result { @has_taken(@packet.size, old self, now) }
   claim if not result {
     @has_only_sought_copies(old self) and @stores.sound.is_idle()
   }
@@ -159,9 +161,9 @@ fn Sender.write_piece_of(edit self, track: Track, now: Duration) -> Bool {
   }
 
   claim if result {
-    @pacer.has_taken(@packet.size, old @pacer, now)
+    @has_taken(@packet.size, old self, now)
   } else {
-    @pacer == old @pacer and @route == old @route
+    @pacer == old @pacer and @alarm == old @alarm and @route == old @route
   }
 
   paced = @link_for(track)
@@ -193,7 +195,7 @@ fn Sender.write_piece(edit self, track: Track, number: Int, index: Int, now: Dur
   proved require @stores.of(track).has_piece(number, index) and now >= @pacer.free_at
   claim @script() == (old self).script() and @stores.of(track).has_nothing_more_unsent(before)
   claim every other: Int { @stores.of(track).is_kept(other) == before.is_kept(other) }
-  claim @pacer.has_taken(@packet.size, old @pacer, now)
+  claim @has_taken(@packet.size, old self, now)
   claim @packet.size <= before.frames[number - before.floor].label.max_packet_size()
   claim wire.decode(@packet, @session) is :piece(header, label, bytes)
     and label.content.track() == track

@@ -1,4 +1,5 @@
 // Finds the pace that the link carries, and says when the packets so far will have left at it.
+import ./alarm { Alarm }
 import ./flights { Flight }
 import ./gauge { Gauge, Reading }
 import ./link { Link }
@@ -21,6 +22,10 @@ const max_debt = 500ms
 // the pace is little more than the sound needs.
 const long_silence = 500ms
 
+// A caller may give any Int as its rate, but `grow` multiplies the target, which would then
+// overflow. So the target starts no higher than this, which no link comes near.
+const unlimited = 1 << 48
+
 pub type Fit {
   gauge: Gauge = Gauge.new(),
   trials: Trials = Trials.new(),
@@ -33,12 +38,14 @@ pub type Fit {
   last_heard_at: Duration = 0s,
   // How long it's been since then, if reports are missing.
   silence: Duration? = none,
-  // When the last packet began to leave at this pace, and its size.
-  last_start: Duration = 0s,
-  last_size: ByteTotal = 0,
+  // Its rate is the pace when the last packet went. The pace changes all the time, so it's retimed
+  // before each use.
+  pacer: Pacer,
 }
 
-pub fn Fit.new(ceiling: Rate) -> Fit { Fit { target: min(ceiling, 1 << 48) } }
+pub fn Fit.new(ceiling: Rate) -> Fit {
+  Fit { target: min(ceiling, unlimited), pacer: Pacer.new(ceiling) }
+}
 
 fn Fit.pace(self, sound_need: Rate) -> Rate {
   var carried = min(@target, @trials.fastest else @target)
@@ -53,23 +60,16 @@ fn Fit.pace(self, sound_need: Rate) -> Rate {
   max(carried, sound_need)
 }
 
-fn Fit.free_at(self, sound_need: Rate) -> Duration {
-  @last_start + pacer.time_to_send(@last_size, @pace(sound_need))
-}
-
 // The link as it is for packets that keep to this pace, as well as to the caller's rate.
 pub fn Fit.narrow(self, whole: Link, sound_need: Rate) -> Link {
-  Link {
-    ..whole,
-    rate: min(whole.rate, @pace(sound_need)),
-    free_at: max(whole.free_at, @free_at(sound_need)),
-  }
+  paced = @pacer.retimed(@pace(sound_need))
+  Link { ..whole, rate: min(whole.rate, paced.rate), free_at: max(whole.free_at, paced.free_at) }
 }
 
-pub fn Fit.occupy(edit self, whole: Pacer, bytes: ByteTotal, now: Duration, sound_need: Rate) {
-  @last_start = @free_at(sound_need).clamp(whole.earliest_start(now), now + max_debt)
-  @last_size = bytes
-  @trials.note_packet(bytes, whole.is_call_late(now), now)
+pub fn Fit.occupy(edit self, alarm: Alarm, bytes: ByteTotal, now: Duration, sound_need: Rate) {
+  @pacer = @pacer.retimed(@pace(sound_need))
+  @pacer.occupy(bytes, alarm.earliest_start(now), latest: now + max_debt)
+  @trials.note_packet(bytes, alarm.is_call_late(now), now)
 }
 
 pub fn Fit.next_probe_at(self) -> Duration? { @trials.next_probe_at() }

@@ -4,6 +4,7 @@
 // sender_specs.stet has what only proofs use.
 part dispatch, sender_specs
 
+import ./alarm { Alarm }
 import ./fit { Fit }
 import ./flights { Flight, Flights }
 import ./inbox { BadPacket }
@@ -45,6 +46,7 @@ pub unique type Sender {
   origin: MonotonicTime,
   stores: Stores,
   pacer: Pacer,
+  alarm: Alarm = Alarm.new(),
   route: Route,
   fit: Fit?,
   copy_delay: Duration?,
@@ -68,6 +70,7 @@ pub unique type Sender {
   claim @stores.sound.track is :sound and @stores.pictures.track is :picture
   claim is_sound_in_order(@stores.sound.given) and @sound_sent_until == @script().sound_end()
   claim @sound_sent_until <= @spoken_until
+  claim @pacer.free_at >= 0s and @pacer.last_start >= 0s
   claim if @phase is :ending { @stores.sound.frames.size == 0 }
 
 // Both ends need the same session number and limits. Choose a new number for each sender.
@@ -211,7 +214,7 @@ pub fn Sender.picture_allowance(
     @copy_delay is not none,
     @link_for(:picture),
     @route,
-    @pacer,
+    @alarm,
     now - @origin,
     deadline - @origin,
     max_needs,
@@ -223,7 +226,7 @@ pub fn Sender.picture_allowance(
 pub fn Sender.next_packet(edit self, now: MonotonicTime) -> edit [u8]? {
   @notice_losses(now - @origin)
   has_packet = @write_packet(now - @origin)
-  @pacer.expect_call(@next_work_at(), now - @origin)
+  @alarm.expect_call(@next_work_at(), now - @origin)
   if not has_packet { return none }
   @packet[..]
 }
@@ -292,7 +295,7 @@ pub fn Sender.receive(edit self, packet: [u8], now: MonotonicTime) fails BadPack
   @stores.sound.release()
   @stores.pictures.release()
   if report.has_ended and @phase is :ending { @phase = :finished }
-  @pacer.expect_call(@next_work_at(), time)
+  @alarm.expect_call(@next_work_at(), time)
 }
 
 // When to call `next_packet` again if nothing else happens, or none once the sender has finished.

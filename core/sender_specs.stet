@@ -45,6 +45,17 @@ spec fn Sender.is_copy_in_turn(self, before: Sender, number: Int, now: Duration)
     and could_serve(@stores.sound, number, @packet.size, paced, now)
 }
 
+// Whether a packet of this size went only once the link was free, and now holds it for as long as
+// the rate calls for. It may catch up by 2 ms, or by 50 ms if the call was late. The longest
+// Duration stands for forever.
+pub spec fn Sender.has_taken(self, bytes: Int, before: Sender, now: Duration) -> Bool {
+  catch_up = if before.alarm.call_due is some(time) and time < now { 50ms } else { 2ms }
+  held_for = @pacer.free_at.micros() - max(before.pacer.free_at, now - catch_up).micros()
+  now >= before.pacer.free_at
+    and @pacer.rate == before.pacer.rate
+    and (@pacer.free_at.micros() == 1 << 60 or bytes * 1_000_000 <= held_for * @pacer.rate)
+}
+
 // Whether nothing has changed but what a search for a copy may change.
 spec fn Sender.has_only_sought_copies(self, before: Sender) -> Bool {
   identical(self, Sender { ..before, stores: @stores, flights: @flights, planner: @planner })
