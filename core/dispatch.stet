@@ -23,9 +23,9 @@ fn Sender.write_packet(edit self, now: Duration) -> Bool {
   }
 
   if @phase is :finished or now < @pacer.free_at { return false }
-  if now < @status_due and not @is_drained() {
+  if now < @statuses.steady_due and not @is_drained() {
     if @write_next_piece(now) { return true }
-    if now < @next_status_at() { return false }
+    if now < @statuses.next_at() { return false }
   }
 
   @write_status(now)
@@ -38,7 +38,7 @@ fn Sender.write_status(edit self, now: Duration) {
 
   if @is_drained() { @phase = :ending }
   has_ended = @phase is :ending
-  sent_at = if @fit is some(fitted) { fitted.status_date(now) } else { now }
+  sent_at = @statuses.date(now)
   wire.put_status(edit @packet, @session, Status {
     sent_at,
     sound_floor: @stores.sound.floor,
@@ -49,10 +49,7 @@ fn Sender.write_status(edit self, now: Duration) {
   })
 
   @occupy_link(now)
-  if edit @fit is some(fitted) { fitted.note_status(sent_at) }
-
-  // Counting from when the link is free leaves room for frames at any rate.
-  @status_due = max(now, @pacer.free_at) + status_interval
+  @statuses.note_status(sent_at, max(now, @pacer.free_at))
 }
 
 fn Sender.occupy_link(edit self, now: Duration) {
@@ -60,6 +57,7 @@ fn Sender.occupy_link(edit self, now: Duration) {
 
   @pacer.occupy(@packet.size, @alarm.earliest_start(now))
   if edit @fit is some(fitted) { fitted.occupy(@alarm, @packet.size, now, @speech.need()) }
+  @statuses.note_packet(@packet.size, @alarm, now)
 }
 
 // All sound goes before any picture, and its copies go last.

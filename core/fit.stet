@@ -4,6 +4,7 @@ import ./flights { Flight }
 import ./gauge { Gauge, Reading }
 import ./link { Link }
 import ./pacer { ByteTotal, Pacer, Rate }
+import ./statuses { Statuses }
 import ./trials { Trials }
 import ./wire { Echo }
 
@@ -69,14 +70,7 @@ pub fn Fit.narrow(self, whole: Link, sound_need: Rate) -> Link {
 pub fn Fit.occupy(edit self, alarm: Alarm, bytes: ByteTotal, now: Duration, sound_need: Rate) {
   @pacer = @pacer.retimed(@pace(sound_need))
   @pacer.occupy(bytes, alarm.earliest_start(now), latest: now + max_debt)
-  @trials.note_packet(bytes, alarm.is_call_late(now), now)
 }
-
-pub fn Fit.next_probe_at(self) -> Duration? { @trials.next_probe_at() }
-
-pub fn Fit.status_date(self, now: Duration) -> Duration { @trials.status_date(now) }
-
-pub fn Fit.note_status(edit self, sent_at: Duration) { @trials.note_status(sent_at) }
 
 pub fn Fit.note_arrival(edit self, flight: Flight) {
   @gauge.note_arrival(flight.size)
@@ -90,7 +84,14 @@ pub fn Fit.note_silence(edit self, now: Duration) { @silence = now - @last_heard
 // A new receiver has another clock, but it's most likely on the same link.
 pub fn Fit.forget_receiver(edit self) { @gauge = Gauge.new() }
 
-pub fn Fit.note_report(edit self, echo: Echo, now: Duration, ceiling: Rate) {
+// A report may begin a probe, or end one.
+pub fn Fit.note_report(
+  edit self,
+  edit statuses: Statuses,
+  echo: Echo,
+  now: Duration,
+  ceiling: Rate,
+) {
   @last_heard_at = now
   @silence = none
   if @gauge.note_report(echo, now) is some(reading) {
@@ -100,11 +101,12 @@ pub fn Fit.note_report(edit self, echo: Echo, now: Duration, ceiling: Rate) {
       @back_off(reading)
     } else {
       @grow(ceiling)
-      @trials.probe_if_due(now)
+      @trials.probe_if_due(edit statuses, now)
     }
   }
 
-  @trials.note_report(echo.sent_at, @gauge.cleared_at(echo), @reading, now)
+  probe = statuses.take_answered_probe(echo.sent_at)
+  @trials.note_report(probe, @gauge.cleared_at(echo), @reading, now)
 }
 
 fn Fit.back_off(edit self, reading: Reading) {

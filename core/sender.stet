@@ -18,12 +18,10 @@ import ./policy { Price }
 import ./route { Route }
 import ./script { Script, end_of, is_sound_in_order }
 import ./speech { Speech }
+import ./statuses { Statuses }
 import ./stores { Stores }
 import ./wire { Header, Status }
 import ./allowance
-import ./trials
-
-const status_interval = 100ms
 
 pub data Options {
   limits: Limits = Limits {},
@@ -57,7 +55,7 @@ pub unique type Sender {
   sound_sent_until: Duration = 0s,
   // The latest end of any sound that was given before the close, even if it was refused.
   spoken_until: Duration = 0s,
-  status_due: Duration = 0s,
+  statuses: Statuses = Statuses.new(),
   phase: Phase = :open,
   packet: List<u8> = [],
   limits: ProofOnly<Limits>,
@@ -243,15 +241,6 @@ fn Sender.notice_losses(edit self, now: Duration) {
 
 fn Sender.is_drained(self) -> Bool { @phase is :closed and @stores.are_empty() }
 
-// A probe's statuses come sooner than the usual one, but they wait for any piece that can go.
-fn Sender.next_status_at(self) -> Duration {
-  if @fit is some(fitted) and fitted.next_probe_at() is some(time) {
-    min(time, @status_due)
-  } else {
-    @status_due
-  }
-}
-
 // Takes a packet from the receiver. One that's refused changes nothing, so it's safe to carry on.
 // One from a receiver that has since been replaced is ignored.
 pub fn Sender.receive(edit self, packet: [u8], now: MonotonicTime) fails BadPacket {
@@ -261,7 +250,7 @@ pub fn Sender.receive(edit self, packet: [u8], now: MonotonicTime) fails BadPack
   time = now - @origin
   decoded = wire.decode(packet, @session) catch _ { fail BadPacket.damaged }
   :report(report) = decoded else fail BadPacket.inconsistent
-  is_possible = 0s <= report.echo.sent_at <= time + trials.tick
+  is_possible = 0s <= report.echo.sent_at <= statuses.latest_date(time)
     and report.echo.held_for >= 0s
     and report.runs.all(run => run.last < @flights.next_number())
   if not is_possible { fail BadPacket.inconsistent }
@@ -289,7 +278,7 @@ pub fn Sender.receive(edit self, packet: [u8], now: MonotonicTime) fails BadPack
 
   if edit @fit is some(fitted) {
     fitted.note_expected(@flights.newest_arrived - newest_before)
-    fitted.note_report(report.echo, time, @pacer.rate)
+    fitted.note_report(edit @statuses, report.echo, time, @pacer.rate)
   }
 
   @stores.sound.release()
@@ -305,7 +294,12 @@ pub fn Sender.wake_at(self) -> MonotonicTime? {
 }
 
 fn Sender.next_work_at(self) -> Duration {
-  var sending = if @is_drained() { @pacer.free_at } else { max(@pacer.free_at, @next_status_at()) }
+  var sending = if @is_drained() {
+    @pacer.free_at
+  } else {
+    max(@pacer.free_at, @statuses.next_at())
+  }
+
   for track in Track.all {
     if @stores.of(track).has_work() { sending = min(sending, @link_for(track).free_at) }
   }
@@ -324,9 +318,7 @@ pub fn Sender.set_rate(edit self, rate: Rate) {
 
   was_free_at = @pacer.free_at
   @pacer.set_rate(rate)
-  if @pacer.free_at < was_free_at {
-    @status_due = min(@status_due, @pacer.free_at + status_interval)
-  }
+  if @pacer.free_at < was_free_at { @statuses.hasten(@pacer.free_at) }
 }
 
 // How many bytes a second the link is thought to carry, up to the caller's rate. With fitting off,

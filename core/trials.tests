@@ -3,7 +3,7 @@ import ./media { Track }
 // A packet is sent at a time, and is held up by so much.
 fn Trials.time(edit self, track: Track, size: Size, sent_at: Duration, held_up: Duration) {
   @note_arrival(Flight { track, frame: 0, index: 0, size, sent_at })
-  @note_report(sent_at, sent_at + held_up, Reading {}, sent_at + held_up + 60ms)
+  @note_report(none, sent_at + held_up, Reading {}, sent_at + held_up + 60ms)
 }
 
 test "the best trial counts, until it's old" {
@@ -18,22 +18,22 @@ test "the best trial counts, until it's old" {
 }
 
 test "a probe stands in for pictures after a second, and ends when its last status is echoed" {
-  var trials = Trials.new()
+  var trials = Trials.new(), statuses = Statuses.new()
   trials.time(:picture, 1000, 0s, 98ms)
-  trials.probe_if_due(1s)
-  expect trials.next_probe_at() is none
+  trials.probe_if_due(edit statuses, 1s)
+  expect statuses.next_probe_at() is none
 
-  trials.probe_if_due(2s)
+  trials.probe_if_due(edit statuses, 2s)
   var times = List<Duration>()
-  while trials.next_probe_at() is some(time) {
-    trials.note_status(time)
+  while statuses.next_probe_at() is some(time) {
+    statuses.note_status(time, time)
     times.push(time)
   }
 
   expect times == List.filled(15, 2s) + [2s + 1us]
-  trials.note_report(2s, 2s, Reading {}, 2.06s)
+  trials.note_report(statuses.take_answered_probe(2s), 2s, Reading {}, 2.06s)
   expect trials.fastest == 8750
-  trials.note_report(2s + 1us, 2.008s, Reading {}, 2.07s)
+  trials.note_report(statuses.take_answered_probe(2s + 1us), 2.008s, Reading {}, 2.07s)
   expect trials.fastest == 67_200
 }
 
@@ -43,6 +43,6 @@ test "a report that ends a long silence shows nothing of the link as it is now" 
     trials.note_arrival(Flight { track: :picture, frame: 0, index: 0, size: 1000, sent_at: 0s })
   }
 
-  trials.note_report(10s, 10s, Reading {}, 10.06s)
+  trials.note_report(none, 10s, Reading {}, 10.06s)
   expect trials.fastest == 0
 }
