@@ -1,6 +1,6 @@
 // Finds the pace that the link carries, and says when the packets so far will have left at it.
 import ./alarm { Alarm }
-import ./flights { Flight }
+import ./flights { Confirmed }
 import ./gauge { Gauge, Reading }
 import ./link { Link }
 import ./pacer { ByteTotal, Pacer, Rate }
@@ -72,13 +72,6 @@ pub fn Fit.occupy(edit self, alarm: Alarm, bytes: ByteTotal, now: Duration, soun
   @pacer.occupy(bytes, alarm.earliest_start(now), latest: now + max_debt)
 }
 
-pub fn Fit.note_arrival(edit self, flight: Flight) {
-  @gauge.note_arrival(flight.size)
-  @trials.note_arrival(flight)
-}
-
-pub fn Fit.note_expected(edit self, count: Size) { @gauge.note_expected(count) }
-
 pub fn Fit.note_silence(edit self, now: Duration) { @silence = now - @last_heard_at }
 
 // A new receiver has another clock, but it's most likely on the same link.
@@ -88,13 +81,14 @@ pub fn Fit.forget_receiver(edit self) { @gauge = Gauge.new() }
 pub fn Fit.note_report(
   edit self,
   edit statuses: Statuses,
+  confirmed: Confirmed,
   echo: Echo,
   now: Duration,
   ceiling: Rate,
 ) {
   @last_heard_at = now
   @silence = none
-  if @gauge.note_report(echo, now) is some(reading) {
+  if @gauge.note_report(confirmed, echo, now) is some(reading) {
     @reading = reading
     has_queue = reading.queue > reading.jitter.clamp(least_jitter, most_jitter)
     if has_queue or reading.has_crept or reading.is_lossy {
@@ -106,7 +100,7 @@ pub fn Fit.note_report(
   }
 
   probe = statuses.take_answered_probe(echo.sent_at)
-  @trials.note_report(probe, @gauge.cleared_at(echo), @reading, now)
+  @trials.note_report(confirmed, probe, @gauge.cleared_at(echo), @reading, now)
 }
 
 fn Fit.back_off(edit self, reading: Reading) {

@@ -1,5 +1,6 @@
 // The packets that were sent lately, and the decision that one is lost. A resent piece goes in a
 // packet with a new number, so a report says which sending arrived.
+import ./burst { Burst, extend }
 import ./media { Serial, Track }
 import ./wire { Run }
 
@@ -7,6 +8,23 @@ pub data Flight { track: Track, frame: Serial, index: Int, size: Size, sent_at: 
 
 // How long after it was sent a packet is lost, if a later one has arrived and if none has.
 pub data Patience { overtaken: Duration, unanswered: Duration }
+
+// The packets that one report is the first to confirm.
+pub data Confirmed {
+  count: Size = 0,
+  burst: Burst? = none,
+  largest_picture_packet: Size = 0,
+  // How many more packets should have arrived by now, since they or later ones have.
+  expected: Size = 0,
+}
+
+pub fn Confirmed.add(edit self, flight: Flight) {
+  @count += 1
+  @burst = extend(@burst, flight.size, flight.sent_at)
+  if flight.track is :picture {
+    @largest_picture_packet = max(@largest_picture_packet, flight.size)
+  }
+}
 
 type Entry { flight: Flight, has_arrived: Bool = false, has_copy: Bool = false }
 
@@ -27,7 +45,7 @@ pub type Flights {
   // The first packet that was sent after the latest report came.
   first_since_report: Int = 0,
   newest_lost: Int = -1,
-  pub readonly newest_arrived: Int = -1,
+  newest_arrived: Int = -1,
 } where capacity > 0
   claim @log.size <= @capacity
 
@@ -60,8 +78,23 @@ pub fn Flights.add(edit self, flight: Flight) -> Flight? {
   lost
 }
 
-// Calls `on_arrival` for each packet in the run that wasn't yet known to have arrived.
-pub fn Flights.confirm(edit self, run: Run, on_arrival: fn(Flight)) {
+// Takes a report's runs, and calls `on_arrival` for each packet that wasn't yet known to have
+// arrived.
+pub fn Flights.read_report(edit self, runs: [Run], on_arrival: fn(Flight)) -> Confirmed {
+  @note_report()
+  newest_before = @newest_arrived
+  var confirmed = Confirmed {}
+  for run in runs {
+    @confirm(run, flight => {
+      confirmed.add(flight)
+      on_arrival(flight)
+    })
+  }
+
+  Confirmed { ..confirmed, expected: @newest_arrived - newest_before }
+}
+
+fn Flights.confirm(edit self, run: Run, on_arrival: fn(Flight)) {
   require run.last < @next_number()
 
   @newest_arrived = max(@newest_arrived, run.last)
@@ -125,7 +158,7 @@ pub fn Flights.seek_copy(edit self, awaits_copy: fn(Flight) -> Bool) -> Flight? 
 // Records that the packet which `seek_copy` found has been copied.
 pub fn Flights.note_copy(edit self) { @log[@copied_until - @oldest].has_copy = true }
 
-pub fn Flights.note_report(edit self) { @first_since_report = @next_number() }
+fn Flights.note_report(edit self) { @first_since_report = @next_number() }
 
 // Whether a packet has been sent and called lost since the latest report came.
 pub fn Flights.are_reports_missing(self) -> Bool { @newest_lost >= @first_since_report }

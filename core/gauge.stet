@@ -1,5 +1,6 @@
 // Reads from one receiver's reports how much the link is delivering, and whether it's overloaded.
 // The reports are gathered into rounds, and each round gives a reading.
+import ./flights { Confirmed }
 import ./route { drift_divisor }
 import ./wire { Echo }
 
@@ -54,15 +55,11 @@ pub type Gauge {
 
 pub fn Gauge.new() -> Gauge { Gauge {} }
 
-pub fn Gauge.note_arrival(edit self, size: Size) {
-  @tally.bytes += size
-  @tally.arrived += 1
-}
-
-pub fn Gauge.note_expected(edit self, count: Size) { @tally.expected += count }
-
-// Takes a report, after the arrivals that it told of. Returns a reading if it ends a round.
-pub fn Gauge.note_report(edit self, echo: Echo, now: Duration) -> Reading? {
+// Takes a report, and returns a reading if it ends a round.
+pub fn Gauge.note_report(edit self, confirmed: Confirmed, echo: Echo, now: Duration) -> Reading? {
+  @tally.bytes += confirmed.burst?.bytes else 0
+  @tally.arrived += confirmed.count
+  @tally.expected += confirmed.expected
   if @latest is none or @has_clock_jumped(echo, now) {
     latest = Latest {
       echo,

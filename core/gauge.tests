@@ -1,3 +1,5 @@
+import ./flights { Flight }
+
 // The last reading from packets of 1,000 bytes that are sent every 20 ms. Their reports take 30 ms,
 // and the receiver's clock is so far ahead. A packet with no delay is lost.
 fn Gauge.watch(
@@ -7,14 +9,15 @@ fn Gauge.watch(
   delay_at: fn(Duration) -> Duration?,
   ahead: Duration = 7h,
 ) -> Reading {
-  var last: Reading? = none
+  var last: Reading? = none, confirmed = Confirmed {}
   for tick in from / 20ms..until / 20ms {
     sent_at = tick * 20ms
-    @note_expected(1)
+    confirmed.expected += 1
     delay = delay_at(sent_at) else continue
-    @note_arrival(1000)
+    confirmed.add(Flight { track: :picture, frame: 0, index: 0, size: 1000, sent_at })
     echo = Echo { sent_at, arrived_at: sent_at + delay + ahead, held_for: 0s }
-    last = @note_report(echo, sent_at + delay + 30ms) else last
+    last = @note_report(confirmed, echo, sent_at + delay + 30ms) else last
+    confirmed = Confirmed {}
   }
 
   last else panic("there was time for a reading")
@@ -51,7 +54,7 @@ test "a queue that grows very slowly is noticed, and a clock that drifts isn't" 
   for tick in 0..1500 {
     sent_at = tick * 20ms
     echo = Echo { sent_at, arrived_at: sent_at + sent_at / divisor, held_for: 0s }
-    if gauge.note_report(echo, sent_at + 200ms)?.has_crept == true { noticed += 1 }
+    if gauge.note_report(Confirmed {}, echo, sent_at + 200ms)?.has_crept == true { noticed += 1 }
   }
 
   expect noticed == expected

@@ -267,18 +267,9 @@ pub fn Sender.receive(edit self, packet: [u8], now: MonotonicTime) fails BadPack
   }
 
   @route.measure(report.echo, time)
-  @flights.note_report()
-  newest_before = @flights.newest_arrived
-  for run in report.runs {
-    @flights.confirm(run, arrived => {
-      @stores.record(arrived, true)
-      if edit @fit is some(fitted) { fitted.note_arrival(arrived) }
-    })
-  }
-
+  confirmed = @flights.read_report(report.runs, arrived => @stores.record(arrived, true))
   if edit @fit is some(fitted) {
-    fitted.note_expected(@flights.newest_arrived - newest_before)
-    fitted.note_report(edit @statuses, report.echo, time, @pacer.rate)
+    fitted.note_report(edit @statuses, confirmed, report.echo, time, @pacer.rate)
   }
 
   @stores.sound.release()

@@ -3,8 +3,8 @@
 //
 // A trial times some packets, from when the first was sent until all had arrived. They're pictures
 // if there are any, and otherwise a probe, which is a burst of statuses.
-import ./burst { Burst, extend, timing_error }
-import ./flights { Flight }
+import ./burst { Burst, timing_error }
+import ./flights { Confirmed }
 import ./gauge { Reading }
 import ./statuses { Answered, Statuses }
 
@@ -24,9 +24,6 @@ pub type Trials {
   // In bytes a second. This is none until the first trial ends.
   pub readonly fastest: Size? = none,
   outcomes: List<Outcome> = [],
-  // What the report that's being read has confirmed.
-  confirmed: Burst? = none,
-  has_picture: Bool = false,
   probe_due: Duration = 0s,
 }
 
@@ -38,15 +35,11 @@ pub fn Trials.probe_if_due(edit self, edit statuses: Statuses, now: Duration) {
   @probe_due = now + probe_interval
 }
 
-pub fn Trials.note_arrival(edit self, flight: Flight) {
-  @confirmed = extend(@confirmed, flight.size, flight.sent_at)
-  if flight.track is :picture and flight.size >= least_timed_size { @has_picture = true }
-}
-
-// Takes a report, after the arrivals that it told of, and any probe that it answers. Its latest
-// packet would have arrived just as soon if it had been sent at `cleared_at`, and met no queue.
+// Takes a report, and any probe that it answers. Its latest packet would have arrived just as soon
+// if it had been sent at `cleared_at`, and met no queue.
 pub fn Trials.note_report(
   edit self,
+  confirmed: Confirmed,
   probe: Answered?,
   cleared_at: Duration,
   reading: Reading,
@@ -54,8 +47,7 @@ pub fn Trials.note_report(
 ) {
   // Packets that are paced can't show much more than their pace, so it needs some room to grow.
   least_rate = reading.delivered + reading.delivered / 16
-  has_picture = replace(edit @has_picture, false)
-  if @confirmed.take() is some(burst) and has_picture {
+  if confirmed.burst is some(burst) and confirmed.largest_picture_packet >= least_timed_size {
     @record(max(rate_shown(burst, cleared_at), least_rate), now)
     @probe_due = now + probe_interval
   }
