@@ -1,5 +1,4 @@
 // Finds the pace that the link carries, and says when the packets so far will have left at it.
-import ./alarm { Alarm }
 import ./flights { Confirmed }
 import ./gauge { Gauge, Reading }
 import ./link { Link }
@@ -67,9 +66,15 @@ pub fn Fit.narrow(self, whole: Link, sound_need: Rate) -> Link {
   Link { ..whole, rate: min(whole.rate, paced.rate), free_at: max(whole.free_at, paced.free_at) }
 }
 
-pub fn Fit.occupy(edit self, alarm: Alarm, bytes: ByteTotal, now: Duration, sound_need: Rate) {
+pub fn Fit.occupy(
+  edit self,
+  bytes: ByteTotal,
+  earliest: Duration,
+  now: Duration,
+  sound_need: Rate,
+) {
   @pacer = @pacer.retimed(@pace(sound_need))
-  @pacer.occupy(bytes, alarm.earliest_start(now), latest: now + max_debt)
+  @pacer.occupy(bytes, earliest, latest: now + max_debt)
 }
 
 pub fn Fit.note_silence(edit self, now: Duration) { @silence = now - @last_heard_at }

@@ -4,24 +4,23 @@
 // sender_specs.stet has what only proofs use.
 part dispatch, sender_specs
 
-import ./alarm { Alarm }
-import ./fit { Fit }
 import ./flights { Flight, Flights }
 import ./inbox { BadPacket }
 import ./link { Link }
 import ./media { Frame, FrameId, Limits, Track }
 import ./outbox { Counts, Refused }
-import ./pacer { Pacer, Rate }
+import ./pacer { Rate }
 import ./peer { Peer }
 import ./planner { Planner, could_serve, is_timely_copy, timely_piece_could_serve }
 import ./policy { Price }
 import ./route { Route }
+import ./schedule { Schedule }
 import ./script { Script, end_of, is_sound_in_order }
 import ./speech { Speech }
-import ./statuses { Statuses }
 import ./stores { Stores }
 import ./wire { Header, Status }
 import ./allowance
+import ./statuses
 
 pub data Options {
   limits: Limits = Limits {},
@@ -43,10 +42,8 @@ pub unique type Sender {
   internal readonly session: u32,
   origin: MonotonicTime,
   stores: Stores,
-  pacer: Pacer,
-  alarm: Alarm = Alarm.new(),
+  schedule: Schedule,
   route: Route,
-  fit: Fit?,
   copy_delay: Duration?,
   peer: Peer = Peer.new(),
   speech: Speech = Speech.new(),
@@ -55,7 +52,6 @@ pub unique type Sender {
   sound_sent_until: Duration = 0s,
   // The latest end of any sound that was given before the close, even if it was refused.
   spoken_until: Duration = 0s,
-  statuses: Statuses = Statuses.new(),
   phase: Phase = :open,
   packet: List<u8> = [],
   limits: ProofOnly<Limits>,
@@ -68,7 +64,6 @@ pub unique type Sender {
   claim @stores.sound.track is :sound and @stores.pictures.track is :picture
   claim is_sound_in_order(@stores.sound.given) and @sound_sent_until == @script().sound_end()
   claim @sound_sent_until <= @spoken_until
-  claim @pacer.free_at >= 0s and @pacer.last_start >= 0s
   claim if @phase is :ending { @stores.sound.frames.size == 0 }
 
 // Both ends need the same session number and limits. Choose a new number for each sender.
@@ -80,7 +75,7 @@ pub fn Sender.new(
 ) -> Sender {
   claim result.limits == options.limits
   claim result.copy_delay == options.sound_copy_delay
-  claim result.pacer.rate == rate and (result.fit is not none) == options.fitting
+  claim result.schedule.pacer.rate == rate and result.schedule.is_fitting() == options.fitting
   claim result.session == session
     and result.script() == Script { sound: [], pictures: [], spoken_until: 0s, is_closed: false }
 
@@ -94,30 +89,14 @@ pub fn Sender.new(
     session,
     origin: now,
     stores: Stores.new(limits),
-    pacer: Pacer.new(rate),
+    schedule: Schedule.new(rate, options.fitting),
     route: Route.new(options.assumed_round_trip),
-    fit: if options.fitting { Fit.new(rate) } else { none },
     copy_delay: options.sound_copy_delay,
     flights: Flights.new(2 * sendings * max_pieces),
     planner: Planner.new(options.resends_per_picture),
     limits: proof_only(limits),
   }
 }
-
-// The link at the pace that the track's next packet has to keep to. Fitting doesn't hold back sound
-// that's new or is known to be lost.
-fn Sender.link_for(self, track: Track) -> Link {
-  whole = Link { rate: @pacer.rate, free_at: @pacer.free_at, transit: @route.transit() }
-  fitted = @fit else return whole
-  if track is :sound and @stores.sound.has_sure_work() {
-    whole
-  } else {
-    fitted.narrow(whole, @speech.need())
-  }
-}
-
-// The link at the fitted pace, which pictures and copies of sound always keep to.
-fn Sender.paced_link(self) -> Link { @link_for(:picture) }
 
 // Queues a frame. If the store is full, its oldest frames are given up to make room. A frame that
 // needs one which was given up is given up at once, and `can_build_on` then says so.
@@ -210,9 +189,9 @@ pub fn Sender.picture_allowance(
     @stores,
     @speech,
     @copy_delay is not none,
-    @link_for(:picture),
+    @fitted_link(),
     @route,
-    @alarm,
+    @schedule.alarm,
     now - @origin,
     deadline - @origin,
     max_needs,
@@ -224,28 +203,17 @@ pub fn Sender.picture_allowance(
 pub fn Sender.next_packet(edit self, now: MonotonicTime) -> edit [u8]? {
   @notice_losses(now - @origin)
   has_packet = @write_packet(now - @origin)
-  @alarm.expect_call(@next_work_at(), now - @origin)
+  @schedule.expect_call(@next_work_at(), now - @origin)
   if not has_packet { return none }
   @packet[..]
 }
-
-fn Sender.notice_losses(edit self, now: Duration) {
-  claim @stores.sound.has_nothing_more_unsent(old @stores.sound)
-    and @stores.pictures.has_nothing_more_unsent(old @stores.pictures)
-
-  @flights.judge(now, @route.patience(), lost => @stores.record(lost, false))
-  @flights.find_gaps(lost => @stores.of(lost.track).record_gap(lost.frame))
-  @stores.sound.note_time(now)
-  if @flights.are_reports_missing() and edit @fit is some(fitted) { fitted.note_silence(now) }
-}
-
-fn Sender.is_drained(self) -> Bool { @phase is :closed and @stores.are_empty() }
 
 // Takes a packet from the receiver. One that's refused changes nothing, so it's safe to carry on.
 // One from a receiver that has since been replaced is ignored.
 pub fn Sender.receive(edit self, packet: [u8], now: MonotonicTime) fails BadPacket {
   claim @script() == (old self).script()
-  claim @pacer.rate == old @pacer.rate and @pacer.free_at == old @pacer.free_at
+  claim @schedule.pacer.rate == old @schedule.pacer.rate
+    and @schedule.pacer.free_at == old @schedule.pacer.free_at
 
   time = now - @origin
   decoded = wire.decode(packet, @session) catch _ { fail BadPacket.damaged }
@@ -260,7 +228,7 @@ pub fn Sender.receive(edit self, packet: [u8], now: MonotonicTime) fails BadPack
     :predecessor => return
     :successor => {
       @route.forget_receiver()
-      if edit @fit is some(fitted) { fitted.forget_receiver() }
+      @schedule.forget_receiver()
       @stores.sound.forget_receiver()
       @stores.pictures.forget_receiver()
     }
@@ -268,14 +236,11 @@ pub fn Sender.receive(edit self, packet: [u8], now: MonotonicTime) fails BadPack
 
   @route.measure(report.echo, time)
   confirmed = @flights.read_report(report.runs, arrived => @stores.record(arrived, true))
-  if edit @fit is some(fitted) {
-    fitted.note_report(edit @statuses, confirmed, report.echo, time, @pacer.rate)
-  }
-
+  @schedule.note_report(confirmed, report.echo, time)
   @stores.sound.release()
   @stores.pictures.release()
   if report.has_ended and @phase is :ending { @phase = :finished }
-  @alarm.expect_call(@next_work_at(), time)
+  @schedule.expect_call(@next_work_at(), time)
 }
 
 // When to call `next_packet` again if nothing else happens, or none once the sender has finished.
@@ -284,41 +249,21 @@ pub fn Sender.wake_at(self) -> MonotonicTime? {
   if @phase is :finished { none } else { @origin + @next_work_at() }
 }
 
-fn Sender.next_work_at(self) -> Duration {
-  var sending = if @is_drained() {
-    @pacer.free_at
-  } else {
-    max(@pacer.free_at, @statuses.next_at())
-  }
-
-  for track in Track.all {
-    if @stores.of(track).has_work() { sending = min(sending, @link_for(track).free_at) }
-  }
-
-  if @copy_delay is some(delay) and not @is_drained() and @flights.next_to_copy() is some(first) {
-    sending = min(sending, max(first.sent_at + delay, @paced_link().free_at))
-  }
-
-  min(sending, @flights.next_judgment(@route.patience()) else sending)
-}
-
 // The sender never goes faster than this, and only goes slower if it's fitting. A higher rate takes
 // effect at once, at least for sound, so ask `wake_at` again.
 pub fn Sender.set_rate(edit self, rate: Rate) {
-  claim @pacer.rate == rate
+  claim @schedule.pacer.rate == rate
 
-  was_free_at = @pacer.free_at
-  @pacer.set_rate(rate)
-  if @pacer.free_at < was_free_at { @statuses.hasten(@pacer.free_at) }
+  @schedule.set_rate(rate)
 }
 
 // How many bytes a second the link is thought to carry, up to the caller's rate. With fitting off,
 // it's that rate.
 pub fn Sender.estimated_rate(self) -> Rate {
-  claim min(@speech.need(), @pacer.rate) <= result <= @pacer.rate
-  claim if @fit is none { result == @pacer.rate }
+  claim min(@speech.need(), @schedule.pacer.rate) <= result <= @schedule.pacer.rate
+  claim if not @schedule.is_fitting() { result == @schedule.pacer.rate }
 
-  @link_for(:picture).rate
+  @fitted_link().rate
 }
 
 pub fn Sender.round_trip(self) -> Duration { @route.round_trip }

@@ -13,7 +13,12 @@ internal spec fn Sender.script(self) -> Script {
 
 internal spec fn Sender.elapsed(self, time: MonotonicTime) -> Duration { time - @origin }
 
-internal spec fn Sender.pacing(self) -> Pacer { @pacer }
+internal spec fn Sender.pacing(self) -> pacer.Pacer { @schedule.pacer }
+
+// The link as the track's next packet finds it.
+spec fn Sender.link_of(self, track: Track) -> Link {
+  if track is :sound { @sound_link() } else { @fitted_link() }
+}
 
 // Whether the packet that was just written is a first sending, or is predicted to serve a deadline.
 // Either way, its piece can't have another first sending.
@@ -23,7 +28,7 @@ spec fn Sender.is_packet_timely(self, before: Sender, now: Duration) -> Bool {
     is_first = before.stores.of(track).is_unsent(label.number, header.index)
     not @stores.of(track).is_unsent(label.number, header.index)
       and (is_first
-        or could_serve(@stores.of(track), label.number, @packet.size, before.link_for(track), now))
+        or could_serve(@stores.of(track), label.number, @packet.size, before.link_of(track), now))
   }
 }
 
@@ -38,22 +43,11 @@ spec fn Sender.is_packet_in_turn(self, before: Sender, now: Duration) -> Bool {
 }
 
 spec fn Sender.is_copy_in_turn(self, before: Sender, number: Int, now: Duration) -> Bool {
-  paced = before.paced_link()
+  fitted = before.fitted_link()
   before.copy_delay is not none
     and @stores.sound.has_sent_all_before(@stores.sound.given.size)
-    and now >= paced.free_at
-    and could_serve(@stores.sound, number, @packet.size, paced, now)
-}
-
-// Whether a packet of this size went only once the link was free, and now holds it for as long as
-// the rate calls for. It may catch up by 2 ms, or by 50 ms if the call was late. The longest
-// Duration stands for forever.
-pub spec fn Sender.has_taken(self, bytes: Int, before: Sender, now: Duration) -> Bool {
-  catch_up = if before.alarm.call_due is some(time) and time < now { 50ms } else { 2ms }
-  held_for = @pacer.free_at.micros() - max(before.pacer.free_at, now - catch_up).micros()
-  now >= before.pacer.free_at
-    and @pacer.rate == before.pacer.rate
-    and (@pacer.free_at.micros() == 1 << 60 or bytes * 1_000_000 <= held_for * @pacer.rate)
+    and now >= fitted.free_at
+    and could_serve(@stores.sound, number, @packet.size, fitted, now)
 }
 
 // Whether nothing has changed but what a search for a copy may change.
@@ -83,7 +77,7 @@ internal fn send_if_allowed(
   claim if succeeds and result {
     copies = if sender.copy_delay is none { 0 } else { sender.stores.sound.all_copies() }
     waiting = sender.stores.sound.all_waiting() + copies + sender.stores.pictures.all_waiting()
-    sender.link_for(:picture).meets(picture.deadline - sender.origin, waiting, now - sender.origin)
+    sender.fitted_link().meets(picture.deadline - sender.origin, waiting, now - sender.origin)
   }
 
   allowed = sender.picture_allowance(now, picture.deadline, max_needs)
