@@ -26,7 +26,7 @@ fn Sender.notice_losses(edit self, now: Duration) {
   claim @stores.sound.has_nothing_more_unsent(old @stores.sound)
     and @stores.pictures.has_nothing_more_unsent(old @stores.pictures)
 
-  @flights.judge(now, @route.patience(), lost => @stores.record(lost, false))
+  @flights.judge(now, @route.patience(), flight => @stores.record(flight, :lost))
   @flights.find_gaps(lost => @stores.of(lost.track).record_gap(lost.frame))
   @stores.sound.note_time(now)
   if @flights.are_reports_missing() { @schedule.note_missing_reports(now) }
@@ -240,5 +240,5 @@ fn Sender.write_piece(edit self, track: Track, number: Int, index: Int, now: Dur
   wire.put_piece(edit @packet, @session, header, frame.label, bytes)
   @schedule.note_packet(@packet.size, @speech, now)
   flight = Flight { track, frame: number, index, size: @packet.size, sent_at: now }
-  if @flights.add(flight) is some(forgotten) { @stores.record(forgotten, false) }
+  if @flights.add(flight) is some(forgotten) { @stores.record(forgotten, :lost) }
 }

@@ -1,7 +1,7 @@
 // One track at the sender: a bounded store of the frames that may still have to be sent.
 import ./gate { Gate }
 import ./media { ByteCount, Content, FrameCount, Limits, PacketSize, Serial, Track }
-import ./pieces { Pieces }
+import ./pieces { Fate, Pieces }
 import ./script { Original, builds_on, end_of }
 import ./wire { Label }
 
@@ -349,7 +349,7 @@ fn Outbox.make_room(edit self, charge: Size) {
     decreases @frames.size
 
     if @frames[0].pieces.unsent > 0 { @abandon(0) }
-    if not @frames[0].pieces.are_settled() {
+    if not @frames[0].pieces.are_accounted_for() {
       @give_up(0)
       @is_crowded = true
     }
@@ -436,11 +436,11 @@ pub fn Outbox.note_time(edit self, now: Duration) {
 pub fn Outbox.release(edit self) {
   claim @floor >= old @floor
     and identical(@frames.items(), (old @frames.items())[@floor - old @floor..])
-  claim every at in 0..@floor - old @floor { (old @frames)[at].pieces.are_settled() }
+  claim every at in 0..@floor - old @floor { (old @frames)[at].pieces.are_accounted_for() }
   claim @all_waiting() <= (old self).all_waiting()
 
   while @frames.first() is some(oldest)
-      and oldest.pieces.are_settled()
+      and oldest.pieces.are_accounted_for()
       and not @may_still_be_heard(oldest) {
     decreases @frames.size
     invariant @all_waiting() <= (old self).all_waiting()
@@ -530,13 +530,13 @@ pub fn Outbox.take_copy(edit self, at: Size, index: Int, is_sent: Bool) {
 
 // Records what became of a piece, unless its frame is already finished with. A frame that's written
 // off waits for this too, so that the floor doesn't overtake its packets.
-pub fn Outbox.record(edit self, number: Serial, index: Int, has_arrived: Bool) {
+pub fn Outbox.record(edit self, number: Serial, index: Int, fate: Fate) {
   claim every other: Int { @is_kept(other) == (old self).is_kept(other) }
 
   if number < @floor or @frames[number - @floor].is_abandoned() { return }
   edit frame = @frames[number - @floor]
   lost_before = frame.pieces.lost
-  if has_arrived { frame.pieces.mark_arrived(index) } else { frame.pieces.mark_lost(index) }
+  frame.pieces.record(index, fate)
   if frame.standing is :written_off { frame.pieces.write_off_lost() }
   if lost_before == 0 and frame.pieces.lost > 0 { frame.is_reported_lost = false }
   @lost += frame.pieces.lost - lost_before
@@ -690,7 +690,7 @@ pub spec fn Outbox.has_gained(self, earlier: Outbox, size: Size, need_count: Siz
 // same pieces.
 pub spec fn Outbox.keeps_all_of(self, earlier: Outbox) -> Bool {
   every at, before in earlier.frames {
-    before.pieces.are_settled()
+    before.pieces.are_accounted_for()
       or (@frames.get(earlier.floor + at - @floor) is some(frame)
         and frame.standing == before.standing
         and identical(frame.pieces, before.pieces))

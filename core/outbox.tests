@@ -16,12 +16,12 @@ test "a frame's pieces are sent in order, and it leaves once they've all arrived
   }
 
   expect outbox.first_unsent() is none
-  for index in [2, 0] { outbox.record(0, index, false) }
+  for index in [2, 0] { outbox.record(0, index, :lost) }
   expect outbox.lost == 2 and outbox.take_lost(0) == 0
 
   // The first copies turn up after all, so the loss of the second doesn't matter.
-  for index in 0..3 { outbox.record(0, index, true) }
-  outbox.record(0, 0, false)
+  for index in 0..3 { outbox.record(0, index, :arrived) }
+  outbox.record(0, 0, :lost)
   outbox.release()
   expect outbox.lost == 0 and outbox.used_bytes == 0 and outbox.usable() == [0]
 }
@@ -76,14 +76,14 @@ test "the words that need one that's written off are sent once, and aren't repai
   var outbox = Outbox.new(:sound, Limits {})
   outbox.word()
   _ = outbox.send_all()
-  outbox.record(0, 0, false)
+  outbox.record(0, 0, :lost)
   outbox.word([0])
   outbox.give_up(0)
   outbox.release()
   outbox.word([0])
   expect outbox.send_all() == [1, 2] and outbox.usable() == []
 
-  outbox.record(1, 0, false)
+  outbox.record(1, 0, :lost)
   outbox.note_time(1s)
   expect outbox.floor == 0
   outbox.note_time(1s + 1us)
@@ -94,9 +94,9 @@ test "a word that's written off leaves the store as soon as it's confirmed" {
   var outbox = Outbox.new(:sound, Limits {})
   outbox.word()
   _ = outbox.send_all()
-  outbox.record(0, 0, false)
+  outbox.record(0, 0, :lost)
   outbox.give_up(0)
-  outbox.record(0, 0, true)
+  outbox.record(0, 0, :arrived)
   outbox.release()
   expect outbox.floor == 1
 }
@@ -115,7 +115,7 @@ test "the pictures that need one that's given up still go, until a report shows 
   _ = outbox.picture(10)
   _ = outbox.send_all()
   _ = outbox.picture(10, [0])
-  outbox.record(0, 0, false)
+  outbox.record(0, 0, :lost)
   is_reported = each(false, true)
   if is_reported { outbox.record_gap(0) }
   outbox.give_up(0)
@@ -131,7 +131,7 @@ test "a new receiver is sent what the old one confirmed, if that and its needs a
   _ = outbox.picture(3000)
   for need in [0, 1, 2] { _ = outbox.picture(10, [need]) }
   _ = outbox.send_all()
-  for number in 0..5 { outbox.record(number, 0, true) }
+  for number in 0..5 { outbox.record(number, 0, :arrived) }
   outbox.release()
   outbox.forget_receiver()
   expect outbox.usable() == [1, 3] and outbox.lost == 2 and outbox.wants_fresh()

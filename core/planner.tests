@@ -14,7 +14,7 @@ fn Outbox.sent(
 ) {
   number = @add(content, List.filled(pieces * 1100, u8(0)), deadline, needs)
   while @first_unsent() is some(at) { _ = @take_unsent(at) }
-  for index in 0..lost { @record(number, index, false) }
+  for index in 0..lost { @record(number, index, :lost) }
 }
 
 // The frames whose pieces are resent, in order.

@@ -235,7 +235,7 @@ pub fn Sender.receive(edit self, packet: [u8], now: MonotonicTime) fails BadPack
   }
 
   @route.measure(report.echo, time)
-  confirmed = @flights.read_report(report.runs, arrived => @stores.record(arrived, true))
+  confirmed = @flights.read_report(report.runs, flight => @stores.record(flight, :arrived))
   @schedule.note_report(confirmed, report.echo, time)
   @stores.sound.release()
   @stores.pictures.release()

@@ -2,6 +2,7 @@
 import ./flights { Flight }
 import ./media { Limits, Track }
 import ./outbox { Outbox }
+import ./pieces { Fate }
 
 pub data Stores { sound: Outbox, pictures: Outbox }
 
@@ -16,6 +17,6 @@ pub fn Stores.of(self, track: Track) -> edit Outbox {
 pub fn Stores.are_empty(self) -> Bool { @sound.frames.is_empty() and @pictures.frames.is_empty() }
 
 // Records what became of the piece that a packet carried.
-pub fn Stores.record(edit self, flight: Flight, has_arrived: Bool) {
-  @of(flight.track).record(flight.frame, flight.index, has_arrived)
+pub fn Stores.record(edit self, flight: Flight, fate: Fate) {
+  @of(flight.track).record(flight.frame, flight.index, fate)
 }

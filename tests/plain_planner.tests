@@ -114,7 +114,7 @@ test "the planner agrees with the plain version" (drawing: Drawing, track: Track
     while outbox.first_unsent() is some(at) { _ = outbox.take_unsent(at) }
     worth = if track is :sound { length } else { 1 }
     frames.push(Plain { pieces, lost: min(drawn.lost, pieces), deadline, worth, needs })
-    for index in 0..frames[number].lost { outbox.record(number, index, false) }
+    for index in 0..frames[number].lost { outbox.record(number, index, :lost) }
   }
 
   link = Link { rate: (piece_size + 88) * 1000, transit: 1ms }
