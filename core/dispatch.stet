@@ -28,7 +28,7 @@ fn Sender.notice_losses(edit self, now: Duration) {
 
   @flights.judge(now, @route.patience(), flight => @stores.record(flight, :lost))
   @flights.find_gaps(lost => @stores.of(lost.track).record_gap(lost.frame))
-  @stores.sound.note_time(now)
+  @stores.sound.expire_words(now)
   if @flights.are_reports_missing() { @schedule.note_missing_reports(now) }
 }
 

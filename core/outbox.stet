@@ -50,6 +50,27 @@ pub data Stored {
   is_reported_lost: Bool = false,
 } where bytes.size <= charge and label.piece_count > 0
 
+// A frame that's abandoned from the start holds nothing, and counts for nothing.
+fn Stored.new(
+  take label: Label,
+  take bytes: List<u8>,
+  deadline: Duration,
+  standing: Standing,
+) -> Stored {
+  var piece_count = label.piece_count, charge = label.charge()
+  if standing is :abandoned {
+    label.needs = []
+    bytes = []
+    piece_count = 0
+    charge = 0
+  }
+
+  bytes.shrink_to_fit()
+  pieces = Pieces.new(piece_count)
+  last_dependent = label.number
+  Stored { label, deadline, bytes, pieces, charge, last_dependent, standing }
+}
+
 pub fn Stored.is_abandoned(self) -> Bool { @standing is :abandoned }
 
 fn Stored.waiting_bytes(self) -> Int { (@pieces.unsent + @pieces.lost) * @label.max_packet_size() }
@@ -65,6 +86,19 @@ pub spec fn Stored.is_copy_of(self, original: Original, number: Int) -> Bool {
         and @pieces.count() == @label.piece_count
         and @bytes == original.bytes
         and @deadline == original.deadline))
+}
+
+// Why a frame is given up.
+pub type Cause = losses | full_store
+
+// A word that's written off may only be slow, and if the floor passed it, a later packet could tell
+// the receiver to stop waiting. So it's given until its deadline.
+type Grace { now: Duration = 0s, latest_cause: Cause = :losses }
+
+// A full store writes off words however far away their deadlines are, so it doesn't wait for those,
+// or the hearing might never end.
+fn Grace.covers(self, word: Stored) -> Bool {
+  word.pieces.written_off > 0 and @now <= word.deadline and @latest_cause is :losses
 }
 
 pub type Outbox {
@@ -90,10 +124,8 @@ pub type Outbox {
   // the largest frame since.
   pub readonly fresh_cost: Int = 0,
   pub readonly counts: Counts = Counts {},
-  // The latest time that it's been told of.
-  now: Duration = 0s,
-  // Whether the last frame to be given up was pushed out of a full store.
-  is_crowded: Bool = false,
+  // Only sound has any.
+  grace: Grace?,
   // Every frame that it has accepted.
   pub readonly given: ProofOnly<List<Original>> = proof_only([]),
 }
@@ -130,6 +162,7 @@ pub fn Outbox.new(track: Track, limits: Limits) -> Outbox {
     max_bytes: limits.max_bytes(track),
     delivered: Gate.new(limits.max_frames),
     maybe_delivered: Gate.new(limits.max_frames),
+    grace: if track is :sound { Grace {} } else { none },
   }
 }
 
@@ -179,58 +212,30 @@ pub fn Outbox.add(
 
   spec original = Original { content, bytes, deadline, needs }
   spec has_room = @has_room(bytes.size, needs.size)
-  var label = @label_for(content, bytes.size, needs)
+  label = @label_for(content, bytes.size, needs)
   number = label.number
   @fresh_cost = max(label.piece_count, if label.needs.is_empty() { 0 } else { @fresh_cost })
-  if @worst_standing(label.needs) is not :abandoned { @make_room(label.charge()) }
+  var standing = @worst_standing(label.needs)
+  if standing is :abandoned {
+    @make_room(0)
+  } else {
+    @make_room(label.charge())
+
+    // Making room may have cost it one of its needs.
+    standing = @worst_standing(label.needs)
+  }
 
   prove if has_room {
     @floor == old @floor and identical(@frames, old @frames) and @used_bytes == old @used_bytes
   }
 
-  // Making room may have cost it one of its needs.
-  standing = @worst_standing(label.needs)
+  frame = Stored.new(label, bytes, deadline, standing)
+  for need in frame.label.needs { @note_dependent(need, number) }
   if standing is not :kept { @counts.abandoned_frames += 1 }
-  if standing is :abandoned {
-    @make_room(0)
-    label.needs = []
-    pieces = Pieces.new(0)
-    @frames.push_back(Stored {
-      label,
-      deadline,
-      bytes: [],
-      pieces,
-      charge: 0,
-      last_dependent: number,
-      standing,
-    })
-
-    @given = proof_only(@given + [original])
-    prove if has_room {
-      @floor == old @floor and identical(@frames.items()[..old @frames.size], old @frames.items())
-    }
-
-    prove if has_room { @all_waiting() == (old self).all_waiting() }
-    @release()
-    return number
-  }
-
-  for need in label.needs { @note_dependent(need, number) }
-  bytes.shrink_to_fit()
-  charge = label.charge()
-  pieces = Pieces.new(label.piece_count)
-  @frames.push_back(Stored {
-    label,
-    deadline,
-    bytes,
-    pieces,
-    charge,
-    last_dependent: number,
-    standing,
-  })
-
+  @used_bytes += frame.charge
+  @frames.push_back(frame)
   @given = proof_only(@given + [original])
-  @used_bytes += charge
+  if standing is :abandoned { @release() }
   number
 }
 
@@ -349,11 +354,7 @@ fn Outbox.make_room(edit self, charge: Size) {
     decreases @frames.size
 
     if @frames[0].pieces.unsent > 0 { @abandon(0) }
-    if not @frames[0].pieces.are_accounted_for() {
-      @give_up(0)
-      @is_crowded = true
-    }
-
+    if not @frames[0].pieces.are_accounted_for() { @give_up(0, :full_store) }
     @drop_oldest()
   }
 }
@@ -361,12 +362,12 @@ fn Outbox.make_room(edit self, charge: Size) {
 // Stops repairing the frame at this position, and all that depend on it. If it may have arrived,
 // they still get their first sending. Sound always does, since even a report can skip a packet that
 // was only slow.
-pub fn Outbox.give_up(edit self, root: Size) {
+pub fn Outbox.give_up(edit self, root: Size, cause: Cause) {
   claim @is_left_of(old self) and @has_counted(old self, root)
 
   frame = @frames[root]
   is_hopeless = @track is :picture and (frame.is_reported_lost or frame.pieces.unsent > 0)
-  @is_crowded = false
+  if edit @grace is some(grace) { grace.latest_cause = cause }
   @demote(root, if is_hopeless { :abandoned } else { :written_off })
 }
 
@@ -420,28 +421,25 @@ fn Outbox.demote_one(edit self, at: Size, standing: Standing) {
   }
 }
 
-// Whether this is a word that seems lost, but may only be slow. If the floor passed it, a later
-// packet could tell the receiver to stop waiting. A full store writes off words however far away
-// their deadlines are, so it doesn't wait for those, or the hearing might never end.
-fn Outbox.may_still_be_heard(self, frame: Stored) -> Bool {
-  frame.pieces.written_off > 0 and @track is :sound and @now <= frame.deadline and not @is_crowded
+// Whether the sender has finished with a frame. One that's abandoned has no pieces.
+fn Outbox.is_settled(self, frame: Stored) -> Bool {
+  frame.pieces.are_accounted_for() and not (@grace is some(grace) and grace.covers(frame))
 }
 
-pub fn Outbox.note_time(edit self, now: Duration) {
-  @now = now
+// Stops waiting for the written-off words whose deadlines have passed.
+pub fn Outbox.expire_words(edit self, now: Duration) {
+  if edit @grace is some(grace) { grace.now = now }
   @release()
 }
 
-// Moves the floor past the frames that need nothing more. An abandoned frame has no pieces.
+// Moves the floor past the frames that are settled.
 pub fn Outbox.release(edit self) {
   claim @floor >= old @floor
     and identical(@frames.items(), (old @frames.items())[@floor - old @floor..])
   claim every at in 0..@floor - old @floor { (old @frames)[at].pieces.are_accounted_for() }
   claim @all_waiting() <= (old self).all_waiting()
 
-  while @frames.first() is some(oldest)
-      and oldest.pieces.are_accounted_for()
-      and not @may_still_be_heard(oldest) {
+  while @frames.first() is some(oldest) and @is_settled(oldest) {
     decreases @frames.size
     invariant @all_waiting() <= (old self).all_waiting()
 

@@ -78,15 +78,15 @@ test "the words that need one that's written off are sent once, and aren't repai
   _ = outbox.send_all()
   outbox.record(0, 0, :lost)
   outbox.word([0])
-  outbox.give_up(0)
+  outbox.give_up(0, :losses)
   outbox.release()
   outbox.word([0])
   expect outbox.send_all() == [1, 2] and outbox.usable() == []
 
   outbox.record(1, 0, :lost)
-  outbox.note_time(1s)
+  outbox.expire_words(1s)
   expect outbox.floor == 0
-  outbox.note_time(1s + 1us)
+  outbox.expire_words(1s + 1us)
   expect outbox.floor == 2 and not outbox.has_work() and outbox.counts.abandoned_frames == 3
 }
 
@@ -95,7 +95,7 @@ test "a word that's written off leaves the store as soon as it's confirmed" {
   outbox.word()
   _ = outbox.send_all()
   outbox.record(0, 0, :lost)
-  outbox.give_up(0)
+  outbox.give_up(0, :losses)
   outbox.record(0, 0, :arrived)
   outbox.release()
   expect outbox.floor == 1
@@ -118,7 +118,7 @@ test "the pictures that need one that's given up still go, until a report shows 
   outbox.record(0, 0, :lost)
   is_reported = each(false, true)
   if is_reported { outbox.record_gap(0) }
-  outbox.give_up(0)
+  outbox.give_up(0, :losses)
   outbox.release()
   expect outbox.has_work() != is_reported and outbox.wants_fresh()
   outbox.record_gap(0)

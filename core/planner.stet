@@ -149,7 +149,7 @@ fn Planner.find_newest_chain(edit self, outbox: Outbox) {
 fn give_up_if_fresh_is_cheaper(edit outbox: Outbox, chain: [Size], now: Duration) {
   if chain.sum(at => arrears(outbox.frames[at], now)) <= outbox.fresh_cost { return }
   for at in reverse chain {
-    if arrears(outbox.frames[at], now) > 0 { outbox.give_up(at) }
+    if arrears(outbox.frames[at], now) > 0 { outbox.give_up(at, :losses) }
   }
 }
 
@@ -177,7 +177,7 @@ fn give_up_newest_if_stuck(
   if unsent > 0 and link.predicted_arrival(until_whole, now) > deadline {
     outbox.abandon(chain[0])
   } else if lost > 0 and link.predicted_arrival(unsent + lost, now) > deadline {
-    outbox.give_up(chain[0])
+    outbox.give_up(chain[0], :losses)
   }
 }
 
@@ -247,7 +247,7 @@ fn Planner.survey(edit self, edit outbox: Outbox, link: Link, now: Duration) -> 
     arrival = link.predicted_arrival(cost * frame.label.max_packet_size(), now)
     repair = Repair { cost, rescue: @rescue(outbox, at, arrival) }
     if policy.judge(outbox.track, repair, @price) is not :resend {
-      outbox.give_up(at)
+      outbox.give_up(at, :losses)
     } else if best is not some((_, rival)) or repair.outranks(rival) {
       best = (at, repair)
     }
