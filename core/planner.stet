@@ -12,7 +12,7 @@ const usual_overhead = 32
 pub type Planner {
   price: Price,
   // The newest word that's been checked against the queue ahead of it.
-  last_queued_word: Int? = none,
+  last_checked_word: Int? = none,
   is_broken: List<Bool> = [],
   is_dependent: List<Bool> = [],
   is_needed: List<Bool> = [],
@@ -110,24 +110,102 @@ fn Planner.word_before_repair(edit self, edit outbox: Outbox, link: Link, now: D
 fn Planner.review_newest_chain(edit self, edit outbox: Outbox, link: Link, now: Duration) {
   claim outbox.is_left_of(old outbox)
 
-  is_behind = outbox.first_unsent() is some(at) and is_late(outbox.frames[at], link, now)
-  has_queued_word = @note_queued_word(outbox)
-  if (outbox.lost == 0 and not is_behind and not has_queued_word) or outbox.wants_fresh() { return }
-
-  @find_newest_chain(outbox)
   match outbox.track {
-    :picture => give_up_if_fresh_is_cheaper(edit outbox, @chain, now)
-    :sound => give_up_newest_if_stuck(edit outbox, @chain, is_behind, link, now)
+    :picture => @review_newest_picture(edit outbox, link, now)
+    :sound => @review_newest_word(edit outbox, link, now)
   }
 }
 
-// Whether a word has been queued behind others since the last call.
-fn Planner.note_queued_word(edit self, outbox: Outbox) -> Bool {
-  newest = outbox.next_number() - 1
-  outbox.track is :sound
-    and outbox.first_unsent() is some(at)
-    and outbox.floor + at < newest
-    and replace(edit @last_queued_word, newest) != newest
+// Gives up the frames that hold the chain back, if a fresh picture would be cheaper.
+fn Planner.review_newest_picture(edit self, edit outbox: Outbox, link: Link, now: Duration) {
+  claim outbox.is_left_of(old outbox)
+
+  if not is_in_trouble(outbox, link, now) or outbox.wants_fresh() { return }
+  @find_newest_chain(outbox)
+  if @chain.sum(at => arrears(outbox.frames[at], now)) <= outbox.fresh_cost { return }
+  for at in reverse @chain {
+    if arrears(outbox.frames[at], now) > 0 { outbox.give_up(at, :losses) }
+  }
+}
+
+// Sound isn't given up for its cost, but only if it would be late after what has to go before it.
+fn Planner.review_newest_word(edit self, edit outbox: Outbox, link: Link, now: Duration) {
+  claim outbox.is_left_of(old outbox)
+
+  // By the time that the oldest word is late, all those behind it may be. So each word is also
+  // checked once as it joins a queue.
+  number = outbox.next_number() - 1
+  has_joined_queue = @last_checked_word != number and is_newest_queued(outbox)
+  if has_joined_queue { @last_checked_word = number }
+  if not (has_joined_queue or is_in_trouble(outbox, link, now)) or outbox.wants_fresh() { return }
+
+  @find_newest_chain(outbox)
+  newest = @chain[0]
+  word = outbox.frames[newest]
+  needs = waiting_in(outbox, @chain[1..])
+  if needs.unsent > 0 and first_arrival(outbox, word, needs, link, now) > word.deadline {
+    // None of it has gone, since its needs go first, and sending it would only delay later words.
+    outbox.abandon(newest)
+  } else if needs.lost > 0
+      and link.predicted_arrival(needs.unsent + needs.lost, now) > word.deadline {
+    // The needs that seem lost may have arrived, so this only writes it off, and it's still sent.
+    outbox.give_up(newest, :losses)
+  }
+}
+
+fn is_in_trouble(outbox: Outbox, link: Link, now: Duration) -> Bool {
+  outbox.lost > 0 or is_behind(outbox, link, now)
+}
+
+// Whether the oldest unsent frame is predicted to be late.
+fn is_behind(outbox: Outbox, link: Link, now: Duration) -> Bool {
+  outbox.first_unsent() is some(at) and is_late(outbox.frames[at], link, now)
+}
+
+// Whether the newest frame has to wait for an older one's first sending.
+fn is_newest_queued(outbox: Outbox) -> Bool {
+  outbox.first_unsent() is some(at) and at < outbox.frames.size - 1
+}
+
+// The most bytes that some frames' unsent and lost pieces take.
+type Waiting { unsent: Int = 0, lost: Int = 0 }
+
+fn waiting_in(outbox: Outbox, positions: [Size]) -> Waiting {
+  var waiting = Waiting {}
+  for at in positions {
+    frame = outbox.frames[at]
+    waiting.unsent += unsent_bytes(frame)
+    waiting.lost += frame.pieces.lost * frame.label.max_packet_size()
+  }
+
+  waiting
+}
+
+// When the newest word's first sending is predicted to arrive, if no repair goes before it.
+fn first_arrival(
+  outbox: Outbox,
+  word: Stored,
+  needs: Waiting,
+  link: Link,
+  now: Duration,
+) -> Duration {
+  // Late frames give way, so in a queue that's behind, it's only sure to wait for its own needs.
+  if is_behind(outbox, link, now) {
+    return link.predicted_arrival(needs.unsent + unsent_bytes(word), now)
+  }
+
+  link.predicted_arrival(usual_queue(outbox), now)
+}
+
+// What all the unsent pieces are likely to take. The longest headers would condemn a long queue
+// that's in time.
+fn usual_queue(outbox: Outbox) -> Int {
+  var bytes = 0
+  for frame in outbox.frames {
+    bytes += frame.pieces.unsent * (frame.label.size / frame.label.piece_count + usual_overhead)
+  }
+
+  bytes
 }
 
 // Finds the positions of the newest frame and of all that it depends on, with the newest first.
@@ -144,51 +222,6 @@ fn Planner.find_newest_chain(edit self, outbox: Outbox) {
       if need >= outbox.floor { @is_needed[need - outbox.floor] = true }
     }
   }
-}
-
-fn give_up_if_fresh_is_cheaper(edit outbox: Outbox, chain: [Size], now: Duration) {
-  if chain.sum(at => arrears(outbox.frames[at], now)) <= outbox.fresh_cost { return }
-  for at in reverse chain {
-    if arrears(outbox.frames[at], now) > 0 { outbox.give_up(at, :losses) }
-  }
-}
-
-// Sound isn't given up for its cost, but only if it would be late after what has to go before it.
-fn give_up_newest_if_stuck(
-  edit outbox: Outbox,
-  chain: [Size],
-  is_behind: Bool,
-  link: Link,
-  now: Duration,
-) {
-  var unsent = 0, lost = 0
-  for at in chain[1..] {
-    frame = outbox.frames[at]
-    unsent += unsent_bytes(frame)
-    lost += frame.pieces.lost * frame.label.max_packet_size()
-  }
-
-  // By the time that the oldest word is late, all those behind it may be. So a new one is judged at
-  // once too, but by the usual headers, since the longest would condemn a long queue that's in
-  // time.
-  newest = outbox.frames[chain[0]]
-  deadline = newest.deadline
-  until_whole = if is_behind { unsent + unsent_bytes(newest) } else { usual_queue(outbox) }
-  if unsent > 0 and link.predicted_arrival(until_whole, now) > deadline {
-    outbox.abandon(chain[0])
-  } else if lost > 0 and link.predicted_arrival(unsent + lost, now) > deadline {
-    outbox.give_up(chain[0], :losses)
-  }
-}
-
-// What all the unsent pieces are likely to take.
-fn usual_queue(outbox: Outbox) -> Int {
-  var bytes = 0
-  for frame in outbox.frames {
-    bytes += frame.pieces.unsent * (frame.label.size / frame.label.piece_count + usual_overhead)
-  }
-
-  bytes
 }
 
 // The packets by which a frame holds its chain back: those lost, and those overdue and still
