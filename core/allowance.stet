@@ -5,9 +5,7 @@ import ./outbox { allows_needs, cost_of }
 import ./route { Route }
 import ./speech { Speech }
 import ./stores { Stores }
-
-// A tag, three times, two frame numbers and a checksum.
-const max_status_size = 46
+import ./wire
 
 pub fn picture_allowance(
   stores: Stores,
@@ -38,7 +36,7 @@ pub fn picture_allowance(
 
   // A word and a status may be due at any moment.
   var ahead =
-    sound.waiting_bytes() + pictures.waiting_bytes() + speech.frame_size() + max_status_size
+    sound.waiting_bytes() + pictures.waiting_bytes() + speech.frame_size() + wire.max_status_size
   var spare_rate = link.rate - speech.need()
   if has_copies {
     ahead += sound.copy_bytes() + speech.frame_size()

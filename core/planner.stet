@@ -4,9 +4,7 @@ import ./media { Serial }
 import ./outbox { Outbox, Stored, dependent_builds_on, pieces_leave_dependents }
 import ./policy { Price, Repair, Rescue }
 import ./script { builds_on }
-
-// What a word's header usually takes. Other predictions allow for the longest.
-const usual_overhead = 32
+import ./wire
 
 // The lists are scratch space. All but the chain have an item for each position in the store.
 pub type Planner {
@@ -202,7 +200,8 @@ fn first_arrival(
 fn usual_queue(outbox: Outbox) -> Int {
   var bytes = 0
   for frame in outbox.frames {
-    bytes += frame.pieces.unsent * (frame.label.size / frame.label.piece_count + usual_overhead)
+    bytes += frame.pieces.unsent
+      * (frame.label.size / frame.label.piece_count + wire.usual_overhead)
   }
 
   bytes

@@ -9,7 +9,7 @@ import ./inbox { BadPacket }
 import ./link { Link }
 import ./media { Frame, FrameId, Limits, Track }
 import ./outbox { Counts, Refused }
-import ./pacer { Rate }
+import ./pacer { Pacer, Rate }
 import ./peer { Peer }
 import ./planner { Planner, could_serve, is_timely_copy, timely_piece_could_serve }
 import ./policy { Price }

@@ -13,7 +13,7 @@ internal spec fn Sender.script(self) -> Script {
 
 internal spec fn Sender.elapsed(self, time: MonotonicTime) -> Duration { time - @origin }
 
-internal spec fn Sender.pacing(self) -> pacer.Pacer { @schedule.pacer }
+internal spec fn Sender.pacing(self) -> Pacer { @schedule.pacer }
 
 // The link as the track's next packet finds it.
 spec fn Sender.link_of(self, track: Track) -> Link {

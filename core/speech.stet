@@ -1,12 +1,13 @@
 // How much of the link the sound needs, going by the frames that were given lately.
 import ./media { ByteCount, PacketSize, Stretch }
 import ./pacer { Rate }
+import ./statuses
 import ./wire
 
-// These are a little more than is usual. A header's limit is so much more that, for short words, it
-// would count half as much again as they take.
-const header_size = 40
-const status_bytes_per_second = 300
+// A header's limit is so much more than this that, for short words, it would count half as much
+// again as they take.
+const header_size = wire.generous_overhead
+const status_bytes_per_second = wire.generous_status_size * 1s / statuses.interval
 
 // The words' average is over about this much sound. It outlasts them by as long, since the witness
 // may only be drawing breath.

@@ -2,11 +2,13 @@
 // burst of extra ones, which fitting asks for when it has no pictures to time.
 import ./alarm { Alarm }
 import ./burst { Burst, extend, timing_error }
+import ./wire
 
 pub const interval = 100ms
 
-// The size includes UDP's and IP's headers.
-const status_size = 48
+// What a status takes of the link. It's so small that the envelope can't be left out.
+const status_size = wire.usual_status_size + wire.envelope_size
+
 const fewest_in_probe = 16
 const most_in_probe = 50
 

@@ -133,8 +133,24 @@ pub data Run { first: Serial, last: Serial }
 // The bytes were damaged, or belong to another session or protocol.
 pub data Damaged {}
 
-// The most bytes that a piece's packet has besides its share of the frame.
+// The sender's predictions rest on the sizes below, so review them if a packet's fields change. A
+// varint's size depends on its value, so each kind of packet has a usual size, a generous one
+// that's a little more, and a limit. None includes the envelope.
+
+// A piece's overhead is the bytes that its packet has besides its share of the frame.
+pub const usual_overhead = 32
+pub const generous_overhead = usual_overhead + 8
+
 pub fn max_overhead(need_count: Size) -> Int { 88 + 3 * need_count }
+
+pub const usual_status_size = 20
+pub const generous_status_size = usual_status_size + 10
+
+// A tag, three times, two frame numbers and a checksum.
+pub const max_status_size = 1 + 3 * 9 + 2 * 7 + checksum_size
+
+// The headers of UDP and IP.
+pub const envelope_size = 28
 
 pub fn put_piece(edit out: List<u8>, session: u32, header: Header, label: Label, bytes: [u8]) {
   claim if label.is_possible() and label.has_piece(header.index, bytes.size) {
@@ -185,6 +201,7 @@ fn put_needs(edit out: List<u8>, needs: [Serial], number: Serial) {
 
 pub fn put_status(edit out: List<u8>, session: u32, status: Status) {
   claim decode(out, session) == :status(status)
+  claim out.size <= max_status_size
 
   start(edit out, status_tag | u8(Int(status.has_ended)))
   put_time(edit out, status.sent_at)

@@ -78,6 +78,36 @@ test "the largest fields fit in the overhead that's allowed for them" {
   expect piece_bytes(header, label, []).size <= max_overhead(20_000)
 }
 
+test "packets in the middle of a hearing have about the usual sizes, and less than the generous" {
+  sent_at = each(1m, 1h)
+  number = sent_at / 20ms
+  header = Header {
+    packet_number: 3 * number,
+    oldest_awaited: 3 * number - 10,
+    sent_at,
+    floor: number - 4,
+    due: :at(sent_at + 300ms),
+    index: 0,
+  }
+
+  content: Content = :sound(Stretch { start: sent_at, end: sent_at + 20ms })
+  label = Label { number, content, size: 80, piece_count: 1, needs: [number - 1] }
+  overhead = piece_bytes(header, label, List.filled(80, u8(0))).size - 80
+  expect (overhead - usual_overhead).abs() <= 5 and overhead < generous_overhead
+
+  var status = List<u8>()
+  put_status(edit status, session, Status {
+    sent_at,
+    sound_floor: number,
+    picture_floor: number / 2,
+    sound_settled_until: sent_at,
+    sound_sent_until: sent_at,
+    has_ended: false,
+  })
+
+  expect (status.size - usual_status_size).abs() <= 6 and status.size < generous_status_size
+}
+
 test "a packet that's cut short, has a bit flipped or is from another session is refused" {
   packet = piece_bytes(sample_header, sample_label(), "abc")
   expect decode(packet, session + 1) fails Damaged {}
