@@ -167,7 +167,7 @@ fn Sender.take_due_copy(edit self, fitted: Link, now: Duration) -> Flight? {
 fn Sender.write_piece_of(edit self, track: Track, link: Link, now: Duration) -> Bool {
   // No picture is sent or repaired while any sound is waiting for repair.
   proved require track is :sound or @stores.sound.lost == 0
-  proved require link == @link_of(track) and now >= @schedule.pacer.free_at
+  proved require now >= @schedule.pacer.free_at
   claim result or @stores.of(track).is_idle()
   claim @script() == (old self).script()
   claim if result {
@@ -176,10 +176,8 @@ fn Sender.write_piece_of(edit self, track: Track, link: Link, now: Duration) -> 
       and @script().allows(:piece(header, label, bytes))
   }
 
-  claim if result {
-    @is_packet_timely(old self, now) and @is_packet_in_turn(old self, now)
-  }
-
+  claim if result and link == (old self).link_of(track) { @is_packet_timely(old self, now) }
+  claim if result { @is_packet_in_turn(old self, now) }
   claim if result {
     @schedule.has_taken(@packet.size, old @schedule, now)
   } else {

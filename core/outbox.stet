@@ -235,6 +235,11 @@ pub fn Outbox.add(
   @used_bytes += frame.charge
   @frames.push_back(frame)
   @given = proof_only(@given + [original])
+  prove @has_nothing_more_unsent(old self)
+  prove if has_room {
+    @floor == old @floor and @has_gained(old self, old bytes.size, old needs.size)
+  }
+
   if standing is :abandoned { @release() }
   number
 }
@@ -468,6 +473,7 @@ fn Outbox.drop_oldest(edit self) {
 // The position of the oldest frame that has an unsent piece.
 pub fn Outbox.first_unsent(self) -> Size? {
   claim @has_sent_all_before(@floor + (result else @frames.size))
+  claim if result is some(at) { @is_wanted(@floor + at) }
 
   for at in max(@sent_until - @floor, 0)..@frames.size {
     if @frames[at].pieces.unsent > 0 { return at }
