@@ -42,6 +42,9 @@ pub fn Planner.take_piece(
     is_timely(outbox, number - outbox.floor, 1, link, now)
   }
 
+  // Most calls find nothing to send, so they skip the steps below.
+  if not outbox.has_work() { return none }
+
   @review_newest_chain(edit outbox, link, now)
   if @word_before_repair(edit outbox, link, now) is some(at) {
     return (outbox.floor + at, outbox.take_unsent(at))
