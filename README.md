@@ -1,10 +1,14 @@
 # mediarepair
-A partly reliable transport for live sound and pictures, as in a court's remote hearing. It carries opaque frames, each with a deadline and the earlier frames that it needs. A lost packet is resent only if it can still arrive in time and what it rescues is worth the cost. The receiver lists exactly which speech wasn't heard.
+This package carries live sound and pictures over a network that loses packets. It was made for a court's remote hearing, where a late picture is useless and a lost word matters. It resends a lost packet only if that can still arrive in time and is worth the cost, and it lists exactly which speech wasn't heard.
 
-The package does no input or output. You give it packets and the time, and it gives you packets to send, over UDP for example. The two ends' clocks needn't agree, and may stop while a machine sleeps.
+The package does no input or output. You give it packets and the time, and it gives you packets to send, over UDP for example. The two ends' clocks needn't agree.
 
-## Use it
-Add it with `stet add DIR court/mediarepair`.
+## Hold a hearing
+You give *frames* to a `Sender`, and take them from a `Receiver`. A frame is one picture or a short stretch of sound, which this page calls a *word*. It has your encoder's bytes, a deadline, and its *needs*, which are the earlier frames that it can't be decoded without. A frame with no needs is *fresh*, and frames that each need the one before are *chained*.
+
+The sender keeps each frame in a *store*, cuts it into packets, and sends those no faster than the *rate* that you set, in bytes a second. The receiver sends back *reports*, which say what has arrived, and the sender *repairs* a frame by resending its lost packets. The sender also sends a small *status* ten times a second, so that the receiver learns of losses even when no frame follows them. In the end, the receiver returns *the clerk's list*, which tells the court's clerk what speech wasn't played.
+
+Add the package with `stet add DIR court/mediarepair`, where DIR is this folder. This program sends two words over a network that loses one of them.
 
 ```stet
 import court/mediarepair { Frame, Receiver, Sender, Stretch }
@@ -43,41 +47,26 @@ fn main() {
   }
 }
 ```
+It prints this:
 ```text
 heard: guilty
 missing: [0s to 20ms]
 ```
-demo/main.stet is a minute's hearing, with pictures, over a bad network that narrows. Build it with `stet build demo/main.stet -o tmp/demo`.
+For a longer example, run `stet run demo/main.stet`. It holds a minute's hearing, with pictures, over a bad network.
 
-| Call | What it does |
-|-|-|
-| `sender.send(frame)` | Queues a frame, and returns the id by which later frames can need it. |
-| `sender.wants_fresh(track)` | Says that the next frame should need no others. Ask before you encode each one. |
-| `sender.can_build_on(id)` | Says whether a frame is still worth needing, for encoders that choose their references. |
-| `sender.picture_allowance(now, deadline)` | Says how many bytes the next picture may have. Zero means skip it. |
-| `sender.estimated_rate()` | What the link is thought to carry, up to your rate. With fitting off, it's your rate. |
-| `next_packet(now)` | Returns a packet for the other end. Call it until it returns none. |
-| `receive(packet, now)` | Takes a packet from the other end. The receiver's returns the frames that are ready. |
-| `wake_at()` | Says when to call `next_packet` again if nothing else happens. |
-| `sender.set_rate(rate)` | Changes the rate. A higher one also shortens the wait for the last packet, so ask `wake_at` again. |
-| `receiver.missing_sound()` | The clerk's list so far, which is final up to `sound_settled_until()`. |
-| `sender.close()` | Ends the hearing. Keep passing packets until `is_finished()`, or you give up. |
-| `receiver.close()` | Returns the final list, which is `:complete` once `has_ended` is true. |
-
-- **Call the sender at `wake_at`, or at least every 50 ms.** Each time, pass in the reports, give the frames that are due, and then call `next_packet` until it returns none. A late call makes up the lost time in a burst, so you get your whole rate, or the fitted pace. Any wait beyond 50 ms is lost.
-- **If you call on a timer, leave frames one and a half waits to spare.** A packet may wait for the next call, and a report that waits makes the receiver's deadlines early by half as long. The allowance is smaller for that too, which shows on thin links.
-- **Cover each pause with short empty sound frames.** Time that no frame covers is listed as missing.
-- **Sound that `send` refuses is listed,** unless you give that stretch again and it's played. A complete list reaches the end of all the sound that you gave before `close`.
-- **Frames come out as soon as they're ready,** so a repaired one may follow a later one that didn't need it. Play sound by its stretch.
+### In your own program
+- **Pass the packets both ways.** Give each packet that arrives to `receive`, give any frames that are due to `send`, and then call `next_packet` until it returns none. A sender and a receiver carry one direction, so a conversation takes two pairs.
+- **Call each end again at its `wake_at()`.** You can call the sender on a timer of up to 50 ms instead, and still get your whole rate. Then leave your frames one and a half waits to spare, since packets and reports both wait for the timer.
+- **Ask `wants_fresh(track)` before you encode each frame,** and make a fresh one if it's true. An encoder that chooses its own references can ask `can_build_on(id)` too.
+- **Cover each pause with short empty words,** because any time that no frame covers is listed.
+- **Play sound by its stretch.** Frames come out as soon as they're ready, so a repaired one may follow a later one.
+- **Close the sender first,** and keep passing packets until `is_finished()` is true or you give up. The receiver's `close()` then returns the list, which is `:complete` if `has_ended` was true. Until then, `missing_sound()` returns the list so far, which is final up to `sound_settled_until()`.
 - **Give both ends the same `Limits`.** By default a packet has up to 1,200 bytes, and the sender stores 1 MiB of sound, 8 MiB of pictures and 1,024 frames of each. A full store gives up its oldest frames.
-- **The receiver's deadlines are estimates.** Lopsided delays, or a slow link before the first report, can make it misjudge a deadline either way: it may list a word that came in time, or play one that came late. So can a slow link after a minute without reports.
-- **There's no encryption or authentication.** A checksum only rejects damage and other sessions' packets, so use DTLS or a VPN.
-- **If the receiver restarts, make a new one** with the same session number and limits. Once the sender hears from it, `wants_fresh` and `can_build_on` say what it lacks. Its list starts at time zero, so it includes what only the old receiver played.
-- **If the sender restarts, start a new pair,** with a new session number.
-- A sender and a receiver carry one direction. For two, use two pairs.
+- **If the receiver restarts, make a new one** with the same session number and limits. Its list includes what only the old one played. If the sender restarts, start a new pair with a new number.
+- **Change the rate with `set_rate`,** and then ask `wake_at()` again, since a higher rate takes effect at once.
 
 ## Fit the pictures to the link
-Turn on `fitting`, and ask for an allowance just before you encode each picture.
+Before you encode a picture, ask for its *allowance*, which is how many bytes it can have and still be expected in time. Zero means that you should skip it. If you don't know what the link carries, also turn on *fitting*. The sender then learns that from the reports, and slows the pictures to match, so that they don't crowd out speech. `estimated_rate()` returns the pace that it has found. This program gives one picture in that way.
 
 ```stet
 import court/mediarepair { Frame, FrameId, Options, Sender }
@@ -103,118 +92,89 @@ fn main() {
   if sender.estimated_rate() < 70_000 { Console.print("the connection is poor") }
 }
 ```
-
-**The allowance** is advice, and works with fitting on or off. A picture within it fits the store, and is predicted to be in time after all that's waiting. It leaves room for the sound and any copies of it, and for a repair if the deadline has time for one. It covers a picture with up to 1,024 needs. Pass `max_needs` if yours may have more, or to be allowed more bytes for fewer.
-
-**Fitting** keeps pictures to the pace that the link carries, and your rate stays the ceiling. Sound that's new or known to be lost still goes at your rate, and pictures get what it leaves.
-- The pace is cut when reports show a queue of over 30 ms, and grows while they don't. It's never much more than the link was seen to carry in the last 2 s. When there are no pictures to show that, the sender times the link with up to 50 small packets a second, and repeats some if a late call interrupts them.
-- While reports are missing the pace is halved, and after half a second it's little more than the sound needs.
-- **Loss counts as a narrow link only if it's over 15% for about a second.** Any less is taken to be random. So a link whose queue is too short to measure, or never drains, may go on losing that much, words included, and the estimate may be too high. A wide link that loses more gets few pictures, and few copies.
-- **Speech is only safe behind a queue of about 200 ms or more.** In trials on narrow links, a queue of 100 ms sometimes lost a few words a minute, and one of 50 ms could lose seconds.
-- **Fitting doesn't make packets smaller,** and speech is only safe if a full packet crosses the link in about 100 ms. The default packet suits links down to about 12,000 bytes a second, so lower `max_packet_size` for thinner ones.
-- **Cut a fresh picture down, and don't wait for its full size.** With no pictures to time, jitter or coarse timers can keep the estimate low until some are sent.
+The allowance covers a picture with up to 1,024 needs. Pass `max_needs` if yours may have more, or to be allowed more bytes for fewer.
 
 ## Send each word twice for a distant witness
-Give the sender `Options { sound_copy_delay: 40ms }`, and each packet of sound is sent again that long after its first sending, without waiting to hear of a loss. Either sending will do, and the receiver needs no setting. The delay may be zero, but not negative.
+A repair arrives a little over three one-way trips after the word was first sent. With deadlines of 300 ms, that's too late on a link of 100 ms each way, or of 80 ms with 20 ms of jitter. If such a link has room to spare, give the sender `Options { sound_copy_delay: 40ms }`. It then sends a *copy* of each packet of sound that much later, without waiting to hear of a loss. Choose a delay that's longer than a burst of loss, but leaves the copy time for its trip.
 
-**Turn it on when the link loses packets, has room to spare, and is too long for a repair.** A repair arrives a little over three one-way trips after the word was first sent, so with deadlines of 300 ms that's a link of about 100 ms or more each way, or 80 ms with 20 ms of jitter. On a simulated link of 120 ms with 3% loss, copies took the clerk's list from 43 gaps in half a minute to 1 or 2.
+On a simulated link of 120 ms with 3% loss, copies took the list from 43 gaps in half a minute to 1 or 2. In return, sound takes twice the bytes, pictures get that much less, and any repair comes later by the delay.
 
-**Choose a delay that's longer than a burst of loss,** but leaves the copy time for its trip. There's no copy if it's predicted to be too late, or if by its turn the packet has been confirmed, resent or given up.
+## What's proved, and what's only tested
+These hold **for a whole hearing,** however its packets are lost, repeated, reordered or delayed, and whenever the receiver joins. The proofs suppose that every packet which passes the receiver's checksum came from its sender.
+- A frame is delivered at most once, with the content, bytes and needs that you gave, and only after all those needs.
+- A complete list has exactly the time that wasn't played, up to the end of all the sound that you gave before `close`, even if `send` refused it. The list so far, and one that's cut off, are exact as far as they reach. Nothing was played after a cut.
 
-**What it costs**
-- **Sound takes twice the bytes,** headers included: 80-byte words every 20 ms go from about 5,500 to 11,000 bytes a second. Copies count in `resent_packets`. Few are sent if reports come back sooner than the delay.
-- **Pictures pay for that.** A copy that's due goes before them, and their allowance always leaves room for copies, so it's zero unless the link carries more than twice the sound. Pictures get no copies.
-- **A repair comes later by the delay,** since a packet is only lost once its copy is too. On a link that's just short enough for repairs, that can cost a word whose two sendings are both lost.
-- **Copies keep to your rate, and to the fitted pace.** Turn on `fitting` if the link may narrow, so that they give way. Without it they can overload a link that would have carried the sound once.
-
-## Known limits
-REVIEWS.md has the cases behind most of these.
-
-| Limit | What you can do |
-|-|-|
-| On a narrow link, even with fitting, pictures can cost a second or two of speech just after a late first report, or after a pause in which reports stopped. | Start, and resume after a long pause, at a rate that the link is sure to carry. Raise it once the court is hearing you. |
-| On a long, narrow link, even with fitting, pictures can keep costing words of 100 ms. | Use words of 20 ms, or lower the rate. |
-| Reports that stay much slower than packets can silence the rest of a hearing, though every word arrives in time. | Leave the way back room for them, which is about 4,300 bytes a second for sound and small pictures. If `round_trip()` grows, lengthen your deadlines. |
-| A receiver whose clock stops while packets wait may play them late, and not list them. | Give it a clock that keeps running, or throw away the packets that waited. |
-| A lost empty frame is listed whole, as if it were speech. | Cover pauses with short ones, such as 20 ms. |
-| If the clocks have drifted, a new receiver may play nothing until one of its reports gets back. | If it's replaced late in a hearing, and reports may be lost, start a new pair. |
-| A clock that jumps by less than a round trip can cost a distant witness seconds of speech. | Use clocks that don't jump, or longer deadlines. |
-| With over 15% loss, fitting all but turns copies off. Without fitting, copies can ruin a link that carried the sound once. So no setting suits every link. | On a link that you know is wide, use copies without fitting. Otherwise keep fitting on. |
-| On a thin rate, pictures that ignore the allowance can nearly all be late, above all beside large sound. | Cut them to the allowance. |
-| With uncompressed sound and slight jitter, fitting can hold back the first picture for over a minute. | Compress the sound, or turn fitting off. |
-| If chained sound is given far ahead, a loss can get its last word written off, or dropped if the first falls behind. | Give it as it comes due, or don't chain it. |
-| A rate that's too low costs more than the excess if a word has no time to wait for the one before, or if uncompressed words meet jitter. | Keep words to a third of the time that the trip leaves them, and leave the rate some room. |
-
-## How it chooses
-Packets go in this order: sound repairs, new sound, copies of sound that are due, picture repairs, new pictures. But new sound goes before a repair whose loss no report has shown, since it may be only the reports that are lost.
-
-A repair *rescues* the damaged frame and all that depend on it, as far as their deadlines are no earlier than the predicted arrival of its last packet. So a frame that's late itself may be repaired for the sake of later ones. A frame's needs are repaired before it is. Otherwise the repair that rescues the most for each packet goes first, counting pictures or length of sound, and then the more urgent.
-
-A frame is given up, with all that depend on it, if:
-- its repair would rescue nothing, or all those deadlines pass before it's first sent
-- it's waiting to be sent, is predicted to miss all those deadlines, and is in the way of a frame that could be in time
-- it's a picture that the newest doesn't depend on, and has more than `resends_per_picture` (4) packets waiting to be resent for each picture rescued
-- it's a damaged or overdue part of the newest picture's chain, and that chain is short of more packets than a fresh picture would take
-- it's the newest sound, and it would be late behind needs that haven't been sent yet, or their repairs would be
-
-A frame that seems lost may have arrived. So if it's given up for its losses, or is pushed out of the store after it was sent, it's only *written off*, with all that depend on it. Those frames aren't repaired, but each is still sent once, and a word is waited for until its deadline if the store has room. Otherwise they're *abandoned*, and no more of them is sent. A picture is also abandoned if it wasn't all sent, or once a report shows that its loss is real.
-
-When a track's newest frame is abandoned or written off, `wants_fresh` becomes true. For sound, it's also true while reports are missing.
-
-## What's proved, and what's tested
-The proofs share four gaps:
-- **They don't say that anything gets through.** It's only tested that frames, repairs and copies are sent at all, that losses are noticed, that sound isn't given up too soon, and that a hearing ends as `:complete`.
-- **"Played" means handed out as `:play`,** which rests on an estimate of the deadline. So a word that came in time can go unplayed, and one that came late can be played.
-- **"Predicted" rests on estimates too.** A prediction adds up the wait for the link, the time to send, and the trip. Finding the pace and the length of the trip is only tested.
-- **They don't rule out a panic,** except in parsing a packet. Other indexes and sums are checked at run time.
-
-**Proved of a whole hearing** (core/proved.stet). These hold for any calls on the sender and any reports that it gets, however its packets are lost, repeated, reordered or delayed. So they hold for each receiver by itself, whenever it joins. They suppose that every packet which passes the receiver's checksum was written by that sender.
-- A frame is delivered at most once, with the content, bytes and needs that were given to `send`, and only after all those needs.
-- The clerk's final list has exactly the time that wasn't played, up to the end of all the sound that was given before `close`, whether it was accepted or refused. If it's cut off, that holds up to the time that it gives, and nothing later was played. The list so far is exact in the same way.
-
-**Proved of the receiver,** whatever packets it's given
+These are proved **of the receiver,** even if its sender is faulty.
 - No frame is handed out twice, or before the needs that it lists.
-- No time that went unplayed is left off the list, as far as the list reaches, and the final list reaches the end of any sound in a packet that was accepted. The list stays in order, with no overlaps. A faulty sender can get sound listed that was played.
-- A frame is handed out as `:play` if the deadline that comes with it hasn't passed, and otherwise as `:decode_only`. Putting the sender's deadline on the receiver's clock is only tested.
+- No unplayed time is left off the list, as far as that reaches. The list stays in order, has no overlaps, and finally reaches the end of any sound in an accepted packet. A faulty sender can get played sound listed too.
+- A frame is handed out as `:play` if its deadline hasn't passed by the receiver's estimate, and otherwise as `:decode_only`.
 - No bytes can make the packet parser panic.
 
-**Proved of the sender**
-- A repair or a copy only goes if it's predicted to meet the deadline of its frame, or of one that depends on it, counting from the call that sends it. Frames that have been given up don't count.
+These are proved **of the sender.**
+- A repair or a copy only goes if it's predicted to meet the deadline of its frame, or of one that depends on it. Frames that have been given up don't count.
 - No picture is sent or repaired while sound is waiting for repair.
-- A packet that isn't thought lost only goes again as a copy of sound, with `sound_copy_delay` set. A copy keeps to the fitted pace, and never goes while a word is waiting for its first sending or its repair.
-- However you time your calls, and whatever reports come, the sender is never more than 50 ms and one packet ahead of your rate, over any stretch of time in which you don't change that.
-- It only catches up by more than 2 ms in a call that it takes to be late. That those are just the calls which miss `wake_at` is only tested.
+- A packet that isn't thought lost only goes again as a copy of sound, with copies turned on. A copy keeps to the fitted pace, and never goes while a word is waiting to be sent or repaired.
+- While you leave the rate alone, the sender is never more than 50 ms and one packet ahead of it. It only catches up by more than 2 ms in a call that it takes to be late.
 - `estimated_rate()` is never above your rate, and equals it with fitting off.
-- A picture that's within a nonzero allowance and `max_needs`, and is given at once, isn't refused for its size and pushes no frame out of the store. It can still be refused for its needs, such as having over 170 with the default packet size.
-- Such a picture is predicted to be in time, behind all that's waiting and the copies that stored sound may still get. Counting those copies is only tested.
-- A track's store never has more frames, or more bytes of frames, than the limits that you gave. The log of sent packets is bounded too.
-- Working out the receiver's clock from a truthful report on a newer packet is off by at most twice that packet's round trip, whatever the clocks did before. That's too loose to protect a word: it allows 480 ms on a link of 120 ms each way. It's only tested that reports are truthful and are put to use, and that the error is usually far smaller.
+- A picture that's within a nonzero allowance and `max_needs`, and is given at once, isn't refused for its size, pushes no frame out of the store, and is predicted to be in time. It can still be refused for its needs.
+- A store never has more frames or bytes than your limits allow, and the log of sent packets is bounded too.
+- After a truthful report on a newer packet, the estimate of the receiver's clock is off by at most twice that packet's round trip. That's too loose to protect a word.
 
-**Only tested,** and subject to the known limits
-- The ranking and abandoning of repairs, against a slow, plain version.
-- That a link which is too thin loses little more than the excess, for sound, chained or not, and for pictures that need no others and have the link to themselves.
-- That a program which calls at least every 50 ms gets its whole rate, or the fitted pace.
-- That from a second into a pause, however it's cut, the sound counts as needing about what it takes.
-- That losing only reports loses no speech, if packets arrive by their deadlines, in any order, the stores have room, the rate is ample, and the encoder obeys `wants_fresh`.
-- That the sender notices a new receiver, stops building on what that lacks, and ignores the old one's reports.
-- That a raised rate takes effect at once, and that no run of rates beats the highest.
-- Whole hearings with loss, reordering, repeats, outages, full stores and unrelated clocks. These check from outside that frames get through, and that packets keep to the rate and to `max_packet_size`. They work out from the packets and reports what's waiting, and check that nothing goes out of turn. They also check the proved rules on delivery, resending and the list.
-- That fitting finds the link's pace, keeps pictures from costing speech from 5 s after it narrows, and brings them back within 15 s of its widening, on a simulated link. It hasn't been tried on a real network, or against competing traffic.
-- That the allowance is ever above zero, and leaves room for repairs and for the sound to come.
-- That each copy goes once, on time and before any picture, that a copied packet is lost only if both sendings are, and that copies give way on a link too narrow for them.
-- That a report reads back as it was written.
-- That a faulty peer can't crash either end, or make the receiver store more frames than its limits allow.
+**The proofs don't say that anything gets through,** or that the estimates behind "played" and "predicted" are good. They don't rule out a panic either, except in the parser. The following are **only tested,** on simulated links, and are subject to the known limits.
+- Frames, repairs and copies get through in turn and within `max_packet_size`, losses are noticed, sound isn't given up too soon, and a hearing ends as `:complete`.
+- Repairs are ranked and given up as a slow, plain version of the rules says.
+- Reports are truthful and read back as they were written, and the estimates of the trip and the receiver's clock are usually close.
+- Losing only reports loses no speech, if packets arrive by their deadlines, the stores have room, the rate is ample, and the encoder obeys `wants_fresh`.
+- A rate that's too low loses little more than the excess, for sound whose encoder obeys `wants_fresh`, or for fresh pictures by themselves.
+- A call only counts as late if it misses `wake_at`, and a program on a timer gets its whole rate. A raised rate takes effect at once, and no run of rates beats the highest.
+- The sender notices a new receiver, stops building on what that lacks, and ignores the old one's reports.
+- Fitting finds the link's pace, keeps pictures from costing speech from 5 s after it narrows, and brings them back within 15 s of its widening. It hasn't been tried on a real network, or against competing traffic.
+- The allowance rises above zero, and leaves room for repairs, copies and the sound to come. A pause counts for about what it takes.
+- Each copy goes once and on time, a copied packet is lost only if both sendings are, and copies give way on a narrow link.
+- A faulty peer can't crash either end, or make the receiver store more frames than its limits allow.
+
+## Known limits
+| On any link | What you can do |
+|-|-|
+| There's no encryption or authentication. A checksum only rejects damage and other sessions' packets. | Use DTLS or a VPN. |
+| A lost empty word is listed whole, as if it were speech. | Cover pauses with short ones, such as 20 ms. |
+| The receiver may list a word that came in time, or play one that came late, if delays are lopsided, or if the link is slow before the first report or after a minute without any. | Leave deadlines some time to spare. |
+| Before the first report, a word is judged late unless it has half of `assumed_round_trip`, and time to wait for its needs. | Set that option to suit the link. It's 100 ms by default. |
+| Reports that stay much slower than packets can silence the rest of a hearing, though every word arrives in time. | Leave the way back room for them, which is about 4,300 bytes a second for sound and small pictures. If `round_trip()` grows, lengthen your deadlines. |
+| A receiver whose clock stops while packets wait may play them late, and not list them. | Give it a clock that keeps running, or throw away the packets that waited. |
+| If the sender's clock stops while reports are lost, its words are listed until a report comes, or a minute has passed without one. | Give it a clock that keeps running while its machine sleeps. |
+| A clock that jumps by less than a round trip can cost a distant witness seconds of speech. | Use clocks that don't jump, or longer deadlines. |
+| If the clocks have drifted, a new receiver may play nothing until one of its reports gets back. | If it's replaced late in a hearing, and reports may be lost, start a new pair. |
+
+| At a low rate | What you can do |
+|-|-|
+| Pictures that ignore the allowance can nearly all be late, above all beside large sound. | Cut them to the allowance. |
+| If chained sound is given far ahead, a loss can leave its last word without repairs, or unsent if the first falls behind. | Give it as it comes due, or don't chain it. |
+| Sound loses more than the excess if a word has no time to wait for the one before, or if uncompressed words meet jitter. | Keep words to a third of the time that the trip leaves them, and leave the rate some room. |
+| After lost reports, a burst of repairs can make a new word late. | Leave the rate room for them. |
+
+| With fitting | What you can do |
+|-|-|
+| Speech is only safe if the link queues about 200 ms or more before it drops packets. A queue of 100 ms can lose a few words a minute, and one of 50 ms can lose seconds. | Set a rate that the link is sure to carry. |
+| Loss of up to 15% is taken to be random. A link whose queue is too short to measure, or never drains, may go on losing that much, and the estimate may be too high. | Lower the rate. |
+| Loss of over 15% for about a second is taken for a narrow link, so few pictures or copies go. But without fitting, copies can ruin a link that carried the sound once. | On a link that you know is wide, turn fitting off. Otherwise keep it on. |
+| Packets aren't made smaller, and speech is only safe if a full one crosses the link in about 100 ms. | Lower `max_packet_size` for links of under about 12,000 bytes a second. |
+| On a narrow link, pictures can cost a second or two of speech just after a late first report, or after a pause in which reports stopped. | Start, and resume after a long pause, at a rate that the link is sure to carry. Raise it once the court is hearing you. |
+| On a long, narrow link, pictures can keep costing words of 100 ms. | Use words of 20 ms, or lower the rate. |
+| Until some pictures are sent, jitter or coarse timers can keep the estimate low. | Cut a fresh picture down, and don't wait for its full size. |
+| With uncompressed sound and slight jitter, the first picture can be held back for over a minute. | Compress the sound, or turn fitting off. |
 
 ## Speed
-These are from bench/main.stet, on one core, for both ends and the simulated network together.
+These times are from bench/main.stet, on one core, for both ends and the simulated network together.
 
 | Load | Time |
 |-|-|
-| An 8-hour hearing at 2 Mbit/s with 3% loss: 8.9 million packets | 8 to 11 s, or about 1 µs a packet |
-| The same, with fitting and the allowance | About the same |
-| The same, with copies of sound too: 10.3 million packets | About 15% longer |
+| An 8-hour hearing at 2 Mbit/s with 3% loss, with or without fitting | 8 to 11 s, or about 1 µs a packet |
+| The same, with copies | About 15% longer |
 | One picture of 8 MiB, or of 1 GiB, with 20% loss | 24 ms, or 3 s |
-| A default store of 1,024 sound frames, all lost | 20 ms, or 1.3 s if 512 of them share one long chain |
-| 16,384 stored frames, all lost | 5 s |
+| A default store of 1,024 words, all lost | 20 ms, or 1.3 s if 512 of them share one long chain |
+| 16,384 stored words, all lost | 5 s |
 
-Each repair is ranked against all that are waiting, so repairing a whole store takes at least quadratic time. So does queuing chained words faster than they leave, which costs about 3 µs a word behind 1,000 others. A store only fills when deadlines are many seconds away.
+Repairing a whole store takes at least quadratic time, and so does queuing chained words faster than they leave. A store only fills when deadlines are many seconds away.
+
+NOTES.md has the finer rules, such as which repair goes first and when a frame is given up.

@@ -1,4 +1,4 @@
-// Compares the planner with a slow, plain version that's written from README.md's words.
+// Compares the planner with a slow, plain version that's written from NOTES.md's words.
 import ../core/link { Link }
 import ../core/media { Content, Limits, Stretch, Track }
 import ../core/outbox { Outbox }
